@@ -1,0 +1,73 @@
+// The quantities of a scenario, and how they're written. Each is a whole number of a small unit.
+//
+// The upper limits come from the arithmetic: they leave a 64-bit integer room for the sums and
+// products that the simulation makes.
+
+pub const nanosecond = 1000
+pub const microsecond = 1000 * nanosecond
+pub const millisecond = 1000 * microsecond
+pub const second = 1000 * millisecond
+pub const max_time = 24 * 60 * 60 * second
+
+// Picoseconds. They're fine enough that a packet's time on a fast link hardly needs rounding.
+pub type Time = Int where 0 <= it <= max_time
+
+// Bits per second.
+pub type Rate = Int where 1000 <= it <= 1_000_000_000_000
+
+// Bytes, from a bare TCP/IP header to the largest IP packet.
+pub type PacketSize = Int where 40 <= it <= 65_535
+
+// Bytes.
+pub type QueueSize = Int where 0 <= it <= 1_000_000_000_000
+
+// A kind of quantity, with what to tell a user who got one wrong.
+pub table Kind | expected: Str {
+  time         | "a time from 0s to 86400s, such as 20ms"
+  rate         | "a rate from 1kbps to 1000Gbps, such as 10Mbps"
+  packet       | "a size from 40B to 65535B, such as 1500B"
+  queue        | "a size from 0B to 1000GB, such as 64kB"
+}
+
+// Returns the power of ten that takes a unit to its kind's smallest.
+table exponent(kind: Kind, unit: Str) -> Size? {
+  :time             | "ns"   => 3
+  :time             | "us"   => 6
+  :time             | "ms"   => 9
+  :time             | "s"    => 12
+  :rate             | "bps"  => 0
+  :rate             | "kbps" => 3
+  :rate             | "Mbps" => 6
+  :rate             | "Gbps" => 9
+  :packet or :queue | "B"    => 0
+  :packet or :queue | "kB"   => 3
+  :packet or :queue | "MB"   => 6
+  :packet or :queue | "GB"   => 9
+  _                 | _      => none
+}
+
+const numeric = ascii_set("0123456789.")
+
+// Reads a quantity such as 1.5ms. It has to be a whole number of the kind's smallest unit.
+fn parse(kind: Kind, text: Str) -> Int? {
+  unit_start = text.bytes.skip(0, numeric)
+  places = try exponent(kind, text[unit_start..])
+  (whole, after_point) = text[..unit_start].cut('.')
+  if whole.is_empty() or after_point == "" { return none }
+
+  fraction = (after_point else "").pad_end(places, '0')
+  if not fraction[places..].bytes.all(digit => digit == '0') { return none }
+  "{whole}{fraction[..places]}".parse_digits(10)
+}
+
+pub fn parse_time(text: Str) -> Time? { Time.of(try parse(:time, text)) }
+pub fn parse_rate(text: Str) -> Rate? { Rate.of(try parse(:rate, text)) }
+pub fn parse_packet_size(text: Str) -> PacketSize? { PacketSize.of(try parse(:packet, text)) }
+pub fn parse_queue_size(text: Str) -> QueueSize? { QueueSize.of(try parse(:queue, text)) }
+
+// Returns how long a link takes to send a packet. It rounds up, so that no link beats its rate.
+pub fn sending_time(size: PacketSize, rate: Rate) -> Time {
+  claim (result - 1) * rate < size * 8 * second <= result * rate
+
+  (size * 8 * second + rate - 1) / rate
+}
