@@ -1,0 +1,168 @@
+// Reads a scenario's text, whose format README.md describes.
+import ./scenario { ControllerKind, FlowSpec, LinkSpec, Scenario }
+import ./units { Kind, PacketSize, QueueSize, Rate, Time }
+
+const default_packet = 1500
+const name_characters = ascii_set_where(c => c is 'a'..='z' | 'A'..='Z' | '0'..='9' | '_' | '-')
+
+// What's wrong with a scenario. It has no line if something is missing from the whole file.
+pub data Invalid { line: Int?, message: Text }
+
+// What's wrong with one line.
+type Mistake { message: Text }
+
+pub fn parse(text: Str) -> Scenario fails Invalid {
+  var draft = Draft {}
+  for index, line in text.lines() {
+    (content, _) = line.cut('#')
+    draft.add_line(content.words().list()) catch mistake {
+      fail Invalid { line: index + 1, message: mistake.message }
+    }
+  }
+
+  run = draft.run else fail Invalid { line: none, message: "the scenario has no run line" }
+  if draft.flows.is_empty() {
+    fail Invalid { line: none, message: "the scenario has no flows" }
+  }
+
+  Scenario { duration: run.duration, warmup: run.warmup, links: draft.links, flows: draft.flows }
+}
+
+type Run { duration: Time, warmup: Time }
+
+// The lines that have been read so far.
+type Draft {
+  run: Run? = none,
+  links: List<LinkSpec> = [],
+  flows: List<FlowSpec> = [],
+  link_positions: Map<Text, Size> = Map(),
+  flow_names: Set<Text> = Set(),
+}
+
+fn Draft.add_line(edit self, words: [Str]) {
+  match words {
+    [] => {}
+    ["run", ..] => @add_run(words[1..])
+    ["link", name, ..] => @add_link(name, words[2..])
+    ["flow", name, ..] => @add_flow(name, words[2..])
+    else => fail Mistake { message: "expected run, link NAME or flow NAME" }
+  }
+}
+
+fn Draft.add_run(edit self, words: [Str]) {
+  if @run is not none { fail Mistake { message: "there is already a run line" } }
+  fields = Fields(words, ["duration", "warmup"])
+  duration = fields.time("duration")
+  warmup = fields.time("warmup", fallback: 0)
+  if warmup >= duration {
+    fail Mistake { message: "duration must be longer than warmup" }
+  }
+
+  @run = Run { duration, warmup }
+}
+
+fn Draft.add_link(edit self, name: Str, words: [Str]) {
+  check_name(name, is_taken: @link_positions.has(name))
+  fields = Fields(words, ["rate", "delay", "queue"])
+  rate = fields.rate("rate")
+  delay = fields.time("delay")
+  queue = fields.queue_size("queue")
+
+  // This keeps the time at which a queued packet will be sent within the clock's range.
+  if queue * 8 > rate * (units.max_time / units.second) {
+    fail Mistake { message: "a full queue must take at most 86400s to send" }
+  }
+
+  @link_positions[name] = @links.size
+  @links.push(LinkSpec { name, rate, delay, queue })
+}
+
+fn Draft.add_flow(edit self, name: Str, words: [Str]) {
+  check_name(name, is_taken: @flow_names.has(name))
+  fields = Fields(words, ["controller", "path", "packet", "extra-rtt"])
+  controller = ControllerKind.from_name(fields.text("controller")) else {
+    choices = ControllerKind.all.map(kind => kind.name).join(", ")
+    fail Mistake { message: "controller must be one of: {choices}" }
+  }
+
+  path = @read_path(fields.text("path"))
+  packet = fields.packet_size("packet", fallback: default_packet)
+
+  var return_delay = fields.time("extra-rtt", fallback: 0)
+  for link in path {
+    return_delay = Time.of(return_delay + @links[link].delay)
+      else fail Mistake { message: "extra-rtt and the path's delays must add up to at most 86400s" }
+  }
+
+  @flow_names.add(name)
+  @flows.push(FlowSpec { name, controller, path, packet, return_delay })
+}
+
+fn Draft.read_path(self, text: Str) -> List<Size> {
+  var path = Set<Size>()
+  for name in text.split(',') {
+    link = @link_positions.get(name)
+      else fail Mistake { message: "no link above this line is named \"{name}\"" }
+
+    if path.has(link) { fail Mistake { message: "the path crosses {name} twice" } }
+    path.add(link)
+  }
+
+  path.keys()
+}
+
+fn check_name(name: Str, is_taken: Bool) {
+  if not name.bytes.all(c => name_characters.has(c)) {
+    fail Mistake { message: "expected a name of letters, digits, - and _, but found \"{name}\"" }
+  }
+
+  if is_taken {
+    fail Mistake { message: "the name {name} is already in use" }
+  }
+}
+
+// The KEY=VALUE words of one line.
+type Fields { values: Map<Text, Text> }
+
+fn Fields.new(words: [Str], known: [Str]) -> Fields {
+  var values = Map<Text, Text>()
+  for word in words {
+    (key, some(value)) = word.cut('=')
+      else fail Mistake { message: "expected KEY=VALUE, but found \"{word}\"" }
+
+    if not known.has(key) {
+      fail Mistake { message: "\"{key}\" isn't one of: {known.join(", ")}" }
+    }
+
+    if values.has(key) { fail Mistake { message: "{key} is given twice" } }
+    values[key] = value
+  }
+
+  Fields { values }
+}
+
+fn Fields.text(self, key: Str) -> Str {
+  @values.get(key) else fail Mistake { message: "{key} is missing" }
+}
+
+fn Fields.time(self, key: Str, fallback: Time? = none) -> Time {
+  if not @values.has(key) and fallback is some(time) { return time }
+  units.parse_time(@text(key)) else fail bad_value(key, :time)
+}
+
+fn Fields.rate(self, key: Str) -> Rate {
+  units.parse_rate(@text(key)) else fail bad_value(key, :rate)
+}
+
+fn Fields.queue_size(self, key: Str) -> QueueSize {
+  units.parse_queue_size(@text(key)) else fail bad_value(key, :queue)
+}
+
+fn Fields.packet_size(self, key: Str, fallback: PacketSize) -> PacketSize {
+  if not @values.has(key) { return fallback }
+  units.parse_packet_size(@text(key)) else fail bad_value(key, :packet)
+}
+
+fn bad_value(key: Str, kind: Kind) -> Mistake {
+  Mistake { message: "{key} must be {kind.expected}" }
+}

@@ -1,0 +1,82 @@
+import ./units { millisecond, second }
+
+const sample = """
+  # Two links in a row.
+  run duration=10s warmup=2s
+
+  link near rate=10Mbps delay=5ms queue=30kB
+  link far  queue=0B delay=1ms rate=1Gbps  # The order of the fields is free.
+  flow a controller=loss path=far,near packet=500B extra-rtt=20ms
+  flow b controller=loss path=near
+  """
+
+test "a scenario is read in full" {
+  scenario = parse(sample)
+  expect (scenario.duration, scenario.warmup) == (10 * second, 2 * second)
+  expect scenario.links.map(link => (link.name, link.rate, link.delay, link.queue))
+    == [("near", 10_000_000, 5 * millisecond, 30_000), ("far", 1_000_000_000, millisecond, 0)]
+  expect scenario.flows.map(flow => (flow.name, flow.path, flow.packet, flow.return_delay))
+    == [("a", [1, 0], 500, 26 * millisecond), ("b", [0], 1500, 5 * millisecond)]
+}
+
+// Returns the complaint about a line that follows one good link and one good flow.
+fn complaint(line: Str) -> Text {
+  _ = parse("link l rate=1Mbps delay=1s queue=0B\nflow f controller=loss path=l\n{line}") catch e {
+    expect e.line == 3
+    return e.message
+  }
+
+  "accepted"
+}
+
+test "a malformed line is refused" {
+  expect complaint(each("walk", "link", "flow")) == "expected run, link NAME or flow NAME"
+  expect complaint("run 5s") == `expected KEY=VALUE, but found "5s"`
+  expect complaint("link m speed=1Mbps") == `"speed" isn't one of: rate, delay, queue`
+  expect complaint("run duration=1s duration=2s") == "duration is given twice"
+  expect complaint("link m rate=1Mbps queue=0B") == "delay is missing"
+  expect complaint("link rate=1Mbps")
+    == `expected a name of letters, digits, - and _, but found "rate=1Mbps"`
+}
+
+test "a bad value is refused" {
+  expect complaint("run duration=5") == "duration must be {Kind.time.expected}"
+  expect complaint("link m rate=0bps") == "rate must be {Kind.rate.expected}"
+  expect complaint("link m rate=1Mbps delay=0s queue=") == "queue must be {Kind.queue.expected}"
+  expect complaint("flow g controller=loss path=l packet=1B")
+    == "packet must be {Kind.packet.expected}"
+  expect complaint("flow g controller=cubic") == "controller must be one of: loss"
+}
+
+test "values that don't fit together are refused" {
+  expect complaint(each("run duration=0s", "run duration=1s warmup=1s"))
+    == "duration must be longer than warmup"
+  expect complaint("link m rate=1kbps delay=0s queue=10800001B")
+    == "a full queue must take at most 86400s to send"
+  expect complaint("flow g controller=loss path=l extra-rtt=86400s")
+    == "extra-rtt and the path's delays must add up to at most 86400s"
+}
+
+test "names are unique, and a path names each link once" {
+  expect complaint("link l") == "the name l is already in use"
+  expect complaint("flow f") == "the name f is already in use"
+  expect complaint("flow g controller=loss path=l,m") == `no link above this line is named "m"`
+  expect complaint("flow g controller=loss path=") == `no link above this line is named ""`
+  expect complaint("flow g controller=loss path=l,l") == "the path crosses l twice"
+}
+
+test "a scenario needs one run line and a flow" {
+  expect parse("") fails Invalid { line: none, message: "the scenario has no run line" }
+  expect parse("run duration=1s") fails Invalid { line: none, message: "the scenario has no flows" }
+  expect parse("run duration=1s\nrun duration=2s") fails Invalid {
+    line: 2,
+    message: "there is already a run line",
+  }
+}
+
+test "damaged text is read or refused, and never panics" (position: u16, new_byte: u8?) {
+  var bytes = copy sample.bytes
+  at = Int(position) % bytes.size
+  if new_byte is some(byte) { bytes[at] = byte } else { bytes.truncate(at) }
+  _ = parse(bytes.utf8_lossy()) catch _ {}
+}
