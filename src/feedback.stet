@@ -1,0 +1,24 @@
+// What every controller is told, and the windows that they all start from.
+import ./units { Time }
+
+// Windows count packets. All of a flow's packets have one size.
+pub const initial_window = 10
+pub const min_window = 2
+
+pub type Window = Int where it >= min_window
+
+// What a sender learns from one acknowledgment. Packets are numbered from 0 as they're sent.
+pub data Feedback {
+  now: Time,
+  number: Size,      // The packet that was acknowledged.
+  rtt: Time,         // How long ago it was sent.
+  lost: Size,        // How many packets just before it are now known to be lost.
+  sent_count: Size,  // How many packets have been sent so far.
+} where lost <= number < sent_count and rtt > 0
+
+// Whether this reports the loss of a packet whose number is `first` or higher.
+pub fn Feedback.has_loss_from(self, first: Size) -> Bool {
+  claim result == any packet in @number - @lost..@number { packet >= first }
+
+  @lost > 0 and @number - 1 >= first
+}

@@ -1,0 +1,60 @@
+// The loss-driven controller, after NewReno. Its window doubles each round trip until the first
+// loss. From then on it grows by one packet each round trip, and is halved on a loss.
+import ./feedback { Feedback, Window, initial_window, min_window }
+
+pub type Reno {
+  pub readonly window: Window = initial_window,
+  is_starting: Bool = true,
+  credit: Size = 0,      // Acknowledgments toward the next packet of growth.
+  flight_end: Size = 0,  // Packets below this number were sent before the last cut.
+}
+
+pub fn Reno.new() -> Reno { Reno {} }
+
+pub fn Reno.on_ack(edit self, ack: Feedback) {
+  // The first loss from a flight halves the window, and nothing else shrinks it.
+  claim if ack.has_loss_from(old @flight_end) {
+    @window == max(old @window / 2, 2) and @flight_end == ack.sent_count
+  } else {
+    old @window <= @window <= old @window + 1 and @flight_end == old @flight_end
+  }
+
+  if ack.has_loss_from(@flight_end) {
+    self = Reno {
+      window: max(@window / 2, min_window),
+      is_starting: false,
+      flight_end: ack.sent_count,
+    }
+  } else if ack.number >= @flight_end {
+    @grow()
+  }
+}
+
+fn Reno.grow(edit self) {
+  @credit += 1
+  if @is_starting or @credit >= @window {
+    @window += 1
+    @credit = 0
+  }
+}
+
+// The rule over a whole history: once the window has been cut, no loss among the packets that had
+// been sent by then cuts it again, whatever comes in between. This exists only to be proved.
+pub fn is_cut_once_per_flight(take reno: Reno, cut: Feedback, later: [Feedback]) -> Bool {
+  claim result
+
+  window_before = reno.window
+  reno.on_ack(cut)
+  if reno.window >= window_before { return true }
+
+  for ack in later {
+    invariant reno.flight_end >= cut.sent_count
+
+    window = reno.window
+    reno.on_ack(ack)
+    is_same_flight = ack.lost == 0 or ack.number - 1 < cut.sent_count
+    if is_same_flight and reno.window < window { return false }
+  }
+
+  true
+}

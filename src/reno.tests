@@ -1,0 +1,37 @@
+fn Reno.acknowledge(edit self, number: Size, sent_count: Size, lost: Size = 0) -> Int {
+  @on_ack(Feedback { now: 1, number, rtt: 1, lost, sent_count })
+  @window
+}
+
+test "the window doubles in the first round trip" {
+  var reno = Reno()
+  for number in 0..10 { expect reno.acknowledge(number, 100) == 11 + number }
+}
+
+test "several losses from one flight make one cut, and one from the next makes another" {
+  var reno = Reno { window: 40 }
+  expect reno.acknowledge(1, 40, lost: 1) == 20
+  expect reno.acknowledge(10, 40, lost: 8) == 20
+  expect reno.acknowledge(40, 60, lost: 29) == 20  // Packet 39 was the last of the first flight.
+  expect reno.acknowledge(42, 61, lost: 1) == 10
+}
+
+test "a run of losses that reaches into the next flight makes a cut" {
+  var reno = Reno { window: 40 }
+  expect reno.acknowledge(1, 40, lost: 1) == 20
+  expect reno.acknowledge(41, 60, lost: 39) == 10
+}
+
+test "after a cut, the window holds for that flight and then grows by one each round trip" {
+  var reno = Reno()
+  expect reno.acknowledge(1, 10, lost: 1) == 5
+  for number in 2..14 { expect reno.acknowledge(number, 100) == 5 }
+  for number in 14..20 { expect reno.acknowledge(number, 100) == 6 }
+  expect reno.acknowledge(20, 100) == 7
+}
+
+test "the window never falls below two packets" {
+  var reno = Reno { window: 3 }
+  expect reno.acknowledge(1, 3, lost: 1) == 2
+  expect reno.acknowledge(4, 5, lost: 1) == 2
+}
