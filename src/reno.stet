@@ -40,7 +40,7 @@ fn Reno.grow(edit self) {
 
 // The rule over a whole history: once the window has been cut, no loss among the packets that had
 // been sent by then cuts it again, whatever comes in between. This exists only to be proved.
-pub fn is_cut_once_per_flight(take reno: Reno, cut: Feedback, later: [Feedback]) -> Bool {
+pub fn is_cut_once_per_flight(edit reno: Reno, cut: Feedback, later: [Feedback]) -> Bool {
   claim result
 
   window_before = reno.window

@@ -1,0 +1,87 @@
+// The part of a sender that every controller shares: it obeys the window, and finds out what's
+// lost.
+//
+// As in QUIC, every packet has a new number, even if it replaces a lost one. A path never reorders
+// packets, so an acknowledgment shows that every earlier packet that has had none is lost. If a
+// whole window is lost, none comes, and the sender prompts one with a probe, which repeats old
+// data.
+import ./controller { Controller }
+import ./feedback { Feedback, Window }
+import ./scenario { ControllerKind }
+import ./units { Time }
+
+const first_probe_timeout = units.second
+
+pub data Transmission { number: Size, is_probe: Bool }
+
+// What's remembered of a packet until it's acknowledged or known to be lost.
+data Sent { at: Time }
+
+pub type Sender {
+  controller: Controller,
+  outstanding: Deque<Sent> = Deque(),  // The latest packets, oldest first.
+  sent_count: Size = 0,
+  smoothed_rtt: Time? = none,
+  quiet_since: Time = 0,  // When a packet was last sent or acknowledged.
+  probe_timeout: Int = first_probe_timeout,
+}
+
+pub fn Sender.new(kind: ControllerKind) -> Sender { Sender { controller: Controller(kind) } }
+
+pub fn Sender.window(self) -> Window { @controller.window() }
+pub fn Sender.in_flight(self) -> Size { @outstanding.size }
+
+fn Sender.has_room(self) -> Bool { @in_flight() < @window() }
+
+// The earliest time at which `send` gives a packet, unless an acknowledgment comes first.
+pub fn Sender.ready_at(self) -> Int {
+  if @has_room() { @quiet_since } else { @quiet_since + @probe_timeout }
+}
+
+// Returns the next packet, if it's time for one.
+pub fn Sender.send(edit self, now: Time) -> Transmission? {
+  claim (result is not none) == (now >= (old self).ready_at())
+  claim @in_flight() == (old self).in_flight() + if result is none { 0 } else { 1 }
+  claim @window() == (old self).window()
+
+  // New data never goes beyond the window.
+  claim if result is some(packet) and not packet.is_probe { @in_flight() <= @window() }
+
+  // Nor can probes stand in for it: each needs a silence, and the next needs one twice as long.
+  claim if result is some(packet) and packet.is_probe {
+    now - old @quiet_since >= old @probe_timeout
+      and @quiet_since == now
+      and @probe_timeout == 2 * old @probe_timeout
+  }
+
+  if now < @ready_at() { return none }
+  packet = Transmission { number: @sent_count, is_probe: not @has_room() }
+  if packet.is_probe { @probe_timeout *= 2 }
+  @outstanding.push_back(Sent { at: now })
+  @sent_count += 1
+  @quiet_since = now
+  packet
+}
+
+// Acknowledgments have to come in the order of their numbers.
+pub fn Sender.on_ack(edit self, now: Time, number: Size) {
+  require @sent_count - @in_flight() <= number < @sent_count
+
+  // Every packet after this one is still in flight.
+  claim @sent_count == old @sent_count and @in_flight() == @sent_count - (number + 1)
+
+  lost = number - (@sent_count - @in_flight())
+  sent = @outstanding[lost]
+  for done in 0..lost + 1 {
+    invariant @in_flight() == (old self).in_flight() - done
+
+    @outstanding.pop_front()
+  }
+
+  rtt = now - sent.at
+  smoothed_rtt = (7 * (@smoothed_rtt else rtt) + rtt) / 8
+  @smoothed_rtt = smoothed_rtt
+  @probe_timeout = 2 * smoothed_rtt
+  @quiet_since = now
+  @controller.on_ack(Feedback { now, number, rtt, lost, sent_count: @sent_count })
+}

@@ -1,0 +1,80 @@
+import ./units { millisecond, second }
+
+// Sends all that may be sent, and returns the packets' numbers.
+fn Sender.burst(edit self, now: Time) -> List<Size> {
+  var numbers = List<Size>()
+  while @send(now) is some(packet) {
+    expect not packet.is_probe
+    numbers.push(packet.number)
+  }
+
+  numbers
+}
+
+test "a sender fills its window, and then waits for acknowledgments" {
+  var sender = Sender(:loss)
+  expect sender.burst(0).size == 10
+  expect sender.burst(50 * millisecond) == []
+  sender.on_ack(100 * millisecond, 0)
+  expect sender.burst(100 * millisecond) == [10, 11]
+}
+
+test "a gap in the acknowledgments is a loss, and nothing is sent until the flight fits again" {
+  var sender = Sender(:loss)
+  _ = sender.burst(0)
+  sender.on_ack(100 * millisecond, 2)
+  expect (sender.in_flight(), sender.window()) == (7, 5)
+  for number in 3..5 {
+    sender.on_ack(100 * millisecond, number)
+    expect sender.burst(100 * millisecond) == []
+  }
+
+  sender.on_ack(100 * millisecond, 5)
+  expect sender.burst(100 * millisecond) == [10]
+}
+
+test "silence brings probes, ever further apart, and the answer to one makes one cut" {
+  var sender = Sender(:loss)
+  _ = sender.burst(0)
+  for index, seconds in [1, 3, 7] {
+    expect sender.send(seconds * second - 1) is none
+    expect sender.send(seconds * second) == Transmission { number: 10 + index, is_probe: true }
+  }
+
+  answered_at = 7 * second + 100 * millisecond
+  sender.on_ack(answered_at, 12)
+  expect sender.burst(answered_at) == [13, 14, 15, 16, 17]
+  expect sender.ready_at() == answered_at + 200 * millisecond
+}
+
+test "a probe that wasn't needed cuts nothing" {
+  var sender = Sender(:loss)
+  _ = sender.burst(0)
+  expect sender.send(second) is not none
+  for number in 0..=10 { sender.on_ack(2 * second, number) }
+  expect sender.window() == 21
+}
+
+type Step = send | wait(Pause) | acknowledge(skipped: Skipped)
+type Pause = Int where 0 <= it <= 3 * second
+type Skipped = Int where 0 <= it <= 3
+
+test "in any history, new data fits in the window" (kind: ControllerKind, steps: List<Step>) {
+  var sender = Sender(kind), unanswered = List<Size>(), now = 0
+  for step in steps {
+    match step {
+      :wait(pause) => now += pause
+      :send => while sender.send(now) is some(packet) {
+        unanswered.push(packet.number)
+        expect packet.is_probe == (unanswered.size > sender.window())
+      }
+      :acknowledge(skipped) => if unanswered.get(skipped) is some(number) {
+        now += 1
+        sender.on_ack(now, number)
+        unanswered = unanswered.filter(other => other > number)
+      }
+    }
+
+    expect sender.in_flight() == unanswered.size
+  }
+}
