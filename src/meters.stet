@@ -1,0 +1,36 @@
+// What's counted over one stretch of a run. Counts are of packets unless they say bytes.
+
+pub data Meters { links: List<LinkMeter>, flows: List<FlowMeter> }
+
+pub data LinkMeter {
+  accepted: Int = 0,
+  dropped: Int = 0,
+  carried_bytes: Int = 0,  // Those that reached the far end.
+  total_wait: i128 = 0,    // Of the packets that were accepted.
+  max_wait: Int = 0,
+}
+
+pub data FlowMeter {
+  sent: Int = 0,
+  dropped: Int = 0,
+  delivered: Int = 0,
+  total_wait: i128 = 0,  // Of the packets that were delivered, in all the queues on their path.
+}
+
+pub fn Meters.new(link_count: Size, flow_count: Size) -> Meters {
+  Meters {
+    links: List.filled(link_count, LinkMeter {}),
+    flows: List.filled(flow_count, FlowMeter {}),
+  }
+}
+
+pub fn LinkMeter.add_accepted(edit self, wait: Int) {
+  @accepted += 1
+  @total_wait += wait
+  @max_wait = max(@max_wait, wait)
+}
+
+pub fn FlowMeter.add_delivered(edit self, waited: Int) {
+  @delivered += 1
+  @total_wait += waited
+}

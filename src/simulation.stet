@@ -1,0 +1,116 @@
+// The event loop, which joins the senders to the network.
+//
+// A packet costs one event for each link and one for its acknowledgment. Of events at the same
+// time, the links' come first and then the flows', each in the scenario's order.
+import ./agenda { Agenda, idle }
+import ./link { Packet }
+import ./meters { Meters }
+import ./network { Ledger, Network, Outcome }
+import ./scenario { Scenario }
+import ./sender { Sender }
+import ./units { PacketSize, Time }
+
+// An acknowledgment on its way back. It's never queued or lost.
+data Ack { number: Size, arrives_at: Int }
+
+type Flow {
+  sender: Sender,
+  packet_size: PacketSize,
+  return_delay: Time,
+  acks: Deque<Ack> = Deque(),
+}
+
+fn Flow.next_event(self) -> Int { min(@acks.first()?.arrives_at else idle, @sender.ready_at()) }
+
+pub type Simulation {
+  network: Network,
+  flows: List<Flow>,
+  link_count: Size,
+  agenda: Agenda,  // Its sources are the links, and then the flows.
+  now: Time = 0,
+}
+
+pub fn Simulation.new(scenario: Scenario) -> Simulation {
+  link_count = scenario.links.size
+  flows = scenario.flows.map(spec => {
+    Flow {
+      sender: Sender(spec.controller),
+      packet_size: spec.packet,
+      return_delay: spec.return_delay,
+    }
+  })
+
+  var agenda = Agenda(link_count + flows.size)
+  for index, flow in flows { agenda.set(link_count + index, flow.next_event()) }
+  Simulation { network: Network(scenario), flows, link_count, agenda }
+}
+
+// Runs the events that come before `end`, and returns what was counted since the last call.
+pub fn Simulation.run_until(edit self, end: Time) -> Meters {
+  require end >= @now
+
+  var meters = Meters(@link_count, @flows.size)
+  loop {
+    event = @agenda.first()
+    if event.at >= end { break }
+    @now = event.at
+    if event.source < @link_count {
+      @run_link(event.source, edit meters)
+    } else {
+      @run_flow(event.source - @link_count, edit meters)
+    }
+  }
+
+  @now = end
+  meters
+}
+
+pub fn Simulation.ledger(edit self) -> Ledger {
+  claim result.sent == result.delivered + result.dropped + result.queued + result.in_transit
+
+  @network.ledger(@now)
+}
+
+fn Simulation.run_link(edit self, link: Size, edit meters: Meters) {
+  (packet, outcome) = @network.pass_on(@now, link)
+  meters.links[link].carried_bytes += packet.size
+  @agenda.set(link, @network.next_arrival(link) else idle)
+  @follow_up(packet, outcome, edit meters)
+}
+
+fn Simulation.run_flow(edit self, index: Size, edit meters: Meters) {
+  edit flow = @flows[index]
+  if flow.acks.first() is some(ack) and ack.arrives_at <= @now {
+    flow.sender.on_ack(@now, ack.number)
+    flow.acks.pop_front()
+  }
+
+  while @flows[index].sender.send(@now) is some(transmission) {
+    packet = Packet { flow: index, number: transmission.number, size: @flows[index].packet_size }
+    meters.flows[index].sent += 1
+    @follow_up(packet, @network.send(@now, packet), edit meters)
+  }
+
+  @agenda.set(@link_count + index, @flows[index].next_event())
+}
+
+// Counts what happened to a packet, and schedules what comes of it.
+fn Simulation.follow_up(edit self, packet: Packet, outcome: Outcome, edit meters: Meters) {
+  match outcome {
+    :accepted(link, wait) => {
+      meters.links[link].add_accepted(wait)
+      @agenda.bring_forward(link, @network.next_arrival(link) else idle)
+    }
+    :dropped(link) => {
+      meters.links[link].dropped += 1
+      meters.flows[packet.flow].dropped += 1
+    }
+    :delivered => {
+      meters.flows[packet.flow].add_delivered(packet.waited)
+      edit flow = @flows[packet.flow]
+      arrives_at = @now + flow.return_delay
+      flow.acks.push_back(Ack { number: packet.number, arrives_at })
+      @agenda.bring_forward(@link_count + packet.flow, arrives_at)
+    }
+  }
+}
