@@ -1,0 +1,202 @@
+// A slow and obvious simulator, and the test that the real one agrees with it. It shares only the
+// senders. It keeps every event in one list, has an event for the end of each transmission, and
+// finds the ledger by looking at each packet.
+import ./meters { FlowMeter, LinkMeter, Meters }
+import ./network { Ledger }
+import ./scenario { ControllerKind, FlowSpec, LinkSpec, Scenario }
+import ./sender { Sender }
+import ./simulation { Simulation }
+import ./units { millisecond, second }
+
+type Parcel { flow: Size, number: Size, size: Int, step: Size = 0, waited: Int = 0 }
+
+type Happening =
+  | link_is_free(link: Size)
+  | arrival(link: Size, Parcel)
+  | ack(flow: Size, number: Size)
+  | wake(flow: Size)
+
+type Due { at: Int, what: Happening }
+
+fn Due.order(self) -> (Int, Int, Int, Int) {
+  match @what {
+    :link_is_free(link) => (@at, 0, link, 0)
+    :arrival(link, _) => (@at, 1, link, 0)
+    :ack(flow, number) => (@at, 2, flow, number)
+    :wake(flow) => (@at, 2, flow, Int.max_value())
+  }
+}
+
+type PlainLink { is_busy: Bool = false, waiting: List<Parcel> = [] }
+
+type Plain {
+  scenario: Scenario,
+  senders: List<Sender>,
+  links: List<PlainLink>,
+  meters: Meters,
+  pending: List<Due> = [],
+  now: Int = 0,
+  ledger: Ledger = Ledger { sent: 0, delivered: 0, dropped: 0, queued: 0, in_transit: 0 },
+}
+
+fn Plain.new(scenario: Scenario) -> Plain {
+  Plain {
+    scenario,
+    senders: scenario.flows.map(flow => Sender(flow.controller)),
+    links: scenario.links.map(_ => PlainLink {}),
+    meters: Meters { links: [], flows: [] },
+  }
+}
+
+fn Plain.run_until(edit self, end: Int) -> Meters {
+  @meters = Meters { links: @links.map(_ => LinkMeter {}), flows: @senders.map(_ => FlowMeter {}) }
+
+  loop {
+    @pending.retain(due => due.what is not :wake(_))
+    for flow, sender in @senders {
+      @pending.push(Due { at: max(sender.ready_at(), @now), what: :wake(flow) })
+    }
+
+    index = @pending.find_min_by(due => due.order()) else break
+    if @pending[index].order() >= (end, 1, 0, 0) { break }
+    due = @pending.remove(index)
+    @now = due.at
+    @handle(due.what)
+  }
+
+  @meters
+}
+
+fn Plain.handle(edit self, what: Happening) {
+  match what {
+    :link_is_free(link) => {
+      @links[link].is_busy = false
+      if not @links[link].waiting.is_empty() { @transmit(link, @links[link].waiting.remove(0)) }
+    }
+    :arrival(link, parcel) => {
+      @meters.links[link].carried_bytes += parcel.size
+      if parcel.step + 1 == @scenario.flows[parcel.flow].path.size {
+        @deliver(parcel)
+      } else {
+        @enter(Parcel { ..parcel, step: parcel.step + 1 })
+      }
+    }
+    :ack(flow, number) => {
+      @senders[flow].on_ack(@now, number)
+      @send(flow)
+    }
+    :wake(flow) => @send(flow)
+  }
+}
+
+fn Plain.send(edit self, flow: Size) {
+  while @senders[flow].send(@now) is some(sent) {
+    size = @scenario.flows[flow].packet
+    @ledger.sent += size
+    @meters.flows[flow].sent += 1
+    @enter(Parcel { flow, number: sent.number, size })
+  }
+}
+
+fn Plain.enter(edit self, parcel: Parcel) {
+  link = @scenario.flows[parcel.flow].path[parcel.step]
+  queued = @links[link].waiting.sum(other => other.size)
+  if @links[link].is_busy and queued + parcel.size > @scenario.links[link].queue {
+    @ledger.dropped += parcel.size
+    @meters.links[link].dropped += 1
+    @meters.flows[parcel.flow].dropped += 1
+    return
+  }
+
+  // It waits for the packet that's being sent, and then for each that's ahead of it.
+  free_at = @pending.first_where(due => due.what == :link_is_free(link))?.at else @now
+  wait = free_at - @now + @links[link].waiting.sum(other => @time_to_send(link, other))
+  edit meter = @meters.links[link]
+  meter.accepted += 1
+  meter.total_wait += wait
+  meter.max_wait = max(meter.max_wait, wait)
+
+  // The time of joining is subtracted here and that of leaving is added, to measure the real wait.
+  joined = Parcel { ..parcel, waited: parcel.waited - @now }
+  if @links[link].is_busy { @links[link].waiting.push(joined) } else { @transmit(link, joined) }
+}
+
+fn Plain.time_to_send(self, link: Size, parcel: Parcel) -> Int {
+  (parcel.size * 8 * second).ceil_div(@scenario.links[link].rate)
+}
+
+fn Plain.transmit(edit self, link: Size, parcel: Parcel) {
+  done_at = @now + @time_to_send(link, parcel)
+  @links[link].is_busy = true
+  @pending.push(Due { at: done_at, what: :link_is_free(link) })
+  @pending.push(Due {
+    at: done_at + @scenario.links[link].delay,
+    what: :arrival(link, Parcel { ..parcel, waited: parcel.waited + @now }),
+  })
+}
+
+fn Plain.deliver(edit self, parcel: Parcel) {
+  spec_of_flow = @scenario.flows[parcel.flow]
+  @ledger.delivered += parcel.size
+  @meters.flows[parcel.flow].delivered += 1
+  @meters.flows[parcel.flow].total_wait += parcel.waited
+  @pending.push(Due {
+    at: @now + spec_of_flow.return_delay,
+    what: :ack(parcel.flow, parcel.number),
+  })
+}
+
+fn Plain.full_ledger(self) -> Ledger {
+  Ledger {
+    ..@ledger,
+    queued: @links.sum(link => link.waiting.sum(parcel => parcel.size)),
+    in_transit: @pending.sum(due => if due.what is :arrival(_, parcel) { parcel.size } else { 0 }),
+  }
+}
+
+// Small choices make ties common. One rate is prime, so that its times need rounding.
+type Choice = Int where 0 <= it < 4
+type LinkChoice { rate: Choice, delay: Choice, queue: Choice }
+type FlowChoice { controller: ControllerKind, path: Choice, packet: Choice, delay: Choice }
+
+const paths: List<List<Size>> = [[0], [0, 1], [2, 1, 0], [1, 2]]
+
+fn LinkChoice.to_spec(self) -> LinkSpec {
+  LinkSpec {
+    name: "l",
+    rate: [400_000, 800_000, 999_983, 100_000][@rate],
+    delay: [5, 0, 10, 40][@delay] * millisecond,
+    queue: [4000, 0, 1000, 30_000][@queue],
+  }
+}
+
+fn FlowChoice.to_spec(self) -> FlowSpec {
+  FlowSpec {
+    name: "f",
+    controller: @controller,
+    path: paths[@path],
+    packet: [1000, 500, 1500, 999][@packet],
+    return_delay: [5, 0, 10, 80][@delay] * millisecond,
+  }
+}
+
+test "the simulation agrees with a plain one" (
+  links: [LinkChoice; 3],
+  first_flow: FlowChoice,
+  other_flows: [FlowChoice?; 3],
+) {
+  var flows: List<FlowSpec> = [first_flow.to_spec()]
+  flows.append(other_flows.filter_map(flow => flow.map(choice => choice.to_spec())))
+  scenario = Scenario {
+    duration: 2 * second,
+    warmup: 0,
+    links: links[..].map(link => link.to_spec()),
+    flows,
+  }
+
+  var real = Simulation(scenario), plain = Plain(scenario)
+  for end in 0..=scenario.duration by 250 * millisecond {
+    expect real.run_until(end) == plain.run_until(end)
+    expect real.ledger() == plain.full_ledger()
+  }
+}
