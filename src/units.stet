@@ -71,3 +71,10 @@ pub fn sending_time(size: PacketSize, rate: Rate) -> Time {
 
   (size * 8 * second + rate - 1) / rate
 }
+
+// Returns the bits per second that carry so many bytes in a span of time, rounded down.
+pub fn rate_of(bytes: Int, span: Time) -> Int {
+  require span > 0
+
+  Int(i128(bytes) * 8 * second / span)
+}

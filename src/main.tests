@@ -1,0 +1,59 @@
+// These tests run the real main on a simulated machine.
+import server/scenarios { CommandResult, run_command }
+
+// Of the first ten packets, one is sent at once, six wait from 1 to 6 ms, and three are dropped.
+// The run ends before any acknowledgment is back.
+const first_flight = """
+  run duration=40ms
+  link core rate=12Mbps delay=20ms queue=9kB
+  link spare rate=1Gbps delay=0s queue=0B
+  flow ann controller=loss path=core
+  """
+
+fn with_tool(scene: fn()) {
+  scenarios.run(main, autostart: false, files: [("first", first_flight)], scene)
+}
+
+test "a whole report, worked by hand" with scenarios {
+  expected = """
+    Measured from 0s to 0.04s
+
+    flow  controller  bottleneck        rate   fair share  of fair  queue delay  dropped
+    ann   loss        core        2.100 Mbps  12.000 Mbps    17.5%     3.000 ms  30.000%
+
+    link          rate   used  queue delay  max delay  dropped
+    core   12.000 Mbps  17.5%     3.000 ms   6.000 ms  30.000%
+    spare   1.000 Gbps   0.0%            -          -        -
+
+    whole run    sent  delivered  dropped  queued  in transit
+    bytes      15,000     10,500    4,500       0           0
+
+    """
+
+  with_tool(() => {
+    expect run_command("first") == CommandResult { stdout: expected }
+    expect run_command("-", input: first_flight) == CommandResult { stdout: expected }
+  })
+}
+
+test "the warmup is left out of the rates, but not of the bytes" with scenarios {
+  with_tool(() => {
+    // Three packets arrive in the last 15 ms, having waited 4, 5 and 6 ms.
+    output = run_command("-", input: first_flight.replace("=40ms", "=40ms warmup=25ms")).stdout
+    expect output.contains("2.400 Mbps  12.000 Mbps    20.0%     5.000 ms        -\n")
+    expect output.contains("15,000     10,500    4,500")
+  })
+}
+
+test "each mistake has its message and exit code" with scenarios {
+  with_tool(() => {
+    expect run_command("-", input: "\nrun")
+      == CommandResult { exit_code: 1, stderr: "proving-ground: line 2: duration is missing\n" }
+    expect run_command("-", input: "")
+      == CommandResult { exit_code: 1, stderr: "proving-ground: the scenario has no run line\n" }
+    expect run_command("x")
+      == CommandResult { exit_code: 2, stderr: "proving-ground: \"x\": no such file or folder\n" }
+    expect run_command("").exit_code == 2
+    expect run_command("--help").stdout.contains("usage")
+  })
+}

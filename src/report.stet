@@ -1,0 +1,78 @@
+// Runs a scenario, and words what was measured after its warmup.
+import unicode
+import ./fair { Share }
+import ./figures
+import ./meters { FlowMeter, LinkMeter }
+import ./network { Ledger }
+import ./scenario { FlowSpec, LinkSpec, Scenario }
+import ./simulation { Simulation }
+import ./units { Time }
+
+pub fn summary(scenario: Scenario) -> Text {
+  var simulation = Simulation(scenario)
+  _ = simulation.run_until(scenario.warmup)
+  meters = simulation.run_until(scenario.duration)
+  span = scenario.duration - scenario.warmup
+  shares =
+    fair.max_min(scenario.links.map(link => link.rate), scenario.flows.map(flow => flow.path[..]))
+
+  sections: List<Text> = [
+    "Measured from {figures.seconds(scenario.warmup)}s to {figures.seconds(scenario.duration)}s\n",
+    flow_table(scenario, meters.flows, shares, span),
+    link_table(scenario.links, meters.links, span),
+    ledger_table(simulation.ledger()),
+  ]
+
+  sections.join("\n")
+}
+
+fn flow_table(scenario: Scenario, meters: [FlowMeter], shares: [Share], span: Time) -> Text {
+  var rows: List<List<Text>> = [
+    ["flow", "controller", "bottleneck", "rate", "fair share", "of fair", "queue delay", "dropped"],
+  ]
+
+  for index, flow in scenario.flows {
+    meter = meters[index]
+    share = shares[index]
+    rate = units.rate_of(meter.delivered * flow.packet, span)
+    rows.push([
+      flow.name,
+      flow.controller.name,
+      scenario.links[share.bottleneck].name,
+      figures.rate(rate),
+      figures.rate(share.rate),
+      figures.percent(rate, share.rate),
+      figures.mean_delay(meter.total_wait, meter.delivered),
+      figures.percent(meter.dropped, meter.sent, places: 3),
+    ])
+  }
+
+  unicode.format_table(rows, [:left, :left, :left, :right, :right, :right, :right, :right])
+}
+
+fn link_table(links: [LinkSpec], meters: [LinkMeter], span: Time) -> Text {
+  var rows: List<List<Text>> = [["link", "rate", "used", "queue delay", "max delay", "dropped"]]
+  for index, link in links {
+    meter = meters[index]
+    rows.push([
+      link.name,
+      figures.rate(link.rate),
+      figures.percent(units.rate_of(meter.carried_bytes, span), link.rate),
+      figures.mean_delay(meter.total_wait, meter.accepted),
+      if meter.accepted == 0 { figures.unknown } else { figures.delay(meter.max_wait) },
+      figures.percent(meter.dropped, meter.accepted + meter.dropped, places: 3),
+    ])
+  }
+
+  unicode.format_table(rows, [:left, :right, :right, :right, :right, :right])
+}
+
+fn ledger_table(ledger: Ledger) -> Text {
+  counts = [ledger.sent, ledger.delivered, ledger.dropped, ledger.queued, ledger.in_transit]
+  var row: List<Text> = ["bytes"]
+  for count in counts { row.push(count.with_commas()) }
+  unicode.format_table(
+    [["whole run", "sent", "delivered", "dropped", "queued", "in transit"], row],
+    [:left, :right, :right, :right, :right, :right],
+  )
+}
