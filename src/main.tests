@@ -57,3 +57,18 @@ test "each mistake has its message and exit code" with scenarios {
     expect run_command("--help").stdout.contains("usage")
   })
 }
+
+test "the seed alone decides a run's chances" with scenarios {
+  contest = """
+    link l rate=1Mbps delay=10ms queue=6kB
+    flow a controller=loss path=l
+    flow b controller=loss path=l
+    run duration=5s
+    """
+
+  with_tool(() => {
+    usual = run_command("-", input: contest)
+    expect run_command("-", input: "{contest} seed=1") == usual
+    expect run_command("-", input: "{contest} seed=2").stdout != usual.stdout
+  })
+}

@@ -3,6 +3,7 @@ import ./scenario { ControllerKind, FlowSpec, LinkSpec, Scenario }
 import ./units { Kind, PacketSize, QueueSize, Rate, Time }
 
 const default_packet = 1500
+const default_seed = 1
 const name_characters = ascii_set_where(c => c is 'a'..='z' | 'A'..='Z' | '0'..='9' | '_' | '-')
 
 // What's wrong with a scenario. It has no line if something is missing from the whole file.
@@ -25,10 +26,16 @@ pub fn parse(text: Str) -> Scenario fails Invalid {
     fail Invalid { line: none, message: "the scenario has no flows" }
   }
 
-  Scenario { duration: run.duration, warmup: run.warmup, links: draft.links, flows: draft.flows }
+  Scenario {
+    duration: run.duration,
+    warmup: run.warmup,
+    seed: run.seed,
+    links: draft.links,
+    flows: draft.flows,
+  }
 }
 
-type Run { duration: Time, warmup: Time }
+type Run { duration: Time, warmup: Time, seed: Int }
 
 // The lines that have been read so far.
 type Draft {
@@ -51,14 +58,14 @@ fn Draft.add_line(edit self, words: [Str]) {
 
 fn Draft.add_run(edit self, words: [Str]) {
   if @run is not none { fail Mistake { message: "there is already a run line" } }
-  fields = Fields(words, ["duration", "warmup"])
+  fields = Fields(words, ["duration", "warmup", "seed"])
   duration = fields.time("duration")
   warmup = fields.time("warmup", fallback: 0)
   if warmup >= duration {
     fail Mistake { message: "duration must be longer than warmup" }
   }
 
-  @run = Run { duration, warmup }
+  @run = Run { duration, warmup, seed: fields.whole_number("seed", fallback: default_seed) }
 }
 
 fn Draft.add_link(edit self, name: Str, words: [Str]) {
@@ -79,7 +86,7 @@ fn Draft.add_link(edit self, name: Str, words: [Str]) {
 
 fn Draft.add_flow(edit self, name: Str, words: [Str]) {
   check_name(name, is_taken: @flow_names.has(name))
-  fields = Fields(words, ["controller", "path", "packet", "extra-rtt"])
+  fields = Fields(words, ["controller", "path", "packet", "extra-rtt", "jitter"])
   controller = ControllerKind.from_name(fields.text("controller")) else {
     choices = ControllerKind.all.map(kind => kind.name).join(", ")
     fail Mistake { message: "controller must be one of: {choices}" }
@@ -94,8 +101,14 @@ fn Draft.add_flow(edit self, name: Str, words: [Str]) {
       else fail Mistake { message: "extra-rtt and the path's delays must add up to at most 86400s" }
   }
 
+  // With exact timing, a full queue can favor whichever flow's packets happen to come just after a
+  // departure, for a whole run. One packet's time of noise is enough to stop that (Floyd and
+  // Jacobson, "On Traffic Phase Effects in Packet-Switched Gateways").
+  slowest_rate = path.map(link => @links[link].rate).min() else panic("a path has a link")
+  jitter = fields.time("jitter", fallback: units.sending_time(packet, slowest_rate))
+
   @flow_names.add(name)
-  @flows.push(FlowSpec { name, controller, path, packet, return_delay })
+  @flows.push(FlowSpec { name, controller, path, packet, return_delay, jitter })
 }
 
 fn Draft.read_path(self, text: Str) -> List<Size> {
@@ -161,6 +174,12 @@ fn Fields.queue_size(self, key: Str) -> QueueSize {
 fn Fields.packet_size(self, key: Str, fallback: PacketSize) -> PacketSize {
   if not @values.has(key) { return fallback }
   units.parse_packet_size(@text(key)) else fail bad_value(key, :packet)
+}
+
+fn Fields.whole_number(self, key: Str, fallback: Int) -> Int {
+  if not @values.has(key) { return fallback }
+  @text(key).to_int()
+    else fail Mistake { message: "{key} must be a whole number of at most 64 bits" }
 }
 
 fn bad_value(key: Str, kind: Kind) -> Mistake {

@@ -2,21 +2,25 @@ import ./units { millisecond, second }
 
 const sample = """
   # Two links in a row.
-  run duration=10s warmup=2s
+  run duration=10s warmup=2s seed=7
 
   link near rate=10Mbps delay=5ms queue=30kB
   link far  queue=0B delay=1ms rate=1Gbps  # The order of the fields is free.
   flow a controller=loss path=far,near packet=500B extra-rtt=20ms
-  flow b controller=loss path=near
+  flow b controller=loss path=near jitter=0s
   """
 
 test "a scenario is read in full" {
   scenario = parse(sample)
-  expect (scenario.duration, scenario.warmup) == (10 * second, 2 * second)
+  expect (scenario.duration, scenario.warmup, scenario.seed) == (10 * second, 2 * second, 7)
   expect scenario.links.map(link => (link.name, link.rate, link.delay, link.queue))
     == [("near", 10_000_000, 5 * millisecond, 30_000), ("far", 1_000_000_000, millisecond, 0)]
   expect scenario.flows.map(flow => (flow.name, flow.path, flow.packet, flow.return_delay))
     == [("a", [1, 0], 500, 26 * millisecond), ("b", [0], 1500, 5 * millisecond)]
+}
+
+test "jitter is one packet's time on the slowest link, unless it's given" {
+  expect parse(sample).flows.map(flow => flow.jitter) == [400 * units.microsecond, 0]
 }
 
 // Returns the complaint about a line that follows one good link and one good flow.
@@ -41,6 +45,7 @@ test "a malformed line is refused" {
 
 test "a bad value is refused" {
   expect complaint("run duration=5") == "duration must be {Kind.time.expected}"
+  expect complaint("run duration=1s seed=x") == "seed must be a whole number of at most 64 bits"
   expect complaint("link m rate=0bps") == "rate must be {Kind.rate.expected}"
   expect complaint("link m rate=1Mbps delay=0s queue=") == "queue must be {Kind.queue.expected}"
   expect complaint("flow g controller=loss path=l packet=1B")

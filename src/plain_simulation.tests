@@ -1,6 +1,7 @@
 // A slow and obvious simulator, and the test that the real one agrees with it. It shares only the
 // senders. It keeps every event in one list, has an event for the end of each transmission, and
 // finds the ledger by looking at each packet.
+import random { Rng }
 import ./meters { FlowMeter, LinkMeter, Meters }
 import ./network { Ledger }
 import ./scenario { ControllerKind, FlowSpec, LinkSpec, Scenario }
@@ -32,6 +33,7 @@ type PlainLink { is_busy: Bool = false, waiting: List<Parcel> = [] }
 type Plain {
   scenario: Scenario,
   senders: List<Sender>,
+  flow_rngs: List<Rng>,
   links: List<PlainLink>,
   meters: Meters,
   pending: List<Due> = [],
@@ -43,6 +45,7 @@ fn Plain.new(scenario: Scenario) -> Plain {
   Plain {
     scenario,
     senders: scenario.flows.map(flow => Sender(flow.controller)),
+    flow_rngs: List.filled_by(scenario.flows.size, flow => scenario.flow_rng(flow)),
     links: scenario.links.map(_ => PlainLink {}),
     meters: Meters { links: [], flows: [] },
   }
@@ -136,14 +139,17 @@ fn Plain.transmit(edit self, link: Size, parcel: Parcel) {
 }
 
 fn Plain.deliver(edit self, parcel: Parcel) {
-  spec_of_flow = @scenario.flows[parcel.flow]
   @ledger.delivered += parcel.size
   @meters.flows[parcel.flow].delivered += 1
   @meters.flows[parcel.flow].total_wait += parcel.waited
-  @pending.push(Due {
-    at: @now + spec_of_flow.return_delay,
-    what: :ack(parcel.flow, parcel.number),
-  })
+
+  flow = @scenario.flows[parcel.flow]
+  var at = @now + flow.return_delay + @flow_rngs[parcel.flow].below(flow.jitter + 1)
+  for due in @pending {
+    if due.what is :ack(other, _) and other == parcel.flow { at = max(at, due.at) }
+  }
+
+  @pending.push(Due { at, what: :ack(parcel.flow, parcel.number) })
 }
 
 fn Plain.full_ledger(self) -> Ledger {
@@ -157,7 +163,14 @@ fn Plain.full_ledger(self) -> Ledger {
 // Small choices make ties common. One rate is prime, so that its times need rounding.
 type Choice = Int where 0 <= it < 4
 type LinkChoice { rate: Choice, delay: Choice, queue: Choice }
-type FlowChoice { controller: ControllerKind, path: Choice, packet: Choice, delay: Choice }
+
+type FlowChoice {
+  controller: ControllerKind,
+  path: Choice,
+  packet: Choice,
+  delay: Choice,
+  jitter: Choice,
+}
 
 const paths: List<List<Size>> = [[0], [0, 1], [2, 1, 0], [1, 2]]
 
@@ -177,10 +190,12 @@ fn FlowChoice.to_spec(self) -> FlowSpec {
     path: paths[@path],
     packet: [1000, 500, 1500, 999][@packet],
     return_delay: [5, 0, 10, 80][@delay] * millisecond,
+    jitter: [0, 0, 3, 50][@jitter] * millisecond,
   }
 }
 
 test "the simulation agrees with a plain one" (
+  seed: Int,
   links: [LinkChoice; 3],
   first_flow: FlowChoice,
   other_flows: [FlowChoice?; 3],
@@ -190,6 +205,7 @@ test "the simulation agrees with a plain one" (
   scenario = Scenario {
     duration: 2 * second,
     warmup: 0,
+    seed,
     links: links[..].map(link => link.to_spec()),
     flows,
   }

@@ -1,8 +1,18 @@
 // What the user asks to have simulated.
+import random { Rng }
 import ./units { PacketSize, QueueSize, Rate, Time }
 
-pub data Scenario { duration: Time, warmup: Time, links: List<LinkSpec>, flows: List<FlowSpec> }
-  where warmup < duration
+pub data Scenario {
+  duration: Time,
+  warmup: Time,
+  seed: Int,
+  links: List<LinkSpec>,
+  flows: List<FlowSpec>,
+} where warmup < duration
+
+// Each flow has random numbers of its own, so that its jitter doesn't depend on the others'
+// traffic.
+pub fn Scenario.flow_rng(self, flow: Size) -> Rng { random.stream(@seed, flow) }
 
 pub data LinkSpec { name: Text, rate: Rate, delay: Time, queue: QueueSize }
 
@@ -12,6 +22,7 @@ pub data FlowSpec {
   path: Route,
   packet: PacketSize,
   return_delay: Time,  // How long an acknowledgment takes to get back to the sender.
+  jitter: Time,        // The most that is added to that at random.
 }
 
 // The links that a flow crosses, in order, as positions in the scenario's list.

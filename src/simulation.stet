@@ -2,11 +2,12 @@
 //
 // A packet costs one event for each link and one for its acknowledgment. Of events at the same
 // time, the links' come first and then the flows', each in the scenario's order.
+import random { Rng }
 import ./agenda { Agenda, idle }
 import ./link { Packet }
 import ./meters { Meters }
 import ./network { Ledger, Network, Outcome }
-import ./scenario { Scenario }
+import ./scenario { FlowSpec, Scenario }
 import ./sender { Sender }
 import ./units { PacketSize, Time }
 
@@ -17,7 +18,27 @@ type Flow {
   sender: Sender,
   packet_size: PacketSize,
   return_delay: Time,
+  jitter: Time,
+  rng: Rng,
   acks: Deque<Ack> = Deque(),
+}
+
+fn Flow.new(plan: FlowSpec, rng: Rng) -> Flow {
+  Flow {
+    sender: Sender(plan.controller),
+    packet_size: plan.packet,
+    return_delay: plan.return_delay,
+    jitter: plan.jitter,
+    rng,
+  }
+}
+
+// Sends an acknowledgment back, and returns when it will arrive. It never overtakes another.
+fn Flow.acknowledge(edit self, now: Time, number: Size) -> Int {
+  unhindered = now + @return_delay + @rng.below(@jitter + 1)
+  arrives_at = max(unhindered, @acks.last()?.arrives_at else now)
+  @acks.push_back(Ack { number, arrives_at })
+  arrives_at
 }
 
 fn Flow.next_event(self) -> Int { min(@acks.first()?.arrives_at else idle, @sender.ready_at()) }
@@ -32,13 +53,10 @@ pub type Simulation {
 
 pub fn Simulation.new(scenario: Scenario) -> Simulation {
   link_count = scenario.links.size
-  flows = scenario.flows.map(spec => {
-    Flow {
-      sender: Sender(spec.controller),
-      packet_size: spec.packet,
-      return_delay: spec.return_delay,
-    }
-  })
+  flows = List.filled_by(
+    scenario.flows.size,
+    index => Flow(scenario.flows[index], scenario.flow_rng(index)),
+  )
 
   var agenda = Agenda(link_count + flows.size)
   for index, flow in flows { agenda.set(link_count + index, flow.next_event()) }
@@ -107,9 +125,7 @@ fn Simulation.follow_up(edit self, packet: Packet, outcome: Outcome, edit meters
     }
     :delivered => {
       meters.flows[packet.flow].add_delivered(packet.waited)
-      edit flow = @flows[packet.flow]
-      arrives_at = @now + flow.return_delay
-      flow.acks.push_back(Ack { number: packet.number, arrives_at })
+      arrives_at = @flows[packet.flow].acknowledge(@now, packet.number)
       @agenda.bring_forward(@link_count + packet.flow, arrives_at)
     }
   }

@@ -6,7 +6,7 @@ test "the first round trips of a flow, worked by hand" {
   var simulation = Simulation(parser.parse("""
     run duration=1s
     link l rate=12Mbps delay=20ms queue=1MB
-    flow f controller=loss path=l
+    flow f controller=loss path=l jitter=0s
     """))
 
   // Ten packets are sent at once, take a millisecond each, and arrive from 21 ms to 30 ms.

@@ -1,0 +1,52 @@
+// Whole runs, held against what is known of these controllers from theory and from real networks.
+import ./parser
+import ./simulation { Simulation }
+import ./units { microsecond }
+
+// What a run gave after its warmup, in kbit/s for each flow, and in microseconds at the first link.
+type Standing { rates: List<Int>, mean_delay: Int, dropped: Int }
+
+fn contest(text: Str) -> Standing {
+  scenario = parser.parse(text)
+  var simulation = Simulation(scenario)
+  _ = simulation.run_until(scenario.warmup)
+  meters = simulation.run_until(scenario.duration)
+  link = meters.links[0]
+  Standing {
+    rates: List.filled_by(scenario.flows.size, flow => {
+      bytes = meters.flows[flow].delivered * scenario.flows[flow].packet
+      units.rate_of(bytes, scenario.duration - scenario.warmup) / 1000
+    }),
+    mean_delay: Int(link.total_wait / link.accepted) / microsecond,
+    dropped: link.dropped,
+  }
+}
+
+// A packet takes 1 ms to send, and the path holds 40 of them.
+fn on_one_link(queue: Str, flows: [Str]) -> Standing {
+  var text = "run duration=60s warmup=20s\nlink l rate=12Mbps delay=19.5ms queue={queue}\n"
+  for index, flow in flows { text.add("flow f{index} path=l controller={flow}\n") }
+  contest(text)
+}
+
+test "a loss-driven flow fills a link whose queue holds a round trip's worth" {
+  standing = on_one_link("66kB", ["loss"])
+  expect standing.rates[0] >= 11_950
+  expect 20_000 <= standing.mean_delay <= 30_000
+}
+
+test "with a tiny queue, the sawtooth averages about three quarters of the link" {
+  expect 8700 <= on_one_link("3kB", ["loss"]).rates[0] <= 9900
+}
+
+test "equal loss-driven flows share evenly" {
+  expect on_one_link("60kB", ["loss", "loss"]).rates.all(rate => 5000 <= rate <= 7000)
+}
+
+test "the shorter round trip wins, whatever the phase between the flows" {
+  extra = each(80_000, 80_250, 80_500, 80_750)
+  rates = on_one_link("60kB", ["loss", "loss extra-rtt={extra}us"]).rates
+
+  // The round trips are 1 to 3, and theory puts the advantage at no more than the square of that.
+  expect 3 * rates[1] / 2 <= rates[0] <= 9 * rates[1]
+}
