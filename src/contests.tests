@@ -50,3 +50,13 @@ test "the shorter round trip wins, whatever the phase between the flows" {
   // The round trips are 1 to 3, and theory puts the advantage at no more than the square of that.
   expect 3 * rates[1] / 2 <= rates[0] <= 9 * rates[1]
 }
+
+test "a delay-driven flow fills a link with a few packets queued, and loses none" {
+  standing = on_one_link("300kB", ["delay"])
+  expect standing.rates[0] >= 11_950 and standing.dropped == 0
+  expect 1000 <= standing.mean_delay <= 5000
+}
+
+test "in a deep queue, a loss-driven flow starves a delay-driven one" {
+  expect on_one_link("300kB", ["delay", "loss"]).rates[0] < 1200
+}

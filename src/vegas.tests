@@ -1,0 +1,41 @@
+import ./units { millisecond }
+
+fn Vegas.acknowledge(edit self, number: Size, rtt_ms: Int, lost: Size = 0) -> Int {
+  rtt = rtt_ms * millisecond
+  @on_ack(Feedback { now: rtt, number, rtt, lost, sent_count: number + 20 })
+  @window
+}
+
+// With a window of 20 and a round trip of 100 ms, each 5 ms of delay is one queued packet.
+fn settled(base_ms: Int) -> Vegas {
+  Vegas { window: 20, is_starting: false, base_rtt: base_ms * millisecond }
+}
+
+test "the window moves to keep two to four packets queued" {
+  (base_ms, window) = each((100, 21), (91, 21), (90, 20), (80, 20), (75, 19), (10, 19))
+  var vegas = settled(base_ms)
+  expect vegas.acknowledge(0, 100) == window
+}
+
+test "it moves once each round, by the round's lowest delay" {
+  var vegas = settled(100)
+  expect vegas.acknowledge(0, 100) == 21
+  expect vegas.acknowledge(1, 100) == 21
+  expect vegas.acknowledge(19, 500) == 21
+  expect vegas.acknowledge(20, 500) == 22
+  expect vegas.acknowledge(40, 500) == 21
+}
+
+test "the start ends when a queue appears, and gives back what's queued" {
+  var vegas = Vegas { window: 39 }
+  expect vegas.acknowledge(0, 100) == 40
+  expect vegas.acknowledge(20, 200) == 22
+  expect vegas.acknowledge(21, 200) == 22
+}
+
+test "a flight's losses take a quarter off, once" {
+  var vegas = settled(100)
+  expect vegas.acknowledge(1, 100, lost: 1) == 15
+  expect vegas.acknowledge(20, 100, lost: 5) == 15
+  expect vegas.acknowledge(22, 100, lost: 1) == 11
+}
