@@ -14,7 +14,7 @@ type Parcel { flow: Size, number: Size, size: Int, step: Size = 0, waited: Int =
 type Happening =
   | link_is_free(link: Size)
   | arrival(link: Size, Parcel)
-  | ack(flow: Size, number: Size)
+  | ack(flow: Size, number: Size, held_for: Int)
   | wake(flow: Size)
 
 type Due { at: Int, what: Happening }
@@ -23,7 +23,7 @@ fn Due.order(self) -> (Int, Int, Int, Int) {
   match @what {
     :link_is_free(link) => (@at, 0, link, 0)
     :arrival(link, _) => (@at, 1, link, 0)
-    :ack(flow, number) => (@at, 2, flow, number)
+    :ack(flow, number, _) => (@at, 2, flow, number)
     :wake(flow) => (@at, 2, flow, Int.max_value())
   }
 }
@@ -84,8 +84,8 @@ fn Plain.handle(edit self, what: Happening) {
         @enter(Parcel { ..parcel, step: parcel.step + 1 })
       }
     }
-    :ack(flow, number) => {
-      @senders[flow].on_ack(@now, number)
+    :ack(flow, number, held_for) => {
+      @senders[flow].on_ack(@now, number, held_for)
       @send(flow)
     }
     :wake(flow) => @send(flow)
@@ -146,10 +146,11 @@ fn Plain.deliver(edit self, parcel: Parcel) {
   flow = @scenario.flows[parcel.flow]
   var at = @now + flow.return_delay + @flow_rngs[parcel.flow].below(flow.jitter + 1)
   for due in @pending {
-    if due.what is :ack(other, _) and other == parcel.flow { at = max(at, due.at) }
+    if due.what is :ack(other, _, _) and other == parcel.flow { at = max(at, due.at) }
   }
 
-  @pending.push(Due { at, what: :ack(parcel.flow, parcel.number) })
+  held_for = at - flow.return_delay - @now
+  @pending.push(Due { at, what: :ack(parcel.flow, parcel.number, held_for) })
 }
 
 fn Plain.full_ledger(self) -> Ledger {

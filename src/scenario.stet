@@ -22,7 +22,7 @@ pub data FlowSpec {
   path: Route,
   packet: PacketSize,
   return_delay: Time,  // How long an acknowledgment takes to get back to the sender.
-  jitter: Time,        // The most that is added to that at random.
+  jitter: Time,        // The longest that the receiver holds one back, at random.
 }
 
 // The links that a flow crosses, in order, as positions in the scenario's list.

@@ -63,8 +63,9 @@ pub fn Sender.send(edit self, now: Time) -> Transmission? {
   packet
 }
 
-// Acknowledgments have to come in the order of their numbers.
-pub fn Sender.on_ack(edit self, now: Time, number: Size) {
+// Acknowledgments have to come in the order of their numbers. As in QUIC, each says how long the
+// receiver held it back, so that a controller doesn't take that time for the network's.
+pub fn Sender.on_ack(edit self, now: Time, number: Size, held_for: Time = 0) {
   require @sent_count - @in_flight() <= number < @sent_count
 
   // Every packet after this one is still in flight.
@@ -78,10 +79,16 @@ pub fn Sender.on_ack(edit self, now: Time, number: Size) {
     @outstanding.pop_front()
   }
 
-  rtt = now - sent.at
-  smoothed_rtt = (7 * (@smoothed_rtt else rtt) + rtt) / 8
+  waited = now - sent.at
+  smoothed_rtt = (7 * (@smoothed_rtt else waited) + waited) / 8
   @smoothed_rtt = smoothed_rtt
   @probe_timeout = 2 * smoothed_rtt
   @quiet_since = now
-  @controller.on_ack(Feedback { now, number, rtt, lost, sent_count: @sent_count })
+  @controller.on_ack(Feedback {
+    now,
+    number,
+    rtt: waited - held_for,
+    lost,
+    sent_count: @sent_count,
+  })
 }

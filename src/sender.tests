@@ -78,3 +78,16 @@ test "in any history, new data fits in the window" (kind: ControllerKind, steps:
     expect sender.in_flight() == unanswered.size
   }
 }
+
+test "time that the receiver held an acknowledgment isn't taken for a queue" {
+  var sender = Sender(:delay)
+  _ = sender.burst(0)
+  sender.on_ack(100 * millisecond, 0)
+  _ = sender.burst(100 * millisecond)
+  for number in 1..10 {
+    sender.on_ack(300 * millisecond, number, held_for: 200 * millisecond)
+  }
+
+  sender.on_ack(300 * millisecond, 10, held_for: 100 * millisecond)
+  expect sender.window() == 21
+}

@@ -12,7 +12,7 @@ import ./sender { Sender }
 import ./units { PacketSize, Time }
 
 // An acknowledgment on its way back. It's never queued or lost.
-data Ack { number: Size, arrives_at: Int }
+data Ack { number: Size, held_for: Int, arrives_at: Int }
 
 type Flow {
   sender: Sender,
@@ -37,7 +37,7 @@ fn Flow.new(plan: FlowSpec, rng: Rng) -> Flow {
 fn Flow.acknowledge(edit self, now: Time, number: Size) -> Int {
   unhindered = now + @return_delay + @rng.below(@jitter + 1)
   arrives_at = max(unhindered, @acks.last()?.arrives_at else now)
-  @acks.push_back(Ack { number, arrives_at })
+  @acks.push_back(Ack { number, held_for: arrives_at - (now + @return_delay), arrives_at })
   arrives_at
 }
 
@@ -99,7 +99,7 @@ fn Simulation.run_link(edit self, link: Size, edit meters: Meters) {
 fn Simulation.run_flow(edit self, index: Size, edit meters: Meters) {
   edit flow = @flows[index]
   if flow.acks.first() is some(ack) and ack.arrives_at <= @now {
-    flow.sender.on_ack(@now, ack.number)
+    flow.sender.on_ack(@now, ack.number, ack.held_for)
     flow.acks.pop_front()
   }
 

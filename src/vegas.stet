@@ -10,7 +10,7 @@ pub type Vegas {
   pub readonly window: Window = initial_window,
   is_starting: Bool = true,
   base_rtt: Time = max_time,  // The lowest ever seen, which is taken to have had no queue.
-  round_rtt: Time = max_time,  // The lowest in this round, so that jitter isn't taken for a queue.
+  round_rtt: Time = max_time,  // The lowest in this round, so that a burst isn't taken for a queue.
   round_end: Size = 0,  // The round ends when this packet or a later one is acknowledged.
   flight_end: Size = 0,  // Packets below this number were sent before the last cut for a loss.
 }
