@@ -60,3 +60,18 @@ test "a delay-driven flow fills a link with a few packets queued, and loses none
 test "in a deep queue, a loss-driven flow starves a delay-driven one" {
   expect on_one_link("300kB", ["delay", "loss"]).rates[0] < 1200
 }
+
+test "a bandwidth-modeling flow nearly fills a link, and leaves a deep queue almost empty" {
+  standing = on_one_link("300kB", ["bandwidth"])
+  expect standing.rates[0] >= 11_400 and standing.dropped == 0
+  expect standing.mean_delay <= 5000
+}
+
+test "bandwidth-modeling flows share about evenly" {
+  expect on_one_link("300kB", ["bandwidth", "bandwidth"]).rates.all(rate => 4800 <= rate <= 7200)
+}
+
+test "a bandwidth-modeling flow beats a loss-driven one in a shallow queue, but not a deep one" {
+  expect on_one_link("15kB", ["bandwidth", "loss"]).rates[0] > 9000
+  expect on_one_link("600kB", ["bandwidth", "loss"]).rates[0] < 6000
+}

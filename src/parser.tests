@@ -50,7 +50,7 @@ test "a bad value is refused" {
   expect complaint("link m rate=1Mbps delay=0s queue=") == "queue must be {Kind.queue.expected}"
   expect complaint("flow g controller=loss path=l packet=1B")
     == "packet must be {Kind.packet.expected}"
-  expect complaint("flow g controller=cubic") == "controller must be one of: loss, delay"
+  expect complaint("flow g controller=cubic") == "controller must be one of: loss, delay, bandwidth"
 }
 
 test "values that don't fit together are refused" {

@@ -1,5 +1,15 @@
+import ./feedback { Delivery }
+
 fn Reno.acknowledge(edit self, number: Size, sent_count: Size, lost: Size = 0) -> Int {
-  @on_ack(Feedback { now: 1, number, rtt: 1, lost, sent_count })
+  @on_ack(Feedback {
+    now: 1,
+    number,
+    rtt: 1,
+    lost,
+    sent_count,
+    delivery: Delivery { packets: 1, span: 1 },
+  })
+
   @window
 }
 

@@ -28,4 +28,4 @@ pub data FlowSpec {
 // The links that a flow crosses, in order, as positions in the scenario's list.
 pub type Route = List<Size> where it.size > 0
 
-pub type ControllerKind = loss | delay
+pub type ControllerKind = loss | delay | bandwidth

@@ -6,7 +6,7 @@
 // whole window is lost, none comes, and the sender prompts one with a probe, which repeats old
 // data.
 import ./controller { Controller }
-import ./feedback { Feedback, Window }
+import ./feedback { Delivery, Feedback, Window }
 import ./scenario { ControllerKind }
 import ./units { Time }
 
@@ -15,12 +15,17 @@ const first_probe_timeout = units.second
 pub data Transmission { number: Size, is_probe: Bool }
 
 // What's remembered of a packet until it's acknowledged or known to be lost.
-data Sent { at: Time }
+data Sent { at: Time, progress: Progress }
+
+// How many packets had been acknowledged by a certain time. Two of these give a delivery rate.
+data Progress { acknowledged: Size, at: Time }
 
 pub type Sender {
   controller: Controller,
   outstanding: Deque<Sent> = Deque(),  // The latest packets, oldest first.
   sent_count: Size = 0,
+  progress: Progress = Progress { acknowledged: 0, at: 0 },
+  paced_until: Int = 0,
   smoothed_rtt: Time? = none,
   quiet_since: Time = 0,  // When a packet was last sent or acknowledged.
   probe_timeout: Int = first_probe_timeout,
@@ -35,7 +40,7 @@ fn Sender.has_room(self) -> Bool { @in_flight() < @window() }
 
 // The earliest time at which `send` gives a packet, unless an acknowledgment comes first.
 pub fn Sender.ready_at(self) -> Int {
-  if @has_room() { @quiet_since } else { @quiet_since + @probe_timeout }
+  if @has_room() { max(@paced_until, @quiet_since) } else { @quiet_since + @probe_timeout }
 }
 
 // Returns the next packet, if it's time for one.
@@ -57,7 +62,11 @@ pub fn Sender.send(edit self, now: Time) -> Transmission? {
   if now < @ready_at() { return none }
   packet = Transmission { number: @sent_count, is_probe: not @has_room() }
   if packet.is_probe { @probe_timeout *= 2 }
-  @outstanding.push_back(Sent { at: now })
+
+  // Time with nothing in flight says nothing about how fast the path delivers.
+  if @outstanding.is_empty() { @progress.at = now }
+  @outstanding.push_back(Sent { at: now, progress: @progress })
+  @paced_until = now + @controller.pacing_gap()
   @sent_count += 1
   @quiet_since = now
   packet
@@ -84,11 +93,19 @@ pub fn Sender.on_ack(edit self, now: Time, number: Size, held_for: Time = 0) {
   @smoothed_rtt = smoothed_rtt
   @probe_timeout = 2 * smoothed_rtt
   @quiet_since = now
+
+  @progress = Progress { acknowledged: @progress.acknowledged + 1, at: now - held_for }
+  delivery = Delivery {
+    packets: @progress.acknowledged - sent.progress.acknowledged,
+    span: @progress.at - sent.progress.at,
+  }
+
   @controller.on_ack(Feedback {
     now,
     number,
     rtt: waited - held_for,
     lost,
     sent_count: @sent_count,
+    delivery,
   })
 }

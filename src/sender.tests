@@ -91,3 +91,14 @@ test "time that the receiver held an acknowledgment isn't taken for a queue" {
   sender.on_ack(300 * millisecond, 10, held_for: 100 * millisecond)
   expect sender.window() == 21
 }
+
+test "a paced sender spreads its packets, though its window has room" {
+  var sender = Sender(:bandwidth)
+  _ = sender.burst(0)
+  for number in 0..10 { sender.on_ack(230 * millisecond, number) }
+
+  // Ten packets were delivered in 230 ms, and the start paces at 23/8 of that.
+  expect sender.burst(230 * millisecond) == [10]
+  expect sender.ready_at() == 238 * millisecond
+  expect sender.burst(238 * millisecond) == [11]
+}

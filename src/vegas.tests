@@ -1,8 +1,10 @@
+import ./feedback { Delivery }
 import ./units { millisecond }
 
 fn Vegas.acknowledge(edit self, number: Size, rtt_ms: Int, lost: Size = 0) -> Int {
   rtt = rtt_ms * millisecond
-  @on_ack(Feedback { now: rtt, number, rtt, lost, sent_count: number + 20 })
+  delivery = Delivery { packets: 1, span: rtt }
+  @on_ack(Feedback { now: rtt, number, rtt, lost, sent_count: number + 20, delivery })
   @window
 }
 

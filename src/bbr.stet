@@ -1,0 +1,158 @@
+// The bandwidth-modeling controller, after the first BBR. It models the path by its best recent
+// delivery rate and its lowest recent round trip, and paces its packets at about that rate. Its
+// window, twice what the model says the path holds, is only a backstop. A loss doesn't slow it.
+//
+// A rate is kept as the gap between packets, in picoseconds, so a higher rate is a smaller number.
+import ./feedback { Feedback, Window, initial_window }
+import ./units { Time, max_time, millisecond, second }
+
+// Gains are in eighths.
+const unit_gain = 8
+const startup_gain = 23
+const drain_gain = 3
+const cruise_window_gain = 16
+const cruise_gains = [10, 6, 8, 8, 8, 8, 8, 8]
+
+const rate_memory = 10  // Round trips.
+const rtt_memory = 10 * second
+const flat_rounds_to_end_startup = 3
+const rtt_probe_time = 200 * millisecond
+const smallest_window = 4
+
+type Mode =
+  | startup                              // Doubles the rate each round trip, until it stops rising.
+  | drain                                // Empties the queue that the startup made.
+  | cruise(phase: Size, since: Time)     // Cycles through the cruise gains, to look for more room.
+  | empty_path                           // Waits for the flight to shrink to the smallest window.
+  | probe_rtt(until: Int, packet: Size)  // Stays there until that time and that acknowledgment.
+
+pub type Bbr {
+  mode: Mode = :startup,
+  allowance: Window = initial_window,
+  pub readonly pacing_gap: Int = 0,  // The first window isn't paced, since nothing is known yet.
+
+  round: Size = 0,
+  round_end: Size = 0,  // The round ends when this packet or a later one is acknowledged.
+  round_gaps: [Time; rate_memory] = [max_time; rate_memory],  // The best of each recent round.
+  best_gap: Time = max_time,
+
+  min_rtt: Time = max_time,
+  min_rtt_at: Time = 0,
+
+  plateau_gap: Time = max_time,  // The best gap when the rate last rose by a quarter.
+  flat_rounds: Size = 0,
+}
+
+pub fn Bbr.new() -> Bbr { Bbr {} }
+
+pub fn Bbr.window(self) -> Window {
+  if @is_probing_rtt() { smallest_window } else { @allowance }
+}
+
+fn Bbr.is_probing_rtt(self) -> Bool { @mode is :empty_path | :probe_rtt(_, _) }
+fn Bbr.has_found_rate(self) -> Bool { @flat_rounds >= flat_rounds_to_end_startup }
+
+pub fn Bbr.on_ack(edit self, ack: Feedback) {
+  is_first_ack = @round_end == 0
+  @track_rate(ack)
+  @track_rtt(ack, is_first_ack)
+
+  path_packets = (@min_rtt + @best_gap - 1) / @best_gap
+  @mode = @next_mode(ack, path_packets)
+  @set_allowance(path_packets)
+  @set_pacing(is_first_ack)
+}
+
+fn Bbr.track_rate(edit self, ack: Feedback) {
+  // A probe of the round trip is slow on purpose, so its rounds don't push out older rates.
+  is_new_round = ack.number >= @round_end and not @is_probing_rtt()
+  if is_new_round {
+    @round += 1
+    @round_end = ack.sent_count
+    @round_gaps[@round % rate_memory] = max_time
+    @best_gap = @round_gaps.min() else panic("there are several rounds")
+  }
+
+  gap = (ack.delivery.span + ack.delivery.packets - 1) / ack.delivery.packets
+  edit round_gap = @round_gaps[@round % rate_memory]
+  round_gap = min(round_gap, gap)
+  @best_gap = min(@best_gap, gap)
+
+  if is_new_round and not @has_found_rate() {
+    if 5 * @best_gap <= 4 * @plateau_gap {
+      @plateau_gap = @best_gap
+      @flat_rounds = 0
+    } else {
+      @flat_rounds += 1
+    }
+  }
+}
+
+fn Bbr.track_rtt(edit self, ack: Feedback, is_first_ack: Bool) {
+  is_stale = not is_first_ack and not @is_probing_rtt() and ack.now - @min_rtt_at > rtt_memory
+  if is_stale { @mode = :empty_path }
+  is_lower = is_stale or ack.rtt < @min_rtt
+  if is_lower { @min_rtt = ack.rtt }
+
+  // The memory starts again when a probe ends, so flows that probed together do so again.
+  if is_lower or @is_probing_rtt() { @min_rtt_at = ack.now }
+}
+
+fn Bbr.next_mode(self, ack: Feedback, path_packets: Int) -> Mode {
+  in_flight = ack.sent_count - (ack.number + 1)
+  match @mode {
+    :startup => if @has_found_rate() { :drain } else { @mode }
+    :drain => if in_flight <= path_packets { start_cruise(ack) } else { @mode }
+    :cruise(phase, since) => {
+      gain = cruise_gains[phase]
+      has_lasted = ack.now - since > @min_rtt
+      is_over = if gain > unit_gain {
+        has_lasted and (ack.lost > 0 or in_flight + 1 >= path_packets * gain / unit_gain)
+      } else {
+        has_lasted or (gain < unit_gain and in_flight <= path_packets)
+      }
+
+      if is_over { :cruise((phase + 1) % cruise_gains.size, ack.now) } else { @mode }
+    }
+    :empty_path => {
+      if in_flight > smallest_window { return @mode }
+      :probe_rtt(ack.now + rtt_probe_time, ack.sent_count)
+    }
+    :probe_rtt(until, packet) => {
+      if ack.now < until or ack.number < packet { return @mode }
+      if @has_found_rate() { start_cruise(ack) } else { :startup }
+    }
+  }
+}
+
+// Starts at any phase but the slow one. The packet's number stands in for a random choice, so that
+// flows don't all look for room at once.
+fn start_cruise(ack: Feedback) -> Mode {
+  :cruise((2 + ack.number % (cruise_gains.size - 1)) % cruise_gains.size, ack.now)
+}
+
+fn Bbr.set_allowance(edit self, path_packets: Int) {
+  if @is_probing_rtt() { return }
+
+  gain = if @mode is :cruise(_, _) { cruise_window_gain } else { startup_gain }
+  target = max(path_packets * gain / unit_gain, smallest_window)
+  if @has_found_rate() {
+    @allowance = min(@allowance + 1, target)
+  } else if @allowance < target or @round <= 1 {
+    @allowance += 1
+  }
+}
+
+fn Bbr.set_pacing(edit self, is_first_ack: Bool) {
+  gain = match @mode {
+    :startup => startup_gain
+    :drain => drain_gain
+    :cruise(phase, _) => cruise_gains[phase]
+    :empty_path | :probe_rtt(_, _) => unit_gain
+  }
+
+  // The first rates that are measured are far too low, since the first window is still arriving.
+  // So the startup begins from that window's own rate, and never slows down.
+  gap = (if is_first_ack { @min_rtt / initial_window } else { @best_gap }) * unit_gain / gain
+  if is_first_ack or @has_found_rate() or gap < @pacing_gap { @pacing_gap = gap }
+}

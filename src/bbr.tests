@@ -1,0 +1,72 @@
+import ./feedback { Delivery }
+
+// A path that acknowledges one packet at a time, with the round trip and the rate that a test sets.
+type Trial { bbr: Bbr = Bbr {}, now: Time = 0, number: Size = 0 }
+
+// Acknowledges the first packet of the next round, and returns the pacing gap in microseconds.
+fn Trial.round(edit self, packets: Size, rtt_ms: Int = 48, in_flight: Size = 100) -> Int {
+  rtt = rtt_ms * millisecond
+  @now += rtt + 1
+  sent_count = @number + 1 + in_flight
+  delivery = Delivery { packets, span: rtt }
+  @bbr.on_ack(Feedback { now: @now, number: @number, rtt, lost: 0, sent_count, delivery })
+  @number = sent_count
+  @bbr.pacing_gap / units.microsecond
+}
+
+// The path delivers a packet each millisecond, and holds 48.
+fn cruising() -> Trial {
+  var trial = Trial {}
+  for _ in 0..5 { _ = trial.round(48, in_flight: 48) }
+  expect trial.bbr.mode is :cruise(_, _)
+  trial
+}
+
+test "the startup ends after three rounds that gain less than a quarter, and then drains" {
+  var trial = Trial {}
+  for packets in [16, 32, 40, 44, 48] {
+    _ = trial.round(packets)
+    expect trial.bbr.mode == :startup
+  }
+
+  expect trial.round(48) == 2666 and trial.bbr.mode == :drain
+  expect trial.round(48, in_flight: 49) == 2666
+  _ = trial.round(48, in_flight: 48)
+  expect trial.bbr.mode is :cruise(_, _)
+}
+
+test "a cruise goes a quarter faster for one round in eight, and then a quarter slower" {
+  var trial = cruising()
+  while trial.round(48) != 800 {}
+  expect List.filled_by(8, _ => trial.round(48)) == [1333, 1000, 1000, 1000, 1000, 1000, 1000, 800]
+}
+
+test "the window settles at twice what the path holds" {
+  var trial = cruising()
+  for _ in 0..150 { _ = trial.round(48) }
+  expect trial.bbr.window() == 96
+}
+
+test "a rate is forgotten after ten rounds" {
+  var trial = cruising()
+  for _ in 0..9 { _ = trial.round(24) }
+  expect trial.bbr.best_gap == millisecond
+  _ = trial.round(24)
+  expect trial.bbr.best_gap == 2 * millisecond
+}
+
+test "after ten seconds with no lower round trip, it holds four packets for 200 ms" {
+  var trial = cruising()
+  while trial.bbr.window() > 4 { _ = trial.round(48) }
+  expect 10 * second < trial.now < 10_100 * millisecond
+
+  // The probe's slow rounds are more than it remembers, but leave its rate alone.
+  for _ in 0..20 {
+    _ = trial.round(1, rtt_ms: 10, in_flight: 3)
+    expect trial.bbr.window() == 4
+  }
+
+  _ = trial.round(1, rtt_ms: 10, in_flight: 3)
+  expect trial.bbr.mode is :cruise(_, _)
+  expect (trial.bbr.min_rtt, trial.bbr.best_gap) == (10 * millisecond, millisecond)
+}
