@@ -1,5 +1,6 @@
 // Whole runs, held against what is known of these controllers from theory and from real networks.
 import ./parser
+import ./scenario { ControllerKind }
 import ./simulation { Simulation }
 import ./units { microsecond }
 
@@ -74,4 +75,9 @@ test "bandwidth-modeling flows share about evenly" {
 test "a bandwidth-modeling flow beats a loss-driven one in a shallow queue, but not a deep one" {
   expect on_one_link("15kB", ["bandwidth", "loss"]).rates[0] > 9000
   expect on_one_link("600kB", ["bandwidth", "loss"]).rates[0] < 6000
+}
+
+test "each controller takes up the room that another flow leaves" {
+  kind = each(ControllerKind.all)
+  expect on_one_link("66kB", [kind.name, "loss stop=10s"]).rates[0] >= 11_400
 }

@@ -72,3 +72,19 @@ test "the seed alone decides a run's chances" with scenarios {
     expect run_command("-", input: "{contest} seed=2").stdout != usual.stdout
   })
 }
+
+test "a flow is judged over the time that it's on" with scenarios {
+  with_tool(() => {
+    // Bo's packets arrive each millisecond from 31 ms, so four of them before it stops.
+    input = """
+      {first_flight}
+      flow bo controller=delay path=core start=10ms stop=35ms
+      flow cy controller=bandwidth path=core start=40ms
+      """
+    expect run_command("-", input: input).stdout.lines()[3..6] == [
+      "ann   loss        core        2.100 Mbps  8.250 Mbps    25.5%     3.000 ms  30.000%",
+      "bo    delay       core        1.920 Mbps  6.000 Mbps    32.0%     1.500 ms  30.000%",
+      "cy    bandwidth   (not on)",
+    ]
+  })
+}

@@ -13,7 +13,7 @@ pub data LinkMeter {
 pub data FlowMeter {
   sent: Int = 0,
   dropped: Int = 0,
-  delivered: Int = 0,
+  delivered: Int = 0,    // Before the flow stopped, since its rate is for the time that it was on.
   total_wait: i128 = 0,  // Of the packets that were delivered, in all the queues on their path.
 }
 

@@ -86,7 +86,7 @@ fn Draft.add_link(edit self, name: Str, words: [Str]) {
 
 fn Draft.add_flow(edit self, name: Str, words: [Str]) {
   check_name(name, is_taken: @flow_names.has(name))
-  fields = Fields(words, ["controller", "path", "packet", "extra-rtt", "jitter"])
+  fields = Fields(words, ["controller", "path", "packet", "extra-rtt", "jitter", "start", "stop"])
   controller = ControllerKind.from_name(fields.text("controller")) else {
     choices = ControllerKind.all.map(kind => kind.name).join(", ")
     fail Mistake { message: "controller must be one of: {choices}" }
@@ -94,6 +94,12 @@ fn Draft.add_flow(edit self, name: Str, words: [Str]) {
 
   path = @read_path(fields.text("path"))
   packet = fields.packet_size("packet", fallback: default_packet)
+
+  start = fields.time("start", fallback: 0)
+  stop = fields.time("stop", fallback: units.max_time)
+  if stop <= start {
+    fail Mistake { message: "start must be before stop, which is at most 86400s" }
+  }
 
   var return_delay = fields.time("extra-rtt", fallback: 0)
   for link in path {
@@ -108,7 +114,7 @@ fn Draft.add_flow(edit self, name: Str, words: [Str]) {
   jitter = fields.time("jitter", fallback: units.sending_time(packet, slowest_rate))
 
   @flow_names.add(name)
-  @flows.push(FlowSpec { name, controller, path, packet, return_delay, jitter })
+  @flows.push(FlowSpec { name, controller, path, packet, return_delay, jitter, start, stop })
 }
 
 fn Draft.read_path(self, text: Str) -> List<Size> {

@@ -56,6 +56,8 @@ test "a bad value is refused" {
 test "values that don't fit together are refused" {
   expect complaint(each("run duration=0s", "run duration=1s warmup=1s"))
     == "duration must be longer than warmup"
+  expect complaint("flow g controller=loss path=l start=2s stop=2s")
+    == "start must be before stop, which is at most 86400s"
   expect complaint("link m rate=1kbps delay=0s queue=10800001B")
     == "a full queue must take at most 86400s to send"
   expect complaint("flow g controller=loss path=l extra-rtt=86400s")

@@ -57,7 +57,8 @@ fn Plain.run_until(edit self, end: Int) -> Meters {
   loop {
     @pending.retain(due => due.what is not :wake(_))
     for flow, sender in @senders {
-      @pending.push(Due { at: max(sender.ready_at(), @now), what: :wake(flow) })
+      at = max(sender.ready_at(), max(@now, @scenario.flows[flow].start))
+      if at < @scenario.flows[flow].stop { @pending.push(Due { at, what: :wake(flow) }) }
     }
 
     index = @pending.find_min_by(due => due.order()) else break
@@ -93,7 +94,7 @@ fn Plain.handle(edit self, what: Happening) {
 }
 
 fn Plain.send(edit self, flow: Size) {
-  while @senders[flow].send(@now) is some(sent) {
+  while @now < @scenario.flows[flow].stop and @senders[flow].send(@now) is some(sent) {
     size = @scenario.flows[flow].packet
     @ledger.sent += size
     @meters.flows[flow].sent += 1
@@ -140,10 +141,12 @@ fn Plain.transmit(edit self, link: Size, parcel: Parcel) {
 
 fn Plain.deliver(edit self, parcel: Parcel) {
   @ledger.delivered += parcel.size
-  @meters.flows[parcel.flow].delivered += 1
-  @meters.flows[parcel.flow].total_wait += parcel.waited
-
   flow = @scenario.flows[parcel.flow]
+  if @now < flow.stop {
+    @meters.flows[parcel.flow].delivered += 1
+    @meters.flows[parcel.flow].total_wait += parcel.waited
+  }
+
   var at = @now + flow.return_delay + @flow_rngs[parcel.flow].below(flow.jitter + 1)
   for due in @pending {
     if due.what is :ack(other, _, _) and other == parcel.flow { at = max(at, due.at) }
@@ -171,6 +174,8 @@ type FlowChoice {
   packet: Choice,
   delay: Choice,
   jitter: Choice,
+  start: Choice,
+  stop: Choice,
 }
 
 const paths: List<List<Size>> = [[0], [0, 1], [2, 1, 0], [1, 2]]
@@ -192,6 +197,8 @@ fn FlowChoice.to_spec(self) -> FlowSpec {
     packet: [1000, 500, 1500, 999][@packet],
     return_delay: [5, 0, 10, 80][@delay] * millisecond,
     jitter: [0, 0, 3, 50][@jitter] * millisecond,
+    start: [0, 0, 250, 333][@start] * millisecond,
+    stop: [9000, 2000, 1000, 345][@stop] * millisecond,
   }
 }
 

@@ -1,10 +1,10 @@
 // Runs a scenario, and words what was measured after its warmup.
 import unicode
-import ./fair { Share }
+import ./average_share { AverageShare }
 import ./figures
 import ./meters { FlowMeter, LinkMeter }
 import ./network { Ledger }
-import ./scenario { FlowSpec, LinkSpec, Scenario }
+import ./scenario { LinkSpec, Scenario }
 import ./simulation { Simulation }
 import ./units { Time }
 
@@ -13,12 +13,11 @@ pub fn summary(scenario: Scenario) -> Text {
   _ = simulation.run_until(scenario.warmup)
   meters = simulation.run_until(scenario.duration)
   span = scenario.duration - scenario.warmup
-  shares =
-    fair.max_min(scenario.links.map(link => link.rate), scenario.flows.map(flow => flow.path[..]))
+  shares = average_share.between(scenario, scenario.warmup, scenario.duration)
 
   sections: List<Text> = [
     "Measured from {figures.seconds(scenario.warmup)}s to {figures.seconds(scenario.duration)}s\n",
-    flow_table(scenario, meters.flows, shares, span),
+    flow_table(scenario, meters.flows, shares),
     link_table(scenario.links, meters.links, span),
     ledger_table(simulation.ledger()),
   ]
@@ -26,7 +25,7 @@ pub fn summary(scenario: Scenario) -> Text {
   sections.join("\n")
 }
 
-fn flow_table(scenario: Scenario, meters: [FlowMeter], shares: [Share], span: Time) -> Text {
+fn flow_table(scenario: Scenario, meters: [FlowMeter], shares: [AverageShare]) -> Text {
   var rows: List<List<Text>> = [
     ["flow", "controller", "bottleneck", "rate", "fair share", "of fair", "queue delay", "dropped"],
   ]
@@ -34,14 +33,19 @@ fn flow_table(scenario: Scenario, meters: [FlowMeter], shares: [Share], span: Ti
   for index, flow in scenario.flows {
     meter = meters[index]
     share = shares[index]
-    rate = units.rate_of(meter.delivered * flow.packet, span)
+    fair_rate = share.rate() else {
+      rows.push([flow.name, flow.controller.name, "(not on)"])
+      continue
+    }
+
+    rate = units.rate_of(meter.delivered * flow.packet, share.time_on)
     rows.push([
       flow.name,
       flow.controller.name,
-      scenario.links[share.bottleneck].name,
+      share.bottlenecks.map(link => scenario.links[link].name).join(","),
       figures.rate(rate),
-      figures.rate(share.rate),
-      figures.percent(rate, share.rate),
+      figures.rate(fair_rate),
+      figures.percent(rate, fair_rate),
       figures.mean_delay(meter.total_wait, meter.delivered),
       figures.percent(meter.dropped, meter.sent, places: 3),
     ])

@@ -23,7 +23,9 @@ pub data FlowSpec {
   packet: PacketSize,
   return_delay: Time,  // How long an acknowledgment takes to get back to the sender.
   jitter: Time,        // The longest that the receiver holds one back, at random.
-}
+  start: Time,
+  stop: Time,
+} where start < stop
 
 // The links that a flow crosses, in order, as positions in the scenario's list.
 pub type Route = List<Size> where it.size > 0

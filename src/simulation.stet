@@ -19,6 +19,8 @@ type Flow {
   packet_size: PacketSize,
   return_delay: Time,
   jitter: Time,
+  start: Time,
+  stop: Time,
   rng: Rng,
   acks: Deque<Ack> = Deque(),
 }
@@ -29,6 +31,8 @@ fn Flow.new(plan: FlowSpec, rng: Rng) -> Flow {
     packet_size: plan.packet,
     return_delay: plan.return_delay,
     jitter: plan.jitter,
+    start: plan.start,
+    stop: plan.stop,
     rng,
   }
 }
@@ -41,7 +45,10 @@ fn Flow.acknowledge(edit self, now: Time, number: Size) -> Int {
   arrives_at
 }
 
-fn Flow.next_event(self) -> Int { min(@acks.first()?.arrives_at else idle, @sender.ready_at()) }
+fn Flow.next_event(self) -> Int {
+  next = min(@acks.first()?.arrives_at else idle, max(@sender.ready_at(), @start))
+  if next < @stop { next } else { idle }
+}
 
 pub type Simulation {
   network: Network,
@@ -124,9 +131,11 @@ fn Simulation.follow_up(edit self, packet: Packet, outcome: Outcome, edit meters
       meters.flows[packet.flow].dropped += 1
     }
     :delivered => {
+      edit flow = @flows[packet.flow]
+      if @now >= flow.stop { return }
       meters.flows[packet.flow].add_delivered(packet.waited)
-      arrives_at = @flows[packet.flow].acknowledge(@now, packet.number)
-      @agenda.bring_forward(@link_count + packet.flow, arrives_at)
+      arrives_at = flow.acknowledge(@now, packet.number)
+      if arrives_at < flow.stop { @agenda.bring_forward(@link_count + packet.flow, arrives_at) }
     }
   }
 }
