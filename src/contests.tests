@@ -81,3 +81,27 @@ test "each controller takes up the room that another flow leaves" {
   kind = each(ControllerKind.all)
   expect on_one_link("66kB", [kind.name, "loss stop=10s"]).rates[0] >= 11_400
 }
+
+const lossy_link = """
+  run duration=120s warmup=10s
+  link l rate=12Mbps delay=19.5ms queue=60kB loss=1%
+  flow f path=l controller=
+  """
+
+test "on a lossy link, a loss-driven flow follows the square-root law" {
+  // Mathis's formula gives 12,000 bits / 40 ms * 1.22 / sqrt(1%), which is 3660 kbit/s.
+  expect 3100 <= contest("{lossy_link}loss").rates[0] <= 4200
+}
+
+test "on a lossy link, a bandwidth-modeling flow keeps its rate" {
+  expect contest("{lossy_link}bandwidth").rates[0] >= 11_000
+}
+
+test "a flow whose packets are all lost backs off, and sends 16 probes in a day" {
+  var simulation = Simulation(parser.parse("""
+    run duration=86400s
+    link l rate=1Mbps delay=0s queue=0B loss=100%
+    flow f path=l controller={each(ControllerKind.all).name}
+    """))
+  expect simulation.run_until(units.max_time).flows[0].sent == 10 + 16
+}

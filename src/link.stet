@@ -2,7 +2,9 @@
 //
 // Nothing can overtake in such a queue, so a packet's whole timetable is known as it joins. Leaving
 // the queue therefore needs no event, and the link catches up whenever it's next used.
-import ./units { PacketSize, QueueSize, Rate, Time }
+import random { Rng }
+import ./scenario { LinkSpec }
+import ./units { Chance, PacketSize, QueueSize, Rate, Time }
 
 pub data Packet {
   flow: Size,
@@ -19,6 +21,8 @@ pub type Link {
   rate: Rate,
   delay: Time,
   pub readonly capacity: QueueSize,
+  loss: Chance,  // Of losing a packet as it comes to the link, whatever the queue holds.
+  rng: Rng,
   queue: Deque<Passage> = Deque(),
   wire: Deque<Passage> = Deque(),  // A packet is here from when its first bit is sent.
   pub readonly queued_bytes: Int = 0,
@@ -34,10 +38,10 @@ spec fn bytes_in(passages: Deque<Passage>) -> Int {
 
 pub spec fn Link.held_bytes(self) -> Int { @queued_bytes + @wire_bytes }
 
-pub fn Link.new(rate: Rate, delay: Time, capacity: QueueSize) -> Link {
+pub fn Link.new(plan: LinkSpec, rng: Rng) -> Link {
   claim result.held_bytes() == 0
 
-  Link { rate, delay, capacity }
+  Link { rate: plan.rate, delay: plan.delay, capacity: plan.queue, loss: plan.loss, rng }
 }
 
 // Returns how long the packet will wait in the queue, or none if it's dropped.
@@ -51,6 +55,8 @@ pub fn Link.offer(edit self, now: Time, packet: Packet) -> Int? {
       and now + wait >= old @free_at
       and (@free_at - (now + wait)) * @rate >= packet.size * 8 * units.second
   }
+
+  if @loss > 0 and @rng.below(units.certain) < @loss { return none }
 
   @catch_up(now)
   wait = max(@free_at - now, 0)

@@ -1,7 +1,9 @@
 import ./units { millisecond }
 
 // A packet of 1000 bytes takes a millisecond to send, and ten more to cross.
-fn sample_link(capacity: QueueSize) -> Link { Link(8_000_000, 10 * millisecond, capacity) }
+fn sample_link(queue: QueueSize, loss: Chance = 0) -> Link {
+  Link(LinkSpec { name: "l", rate: 8_000_000, delay: 10 * millisecond, queue, loss }, random.new(1))
+}
 
 fn packet(number: Size, size: PacketSize = 1000) -> Packet { Packet { flow: 0, number, size } }
 
@@ -45,4 +47,11 @@ test "an idle link saves up no credit" {
   var link = sample_link(5000)
   expect link.offer(100 * millisecond, packet(0)) == 0
   expect link.offer(100 * millisecond, packet(1)) == millisecond
+}
+
+test "a lossy link drops its part of the packets, though it has room" {
+  (percent, fewest, most) = each((0, 0, 0), (10, 900, 1100), (100, 10_000, 10_000))
+  var link = sample_link(10_000_000, loss: percent * units.certain / 100), dropped = 0
+  for number in 0..10_000 { dropped += Int(link.offer(0, packet(number)) is none) }
+  expect fewest <= dropped <= most
 }

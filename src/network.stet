@@ -18,7 +18,10 @@ pub type Network { links: List<Link>, paths: List<Route>, totals: Totals = Total
 
 pub fn Network.new(scenario: Scenario) -> Network {
   Network {
-    links: scenario.links.map(spec => Link(spec.rate, spec.delay, spec.queue)),
+    links: List.filled_by(
+      scenario.links.size,
+      link => Link(scenario.links[link], scenario.link_rng(link)),
+    ),
     paths: scenario.flows.map(flow => flow.path),
   }
 }

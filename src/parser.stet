@@ -1,6 +1,6 @@
 // Reads a scenario's text, whose format README.md describes.
 import ./scenario { ControllerKind, FlowSpec, LinkSpec, Scenario }
-import ./units { Kind, PacketSize, QueueSize, Rate, Time }
+import ./units { Chance, Kind, PacketSize, QueueSize, Rate, Time }
 
 const default_packet = 1500
 const default_seed = 1
@@ -70,10 +70,11 @@ fn Draft.add_run(edit self, words: [Str]) {
 
 fn Draft.add_link(edit self, name: Str, words: [Str]) {
   check_name(name, is_taken: @link_positions.has(name))
-  fields = Fields(words, ["rate", "delay", "queue"])
+  fields = Fields(words, ["rate", "delay", "queue", "loss"])
   rate = fields.rate("rate")
   delay = fields.time("delay")
   queue = fields.queue_size("queue")
+  loss = fields.chance("loss", fallback: 0)
 
   // This keeps the time at which a queued packet will be sent within the clock's range.
   if queue * 8 > rate * (units.max_time / units.second) {
@@ -81,7 +82,7 @@ fn Draft.add_link(edit self, name: Str, words: [Str]) {
   }
 
   @link_positions[name] = @links.size
-  @links.push(LinkSpec { name, rate, delay, queue })
+  @links.push(LinkSpec { name, rate, delay, queue, loss })
 }
 
 fn Draft.add_flow(edit self, name: Str, words: [Str]) {
@@ -180,6 +181,11 @@ fn Fields.queue_size(self, key: Str) -> QueueSize {
 fn Fields.packet_size(self, key: Str, fallback: PacketSize) -> PacketSize {
   if not @values.has(key) { return fallback }
   units.parse_packet_size(@text(key)) else fail bad_value(key, :packet)
+}
+
+fn Fields.chance(self, key: Str, fallback: Chance) -> Chance {
+  if not @values.has(key) { return fallback }
+  units.parse_chance(@text(key)) else fail bad_value(key, :chance)
 }
 
 fn Fields.whole_number(self, key: Str, fallback: Int) -> Int {

@@ -4,7 +4,7 @@ const sample = """
   # Two links in a row.
   run duration=10s warmup=2s seed=7
 
-  link near rate=10Mbps delay=5ms queue=30kB
+  link near rate=10Mbps delay=5ms queue=30kB loss=0.5%
   link far  queue=0B delay=1ms rate=1Gbps  # The order of the fields is free.
   flow a controller=loss path=far,near packet=500B extra-rtt=20ms
   flow b controller=loss path=near jitter=0s
@@ -15,6 +15,7 @@ test "a scenario is read in full" {
   expect (scenario.duration, scenario.warmup, scenario.seed) == (10 * second, 2 * second, 7)
   expect scenario.links.map(link => (link.name, link.rate, link.delay, link.queue))
     == [("near", 10_000_000, 5 * millisecond, 30_000), ("far", 1_000_000_000, millisecond, 0)]
+  expect scenario.links.map(link => link.loss) == [units.certain / 200, 0]
   expect scenario.flows.map(flow => (flow.name, flow.path, flow.packet, flow.return_delay))
     == [("a", [1, 0], 500, 26 * millisecond), ("b", [0], 1500, 5 * millisecond)]
 }
@@ -36,7 +37,7 @@ fn complaint(line: Str) -> Text {
 test "a malformed line is refused" {
   expect complaint(each("walk", "link", "flow")) == "expected run, link NAME or flow NAME"
   expect complaint("run 5s") == `expected KEY=VALUE, but found "5s"`
-  expect complaint("link m speed=1Mbps") == `"speed" isn't one of: rate, delay, queue`
+  expect complaint("link m speed=1Mbps") == `"speed" isn't one of: rate, delay, queue, loss`
   expect complaint("run duration=1s duration=2s") == "duration is given twice"
   expect complaint("link m rate=1Mbps queue=0B") == "delay is missing"
   expect complaint("link rate=1Mbps")
@@ -48,6 +49,8 @@ test "a bad value is refused" {
   expect complaint("run duration=1s seed=x") == "seed must be a whole number of at most 64 bits"
   expect complaint("link m rate=0bps") == "rate must be {Kind.rate.expected}"
   expect complaint("link m rate=1Mbps delay=0s queue=") == "queue must be {Kind.queue.expected}"
+  expect complaint("link m rate=1Mbps delay=0s queue=0B loss=0.1")
+    == "loss must be {Kind.chance.expected}"
   expect complaint("flow g controller=loss path=l packet=1B")
     == "packet must be {Kind.packet.expected}"
   expect complaint("flow g controller=cubic") == "controller must be one of: loss, delay, bandwidth"

@@ -33,6 +33,7 @@ type PlainLink { is_busy: Bool = false, waiting: List<Parcel> = [] }
 type Plain {
   scenario: Scenario,
   senders: List<Sender>,
+  link_rngs: List<Rng>,
   flow_rngs: List<Rng>,
   links: List<PlainLink>,
   meters: Meters,
@@ -45,6 +46,7 @@ fn Plain.new(scenario: Scenario) -> Plain {
   Plain {
     scenario,
     senders: scenario.flows.map(flow => Sender(flow.controller)),
+    link_rngs: List.filled_by(scenario.links.size, link => scenario.link_rng(link)),
     flow_rngs: List.filled_by(scenario.flows.size, flow => scenario.flow_rng(flow)),
     links: scenario.links.map(_ => PlainLink {}),
     meters: Meters { links: [], flows: [] },
@@ -105,7 +107,8 @@ fn Plain.send(edit self, flow: Size) {
 fn Plain.enter(edit self, parcel: Parcel) {
   link = @scenario.flows[parcel.flow].path[parcel.step]
   queued = @links[link].waiting.sum(other => other.size)
-  if @links[link].is_busy and queued + parcel.size > @scenario.links[link].queue {
+  is_unlucky = @link_rngs[link].below(units.certain) < @scenario.links[link].loss
+  if is_unlucky or (@links[link].is_busy and queued + parcel.size > @scenario.links[link].queue) {
     @ledger.dropped += parcel.size
     @meters.links[link].dropped += 1
     @meters.flows[parcel.flow].dropped += 1
@@ -166,7 +169,7 @@ fn Plain.full_ledger(self) -> Ledger {
 
 // Small choices make ties common. One rate is prime, so that its times need rounding.
 type Choice = Int where 0 <= it < 4
-type LinkChoice { rate: Choice, delay: Choice, queue: Choice }
+type LinkChoice { rate: Choice, delay: Choice, queue: Choice, loss: Choice }
 
 type FlowChoice {
   controller: ControllerKind,
@@ -186,6 +189,7 @@ fn LinkChoice.to_spec(self) -> LinkSpec {
     rate: [400_000, 800_000, 999_983, 100_000][@rate],
     delay: [5, 0, 10, 40][@delay] * millisecond,
     queue: [4000, 0, 1000, 30_000][@queue],
+    loss: [0, 0, 2, 30][@loss] * units.certain / 100,
   }
 }
 

@@ -1,6 +1,6 @@
 // What the user asks to have simulated.
 import random { Rng }
-import ./units { PacketSize, QueueSize, Rate, Time }
+import ./units { Chance, PacketSize, QueueSize, Rate, Time }
 
 pub data Scenario {
   duration: Time,
@@ -10,11 +10,12 @@ pub data Scenario {
   flows: List<FlowSpec>,
 } where warmup < duration
 
-// Each flow has random numbers of its own, so that its jitter doesn't depend on the others'
-// traffic.
-pub fn Scenario.flow_rng(self, flow: Size) -> Rng { random.stream(@seed, flow) }
+// Each link and each flow has random numbers of its own, so that others' traffic doesn't use them
+// up.
+pub fn Scenario.link_rng(self, link: Size) -> Rng { random.stream(@seed, 2 * link) }
+pub fn Scenario.flow_rng(self, flow: Size) -> Rng { random.stream(@seed, 2 * flow + 1) }
 
-pub data LinkSpec { name: Text, rate: Rate, delay: Time, queue: QueueSize }
+pub data LinkSpec { name: Text, rate: Rate, delay: Time, queue: QueueSize, loss: Chance }
 
 pub data FlowSpec {
   name: Text,

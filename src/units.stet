@@ -21,12 +21,17 @@ pub type PacketSize = Int where 40 <= it <= 65_535
 // Bytes.
 pub type QueueSize = Int where 0 <= it <= 1_000_000_000_000
 
+// Parts in a billion.
+pub const certain = 1_000_000_000
+pub type Chance = Int where 0 <= it <= certain
+
 // A kind of quantity, with what to tell a user who got one wrong.
 pub table Kind | expected: Str {
   time         | "a time from 0s to 86400s, such as 20ms"
   rate         | "a rate from 1kbps to 1000Gbps, such as 10Mbps"
   packet       | "a size from 40B to 65535B, such as 1500B"
   queue        | "a size from 0B to 1000GB, such as 64kB"
+  chance       | "a percentage from 0% to 100%, such as 0.1%"
 }
 
 // Returns the power of ten that takes a unit to its kind's smallest.
@@ -43,6 +48,7 @@ table exponent(kind: Kind, unit: Str) -> Size? {
   :packet or :queue | "kB"   => 3
   :packet or :queue | "MB"   => 6
   :packet or :queue | "GB"   => 9
+  :chance           | "%"    => 7
   _                 | _      => none
 }
 
@@ -64,6 +70,7 @@ pub fn parse_time(text: Str) -> Time? { Time.of(try parse(:time, text)) }
 pub fn parse_rate(text: Str) -> Rate? { Rate.of(try parse(:rate, text)) }
 pub fn parse_packet_size(text: Str) -> PacketSize? { PacketSize.of(try parse(:packet, text)) }
 pub fn parse_queue_size(text: Str) -> QueueSize? { QueueSize.of(try parse(:queue, text)) }
+pub fn parse_chance(text: Str) -> Chance? { Chance.of(try parse(:chance, text)) }
 
 // Returns how long a link takes to send a packet. It rounds up, so that no link beats its rate.
 pub fn sending_time(size: PacketSize, rate: Rate) -> Time {

@@ -31,6 +31,7 @@ test "the limits are the ones that the messages give" {
   expect parse_packet_size(each("40B", "65535B")) is not none
   expect parse_packet_size(each("39B", "65536B")) is none
   expect parse_queue_size("1000GB") is not none and parse_queue_size("1001GB") is none
+  expect parse_chance("100%") == certain and parse_chance("100.1%") is none
 }
 
 test "a packet's sending time is rounded up" {
