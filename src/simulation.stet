@@ -90,6 +90,8 @@ pub fn Simulation.run_until(edit self, end: Time) -> Meters {
   meters
 }
 
+pub fn Simulation.window(self, flow: Size) -> Int { @flows[flow].sender.window() }
+
 pub fn Simulation.ledger(edit self) -> Ledger {
   claim result.sent == result.delivered + result.dropped + result.queued + result.in_transit
 
