@@ -21,6 +21,9 @@ test "a whole report, worked by hand" with scenarios {
     flow  controller  bottleneck        rate   fair share  of fair  queue delay  dropped
     ann   loss        core        2.100 Mbps  12.000 Mbps    17.5%     3.000 ms  30.000%
 
+    controller  flows  total rate   fair share  of fair
+    loss            1  2.100 Mbps  12.000 Mbps    17.5%
+
     link          rate   used  queue delay  max delay  dropped
     core   12.000 Mbps  17.5%     3.000 ms   6.000 ms  30.000%
     spare   1.000 Gbps   0.0%            -          -        -
@@ -108,5 +111,21 @@ test "a timeline, worked by hand" with scenarios {
       refusal = run_command("--every {bad} first")
       expect refusal.exit_code == 2 and refusal.stderr.contains("--every must be a time above 0s")
     }
+  })
+}
+
+test "a controller's flows are added up, over the whole span" with scenarios {
+  with_tool(() => {
+    // Seven of Bo's packets arrive, and none of Cy's, which has a third of the link for 6 ms.
+    input = """
+      {first_flight}
+      flow bo controller=loss path=core start=10ms
+      flow cy controller=delay path=core start=34ms
+      """
+    expect run_command("-", input: input).stdout.lines()[7..10] == [
+      "controller  flows  total rate    fair share  of fair",
+      "loss            2  4.200 Mbps   11.400 Mbps    36.8%",
+      "delay           1  0.000 kbps  600.000 kbps     0.0%",
+    ]
   })
 }

@@ -4,7 +4,7 @@ import ./average_share { AverageShare }
 import ./figures
 import ./meters { FlowMeter, LinkMeter }
 import ./network { Ledger }
-import ./scenario { LinkSpec, Scenario }
+import ./scenario { ControllerKind, LinkSpec, Scenario }
 import ./simulation { Simulation }
 import ./units { Time }
 
@@ -18,6 +18,7 @@ pub fn summary(scenario: Scenario) -> Text {
   sections: List<Text> = [
     "Measured from {figures.seconds(scenario.warmup)}s to {figures.seconds(scenario.duration)}s\n",
     flow_table(scenario, meters.flows, shares),
+    controller_table(scenario, meters.flows, shares, span),
     link_table(scenario.links, meters.links, span),
     ledger_table(simulation.ledger()),
   ]
@@ -52,6 +53,39 @@ fn flow_table(scenario: Scenario, meters: [FlowMeter], shares: [AverageShare]) -
   }
 
   unicode.format_table(rows, [:left, :left, :left, :right, :right, :right, :right, :right])
+}
+
+// Adds up the flows of each controller. These rates are over the whole span, so that they can be
+// added.
+fn controller_table(
+  scenario: Scenario,
+  meters: [FlowMeter],
+  shares: [AverageShare],
+  span: Time,
+) -> Text {
+  var rows: List<List<Text>> = [["controller", "flows", "total rate", "fair share", "of fair"]]
+  for kind in ControllerKind.all {
+    var flow_count = 0, bytes = i128(0), share_total = i128(0)
+    for index, flow in scenario.flows {
+      if flow.controller != kind or shares[index].time_on == 0 { continue }
+      flow_count += 1
+      bytes += meters[index].delivered * flow.packet
+      share_total += shares[index].total
+    }
+
+    if flow_count == 0 { continue }
+    rate = units.rate_of(bytes, span)
+    fair_rate = Int(share_total / span)
+    rows.push([
+      kind.name,
+      "{flow_count}",
+      figures.rate(rate),
+      figures.rate(fair_rate),
+      figures.percent(rate, fair_rate),
+    ])
+  }
+
+  unicode.format_table(rows, [:left, :right, :right, :right, :right])
 }
 
 fn link_table(links: [LinkSpec], meters: [LinkMeter], span: Time) -> Text {

@@ -80,8 +80,8 @@ pub fn sending_time(size: PacketSize, rate: Rate) -> Time {
 }
 
 // Returns the bits per second that carry so many bytes in a span of time, rounded down.
-pub fn rate_of(bytes: Int, span: Time) -> Int {
+pub fn rate_of(bytes: i128, span: Time) -> Int {
   require span > 0
 
-  Int(i128(bytes) * 8 * second / span)
+  Int(bytes * 8 * second / span)
 }
