@@ -16,7 +16,7 @@ fn contest(text: Str) -> Standing {
   Standing {
     rates: List.filled_by(scenario.flows.size, flow => {
       bytes = meters.flows[flow].delivered * scenario.flows[flow].packet
-      units.rate_of(bytes, scenario.duration - scenario.warmup) / 1000
+      Int(units.rate_of(bytes, scenario.duration - scenario.warmup) / 1000)
     }),
     mean_delay: Int(link.total_wait / link.accepted) / microsecond,
     dropped: link.dropped,

@@ -4,7 +4,7 @@ import ./units { Time, millisecond, second }
 // Stands for a figure that has nothing to go on, such as the mean delay of no packets.
 pub const unknown = "-"
 
-pub fn rate(bits_per_second: Int) -> Text {
+pub fn rate(bits_per_second: i128) -> Text {
   (unit, name) = match bits_per_second {
     0..1_000_000 => (1000, "kbps")
     1_000_000..1_000_000_000 => (1_000_000, "Mbps")

@@ -75,7 +75,7 @@ fn controller_table(
 
     if flow_count == 0 { continue }
     rate = units.rate_of(bytes, span)
-    fair_rate = Int(share_total / span)
+    fair_rate = share_total / span
     rows.push([
       kind.name,
       "{flow_count}",

@@ -80,8 +80,8 @@ pub fn sending_time(size: PacketSize, rate: Rate) -> Time {
 }
 
 // Returns the bits per second that carry so many bytes in a span of time, rounded down.
-pub fn rate_of(bytes: i128, span: Time) -> Int {
+pub fn rate_of(bytes: i128, span: Time) -> i128 {
   require span > 0
 
-  Int(bytes * 8 * second / span)
+  bytes * 8 * second / span
 }
