@@ -2,6 +2,7 @@
 import ./scenario { ControllerKind, FlowSpec, LinkSpec, Scenario }
 import ./units { Chance, Kind, PacketSize, QueueSize, Rate, Time }
 
+const byte_order_mark = "\u{feff}"
 const default_packet = 1500
 const default_seed = 1
 const name_characters = ascii_set_where(c => c is 'a'..='z' | 'A'..='Z' | '0'..='9' | '_' | '-')
@@ -14,7 +15,7 @@ type Mistake { message: Text }
 
 pub fn parse(text: Str) -> Scenario fails Invalid {
   var draft = Draft {}
-  for index, line in text.lines() {
+  for index, line in text.trim_prefix(byte_order_mark).lines() {
     (content, _) = line.cut('#')
     draft.add_line(content.words().list()) catch mistake {
       fail Invalid { line: index + 1, message: mistake.message }

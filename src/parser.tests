@@ -24,6 +24,10 @@ test "jitter is one packet's time on the slowest link, unless it's given" {
   expect parse(sample).flows.map(flow => flow.jitter) == [400 * units.microsecond, 0]
 }
 
+test "a file from a Windows editor reads the same" {
+  expect parse("\u{feff}" + sample.replace("\n", "\r\n")) == parse(sample)
+}
+
 // Returns the complaint about a line that follows one good link and one good flow.
 fn complaint(line: Str) -> Text {
   _ = parse("link l rate=1Mbps delay=1s queue=0B\nflow f controller=loss path=l\n{line}") catch e {
