@@ -58,6 +58,15 @@ test "a delay-driven flow fills a link with a few packets queued, and loses none
   expect 1000 <= standing.mean_delay <= 5000
 }
 
+test "a delay-driven flow keeps the queue short from its start" {
+  standing = contest("""
+    run duration=5s
+    link l rate=20Mbps delay=20ms queue=200kB
+    flow f path=l controller=delay
+    """)
+  expect standing.mean_delay <= 5000 and standing.dropped == 0
+}
+
 test "in a deep queue, a loss-driven flow starves a delay-driven one" {
   expect on_one_link("300kB", ["delay", "loss"]).rates[0] < 1200
 }

@@ -80,16 +80,14 @@ test "in any history, new data fits in the window" (kind: ControllerKind, steps:
 }
 
 test "time that the receiver held an acknowledgment isn't taken for a queue" {
-  var sender = Sender(:delay)
-  _ = sender.burst(0)
-  sender.on_ack(100 * millisecond, 0)
-  _ = sender.burst(100 * millisecond)
-  for number in 1..10 {
-    sender.on_ack(300 * millisecond, number, held_for: 200 * millisecond)
+  var sender = Sender(:delay), now = 0
+  for held_for in [0, 0, 200 * millisecond] {
+    numbers = sender.burst(now)
+    now += 100 * millisecond + held_for
+    for number in numbers { sender.on_ack(now, number, held_for) }
   }
 
-  sender.on_ack(300 * millisecond, 10, held_for: 100 * millisecond)
-  expect sender.window() == 21
+  expect sender.window() == 40
 }
 
 test "a paced sender spreads its packets, though its window has room" {

@@ -6,9 +6,13 @@ import ./units { Time, max_time }
 const fewest_queued = 2
 const most_queued = 4
 
+// At the start, the window doubles only in every other round. The round in between lets the burst
+// drain, so that any queue that's left shows the window to be too large.
+type Phase = doubling | holding | steering
+
 pub type Vegas {
   pub readonly window: Window = initial_window,
-  is_starting: Bool = true,
+  phase: Phase = :holding,
   base_rtt: Time = max_time,  // The lowest ever seen, which is taken to have had no queue.
   round_rtt: Time = max_time,  // The lowest in this round, so that a burst isn't taken for a queue.
   round_end: Size = 0,  // The round ends when this packet or a later one is acknowledged.
@@ -22,18 +26,23 @@ pub fn Vegas.on_ack(edit self, ack: Feedback) {
   @round_rtt = min(@round_rtt, ack.rtt)
   if ack.has_loss_from(@flight_end) {
     @window = max(@window * 3 / 4, min_window)
-    @is_starting = false
+    @phase = :steering
     @flight_end = ack.sent_count
     @start_round(ack)
     return
   }
 
   if ack.number >= @round_end {
-    @steer()
+    match @phase {
+      :doubling => @phase = :holding
+      :holding => @end_hold(ack.rtt)
+      :steering => @steer()
+    }
+
     @start_round(ack)
   }
 
-  if @is_starting { @window += 1 }
+  if @phase is :doubling { @window += 1 }
 }
 
 fn Vegas.start_round(edit self, ack: Feedback) {
@@ -41,15 +50,21 @@ fn Vegas.start_round(edit self, ack: Feedback) {
   @round_rtt = max_time
 }
 
-fn Vegas.steer(edit self) {
-  // The queue's part of the round trip is also its part of the window.
-  queued = Int(i128(@window) * (@round_rtt - @base_rtt) / @round_rtt)
+// The queue's part of the round trip is also its part of the window.
+fn Vegas.queued_packets(self, rtt: Time) -> Int { Int(i128(@window) * (rtt - @base_rtt) / rtt) }
+
+// Only the acknowledgment that ends the round is for a packet that was sent during the hold.
+fn Vegas.end_hold(edit self, rtt: Time) {
+  queued = @queued_packets(rtt)
   if queued < fewest_queued {
-    if not @is_starting { @window += 1 }
-  } else if @is_starting {
-    @is_starting = false
+    @phase = :doubling
+  } else {
+    @phase = :steering
     @window = @window - queued + fewest_queued
-  } else if queued > most_queued {
-    @window -= 1
   }
+}
+
+fn Vegas.steer(edit self) {
+  queued = @queued_packets(@round_rtt)
+  if queued < fewest_queued { @window += 1 } else if queued > most_queued { @window -= 1 }
 }

@@ -10,7 +10,7 @@ fn Vegas.acknowledge(edit self, number: Size, rtt_ms: Int, lost: Size = 0) -> In
 
 // With a window of 20 and a round trip of 100 ms, each 5 ms of delay is one queued packet.
 fn settled(base_ms: Int) -> Vegas {
-  Vegas { window: 20, is_starting: false, base_rtt: base_ms * millisecond }
+  Vegas { window: 20, phase: :steering, base_rtt: base_ms * millisecond }
 }
 
 test "the window moves to keep two to four packets queued" {
@@ -28,11 +28,13 @@ test "it moves once each round, by the round's lowest delay" {
   expect vegas.acknowledge(40, 500) == 21
 }
 
-test "the start ends when a queue appears, and gives back what's queued" {
+test "the start doubles in every other round, until a queue outlasts a hold" {
   var vegas = Vegas { window: 39 }
   expect vegas.acknowledge(0, 100) == 40
-  expect vegas.acknowledge(20, 200) == 22
-  expect vegas.acknowledge(21, 200) == 22
+  expect vegas.acknowledge(20, 100) == 40
+  expect vegas.acknowledge(21, 200) == 40
+  expect vegas.acknowledge(40, 200) == 22
+  expect vegas.acknowledge(41, 200) == 22
 }
 
 test "a flight's losses take a quarter off, once" {
