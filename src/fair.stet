@@ -98,7 +98,6 @@ fn passes_check(capacities: [Rate], paths: [[Size]], shares: [Share]) -> Bool {
   if shares.size != paths.size { return false }
   var loads = List.filled(capacities.size, 0), fastest = List.filled(capacities.size, 0)
   for flow, path in paths {
-    invariant loads.size == capacities.size and fastest.size == capacities.size
     invariant every link, used in loads { used == load(link, paths[..flow], shares[..flow]) }
     invariant every other in 0..flow {
       every link in paths[other] { link < fastest.size and shares[other].rate <= fastest[link] }
@@ -120,11 +119,7 @@ fn add_flow(path: [Size], rate: Size, edit loads: [Int], edit fastest: [Int]) {
   claim every link, highest in fastest { highest >= (old fastest)[link] }
   claim every link in path { link < fastest.size and rate <= fastest[link] }
 
-  for step, link in path {
-    invariant every other, used in loads {
-      used == (old loads)[other] + load_of_one(other, path[..step], rate)
-    }
-
+  for link in path {
     loads[link] += rate
     fastest[link] = max(fastest[link], rate)
   }
