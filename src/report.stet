@@ -55,8 +55,7 @@ fn flow_table(scenario: Scenario, meters: [FlowMeter], shares: [AverageShare]) -
   unicode.format_table(rows, [:left, :left, :left, :right, :right, :right, :right, :right])
 }
 
-// Adds up the flows of each controller. These rates are over the whole span, so that they can be
-// added.
+// Adds up the flows of each controller. The totals are averaged over the whole span.
 fn controller_table(
   scenario: Scenario,
   meters: [FlowMeter],

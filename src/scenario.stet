@@ -10,8 +10,7 @@ pub data Scenario {
   flows: List<FlowSpec>,
 } where warmup < duration
 
-// Each link and each flow has random numbers of its own, so that others' traffic doesn't use them
-// up.
+// Each link and each flow has random numbers of its own, which no other draws from.
 pub fn Scenario.link_rng(self, link: Size) -> Rng { random.stream(@seed, 2 * link) }
 pub fn Scenario.flow_rng(self, flow: Size) -> Rng { random.stream(@seed, 2 * flow + 1) }
 

@@ -1,10 +1,8 @@
-// The part of a sender that every controller shares: it obeys the window, and finds out what's
-// lost.
+// The part of a sender that every controller shares: it obeys the window and detects losses.
 //
 // As in QUIC, every packet has a new number, even if it replaces a lost one. A path never reorders
 // packets, so an acknowledgment shows that every earlier packet that has had none is lost. If a
-// whole window is lost, none comes, and the sender prompts one with a probe, which repeats old
-// data.
+// whole window is lost, none comes, so the sender prompts one with a probe that repeats old data.
 import ./controller { Controller }
 import ./feedback { Delivery, Feedback, Window }
 import ./scenario { ControllerKind }

@@ -7,8 +7,7 @@ import ./units { Time }
 
 const header = "seconds,flow,controller,rate_bps,fair_share_bps,queue_delay_ns,dropped,window\n"
 
-// Each interval after the warmup has a row for each flow that was on in it, with the time of its
-// end.
+// Each interval after the warmup has a row for each flow that was on, labeled by its end.
 pub fn write<E>(scenario: Scenario, interval: Time, print: fn([u8]) fails E) {
   require interval > 0
 
