@@ -12,3 +12,17 @@
 4. The fair shares fit in every link, and no flow's share can grow except at the cost of a flow that is no faster.
 5. No link sends faster than its rate, or queues more than its queue holds.
 6. The same scenario always gives the same report.
+
+## Other rules that a user would notice
+- A flow's rate and fair share are averaged over the part of the measured time for which it's on. A flow that's never on in that time is shown as "(not on)", and has no timeline rows. Controllers' totals are averaged over all of the measured time.
+- A rate counts whole packets that reach the receiver before the flow stops, including a probe that turns out to be a duplicate. So over a short interval it can exceed the link's rate by a packet.
+- Fair shares depend only on link rates, paths and which flows are on. They ignore random loss. The bottleneck column lists each link that set the flow's share at some time.
+- Queue delay is the wait before a packet starts to be sent. A flow's is the mean, over its delivered packets, of the waits along its path. A link's covers the packets that it accepted.
+- The packet that a link is sending counts as in transit, and takes no room in the queue. So `queue=0B` still carries packets that find the link idle.
+- A packet that's lost at random is lost before the queue, uses none of the link's time, and counts as dropped.
+- Every packet is acknowledged. Acknowledgments are never queued, lost or reordered, and aren't counted as bytes. Each reports its jitter, which controllers leave out of their measurements.
+- A sender learns of a loss from the next acknowledgment that follows the gap. With a full window and no acknowledgment for two smoothed round trips (one second at first), it sends a probe and doubles that wait. The silence itself cuts no window.
+- Windows start at 10 packets, and never fall below 2, or 4 for the bandwidth-modeling controller.
+- Events at the same instant go in a fixed order: links and then flows, each in the scenario's order. An event exactly at the end of an interval belongs to the next.
+- A name has only ASCII letters, digits, `-` and `_`. A path can't cross a link twice.
+- The limits on quantities keep picoseconds within 64 bits. For the same reason, a full queue must take at most a day to send, and a flow's `extra-rtt` and link delays must add up to at most a day.
