@@ -1,6 +1,6 @@
 # Congestion Control Proving Ground
 
-A packet-level simulator that pits loss-driven, delay-driven and bandwidth-modeling senders against one another across shared bottlenecks, and compares each flow's rate with its max-min fair share. It uses only integers, and runs about 5 to 10 million packets a second on one link.
+A packet-level simulator that pits loss-driven, delay-driven and bandwidth-modeling senders against one another across shared bottlenecks, and compares each flow's rate with its max-min fair share. It uses only integers, and runs about 5 to 10 million packets a second with up to a hundred flows on one link.
 
     stet build -o tmp/proving-ground
     tmp/proving-ground examples/three-way.txt
