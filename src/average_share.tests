@@ -1,4 +1,5 @@
 import ./parser
+import ./scenario { FlowSpec, LinkSpec }
 import ./units { second }
 
 const comings_and_goings = """
@@ -10,8 +11,22 @@ const comings_and_goings = """
   flow late controller=loss path=core start=5s stop=20s
   """
 
-fn averages(start_seconds: Int, end_seconds: Int) -> List<AverageShare> {
-  between(parser.parse(comings_and_goings), start_seconds * second, end_seconds * second)
+type Outcome { time_on: Int = 0, total: i128 = 0, bottlenecks: List<Size> = [] }
+
+fn Outcome.rate(self) -> Int? { AverageShare { time_on: @time_on, total: @total }.rate() }
+
+fn outcomes(scenario: Scenario, start: Time, end: Time) -> List<Outcome> {
+  demand = Demand(scenario)
+  shares = demand.between(start, end)
+  List.filled_by(scenario.flows.size, flow => Outcome {
+    time_on: shares.flows[flow].time_on,
+    total: shares.flows[flow].total,
+    bottlenecks: demand.bottlenecks(flow, shares),
+  })
+}
+
+fn averages(start_seconds: Int, end_seconds: Int) -> List<Outcome> {
+  outcomes(parser.parse(comings_and_goings), start_seconds * second, end_seconds * second)
 }
 
 test "each share is averaged over the time that its flow is on" {
@@ -23,4 +38,59 @@ test "each share is averaged over the time that its flow is on" {
 test "a flow that only touches the edge of a stretch has no share of it" {
   expect averages(0, 2).map(share => share.rate()) == [8_000_000, none, none]
   expect averages(6, 7).map(share => share.rate()) == [6_000_000, none, 6_000_000]
+}
+
+// Finds every flow's own share in every picosecond.
+fn plain_outcomes(scenario: Scenario, start: Time, end: Time) -> List<Outcome> {
+  var found = List.filled(scenario.flows.size, Outcome {})
+  for now in start..end {
+    var flows_on = List<Size>()
+    for index, flow in scenario.flows {
+      if flow.start <= now < flow.stop { flows_on.push(index) }
+    }
+
+    groups = flows_on.map(index => Group { path: scenario.flows[index].path, flows: 1 })
+    for position, share in fair.max_min(scenario.links.map(link => link.rate), groups) {
+      edit outcome = found[flows_on[position]]
+      outcome.time_on += 1
+      outcome.total += share.rate
+      outcome.bottlenecks.push_unique(share.bottleneck)
+    }
+  }
+
+  found
+}
+
+type Choice = Int where 0 <= it < 6
+type FlowChoice { path: Choice, start: Choice, length: Choice }
+
+const routes: List<List<Size>> = [[0], [1], [0, 1], [1, 0], [1, 2], [0, 1, 2]]
+
+test "the averages match a plain version" (
+  rates: [Choice; 3],
+  flows: List<FlowChoice>,
+  start: Choice,
+  length: Choice,
+) {
+  scenario = Scenario {
+    duration: 20,
+    warmup: 0,
+    seed: 0,
+    links: rates[..].map(rate => {
+      LinkSpec { name: "l", rate: 1000 * (rate + 1), delay: 0, queue: 0, loss: 0 }
+    }),
+    flows: flows.map(flow => FlowSpec {
+      name: "f",
+      controller: :loss,
+      path: routes[flow.path],
+      packet: 1500,
+      return_delay: 0,
+      jitter: 0,
+      start: flow.start,
+      stop: flow.start + flow.length + 1,
+    }),
+  }
+
+  end = start + 2 * length + 1
+  expect outcomes(scenario, start, end) == plain_outcomes(scenario, start, end)
 }

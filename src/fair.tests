@@ -1,5 +1,9 @@
+fn one_flow_each(paths: [List<Size>]) -> List<Group> {
+  paths.map(path => Group { path: path[..], flows: 1 })
+}
+
 fn shares_of(capacities: [Rate], paths: [List<Size>]) -> List<(Int, Int)> {
-  max_min(capacities, paths.map(path => path[..])).map(share => (share.rate, share.bottleneck))
+  max_min(capacities, one_flow_each(paths)).map(share => (share.rate, share.bottleneck))
 }
 
 test "flows on one link split it evenly, rounded down" {
@@ -20,11 +24,18 @@ test "a link with more flows than bits per second gives each nothing" {
   expect shares_of([1000], List.filled(1001, [0])).all(share => share == (0, 0))
 }
 
+test "each flow of a group counts" {
+  paths: List<List<Size>> = [[0, 1], [0]]
+  groups = [Group { path: paths[0], flows: 3 }, Group { path: paths[1], flows: 2 }]
+  expect max_min([10_000, 3000], groups).map(share => share.rate) == [1000, 3500]
+  expect not passes_check([10_000, 3000], groups, max_min([10_000, 3000], one_flow_each(paths)))
+}
+
 test "the check refuses each kind of wrong answer" {
   paths: List<List<Size>> = [[0], [0]]
   (first, second, bottleneck) = each((501, 501, 0), (499, 499, 0), (600, 400, 0), (500, 500, 1))
   shares = [Share { rate: first, bottleneck }, Share { rate: second, bottleneck }]
-  expect not passes_check([1000, 1000], paths.map(path => path[..]), shares)
+  expect not passes_check([1000, 1000], one_flow_each(paths), shares)
 }
 
 type LinkNumber = Int where 0 <= it < 4

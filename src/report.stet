@@ -1,6 +1,6 @@
 // Runs a scenario, and words what was measured after its warmup.
 import unicode
-import ./average_share { AverageShare }
+import ./average_share { AverageShare, Averages, Demand }
 import ./figures
 import ./meters { FlowMeter, LinkMeter }
 import ./network { Ledger }
@@ -13,12 +13,13 @@ pub fn summary(scenario: Scenario) -> Text {
   _ = simulation.run_until(scenario.warmup)
   meters = simulation.run_until(scenario.duration)
   span = scenario.duration - scenario.warmup
-  shares = average_share.between(scenario, scenario.warmup, scenario.duration)
+  demand = Demand(scenario)
+  shares = demand.between(scenario.warmup, scenario.duration)
 
   sections: List<Text> = [
     "Measured from {figures.seconds(scenario.warmup)}s to {figures.seconds(scenario.duration)}s\n",
-    flow_table(scenario, meters.flows, shares),
-    controller_table(scenario, meters.flows, shares, span),
+    flow_table(scenario, meters.flows, demand, shares),
+    controller_table(scenario, meters.flows, shares.flows, span),
     link_table(scenario.links, meters.links, span),
     ledger_table(simulation.ledger()),
   ]
@@ -26,14 +27,14 @@ pub fn summary(scenario: Scenario) -> Text {
   sections.join("\n")
 }
 
-fn flow_table(scenario: Scenario, meters: [FlowMeter], shares: [AverageShare]) -> Text {
+fn flow_table(scenario: Scenario, meters: [FlowMeter], demand: Demand, shares: Averages) -> Text {
   var rows: List<List<Text>> = [
     ["flow", "controller", "bottleneck", "rate", "fair share", "of fair", "queue delay", "dropped"],
   ]
 
   for index, flow in scenario.flows {
     meter = meters[index]
-    share = shares[index]
+    share = shares.flows[index]
     fair_rate = share.rate() else {
       rows.push([flow.name, flow.controller.name, "(not on)"])
       continue
@@ -43,7 +44,7 @@ fn flow_table(scenario: Scenario, meters: [FlowMeter], shares: [AverageShare]) -
     rows.push([
       flow.name,
       flow.controller.name,
-      share.bottlenecks.map(link => scenario.links[link].name).join(","),
+      demand.bottlenecks(index, shares).map(link => scenario.links[link].name).join(","),
       figures.rate(rate),
       figures.rate(fair_rate),
       figures.percent(rate, fair_rate),

@@ -1,5 +1,5 @@
 // Runs a scenario, and writes how each flow fares over time, as CSV for plotting.
-import ./average_share
+import ./average_share { Demand }
 import ./figures
 import ./scenario { Scenario }
 import ./simulation { Simulation }
@@ -11,6 +11,7 @@ const header = "seconds,flow,controller,rate_bps,fair_share_bps,queue_delay_ns,d
 pub fn write<E>(scenario: Scenario, interval: Time, print: fn([u8]) fails E) {
   require interval > 0
 
+  demand = Demand(scenario)
   var simulation = Simulation(scenario)
   _ = simulation.run_until(scenario.warmup)
   print(header)
@@ -18,7 +19,7 @@ pub fn write<E>(scenario: Scenario, interval: Time, print: fn([u8]) fails E) {
     end = min(start + interval, scenario.duration)
     meters = simulation.run_until(end)
     seconds = figures.seconds(end)
-    for index, share in average_share.between(scenario, start, end) {
+    for index, share in demand.between(start, end).flows {
       fair_rate = share.rate() else continue
       flow = scenario.flows[index]
       meter = meters.flows[index]
