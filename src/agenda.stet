@@ -1,42 +1,63 @@
-// Finds which of a fixed set of sources has the earliest event. A tie goes to the lower number.
-//
-// A link or a flow produces its events in order, so only the next one of each needs ranking. The
-// cost of an event thus depends on how many links and flows there are, and not on how many packets.
+// Keeps a time for each of a fixed set of sources, and finds those whose time has come. The cost
+// depends on how many are due, and hardly on how many aren't.
 
 // The time of a source that has nothing to do.
 pub const idle = Int.max_value()
 
-pub data Event { at: Int, source: Size }
+const fan_out = 8
 
-// A tournament tree. Node n holds the earlier of nodes 2n and 2n + 1, and the sources' own events
-// fill the second half.
-pub type Agenda { nodes: List<Event> }
+// A tree, in which node n holds the earliest of nodes 8n + 1 to 8n + 8. The sources' own times are
+// its last level.
+pub type Agenda { nodes: List<Int>, first_leaf: Size, due: List<Size> = [] }
 
 pub fn Agenda.new(source_count: Size) -> Agenda {
-  var leaves = 1
-  while leaves < source_count { leaves *= 2 }
-  Agenda { nodes: List.filled(2 * leaves, Event { at: idle, source: 0 }) }
-}
-
-// The source means nothing if the time is `idle`.
-pub fn Agenda.first(self) -> Event { @nodes[1] }
-
-// Replaces the time of a source's next event.
-pub fn Agenda.set(edit self, source: Size, at: Int) {
-  require at >= 0
-
-  var node = @nodes.size / 2 + source, winner = Event { at, source }
-  @nodes[node] = winner
-  while node > 1 {
-    // The rival of an odd node is on its left, and so wins a tie.
-    rival = @nodes[node ^ 1]
-    winner = if rival.at - (node & 1) < winner.at { rival } else { winner }
-    node /= 2
-    @nodes[node] = winner
+  var first_leaf = 1, leaves = fan_out
+  while leaves < source_count {
+    (first_leaf, leaves) = (first_leaf + leaves, leaves * fan_out)
   }
+
+  Agenda { nodes: List.filled(first_leaf + source_count.round_up(fan_out), idle), first_leaf }
 }
+
+pub fn Agenda.earliest(self) -> Int { @nodes[0] }
 
 // Sets a source's time only if that makes it earlier.
 pub fn Agenda.bring_forward(edit self, source: Size, at: Int) {
-  if at < @nodes[@nodes.size / 2 + source].at { @set(source, at) }
+  var node = @first_leaf + source
+  while node > 0 {
+    @nodes[node] = min(@nodes[node], at)
+    node = (node - 1) / fan_out
+  }
+
+  @nodes[0] = min(@nodes[0], at)
+}
+
+// Runs each source whose time is before `end`, in order of number. `run` returns its next time.
+pub inline fn Agenda.run_due(edit self, end: Int, run: fn(Size) -> Int) {
+  if @earliest() >= end { return }
+
+  // Nodes that are due are listed a level at a time, so the leaves come last and in order.
+  var parents = 0, count = 1
+  while parents == 0 or (parents < count and @due[parents] < @first_leaf) {
+    @due.grow_to(count + fan_out, 0)
+    first_child = fan_out * @due[parents] + 1
+    for child in first_child..first_child + fan_out {
+      @due[count] = child
+      count += Int(@nodes[child] < end)
+    }
+
+    parents += 1
+  }
+
+  for leaf in @due[parents..count] { @nodes[leaf] = run(leaf - @first_leaf) }
+
+  for position in reverse 0..parents {
+    node = @due[position]
+    var earliest = idle
+    for at in @nodes[fan_out * node + 1..fan_out * node + 1 + fan_out] {
+      earliest = min(earliest, at)
+    }
+
+    @nodes[node] = earliest
+  }
 }

@@ -1,20 +1,35 @@
-type SourceCount = Int where 1 <= it <= 9
 type SmallTime = Int where 0 <= it <= 3  // With so few times, ties are common.
+type Change = bring_forward(choice: u8, SmallTime?) | run_due(end: SmallTime, next: SmallTime?)
 
-test "the first event is the one that a plain search finds" (
-  source_count: SourceCount,
-  changes: List<(u8, SmallTime?, Bool)>,
-) {
+test "the sources that are due are those that a plain search finds" (changes: List<Change>) {
+  source_count = each(1, 8, 9, 70)
   var agenda = Agenda(source_count), times = List.filled(source_count, idle)
-  for (choice, time, only_forward) in changes {
-    source = Int(choice) % source_count
-    at: Int = time else idle
-    if only_forward { agenda.bring_forward(source, at) } else { agenda.set(source, at) }
-    if not only_forward or at < times[source] { times[source] = at }
+  for change in changes {
+    match change {
+      :bring_forward(choice, time) => {
+        source = Int(choice) % source_count
+        at: Int = time else idle
+        agenda.bring_forward(source, at)
+        times[source] = min(times[source], at)
+      }
+      :run_due(end, time) => {
+        next: Int = time else idle
+        var ran = List<Size>(), expected = List<Size>()
+        agenda.run_due(end, source => {
+          ran.push(source)
+          next
+        })
 
-    expect agenda.first().at == times.min()
-    if agenda.first().at != idle {
-      expect agenda.first().source == times.find(agenda.first().at)
+        for source in 0..source_count {
+          if times[source] >= end { continue }
+          expected.push(source)
+          times[source] = next
+        }
+
+        expect ran == expected
+      }
     }
+
+    expect agenda.earliest() == times.min()
   }
 }

@@ -1,111 +1,143 @@
 // A one-way link, behind a first-in, first-out queue that drops what it has no room for.
 //
-// Nothing can overtake in such a queue, so a packet's whole timetable is known as it joins. Leaving
-// the queue therefore needs no event, and the link catches up whenever it's next used.
+// Nothing can overtake in such a queue, so a packet's whole timetable is known as it joins. A link
+// therefore answers each packet at once, with when it will reach the far end, and holds none
+// itself.
+import hint
 import random { Rng }
+import ./meters { LinkMeter }
+import ./offers { Offer }
 import ./scenario { LinkSpec }
 import ./units { Chance, PacketSize, QueueSize, Rate, Time }
 
-pub data Packet {
-  flow: Size,
-  number: Size,
-  size: PacketSize,
-  links_crossed: Size = 0,
-  waited: Int = 0,  // The time that it has spent in queues.
+// The answer for a packet that's dropped. Any other is a time, which is above zero.
+pub const dropped = -1
+
+// Gives packets their turns to be sent, and counts their waits.
+type Turns {
+  free_at: Int = 0,  // When the last packet that was accepted will have been sent.
+  accepted: Int = 0,
+  total_wait: i128 = 0,
+  max_wait: Int = 0,
 }
 
-// When a packet starts to be sent, and when its last bit reaches the far end.
-data Passage { packet: Packet, starts_at: Int, arrives_at: Int }
+// Returns whether the packet is accepted. A full queue's drops can't be predicted, so this is
+// written without a branch.
+inline fn Turns.give(edit self, now: Int, sending_time: Int, longest_wait: Int) -> Bool {
+  // Packets are sent one after another, each in a turn of its own, and none waits too long.
+  tested claim result == (max(old @free_at - now, 0) <= longest_wait)
+  tested claim @free_at == if result { max(old @free_at, now) + sending_time } else { old @free_at }
+
+  starts_at = max(@free_at, now)
+  wait = starts_at - now
+  is_accepted = wait <= longest_wait
+  ends_at = starts_at + sending_time
+  counted_wait = wait & -Int(is_accepted)
+  @free_at = if is_accepted { ends_at } else { @free_at }
+  @accepted += Int(is_accepted)
+  @total_wait += counted_wait
+  @max_wait = max(@max_wait, counted_wait)
+  is_accepted
+}
+
+// If all of a link's packets have one size, then the wait alone says how many are queued.
+data EvenQueue { sending_time: Time, longest_wait: Int }
+
+fn EvenQueue.new(size: PacketSize, rate: Rate, capacity: QueueSize) -> EvenQueue {
+  // A packet may wait only as long as it takes to send a queue that's within its size.
+  tested claim result.sending_time == units.sending_time(size, rate)
+  tested claim result.longest_wait / result.sending_time * size <= capacity
+  tested claim result.longest_wait % result.sending_time == 0
+
+  sending_time = units.sending_time(size, rate)
+  EvenQueue { sending_time, longest_wait: capacity / size * sending_time }
+}
+
+data Waiting { starts_at: Int, size: PacketSize }
+
+// With several sizes, the queue has to list them.
+type MixedQueue { capacity: QueueSize, packets: Deque<Waiting> = Deque(), bytes: Int = 0 }
+  claim @bytes == @packets.stand_in().sum(packet => packet.size)
+  claim @bytes <= @capacity
+
+// Returns false if there's no room for a packet that has to wait until `starts_at`.
+fn MixedQueue.join(edit self, now: Int, starts_at: Int, size: PacketSize) -> Bool {
+  while @packets.first() is some(first) and first.starts_at <= now {
+    @bytes -= first.size
+    @packets.pop_front()
+  }
+
+  if @bytes + size > @capacity { return false }
+  @packets.push_back(Waiting { starts_at, size })
+  @bytes += size
+  true
+}
+
+type Queue = even(EvenQueue) | mixed(MixedQueue)
 
 pub type Link {
   rate: Rate,
   delay: Time,
-  pub readonly capacity: QueueSize,
   loss: Chance,  // Of losing a packet as it comes to the link, whatever the queue holds.
   rng: Rng,
-  queue: Deque<Passage> = Deque(),
-  wire: Deque<Passage> = Deque(),  // A packet is here from when its first bit is sent.
-  pub readonly queued_bytes: Int = 0,
-  pub readonly wire_bytes: Int = 0,
-  free_at: Int = 0,  // When the last packet that was accepted will have been sent.
-}
-  claim @queued_bytes == bytes_in(@queue) and @wire_bytes == bytes_in(@wire)
-  claim @queued_bytes <= @capacity
-
-spec fn bytes_in(passages: Deque<Passage>) -> Int {
-  passages.stand_in().sum(passage => passage.packet.size)
+  queue: Queue,
+  turns: Turns = Turns {},
+  offered: Int = 0,
 }
 
-pub spec fn Link.held_bytes(self) -> Int { @queued_bytes + @wire_bytes }
-
-pub fn Link.new(plan: LinkSpec, rng: Rng) -> Link {
-  claim result.held_bytes() == 0
-
-  Link { rate: plan.rate, delay: plan.delay, capacity: plan.queue, loss: plan.loss, rng }
-}
-
-// Returns how long the packet will wait in the queue, or none if it's dropped.
-pub fn Link.offer(edit self, now: Time, packet: Packet) -> Int? {
-  claim @held_bytes() == (old self).held_bytes() + if result is none { 0 } else { packet.size }
-
-  // Packets are sent one after another, and none of them faster than the link's rate.
-  claim @free_at >= old @free_at
-  claim if result is some(wait) {
-    wait >= 0
-      and now + wait >= old @free_at
-      and (@free_at - (now + wait)) * @rate >= packet.size * 8 * units.second
+// `sole_size` is the size of all the packets that it will be offered, if they have just one.
+pub fn Link.new(plan: LinkSpec, rng: Rng, sole_size: PacketSize?) -> Link {
+  queue: Queue = match sole_size {
+    some(size) => :even(EvenQueue(size, plan.rate, plan.queue))
+    none => :mixed(MixedQueue { capacity: plan.queue })
   }
 
-  if @loss > 0 and @rng.below(units.certain) < @loss { return none }
-
-  @catch_up(now)
-  wait = max(@free_at - now, 0)
-  if wait > 0 and @queued_bytes + packet.size > @capacity { return none }
-
-  starts_at = now + wait
-  @free_at = starts_at + units.sending_time(packet.size, @rate)
-  passage = Passage {
-    packet: Packet { ..packet, waited: packet.waited + wait },
-    starts_at,
-    arrives_at: @free_at + @delay,
-  }
-
-  if wait == 0 {
-    @wire.push_back(passage)
-    @wire_bytes += packet.size
-  } else {
-    @queue.push_back(passage)
-    @queued_bytes += packet.size
-  }
-
-  wait
+  Link { rate: plan.rate, delay: plan.delay, loss: plan.loss, rng, queue }
 }
 
-// Moves the packets whose turn has come from the queue to the wire.
-pub fn Link.catch_up(edit self, now: Time) {
-  claim @held_bytes() == (old self).held_bytes()
-  claim @free_at == old @free_at and @rate == old @rate
+// No packet that it's offered from now on will start to be sent before this.
+pub fn Link.free_at(self) -> Int { @turns.free_at }
 
-  while @queue.first() is some(first) and first.starts_at <= now {
-    passage = first
-    @queue.pop_front()
-    @queued_bytes -= passage.packet.size
-    @wire.push_back(passage)
-    @wire_bytes += passage.packet.size
+// Replaces each offer with its answer. `keys` gives their order, and `start` is their window's.
+pub fn Link.answer(edit self, start: Int, keys: [Int], edit batch: [Offer]) {
+  hint.no_inline()
+
+  @offered += batch.size
+  var turns = @turns, rng = @rng
+  (delay, loss) = (@delay, @loss)
+  match edit @queue {
+    :even(queue) => {
+      (sending_time, longest_wait) = (queue.sending_time, queue.longest_wait)
+      for key in keys {
+        edit offer = batch[offers.position_of(key, batch.size)]
+        limit = if is_lost(loss, edit rng) { -1 } else { longest_wait }
+        is_accepted = turns.give(start + offers.time_of(offer), sending_time, limit)
+        offer = (turns.free_at + delay) | (Int(is_accepted) - 1)
+      }
+    }
+    :mixed(queue) => for key in keys {
+      edit offer = batch[offers.position_of(key, batch.size)]
+      (now, size) = (start + offers.time_of(offer), offers.size_of(offer))
+      is_accepted = not is_lost(loss, edit rng)
+        and (turns.free_at <= now or queue.join(now, turns.free_at, size))
+        and turns.give(now, units.sending_time(size, @rate), Int.max_value())
+      offer = if is_accepted { turns.free_at + delay } else { dropped }
+    }
   }
+
+  (@turns, @rng) = (turns, rng)
 }
 
-// When the next packet will reach the far end.
-pub fn Link.next_arrival(self) -> Int? {
-  if @wire.first() is some(first) { first.arrives_at } else { @queue.first()?.arrives_at }
+inline fn is_lost(loss: Chance, edit rng: Rng) -> Bool {
+  loss > 0 and rng.below(units.certain) < loss
 }
 
-// Removes the packet that's reaching the far end. `now` has to be `next_arrival`.
-pub fn Link.take_arrival(edit self, now: Time) -> Packet {
-  claim @held_bytes() == (old self).held_bytes() - result.size
-
-  @catch_up(now)
-  passage = @wire.pop_front() else panic("a packet is due")
-  @wire_bytes -= passage.packet.size
-  Packet { ..passage.packet, links_crossed: passage.packet.links_crossed + 1 }
+// Moves what it has counted since the last call to a meter. The bytes carried are the flows' to
+// count.
+pub fn Link.read_meter(edit self, edit meter: LinkMeter) {
+  meter.accepted = @turns.accepted
+  meter.dropped = @offered - @turns.accepted
+  meter.total_wait = @turns.total_wait
+  meter.max_wait = @turns.max_wait
+  (@turns, @offered) = (Turns { free_at: @turns.free_at }, 0)
 }

@@ -24,13 +24,14 @@ pub fn Meters.new(link_count: Size, flow_count: Size) -> Meters {
   }
 }
 
-pub fn LinkMeter.add_accepted(edit self, wait: Int) {
-  @accepted += 1
-  @total_wait += wait
-  @max_wait = max(@max_wait, wait)
+pub fn FlowMeter.since(self, earlier: FlowMeter) -> FlowMeter {
+  FlowMeter {
+    sent: @sent - earlier.sent,
+    dropped: @dropped - earlier.dropped,
+    delivered: @delivered - earlier.delivered,
+    total_wait: @total_wait - earlier.total_wait,
+  }
 }
 
-pub fn FlowMeter.add_delivered(edit self, waited: Int) {
-  @delivered += 1
-  @total_wait += waited
-}
+// Where all the bytes are at one moment.
+pub data Ledger { sent: Int, delivered: Int, dropped: Int, queued: Int, in_transit: Int }

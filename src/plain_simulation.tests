@@ -2,8 +2,8 @@
 // senders. It keeps every event in one list, has an event for the end of each transmission, and
 // finds the ledger by looking at each packet.
 import random { Rng }
-import ./meters { FlowMeter, LinkMeter, Meters }
-import ./network { Ledger }
+import ./layout { Division }
+import ./meters { FlowMeter, Ledger, LinkMeter, Meters }
 import ./scenario { ControllerKind, FlowSpec, LinkSpec, Scenario }
 import ./sender { Sender }
 import ./simulation { Simulation }
@@ -211,6 +211,7 @@ test "the simulation agrees with a plain one" (
   links: [LinkChoice; 3],
   first_flow: FlowChoice,
   other_flows: [FlowChoice?; 3],
+  shards: [Choice; 2],
 ) {
   var flows: List<FlowSpec> = [first_flow.to_spec()]
   flows.append(other_flows.filter_map(flow => flow.map(choice => choice.to_spec())))
@@ -222,7 +223,8 @@ test "the simulation agrees with a plain one" (
     flows,
   }
 
-  var real = Simulation(scenario), plain = Plain(scenario)
+  division = Division { flow_shards: shards[0] + 1, link_shards: shards[1] + 1 }
+  var real = Simulation(scenario, division), plain = Plain(scenario)
   for end in 0..=scenario.duration by 250 * millisecond {
     expect real.run_until(end) == plain.run_until(end)
     expect real.ledger() == plain.full_ledger()

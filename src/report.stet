@@ -2,8 +2,7 @@
 import unicode
 import ./average_share { AverageShare, Averages, Demand }
 import ./figures
-import ./meters { FlowMeter, LinkMeter }
-import ./network { Ledger }
+import ./meters { FlowMeter, Ledger, LinkMeter }
 import ./scenario { ControllerKind, LinkSpec, Scenario }
 import ./simulation { Simulation }
 import ./units { Time }

@@ -14,6 +14,11 @@ pub data Scenario {
 pub fn Scenario.link_rng(self, link: Size) -> Rng { random.stream(@seed, 2 * link) }
 pub fn Scenario.flow_rng(self, flow: Size) -> Rng { random.stream(@seed, 2 * flow + 1) }
 
+// From when a link starts to send one of a flow's packets until its last bit reaches the far end.
+pub fn Scenario.crossing_time(self, flow: Size, link: Size) -> Int {
+  units.sending_time(@flows[flow].packet, @links[link].rate) + @links[link].delay
+}
+
 pub data LinkSpec { name: Text, rate: Rate, delay: Time, queue: QueueSize, loss: Chance }
 
 pub data FlowSpec {

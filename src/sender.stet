@@ -5,6 +5,7 @@
 // whole window is lost, none comes, so the sender prompts one with a probe that repeats old data.
 import ./controller { Controller }
 import ./feedback { Delivery, Feedback, Window }
+import ./ring { Ring }
 import ./scenario { ControllerKind }
 import ./units { Time }
 
@@ -20,8 +21,7 @@ data Progress { acknowledged: Size, at: Time }
 
 pub type Sender {
   controller: Controller,
-  outstanding: Deque<Sent> = Deque(),  // The latest packets, oldest first.
-  sent_count: Size = 0,
+  outstanding: Ring<Sent> = Ring(),  // The latest packets, by number.
   progress: Progress = Progress { acknowledged: 0, at: 0 },
   paced_until: Int = 0,
   smoothed_rtt: Time? = none,
@@ -32,7 +32,11 @@ pub type Sender {
 pub fn Sender.new(kind: ControllerKind) -> Sender { Sender { controller: Controller(kind) } }
 
 pub fn Sender.window(self) -> Window { @controller.window() }
-pub fn Sender.in_flight(self) -> Size { @outstanding.size }
+pub fn Sender.in_flight(self) -> Int { @outstanding.size() }
+pub fn Sender.sent_count(self) -> Int { @outstanding.end }
+
+// The packet has to be in flight.
+pub fn Sender.sent_at(self, number: Int) -> Time { @outstanding.at(number).at }
 
 fn Sender.has_room(self) -> Bool { @in_flight() < @window() }
 
@@ -58,14 +62,13 @@ pub fn Sender.send(edit self, now: Time) -> Transmission? {
   }
 
   if now < @ready_at() { return none }
-  packet = Transmission { number: @sent_count, is_probe: not @has_room() }
+  packet = Transmission { number: @sent_count(), is_probe: not @has_room() }
   if packet.is_probe { @probe_timeout *= 2 }
 
   // Time with nothing in flight says nothing about how fast the path delivers.
-  if @outstanding.is_empty() { @progress.at = now }
-  @outstanding.push_back(Sent { at: now, progress: @progress })
+  if @in_flight() == 0 { @progress.at = now }
+  @outstanding.push(Sent { at: now, progress: @progress })
   @paced_until = now + @controller.pacing_gap()
-  @sent_count += 1
   @quiet_since = now
   packet
 }
@@ -73,18 +76,14 @@ pub fn Sender.send(edit self, now: Time) -> Transmission? {
 // Acknowledgments have to come in the order of their numbers. As in QUIC, each says how long the
 // receiver held it back, so that a controller doesn't take that time for the network's.
 pub fn Sender.on_ack(edit self, now: Time, number: Size, held_for: Time = 0) {
-  require @sent_count - @in_flight() <= number < @sent_count
+  require @sent_count() - @in_flight() <= number < @sent_count()
 
   // Every packet after this one is still in flight.
-  claim @sent_count == old @sent_count and @in_flight() == @sent_count - (number + 1)
+  claim @sent_count() == (old self).sent_count() and @in_flight() == @sent_count() - (number + 1)
 
-  lost = number - (@sent_count - @in_flight())
-  sent = @outstanding[lost]
-  for done in 0..lost + 1 {
-    invariant @in_flight() == (old self).in_flight() - done
-
-    @outstanding.pop_front()
-  }
+  lost = number - @outstanding.start
+  sent = @outstanding.at(number)
+  @outstanding.remove_before(number + 1)
 
   waited = now - sent.at
   smoothed_rtt = (7 * (@smoothed_rtt else waited) + waited) / 8
@@ -103,7 +102,7 @@ pub fn Sender.on_ack(edit self, now: Time, number: Size, held_for: Time = 0) {
     number,
     rtt: waited - held_for,
     lost,
-    sent_count: @sent_count,
+    sent_count: @sent_count(),
     delivery,
   })
 }

@@ -1,143 +1,137 @@
-// The event loop, which joins the senders to the network.
+// Runs the flows and the links by turns, each for a whole window of time.
 //
-// A packet costs one event for each link and one for its acknowledgment. Of events at the same
-// time, the links' come first and then the flows', each in the scenario's order.
-import random { Rng }
-import ./agenda { Agenda, idle }
-import ./link { Packet }
-import ./meters { Meters }
-import ./network { Ledger, Network, Outcome }
-import ./scenario { FlowSpec, Scenario }
-import ./sender { Sender }
-import ./units { PacketSize, Time }
+// A packet affects nothing until it has crossed its link, and on its last link, until its
+// acknowledgment is back. So flows can run that far ahead of the links, and offer their packets in
+// batches. The result is that of taking all events in order of time, with those at the same time in
+// this order: the links' and then the flows', each in the scenario's order.
+import ./agenda { idle }
+import ./layout { Division, Layout }
+import ./meters { Ledger, Meters }
+import ./offers { max_span }
+import ./scenario { Scenario }
+import ./shards { Channel, FlowShard, LinkShard, Mail }
+import ./units { Time }
 
-// An acknowledgment on its way back. It's never queued or lost.
-data Ack { number: Size, held_for: Int, arrives_at: Int }
+// Windows are shortened to keep to about this many offers, so that they stay in the cache.
+const most_offers = 16_000
 
-type Flow {
-  sender: Sender,
-  packet_size: PacketSize,
-  return_delay: Time,
-  jitter: Time,
-  start: Time,
-  stop: Time,
-  rng: Rng,
-  acks: Deque<Ack> = Deque(),
-}
+type Shard = flows(FlowShard) | links(LinkShard)
 
-fn Flow.new(plan: FlowSpec, rng: Rng) -> Flow {
-  Flow {
-    sender: Sender(plan.controller),
-    packet_size: plan.packet,
-    return_delay: plan.return_delay,
-    jitter: plan.jitter,
-    start: plan.start,
-    stop: plan.stop,
-    rng,
-  }
-}
-
-// Sends an acknowledgment back, and returns when it will arrive. It never overtakes another.
-fn Flow.acknowledge(edit self, now: Time, number: Size) -> Int {
-  unhindered = now + @return_delay + @rng.below(@jitter + 1)
-  arrives_at = max(unhindered, @acks.last()?.arrives_at else now)
-  @acks.push_back(Ack { number, held_for: arrives_at - (now + @return_delay), arrives_at })
-  arrives_at
-}
-
-fn Flow.next_event(self) -> Int {
-  next = min(@acks.first()?.arrives_at else idle, max(@sender.ready_at(), @start))
-  if next < @stop { next } else { idle }
-}
+// A shard, and the mail that it writes in this step.
+type Worker { shard: Shard, mail: Mail = Mail() }
 
 pub type Simulation {
-  network: Network,
-  flows: List<Flow>,
+  channels: List<Channel>,
+  workers: List<Worker>,  // The flow shards, and then the link shards.
+  posted: List<Mail>,     // What each wrote in the last step.
+  flow_shards: Size,
+  flows_each: Size,
+  flow_count: Size,
   link_count: Size,
-  agenda: Agenda,  // Its sources are the links, and then the flows.
-  now: Time = 0,
+  window_start: Int = 0,  // The flows' last window ran from this up to `now`.
+  now: Int = 0,
+  longest_span: Int = max_span,
+  offered: Int = 0,   // The number of offers in `posted`.
+  answered: Int = 0,  // And of answers.
 }
 
-pub fn Simulation.new(scenario: Scenario) -> Simulation {
-  link_count = scenario.links.size
-  flows = List.filled_by(
-    scenario.flows.size,
-    index => Flow(scenario.flows[index], scenario.flow_rng(index)),
-  )
-
-  var agenda = Agenda(link_count + flows.size)
-  for index, flow in flows { agenda.set(link_count + index, flow.next_event()) }
-  Simulation { network: Network(scenario), flows, link_count, agenda }
+pub fn Simulation.new(
+  scenario: Scenario,
+  division: Division = Division { flow_shards: 1, link_shards: 1 },
+) -> Simulation {
+  Layout { channels, flow_shards, link_shards } = Layout(scenario, division)
+  flow_shard_count = flow_shards.size
+  var workers = List<Worker>()
+  for shard in take flow_shards { workers.push(Worker { shard: :flows(shard) }) }
+  for shard in take link_shards { workers.push(Worker { shard: :links(shard) }) }
+  Simulation {
+    channels,
+    posted: List.filled(workers.size, Mail()),
+    workers,
+    flow_shards: flow_shard_count,
+    flows_each: layout.part_size(scenario.flows.size, division.flow_shards),
+    flow_count: scenario.flows.size,
+    link_count: scenario.links.size,
+  }
 }
 
 // Runs the events that come before `end`, and returns what was counted since the last call.
 pub fn Simulation.run_until(edit self, end: Time) -> Meters {
   require end >= @now
 
-  var meters = Meters(@link_count, @flows.size)
-  loop {
-    event = @agenda.first()
-    if event.at >= end { break }
-    @now = event.at
-    if event.source < @link_count {
-      @run_link(event.source, edit meters)
-    } else {
-      @run_flow(event.source - @link_count, edit meters)
+  while @now < end or @offered + @answered > 0 {
+    (start, stop) = @next_window(end)
+    @step(start, stop)
+  }
+
+  var meters = Meters(@link_count, @flow_count)
+  for edit worker in @workers {
+    match edit worker.shard {
+      :flows(shard) => shard.read_meters(end, edit meters)
+      :links(shard) => shard.read_meters(edit meters)
     }
   }
 
-  @now = end
   meters
 }
 
-pub fn Simulation.window(self, flow: Size) -> Int { @flows[flow].sender.window() }
+// The window ends before anything that hasn't been answered can have an effect. It's empty if the
+// flows have to wait for the links.
+fn Simulation.next_window(self, end: Time) -> (Int, Int) {
+  var start = @now
+  if @offered + @answered == 0 {
+    start = end
+    for worker in @workers {
+      if worker.shard is :flows(shard) { start = min(start, shard.next_event()) }
+    }
+  }
 
-pub fn Simulation.ledger(edit self) -> Ledger {
+  unanswered = if @offered > 0 { @window_start } else { start }
+  var horizon = idle
+  for worker in @workers {
+    if worker.shard is :links(shard) { horizon = min(horizon, shard.horizon(unanswered)) }
+  }
+
+  (start, max(start, min(min(horizon, end), start + @longest_span)))
+}
+
+// The flows run a window, while the links answer the one before it.
+fn Simulation.step(edit self, start: Int, end: Int) {
+  (offers_made, answers) = (@posted[..@flow_shards], @posted[@flow_shards..])
+  for edit worker in @workers {
+    match edit worker.shard {
+      :flows(shard) => shard.step(start, end, @channels, answers, edit worker.mail)
+      :links(shard) => shard.step(@window_start, @now, @channels, offers_made, edit worker.mail)
+    }
+  }
+
+  for index, edit worker in @workers { swap(edit worker.mail, edit @posted[index]) }
+  @answered = @offered
+  @offered = @posted[..@flow_shards].sum(mail => mail.size())
+  (@window_start, @now) = (start, end)
+  if @offered > most_offers {
+    @longest_span = max((end - start) / @offered * most_offers, 1)
+  } else if end - start == @longest_span {
+    @longest_span = min(@longest_span + @longest_span / 8 + 1, max_span)
+  }
+}
+
+pub fn Simulation.window(self, flow: Size) -> Int {
+  :flows(shard) = @workers[flow / @flows_each].shard else panic("flow shards come first")
+  shard.window(flow)
+}
+
+pub fn Simulation.ledger(self) -> Ledger {
   claim result.sent == result.delivered + result.dropped + result.queued + result.in_transit
 
-  @network.ledger(@now)
-}
-
-fn Simulation.run_link(edit self, link: Size, edit meters: Meters) {
-  (packet, outcome) = @network.pass_on(@now, link)
-  meters.links[link].carried_bytes += packet.size
-  @agenda.set(link, @network.next_arrival(link) else idle)
-  @follow_up(packet, outcome, edit meters)
-}
-
-fn Simulation.run_flow(edit self, index: Size, edit meters: Meters) {
-  edit flow = @flows[index]
-  if flow.acks.first() is some(ack) and ack.arrives_at <= @now {
-    flow.sender.on_ack(@now, ack.number, ack.held_for)
-    flow.acks.pop_front()
+  var ledger = Ledger { sent: 0, delivered: 0, dropped: 0, queued: 0, in_transit: 0 }
+  for worker in @workers {
+    if worker.shard is :flows(shard) { shard.add_to_ledger(@now, edit ledger) }
   }
 
-  while @flows[index].sender.send(@now) is some(transmission) {
-    packet = Packet { flow: index, number: transmission.number, size: @flows[index].packet_size }
-    meters.flows[index].sent += 1
-    @follow_up(packet, @network.send(@now, packet), edit meters)
+  if ledger.sent != ledger.delivered + ledger.dropped + ledger.queued + ledger.in_transit {
+    panic("some bytes aren't accounted for")
   }
 
-  @agenda.set(@link_count + index, @flows[index].next_event())
-}
-
-// Counts what happened to a packet, and schedules what comes of it.
-fn Simulation.follow_up(edit self, packet: Packet, outcome: Outcome, edit meters: Meters) {
-  match outcome {
-    :accepted(link, wait) => {
-      meters.links[link].add_accepted(wait)
-      @agenda.bring_forward(link, @network.next_arrival(link) else idle)
-    }
-    :dropped(link) => {
-      meters.links[link].dropped += 1
-      meters.flows[packet.flow].dropped += 1
-    }
-    :delivered => {
-      edit flow = @flows[packet.flow]
-      if @now >= flow.stop { return }
-      meters.flows[packet.flow].add_delivered(packet.waited)
-      arrives_at = flow.acknowledge(@now, packet.number)
-      if arrives_at < flow.stop { @agenda.bring_forward(@link_count + packet.flow, arrives_at) }
-    }
-  }
+  ledger
 }

@@ -1,4 +1,3 @@
-import ./network { Ledger }
 import ./parser
 import ./units { millisecond }
 
@@ -19,4 +18,24 @@ test "the first round trips of a flow, worked by hand" {
   expect simulation.run_until(50 * millisecond + 1).flows[0].sent == 20
   expect simulation.ledger()
     == Ledger { sent: 45_000, delivered: 15_000, dropped: 0, queued: 15_000, in_transit: 15_000 }
+}
+
+test "a burst is queued, passed on, dropped and delivered, and the ledger follows it" {
+  var simulation = Simulation(parser.parse("""
+    run duration=1s
+    link fast rate=8Mbps delay=10ms queue=2kB
+    link slow rate=1Mbps delay=10ms queue=0B
+    flow f controller=loss path=fast,slow packet=1000B
+    """))
+
+  expect simulation.run_until(millisecond).links[0].total_wait == 3 * millisecond
+  expect simulation.ledger()
+    == Ledger { sent: 10_000, delivered: 0, dropped: 7000, queued: 1000, in_transit: 2000 }
+
+  // They come to the slow link at 11, 12 and 13 ms, and the first gets across it at 29 ms.
+  slow = simulation.run_until(29 * millisecond).links[1]
+  expect (slow.accepted, slow.dropped, slow.carried_bytes) == (1, 2, 0)
+  expect simulation.run_until(29 * millisecond + 1).flows[0].delivered == 1
+  expect simulation.ledger()
+    == Ledger { sent: 10_000, delivered: 1000, dropped: 9000, queued: 0, in_transit: 0 }
 }

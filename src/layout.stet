@@ -1,0 +1,83 @@
+// Divides a scenario's flows and links among shards, and numbers the channels between them.
+import ./flow { Flow }
+import ./link { Link }
+import ./scenario { Scenario }
+import ./shards { Channel, FlowShard, Leg, LinkShard, Station }
+import ./units { PacketSize, max_time }
+
+// The most shards of each kind. No choice changes a result.
+pub data Division { flow_shards: Int where it > 0, link_shards: Int where it > 0 }
+
+pub data Layout {
+  channels: List<Channel>,
+  flow_shards: List<FlowShard>,
+  link_shards: List<LinkShard>,
+}
+
+// Cuts so many items into at most so many parts, and returns the size of all but the last.
+pub fn part_size(items: Size, parts: Int) -> Size { max(items.ceil_div(parts), 1) }
+
+// A flow's use of a link. Of packets that come at the same time, those with the lower source go
+// first: those from other links, and then those from senders, each in the scenario's order.
+data Use { source: Size, flow: Size, hop: Size }
+
+pub fn Layout.new(scenario: Scenario, division: Division) -> Layout {
+  (link_count, flow_count) = (scenario.links.size, scenario.flows.size)
+  var uses = List.filled(link_count, List<Use>())
+  for flow, plan in scenario.flows {
+    for hop, link in plan.path {
+      source = if hop == 0 { link_count + flow } else { plan.path[hop - 1] }
+      uses[link].push(Use { source, flow, hop })
+    }
+  }
+
+  flows_each = part_size(flow_count, division.flow_shards)
+  links_each = part_size(link_count, division.link_shards)
+  var channels = List<Channel>(), legs = List.filled(flow_count.ceil_div(flows_each), List<Leg>())
+  for link, edit link_uses in uses {
+    link_uses.sort_by_int(use => use.source)
+    var last_shard = -1
+    for use in link_uses {
+      shard = use.flow / flows_each
+      if shard != last_shard {
+        channels.push(Channel { link, link_shard: link / links_each })
+      }
+
+      last_shard = shard
+      legs[shard].push(Leg {
+        flow: use.flow % flows_each,
+        hop: use.hop,
+        channel: channels.size - 1,
+      })
+    }
+  }
+
+  flow_shards = List.filled_by(legs.size, shard => {
+    first = shard * flows_each
+    flows = List.filled_by(min(flows_each, flow_count - first), at => Flow(scenario, first + at))
+    FlowShard(first, flows, legs[shard].take())
+  })
+
+  link_shards = List.filled_by(link_count.ceil_div(links_each), shard => {
+    first = shard * links_each
+    stations = List.filled_by(min(links_each, link_count - first), at => {
+      station(scenario, first + at, uses[first + at])
+    })
+
+    LinkShard(first, stations, channels)
+  })
+
+  Layout { channels, flow_shards, link_shards }
+}
+
+fn station(scenario: Scenario, link: Size, uses: [Use]) -> Station {
+  var lookahead = max_time, sole_size = uses.first().map(use => scenario.flows[use.flow].packet)
+  for use in uses {
+    flow = scenario.flows[use.flow]
+    way_back = if use.hop + 1 == flow.path.size { flow.return_delay } else { 0 }
+    lookahead = min(lookahead, scenario.crossing_time(use.flow, link) + way_back)
+    if sole_size != flow.packet { sole_size = none }
+  }
+
+  Station { link: Link(scenario.links[link], scenario.link_rng(link), sole_size), lookahead }
+}

@@ -1,0 +1,219 @@
+// Shards are groups of flows or of links, which work apart and only exchange mail between steps. A
+// flow shard's mail has its offers for a window of time, and a link shard's has the answers.
+import ./agenda { Agenda, idle }
+import ./flow { Flow }
+import ./link { Link }
+import ./meters { Ledger, Meters }
+import ./offers { Sorter }
+import ./units { Time }
+
+// A channel carries some of one flow shard's offers to one link. Channels are numbered by link, and
+// then in the order that their offers take if they come at the same time.
+pub data Channel { link: Size, link_shard: Size }
+
+// One channel's part of a shard's mail.
+data Parcel { channel: Size, start: Size, end: Size }
+
+// The parcels are in order of channel.
+pub type Mail { parcels: List<Parcel> = [], values: List<Int> = [] }
+
+pub fn Mail.new() -> Mail { Mail {} }
+pub fn Mail.size(self) -> Size { @values.size }
+
+fn Mail.clear(edit self) {
+  @parcels.clear()
+  @values.clear()
+}
+
+// The position of the first parcel whose channel is this one or a later one.
+fn Mail.find(self, channel: Size) -> Size {
+  @parcels.partition_point(parcel => parcel.channel < channel)
+}
+
+// Where a flow's packets come to one link of its path. The flow is counted from its shard's first.
+pub data Leg { flow: Size, hop: Size, channel: Size }
+
+// Offers that one leg made in one window.
+data Run { leg: Leg, count: Size }
+
+pub type FlowShard {
+  first_flow: Size,
+  flows: List<Flow>,
+  legs: List<Leg>,  // In the order that their offers take at the same time, for each link in turn.
+  first_hops: List<Size>,  // Where each flow begins in `hop_legs`.
+  hop_legs: List<Size>,  // The position in `legs` of each hop of each flow.
+  agenda: Agenda,  // Its sources are the legs.
+  runs: List<Run> = [],  // Those of the last step, which the links are answering in this one.
+  answered_runs: List<Run> = [],  // Those of the step before.
+}
+
+pub fn FlowShard.new(first_flow: Size, take flows: List<Flow>, take legs: List<Leg>) -> FlowShard {
+  var first_hops = List<Size>(), hop_count = 0
+  for flow in flows {
+    first_hops.push(hop_count)
+    hop_count += flow.hop_count()
+  }
+
+  var hop_legs: List<Size> = List.filled(hop_count, 0), agenda = Agenda(legs.size)
+  for position, leg in legs {
+    hop_legs[first_hops[leg.flow] + leg.hop] = position
+    agenda.bring_forward(position, flows[leg.flow].next_event(leg.hop))
+  }
+
+  FlowShard { first_flow, flows, legs, first_hops, hop_legs, agenda }
+}
+
+pub fn FlowShard.next_event(self) -> Int { @agenda.earliest() }
+
+// Takes the answers to its offers of two steps ago, and makes those from `start` up to `end`.
+pub fn FlowShard.step(
+  edit self,
+  start: Int,
+  end: Int,
+  channels: [Channel],
+  answers: [Mail],
+  edit mail: Mail,
+) {
+  @take_answers(channels, answers)
+  swap(edit @runs, edit @answered_runs)
+  @runs.clear()
+  mail.clear()
+  @agenda.run_due(end, position => {
+    leg = @legs[position]
+    edit flow = @flows[leg.flow]
+    first = mail.values.size
+    flow.offer(leg.hop, start, end, edit mail.values)
+    if mail.values.size > first {
+      @runs.push(Run { leg, count: mail.values.size - first })
+      if edit mail.parcels.last() is some(last) and last.channel == leg.channel {
+        last.end = mail.values.size
+      } else {
+        mail.parcels.push(Parcel { channel: leg.channel, start: first, end: mail.values.size })
+      }
+    }
+
+    flow.next_event(leg.hop)
+  })
+}
+
+fn FlowShard.take_answers(edit self, channels: [Channel], answers: [Mail]) {
+  var channel = -1, rest: [Int] = []
+  for run in @answered_runs {
+    leg = run.leg
+    if leg.channel != channel {
+      channel = leg.channel
+      mail = answers[channels[channel].link_shard]
+      parcel = mail.parcels[mail.find(channel)]
+      rest = mail.values[parcel.start..parcel.end]
+    }
+
+    edit flow = @flows[leg.flow]
+    next_hop = flow.take_answers(leg.hop, rest[..run.count])
+    rest = rest[run.count..]
+    @agenda.bring_forward(@hop_legs[@first_hops[leg.flow] + next_hop], flow.next_event(next_hop))
+  }
+}
+
+pub fn FlowShard.read_meters(edit self, now: Time, edit meters: Meters) {
+  for index, edit flow in @flows {
+    meters.flows[@first_flow + index] = flow.read_meter(now, edit meters.links)
+  }
+}
+
+pub fn FlowShard.add_to_ledger(self, now: Time, edit ledger: Ledger) {
+  for flow in @flows { flow.add_to_ledger(now, edit ledger) }
+}
+
+pub fn FlowShard.window(self, flow: Size) -> Int { @flows[flow - @first_flow].window() }
+
+// A link, and the least time from when it starts to send a packet until that affects anything.
+pub data Station { link: Link, lookahead: Int }
+
+// A parcel in one flow shard's mail.
+data Delivery { shard: Size, parcel: Parcel }
+
+pub type LinkShard {
+  first_link: Size,
+  stations: List<Station>,
+  first_channel: Size,
+  end_channel: Size,
+  least_lookahead: Int,
+  clear_until: Int = 0,  // Nothing that it has yet to answer affects anything before this.
+  unreviewed: Int = 0,   // How many offers it has answered since that was worked out.
+  inbox: List<Delivery> = [],
+  sorter: Sorter = Sorter(),
+}
+
+pub fn LinkShard.new(
+  first_link: Size,
+  take stations: List<Station>,
+  channels: [Channel],
+) -> LinkShard {
+  LinkShard {
+    first_link,
+    first_channel: channels.partition_point(channel => channel.link < first_link),
+    end_channel: channels.partition_point(channel => channel.link < first_link + stations.size),
+    least_lookahead: stations.map(station => station.lookahead).min() else panic("it has a link"),
+    stations,
+  }
+}
+
+// The earliest time that can be affected by its answers to offers from `unanswered` on.
+pub fn LinkShard.horizon(self, unanswered: Int) -> Int {
+  max(@clear_until, unanswered + @least_lookahead)
+}
+
+// Answers the offers that were made from `start` up to `end`.
+pub fn LinkShard.step(
+  edit self,
+  start: Int,
+  end: Int,
+  channels: [Channel],
+  offers_made: [Mail],
+  edit mail: Mail,
+) {
+  mail.clear()
+  @inbox.clear()
+  for shard, from in offers_made {
+    for parcel in from.parcels[from.find(@first_channel)..] {
+      if parcel.channel >= @end_channel { break }
+      @inbox.push(Delivery { shard, parcel })
+    }
+  }
+
+  if @inbox.is_empty() { return }
+  @inbox.sort_by(delivery => delivery.parcel.channel)
+
+  var batch_start = 0
+  for index, delivery in @inbox {
+    parcel = delivery.parcel
+    first = mail.values.size
+    mail.values.extend(offers_made[delivery.shard].values[parcel.start..parcel.end])
+    mail.parcels.push(Parcel { channel: parcel.channel, start: first, end: mail.values.size })
+
+    link = channels[parcel.channel].link
+    if @inbox.get(index + 1) is some(next) and channels[next.parcel.channel].link == link {
+      continue
+    }
+
+    edit batch = mail.values[batch_start..]
+    keys = @sorter.sort(batch, end - start)
+    @stations[link - @first_link].link.answer(start, keys, edit batch)
+    batch_start = mail.values.size
+  }
+
+  // Queues let flows run further ahead. Looking at all of them is only worth it now and then.
+  @unreviewed += mail.values.size
+  if @unreviewed >= @stations.size {
+    (@clear_until, @unreviewed) = (idle, 0)
+    for station in @stations {
+      @clear_until = min(@clear_until, max(station.link.free_at(), end) + station.lookahead)
+    }
+  }
+}
+
+pub fn LinkShard.read_meters(edit self, edit meters: Meters) {
+  for index, edit station in @stations {
+    station.link.read_meter(edit meters.links[@first_link + index])
+  }
+}
