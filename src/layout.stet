@@ -8,6 +8,40 @@ import ./units { PacketSize, max_time }
 // The most shards of each kind. No choice changes a result.
 pub data Division { flow_shards: Int where it > 0, link_shards: Int where it > 0 }
 
+// Each shard adds to the cost of a step. So there's just one of each kind, unless the links can
+// carry enough packets in the longest window that their delays and full queues allow.
+pub fn Division.suiting(scenario: Scenario, enough: Int) -> Division {
+  var span = max_time, smallest_packets: List<PacketSize?> = List.filled(scenario.links.size, none)
+  for index, flow in scenario.flows {
+    for hop, link in flow.path {
+      plan = scenario.links[link]
+      full_queue = Int(i128(plan.queue) * 8 * units.second / plan.rate)
+      span = min(span, full_queue + lookahead(scenario, index, hop))
+      smallest_packets[link] = min(smallest_packets[link] else flow.packet, flow.packet)
+    }
+  }
+
+  var packets = i128(0)
+  for link, smallest in smallest_packets {
+    if smallest is some(size) {
+      packets += span / units.sending_time(size, scenario.links[link].rate)
+    }
+  }
+
+  if packets >= 4 * enough {
+    Division { flow_shards: 8, link_shards: 4 }
+  } else {
+    Division { flow_shards: 1, link_shards: 1 }
+  }
+}
+
+// The least time from when a link starts to send a flow's packet until that affects anything.
+fn lookahead(scenario: Scenario, flow: Size, hop: Size) -> Int {
+  plan = scenario.flows[flow]
+  way_back = if hop + 1 == plan.path.size { plan.return_delay } else { 0 }
+  scenario.crossing_time(flow, plan.path[hop]) + way_back
+}
+
 pub data Layout {
   channels: List<Channel>,
   flow_shards: List<FlowShard>,
@@ -71,13 +105,11 @@ pub fn Layout.new(scenario: Scenario, division: Division) -> Layout {
 }
 
 fn station(scenario: Scenario, link: Size, uses: [Use]) -> Station {
-  var lookahead = max_time, sole_size = uses.first().map(use => scenario.flows[use.flow].packet)
+  var least = max_time, sole_size = uses.first().map(use => scenario.flows[use.flow].packet)
   for use in uses {
-    flow = scenario.flows[use.flow]
-    way_back = if use.hop + 1 == flow.path.size { flow.return_delay } else { 0 }
-    lookahead = min(lookahead, scenario.crossing_time(use.flow, link) + way_back)
-    if sole_size != flow.packet { sole_size = none }
+    least = min(least, lookahead(scenario, use.flow, use.hop))
+    if sole_size != scenario.flows[use.flow].packet { sole_size = none }
   }
 
-  Station { link: Link(scenario.links[link], scenario.link_rng(link), sole_size), lookahead }
+  Station { link: Link(scenario.links[link], scenario.link_rng(link), sole_size), lookahead: least }
 }

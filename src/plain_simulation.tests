@@ -212,6 +212,7 @@ test "the simulation agrees with a plain one" (
   first_flow: FlowChoice,
   other_flows: [FlowChoice?; 3],
   shards: [Choice; 2],
+  busy_from: Choice,
 ) {
   var flows: List<FlowSpec> = [first_flow.to_spec()]
   flows.append(other_flows.filter_map(flow => flow.map(choice => choice.to_spec())))
@@ -224,7 +225,8 @@ test "the simulation agrees with a plain one" (
   }
 
   division = Division { flow_shards: shards[0] + 1, link_shards: shards[1] + 1 }
-  var real = Simulation(scenario, division), plain = Plain(scenario)
+  var real = Simulation.divided(scenario, division, [0, 1, 3, 1000][busy_from])
+  var plain = Plain(scenario)
   for end in 0..=scenario.duration by 250 * millisecond {
     expect real.run_until(end) == plain.run_until(end)
     expect real.ledger() == plain.full_ledger()

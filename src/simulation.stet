@@ -4,6 +4,9 @@
 // acknowledgment is back. So flows can run that far ahead of the links, and offer their packets in
 // batches. The result is that of taking all events in order of time, with those at the same time in
 // this order: the links' and then the flows', each in the scenario's order.
+//
+// When there's enough to do, all the shards work at once, on several cores. The flows then run one
+// window while the links answer the one before, so a window can only be half as long.
 import ./agenda { idle }
 import ./layout { Division, Layout }
 import ./meters { Ledger, Meters }
@@ -15,10 +18,33 @@ import ./units { Time }
 // Windows are shortened to keep to about this many offers, so that they stay in the cache.
 const most_offers = 16_000
 
+// A window with fewer offers than this isn't worth sharing among cores.
+const fewest_for_cores = 200
+
 type Shard = flows(FlowShard) | links(LinkShard)
 
 // A shard, and the mail that it writes in this step.
 type Worker { shard: Shard, mail: Mail = Mail() }
+
+// What every shard may read in one step.
+data Turn {
+  last_start: Int,
+  last_end: Int,
+  start: Int,
+  end: Int,
+  channels: [Channel],
+  offers_made: [Mail],
+  answers: [Mail],
+}
+
+fn Worker.step(edit self, turn: Turn) {
+  match edit @shard {
+    :flows(shard) => shard.step(turn.start, turn.end, turn.channels, turn.answers, edit @mail)
+    :links(shard) => {
+      shard.step(turn.last_start, turn.last_end, turn.channels, turn.offers_made, edit @mail)
+    }
+  }
+}
 
 pub type Simulation {
   channels: List<Channel>,
@@ -28,6 +54,8 @@ pub type Simulation {
   flows_each: Size,
   flow_count: Size,
   link_count: Size,
+  busy_from: Int,
+  is_busy: Bool = false,  // Whether the last window had that many offers.
   window_start: Int = 0,  // The flows' last window ran from this up to `now`.
   now: Int = 0,
   longest_span: Int = max_span,
@@ -35,10 +63,12 @@ pub type Simulation {
   answered: Int = 0,  // And of answers.
 }
 
-pub fn Simulation.new(
-  scenario: Scenario,
-  division: Division = Division { flow_shards: 1, link_shards: 1 },
-) -> Simulation {
+pub fn Simulation.new(scenario: Scenario) -> Simulation {
+  Simulation.divided(scenario, Division.suiting(scenario, fewest_for_cores), fewest_for_cores)
+}
+
+// The division and `busy_from` only change how fast it runs.
+pub fn Simulation.divided(scenario: Scenario, division: Division, busy_from: Int) -> Simulation {
   Layout { channels, flow_shards, link_shards } = Layout(scenario, division)
   flow_shard_count = flow_shards.size
   var workers = List<Worker>()
@@ -52,6 +82,7 @@ pub fn Simulation.new(
     flows_each: layout.part_size(scenario.flows.size, division.flow_shards),
     flow_count: scenario.flows.size,
     link_count: scenario.links.size,
+    busy_from,
   }
 }
 
@@ -92,23 +123,37 @@ fn Simulation.next_window(self, end: Time) -> (Int, Int) {
     if worker.shard is :links(shard) { horizon = min(horizon, shard.horizon(unanswered)) }
   }
 
+  if @is_busy {
+    horizon = min(horizon, start + (horizon - unanswered).ceil_div(2))
+  }
+
   (start, max(start, min(min(horizon, end), start + @longest_span)))
 }
 
 // The flows run a window, while the links answer the one before it.
 fn Simulation.step(edit self, start: Int, end: Int) {
   (offers_made, answers) = (@posted[..@flow_shards], @posted[@flow_shards..])
-  for edit worker in @workers {
-    match edit worker.shard {
-      :flows(shard) => shard.step(start, end, @channels, answers, edit worker.mail)
-      :links(shard) => shard.step(@window_start, @now, @channels, offers_made, edit worker.mail)
-    }
+  turn = Turn {
+    last_start: @window_start,
+    last_end: @now,
+    start,
+    end,
+    channels: @channels,
+    offers_made,
+    answers,
+  }
+
+  if @is_busy {
+    @workers.parallel_each((_, edit worker) => worker.step(turn))
+  } else {
+    for edit worker in @workers { worker.step(turn) }
   }
 
   for index, edit worker in @workers { swap(edit worker.mail, edit @posted[index]) }
   @answered = @offered
   @offered = @posted[..@flow_shards].sum(mail => mail.size())
   (@window_start, @now) = (start, end)
+  if end > start { @is_busy = @offered >= @busy_from }
   if @offered > most_offers {
     @longest_span = max((end - start) / @offered * most_offers, 1)
   } else if end - start == @longest_span {
