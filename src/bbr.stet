@@ -3,7 +3,7 @@
 // window, twice what the model says the path holds, is only a backstop. A loss doesn't slow it.
 //
 // A rate is kept as the gap between packets, in picoseconds, so a higher rate is a smaller number.
-import ./feedback { Feedback, Window, initial_window }
+import ./feedback { Feedback, Routine, Skipped, Window, initial_window }
 import ./units { Time, max_time, millisecond, second }
 
 // Gains are in eighths.
@@ -38,6 +38,7 @@ pub type Bbr {
 
   min_rtt: Time = max_time,
   min_rtt_at: Time = 0,
+  path_packets: Size = 0,  // What the path holds, by `best_gap` and `min_rtt`.
 
   plateau_gap: Time = max_time,  // The best gap when the rate last rose by a quarter.
   flat_rounds: Size = 0,
@@ -57,10 +58,44 @@ pub fn Bbr.on_ack(edit self, ack: Feedback) {
   @track_rate(ack)
   @track_rtt(ack, is_first_ack)
 
-  path_packets = (@min_rtt + @best_gap - 1) / @best_gap
-  @mode = @next_mode(ack, path_packets)
-  @set_allowance(path_packets)
+  @path_packets = (@min_rtt + @best_gap - 1) / @best_gap
+  @mode = @next_mode(ack, @path_packets)
+  @set_allowance()
   @set_pacing(is_first_ack)
+}
+
+// An acknowledgment is routine if it leaves the round, the model and the mode as they are.
+pub fn Bbr.routine(self) -> Routine {
+  steady = Routine {
+    end_number: @round_end,
+    until: min(@min_rtt_at + rtt_memory, max_time),
+    least_rtt: @min_rtt,
+    least_gap: @best_gap,
+    ceiling: @target(),
+  }
+
+  match @mode {
+    :startup => {
+      Routine {
+        ..steady,
+        ceiling: if @round <= 1 { Int.max_value() } else { max(@target(), @allowance) },
+      }
+    }
+    :drain => Routine { ..steady, least_in_flight: @path_packets + 1 }
+    :cruise(phase, since) => Routine {
+      ..steady,
+      until: min(steady.until, since + @min_rtt),
+      least_in_flight: if cruise_gains[phase] < unit_gain { @path_packets + 1 } else { 0 },
+    }
+    :empty_path | :probe_rtt(_, _) => Routine {}
+  }
+}
+
+pub fn Bbr.round_gap(self) -> Time { @round_gaps[@round % rate_memory] }
+
+pub fn Bbr.catch_up(edit self, skipped: Skipped) {
+  @allowance = skipped.window
+  @round_gaps[@round % rate_memory] = skipped.lowest_gap
 }
 
 fn Bbr.track_rate(edit self, ack: Feedback) {
@@ -73,7 +108,7 @@ fn Bbr.track_rate(edit self, ack: Feedback) {
     @best_gap = @round_gaps.min() else panic("there are several rounds")
   }
 
-  gap = (ack.delivery.span + ack.delivery.packets - 1) / ack.delivery.packets
+  gap = ack.delivery.gap()
   edit round_gap = @round_gaps[@round % rate_memory]
   round_gap = min(round_gap, gap)
   @best_gap = min(@best_gap, gap)
@@ -131,11 +166,15 @@ fn start_cruise(ack: Feedback) -> Mode {
   :cruise((2 + ack.number % (cruise_gains.size - 1)) % cruise_gains.size, ack.now)
 }
 
-fn Bbr.set_allowance(edit self, path_packets: Int) {
+fn Bbr.target(self) -> Window {
+  gain = if @mode is :cruise(_, _) { cruise_window_gain } else { startup_gain }
+  max(@path_packets * gain / unit_gain, smallest_window)
+}
+
+fn Bbr.set_allowance(edit self) {
   if @is_probing_rtt() { return }
 
-  gain = if @mode is :cruise(_, _) { cruise_window_gain } else { startup_gain }
-  target = max(path_packets * gain / unit_gain, smallest_window)
+  target = @target()
   if @has_found_rate() {
     @allowance = min(@allowance + 1, target)
   } else if @allowance < target or @round <= 1 {

@@ -1,5 +1,5 @@
 // What every controller is told, and the windows that they all start from.
-import ./units { Time }
+import ./units { Time, max_time }
 
 // Windows count packets. All of a flow's packets have one size.
 pub const initial_window = 10
@@ -26,3 +26,22 @@ pub fn Feedback.has_loss_from(self, first: Size) -> Bool {
 
   @lost > 0 and @number - 1 >= first
 }
+
+// Most acknowledgments are routine: all they do is add a packet to the window, up to a ceiling. A
+// controller says which those are, so that it needn't be told of each. One is routine if it's
+// within every limit here. The default has none.
+pub data Routine {
+  end_number: Int = 0,     // Its number is below this.
+  until: Time = max_time,  // It comes no later than this.
+  most_lost: Int = Int.max_value(),
+  least_rtt: Time = 0,
+  least_in_flight: Int = 0,  // After it.
+  least_gap: Time = 0,       // Between packets, at its delivery rate.
+  ceiling: Window = min_window,
+}
+
+// What a controller is told of the routine acknowledgments since it last had one in full.
+pub data Skipped { count: Int, last_number: Int, window: Window, lowest_gap: Time }
+
+// The time between packets at this rate, rounded up.
+pub fn Delivery.gap(self) -> Time { (@span + @packets - 1) / @packets }

@@ -7,11 +7,11 @@ import ./meters { FlowMeter, Ledger, LinkMeter }
 import ./offers { Offer }
 import ./ring { Ring }
 import ./scenario { Scenario }
-import ./sender { Sender }
-import ./units { PacketSize, Time }
+import ./sender { Ack, Sender }
+import ./units { Instant, PacketSize, Time }
 
 // A packet that a link has accepted, and when it reaches the far end.
-data Packet { number: Int, arrives_at: Int }
+data Packet { number: Size, arrives_at: Instant }
 
 // One link of the path. A packet stays here until the next link has answered it, or on the last
 // link, until its acknowledgment is back.
@@ -27,9 +27,8 @@ type Hop {
 // only drawn when the one before it is back.
 type Receiver { return_delay: Time, jitter: Time, rng: Rng, next_at: Int = idle, last_at: Int = 0 }
 
-inline fn Receiver.acknowledge(edit self, delivered_at: Int) {
-  @next_at = max(delivered_at + @return_delay + @rng.below(@jitter + 1), @last_at)
-  @last_at = @next_at
+inline fn Receiver.arrival(self, delivered_at: Instant, last_at: Instant, edit rng: Rng) -> Int {
+  max(delivered_at + @return_delay + rng.below(@jitter + 1), last_at)
 }
 
 // The first packets to be delivered, and the sum of their times from sender to receiver.
@@ -44,15 +43,14 @@ pub type Flow {
   stop: Time,
   answered: Int = 0,  // How many packets the first link has answered.
   dropped: Int = 0,
-  acknowledged_time: i128 = 0,  // From sender to receiver, for those that were acknowledged.
   deliveries: Deliveries = Deliveries {},  // As of the last reading.
-  metered: FlowMeter = FlowMeter {},  // The sum of all readings.
+  metered: FlowMeter = FlowMeter {},       // The sum of all readings.
 }
 
 pub fn Flow.new(scenario: Scenario, index: Size) -> Flow {
   plan = scenario.flows[index]
   Flow {
-    sender: Sender(plan.controller),
+    sender: Sender(plan.controller, plan.start),
     receiver: Receiver {
       return_delay: plan.return_delay,
       jitter: plan.jitter,
@@ -69,15 +67,20 @@ pub fn Flow.new(scenario: Scenario, index: Size) -> Flow {
 }
 
 // Adds an offer for each packet that comes to one link of the path from `start` up to `end`. All
-// that affects those has to have been answered.
-pub fn Flow.offer(edit self, hop: Size, start: Int, end: Int, edit batch: List<Offer>) {
+// that affects those has to have been answered. `acks` is scratch space.
+pub fn Flow.offer(
+  edit self,
+  hop: Size,
+  start: Int,
+  end: Int,
+  edit acks: [Ack],
+  edit batch: List<Offer>,
+) {
   size = @packet_size
   if hop == 0 {
     first = @sender.sent_count()
-    @run_sender(min(end, @stop))
-    for number in first..@sender.sent_count() {
-      batch.push(offers.pack(@sender.sent_at(number) - start, size))
-    }
+    @run_sender(min(end, @stop), edit acks)
+    add_sent(@sender, first, start, size, edit batch)
   } else {
     edit from = @hops[hop - 1]
     var passed = from.passed
@@ -93,7 +96,7 @@ pub fn Flow.offer(edit self, hop: Size, start: Int, end: Int, edit batch: List<O
 // When `offer` will next have something to do for this link, as far as is known.
 pub fn Flow.next_event(self, hop: Size) -> Int {
   if hop == 0 {
-    next = min(@receiver.next_at, max(@sender.ready_at(), @start))
+    next = min(@receiver.next_at, @sender.ready_at())
     return if next < @stop { next } else { idle }
   }
 
@@ -101,26 +104,47 @@ pub fn Flow.next_event(self, hop: Size) -> Int {
   if from.passed < from.packets.end { from.packets.at(from.passed).arrives_at } else { idle }
 }
 
-// An acknowledgment comes before a send at the same time, and is followed by all that it lets go.
-fn Flow.run_sender(edit self, end: Int) {
+fn Flow.run_sender(edit self, end: Time, edit acks: [Ack]) {
+  while @receiver.next_at < end {
+    count = @receiver.collect(end, edit @hops[@hops.size - 1].packets, edit acks)
+    @sender.run(acks[..count], min(@receiver.next_at, end))
+  }
+
+  if @sender.ready_at() < end { @sender.run([], end) }
+}
+
+// Lists acknowledgments that get back before `end`, as many as fit, and returns how many.
+fn Receiver.collect(edit self, end: Time, edit delivered: Ring<Packet>, edit acks: [Ack]) -> Size {
   hint.no_inline()
 
-  edit delivered = @hops[@hops.size - 1].packets
-  loop {
-    now = min(@receiver.next_at, max(@sender.ready_at(), @start))
-    if now >= end { break }
-    if now == @receiver.next_at {
-      packet = delivered.at(delivered.start)
-      delivered.remove_before(delivered.start + 1)
-      @acknowledged_time += packet.arrives_at - @sender.sent_at(packet.number)
-      @sender.on_ack(now, packet.number, now - (packet.arrives_at + @receiver.return_delay))
-      @receiver.next_at = idle
-      if delivered.size() > 0 {
-        @receiver.acknowledge(delivered.at(delivered.start).arrives_at)
-      }
+  first = delivered.start
+  most = min(acks.size, delivered.size())
+  var rng = @rng, at = @next_at, count: Size = 0, packet = delivered.at(first)
+  while count < most and at < end {
+    acks[count] = Ack {
+      number: packet.number,
+      at,
+      unhindered_at: packet.arrives_at + @return_delay,
     }
 
-    while @sender.send(now) is not none {}
+    count += 1
+    if first + count == delivered.end { break }
+    packet = delivered.at(first + count)
+    at = @arrival(packet.arrives_at, at, edit rng)
+  }
+
+  delivered.remove_before(first + count)
+  (@rng, @last_at, @next_at) = (rng, at, if delivered.size() == 0 { idle } else { at })
+  count
+}
+
+fn add_sent(sender: Sender, first: Int, start: Time, size: PacketSize, edit batch: List<Offer>) {
+  hint.no_inline()
+
+  known = batch.size
+  batch.grow_by(sender.sent_count() - first, 0)
+  for index, edit offer in batch[known..] {
+    offer = offers.pack(sender.sent_at(first + index) - start, size)
   }
 }
 
@@ -138,7 +162,10 @@ pub fn Flow.take_answers(edit self, hop: Size, answers: [Int]) -> Size {
   if hop + 1 < @hops.size { return hop + 1 }
   delivered = @hops[hop].packets
   if @receiver.next_at == idle and delivered.size() > 0 {
-    @receiver.acknowledge(delivered.at(delivered.start).arrives_at)
+    var rng = @receiver.rng
+    @receiver.next_at =
+      @receiver.arrival(delivered.at(delivered.start).arrives_at, @receiver.last_at, edit rng)
+    @receiver.rng = rng
   }
 
   0
@@ -169,7 +196,10 @@ pub fn Flow.read_meter(edit self, now: Time, edit links: [LinkMeter]) -> FlowMet
 
   edit last = @hops[@hops.size - 1]
   if @deliveries.count <= last.packets.start {
-    @deliveries = Deliveries { count: last.packets.start, total_time: @acknowledged_time }
+    @deliveries = Deliveries {
+      count: last.packets.start,
+      total_time: @sender.total_rtt - i128(@receiver.return_delay) * last.packets.start,
+    }
   }
 
   last.passed = max(last.passed, last.packets.start)

@@ -11,7 +11,7 @@ import ./scenario { LinkSpec }
 import ./units { Chance, PacketSize, QueueSize, Rate, Time }
 
 // The answer for a packet that's dropped. Any other is a time, which is above zero.
-pub const dropped = -1
+pub const dropped = 0
 
 // Gives packets their turns to be sent, and counts their waits.
 type Turns {
@@ -112,7 +112,7 @@ pub fn Link.answer(edit self, start: Int, keys: [Int], edit batch: [Offer]) {
         edit offer = batch[offers.position_of(key, batch.size)]
         limit = if is_lost(loss, edit rng) { -1 } else { longest_wait }
         is_accepted = turns.give(start + offers.time_of(offer), sending_time, limit)
-        offer = (turns.free_at + delay) | (Int(is_accepted) - 1)
+        offer = (turns.free_at + delay) & -Int(is_accepted)
       }
     }
     :mixed(queue) => for key in keys {

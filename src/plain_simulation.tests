@@ -1,11 +1,11 @@
 // A slow and obvious simulator, and the test that the real one agrees with it. It shares only the
-// senders. It keeps every event in one list, has an event for the end of each transmission, and
+// controllers. It keeps every event in one list, has an event for the end of each transmission, and
 // finds the ledger by looking at each packet.
 import random { Rng }
 import ./layout { Division }
 import ./meters { FlowMeter, Ledger, LinkMeter, Meters }
+import ./plain_sender { PlainSender }
 import ./scenario { ControllerKind, FlowSpec, LinkSpec, Scenario }
-import ./sender { Sender }
 import ./simulation { Simulation }
 import ./units { millisecond, second }
 
@@ -32,7 +32,7 @@ type PlainLink { is_busy: Bool = false, waiting: List<Parcel> = [] }
 
 type Plain {
   scenario: Scenario,
-  senders: List<Sender>,
+  senders: List<PlainSender>,
   link_rngs: List<Rng>,
   flow_rngs: List<Rng>,
   links: List<PlainLink>,
@@ -45,7 +45,7 @@ type Plain {
 fn Plain.new(scenario: Scenario) -> Plain {
   Plain {
     scenario,
-    senders: scenario.flows.map(flow => Sender(flow.controller)),
+    senders: scenario.flows.map(flow => PlainSender(flow.controller)),
     link_rngs: List.filled_by(scenario.links.size, link => scenario.link_rng(link)),
     flow_rngs: List.filled_by(scenario.flows.size, flow => scenario.flow_rng(flow)),
     links: scenario.links.map(_ => PlainLink {}),
@@ -88,6 +88,7 @@ fn Plain.handle(edit self, what: Happening) {
       }
     }
     :ack(flow, number, held_for) => {
+      if @now >= @scenario.flows[flow].stop { return }
       @senders[flow].on_ack(@now, number, held_for)
       @send(flow)
     }
@@ -230,5 +231,6 @@ test "the simulation agrees with a plain one" (
   for end in 0..=scenario.duration by 250 * millisecond {
     expect real.run_until(end) == plain.run_until(end)
     expect real.ledger() == plain.full_ledger()
+    for flow, sender in plain.senders { expect real.window(flow) == sender.window() }
   }
 }

@@ -1,6 +1,6 @@
 // The loss-driven controller, after NewReno. Its window doubles each round trip until the first
 // loss. From then on it grows by one packet each round trip, and is halved on a loss.
-import ./feedback { Feedback, Window, initial_window, min_window }
+import ./feedback { Feedback, Routine, Skipped, Window, initial_window, min_window }
 
 pub type Reno {
   pub readonly window: Window = initial_window,
@@ -36,6 +36,26 @@ fn Reno.grow(edit self) {
     @window += 1
     @credit = 0
   }
+}
+
+pub fn Reno.routine(self, next: Int) -> Routine {
+  // Routine acknowledgments never shrink the window.
+  claim result.ceiling >= @window
+
+  if next < @flight_end {
+    Routine { end_number: @flight_end, ceiling: @window }
+  } else if @is_starting {
+    Routine { end_number: Int.max_value(), most_lost: 0, ceiling: Int.max_value() }
+  } else {
+    Routine { end_number: next + @window - @credit - 1, most_lost: 0, ceiling: @window }
+  }
+}
+
+pub fn Reno.catch_up(edit self, skipped: Skipped) {
+  claim @flight_end == old @flight_end
+
+  @window = skipped.window
+  if not @is_starting and skipped.last_number >= @flight_end { @credit += skipped.count }
 }
 
 // The rule over a whole history: once the window has been cut, no loss among the packets that had

@@ -7,8 +7,8 @@ const fewest_slots = 4
 // The number of slots is zero or a power of two, and an item's slot is its position's low bits.
 pub type Ring<T: Plain> {
   slots: List<T> = [],
-  pub readonly start: Int = 0,
-  pub readonly end: Int = 0,
+  pub readonly start: Size = 0,
+  pub readonly end: Size = 0,
 }
 
 pub fn Ring.new<T: Plain>() -> Ring<T> { Ring<T> {} }
@@ -25,9 +25,19 @@ pub inline fn Ring.push(edit self, item: T) {
 
 // There has to be room, even if the item isn't wanted.
 pub inline fn Ring.push_if(edit self, is_wanted: Bool, item: T) {
-  @slots[@end & (@slots.size - 1)] = item
+  @put(@end, item)
   @end += Int(is_wanted)
 }
+
+// A loop can keep the bounds in its own variables, `put` items at positions up to `start` plus the
+// capacity, and then say what the ring has come to `cover`.
+pub inline fn Ring.capacity(self) -> Size { @slots.size }
+
+pub inline fn Ring.put(edit self, position: Int, item: T) {
+  @slots[position & (@slots.size - 1)] = item
+}
+
+pub inline fn Ring.cover(edit self, start: Size, end: Size) { (@start, @end) = (start, end) }
 
 pub inline fn Ring.remove_before(edit self, position: Int) { @start = position }
 

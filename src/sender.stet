@@ -3,15 +3,16 @@
 // As in QUIC, every packet has a new number, even if it replaces a lost one. A path never reorders
 // packets, so an acknowledgment shows that every earlier packet that has had none is lost. If a
 // whole window is lost, none comes, so the sender prompts one with a probe that repeats old data.
+import hint
 import ./controller { Controller }
-import ./feedback { Delivery, Feedback, Window }
+import ./feedback { Delivery, Feedback, Routine, Skipped, Window, initial_window }
 import ./ring { Ring }
 import ./scenario { ControllerKind }
-import ./units { Time }
+import ./units { Time, max_time }
 
 const first_probe_timeout = units.second
 
-pub data Transmission { number: Size, is_probe: Bool }
+pub data Transmission { number: Int, is_probe: Bool }
 
 // What's remembered of a packet until it's acknowledged or known to be lost.
 data Sent { at: Time, progress: Progress }
@@ -24,14 +25,24 @@ pub type Sender {
   outstanding: Ring<Sent> = Ring(),  // The latest packets, by number.
   progress: Progress = Progress { acknowledged: 0, at: 0 },
   paced_until: Int = 0,
-  smoothed_rtt: Time? = none,
-  quiet_since: Time = 0,  // When a packet was last sent or acknowledged.
+  smoothed_rtt: Time = 0,
+  pub readonly total_rtt: i128 = 0,  // Of all that were acknowledged.
+  quiet_since: Time,                 // When it started, or a packet was last sent or acknowledged.
   probe_timeout: Int = first_probe_timeout,
+
+  // These stand in for the controller while acknowledgments are routine.
+  routine: Routine = Routine {},
+  window: Window = initial_window,
+  pacing_gap: Int = 0,
+  lowest_gap: Time = 0,
+  told: Int = 0,  // How many acknowledgments the controller knows of.
 }
 
-pub fn Sender.new(kind: ControllerKind) -> Sender { Sender { controller: Controller(kind) } }
+pub fn Sender.new(kind: ControllerKind, start: Time = 0) -> Sender {
+  Sender { controller: Controller(kind), quiet_since: start }
+}
 
-pub fn Sender.window(self) -> Window { @controller.window() }
+pub fn Sender.window(self) -> Window { @window }
 pub fn Sender.in_flight(self) -> Int { @outstanding.size() }
 pub fn Sender.sent_count(self) -> Int { @outstanding.end }
 
@@ -41,12 +52,12 @@ pub fn Sender.sent_at(self, number: Int) -> Time { @outstanding.at(number).at }
 fn Sender.has_room(self) -> Bool { @in_flight() < @window() }
 
 // The earliest time at which `send` gives a packet, unless an acknowledgment comes first.
-pub fn Sender.ready_at(self) -> Int {
+pub inline fn Sender.ready_at(self) -> Int {
   if @has_room() { max(@paced_until, @quiet_since) } else { @quiet_since + @probe_timeout }
 }
 
 // Returns the next packet, if it's time for one.
-pub fn Sender.send(edit self, now: Time) -> Transmission? {
+pub inline fn Sender.send(edit self, now: Time) -> Transmission? {
   claim (result is not none) == (now >= (old self).ready_at())
   claim @in_flight() == (old self).in_flight() + if result is none { 0 } else { 1 }
   claim @window() == (old self).window()
@@ -68,7 +79,7 @@ pub fn Sender.send(edit self, now: Time) -> Transmission? {
   // Time with nothing in flight says nothing about how fast the path delivers.
   if @in_flight() == 0 { @progress.at = now }
   @outstanding.push(Sent { at: now, progress: @progress })
-  @paced_until = now + @controller.pacing_gap()
+  @paced_until = now + @pacing_gap
   @quiet_since = now
   packet
 }
@@ -86,10 +97,16 @@ pub fn Sender.on_ack(edit self, now: Time, number: Size, held_for: Time = 0) {
   @outstanding.remove_before(number + 1)
 
   waited = now - sent.at
-  smoothed_rtt = (7 * (@smoothed_rtt else waited) + waited) / 8
-  @smoothed_rtt = smoothed_rtt
-  @probe_timeout = 2 * smoothed_rtt
+  @smoothed_rtt = smoothed(if @progress.acknowledged == 0 { waited } else { @smoothed_rtt }, waited)
+  @probe_timeout = 2 * @smoothed_rtt
   @quiet_since = now
+  @total_rtt += waited - held_for
+
+  count = @progress.acknowledged - @told
+  if count > 0 {
+    last_number = number - lost - 1
+    @controller.catch_up(Skipped { count, last_number, window: @window, lowest_gap: @lowest_gap })
+  }
 
   @progress = Progress { acknowledged: @progress.acknowledged + 1, at: now - held_for }
   delivery = Delivery {
@@ -105,4 +122,111 @@ pub fn Sender.on_ack(edit self, now: Time, number: Size, held_for: Time = 0) {
     sent_count: @sent_count(),
     delivery,
   })
+
+  @told = @progress.acknowledged
+  @routine = @controller.routine(number + 1)
+  @window = @controller.window()
+  @pacing_gap = @controller.pacing_gap()
+  @lowest_gap = @controller.gap_to_beat()
+}
+
+inline fn smoothed(before: Time, sample: Time) -> Time { (7 * before + sample) / 8 }
+
+// Whether a delivery rate's gap is below `gap`, without dividing.
+inline fn is_faster(packets: Size, span: Int, gap: Time) -> Bool {
+  ((gap - 1).checked_mul(packets) else Int.max_value()) >= span
+}
+
+// An acknowledgment, with when it would have come if the receiver hadn't held it back.
+pub data Ack { number: Size, at: Time, unhindered_at: Time }
+
+// Takes acknowledgments, and sends all that it may before `end`. An acknowledgment comes before a
+// send at the same time, and is followed by all that it lets go.
+pub fn Sender.run(edit self, acks: [Ack], end: Time) {
+  var taken = 0, after_last = 0
+  loop {
+    next = if taken < acks.size { acks[taken].at } else { end }
+    while @ready_at() < max(next, after_last) { _ = @send(@ready_at()) }
+    if taken == acks.size { return }
+
+    routine_count = @run_routine(acks[taken..])
+    if routine_count == 0 {
+      ack = acks[taken]
+      @on_ack(ack.at, ack.number, ack.at - ack.unhindered_at)
+    }
+
+    taken += max(routine_count, 1)
+    after_last = acks[taken - 1].at + 1
+  }
+}
+
+// Does what `on_ack` and `send` would, for as long as acknowledgments are routine and no probe can
+// be due. Returns how many it took. It may leave some of the sends that follow the last of them.
+fn Sender.run_routine(edit self, acks: [Ack]) -> Size {
+  hint.no_inline()
+
+  routine = @routine
+  pacing_gap = @pacing_gap
+  last_slot = @outstanding.start + @outstanding.capacity()
+  acknowledged_before = @progress.acknowledged
+  var oldest = @outstanding.start, count = @outstanding.end, window = @window, taken: Size = 0
+  var smoothed_rtt = @smoothed_rtt, paced_until = @paced_until, lowest_gap = @lowest_gap
+  var total_rtt = 0
+  while taken < acks.size {
+    ack = acks[taken]
+    sent = @outstanding.at(ack.number)
+    rtt = ack.unhindered_at - sent.at
+    if ack.number >= routine.end_number
+        or ack.at > routine.until
+        or ack.number - oldest > routine.most_lost
+        or rtt < routine.least_rtt
+        or count - ack.number - 1 < max(routine.least_in_flight, 1)
+        or total_rtt > Int.max_value() - max_time {
+      break
+    }
+
+    progress = Progress { acknowledged: acknowledged_before + taken + 1, at: ack.unhindered_at }
+    packets = progress.acknowledged - sent.progress.acknowledged
+    span = progress.at - sent.progress.at
+    if is_faster(packets, span, lowest_gap) {
+      hint.cold_path()
+      gap = Delivery { packets, span }.gap()
+      if gap < routine.least_gap { break }
+      lowest_gap = gap
+    }
+
+    total_rtt += rtt
+    smoothed_rtt = smoothed(smoothed_rtt, ack.at - sent.at)
+    window = min(window + 1, routine.ceiling)
+    oldest = ack.number + 1
+    taken += 1
+    if taken == acks.size { break }
+
+    next = acks[taken].at
+    if next - ack.at > 2 * smoothed_rtt { break }
+    send_end = min(oldest + window, last_slot)
+    var now = max(paced_until, ack.at)
+    while now < max(next, ack.at + 1) and count < send_end {
+      // New data never goes beyond the window.
+      prove count + 1 - oldest <= window
+
+      @outstanding.put(count, Sent { at: now, progress })
+      count += 1
+      now += pacing_gap
+      paced_until = now
+    }
+
+    if count == last_slot { break }
+  }
+
+  if taken == 0 { return 0 }
+  last = acks[taken - 1]
+  if count > @outstanding.end { @quiet_since = @outstanding.at(count - 1).at }
+  @quiet_since = max(@quiet_since, last.at)
+  @outstanding.cover(oldest, count)
+  @progress = Progress { acknowledged: acknowledged_before + taken, at: last.unhindered_at }
+  (@window, @paced_until, @lowest_gap) = (window, paced_until, lowest_gap)
+  (@smoothed_rtt, @probe_timeout) = (smoothed_rtt, 2 * smoothed_rtt)
+  @total_rtt += total_rtt
+  taken
 }

@@ -1,3 +1,5 @@
+import random
+import ./plain_sender { PlainSender }
 import ./units { millisecond, second }
 
 // Sends all that may be sent, and returns the packets' numbers.
@@ -55,9 +57,9 @@ test "a probe that wasn't needed cuts nothing" {
   expect sender.window() == 21
 }
 
-type Step = send | wait(Pause) | acknowledge(skipped: Skipped)
+type Step = send | wait(Pause) | acknowledge(skipped: Gap)
 type Pause = Int where 0 <= it <= 3 * second
-type Skipped = Int where 0 <= it <= 3
+type Gap = Int where 0 <= it <= 3
 
 test "in any history, new data fits in the window" (kind: ControllerKind, steps: List<Step>) {
   var sender = Sender(kind), unanswered = List<Size>(), now = 0
@@ -99,4 +101,39 @@ test "a paced sender spreads its packets, though its window has room" {
   expect sender.burst(230 * millisecond) == [10]
   expect sender.ready_at() == 238 * millisecond
   expect sender.burst(238 * millisecond) == [11]
+}
+
+// Half a minute on a path whose delay wanders, which takes each controller through all its phases.
+test "skipping routine acknowledgments changes nothing" (kind: ControllerKind, seed: Int) {
+  var sender = Sender(kind), plain = PlainSender(kind), rng = random.new(seed)
+  var acks = Deque<Ack>(), free_at = 0, last_at = 0
+  one_lost_in = [3, 50, 5000][rng.below(3)]
+  jitter = [1, 5, 100][rng.below(3)] * millisecond
+  for end in 0..30 * second by 190 * millisecond {
+    var taken = List<Ack>(), sent_at = List<Int>()
+    loop {
+      now = min(plain.ready_at(), acks.first()?.at else end)
+      if now >= end { break }
+      if acks.first() is some(ack) and ack.at == now {
+        plain.on_ack(now, ack.number, now - ack.unhindered_at)
+        taken.push(ack)
+        acks.pop_front()
+      }
+
+      while plain.send(now) is some(packet) {
+        sent_at.push(now)
+        if free_at > now + 300 * millisecond or rng.below(one_lost_in) == 0 { continue }
+        free_at = max(free_at, now) + (10 + rng.below(20)) * millisecond
+        unhindered_at = free_at + 200 * millisecond
+        last_at = max(last_at, unhindered_at + rng.below(jitter))
+        acks.push_back(Ack { number: packet.number, at: last_at, unhindered_at })
+      }
+    }
+
+    first = sender.sent_count()
+    sender.run(taken, end)
+    expect List.filled_by(sender.sent_count() - first, at => Int(sender.sent_at(first + at)))
+      == sent_at
+    expect (sender.ready_at(), sender.window()) == (plain.ready_at(), plain.window())
+  }
 }

@@ -5,6 +5,7 @@ import ./flow { Flow }
 import ./link { Link }
 import ./meters { Ledger, Meters }
 import ./offers { Sorter }
+import ./sender { Ack }
 import ./units { Time }
 
 // A channel carries some of one flow shard's offers to one link. Channels are numbered by link, and
@@ -43,6 +44,7 @@ pub type FlowShard {
   first_hops: List<Size>,  // Where each flow begins in `hop_legs`.
   hop_legs: List<Size>,  // The position in `legs` of each hop of each flow.
   agenda: Agenda,  // Its sources are the legs.
+  acks: List<Ack> = List.filled(128, Ack { number: 0, at: 0, unhindered_at: 0 }),  // Scratch space.
   runs: List<Run> = [],  // Those of the last step, which the links are answering in this one.
   answered_runs: List<Run> = [],  // Those of the step before.
 }
@@ -82,7 +84,7 @@ pub fn FlowShard.step(
     leg = @legs[position]
     edit flow = @flows[leg.flow]
     first = mail.values.size
-    flow.offer(leg.hop, start, end, edit mail.values)
+    flow.offer(leg.hop, start, end, edit @acks, edit mail.values)
     if mail.values.size > first {
       @runs.push(Run { leg, count: mail.values.size - first })
       if edit mail.parcels.last() is some(last) and last.channel == leg.channel {

@@ -12,6 +12,9 @@ pub const max_time = 24 * 60 * 60 * second
 // Picoseconds. They're fine enough that a packet's time on a fast link hardly needs rounding.
 pub type Time = Int where 0 <= it <= max_time
 
+// A time that's planned during a run, which may be some days beyond its end.
+pub type Instant = Int where 0 <= it <= 8 * max_time
+
 // Bits per second.
 pub type Rate = Int where 1000 <= it <= 1_000_000_000_000
 

@@ -1,6 +1,6 @@
 // The delay-driven controller, after Vegas. Once each round trip, it works out from the delay how
 // many of its packets are queued, and moves its window by one to keep that between two and four.
-import ./feedback { Feedback, Window, initial_window, min_window }
+import ./feedback { Feedback, Routine, Skipped, Window, initial_window, min_window }
 import ./units { Time, max_time }
 
 const fewest_queued = 2
@@ -44,6 +44,22 @@ pub fn Vegas.on_ack(edit self, ack: Feedback) {
 
   if @phase is :doubling { @window += 1 }
 }
+
+pub fn Vegas.routine(self, next: Int) -> Routine {
+  in_round = Routine {
+    end_number: @round_end,
+    least_rtt: @round_rtt,
+    ceiling: if @phase is :doubling { Int.max_value() } else { @window },
+  }
+
+  if next < @flight_end {
+    Routine { ..in_round, end_number: min(@round_end, @flight_end) }
+  } else {
+    Routine { ..in_round, most_lost: 0 }
+  }
+}
+
+pub fn Vegas.catch_up(edit self, skipped: Skipped) { @window = skipped.window }
 
 fn Vegas.start_round(edit self, ack: Feedback) {
   @round_end = ack.sent_count
