@@ -2,7 +2,7 @@
 import hint
 import random { Rng }
 import ./agenda { idle }
-import ./link
+import ./link { Link }
 import ./meters { FlowMeter, Ledger, LinkMeter }
 import ./offers { Offer }
 import ./ring { Ring }
@@ -38,6 +38,7 @@ pub type Flow {
   sender: Sender,
   receiver: Receiver,
   hops: List<Hop>,
+  own_link: Box<Link>?,  // The first link, if it's no link shard's.
   packet_size: PacketSize,
   start: Time,
   stop: Time,
@@ -47,7 +48,7 @@ pub type Flow {
   metered: FlowMeter = FlowMeter {},       // The sum of all readings.
 }
 
-pub fn Flow.new(scenario: Scenario, index: Size) -> Flow {
+pub fn Flow.new(scenario: Scenario, index: Size, take own_link: Link?) -> Flow {
   plan = scenario.flows[index]
   Flow {
     sender: Sender(plan.controller, plan.start),
@@ -60,11 +61,15 @@ pub fn Flow.new(scenario: Scenario, index: Size) -> Flow {
       link: step,
       crossing_time: scenario.crossing_time(index, step),
     }),
+    own_link: if take own_link is some(first) { Box.of(first) } else { none },
     packet_size: plan.packet,
     start: plan.start,
     stop: plan.stop,
   }
 }
+
+// The first hop for which it makes offers. The sender runs as part of that one.
+fn Flow.first_offered_hop(self) -> Size { Int(@own_link is not none) }
 
 // Adds an offer for each packet that comes to one link of the path from `start` up to `end`. All
 // that affects those has to have been answered. `acks` is scratch space.
@@ -77,11 +82,18 @@ pub fn Flow.offer(
   edit batch: List<Offer>,
 ) {
   size = @packet_size
-  if hop == 0 {
-    first = @sender.sent_count()
+  if hop == @first_offered_hop() {
+    (first, known) = (@sender.sent_count(), batch.size)
     @run_sender(min(end, @stop), edit acks)
     add_sent(@sender, first, start, size, edit batch)
-  } else {
+    if edit @own_link is some(own) and batch.size > known {
+      own.answer_in_order(start, edit batch[known..])
+      _ = @take_answers(0, batch[known..])
+      batch.truncate(known)
+    }
+  }
+
+  if hop > 0 {
     edit from = @hops[hop - 1]
     var passed = from.passed
     while passed < from.packets.end and from.packets.at(passed).arrives_at < end {
@@ -95,13 +107,16 @@ pub fn Flow.offer(
 
 // When `offer` will next have something to do for this link, as far as is known.
 pub fn Flow.next_event(self, hop: Size) -> Int {
-  if hop == 0 {
-    next = min(@receiver.next_at, @sender.ready_at())
-    return if next < @stop { next } else { idle }
-  }
-
+  sender_event = if hop == @first_offered_hop() { @next_sender_event() } else { idle }
+  if hop == 0 { return sender_event }
   from = @hops[hop - 1]
-  if from.passed < from.packets.end { from.packets.at(from.passed).arrives_at } else { idle }
+  if from.passed == from.packets.end { return sender_event }
+  min(sender_event, from.packets.at(from.passed).arrives_at)
+}
+
+fn Flow.next_sender_event(self) -> Int {
+  next = min(@receiver.next_at, @sender.ready_at())
+  if next < @stop { next } else { idle }
 }
 
 fn Flow.run_sender(edit self, end: Time, edit acks: [Ack]) {
@@ -168,7 +183,7 @@ pub fn Flow.take_answers(edit self, hop: Size, answers: [Int]) -> Size {
     @receiver.rng = rng
   }
 
-  0
+  @first_offered_hop()
 }
 
 fn move_accepted(answers: [Int], edit from: Hop, edit to: Hop) -> Int {
@@ -212,6 +227,7 @@ pub fn Flow.read_meter(edit self, now: Time, edit links: [LinkMeter]) -> FlowMet
     }
   }
 
+  if edit @own_link is some(own) { own.read_meter(edit links[@hops[0].link]) }
   var crossing_time = i128(0)
   for edit hop in @hops {
     links[hop.link].carried_bytes += (hop.passed - hop.metered) * @packet_size

@@ -12,8 +12,10 @@ pub data Division { flow_shards: Int where it > 0, link_shards: Int where it > 0
 // carry enough packets in the longest window that their delays and full queues allow.
 pub fn Division.suiting(scenario: Scenario, enough: Int) -> Division {
   var span = max_time, smallest_packets: List<PacketSize?> = List.filled(scenario.links.size, none)
+  has_own_link = find_own_links(scenario)
   for index, flow in scenario.flows {
     for hop, link in flow.path {
+      if hop == 0 and has_own_link[index] { continue }
       plan = scenario.links[link]
       full_queue = Int(i128(plan.queue) * 8 * units.second / plan.rate)
       span = min(span, full_queue + lookahead(scenario, index, hop))
@@ -57,26 +59,31 @@ data Use { source: Size, flow: Size, hop: Size }
 
 pub fn Layout.new(scenario: Scenario, division: Division) -> Layout {
   (link_count, flow_count) = (scenario.links.size, scenario.flows.size)
+  has_own_link = find_own_links(scenario)
   var uses = List.filled(link_count, List<Use>())
   for flow, plan in scenario.flows {
-    for hop, link in plan.path {
+    for hop in Int(has_own_link[flow])..plan.path.size {
       source = if hop == 0 { link_count + flow } else { plan.path[hop - 1] }
-      uses[link].push(Use { source, flow, hop })
+      uses[plan.path[hop]].push(Use { source, flow, hop })
     }
   }
 
   flows_each = part_size(flow_count, division.flow_shards)
-  links_each = part_size(link_count, division.link_shards)
-  var channels = List<Channel>(), legs = List.filled(flow_count.ceil_div(flows_each), List<Leg>())
+  links_each = part_size(uses.count(link_uses => not link_uses.is_empty()), division.link_shards)
+  var channels = List<Channel>(), stations = List<List<Station>>()
+  var legs = List.filled(flow_count.ceil_div(flows_each), List<Leg>())
   for link, edit link_uses in uses {
+    if link_uses.is_empty() { continue }
+    if (stations.last()?.size else links_each) == links_each { stations.push([]) }
+    link_shard = stations.size - 1
+    channel = Channel { link_shard, station: stations[link_shard].size }
+    stations[link_shard].push(station(scenario, link, link_uses))
+
     link_uses.sort_by_int(use => use.source)
     var last_shard = -1
     for use in link_uses {
       shard = use.flow / flows_each
-      if shard != last_shard {
-        channels.push(Channel { link, link_shard: link / links_each })
-      }
-
+      if shard != last_shard { channels.push(channel) }
       last_shard = shard
       legs[shard].push(Leg {
         flow: use.flow % flows_each,
@@ -88,20 +95,38 @@ pub fn Layout.new(scenario: Scenario, division: Division) -> Layout {
 
   flow_shards = List.filled_by(legs.size, shard => {
     first = shard * flows_each
-    flows = List.filled_by(min(flows_each, flow_count - first), at => Flow(scenario, first + at))
+    flows = List.filled_by(min(flows_each, flow_count - first), at => {
+      plan = scenario.flows[first + at]
+      own_link = if has_own_link[first + at] {
+        new_link(scenario, plan.path[0], plan.packet)
+      } else {
+        none
+      }
+
+      Flow(scenario, first + at, own_link)
+    })
+
     FlowShard(first, flows, legs[shard].take())
   })
 
-  link_shards = List.filled_by(link_count.ceil_div(links_each), shard => {
-    first = shard * links_each
-    stations = List.filled_by(min(links_each, link_count - first), at => {
-      station(scenario, first + at, uses[first + at])
-    })
-
-    LinkShard(first, stations, channels)
-  })
-
+  link_shards =
+    List.filled_by(stations.size, shard => LinkShard(shard, stations[shard].take(), channels))
   Layout { channels, flow_shards, link_shards }
+}
+
+// A flow runs its first link itself if nothing else uses that link, and another link follows. Its
+// packets then need no sorting there, and that link's delay doesn't limit the windows.
+fn find_own_links(scenario: Scenario) -> List<Bool> {
+  var users = List.filled(scenario.links.size, 0)
+  for flow in scenario.flows {
+    for link in flow.path { users[link] += 1 }
+  }
+
+  scenario.flows.map(flow => flow.path.size > 1 and users[flow.path[0]] == 1)
+}
+
+fn new_link(scenario: Scenario, link: Size, sole_size: PacketSize?) -> Link {
+  Link(scenario.links[link], scenario.link_rng(link), sole_size)
 }
 
 fn station(scenario: Scenario, link: Size, uses: [Use]) -> Station {
@@ -111,5 +136,5 @@ fn station(scenario: Scenario, link: Size, uses: [Use]) -> Station {
     if sole_size != scenario.flows[use.flow].packet { sole_size = none }
   }
 
-  Station { link: Link(scenario.links[link], scenario.link_rng(link), sole_size), lookahead: least }
+  Station { number: link, link: new_link(scenario, link, sole_size), lookahead: least }
 }

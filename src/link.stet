@@ -35,7 +35,7 @@ inline fn Turns.give(edit self, now: Int, sending_time: Int, longest_wait: Int) 
   counted_wait = wait & -Int(is_accepted)
   @free_at = if is_accepted { ends_at } else { @free_at }
   @accepted += Int(is_accepted)
-  @total_wait += counted_wait
+  @total_wait += u64(counted_wait)
   @max_wait = max(@max_wait, counted_wait)
   is_accepted
 }
@@ -99,33 +99,63 @@ pub fn Link.new(plan: LinkSpec, rng: Rng, sole_size: PacketSize?) -> Link {
 pub fn Link.free_at(self) -> Int { @turns.free_at }
 
 // Replaces each offer with its answer. `keys` gives their order, and `start` is their window's.
-pub fn Link.answer(edit self, start: Int, keys: [Int], edit batch: [Offer]) {
-  hint.no_inline()
+pub fn Link.answer(edit self, start: Time, keys: [Int], edit batch: [Offer]) {
+  require keys.size == batch.size
 
+  hint.no_inline()
+  count = batch.size
+  @serve(start, edit batch, turn => offers.position_of(keys[turn], count))
+}
+
+// The same, for offers that are in order already.
+pub fn Link.answer_in_order(edit self, start: Time, edit batch: [Offer]) {
+  hint.no_inline()
+  @serve(start, edit batch, turn => turn)
+}
+
+inline fn Link.serve(edit self, start: Time, edit batch: [Offer], position: fn(Int) -> Int) {
   @offered += batch.size
-  var turns = @turns, rng = @rng
+  var turns = @turns
   (delay, loss) = (@delay, @loss)
   match edit @queue {
     :even(queue) => {
       (sending_time, longest_wait) = (queue.sending_time, queue.longest_wait)
-      for key in keys {
-        edit offer = batch[offers.position_of(key, batch.size)]
-        limit = if is_lost(loss, edit rng) { -1 } else { longest_wait }
-        is_accepted = turns.give(start + offers.time_of(offer), sending_time, limit)
-        offer = (turns.free_at + delay) & -Int(is_accepted)
+
+      // The usual case has a loop of its own, which needs no registers for random numbers.
+      if loss == 0 {
+        for turn in 0..batch.size {
+          turns.answer(start, sending_time, longest_wait, delay, edit batch[position(turn)])
+        }
+      } else {
+        for turn in 0..batch.size {
+          limit = if is_lost(loss, edit @rng) { -1 } else { longest_wait }
+          turns.answer(start, sending_time, limit, delay, edit batch[position(turn)])
+        }
       }
     }
-    :mixed(queue) => for key in keys {
-      edit offer = batch[offers.position_of(key, batch.size)]
+    :mixed(queue) => for turn in 0..batch.size {
+      edit offer = batch[position(turn)]
       (now, size) = (start + offers.time_of(offer), offers.size_of(offer))
-      is_accepted = not is_lost(loss, edit rng)
+      has_room = not is_lost(loss, edit @rng)
         and (turns.free_at <= now or queue.join(now, turns.free_at, size))
-        and turns.give(now, units.sending_time(size, @rate), Int.max_value())
-      offer = if is_accepted { turns.free_at + delay } else { dropped }
+      limit = if has_room { Int.max_value() } else { -1 }
+      turns.answer(start, units.sending_time(size, @rate), limit, delay, edit offer)
     }
   }
 
-  (@turns, @rng) = (turns, rng)
+  @turns = turns
+}
+
+inline fn Turns.answer(
+  edit self,
+  start: Time,
+  sending_time: Time,
+  longest_wait: Int,
+  delay: Time,
+  edit offer: Offer,
+) {
+  is_accepted = @give(start + offers.time_of(offer), sending_time, longest_wait)
+  offer = (@free_at + delay) & -Int(is_accepted)
 }
 
 inline fn is_lost(loss: Chance, edit rng: Rng) -> Bool {

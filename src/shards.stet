@@ -10,7 +10,7 @@ import ./units { Time }
 
 // A channel carries some of one flow shard's offers to one link. Channels are numbered by link, and
 // then in the order that their offers take if they come at the same time.
-pub data Channel { link: Size, link_shard: Size }
+pub data Channel { link_shard: Size, station: Size }
 
 // One channel's part of a shard's mail.
 data Parcel { channel: Size, start: Size, end: Size }
@@ -129,13 +129,12 @@ pub fn FlowShard.add_to_ledger(self, now: Time, edit ledger: Ledger) {
 pub fn FlowShard.window(self, flow: Size) -> Int { @flows[flow - @first_flow].window() }
 
 // A link, and the least time from when it starts to send a packet until that affects anything.
-pub data Station { link: Link, lookahead: Int }
+pub data Station { number: Size, link: Link, lookahead: Int }
 
 // A parcel in one flow shard's mail.
 data Delivery { shard: Size, parcel: Parcel }
 
 pub type LinkShard {
-  first_link: Size,
   stations: List<Station>,
   first_channel: Size,
   end_channel: Size,
@@ -146,15 +145,10 @@ pub type LinkShard {
   sorter: Sorter = Sorter(),
 }
 
-pub fn LinkShard.new(
-  first_link: Size,
-  take stations: List<Station>,
-  channels: [Channel],
-) -> LinkShard {
+pub fn LinkShard.new(number: Size, take stations: List<Station>, channels: [Channel]) -> LinkShard {
   LinkShard {
-    first_link,
-    first_channel: channels.partition_point(channel => channel.link < first_link),
-    end_channel: channels.partition_point(channel => channel.link < first_link + stations.size),
+    first_channel: channels.partition_point(channel => channel.link_shard < number),
+    end_channel: channels.partition_point(channel => channel.link_shard <= number),
     least_lookahead: stations.map(station => station.lookahead).min() else panic("it has a link"),
     stations,
   }
@@ -193,14 +187,14 @@ pub fn LinkShard.step(
     mail.values.extend(offers_made[delivery.shard].values[parcel.start..parcel.end])
     mail.parcels.push(Parcel { channel: parcel.channel, start: first, end: mail.values.size })
 
-    link = channels[parcel.channel].link
-    if @inbox.get(index + 1) is some(next) and channels[next.parcel.channel].link == link {
+    station = channels[parcel.channel].station
+    if @inbox.get(index + 1) is some(next) and channels[next.parcel.channel].station == station {
       continue
     }
 
     edit batch = mail.values[batch_start..]
     keys = @sorter.sort(batch, end - start)
-    @stations[link - @first_link].link.answer(start, keys, edit batch)
+    @stations[station].link.answer(start, keys, edit batch)
     batch_start = mail.values.size
   }
 
@@ -215,7 +209,5 @@ pub fn LinkShard.step(
 }
 
 pub fn LinkShard.read_meters(edit self, edit meters: Meters) {
-  for index, edit station in @stations {
-    station.link.read_meter(edit meters.links[@first_link + index])
-  }
+  for edit station in @stations { station.link.read_meter(edit meters.links[station.number]) }
 }
