@@ -44,6 +44,7 @@ pub type Flow {
   stop: Time,
   answered: Int = 0,  // How many packets the first link has answered.
   dropped: Int = 0,
+  is_retired: Bool = false,
   deliveries: Deliveries = Deliveries {},  // As of the last reading.
   metered: FlowMeter = FlowMeter {},       // The sum of all readings.
 }
@@ -91,6 +92,8 @@ pub fn Flow.offer(
       _ = @take_answers(0, batch[known..])
       batch.truncate(known)
     }
+
+    if end > @stop and end > @retirement() { @retire(end) }
   }
 
   if hop > 0 {
@@ -116,7 +119,19 @@ pub fn Flow.next_event(self, hop: Size) -> Int {
 
 fn Flow.next_sender_event(self) -> Int {
   next = min(@receiver.next_at, @sender.ready_at())
-  if next < @stop { next } else { idle }
+  if @is_retired { idle } else if next < @stop { next } else { @retirement() }
+}
+
+// When it will have stopped and its last packet will have arrived, if it sends no more.
+fn Flow.retirement(self) -> Int {
+  if not @is_all_answered() { return idle }
+  delivered = @hops[@hops.size - 1].packets
+  if delivered.size() == 0 { @stop } else { max(@stop, delivered.at(delivered.end - 1).arrives_at) }
+}
+
+// Whether each of its packets has been dropped, or accepted by its last link.
+fn Flow.is_all_answered(self) -> Bool {
+  @sender.sent_count() == @dropped + @hops[@hops.size - 1].packets.end
 }
 
 fn Flow.run_sender(edit self, end: Time, edit acks: [Ack]) {
@@ -174,7 +189,10 @@ pub fn Flow.take_answers(edit self, hop: Size, answers: [Int]) -> Size {
     @dropped += move_accepted(answers, edit @hops[hop - 1], edit @hops[hop])
   }
 
-  if hop + 1 < @hops.size { return hop + 1 }
+  if hop + 1 < @hops.size {
+    return if @is_all_answered() { @first_offered_hop() } else { hop + 1 }
+  }
+
   delivered = @hops[hop].packets
   if @receiver.next_at == idle and delivered.size() > 0 {
     var rng = @receiver.rng
@@ -195,6 +213,7 @@ fn move_accepted(answers: [Int], edit from: Hop, edit to: Hop) -> Int {
 
 // Returns how many were dropped.
 inline fn keep_accepted(answers: [Int], edit packets: Ring<Packet>, number: fn(Int) -> Int) -> Int {
+  packets.trim(answers.size)
   packets.make_room(answers.size, Packet { number: 0, arrives_at: 0 })
   end_before = packets.end
   for index, answer in answers {
@@ -204,11 +223,8 @@ inline fn keep_accepted(answers: [Int], edit packets: Ring<Packet>, number: fn(I
   answers.size - (packets.end - end_before)
 }
 
-// Returns what was counted since the last call, and adds the bytes that its links carried to their
-// meters. Every offer before `now` has to have been answered.
-pub fn Flow.read_meter(edit self, now: Time, edit links: [LinkMeter]) -> FlowMeter {
-  if now <= @start { return FlowMeter {} }
-
+// Counts the packets that were delivered before `now`, whether or not they've been acknowledged.
+fn Flow.count_deliveries(edit self, now: Time) {
   edit last = @hops[@hops.size - 1]
   if @deliveries.count <= last.packets.start {
     @deliveries = Deliveries {
@@ -226,7 +242,22 @@ pub fn Flow.read_meter(edit self, now: Time, edit links: [LinkMeter]) -> FlowMet
       @deliveries.total_time += packet.arrives_at - @sender.sent_at(packet.number)
     }
   }
+}
 
+// Gives back the memory of a flow that has stopped, and has nothing left in the network.
+fn Flow.retire(edit self, now: Time) {
+  @count_deliveries(now)
+  @sender.release()
+  for edit hop in @hops { hop.packets.release() }
+  @is_retired = true
+}
+
+// Returns what was counted since the last call, and adds the bytes that its links carried to their
+// meters. Every offer before `now` has to have been answered.
+pub fn Flow.read_meter(edit self, now: Time, edit links: [LinkMeter]) -> FlowMeter {
+  if now <= @start { return FlowMeter {} }
+
+  if not @is_retired { @count_deliveries(now) }
   if edit @own_link is some(own) { own.read_meter(edit links[@hops[0].link]) }
   var crossing_time = i128(0)
   for edit hop in @hops {

@@ -48,6 +48,17 @@ pub inline fn Ring.make_room(edit self, more: Int, filler: T) {
   }
 }
 
+// Gives back memory if it would have far more than it needs, even with so many more items.
+pub inline fn Ring.trim(edit self, more: Int) {
+  if 3 * (@size() + more) < @slots.size and @slots.size > 4 * fewest_slots {
+    hint.cold_path()
+    @slots = moved(@slots, @start, @end, @size() + more, @slots[0])
+  }
+}
+
+// Removes every item, and gives back all of its memory.
+pub fn Ring.release(edit self) { (@slots, @start) = ([], @end) }
+
 fn moved<T: Plain>(slots: [T], start: Int, end: Int, needed: Int, filler: T) -> List<T> {
   hint.no_inline()
 

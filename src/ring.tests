@@ -1,4 +1,4 @@
-type Step = push | push_if(Bool) | remove(u8)
+type Step = push | push_if(Bool) | remove(u8) | trim | release | burst(u8)
 
 test "a ring holds what a list would" (steps: List<Step>) {
   var ring = Ring<Int>.new(), all = List<Int>(), start = 0
@@ -13,8 +13,17 @@ test "a ring holds what a list would" (steps: List<Step>) {
         ring.push_if(is_wanted, index)
         if is_wanted { all.push(index) }
       }
+      :burst(count) => for item in 0..Int(count) {
+        ring.push(item)
+        all.push(item)
+      }
+      :trim => ring.trim(0)
+      :release => {
+        ring.release()
+        start = all.size
+      }
       :remove(count) => {
-        start = min(start + Int(count) % 3, all.size)
+        start = min(start + Int(count), all.size)
         ring.remove_before(start)
       }
     }

@@ -49,6 +49,9 @@ pub fn Sender.sent_count(self) -> Int { @outstanding.end }
 // The packet has to be in flight.
 pub fn Sender.sent_at(self, number: Int) -> Time { @outstanding.at(number).at }
 
+// For a sender that has stopped for good.
+pub fn Sender.release(edit self) { @outstanding.release() }
+
 fn Sender.has_room(self) -> Bool { @in_flight() < @window() }
 
 // The earliest time at which `send` gives a packet, unless an acknowledgment comes first.
@@ -147,7 +150,7 @@ pub fn Sender.run(edit self, acks: [Ack], end: Time) {
   loop {
     next = if taken < acks.size { acks[taken].at } else { end }
     while @ready_at() < max(next, after_last) { _ = @send(@ready_at()) }
-    if taken == acks.size { return }
+    if taken == acks.size { return @outstanding.trim(0) }
 
     routine_count = @run_routine(acks[taken..])
     if routine_count == 0 {
