@@ -271,6 +271,7 @@ pub fn Flow.read_meter(edit self, now: Time, edit links: [LinkMeter]) -> FlowMet
     dropped: @dropped,
     delivered: @deliveries.count,
     total_wait: @deliveries.total_time - crossing_time * @deliveries.count,
+    window: @sender.window(),
   }
 
   total.since(replace(edit @metered, total))
@@ -293,4 +294,3 @@ pub fn Flow.add_to_ledger(self, now: Time, edit ledger: Ledger) {
 }
 
 pub fn Flow.hop_count(self) -> Size { @hops.size }
-pub fn Flow.window(self) -> Int { @sender.window() }

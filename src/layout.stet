@@ -51,7 +51,7 @@ pub data Layout {
 }
 
 // Cuts so many items into at most so many parts, and returns the size of all but the last.
-pub fn part_size(items: Size, parts: Int) -> Size { max(items.ceil_div(parts), 1) }
+fn part_size(items: Size, parts: Int) -> Size { max(items.ceil_div(parts), 1) }
 
 // A flow's use of a link. Of packets that come at the same time, those with the lower source go
 // first: those from other links, and then those from senders, each in the scenario's order.
@@ -106,7 +106,7 @@ pub fn Layout.new(scenario: Scenario, division: Division) -> Layout {
       Flow(scenario, first + at, own_link)
     })
 
-    FlowShard(first, flows, legs[shard].take())
+    FlowShard(flows, legs[shard].take())
   })
 
   link_shards =

@@ -15,13 +15,31 @@ pub data FlowMeter {
   dropped: Int = 0,
   delivered: Int = 0,    // Before the flow stopped, since its rate is for the time that it was on.
   total_wait: i128 = 0,  // Of the packets that were delivered, in all the queues on their path.
+  window: Int = 0,       // At the end of the stretch. It's 0 if the flow hadn't started.
 }
 
-pub fn Meters.new(link_count: Size, flow_count: Size) -> Meters {
-  Meters {
-    links: List.filled(link_count, LinkMeter {}),
-    flows: List.filled(flow_count, FlowMeter {}),
+// The flows' meters are added as they're read.
+pub fn Meters.new(link_count: Size) -> Meters {
+  Meters { links: List.filled(link_count, LinkMeter {}), flows: [] }
+}
+
+// Each part has some of the flows, in order, and some of what was counted at each link.
+pub fn Meters.joined(parts: [Meters], link_count: Size) -> Meters {
+  var whole = Meters(link_count)
+  whole.flows.reserve_exact(parts.sum(part => part.flows.size))
+  for part in parts {
+    whole.flows.extend(part.flows)
+    for link, meter in part.links {
+      edit total = whole.links[link]
+      total.accepted += meter.accepted
+      total.dropped += meter.dropped
+      total.carried_bytes += meter.carried_bytes
+      total.total_wait += meter.total_wait
+      total.max_wait = max(total.max_wait, meter.max_wait)
+    }
   }
+
+  whole
 }
 
 pub fn FlowMeter.since(self, earlier: FlowMeter) -> FlowMeter {
@@ -30,6 +48,7 @@ pub fn FlowMeter.since(self, earlier: FlowMeter) -> FlowMeter {
     dropped: @dropped - earlier.dropped,
     delivered: @delivered - earlier.delivered,
     total_wait: @total_wait - earlier.total_wait,
+    window: @window,
   }
 }
 

@@ -70,6 +70,10 @@ fn Plain.run_until(edit self, end: Int) -> Meters {
     @handle(due.what)
   }
 
+  for flow, sender in @senders {
+    if end > @scenario.flows[flow].start { @meters.flows[flow].window = sender.window() }
+  }
+
   @meters
 }
 
@@ -231,6 +235,5 @@ test "the simulation agrees with a plain one" (
   for end in 0..=scenario.duration by 250 * millisecond {
     expect real.run_until(end) == plain.run_until(end)
     expect real.ledger() == plain.full_ledger()
-    for flow, sender in plain.senders { expect real.window(flow) == sender.window() }
   }
 }

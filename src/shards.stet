@@ -38,7 +38,6 @@ pub data Leg { flow: Size, hop: Size, channel: Size }
 data Run { leg: Leg, count: Size }
 
 pub type FlowShard {
-  first_flow: Size,
   flows: List<Flow>,
   legs: List<Leg>,  // In the order that their offers take at the same time, for each link in turn.
   first_hops: List<Size>,  // Where each flow begins in `hop_legs`.
@@ -49,7 +48,7 @@ pub type FlowShard {
   answered_runs: List<Run> = [],  // Those of the step before.
 }
 
-pub fn FlowShard.new(first_flow: Size, take flows: List<Flow>, take legs: List<Leg>) -> FlowShard {
+pub fn FlowShard.new(take flows: List<Flow>, take legs: List<Leg>) -> FlowShard {
   var first_hops = List<Size>(), hop_count = 0
   for flow in flows {
     first_hops.push(hop_count)
@@ -62,7 +61,7 @@ pub fn FlowShard.new(first_flow: Size, take flows: List<Flow>, take legs: List<L
     agenda.bring_forward(position, flows[leg.flow].next_event(leg.hop))
   }
 
-  FlowShard { first_flow, flows, legs, first_hops, hop_legs, agenda }
+  FlowShard { flows, legs, first_hops, hop_legs, agenda }
 }
 
 pub fn FlowShard.next_event(self) -> Int { @agenda.earliest() }
@@ -116,17 +115,15 @@ fn FlowShard.take_answers(edit self, channels: [Channel], answers: [Mail]) {
   }
 }
 
+// Adds its flows' meters to the end of the list, and what they know of the links to those meters.
 pub fn FlowShard.read_meters(edit self, now: Time, edit meters: Meters) {
-  for index, edit flow in @flows {
-    meters.flows[@first_flow + index] = flow.read_meter(now, edit meters.links)
-  }
+  meters.flows.reserve(@flows.size)
+  for edit flow in @flows { meters.flows.push(flow.read_meter(now, edit meters.links)) }
 }
 
 pub fn FlowShard.add_to_ledger(self, now: Time, edit ledger: Ledger) {
   for flow in @flows { flow.add_to_ledger(now, edit ledger) }
 }
-
-pub fn FlowShard.window(self, flow: Size) -> Int { @flows[flow - @first_flow].window() }
 
 // A link, and the least time from when it starts to send a packet until that affects anything.
 pub data Station { number: Size, link: Link, lookahead: Int }

@@ -7,6 +7,7 @@
 //
 // When there's enough to do, all the shards work at once, on several cores. The flows then run one
 // window while the links answer the one before, so a window can only be half as long.
+import parallel
 import ./agenda { idle }
 import ./layout { Division, Layout }
 import ./meters { Ledger, Meters }
@@ -46,12 +47,18 @@ fn Worker.step(edit self, turn: Turn) {
   }
 }
 
+fn Worker.read_meters(edit self, now: Time, edit meters: Meters) {
+  match edit @shard {
+    :flows(shard) => shard.read_meters(now, edit meters)
+    :links(shard) => shard.read_meters(edit meters)
+  }
+}
+
 pub type Simulation {
   channels: List<Channel>,
   workers: List<Worker>,  // The flow shards, and then the link shards.
   posted: List<Mail>,     // What each wrote in the last step.
   flow_shards: Size,
-  flows_each: Size,
   flow_count: Size,
   link_count: Size,
   busy_from: Int,
@@ -79,7 +86,6 @@ pub fn Simulation.divided(scenario: Scenario, division: Division, busy_from: Int
     posted: List.filled(workers.size, Mail()),
     workers,
     flow_shards: flow_shard_count,
-    flows_each: layout.part_size(scenario.flows.size, division.flow_shards),
     flow_count: scenario.flows.size,
     link_count: scenario.links.size,
     busy_from,
@@ -95,14 +101,15 @@ pub fn Simulation.run_until(edit self, end: Time) -> Meters {
     @step(start, stop)
   }
 
-  var meters = Meters(@link_count, @flow_count)
-  for edit worker in @workers {
-    match edit worker.shard {
-      :flows(shard) => shard.read_meters(end, edit meters)
-      :links(shard) => shard.read_meters(edit meters)
-    }
+  if @is_busy and @flow_count >= @busy_from + @link_count {
+    var parts = List.filled(@workers.size, Meters(@link_count))
+    edit workers = @workers[..]
+    parallel.each_index(workers.size, at => workers[at].read_meters(end, edit parts[at]))
+    return Meters.joined(parts, @link_count)
   }
 
+  var meters = Meters(@link_count)
+  for edit worker in @workers { worker.read_meters(end, edit meters) }
   meters
 }
 
@@ -159,11 +166,6 @@ fn Simulation.step(edit self, start: Int, end: Int) {
   } else if end - start == @longest_span {
     @longest_span = min(@longest_span + @longest_span / 8 + 1, max_span)
   }
-}
-
-pub fn Simulation.window(self, flow: Size) -> Int {
-  :flows(shard) = @workers[flow / @flows_each].shard else panic("flow shards come first")
-  shard.window(flow)
 }
 
 pub fn Simulation.ledger(self) -> Ledger {
