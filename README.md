@@ -1,6 +1,6 @@
 # Congestion Control Proving Ground
 
-A packet-level simulator that pits loss-driven, delay-driven and bandwidth-modeling senders against one another across shared bottlenecks, and compares each flow's rate with its max-min fair share. It uses only integers, and runs about 5 to 10 million packets a second with up to a hundred flows on one link.
+A packet-level simulator that pits loss-driven, delay-driven and bandwidth-modeling senders against one another across shared bottlenecks, and compares each flow's rate with its max-min fair share. It uses only integers, and runs about 30 to 40 million packets a second on four cores.
 
     stet build -o tmp/proving-ground
     tmp/proving-ground examples/three-way.txt
@@ -74,19 +74,26 @@ With `jitter=0s`, a few microseconds of delay can decide which flow finds the qu
 | `delay` | Vegas | Moves its window to keep two to four of its own packets queued, and takes a quarter off on a loss. |
 | `bandwidth` | BBR, version 1 | Paces at its best delivery rate of the last ten round trips, tries a quarter more in every eighth, and nearly stops for 200 ms every 10 s to measure the bare round trip. A loss doesn't slow it. |
 
+## How it runs
+A packet affects nothing until it has crossed its link. So the flows run a window of time ahead, each link then sorts and answers all of that window's packets at once, and busy windows are shared among cores. The result is exactly that of taking one event at a time, on any number of cores. `STET_CORES=1` keeps it to one.
+
+It's fastest when the shared links have long delays or standing queues. One with neither makes the windows short, and the speed falls to a few million packets a second. test/load.sh has the scenarios that it was tuned on.
+
 ## What's proved
-- A sender never sends new data that would put more packets in flight, by its own count, than its window. Only a probe, which repeats old data, may go beyond it, and each needs a silence first. That the count matches the packets still unanswered is only tested.
-- Once the loss-driven controller has cut its window, no loss among the packets sent by then cuts it again. The loss of a later packet does halve it, down to two packets. Telling it which packets were lost is only tested.
-- After every send and every arrival, the bytes sent equal those delivered, dropped, queued or in transit, and the last two are the sizes of the packets that the links really hold.
-- No queue holds more than its size. A link gives each packet a turn of its own, no shorter than its rate allows. That packets then arrive on time is only tested.
+- A sender never sends new data that would put more packets in flight, by its own count, than its window. Only a probe, which repeats old data, may go beyond it, and each needs a silence first. That the count matches the packets still unanswered, and that the window is the one its controller would have chosen, are only tested.
+- Once the loss-driven controller has cut its window, no loss among the packets sent by then cuts it again. The loss of a later packet does halve it, down to two packets. Telling it which packets were lost, and skipping the acknowledgments that can't cut it, are only tested.
+- A link gives each packet that it accepts a turn of its own, and a packet's sending time is no shorter than the link's rate allows. Using that time for the turn, and that packets then arrive on time, are only tested.
+- A queue with packets of several sizes never holds more than its size. With one size, the longest wait that's allowed is the time to send a queue that fits, and no packet waits longer than it's allowed. That the link applies these limits is only tested.
 
 ## What's checked at run time
-Every set of fair shares is checked before it's used. The check is proved to pass only shares that fit in every link, and in which no flow could gain except from one that's no faster, apart from rounding of less than one bit per second for each flow. That the search always finds such shares is only tested.
+Every set of fair shares is checked before it's used. The check is proved to pass only shares that fit in every link, and in which no flow could gain except from one that's no faster, apart from rounding of less than one bit per second for each flow. It gives one share to all the flows that have the same path. That the search always finds such shares is only tested.
+
+Before a report is printed, the packets in the network are counted one by one, and the bytes sent are checked to equal those delivered, dropped, queued or in transit. That this always holds is only tested.
 
 Overflow and indexes are checked at run time where the compiler doesn't rule them out.
 
 ## What's only tested
-- The event loop agrees exactly with a plain simulator on generated networks, and the fair shares with a plain version.
+- The simulation agrees exactly with a plain simulator on generated networks, however it's divided into shards. So do the senders, the fair shares and their averages with plain versions.
 - The controllers' other rules, step by step, and their known behavior in whole runs, such as the square-root law for loss.
-- Reading scenarios, averaging the shares over time, the printed figures, and that a scenario always gives the same report.
-- The ends of the ranges, ten million packets, and thousands of flows.
+- Reading scenarios, the printed figures, and that a scenario always gives the same report.
+- The ends of the ranges, thousands of flows, and that three runs of tens of millions of packets, on several cores, print what the first version did.

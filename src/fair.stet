@@ -10,7 +10,7 @@ pub data Share { rate: Size, bottleneck: Size }
 
 // Returns a share for each group.
 pub fn max_min(capacities: [Rate], groups: [Group]) -> List<Share> {
-  tested claim is_max_min(capacities, groups, result)
+  claim is_max_min(capacities, groups, result)
 
   shares = fill(capacities, groups)
   if not passes_check(capacities, groups, shares) { panic("the shares aren't max-min fair") }
@@ -109,7 +109,7 @@ fn is_lower(a: Share, b: Share) -> Bool { (a.rate, a.bottleneck) < (b.rate, b.bo
 
 // Tests `is_max_min` in one pass over the paths.
 fn passes_check(capacities: [Rate], groups: [Group], shares: [Share]) -> Bool {
-  tested claim if result { is_max_min(capacities, groups, shares) }
+  claim if result { is_max_min(capacities, groups, shares) }
 
   if shares.size != groups.size { return false }
   var loads = List.filled(capacities.size, 0), fastest = List.filled(capacities.size, 0)

@@ -25,8 +25,8 @@ type Turns {
 // written without a branch.
 inline fn Turns.give(edit self, now: Int, sending_time: Int, longest_wait: Int) -> Bool {
   // Packets are sent one after another, each in a turn of its own, and none waits too long.
-  tested claim result == (max(old @free_at - now, 0) <= longest_wait)
-  tested claim @free_at == if result { max(old @free_at, now) + sending_time } else { old @free_at }
+  claim result == (max(old @free_at - now, 0) <= longest_wait)
+  claim @free_at == if result { max(old @free_at, now) + sending_time } else { old @free_at }
 
   starts_at = max(@free_at, now)
   wait = starts_at - now
@@ -45,9 +45,9 @@ data EvenQueue { sending_time: Time, longest_wait: Int }
 
 fn EvenQueue.new(size: PacketSize, rate: Rate, capacity: QueueSize) -> EvenQueue {
   // A packet may wait only as long as it takes to send a queue that's within its size.
-  tested claim result.sending_time == units.sending_time(size, rate)
-  tested claim result.longest_wait / result.sending_time * size <= capacity
-  tested claim result.longest_wait % result.sending_time == 0
+  claim result.sending_time == units.sending_time(size, rate)
+  claim result.longest_wait / result.sending_time * size <= capacity
+  claim result.longest_wait % result.sending_time == 0
 
   sending_time = units.sending_time(size, rate)
   EvenQueue { sending_time, longest_wait: capacity / size * sending_time }

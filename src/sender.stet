@@ -163,6 +163,13 @@ pub fn Sender.run(edit self, acks: [Ack], end: Time) {
   }
 }
 
+inline fn put_new(sent: Sent, number: Int, oldest: Int, window: Int, edit outstanding: Ring<Sent>) {
+  // New data never goes beyond the window.
+  proved require number + 1 - oldest <= window
+
+  outstanding.put(number, sent)
+}
+
 // Does what `on_ack` and `send` would, for as long as acknowledgments are routine and no probe can
 // be due. Returns how many it took. It may leave some of the sends that follow the last of them.
 fn Sender.run_routine(edit self, acks: [Ack]) -> Size {
@@ -207,13 +214,9 @@ fn Sender.run_routine(edit self, acks: [Ack]) -> Size {
 
     next = acks[taken].at
     if next - ack.at > 2 * smoothed_rtt { break }
-    send_end = min(oldest + window, last_slot)
     var now = max(paced_until, ack.at)
-    while now < max(next, ack.at + 1) and count < send_end {
-      // New data never goes beyond the window.
-      prove count + 1 - oldest <= window
-
-      @outstanding.put(count, Sent { at: now, progress })
+    while now < max(next, ack.at + 1) and count < min(oldest + window, last_slot) {
+      put_new(Sent { at: now, progress }, count, oldest, window, edit @outstanding)
       count += 1
       now += pacing_gap
       paced_until = now
