@@ -1,5 +1,4 @@
 // A flow's sender and receiver, and all of its packets that are in the network.
-import hint
 import random { Rng }
 import ./agenda { idle }
 import ./link { Link }
@@ -145,8 +144,6 @@ fn Flow.run_sender(edit self, end: Time, edit acks: [Ack]) {
 
 // Lists acknowledgments that get back before `end`, as many as fit, and returns how many.
 fn Receiver.collect(edit self, end: Time, edit delivered: Ring<Packet>, edit acks: [Ack]) -> Size {
-  hint.no_inline()
-
   first = delivered.start
   most = min(acks.size, delivered.size())
   var rng = @rng, at = @next_at, count: Size = 0, packet = delivered.at(first)
@@ -169,8 +166,6 @@ fn Receiver.collect(edit self, end: Time, edit delivered: Ring<Packet>, edit ack
 }
 
 fn add_sent(sender: Sender, first: Int, start: Time, size: PacketSize, edit batch: List<Offer>) {
-  hint.no_inline()
-
   known = batch.size
   batch.grow_by(sender.sent_count() - first, 0)
   for index, edit offer in batch[known..] {

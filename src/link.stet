@@ -3,7 +3,6 @@
 // Nothing can overtake in such a queue, so a packet's whole timetable is known as it joins. A link
 // therefore answers each packet at once, with when it will reach the far end, and holds none
 // itself.
-import hint
 import random { Rng }
 import ./meters { LinkMeter }
 import ./offers { Offer }
@@ -102,14 +101,12 @@ pub fn Link.free_at(self) -> Int { @turns.free_at }
 pub fn Link.answer(edit self, start: Time, keys: [Int], edit batch: [Offer]) {
   require keys.size == batch.size
 
-  hint.no_inline()
   count = batch.size
   @serve(start, edit batch, turn => offers.position_of(keys[turn], count))
 }
 
 // The same, for offers that are in order already.
 pub fn Link.answer_in_order(edit self, start: Time, edit batch: [Offer]) {
-  hint.no_inline()
   @serve(start, edit batch, turn => turn)
 }
 

@@ -1,7 +1,5 @@
 // Packets that come to a link in one window of time, and how they're put in order.
 
-import hint
-
 // A packet's size is in the low bits, under the time from the window's start at which it comes.
 pub type Offer = Int
 
@@ -54,8 +52,6 @@ fn key_of(offer: Offer, position: Int) -> Int { (offer & -low_part) | position }
 // Cuts the window into equal parts, and puts the keys in order of their parts. Packets tend to
 // come evenly, so that leaves few of them out of place.
 fn spread(offers: [Offer], span: Int, edit counts: [u32], edit keys: [Int]) {
-  hint.no_inline()
-
   // Multiplying by this, and keeping the high half, takes an offer's time to its part.
   scale = (u64(counts.size) << 39) / u64(span) * 2
   counts.fill(0)
@@ -74,8 +70,6 @@ fn spread(offers: [Offer], span: Int, edit counts: [u32], edit keys: [Int]) {
 // An insertion sort, which gives up if the keys turn out to be far from their places. The three
 // highest so far are held back, which puts most keys right without a branch.
 fn finish(edit keys: [Int]) -> Bool {
-  hint.no_inline()
-
   if keys.size < 4 {
     for end in 1..keys.size { _ = sink(edit keys[..end + 1]) }
     return true
@@ -92,7 +86,6 @@ fn finish(edit keys: [Int]) -> Bool {
     first = max(first, key)
     keys[at] = lowest
     if lowest < last_put {
-      hint.cold_path()
       moves_left -= sink(edit keys[..at + 1])
       if moves_left < 0 {
         keys[at + 1..at + 4].copy_from([third, second, first])

@@ -1,6 +1,5 @@
 // A queue whose items keep their positions: the first one ever added is at 0, the next at 1, and so
 // on. Unlike a Deque, it can add an item or not without a branch.
-import hint
 
 const fewest_slots = 4
 
@@ -42,16 +41,12 @@ pub inline fn Ring.cover(edit self, start: Size, end: Size) { (@start, @end) = (
 pub inline fn Ring.remove_before(edit self, position: Int) { @start = position }
 
 pub inline fn Ring.make_room(edit self, more: Int, filler: T) {
-  if @size() + more > @slots.size {
-    hint.cold_path()
-    @slots = moved(@slots, @start, @end, @size() + more, filler)
-  }
+  if @size() + more > @slots.size { @slots = moved(@slots, @start, @end, @size() + more, filler) }
 }
 
 // Gives back memory if it would have far more than it needs, even with so many more items.
 pub inline fn Ring.trim(edit self, more: Int) {
   if 3 * (@size() + more) < @slots.size and @slots.size > 4 * fewest_slots {
-    hint.cold_path()
     @slots = moved(@slots, @start, @end, @size() + more, @slots[0])
   }
 }
@@ -60,8 +55,6 @@ pub inline fn Ring.trim(edit self, more: Int) {
 pub fn Ring.release(edit self) { (@slots, @start) = ([], @end) }
 
 fn moved<T: Plain>(slots: [T], start: Int, end: Int, needed: Int, filler: T) -> List<T> {
-  hint.no_inline()
-
   var count = fewest_slots
   while count < needed { count *= 2 }
   var fresh = List.filled(count, filler)

@@ -3,7 +3,6 @@
 // As in QUIC, every packet has a new number, even if it replaces a lost one. A path never reorders
 // packets, so an acknowledgment shows that every earlier packet that has had none is lost. If a
 // whole window is lost, none comes, so the sender prompts one with a probe that repeats old data.
-import hint
 import ./controller { Controller }
 import ./feedback { Delivery, Feedback, Routine, Skipped, Window, initial_window }
 import ./ring { Ring }
@@ -173,8 +172,6 @@ inline fn put_new(sent: Sent, number: Int, oldest: Int, window: Int, edit outsta
 // Does what `on_ack` and `send` would, for as long as acknowledgments are routine and no probe can
 // be due. Returns how many it took. It may leave some of the sends that follow the last of them.
 fn Sender.run_routine(edit self, acks: [Ack]) -> Size {
-  hint.no_inline()
-
   routine = @routine
   pacing_gap = @pacing_gap
   last_slot = @outstanding.start + @outstanding.capacity()
@@ -199,7 +196,6 @@ fn Sender.run_routine(edit self, acks: [Ack]) -> Size {
     packets = progress.acknowledged - sent.progress.acknowledged
     span = progress.at - sent.progress.at
     if is_faster(packets, span, lowest_gap) {
-      hint.cold_path()
       gap = Delivery { packets, span }.gap()
       if gap < routine.least_gap { break }
       lowest_gap = gap
