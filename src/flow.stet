@@ -143,7 +143,12 @@ fn Flow.run_sender(edit self, end: Time, edit acks: [Ack]) {
 }
 
 // Lists acknowledgments that get back before `end`, as many as fit, and returns how many.
-fn Receiver.collect(edit self, end: Time, edit delivered: Ring<Packet>, edit acks: [Ack]) -> Size {
+simd fn Receiver.collect(
+  edit self,
+  end: Time,
+  edit delivered: Ring<Packet>,
+  edit acks: [Ack],
+) -> Size {
   first = delivered.start
   most = min(acks.size, delivered.size())
   var rng = @rng, at = @next_at, count: Size = 0, packet = delivered.at(first)
@@ -165,7 +170,13 @@ fn Receiver.collect(edit self, end: Time, edit delivered: Ring<Packet>, edit ack
   count
 }
 
-fn add_sent(sender: Sender, first: Int, start: Time, size: PacketSize, edit batch: List<Offer>) {
+simd fn add_sent(
+  sender: Sender,
+  first: Int,
+  start: Time,
+  size: PacketSize,
+  edit batch: List<Offer>,
+) {
   known = batch.size
   batch.grow_by(sender.sent_count() - first, 0)
   for index, edit offer in batch[known..] {

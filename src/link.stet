@@ -98,7 +98,7 @@ pub fn Link.new(plan: LinkSpec, rng: Rng, sole_size: PacketSize?) -> Link {
 pub fn Link.free_at(self) -> Int { @turns.free_at }
 
 // Replaces each offer with its answer. `keys` gives their order, and `start` is their window's.
-pub fn Link.answer(edit self, start: Time, keys: [Int], edit batch: [Offer]) {
+pub simd fn Link.answer(edit self, start: Time, keys: [Int], edit batch: [Offer]) {
   require keys.size == batch.size
 
   count = batch.size
@@ -106,7 +106,7 @@ pub fn Link.answer(edit self, start: Time, keys: [Int], edit batch: [Offer]) {
 }
 
 // The same, for offers that are in order already.
-pub fn Link.answer_in_order(edit self, start: Time, edit batch: [Offer]) {
+pub simd fn Link.answer_in_order(edit self, start: Time, edit batch: [Offer]) {
   @serve(start, edit batch, turn => turn)
 }
 

@@ -39,8 +39,9 @@ pub fn Sorter.sort(edit self, offers: [Offer], span: Int) -> edit [Int] {
   if count < 8 {
     for position, offer in offers { keys[position] = key_of(offer, position) }
   } else {
-    @counts.grow_to(count, 0)
-    spread(offers, span, edit @counts[..count], edit keys)
+    parts = count - count / 4
+    @counts.grow_to(parts, 0)
+    spread(offers, span, edit @counts[..parts], edit keys)
   }
 
   if not finish(edit keys) { keys.sort() }
@@ -51,7 +52,7 @@ fn key_of(offer: Offer, position: Int) -> Int { (offer & -low_part) | position }
 
 // Cuts the window into equal parts, and puts the keys in order of their parts. Packets tend to
 // come evenly, so that leaves few of them out of place.
-fn spread(offers: [Offer], span: Int, edit counts: [u32], edit keys: [Int]) {
+simd fn spread(offers: [Offer], span: Int, edit counts: [u32], edit keys: [Int]) {
   // Multiplying by this, and keeping the high half, takes an offer's time to its part.
   scale = (u64(counts.size) << 39) / u64(span) * 2
   counts.fill(0)
@@ -69,7 +70,7 @@ fn spread(offers: [Offer], span: Int, edit counts: [u32], edit keys: [Int]) {
 
 // An insertion sort, which gives up if the keys turn out to be far from their places. The three
 // highest so far are held back, which puts most keys right without a branch.
-fn finish(edit keys: [Int]) -> Bool {
+simd fn finish(edit keys: [Int]) -> Bool {
   if keys.size < 4 {
     for end in 1..keys.size { _ = sink(edit keys[..end + 1]) }
     return true

@@ -2,15 +2,13 @@
 import unicode
 import ./average_share { AverageShare, Averages, Demand }
 import ./figures
-import ./meters { FlowMeter, Ledger, LinkMeter }
+import ./meters { FlowMeter, Ledger, LinkMeter, Meters }
 import ./scenario { ControllerKind, LinkSpec, Scenario }
 import ./simulation { Simulation }
 import ./units { Time }
 
 pub fn summary(scenario: Scenario) -> Text {
-  var simulation = Simulation(scenario)
-  _ = simulation.run_until(scenario.warmup)
-  meters = simulation.run_until(scenario.duration)
+  (meters, ledger) = measure(scenario)
   span = scenario.duration - scenario.warmup
   demand = Demand(scenario)
   shares = demand.between(scenario.warmup, scenario.duration)
@@ -20,10 +18,18 @@ pub fn summary(scenario: Scenario) -> Text {
     flow_table(scenario, meters.flows, demand, shares),
     controller_table(scenario, meters.flows, shares.flows, span),
     link_table(scenario.links, meters.links, span),
-    ledger_table(simulation.ledger()),
+    ledger_table(ledger),
   ]
 
   sections.join("\n")
+}
+
+// The simulation ends here, so that the tables can use its memory.
+fn measure(scenario: Scenario) -> (Meters, Ledger) {
+  var simulation = Simulation(scenario)
+  _ = simulation.run_until(scenario.warmup)
+  meters = simulation.run_until(scenario.duration)
+  (meters, simulation.ledger())
 }
 
 fn flow_table(scenario: Scenario, meters: [FlowMeter], demand: Demand, shares: Averages) -> Text {

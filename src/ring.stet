@@ -28,6 +28,8 @@ pub inline fn Ring.push_if(edit self, is_wanted: Bool, item: T) {
   @end += Int(is_wanted)
 }
 
+pub inline fn Ring.prefetch(self, position: Int) { @slots.prefetch(position & (@slots.size - 1)) }
+
 // A loop can keep the bounds in its own variables, `put` items at positions up to `start` plus the
 // capacity, and then say what the ring has come to `cover`.
 pub inline fn Ring.capacity(self) -> Size { @slots.size }

@@ -11,13 +11,16 @@ import ./units { Time, max_time }
 
 const first_probe_timeout = units.second
 
+// A large window's packets don't fit in the cache, so they're fetched this many ahead.
+const prefetch_distance = 32
+
 pub data Transmission { number: Int, is_probe: Bool }
 
 // What's remembered of a packet until it's acknowledged or known to be lost.
 data Sent { at: Time, progress: Progress }
 
 // How many packets had been acknowledged by a certain time. Two of these give a delivery rate.
-data Progress { acknowledged: Size, at: Time }
+data Progress { acknowledged: Int, at: Time }
 
 pub type Sender {
   controller: Controller,
@@ -135,12 +138,15 @@ pub fn Sender.on_ack(edit self, now: Time, number: Size, held_for: Time = 0) {
 inline fn smoothed(before: Time, sample: Time) -> Time { (7 * before + sample) / 8 }
 
 // Whether a delivery rate's gap is below `gap`, without dividing.
-inline fn is_faster(packets: Size, span: Int, gap: Time) -> Bool {
+inline fn is_faster(packets: Int, span: Int, gap: Time) -> Bool {
   ((gap - 1).checked_mul(packets) else Int.max_value()) >= span
 }
 
 // An acknowledgment, with when it would have come if the receiver hadn't held it back.
 pub data Ack { number: Size, at: Time, unhindered_at: Time }
+
+// So many round trips always add up to an Int.
+pub const acks_at_once = Int.max_value() / max_time
 
 // Takes acknowledgments, and sends all that it may before `end`. An acknowledgment comes before a
 // send at the same time, and is followed by all that it lets go.
@@ -151,7 +157,7 @@ pub fn Sender.run(edit self, acks: [Ack], end: Time) {
     while @ready_at() < max(next, after_last) { _ = @send(@ready_at()) }
     if taken == acks.size { return @outstanding.trim(0) }
 
-    routine_count = @run_routine(acks[taken..])
+    routine_count = @run_routine(acks[taken..].first_items(acks_at_once))
     if routine_count == 0 {
       ack = acks[taken]
       @on_ack(ack.at, ack.number, ack.at - ack.unhindered_at)
@@ -171,7 +177,9 @@ inline fn put_new(sent: Sent, number: Int, oldest: Int, window: Int, edit outsta
 
 // Does what `on_ack` and `send` would, for as long as acknowledgments are routine and no probe can
 // be due. Returns how many it took. It may leave some of the sends that follow the last of them.
-fn Sender.run_routine(edit self, acks: [Ack]) -> Size {
+simd fn Sender.run_routine(edit self, acks: [Ack]) -> Size {
+  require acks.size <= acks_at_once
+
   routine = @routine
   pacing_gap = @pacing_gap
   last_slot = @outstanding.start + @outstanding.capacity()
@@ -182,13 +190,14 @@ fn Sender.run_routine(edit self, acks: [Ack]) -> Size {
   while taken < acks.size {
     ack = acks[taken]
     sent = @outstanding.at(ack.number)
+    @outstanding.prefetch(ack.number + prefetch_distance)
+    @outstanding.prefetch(count + prefetch_distance)
     rtt = ack.unhindered_at - sent.at
     if ack.number >= routine.end_number
         or ack.at > routine.until
         or ack.number - oldest > routine.most_lost
         or rtt < routine.least_rtt
-        or count - ack.number - 1 < max(routine.least_in_flight, 1)
-        or total_rtt > Int.max_value() - max_time {
+        or count - ack.number - 1 < max(routine.least_in_flight, 1) {
       break
     }
 

@@ -5,7 +5,7 @@ import ./flow { Flow }
 import ./link { Link }
 import ./meters { Ledger, Meters }
 import ./offers { Sorter }
-import ./sender { Ack }
+import ./sender { Ack, acks_at_once }
 import ./units { Time }
 
 // A channel carries some of one flow shard's offers to one link. Channels are numbered by link, and
@@ -43,7 +43,8 @@ pub type FlowShard {
   first_hops: List<Size>,  // Where each flow begins in `hop_legs`.
   hop_legs: List<Size>,  // The position in `legs` of each hop of each flow.
   agenda: Agenda,  // Its sources are the legs.
-  acks: List<Ack> = List.filled(128, Ack { number: 0, at: 0, unhindered_at: 0 }),  // Scratch space.
+  // Scratch space.
+  acks: List<Ack> = List.filled(acks_at_once, Ack { number: 0, at: 0, unhindered_at: 0 }),
   runs: List<Run> = [],  // Those of the last step, which the links are answering in this one.
   answered_runs: List<Run> = [],  // Those of the step before.
 }

@@ -17,7 +17,7 @@ import ./shards { Channel, FlowShard, LinkShard, Mail }
 import ./units { Time }
 
 // Windows are shortened to keep to about this many offers, so that they stay in the cache.
-const most_offers = 16_000
+const most_offers = 8000
 
 // A window with fewer offers than this isn't worth sharing among cores.
 const fewest_for_cores = 200
@@ -56,9 +56,9 @@ fn Worker.read_meters(edit self, now: Time, edit meters: Meters) {
 
 pub type Simulation {
   channels: List<Channel>,
-  workers: List<Worker>,  // The flow shards, and then the link shards.
+  workers: List<Worker>,  // Link shards come first, since a busy one should start first.
   posted: List<Mail>,     // What each wrote in the last step.
-  flow_shards: Size,
+  link_shards: Size,
   flow_count: Size,
   link_count: Size,
   busy_from: Int,
@@ -77,15 +77,15 @@ pub fn Simulation.new(scenario: Scenario) -> Simulation {
 // The division and `busy_from` only change how fast it runs.
 pub fn Simulation.divided(scenario: Scenario, division: Division, busy_from: Int) -> Simulation {
   Layout { channels, flow_shards, link_shards } = Layout(scenario, division)
-  flow_shard_count = flow_shards.size
+  link_shard_count = link_shards.size
   var workers = List<Worker>()
-  for shard in take flow_shards { workers.push(Worker { shard: :flows(shard) }) }
   for shard in take link_shards { workers.push(Worker { shard: :links(shard) }) }
+  for shard in take flow_shards { workers.push(Worker { shard: :flows(shard) }) }
   Simulation {
     channels,
     posted: List.filled(workers.size, Mail()),
     workers,
-    flow_shards: flow_shard_count,
+    link_shards: link_shard_count,
     flow_count: scenario.flows.size,
     link_count: scenario.links.size,
     busy_from,
@@ -139,7 +139,7 @@ fn Simulation.next_window(self, end: Time) -> (Int, Int) {
 
 // The flows run a window, while the links answer the one before it.
 fn Simulation.step(edit self, start: Int, end: Int) {
-  (offers_made, answers) = (@posted[..@flow_shards], @posted[@flow_shards..])
+  (offers_made, answers) = (@posted[@link_shards..], @posted[..@link_shards])
   turn = Turn {
     last_start: @window_start,
     last_end: @now,
@@ -158,7 +158,7 @@ fn Simulation.step(edit self, start: Int, end: Int) {
 
   for index, edit worker in @workers { swap(edit worker.mail, edit @posted[index]) }
   @answered = @offered
-  @offered = @posted[..@flow_shards].sum(mail => mail.size())
+  @offered = @posted[@link_shards..].sum(mail => mail.size())
   (@window_start, @now) = (start, end)
   if end > start { @is_busy = @offered >= @busy_from }
   if @offered > most_offers {
