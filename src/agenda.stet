@@ -23,13 +23,12 @@ pub fn Agenda.earliest(self) -> Int { @nodes[0] }
 
 // Sets a source's time only if that makes it earlier.
 pub fn Agenda.bring_forward(edit self, source: Size, at: Int) {
-  var node = @first_leaf + source
-  while node > 0 {
-    @nodes[node] = min(@nodes[node], at)
+  var node: Size = @first_leaf + source
+  while at < @nodes[node] {
+    @nodes[node] = at
+    if node == 0 { return }
     node = (node - 1) / fan_out
   }
-
-  @nodes[0] = min(@nodes[0], at)
 }
 
 // Runs each source whose time is before `end`, in order of number. `run` returns its next time.
@@ -37,27 +36,36 @@ pub inline fn Agenda.run_due(edit self, end: Int, run: fn(Size) -> Int) {
   if @earliest() >= end { return }
 
   // Nodes that are due are listed a level at a time, so the leaves come last and in order.
-  var parents = 0, count = 1
-  while parents == 0 or (parents < count and @due[parents] < @first_leaf) {
-    @due.grow_to(count + fan_out, 0)
+  @due.clear()
+  @due.push(0)
+  var parents = 0
+  while parents < @due.size and @due[parents] < @first_leaf {
     first_child = fan_out * @due[parents] + 1
-    for child in first_child..first_child + fan_out {
-      @due[count] = child
-      count += Int(@nodes[child] < end)
+    children = @nodes[first_child..first_child + fan_out]
+    var are_due: u64 = 0
+    for child in 0..fan_out { are_due |= u64(Int(children[child] < end)) << child }
+    while are_due != 0 {
+      @due.push(first_child + are_due.trailing_zeros())
+      are_due &= are_due - 1
     }
 
     parents += 1
   }
 
-  for leaf in @due[parents..count] { @nodes[leaf] = run(leaf - @first_leaf) }
+  for leaf in @due[parents..] { @nodes[leaf] = run(leaf - @first_leaf) }
 
-  for position in reverse 0..parents {
-    node = @due[position]
-    var earliest = idle
-    for at in @nodes[fan_out * node + 1..fan_out * node + 1 + fan_out] {
-      earliest = min(earliest, at)
-    }
-
-    @nodes[node] = earliest
+  for node in reverse @due[..parents] {
+    first_child = fan_out * node + 1
+    @nodes[node] = least_of_eight(@nodes[first_child..first_child + fan_out])
   }
+}
+
+// Pairs don't wait for each other, as the steps of a loop would.
+inline fn least_of_eight(times: [Int]) -> Int {
+  require times.size == 8
+
+  min(
+    min(min(times[0], times[1]), min(times[2], times[3])),
+    min(min(times[4], times[5]), min(times[6], times[7])),
+  )
 }

@@ -85,7 +85,12 @@ pub fn Flow.offer(
   if hop == @first_offered_hop() {
     (first, known) = (@sender.sent_count(), batch.size)
     @run_sender(min(end, @stop), edit acks)
-    add_sent(@sender, first, start, size, edit batch)
+    match @sender.sent_count() - first {
+      0 => {}
+      1 => batch.push(offers.pack(@sender.sent_at(first) - start, size))
+      else => add_sent(@sender, first, start, size, edit batch)
+    }
+
     if edit @own_link is some(own) and batch.size > known {
       own.answer_in_order(start, edit batch[known..])
       _ = @take_answers(0, batch[known..])

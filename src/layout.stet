@@ -30,7 +30,7 @@ pub fn Division.suiting(scenario: Scenario, enough: Int) -> Division {
     }
   }
 
-  if packets >= 4 * enough {
+  if packets >= 2 * enough {
     Division { flow_shards: 8, link_shards: 4 }
   } else {
     Division { flow_shards: 1, link_shards: 1 }

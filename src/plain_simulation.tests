@@ -230,7 +230,7 @@ test "the simulation agrees with a plain one" (
   }
 
   division = Division { flow_shards: shards[0] + 1, link_shards: shards[1] + 1 }
-  var real = Simulation.divided(scenario, division, [0, 1, 3, 1000][busy_from])
+  var real = Simulation.divided(scenario, division, [0, 1, 4, 1000][busy_from])
   var plain = Plain(scenario)
   for end in 0..=scenario.duration by 250 * millisecond {
     expect real.run_until(end) == plain.run_until(end)

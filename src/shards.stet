@@ -21,7 +21,7 @@ pub type Mail { parcels: List<Parcel> = [], values: List<Int> = [] }
 pub fn Mail.new() -> Mail { Mail {} }
 pub fn Mail.size(self) -> Size { @values.size }
 
-fn Mail.clear(edit self) {
+pub fn Mail.clear(edit self) {
   @parcels.clear()
   @values.clear()
 }
@@ -78,7 +78,16 @@ pub fn FlowShard.step(
 ) {
   @take_answers(channels, answers)
   swap(edit @runs, edit @answered_runs)
-  @runs.clear()
+  @make_offers(start, end, edit mail)
+}
+
+// Takes the answers to the offers that it has just made. No others can be waiting for theirs.
+pub fn FlowShard.take_prompt_answers(edit self, channels: [Channel], answers: [Mail]) {
+  swap(edit @runs, edit @answered_runs)
+  @take_answers(channels, answers)
+}
+
+pub fn FlowShard.make_offers(edit self, start: Int, end: Int, edit mail: Mail) {
   mail.clear()
   @agenda.run_due(end, position => {
     leg = @legs[position]
@@ -114,6 +123,8 @@ fn FlowShard.take_answers(edit self, channels: [Channel], answers: [Mail]) {
     rest = rest[run.count..]
     @agenda.bring_forward(@hop_legs[@first_hops[leg.flow] + next_hop], flow.next_event(next_hop))
   }
+
+  @answered_runs.clear()
 }
 
 // Adds its flows' meters to the end of the list, and what they know of the links to those meters.
@@ -169,6 +180,7 @@ pub fn LinkShard.step(
   mail.clear()
   @inbox.clear()
   for shard, from in offers_made {
+    if from.parcels.is_empty() { continue }
     for parcel in from.parcels[from.find(@first_channel)..] {
       if parcel.channel >= @end_channel { break }
       @inbox.push(Delivery { shard, parcel })
@@ -176,7 +188,7 @@ pub fn LinkShard.step(
   }
 
   if @inbox.is_empty() { return }
-  @inbox.sort_by(delivery => delivery.parcel.channel)
+  if @inbox.size > 1 { @inbox.sort_by(delivery => delivery.parcel.channel) }
 
   var batch_start = 0
   for index, delivery in @inbox {
@@ -191,8 +203,12 @@ pub fn LinkShard.step(
     }
 
     edit batch = mail.values[batch_start..]
-    keys = @sorter.sort(batch, end - start)
-    @stations[station].link.answer(start, keys, edit batch)
+    if batch.size == 1 {
+      @stations[station].link.answer_in_order(start, edit batch)
+    } else {
+      @stations[station].link.answer(start, @sorter.sort(batch, end - start), edit batch)
+    }
+
     batch_start = mail.values.size
   }
 

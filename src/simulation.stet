@@ -17,15 +17,15 @@ import ./shards { Channel, FlowShard, LinkShard, Mail }
 import ./units { Time }
 
 // Windows are shortened to keep to about this many offers, so that they stay in the cache.
-const most_offers = 8000
+const most_offers = 16_000
 
 // A window with fewer offers than this isn't worth sharing among cores.
-const fewest_for_cores = 200
+const fewest_for_cores = 400
 
 type Shard = flows(FlowShard) | links(LinkShard)
 
-// A shard, and the mail that it writes in this step.
-type Worker { shard: Shard, mail: Mail = Mail() }
+// A shard, its position among those of its kind, and the mail that it writes in this step.
+type Worker { shard: Shard, number: Size, mail: Mail = Mail() }
 
 // What every shard may read in one step.
 data Turn {
@@ -56,18 +56,19 @@ fn Worker.read_meters(edit self, now: Time, edit meters: Meters) {
 
 pub type Simulation {
   channels: List<Channel>,
-  workers: List<Worker>,  // Link shards come first, since a busy one should start first.
-  posted: List<Mail>,     // What each wrote in the last step.
-  link_shards: Size,
+  workers: List<Worker>,
+  offers_made: List<Mail>,  // What each flow shard wrote in the last step.
+  answers: List<Mail>,      // And each link shard.
   flow_count: Size,
   link_count: Size,
   busy_from: Int,
-  is_busy: Bool = false,  // Whether the last window had that many offers.
+  // A window with `busy_from` offers sets this, and it lasts while they have a quarter as many.
+  is_busy: Bool = false,
   window_start: Int = 0,  // The flows' last window ran from this up to `now`.
   now: Int = 0,
   longest_span: Int = max_span,
-  offered: Int = 0,   // The number of offers in `posted`.
-  answered: Int = 0,  // And of answers.
+  offered: Int = 0,   // How many offers the links have yet to answer.
+  answered: Int = 0,  // How many answers the flows have yet to take.
 }
 
 pub fn Simulation.new(scenario: Scenario) -> Simulation {
@@ -77,15 +78,26 @@ pub fn Simulation.new(scenario: Scenario) -> Simulation {
 // The division and `busy_from` only change how fast it runs.
 pub fn Simulation.divided(scenario: Scenario, division: Division, busy_from: Int) -> Simulation {
   Layout { channels, flow_shards, link_shards } = Layout(scenario, division)
-  link_shard_count = link_shards.size
+  offers_made = List.filled(flow_shards.size, Mail())
+  answers = List.filled(link_shards.size, Mail())
   var workers = List<Worker>()
-  for shard in take link_shards { workers.push(Worker { shard: :links(shard) }) }
-  for shard in take flow_shards { workers.push(Worker { shard: :flows(shard) }) }
+  for number, shard in take link_shards { workers.push(Worker { shard: :links(shard), number }) }
+  for number, shard in take flow_shards { workers.push(Worker { shard: :flows(shard), number }) }
+
+  // Each core takes a stretch of the list. This gives it both kinds, with a link shard first.
+  workers.sort_by(worker => {
+    if worker.shard is :links(_) {
+      worker.number * offers_made.size
+    } else {
+      worker.number * answers.size
+    }
+  })
+
   Simulation {
     channels,
-    posted: List.filled(workers.size, Mail()),
     workers,
-    link_shards: link_shard_count,
+    offers_made,
+    answers,
     flow_count: scenario.flows.size,
     link_count: scenario.links.size,
     busy_from,
@@ -98,7 +110,11 @@ pub fn Simulation.run_until(edit self, end: Time) -> Meters {
 
   while @now < end or @offered + @answered > 0 {
     (start, stop) = @next_window(end)
-    @step(start, stop)
+    if @is_busy or @offered + @answered > 0 {
+      @step_together(start, stop)
+    } else {
+      @step_in_turn(start, stop)
+    }
   }
 
   if @is_busy and @flow_count >= @busy_from + @link_count {
@@ -114,7 +130,7 @@ pub fn Simulation.run_until(edit self, end: Time) -> Meters {
 }
 
 // The window ends before anything that hasn't been answered can have an effect. It's empty if the
-// flows have to wait for the links.
+// flows have to wait for the links, or the busy steps' last offers are being seen to.
 fn Simulation.next_window(self, end: Time) -> (Int, Int) {
   var start = @now
   if @offered + @answered == 0 {
@@ -122,6 +138,9 @@ fn Simulation.next_window(self, end: Time) -> (Int, Int) {
     for worker in @workers {
       if worker.shard is :flows(shard) { start = min(start, shard.next_event()) }
     }
+
+    // A flow may only learn that it was due to retire after that time has passed.
+    start = max(start, @now)
   }
 
   unanswered = if @offered > 0 { @window_start } else { start }
@@ -132,37 +151,71 @@ fn Simulation.next_window(self, end: Time) -> (Int, Int) {
 
   if @is_busy {
     horizon = min(horizon, start + (horizon - unanswered).ceil_div(2))
+  } else if @offered + @answered > 0 {
+    return (start, start)
   }
 
   (start, max(start, min(min(horizon, end), start + @longest_span)))
 }
 
 // The flows run a window, while the links answer the one before it.
-fn Simulation.step(edit self, start: Int, end: Int) {
-  (offers_made, answers) = (@posted[@link_shards..], @posted[..@link_shards])
+fn Simulation.step_together(edit self, start: Int, end: Int) {
   turn = Turn {
     last_start: @window_start,
     last_end: @now,
     start,
     end,
     channels: @channels,
-    offers_made,
-    answers,
+    offers_made: @offers_made,
+    answers: @answers,
   }
 
-  if @is_busy {
-    @workers.parallel_each((_, edit worker) => worker.step(turn))
-  } else {
-    for edit worker in @workers { worker.step(turn) }
+  @workers.parallel_each((_, edit worker) => worker.step(turn))
+  for edit worker in @workers {
+    edit posted = if worker.shard is :flows(_) { @offers_made } else { @answers }
+    swap(edit worker.mail, edit posted[worker.number])
   }
 
-  for index, edit worker in @workers { swap(edit worker.mail, edit @posted[index]) }
   @answered = @offered
-  @offered = @posted[@link_shards..].sum(mail => mail.size())
+  @offered = @offers_made.sum(mail => mail.size())
+  @end_window(start, end, @offered)
+}
+
+// The flows run a window, the links answer it, and the flows take those answers, all on one core.
+fn Simulation.step_in_turn(edit self, start: Int, end: Int) {
+  var count = 0
+  for edit worker in @workers {
+    if edit worker.shard is :flows(shard) and shard.next_event() < end {
+      shard.make_offers(start, end, edit @offers_made[worker.number])
+      count += @offers_made[worker.number].size()
+    }
+  }
+
+  @end_window(start, end, count)
+  if count == 0 { return }
+  for edit worker in @workers {
+    if edit worker.shard is :links(shard) {
+      shard.step(start, end, @channels, @offers_made, edit @answers[worker.number])
+    }
+  }
+
+  for edit worker in @workers {
+    if edit worker.shard is :flows(shard) and @offers_made[worker.number].size() > 0 {
+      shard.take_prompt_answers(@channels, @answers)
+      @offers_made[worker.number].clear()
+    }
+  }
+}
+
+// Lets the number of offers in a window decide how the next is run.
+fn Simulation.end_window(edit self, start: Int, end: Int, count: Int) {
   (@window_start, @now) = (start, end)
-  if end > start { @is_busy = @offered >= @busy_from }
-  if @offered > most_offers {
-    @longest_span = max((end - start) / @offered * most_offers, 1)
+  if end > start {
+    @is_busy = count >= if @is_busy { @busy_from / 4 } else { @busy_from }
+  }
+
+  if count > most_offers {
+    @longest_span = max((end - start) / count * most_offers, 1)
   } else if end - start == @longest_span {
     @longest_span = min(@longest_span + @longest_span / 8 + 1, max_span)
   }

@@ -49,3 +49,5 @@ check '46361954 3244' shared
 check '116948190 44102' access
 check '2205708288 277123' chain
 check '3959143085 8193317' --every 100ms chain
+export STET_CORES=1
+check '2205708288 277123' chain
