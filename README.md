@@ -1,6 +1,6 @@
 # Congestion Control Proving Ground
 
-A packet-level simulator that pits loss-driven, delay-driven and bandwidth-modeling senders against one another across shared bottlenecks, and compares each flow's rate with its max-min fair share. It uses only integers, and runs about 30 to 40 million packets a second on four cores.
+A packet-level simulator that pits loss-driven, delay-driven and bandwidth-modeling senders against one another across shared bottlenecks, and compares each flow's rate with its max-min fair share. It uses only integers, and runs about 30 million packets a second on four cores, over links with a few milliseconds of delay.
 
     stet build -o tmp/proving-ground
     tmp/proving-ground examples/three-way.txt
@@ -77,7 +77,7 @@ With `jitter=0s`, a few microseconds of delay can decide which flow finds the qu
 ## How it runs
 A packet affects nothing until it has crossed its link. So the flows run a window of time ahead, each link then sorts and answers all of that window's packets at once, and busy windows are shared among cores. The result is exactly that of taking one event at a time, on any number of cores. `STET_CORES=1` keeps it to one.
 
-It's fastest when the shared links have long delays or standing queues. One with neither makes the windows short, and the speed falls to a few million packets a second. test/load.sh has the scenarios that it was tuned on.
+It's fastest when the shared links have long delays or standing queues. One with neither makes the windows short. With no delay at all, a window has about one packet, and the speed falls to one or two million a second. test/load.sh has the scenarios that it was tuned on.
 
 ## What's proved
 - A sender never sends new data that would put more packets in flight, by its own count, than its window. Only a probe, which repeats old data, may go beyond it, and each needs a silence first. That the count matches the packets still unanswered, and that the window is the one its controller would have chosen, are only tested.
