@@ -28,3 +28,14 @@ test "so are offers that are evenly spread, or crowd into the window's last mome
   times = List.filled_by(3000, _ => max_span - 1 - rng.below(used))
   expect sorter.positions(times, max_span) == plain_positions(times)
 }
+
+// From this many on, a position no longer fits in a key beside its time.
+test "so are 2^24 offers and more" {
+  set_time_limit(120s)
+  count = low_part + 2
+  var sorter = Sorter(), offers = List.filled(count, pack(1, 40))
+  (offers[0], offers[count - 1]) = (pack(2, 40), pack(0, 40))
+  keys = sorter.sort(offers, 3)
+  expect [0, 1, 2, count - 2, count - 1].map(turn => position_of(keys[turn], count))
+    == [count - 1, 1, 2, count - 2, 0]
+}

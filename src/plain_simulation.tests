@@ -4,6 +4,7 @@
 import random { Rng }
 import ./layout { Division }
 import ./meters { FlowMeter, Ledger, LinkMeter, Meters }
+import ./parser
 import ./plain_sender { PlainSender }
 import ./scenario { ControllerKind, FlowSpec, LinkSpec, Scenario }
 import ./simulation { Simulation }
@@ -172,6 +173,14 @@ fn Plain.full_ledger(self) -> Ledger {
   }
 }
 
+fn expect_agreement(scenario: Scenario, division: Division, busy_from: Int, interval: Int) {
+  var real = Simulation.divided(scenario, division, busy_from), plain = Plain(scenario)
+  for end in 0..=scenario.duration by interval {
+    expect real.run_until(end) == plain.run_until(end)
+    expect real.ledger() == plain.full_ledger()
+  }
+}
+
 // Small choices make ties common. One rate is prime, so that its times need rounding.
 type Choice = Int where 0 <= it < 4
 type LinkChoice { rate: Choice, delay: Choice, queue: Choice, loss: Choice }
@@ -230,10 +239,21 @@ test "the simulation agrees with a plain one" (
   }
 
   division = Division { flow_shards: shards[0] + 1, link_shards: shards[1] + 1 }
-  var real = Simulation.divided(scenario, division, [0, 1, 4, 1000][busy_from])
-  var plain = Plain(scenario)
-  for end in 0..=scenario.duration by 250 * millisecond {
-    expect real.run_until(end) == plain.run_until(end)
-    expect real.ledger() == plain.full_ledger()
-  }
+  expect_agreement(scenario, division, [0, 1, 4, 1000][busy_from], 250 * millisecond)
+}
+
+test "so it does when a probe falls due among routine acknowledgments" {
+  scenario = parser.parse("""
+    run duration=10ms seed=37
+    link a rate=100Mbps delay=1ns queue=10MB
+    link b rate=100Mbps delay=0ns queue=20kB
+    flow x controller=loss path=b packet=40B start=1ns
+    flow y controller=delay path=a,b extra-rtt=1ns start=1ns jitter=0ns
+    flow z controller=loss path=b,a start=10us
+    """)
+
+  var simulation = Simulation(scenario)
+  _ = simulation.run_until(scenario.duration)
+  expect simulation.ledger().sent == 188_180
+  expect_agreement(scenario, Division { flow_shards: 1, link_shards: 1 }, 1000, scenario.duration)
 }

@@ -92,6 +92,19 @@ test "time that the receiver held an acknowledgment isn't taken for a queue" {
   expect sender.window() == 40
 }
 
+test "a silence between two routine acknowledgments brings a probe" {
+  var sender = Sender(:loss)
+  sender.run([], 1)
+  acks = [10, 11, 40].map(ms => ms * millisecond)
+  sender.run(
+    List.filled_by(3, number => Ack { number, at: acks[number], unhindered_at: acks[number] }),
+    acks[2] + 1,
+  )
+
+  // Packets 12 and 13 fill the window at 11 ms, and the smoothed round trip is then 10.125 ms.
+  expect sender.sent_at(14) == 31_250 * units.microsecond
+}
+
 test "a paced sender spreads its packets, though its window has room" {
   var sender = Sender(:bandwidth)
   _ = sender.burst(0)
