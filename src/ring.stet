@@ -9,6 +9,17 @@ pub type Ring<T: Plain> {
   pub readonly start: Size = 0,
   pub readonly end: Size = 0,
 }
+  claim is_zero_or_power_of_two(@slots.size)
+  claim @start <= @end <= @start + @slots.size
+
+spec fn is_zero_or_power_of_two(count: Size) -> Bool { (count & (count - 1)) == 0 }
+
+// Whether each of its items is at the position that it has in `other`.
+pub spec fn Ring.is_part_of(self, other: Ring<T>) -> Bool {
+  other.start <= @start
+    and @end <= other.end
+    and every position in @start..@end { identical(@at(position), other.at(position)) }
+}
 
 pub fn Ring.new<T: Plain>() -> Ring<T> { Ring<T> {} }
 
@@ -18,12 +29,20 @@ pub inline fn Ring.size(self) -> Int { @end - @start }
 pub inline fn Ring.at(self, position: Int) -> T { @slots[position & (@slots.size - 1)] }
 
 pub inline fn Ring.push(edit self, item: T) {
+  claim @start == old @start and @end == old @end + 1
+  claim (old self).is_part_of(self) and identical(@at(old @end), item)
+
   @make_room(1, item)
   @push_if(true, item)
 }
 
 // There has to be room, even if the item isn't wanted.
 pub inline fn Ring.push_if(edit self, is_wanted: Bool, item: T) {
+  require @size() < @capacity()
+  claim @start == old @start and @end == old @end + Int(is_wanted)
+  claim @capacity() == (old self).capacity() and (old self).is_part_of(self)
+  claim if is_wanted { identical(@at(old @end), item) }
+
   @put(@end, item)
   @end += Int(is_wanted)
 }
@@ -35,34 +54,87 @@ pub inline fn Ring.prefetch(self, position: Int) { @slots.prefetch(position & (@
 pub inline fn Ring.capacity(self) -> Size { @slots.size }
 
 pub inline fn Ring.put(edit self, position: Int, item: T) {
+  require @end <= position < @start + @capacity()
+  claim @start == old @start and @end == old @end and @capacity() == (old self).capacity()
+  claim (old self).is_part_of(self)
+
+  prove every other in @start..@end {
+    (other & (@slots.size - 1)) != (position & (@slots.size - 1))
+  } by {
+    slots_differ(other, position, @slots.size)
+  }
+
   @slots[position & (@slots.size - 1)] = item
 }
 
-pub inline fn Ring.cover(edit self, start: Size, end: Size) { (@start, @end) = (start, end) }
+pub inline fn Ring.cover(edit self, start: Size, end: Size) {
+  require @start <= start <= end <= @start + @capacity()
 
-pub inline fn Ring.remove_before(edit self, position: Int) { @start = position }
+  (@start, @end) = (start, end)
+}
 
-pub inline fn Ring.make_room(edit self, more: Int, filler: T) {
+pub inline fn Ring.remove_before(edit self, position: Int) {
+  require @start <= position <= @end
+  claim @start == position and @end == old @end and @is_part_of(old self)
+
+  @start = position
+}
+
+pub inline fn Ring.make_room(edit self, more: Size, filler: T) {
+  claim @start == old @start and @end == old @end and @is_part_of(old self)
+  claim @size() + more <= @capacity()
+
   if @size() + more > @slots.size { @slots = moved(@slots, @start, @end, @size() + more, filler) }
 }
 
 // Gives back memory if it would have far more than it needs, even with so many more items.
-pub inline fn Ring.trim(edit self, more: Int) {
+pub inline fn Ring.trim(edit self, more: Size) {
+  claim @start == old @start and @end == old @end and @is_part_of(old self)
+
   if 3 * (@size() + more) < @slots.size and @slots.size > 4 * fewest_slots {
     @slots = moved(@slots, @start, @end, @size() + more, @slots[0])
   }
 }
 
 // Removes every item, and gives back all of its memory.
-pub fn Ring.release(edit self) { (@slots, @start) = ([], @end) }
+pub fn Ring.release(edit self) {
+  claim @start == old @end and @end == old @end
+
+  (@slots, @start) = ([], @end)
+}
 
 fn moved<T: Plain>(slots: [T], start: Int, end: Int, needed: Int, filler: T) -> List<T> {
+  proved require 0 <= start <= end <= start + min(slots.size, needed)
+  claim result.size >= needed and is_zero_or_power_of_two(result.size)
+  claim every position in start..end {
+    identical(result[position & (result.size - 1)], slots[position & (slots.size - 1)])
+  }
+
   var count = fewest_slots
-  while count < needed { count *= 2 }
+  while count < needed {
+    invariant count > 0 and (count & (count - 1)) == 0
+
+    count *= 2
+  }
+
   var fresh = List.filled(count, filler)
   for position in start..end {
+    invariant every done in start..position {
+      identical(fresh[done & (count - 1)], slots[done & (slots.size - 1)])
+    }
+
+    prove every done in start..position { (done & (count - 1)) != (position & (count - 1)) } by {
+      slots_differ(done, position, count)
+    }
+
     fresh[position & (count - 1)] = slots[position & (slots.size - 1)]
   }
 
   fresh
+}
+
+proof fn slots_differ(first: Int, second: Int, count: Size) {
+  require is_zero_or_power_of_two(count), 0 <= first < second < first + count
+  require second <= Int.max_value()
+  claim (first & (count - 1)) != (second & (count - 1)) by bits
 }
