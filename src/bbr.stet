@@ -44,6 +44,25 @@ pub type Bbr {
   flat_rounds: Size = 0,
 }
 
+// What every acknowledgment leaves true, and the next relies on.
+pub spec fn Bbr.is_sound(self) -> Bool {
+  @best_gap <= @round_gaps[@round % rate_memory]
+    and (@round_end > 0 or @flat_rounds == 0)
+    and (@has_found_rate() or @mode is not (:drain | :cruise(_, _)))
+}
+
+// Whether all that follows from the model is up to date.
+pub spec fn Bbr.is_settled(self) -> Bool {
+  @best_gap > 0 and @path_packets == (@min_rtt + @best_gap - 1) / @best_gap and match @mode {
+    :startup => not @has_found_rate()
+    :drain => @pacing_gap == @best_gap * unit_gain / drain_gain
+    :cruise(phase, _) => {
+      phase < cruise_gains.size and @pacing_gap == @best_gap * unit_gain / cruise_gains[phase]
+    }
+    :empty_path | :probe_rtt(_, _) => true
+  }
+}
+
 pub fn Bbr.new() -> Bbr { Bbr {} }
 
 pub fn Bbr.window(self) -> Window {
@@ -54,6 +73,8 @@ fn Bbr.is_probing_rtt(self) -> Bool { @mode is :empty_path | :probe_rtt(_, _) }
 fn Bbr.has_found_rate(self) -> Bool { @flat_rounds >= flat_rounds_to_end_startup }
 
 pub fn Bbr.on_ack(edit self, ack: Feedback) {
+  claim if (old self).is_sound() { @is_sound() and @is_settled() }
+
   is_first_ack = @round_end == 0
   @track_rate(ack)
   @track_rtt(ack, is_first_ack)
@@ -66,6 +87,8 @@ pub fn Bbr.on_ack(edit self, ack: Feedback) {
 
 // An acknowledgment is routine if it leaves the round, the model and the mode as they are.
 pub fn Bbr.routine(self) -> Routine {
+  claim if @is_settled() { result.end_number == 0 or @allows(result, @allowance) }
+
   steady = Routine {
     end_number: @round_end,
     until: min(@min_rtt_at + rtt_memory, max_time),
@@ -76,6 +99,8 @@ pub fn Bbr.routine(self) -> Routine {
 
   match @mode {
     :startup => {
+      // The first pace isn't the model's, so the next acknowledgment could raise it.
+      if @best_gap * unit_gain / startup_gain < @pacing_gap { return Routine {} }
       Routine {
         ..steady,
         ceiling: if @round <= 1 { Int.max_value() } else { max(@target(), @allowance) },
@@ -93,7 +118,36 @@ pub fn Bbr.routine(self) -> Routine {
 
 pub fn Bbr.round_gap(self) -> Time { @round_gaps[@round % rate_memory] }
 
+// Whether `routine` is right for this controller, once routine has brought it to `window`.
+pub spec fn Bbr.allows(self, routine: Routine, window: Int) -> Bool {
+  gain = if @mode is :cruise(_, _) { cruise_window_gain } else { startup_gain }
+  target = max(@path_packets * gain / unit_gain, smallest_window)
+  is_draining = routine.least_in_flight > @path_packets
+  @is_settled()
+    and routine.end_number <= @round_end
+    and routine.until <= @min_rtt_at + rtt_memory
+    and routine.least_rtt >= @min_rtt
+    and routine.least_gap == @best_gap
+    and match @mode {
+      :startup => @pacing_gap <= @best_gap * unit_gain / startup_gain
+        and routine.ceiling == if @round <= 1 { Int.max_value() } else { max(target, window) }
+      :drain => routine.ceiling == target and is_draining
+      :cruise(phase, since) => routine.ceiling == target
+        and routine.until <= since + @min_rtt
+        and (cruise_gains[phase] >= unit_gain or is_draining)
+      :empty_path | :probe_rtt(_, _) => false
+    }
+}
+
+// Whether catching up on what's `skipped` would make it the same as `informed`.
+pub spec fn Bbr.trails(self, informed: Bbr, skipped: Skipped) -> Bool {
+  informed == Bbr { ..self, allowance: skipped.window, round_gaps: informed.round_gaps }
+    and informed.round_gaps == @round_gaps.with_item_at(@round % rate_memory, skipped.lowest_gap)
+}
+
 pub fn Bbr.catch_up(edit self, skipped: Skipped) {
+  claim (old self).trails(self, skipped)
+
   @allowance = skipped.window
   @round_gaps[@round % rate_memory] = skipped.lowest_gap
 }

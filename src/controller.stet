@@ -9,11 +9,29 @@ import ./units { Time }
 pub type Controller = loss(Reno) | delay(Vegas) | bandwidth(Bbr)
 
 pub fn Controller.new(kind: ControllerKind) -> Controller {
+  claim result.kind() == kind and result.is_sound()
+
   match kind {
     :loss => :loss(Reno())
     :delay => :delay(Vegas())
     :bandwidth => :bandwidth(Bbr())
   }
+}
+
+pub spec fn Controller.kind(self) -> ControllerKind {
+  match self {
+    :loss(_) => :loss
+    :delay(_) => :delay
+    :bandwidth(_) => :bandwidth
+  }
+}
+
+pub spec fn Controller.is_sound(self) -> Bool {
+  if self is :bandwidth(bbr) { bbr.is_sound() } else { true }
+}
+
+pub spec fn Controller.is_settled(self) -> Bool {
+  if self is :bandwidth(bbr) { bbr.is_settled() } else { true }
 }
 
 pub fn Controller.window(self) -> Window {
@@ -33,6 +51,9 @@ pub fn Controller.pacing_gap(self) -> Int {
 }
 
 pub fn Controller.on_ack(edit self, ack: Feedback) {
+  claim @kind() == (old self).kind()
+  claim if (old self).is_sound() { @is_sound() and @is_settled() }
+
   match edit self {
     :loss(reno) => reno.on_ack(ack)
     :delay(vegas) => vegas.on_ack(ack)
@@ -41,7 +62,16 @@ pub fn Controller.on_ack(edit self, ack: Feedback) {
 }
 
 // Which acknowledgments are routine from now on. None of them can be for a packet below `next`.
-pub fn Controller.routine(self, next: Int) -> Routine {
+pub fn Controller.routine(self, next: Size) -> Routine {
+  claim if @is_sound() and @is_settled() {
+    @allows(result, Skipped {
+      count: 0,
+      last_number: next - 1,
+      window: @window(),
+      lowest_gap: @gap_to_beat(),
+    })
+  }
+
   match self {
     :loss(reno) => reno.routine(next)
     :delay(vegas) => vegas.routine(next)
@@ -57,10 +87,64 @@ pub fn Controller.gap_to_beat(self) -> Time {
   }
 }
 
+// Whether `routine` is right for this controller, once it has missed what's `skipped`.
+pub spec fn Controller.allows(self, routine: Routine, skipped: Skipped) -> Bool {
+  is_up_to_date = skipped.window == @window() and skipped.lowest_gap == @gap_to_beat()
+  is_right = routine.least_gap <= skipped.lowest_gap and match self {
+    :loss(reno) => reno.allows(routine, skipped)
+    :delay(vegas) => vegas.allows(routine, skipped)
+    :bandwidth(bbr) => bbr.allows(routine, skipped.window)
+  }
+
+  if skipped.count == 0 {
+    is_up_to_date and (routine.end_number == 0 or is_right)
+  } else {
+    skipped.count > 0 and is_right
+  }
+}
+
+// Whether catching up on what's `skipped` would make it the same as `informed`.
+pub spec fn Controller.trails(self, informed: Controller, skipped: Skipped) -> Bool {
+  if skipped.count == 0 { return informed == self }
+  match self {
+    :loss(reno) => informed is :loss(other) and reno.trails(other, skipped)
+    :delay(vegas) => informed is :delay(other) and vegas.trails(other, skipped)
+    :bandwidth(bbr) => informed is :bandwidth(other) and bbr.trails(other, skipped)
+  }
+}
+
 pub fn Controller.catch_up(edit self, skipped: Skipped) {
+  claim (old self).trails(self, skipped)
+
+  if skipped.count == 0 { return }
   match edit self {
     :loss(reno) => reno.catch_up(skipped)
     :delay(vegas) => vegas.catch_up(skipped)
     :bandwidth(bbr) => bbr.catch_up(skipped)
   }
+}
+
+// What it becomes when it's told of an acknowledgment. This is for proofs, to which it's none if
+// the controller would panic.
+pub fn Controller.told(self, ack: Feedback) -> Controller? {
+  var next = copy self
+  next.on_ack(ack)
+  next
+}
+
+// Skipping a routine acknowledgment, and catching up later, is the same as being told of it.
+pub proof fn skipping_is_as_good_as_telling(
+  controller: Controller,
+  informed: Controller,
+  routine: Routine,
+  ack: Feedback,
+  before: Skipped,
+  after: Skipped,
+) {
+  require controller.is_sound(), controller.allows(routine, before)
+  require controller.trails(informed, before)
+  require routine.covers(ack), after.adds(before, routine, ack)
+  claim if informed.told(ack) is some(next) { controller.trails(next, after) }
+
+  cases controller
 }

@@ -40,8 +40,25 @@ pub data Routine {
   ceiling: Window = min_window,
 }
 
+pub spec fn Routine.covers(self, ack: Feedback) -> Bool {
+  ack.number < @end_number
+    and ack.now <= @until
+    and ack.lost <= @most_lost
+    and ack.rtt >= @least_rtt
+    and ack.sent_count - (ack.number + 1) >= @least_in_flight
+    and ack.delivery.gap() >= @least_gap
+}
+
 // What a controller is told of the routine acknowledgments since it last had one in full.
 pub data Skipped { count: Int, last_number: Int, window: Window, lowest_gap: Time }
+
+// Whether this is `before` with one more routine acknowledgment.
+pub spec fn Skipped.adds(self, before: Skipped, routine: Routine, ack: Feedback) -> Bool {
+  @count == before.count + 1
+    and before.last_number < @last_number == ack.number
+    and @window == min(before.window + 1, routine.ceiling)
+    and @lowest_gap == min(before.lowest_gap, ack.delivery.gap())
+}
 
 // The time between packets at this rate, rounded up.
 pub fn Delivery.gap(self) -> Time { (@span + @packets - 1) / @packets }

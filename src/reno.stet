@@ -5,9 +5,10 @@ import ./feedback { Feedback, Routine, Skipped, Window, initial_window, min_wind
 pub type Reno {
   pub readonly window: Window = initial_window,
   is_starting: Bool = true,
-  credit: Size = 0,      // Acknowledgments toward the next packet of growth.
-  flight_end: Size = 0,  // Packets below this number were sent before the last cut.
+  credit: Size = 0,                   // Acknowledgments toward the next packet of growth.
+  pub readonly flight_end: Size = 0,  // Packets below this number were sent before the last cut.
 }
+  claim if @is_starting { @credit == 0 }
 
 pub fn Reno.new() -> Reno { Reno {} }
 
@@ -38,9 +39,10 @@ fn Reno.grow(edit self) {
   }
 }
 
-pub fn Reno.routine(self, next: Int) -> Routine {
+pub fn Reno.routine(self, next: Size) -> Routine {
   // Routine acknowledgments never shrink the window.
   claim result.ceiling >= @window
+  claim @allows(result, Skipped { count: 0, last_number: next - 1, window: @window, lowest_gap: 0 })
 
   if next < @flight_end {
     Routine { end_number: @flight_end, ceiling: @window }
@@ -51,8 +53,32 @@ pub fn Reno.routine(self, next: Int) -> Routine {
   }
 }
 
+// Whether `routine` is right for this controller, once it has missed what's `skipped`.
+pub spec fn Reno.allows(self, routine: Routine, skipped: Skipped) -> Bool {
+  is_level = routine.ceiling == skipped.window
+  first_skipped = skipped.last_number + 1 - skipped.count
+  if first_skipped < @flight_end or routine.most_lost > 0 {
+    is_level and skipped.last_number < routine.end_number <= @flight_end
+  } else if @is_starting {
+    routine.ceiling == Int.max_value()
+  } else {
+    credit = @credit + skipped.count
+    is_level and routine.end_number - skipped.last_number <= skipped.window - credit
+  }
+}
+
+// Whether catching up on what's `skipped` would make it the same as `informed`.
+pub spec fn Reno.trails(self, informed: Reno, skipped: Skipped) -> Bool {
+  earns_credit = not @is_starting and skipped.last_number >= @flight_end
+  informed.window == skipped.window
+    and informed.is_starting == @is_starting
+    and informed.credit == @credit + if earns_credit { skipped.count } else { 0 }
+    and informed.flight_end == @flight_end
+}
+
 pub fn Reno.catch_up(edit self, skipped: Skipped) {
   claim @flight_end == old @flight_end
+  claim (old self).trails(self, skipped)
 
   @window = skipped.window
   if not @is_starting and skipped.last_number >= @flight_end { @credit += skipped.count }

@@ -18,6 +18,7 @@ pub type Vegas {
   round_end: Size = 0,  // The round ends when this packet or a later one is acknowledged.
   flight_end: Size = 0,  // Packets below this number were sent before the last cut for a loss.
 }
+  claim @base_rtt <= @round_rtt
 
 pub fn Vegas.new() -> Vegas { Vegas {} }
 
@@ -45,7 +46,9 @@ pub fn Vegas.on_ack(edit self, ack: Feedback) {
   if @phase is :doubling { @window += 1 }
 }
 
-pub fn Vegas.routine(self, next: Int) -> Routine {
+pub fn Vegas.routine(self, next: Size) -> Routine {
+  claim @allows(result, Skipped { count: 0, last_number: next - 1, window: @window, lowest_gap: 0 })
+
   in_round = Routine {
     end_number: @round_end,
     least_rtt: @round_rtt,
@@ -57,6 +60,19 @@ pub fn Vegas.routine(self, next: Int) -> Routine {
   } else {
     Routine { ..in_round, most_lost: 0 }
   }
+}
+
+// Whether `routine` is right for this controller, once it has missed what's `skipped`.
+pub spec fn Vegas.allows(self, routine: Routine, skipped: Skipped) -> Bool {
+  routine.end_number <= @round_end
+    and (routine.most_lost == 0 or routine.end_number <= @flight_end)
+    and routine.least_rtt >= @round_rtt
+    and routine.ceiling == if @phase is :doubling { Int.max_value() } else { skipped.window }
+}
+
+// Whether catching up on what's `skipped` would make it the same as `informed`.
+pub spec fn Vegas.trails(self, informed: Vegas, skipped: Skipped) -> Bool {
+  informed == Vegas { ..self, window: skipped.window }
 }
 
 pub fn Vegas.catch_up(edit self, skipped: Skipped) { @window = skipped.window }
