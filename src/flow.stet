@@ -1,26 +1,13 @@
 // A flow's sender and receiver, and all of its packets that are in the network.
 import random { Rng }
 import ./agenda { idle }
+import ./hop { Hop }
 import ./link { Link }
 import ./meters { FlowMeter, Ledger, LinkMeter }
 import ./offers { Offer }
-import ./ring { Ring }
 import ./scenario { Scenario }
 import ./sender { Ack, Sender }
 import ./units { Instant, PacketSize, Time }
-
-// A packet that a link has accepted, and when it reaches the far end.
-data Packet { number: Size, arrives_at: Instant }
-
-// One link of the path. A packet stays here until the next link has answered it, or on the last
-// link, until its acknowledgment is back.
-type Hop {
-  link: Size,
-  crossing_time: Int,  // From when a packet starts to be sent until it arrives.
-  packets: Ring<Packet> = Ring(),
-  passed: Int = 0,   // How many are known to have arrived.
-  metered: Int = 0,  // How many of those the link's meter has had.
-}
 
 // Acknowledgments are never queued or lost, and never overtake each other. So each one's time is
 // only drawn when the one before it is back.
@@ -47,8 +34,39 @@ pub type Flow {
   deliveries: Deliveries = Deliveries {},  // As of the last reading.
   metered: FlowMeter = FlowMeter {},       // The sum of all readings.
 }
+  claim @hops.size > 0 and (@own_link is none or @hops.size > 1)
+  claim @receiver.next_at == idle or @last_hop().packets.size() > 0
+
+  // Each packet that the first link has answered was dropped, is at a link or was acknowledged.
+  claim 0 <= @answered <= @sender.sent_count()
+  claim @answered == @dropped + @hops.sum(hop => held_by(hop)) + @last_hop().packets.start
+
+  // Packets stay in order, so none is in two places. Each is in flight, by the sender's count.
+  claim every index, hop in @hops {
+    @sender.oldest() <= hop.lowest()
+      and hop.next_number <= @answered
+      and every earlier in 0..index { hop.next_number <= @hops[earlier].lowest() }
+  }
+
+spec fn held_by(hop: Hop) -> Int { hop.packets.end - hop.packets.start }
+
+spec fn Flow.last_hop(self) -> Hop {
+  require @hops.size > 0
+
+  @hops[@hops.size - 1]
+}
+
+// How many packets it has offered to one link of its path, and had no answer for.
+pub fn Flow.unanswered(self, hop: Size) -> Int {
+  require hop < @hops.size
+
+  if hop == 0 { return @sender.sent_count() - @answered }
+  @hops[hop - 1].passed - @hops[hop - 1].packets.start
+}
 
 pub fn Flow.new(scenario: Scenario, index: Size, take own_link: Link?) -> Flow {
+  require own_link is none or scenario.flows[index].path.size > 1
+
   plan = scenario.flows[index]
   Flow {
     sender: Sender(plan.controller, plan.start),
@@ -57,10 +75,7 @@ pub fn Flow.new(scenario: Scenario, index: Size, take own_link: Link?) -> Flow {
       jitter: plan.jitter,
       rng: scenario.flow_rng(index),
     },
-    hops: plan.path.map(step => Hop {
-      link: step,
-      crossing_time: scenario.crossing_time(index, step),
-    }),
+    hops: plan.path.map(step => Hop(step, scenario.crossing_time(index, step))),
     own_link: if take own_link is some(first) { Box.of(first) } else { none },
     packet_size: plan.packet,
     start: plan.start,
@@ -81,6 +96,8 @@ pub fn Flow.offer(
   edit acks: [Ack],
   edit batch: List<Offer>,
 ) {
+  require hop < @hops.size
+
   size = @packet_size
   if hop == @first_offered_hop() {
     (first, known) = (@sender.sent_count(), batch.size)
@@ -100,25 +117,15 @@ pub fn Flow.offer(
     if end > @stop and end > @retirement() { @retire(end) }
   }
 
-  if hop > 0 {
-    edit from = @hops[hop - 1]
-    var passed = from.passed
-    while passed < from.packets.end and from.packets.at(passed).arrives_at < end {
-      batch.push(offers.pack(from.packets.at(passed).arrives_at - start, size))
-      passed += 1
-    }
-
-    from.passed = passed
-  }
+  if hop > 0 { @hops[hop - 1].offer(start, end, size, edit batch) }
 }
 
 // When `offer` will next have something to do for this link, as far as is known.
 pub fn Flow.next_event(self, hop: Size) -> Int {
   sender_event = if hop == @first_offered_hop() { @next_sender_event() } else { idle }
   if hop == 0 { return sender_event }
-  from = @hops[hop - 1]
-  if from.passed == from.packets.end { return sender_event }
-  min(sender_event, from.packets.at(from.passed).arrives_at)
+  packet = @hops[hop - 1].next() else return sender_event
+  min(sender_event, packet.arrives_at)
 }
 
 fn Flow.next_sender_event(self) -> Int {
@@ -139,25 +146,54 @@ fn Flow.is_all_answered(self) -> Bool {
 }
 
 fn Flow.run_sender(edit self, end: Time, edit acks: [Ack]) {
+  claim @has_only_sent(old self)
+
   while @receiver.next_at < end {
-    count = @receiver.collect(end, edit @hops[@hops.size - 1].packets, edit acks)
-    @sender.run(acks[..count], min(@receiver.next_at, end))
+    invariant @has_only_sent(old self)
+
+    @take_acks(end, edit acks)
   }
 
   if @sender.ready_at() < end { @sender.run([], end) }
 }
 
+inline fn Flow.take_acks(edit self, end: Time, edit acks: [Ack]) {
+  proved require @receiver.next_at != idle
+  claim @has_only_sent(old self)
+
+  count = @receiver.collect(end, edit @hops[@hops.size - 1], edit acks)
+  @sender.run(acks[..count], min(@receiver.next_at, end))
+}
+
+// Whether it has had no answer since `before`, and offered nothing but what its sender has sent.
+spec fn Flow.has_only_sent(self, before: Flow) -> Bool {
+  @sender.sent_count() >= before.sender.sent_count()
+    and @answered == before.answered
+    and @hops.size == before.hops.size
+    and every index in 0..@hops.size - 1 { identical(@hops[index], before.hops[index]) }
+}
+
 // Lists acknowledgments that get back before `end`, as many as fit, and returns how many.
-simd fn Receiver.collect(
-  edit self,
-  end: Time,
-  edit delivered: Ring<Packet>,
-  edit acks: [Ack],
-) -> Size {
+simd fn Receiver.collect(edit self, end: Time, edit last: Hop, edit acks: [Ack]) -> Size {
+  proved require last.packets.size() > 0
+  claim result <= acks.size and last.packets.start == old last.packets.start + result
+  claim last.packets.end == old last.packets.end and last.next_number == old last.next_number
+  claim last.lowest() >= (old last).lowest()
+  claim @next_at == idle or last.packets.size() > 0
+  claim every index in 0..result {
+    (old last).lowest() <= acks[index].number < last.lowest()
+      and every earlier in 0..index { acks[earlier].number < acks[index].number }
+  }
+
+  delivered = last.packets
   first = delivered.start
   most = min(acks.size, delivered.size())
   var rng = @rng, at = @next_at, count: Size = 0, packet = delivered.at(first)
   while count < most and at < end {
+    invariant count <= most and first + count < delivered.end
+    invariant packet == delivered.at(first + count)
+    invariant every index in 0..count { acks[index].number == delivered.at(first + index).number }
+
     acks[count] = Ack {
       number: packet.number,
       at,
@@ -170,8 +206,8 @@ simd fn Receiver.collect(
     at = @arrival(packet.arrives_at, at, edit rng)
   }
 
-  delivered.remove_before(first + count)
-  (@rng, @last_at, @next_at) = (rng, at, if delivered.size() == 0 { idle } else { at })
+  last.remove_before(first + count)
+  (@rng, @last_at, @next_at) = (rng, at, if last.packets.size() == 0 { idle } else { at })
   count
 }
 
@@ -182,6 +218,9 @@ simd fn add_sent(
   size: PacketSize,
   edit batch: List<Offer>,
 ) {
+  proved require sender.oldest() <= first <= sender.sent_count()
+  claim batch.size == old batch.size + sender.sent_count() - first
+
   known = batch.size
   batch.grow_by(sender.sent_count() - first, 0)
   for index, edit offer in batch[known..] {
@@ -192,12 +231,13 @@ simd fn add_sent(
 // Takes a link's answers to the oldest offers that it hadn't answered. Returns the hop whose next
 // event they may have brought forward.
 pub fn Flow.take_answers(edit self, hop: Size, answers: [Int]) -> Size {
+  require hop < @hops.size, answers.size <= @unanswered(hop)
+
   if hop == 0 {
-    first = @answered
-    @dropped += keep_accepted(answers, edit @hops[0].packets, index => first + index)
+    @dropped += @hops[0].take_sent(answers, @answered)
     @answered += answers.size
   } else {
-    @dropped += move_accepted(answers, edit @hops[hop - 1], edit @hops[hop])
+    @dropped += @hops[hop].take_from(answers, edit @hops[hop - 1])
   }
 
   if hop + 1 < @hops.size {
@@ -215,27 +255,11 @@ pub fn Flow.take_answers(edit self, hop: Size, answers: [Int]) -> Size {
   @first_offered_hop()
 }
 
-fn move_accepted(answers: [Int], edit from: Hop, edit to: Hop) -> Int {
-  first = from.packets.start
-  lost = keep_accepted(answers, edit to.packets, index => from.packets.at(first + index).number)
-  from.packets.remove_before(first + answers.size)
-  lost
-}
-
-// Returns how many were dropped.
-inline fn keep_accepted(answers: [Int], edit packets: Ring<Packet>, number: fn(Int) -> Int) -> Int {
-  packets.trim(answers.size)
-  packets.make_room(answers.size, Packet { number: 0, arrives_at: 0 })
-  end_before = packets.end
-  for index, answer in answers {
-    packets.push_if(answer != link.dropped, Packet { number: number(index), arrives_at: answer })
-  }
-
-  answers.size - (packets.end - end_before)
-}
-
 // Counts the packets that were delivered before `now`, whether or not they've been acknowledged.
 fn Flow.count_deliveries(edit self, now: Time) {
+  claim @has_only_sent(old self) and @sender.sent_count() == old @sender.sent_count()
+  claim @last_hop().holds_same_as((old self).last_hop())
+
   edit last = @hops[@hops.size - 1]
   if @deliveries.count <= last.packets.start {
     @deliveries = Deliveries {
@@ -244,10 +268,9 @@ fn Flow.count_deliveries(edit self, now: Time) {
     }
   }
 
-  last.passed = max(last.passed, last.packets.start)
-  while last.passed < last.packets.end and last.packets.at(last.passed).arrives_at < now {
-    packet = last.packets.at(last.passed)
-    last.passed += 1
+  while last.pass(now) is some(packet) {
+    invariant last.holds_same_as((old self).last_hop())
+
     if packet.arrives_at < @stop {
       @deliveries.count += 1
       @deliveries.total_time += packet.arrives_at - @sender.sent_at(packet.number)
@@ -257,9 +280,12 @@ fn Flow.count_deliveries(edit self, now: Time) {
 
 // Gives back the memory of a flow that has stopped, and has nothing left in the network.
 fn Flow.retire(edit self, now: Time) {
+  proved require @is_all_answered()
+
   @count_deliveries(now)
   @sender.release()
-  for edit hop in @hops { hop.packets.release() }
+  for edit hop in @hops { hop.release(@answered) }
+  @receiver.next_at = idle
   @is_retired = true
 }
 

@@ -25,8 +25,12 @@ pub fn Ring.new<T: Plain>() -> Ring<T> { Ring<T> {} }
 
 pub inline fn Ring.size(self) -> Int { @end - @start }
 
-// The position has to be from `start` up to `end`.
-pub inline fn Ring.at(self, position: Int) -> T { @slots[position & (@slots.size - 1)] }
+pub inline fn Ring.at(self, position: Int) -> T {
+  proved require @start <= position < @end
+  claim never panics
+
+  @slots[position & (@slots.size - 1)]
+}
 
 pub inline fn Ring.push(edit self, item: T) {
   claim @start == old @start and @end == old @end + 1
@@ -38,7 +42,7 @@ pub inline fn Ring.push(edit self, item: T) {
 
 // There has to be room, even if the item isn't wanted.
 pub inline fn Ring.push_if(edit self, is_wanted: Bool, item: T) {
-  require @size() < @capacity()
+  proved require @size() < @capacity()
   claim @start == old @start and @end == old @end + Int(is_wanted)
   claim @capacity() == (old self).capacity() and (old self).is_part_of(self)
   claim if is_wanted { identical(@at(old @end), item) }
@@ -54,7 +58,7 @@ pub inline fn Ring.prefetch(self, position: Int) { @slots.prefetch(position & (@
 pub inline fn Ring.capacity(self) -> Size { @slots.size }
 
 pub inline fn Ring.put(edit self, position: Int, item: T) {
-  require @end <= position < @start + @capacity()
+  proved require @end <= position < @start + @capacity()
   claim @start == old @start and @end == old @end and @capacity() == (old self).capacity()
   claim (old self).is_part_of(self)
 
@@ -68,13 +72,13 @@ pub inline fn Ring.put(edit self, position: Int, item: T) {
 }
 
 pub inline fn Ring.cover(edit self, start: Size, end: Size) {
-  require @start <= start <= end <= @start + @capacity()
+  proved require @start <= start <= end <= @start + @capacity()
 
   (@start, @end) = (start, end)
 }
 
 pub inline fn Ring.remove_before(edit self, position: Int) {
-  require @start <= position <= @end
+  proved require @start <= position <= @end
   claim @start == position and @end == old @end and @is_part_of(old self)
 
   @start = position

@@ -48,8 +48,28 @@ pub fn Sender.window(self) -> Window { @window }
 pub fn Sender.in_flight(self) -> Int { @outstanding.size() }
 pub fn Sender.sent_count(self) -> Int { @outstanding.end }
 
-// The packet has to be in flight.
-pub fn Sender.sent_at(self, number: Int) -> Time { @outstanding.at(number).at }
+// The packets from this one on are in flight. Each earlier one was acknowledged or shown to be
+// lost.
+pub spec fn Sender.oldest(self) -> Int { @outstanding.start }
+
+// Whether these are for packets in flight, in the order that they were sent.
+pub spec fn Sender.awaits(self, acks: [Ack]) -> Bool {
+  every index, ack in acks {
+    @oldest() <= ack.number < @sent_count()
+      and every earlier in 0..index { acks[earlier].number < ack.number }
+  }
+}
+
+// What's left in flight after these acknowledgments starts with this packet.
+pub spec fn Sender.oldest_after(self, acks: [Ack]) -> Int {
+  if acks.size == 0 { @oldest() } else { acks[acks.size - 1].number + 1 }
+}
+
+pub fn Sender.sent_at(self, number: Int) -> Time {
+  proved require @oldest() <= number < @sent_count()
+
+  @outstanding.at(number).at
+}
 
 // For a sender that has stopped for good.
 pub fn Sender.release(edit self) { @outstanding.release() }
@@ -65,7 +85,7 @@ pub inline fn Sender.ready_at(self) -> Int {
 pub inline fn Sender.send(edit self, now: Time) -> Transmission? {
   claim (result is not none) == (now >= (old self).ready_at())
   claim @in_flight() == (old self).in_flight() + if result is none { 0 } else { 1 }
-  claim @window() == (old self).window()
+  claim @window() == (old self).window() and @oldest() == (old self).oldest()
 
   // New data never goes beyond the window.
   claim if result is some(packet) and not packet.is_probe { @in_flight() <= @window() }
@@ -151,10 +171,16 @@ pub const acks_at_once = Int.max_value() / max_time
 // Takes acknowledgments, and sends all that it may before `end`. An acknowledgment comes before a
 // send at the same time, and is followed by all that it lets go.
 pub fn Sender.run(edit self, acks: [Ack], end: Time) {
-  var taken = 0, after_last = 0
+  proved require @awaits(acks)
+  claim @oldest() == (old self).oldest_after(acks) and @sent_count() >= (old self).sent_count()
+
+  var taken: Size = 0, after_last = 0
   loop {
+    invariant taken <= acks.size and @oldest() == (old self).oldest_after(acks[..taken])
+    invariant @sent_count() >= (old self).sent_count()
+
     next = if taken < acks.size { acks[taken].at } else { end }
-    while @ready_at() < max(next, after_last) { _ = @send(@ready_at()) }
+    @send_before(max(next, after_last))
     if taken == acks.size { return @outstanding.trim(0) }
 
     routine_count = @run_routine(acks[taken..].first_items(acks_at_once))
@@ -168,7 +194,15 @@ pub fn Sender.run(edit self, acks: [Ack], end: Time) {
   }
 }
 
+inline fn Sender.send_before(edit self, end: Int) {
+  claim @oldest() == (old self).oldest() and @sent_count() >= (old self).sent_count()
+
+  while @ready_at() < end { _ = @send(@ready_at()) }
+}
+
 inline fn put_new(sent: Sent, number: Int, oldest: Int, window: Int, edit outstanding: Ring<Sent>) {
+  proved require outstanding.end <= number < outstanding.start + outstanding.capacity()
+
   // New data never goes beyond the window.
   proved require number + 1 - oldest <= window
 
@@ -179,6 +213,9 @@ inline fn put_new(sent: Sent, number: Int, oldest: Int, window: Int, edit outsta
 // be due. Returns how many it took. It may leave some of the sends that follow the last of them.
 simd fn Sender.run_routine(edit self, acks: [Ack]) -> Size {
   require acks.size <= acks_at_once
+  proved require @awaits(acks)
+  claim result <= acks.size and @oldest() == (old self).oldest_after(acks[..result])
+  claim @sent_count() >= (old self).sent_count()
 
   routine = @routine
   pacing_gap = @pacing_gap
@@ -188,6 +225,11 @@ simd fn Sender.run_routine(edit self, acks: [Ack]) -> Size {
   var smoothed_rtt = @smoothed_rtt, paced_until = @paced_until, lowest_gap = @lowest_gap
   var total_rtt = 0
   while taken < acks.size {
+    invariant taken <= acks.size and oldest == (old self).oldest_after(acks[..taken])
+    invariant @outstanding.start == old @outstanding.start
+      and @outstanding.end == old @outstanding.end
+    invariant @outstanding.end <= count <= last_slot == @outstanding.start + @outstanding.capacity()
+
     ack = acks[taken]
     sent = @outstanding.at(ack.number)
     @outstanding.prefetch(ack.number + prefetch_distance)
@@ -221,6 +263,13 @@ simd fn Sender.run_routine(edit self, acks: [Ack]) -> Size {
     if next - ack.at > 2 * smoothed_rtt { break }
     var now = max(paced_until, ack.at)
     while now < max(next, ack.at + 1) and count < min(oldest + window, last_slot) {
+      invariant @outstanding.start == old @outstanding.start
+        and @outstanding.end == old @outstanding.end
+      invariant @outstanding.end
+        <= count
+        <= last_slot
+        == @outstanding.start + @outstanding.capacity()
+
       put_new(Sent { at: now, progress }, count, oldest, window, edit @outstanding)
       count += 1
       now += pacing_gap
@@ -232,9 +281,10 @@ simd fn Sender.run_routine(edit self, acks: [Ack]) -> Size {
 
   if taken == 0 { return 0 }
   last = acks[taken - 1]
-  if count > @outstanding.end { @quiet_since = @outstanding.at(count - 1).at }
-  @quiet_since = max(@quiet_since, last.at)
+  has_sent = count > @outstanding.end
   @outstanding.cover(oldest, count)
+  if has_sent { @quiet_since = @outstanding.at(count - 1).at }
+  @quiet_since = max(@quiet_since, last.at)
   @progress = Progress { acknowledged: acknowledged_before + taken, at: last.unhindered_at }
   (@window, @paced_until, @lowest_gap) = (window, paced_until, lowest_gap)
   (@smoothed_rtt, @probe_timeout) = (smoothed_rtt, 2 * smoothed_rtt)
