@@ -1,7 +1,7 @@
 // A flow's sender and receiver, and all of its packets that are in the network.
 import random { Rng }
 import ./agenda { idle }
-import ./hop { Hop }
+import ./hop { Hop, dropped_in }
 import ./link { Link }
 import ./meters { FlowMeter, Ledger, LinkMeter }
 import ./offers { Offer }
@@ -57,15 +57,26 @@ spec fn Flow.last_hop(self) -> Hop {
 }
 
 // How many packets it has offered to one link of its path, and had no answer for.
-pub fn Flow.unanswered(self, hop: Size) -> Int {
-  require hop < @hops.size
-
+pub spec fn Flow.unanswered(self, hop: Int) -> Int {
   if hop == 0 { return @sender.sent_count() - @answered }
-  @hops[hop - 1].passed - @hops[hop - 1].packets.start
+  if 0 < hop < @hops.size { @hops[hop - 1].passed - @hops[hop - 1].packets.start } else { 0 }
+}
+
+// Whether it waits for so many more answers from one link than it did `before`, and for as many as
+// it did from the others.
+pub spec fn Flow.awaits_more(self, before: Flow, hop: Int, count: Int) -> Bool {
+  @hops.size == before.hops.size and every index in 0..@hops.size {
+    @unanswered(index) == before.unanswered(index) + if index == hop { count } else { 0 }
+  }
+}
+
+pub spec fn Flow.awaits_nothing(self) -> Bool {
+  every hop in 0..@hops.size { @unanswered(hop) == 0 }
 }
 
 pub fn Flow.new(scenario: Scenario, index: Size, take own_link: Link?) -> Flow {
   require own_link is none or scenario.flows[index].path.size > 1
+  claim result.awaits_nothing()
 
   plan = scenario.flows[index]
   Flow {
@@ -97,6 +108,9 @@ pub fn Flow.offer(
   edit batch: List<Offer>,
 ) {
   require hop < @hops.size
+
+  // It makes one offer for each packet that its sender sends or that arrives from the link before.
+  claim batch.size >= old batch.size and @awaits_more(old self, hop, batch.size - old batch.size)
 
   size = @packet_size
   if hop == @first_offered_hop() {
@@ -231,7 +245,9 @@ simd fn add_sent(
 // Takes a link's answers to the oldest offers that it hadn't answered. Returns the hop whose next
 // event they may have brought forward.
 pub fn Flow.take_answers(edit self, hop: Size, answers: [Int]) -> Size {
-  require hop < @hops.size, answers.size <= @unanswered(hop)
+  proved require if hop < @hops.size { answers.size <= @unanswered(hop) }
+  claim @awaits_more(old self, hop, -answers.size)
+  claim @dropped == old @dropped + dropped_in(answers)
 
   if hop == 0 {
     @dropped += @hops[0].take_sent(answers, @answered)
@@ -281,6 +297,7 @@ fn Flow.count_deliveries(edit self, now: Time) {
 // Gives back the memory of a flow that has stopped, and has nothing left in the network.
 fn Flow.retire(edit self, now: Time) {
   proved require @is_all_answered()
+  claim @awaits_more(old self, 0, 0)
 
   @count_deliveries(now)
   @sender.release()
@@ -292,6 +309,8 @@ fn Flow.retire(edit self, now: Time) {
 // Returns what was counted since the last call, and adds the bytes that its links carried to their
 // meters. Every offer before `now` has to have been answered.
 pub fn Flow.read_meter(edit self, now: Time, edit links: [LinkMeter]) -> FlowMeter {
+  claim @awaits_more(old self, 0, 0)
+
   if now <= @start { return FlowMeter {} }
 
   if not @is_retired { @count_deliveries(now) }
@@ -314,20 +333,46 @@ pub fn Flow.read_meter(edit self, now: Time, edit links: [LinkMeter]) -> FlowMet
   total.since(replace(edit @metered, total))
 }
 
-// Adds where its bytes are, by looking at each packet. Its meter has to have been read at `now`.
+// Adds where its bytes are. Its meter has to have been read at `now`.
 pub fn Flow.add_to_ledger(self, now: Time, edit ledger: Ledger) {
+  proved require @awaits_nothing()
+  claim ledger.sent == old ledger.sent + @sent_bytes()
+  claim ledger.missing() == (old ledger).missing()
+
   ledger.sent += @sender.sent_count() * @packet_size
   ledger.dropped += @dropped * @packet_size
   ledger.delivered += @hops[@hops.size - 1].passed * @packet_size
-  for hop in @hops {
-    for position in hop.passed..hop.packets.end {
-      if hop.packets.at(position).arrives_at - hop.crossing_time > now {
-        ledger.queued += @packet_size
-      } else {
-        ledger.in_transit += @packet_size
-      }
-    }
+  spec before = ledger
+  for index, hop in @hops {
+    invariant ledger.sent == before.sent
+    invariant ledger.missing()
+      == before.missing() - @hops[..index].sum(done => on_the_way(done)) * @packet_size
+
+    hop.add_to_ledger(now, @packet_size, edit ledger)
   }
+
+  proof adds_up(self)
 }
+
+pub spec fn Flow.sent_bytes(self) -> Int { @sender.sent_count() * @packet_size }
+
+// Whether the packets that were sent equal those delivered, dropped, queued or in transit.
+pub spec fn Flow.is_balanced(self) -> Bool {
+  @sender.sent_count() == @last_hop().passed + @dropped + @hops.sum(hop => on_the_way(hop))
+}
+
+pub proof fn adds_up(flow: Flow) {
+  require flow.awaits_nothing()
+  claim flow.is_balanced()
+
+  last = flow.hops.size - 1
+  prove every index in 0..last { held_by(flow.hops[index]) == on_the_way(flow.hops[index]) } by {
+    prove flow.unanswered(index + 1) == 0
+  }
+
+  sum_same(flow.hops[..last], hop => held_by(hop), hop => on_the_way(hop))
+}
+
+spec fn on_the_way(hop: Hop) -> Int { hop.packets.end - hop.passed }
 
 pub fn Flow.hop_count(self) -> Size { @hops.size }

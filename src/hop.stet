@@ -1,5 +1,6 @@
 // The packets that one flow has at one link of its path.
 import ./link { dropped }
+import ./meters { Ledger }
 import ./offers { Offer }
 import ./ring { Ring }
 import ./units { Instant, PacketSize }
@@ -180,4 +181,20 @@ pub spec fn Hop.has_gained(self, before: Hop, count: Int) -> Bool {
     and @packets.end == before.packets.end + count
     and @passed == before.passed
     and @lowest() >= before.lowest()
+}
+
+// Adds the packets that have yet to arrive, by looking at each.
+pub fn Hop.add_to_ledger(self, now: Int, size: PacketSize, edit ledger: Ledger) {
+  claim ledger.sent == old ledger.sent
+  claim ledger.missing() == (old ledger).missing() - (@packets.end - @passed) * size
+
+  for position in @passed..@packets.end {
+    invariant ledger.missing() == (old ledger).missing() - (position - @passed) * size
+
+    if @packets.at(position).arrives_at - @crossing_time > now {
+      ledger.queued += size
+    } else {
+      ledger.in_transit += size
+    }
+  }
 }

@@ -58,6 +58,8 @@ fn part_size(items: Size, parts: Int) -> Size { max(items.ceil_div(parts), 1) }
 data Use { source: Size, flow: Size, hop: Size }
 
 pub fn Layout.new(scenario: Scenario, division: Division) -> Layout {
+  claim every shard in result.flow_shards { shard.is_at_rest() }
+
   (link_count, flow_count) = (scenario.links.size, scenario.flows.size)
   has_own_link = find_own_links(scenario)
   var uses = List.filled(link_count, List<Use>())

@@ -54,3 +54,6 @@ pub fn FlowMeter.since(self, earlier: FlowMeter) -> FlowMeter {
 
 // Where all the bytes are at one moment.
 pub data Ledger { sent: Int, delivered: Int, dropped: Int, queued: Int, in_transit: Int }
+
+// The bytes that were sent, and are nowhere.
+pub spec fn Ledger.missing(self) -> Int { @sent - (@delivered + @dropped + @queued + @in_transit) }

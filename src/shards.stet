@@ -48,8 +48,39 @@ pub type FlowShard {
   runs: List<Run> = [],  // Those of the last step, which the links are answering in this one.
   answered_runs: List<Run> = [],  // Those of the step before.
 }
+  // Every offer that a flow has had no answer for is in one of the runs.
+  claim are_owed(@flows, @runs, @answered_runs)
+
+spec fn are_owed(flows: [Flow], runs: [Run], other_runs: [Run]) -> Bool {
+  every number, flow in flows {
+    every hop in 0..flow.hop_count() {
+      flow.unanswered(hop) == offered(runs, number, hop) + offered(other_runs, number, hop)
+    }
+  }
+}
+
+spec fn offered(runs: [Run], flow: Int, hop: Int) -> Int {
+  claim result >= 0
+
+  runs.sum(run => if run.leg.flow == flow and run.leg.hop == hop { run.count } else { 0 })
+}
+
+// Whether it made offers in the last step, and in the one before, whose answers it has yet to take.
+pub fn FlowShard.has_new_offers(self) -> Bool { not @runs.is_empty() }
+pub spec fn FlowShard.has_old_offers(self) -> Bool { @answered_runs.size > 0 }
+
+pub spec fn FlowShard.is_at_rest(self) -> Bool { not @has_new_offers() and not @has_old_offers() }
+
+pub spec fn FlowShard.is_balanced(self) -> Bool {
+  every flow in @flows { flow.is_balanced() }
+}
+
+pub spec fn FlowShard.sent_bytes(self) -> Int { @flows.sum(flow => flow.sent_bytes()) }
 
 pub fn FlowShard.new(take flows: List<Flow>, take legs: List<Leg>) -> FlowShard {
+  proved require every flow in flows { flow.awaits_nothing() }
+  claim result.is_at_rest()
+
   var first_hops = List<Size>(), hop_count = 0
   for flow in flows {
     first_hops.push(hop_count)
@@ -76,6 +107,9 @@ pub fn FlowShard.step(
   answers: [Mail],
   edit mail: Mail,
 ) {
+  claim @has_old_offers() == (old self).has_new_offers()
+  claim if @has_new_offers() { mail.size() > 0 }
+
   @take_answers(channels, answers)
   swap(edit @runs, edit @answered_runs)
   @make_offers(start, end, edit mail)
@@ -83,13 +117,22 @@ pub fn FlowShard.step(
 
 // Takes the answers to the offers that it has just made. No others can be waiting for theirs.
 pub fn FlowShard.take_prompt_answers(edit self, channels: [Channel], answers: [Mail]) {
+  proved require not @has_old_offers()
+  claim @is_at_rest()
+
   swap(edit @runs, edit @answered_runs)
   @take_answers(channels, answers)
 }
 
 pub fn FlowShard.make_offers(edit self, start: Int, end: Int, edit mail: Mail) {
+  claim @has_old_offers() == (old self).has_old_offers()
+  claim @has_new_offers() == ((old self).has_new_offers() or mail.size() > 0)
+
   mail.clear()
   @agenda.run_due(end, position => {
+    invariant are_owed(@flows, @runs, @answered_runs)
+    invariant (@runs.size > 0) == (old @runs.size > 0 or mail.values.size > 0)
+
     leg = @legs[position]
     edit flow = @flows[leg.flow]
     first = mail.values.size
@@ -108,8 +151,12 @@ pub fn FlowShard.make_offers(edit self, start: Int, end: Int, edit mail: Mail) {
 }
 
 fn FlowShard.take_answers(edit self, channels: [Channel], answers: [Mail]) {
+  claim not @has_old_offers() and @runs == old @runs
+
   var channel = -1, rest: [Int] = []
-  for run in @answered_runs {
+  for index, run in @answered_runs {
+    invariant are_owed(@flows, @runs, @answered_runs[index..])
+
     leg = run.leg
     if leg.channel != channel {
       channel = leg.channel
@@ -129,12 +176,34 @@ fn FlowShard.take_answers(edit self, channels: [Channel], answers: [Mail]) {
 
 // Adds its flows' meters to the end of the list, and what they know of the links to those meters.
 pub fn FlowShard.read_meters(edit self, now: Time, edit meters: Meters) {
+  claim @is_at_rest() == (old self).is_at_rest()
+
   meters.flows.reserve(@flows.size)
-  for edit flow in @flows { meters.flows.push(flow.read_meter(now, edit meters.links)) }
+  for edit flow in @flows {
+    invariant are_owed(@flows, @runs, @answered_runs)
+
+    meters.flows.push(flow.read_meter(now, edit meters.links))
+  }
 }
 
 pub fn FlowShard.add_to_ledger(self, now: Time, edit ledger: Ledger) {
-  for flow in @flows { flow.add_to_ledger(now, edit ledger) }
+  proved require @is_at_rest()
+  claim ledger.sent == old ledger.sent + @sent_bytes()
+  claim ledger.missing() == (old ledger).missing()
+
+  for index, flow in @flows {
+    invariant ledger.sent == old ledger.sent + @flows[..index].sum(done => done.sent_bytes())
+    invariant ledger.missing() == (old ledger).missing()
+
+    flow.add_to_ledger(now, edit ledger)
+  }
+}
+
+pub proof fn balances_at_rest(shard: FlowShard) {
+  require shard.is_at_rest()
+  claim shard.is_balanced()
+
+  prove every one in shard.flows { one.is_balanced() } by { flow.adds_up(one) }
 }
 
 // A link, and the least time from when it starts to send a packet until that affects anything.

@@ -27,6 +27,10 @@ type Shard = flows(FlowShard) | links(LinkShard)
 // A shard, its position among those of its kind, and the mail that it writes in this step.
 type Worker { shard: Shard, number: Size, mail: Mail = Mail() }
 
+spec fn Worker.has_new_offers(self) -> Bool { @shard is :flows(shard) and shard.has_new_offers() }
+spec fn Worker.has_old_offers(self) -> Bool { @shard is :flows(shard) and shard.has_old_offers() }
+spec fn Worker.is_at_rest(self) -> Bool { not @has_new_offers() and not @has_old_offers() }
+
 // What every shard may read in one step.
 data Turn {
   last_start: Int,
@@ -39,6 +43,9 @@ data Turn {
 }
 
 fn Worker.step(edit self, turn: Turn) {
+  claim @has_old_offers() == (old self).has_new_offers()
+  claim if @has_new_offers() { @mail.size() > 0 }
+
   match edit @shard {
     :flows(shard) => shard.step(turn.start, turn.end, turn.channels, turn.answers, edit @mail)
     :links(shard) => {
@@ -48,6 +55,8 @@ fn Worker.step(edit self, turn: Turn) {
 }
 
 fn Worker.read_meters(edit self, now: Time, edit meters: Meters) {
+  claim @is_at_rest() == (old self).is_at_rest()
+
   match edit @shard {
     :flows(shard) => shard.read_meters(now, edit meters)
     :links(shard) => shard.read_meters(edit meters)
@@ -67,8 +76,25 @@ pub type Simulation {
   window_start: Int = 0,  // The flows' last window ran from this up to `now`.
   now: Int = 0,
   longest_span: Int = max_span,
-  offered: Int = 0,   // How many offers the links have yet to answer.
-  answered: Int = 0,  // How many answers the flows have yet to take.
+  offered: Size = 0,   // How many offers the links have yet to answer.
+  answered: Size = 0,  // How many answers the flows have yet to take.
+}
+  claim every worker in @workers {
+    (@offered > 0 or not worker.has_new_offers()) and (@answered > 0 or not worker.has_old_offers())
+  }
+
+// Whether every offer has been answered.
+pub spec fn Simulation.is_at_rest(self) -> Bool { @offered + @answered == 0 }
+
+// Whether each flow's packets that were sent equal those delivered, dropped, queued or in transit.
+pub spec fn Simulation.is_balanced(self) -> Bool {
+  every worker in @workers {
+    if worker.shard is :flows(shard) { shard.is_balanced() }
+  }
+}
+
+spec fn sent_bytes(workers: [Worker]) -> Int {
+  workers.sum(worker => if worker.shard is :flows(shard) { shard.sent_bytes() } else { 0 })
 }
 
 pub fn Simulation.new(scenario: Scenario) -> Simulation {
@@ -107,6 +133,8 @@ pub fn Simulation.divided(scenario: Scenario, division: Division, busy_from: Int
 // Runs the events that come before `end`, and returns what was counted since the last call.
 pub fn Simulation.run_until(edit self, end: Time) -> Meters {
   require end >= @now
+  claim @is_at_rest()
+  claim @is_balanced() by { balances_at_rest(self) }
 
   while @now < end or @offered + @answered > 0 {
     (start, stop) = @next_window(end)
@@ -120,13 +148,34 @@ pub fn Simulation.run_until(edit self, end: Time) -> Meters {
   if @is_busy and @flow_count >= @busy_from + @link_count {
     var parts = List.filled(@workers.size, Meters(@link_count))
     edit workers = @workers[..]
-    parallel.each_index(workers.size, at => workers[at].read_meters(end, edit parts[at]))
+    parallel.each_index(workers.size, at => {
+      invariant every worker in workers { worker.is_at_rest() }
+
+      workers[at].read_meters(end, edit parts[at])
+    })
+
     return Meters.joined(parts, @link_count)
   }
 
   var meters = Meters(@link_count)
-  for edit worker in @workers { worker.read_meters(end, edit meters) }
+  for edit worker in @workers {
+    invariant every one in @workers { one.is_at_rest() }
+
+    worker.read_meters(end, edit meters)
+  }
+
   meters
+}
+
+proof fn balances_at_rest(simulation: Simulation) {
+  require simulation.is_at_rest()
+  claim simulation.is_balanced() by {
+    prove every worker in simulation.workers {
+      if worker.shard is :flows(shard) { shard.is_balanced() }
+    } by {
+      if worker.shard is :flows(shard) { shards.balances_at_rest(shard) }
+    }
+  }
 }
 
 // The window ends before anything that hasn't been answered can have an effect. It's empty if the
@@ -171,40 +220,61 @@ fn Simulation.step_together(edit self, start: Int, end: Int) {
   }
 
   @workers.parallel_each((_, edit worker) => worker.step(turn))
-  for edit worker in @workers {
+  var count: Size = 0
+  for index, edit worker in @workers {
+    invariant every at, one in @workers {
+      (@offered > 0 or not one.has_old_offers())
+        and (not one.has_new_offers() or if at < index { count > 0 } else { one.mail.size() > 0 })
+    }
+
+    if worker.shard is :flows(_) { count += worker.mail.size() }
     edit posted = if worker.shard is :flows(_) { @offers_made } else { @answers }
     swap(edit worker.mail, edit posted[worker.number])
   }
 
-  @answered = @offered
-  @offered = @offers_made.sum(mail => mail.size())
-  @end_window(start, end, @offered)
+  (@answered, @offered) = (@offered, count)
+  @end_window(start, end, count)
 }
 
 // The flows run a window, the links answer it, and the flows take those answers, all on one core.
 fn Simulation.step_in_turn(edit self, start: Int, end: Int) {
-  var count = 0
+  proved require @is_at_rest()
+
+  var count: Size = 0
   for edit worker in @workers {
+    invariant every one in @workers {
+      not one.has_old_offers() and (count > 0 or not one.has_new_offers())
+    }
+
     if edit worker.shard is :flows(shard) and shard.next_event() < end {
       shard.make_offers(start, end, edit @offers_made[worker.number])
       count += @offers_made[worker.number].size()
     }
   }
 
+  @offered = count
   @end_window(start, end, count)
   if count == 0 { return }
   for edit worker in @workers {
+    invariant every one in @workers { not one.has_old_offers() }
+
     if edit worker.shard is :links(shard) {
       shard.step(start, end, @channels, @offers_made, edit @answers[worker.number])
     }
   }
 
-  for edit worker in @workers {
-    if edit worker.shard is :flows(shard) and @offers_made[worker.number].size() > 0 {
+  for index, edit worker in @workers {
+    invariant every at, one in @workers {
+      not one.has_old_offers() and (at >= index or not one.has_new_offers())
+    }
+
+    if edit worker.shard is :flows(shard) and shard.has_new_offers() {
       shard.take_prompt_answers(@channels, @answers)
       @offers_made[worker.number].clear()
     }
   }
+
+  @offered = 0
 }
 
 // Lets the number of offers in a window decide how the next is run.
@@ -222,15 +292,15 @@ fn Simulation.end_window(edit self, start: Int, end: Int, count: Int) {
 }
 
 pub fn Simulation.ledger(self) -> Ledger {
+  proved require @is_at_rest()
+  claim result.sent == sent_bytes(@workers)
   claim result.sent == result.delivered + result.dropped + result.queued + result.in_transit
 
   var ledger = Ledger { sent: 0, delivered: 0, dropped: 0, queued: 0, in_transit: 0 }
-  for worker in @workers {
-    if worker.shard is :flows(shard) { shard.add_to_ledger(@now, edit ledger) }
-  }
+  for index, worker in @workers {
+    invariant ledger.missing() == 0 and ledger.sent == sent_bytes(@workers[..index])
 
-  if ledger.sent != ledger.delivered + ledger.dropped + ledger.queued + ledger.in_transit {
-    panic("some bytes aren't accounted for")
+    if worker.shard is :flows(shard) { shard.add_to_ledger(@now, edit ledger) }
   }
 
   ledger
