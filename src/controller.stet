@@ -63,14 +63,7 @@ pub fn Controller.on_ack(edit self, ack: Feedback) {
 
 // Which acknowledgments are routine from now on. None of them can be for a packet below `next`.
 pub fn Controller.routine(self, next: Size) -> Routine {
-  claim if @is_sound() and @is_settled() {
-    @allows(result, Skipped {
-      count: 0,
-      last_number: next - 1,
-      window: @window(),
-      lowest_gap: @gap_to_beat(),
-    })
-  }
+  claim if @is_sound() and @is_settled() { @allows(result, @nothing_skipped(next)) }
 
   match self {
     :loss(reno) => reno.routine(next)
@@ -79,8 +72,13 @@ pub fn Controller.routine(self, next: Size) -> Routine {
   }
 }
 
+// Where a sender starts counting from, when its next acknowledgment can't be for one below `next`.
+pub fn Controller.nothing_skipped(self, next: Size) -> Skipped {
+  Skipped { count: 0, last_number: next - 1, window: @window(), lowest_gap: @gap_to_beat() }
+}
+
 // A delivery rate only matters if its gap is below this.
-pub fn Controller.gap_to_beat(self) -> Time {
+fn Controller.gap_to_beat(self) -> Time {
   match self {
     :loss(_) | :delay(_) => 0
     :bandwidth(bbr) => bbr.round_gap()
@@ -140,11 +138,13 @@ pub proof fn skipping_is_as_good_as_telling(
   ack: Feedback,
   before: Skipped,
   after: Skipped,
+  next: Controller,
 ) {
   require controller.is_sound(), controller.allows(routine, before)
   require controller.trails(informed, before)
   require routine.covers(ack), after.adds(before, routine, ack)
-  claim if informed.told(ack) is some(next) { controller.trails(next, after) }
+  require informed.told(ack) == next
+  claim controller.trails(next, after)
 
   cases controller
 }

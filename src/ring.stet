@@ -21,6 +21,10 @@ pub spec fn Ring.is_part_of(self, other: Ring<T>) -> Bool {
     and every position in @start..@end { identical(@at(position), other.at(position)) }
 }
 
+pub spec fn Ring.has_bounds_of(self, other: Ring<T>) -> Bool {
+  @start == other.start and @end == other.end and @slots.size == other.slots.size
+}
+
 pub fn Ring.new<T: Plain>() -> Ring<T> { Ring<T> {} }
 
 pub inline fn Ring.size(self) -> Int { @end - @start }
@@ -59,8 +63,7 @@ pub inline fn Ring.capacity(self) -> Size { @slots.size }
 
 pub inline fn Ring.put(edit self, position: Int, item: T) {
   proved require @end <= position < @start + @capacity()
-  claim @start == old @start and @end == old @end and @capacity() == (old self).capacity()
-  claim (old self).is_part_of(self)
+  claim @has_bounds_of(old self) and (old self).is_part_of(self)
 
   prove every other in @start..@end {
     (other & (@slots.size - 1)) != (position & (@slots.size - 1))

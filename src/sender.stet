@@ -3,8 +3,8 @@
 // As in QUIC, every packet has a new number, even if it replaces a lost one. A path never reorders
 // packets, so an acknowledgment shows that every earlier packet that has had none is lost. If a
 // whole window is lost, none comes, so the sender prompts one with a probe that repeats old data.
-import ./controller { Controller }
-import ./feedback { Delivery, Feedback, Routine, Skipped, Window, initial_window }
+import ./controller { Controller, skipping_is_as_good_as_telling }
+import ./feedback { Delivery, Feedback, Routine, Skipped, Window }
 import ./ring { Ring }
 import ./scenario { ControllerKind }
 import ./units { Time, max_time }
@@ -34,17 +34,32 @@ pub type Sender {
 
   // These stand in for the controller while acknowledgments are routine.
   routine: Routine = Routine {},
-  window: Window = initial_window,
+  skipped: Skipped,
   pacing_gap: Int = 0,
-  lowest_gap: Time = 0,
-  told: Int = 0,  // How many acknowledgments the controller knows of.
+
+  // A controller that's told of every acknowledgment. It's none if that would have panicked.
+  informed: ProofOnly<Controller?>,
 }
+  claim @controller.is_sound() and @controller.allows(@routine, @skipped)
+  claim @skipped.last_number < @outstanding.start and @skipped.count <= @progress.acknowledged
+  claim if @informed is some(informed) { @controller.trails(informed, @skipped) }
+
+  // The window is the one that the controller would have, had it missed nothing.
+  claim if @informed is some(informed) { @skipped.window == informed.window() }
 
 pub fn Sender.new(kind: ControllerKind, start: Time = 0) -> Sender {
-  Sender { controller: Controller(kind), quiet_since: start }
+  claim result.sent_count() == 0 and result.informed == result.controller
+
+  fresh = Controller(kind)
+  Sender {
+    controller: fresh,
+    quiet_since: start,
+    skipped: fresh.nothing_skipped(0),
+    informed: proof_only(fresh),
+  }
 }
 
-pub fn Sender.window(self) -> Window { @window }
+pub fn Sender.window(self) -> Window { @skipped.window }
 pub fn Sender.in_flight(self) -> Int { @outstanding.size() }
 pub fn Sender.sent_count(self) -> Int { @outstanding.end }
 
@@ -109,6 +124,33 @@ pub inline fn Sender.send(edit self, now: Time) -> Transmission? {
   packet
 }
 
+// What one acknowledgment says, if it makes sense. The packets from `oldest` up to `sent_count`
+// were in flight, and `progress` counts this one.
+spec fn feedback_for(
+  now: Time,
+  number: Size,
+  sent: Sent,
+  progress: Progress,
+  oldest: Int,
+  sent_count: Int,
+) -> Feedback? {
+  rtt = progress.at - sent.at
+  packets = progress.acknowledged - sent.progress.acknowledged
+  span = progress.at - sent.progress.at
+  if not (0 <= oldest <= number < sent_count <= 1 << 56 and 0 < packets <= 1 << 56) { return none }
+  if rtt <= 0 or span <= 0 { return none }
+  delivery = Delivery { packets, span }
+  Feedback { now, number, rtt, lost: number - oldest, sent_count, delivery }
+}
+
+spec fn told(informed: Controller?, ack: Feedback?) -> Controller? {
+  if informed is some(was) and ack is some(news) and was.told(news) returns some(becomes) {
+    return becomes
+  }
+
+  none
+}
+
 // Acknowledgments have to come in the order of their numbers. As in QUIC, each says how long the
 // receiver held it back, so that a controller doesn't take that time for the network's.
 pub fn Sender.on_ack(edit self, now: Time, number: Size, held_for: Time = 0) {
@@ -127,38 +169,39 @@ pub fn Sender.on_ack(edit self, now: Time, number: Size, held_for: Time = 0) {
   @quiet_since = now
   @total_rtt += waited - held_for
 
-  count = @progress.acknowledged - @told
-  if count > 0 {
-    last_number = number - lost - 1
-    @controller.catch_up(Skipped { count, last_number, window: @window, lowest_gap: @lowest_gap })
-  }
-
   @progress = Progress { acknowledged: @progress.acknowledged + 1, at: now - held_for }
   delivery = Delivery {
     packets: @progress.acknowledged - sent.progress.acknowledged,
     span: @progress.at - sent.progress.at,
   }
 
+  @controller.catch_up(@skipped)
   @controller.on_ack(Feedback {
     now,
     number,
     rtt: waited - held_for,
     lost,
-    sent_count: @sent_count(),
+    sent_count: @outstanding.end,
     delivery,
   })
 
-  @told = @progress.acknowledged
   @routine = @controller.routine(number + 1)
-  @window = @controller.window()
+  @skipped = @controller.nothing_skipped(number + 1)
   @pacing_gap = @controller.pacing_gap()
-  @lowest_gap = @controller.gap_to_beat()
+  @informed = proof_only(
+    told(
+      @informed,
+      feedback_for(now, number, sent, @progress, old @outstanding.start, @outstanding.end),
+    )
+  )
 }
 
 inline fn smoothed(before: Time, sample: Time) -> Time { (7 * before + sample) / 8 }
 
 // Whether a delivery rate's gap is below `gap`, without dividing.
 inline fn is_faster(packets: Int, span: Int, gap: Time) -> Bool {
+  claim if packets > 0 and span > 0 { result == ((span + packets - 1) / packets < gap) }
+
   ((gap - 1).checked_mul(packets) else Int.max_value()) >= span
 }
 
@@ -221,14 +264,19 @@ simd fn Sender.run_routine(edit self, acks: [Ack]) -> Size {
   pacing_gap = @pacing_gap
   last_slot = @outstanding.start + @outstanding.capacity()
   acknowledged_before = @progress.acknowledged
-  var oldest = @outstanding.start, count = @outstanding.end, window = @window, taken: Size = 0
-  var smoothed_rtt = @smoothed_rtt, paced_until = @paced_until, lowest_gap = @lowest_gap
+  var oldest = @outstanding.start, count = @outstanding.end, window = @window(), taken: Size = 0
+  var smoothed_rtt = @smoothed_rtt, paced_until = @paced_until, lowest_gap = @skipped.lowest_gap
   var total_rtt = 0
+  spec var informed: Controller? = @informed, skipped = @skipped
   while taken < acks.size {
     invariant taken <= acks.size and oldest == (old self).oldest_after(acks[..taken])
-    invariant @outstanding.start == old @outstanding.start
-      and @outstanding.end == old @outstanding.end
-    invariant @outstanding.end <= count <= last_slot == @outstanding.start + @outstanding.capacity()
+    invariant @outstanding.has_bounds_of(old @outstanding)
+    invariant @outstanding.end <= count <= last_slot
+    invariant skipped.count == @skipped.count + taken and skipped.last_number < oldest
+    invariant skipped.window == window and skipped.lowest_gap == lowest_gap
+    invariant if taken > 0 { skipped.last_number == oldest - 1 }
+    invariant @controller.allows(routine, skipped)
+    invariant if informed is some(plain) { @controller.trails(plain, skipped) }
 
     ack = acks[taken]
     sent = @outstanding.at(ack.number)
@@ -255,6 +303,16 @@ simd fn Sender.run_routine(edit self, acks: [Ack]) -> Size {
     total_rtt += rtt
     smoothed_rtt = smoothed(smoothed_rtt, ack.at - sent.at)
     window = min(window + 1, routine.ceiling)
+    spec after = Skipped { count: skipped.count + 1, last_number: ack.number, window, lowest_gap }
+    spec feedback = feedback_for(ack.at, ack.number, sent, progress, oldest, count)
+    proof if informed is some(was)
+        and feedback is some(news)
+        and was.told(news) returns some(becomes) {
+      skipping_is_as_good_as_telling(@controller, was, routine, news, skipped, after, becomes)
+    }
+
+    spec informed = told(informed, feedback)
+    spec skipped = after
     oldest = ack.number + 1
     taken += 1
     if taken == acks.size { break }
@@ -263,12 +321,8 @@ simd fn Sender.run_routine(edit self, acks: [Ack]) -> Size {
     if next - ack.at > 2 * smoothed_rtt { break }
     var now = max(paced_until, ack.at)
     while now < max(next, ack.at + 1) and count < min(oldest + window, last_slot) {
-      invariant @outstanding.start == old @outstanding.start
-        and @outstanding.end == old @outstanding.end
-      invariant @outstanding.end
-        <= count
-        <= last_slot
-        == @outstanding.start + @outstanding.capacity()
+      invariant @outstanding.has_bounds_of(old @outstanding)
+      invariant @outstanding.end <= count <= last_slot
 
       put_new(Sent { at: now, progress }, count, oldest, window, edit @outstanding)
       count += 1
@@ -286,7 +340,9 @@ simd fn Sender.run_routine(edit self, acks: [Ack]) -> Size {
   if has_sent { @quiet_since = @outstanding.at(count - 1).at }
   @quiet_since = max(@quiet_since, last.at)
   @progress = Progress { acknowledged: acknowledged_before + taken, at: last.unhindered_at }
-  (@window, @paced_until, @lowest_gap) = (window, paced_until, lowest_gap)
+  @skipped = Skipped { count: @skipped.count + taken, last_number: last.number, window, lowest_gap }
+  @informed = proof_only(informed)
+  @paced_until = paced_until
   (@smoothed_rtt, @probe_timeout) = (smoothed_rtt, 2 * smoothed_rtt)
   @total_rtt += total_rtt
   taken
