@@ -26,6 +26,11 @@ pub spec fn Controller.kind(self) -> ControllerKind {
   }
 }
 
+// The packets below this number were sent before the loss-driven controller's last cut.
+pub spec fn Controller.flight_end(self) -> Int {
+  if self is :loss(reno) { reno.flight_end } else { 0 }
+}
+
 pub spec fn Controller.is_sound(self) -> Bool {
   if self is :bandwidth(bbr) { bbr.is_sound() } else { true }
 }
@@ -112,6 +117,7 @@ pub spec fn Controller.trails(self, informed: Controller, skipped: Skipped) -> B
 }
 
 pub fn Controller.catch_up(edit self, skipped: Skipped) {
+  proved require if @kind() == :loss { skipped.window >= @window() }
   claim (old self).trails(self, skipped)
 
   if skipped.count == 0 { return }

@@ -55,6 +55,7 @@ pub fn Reno.routine(self, next: Size) -> Routine {
 
 // Whether `routine` is right for this controller, once it has missed what's `skipped`.
 pub spec fn Reno.allows(self, routine: Routine, skipped: Skipped) -> Bool {
+  if skipped.window < @window { return false }
   is_level = routine.ceiling == skipped.window
   first_skipped = skipped.last_number + 1 - skipped.count
   if first_skipped < @flight_end or routine.most_lost > 0 {
@@ -77,30 +78,10 @@ pub spec fn Reno.trails(self, informed: Reno, skipped: Skipped) -> Bool {
 }
 
 pub fn Reno.catch_up(edit self, skipped: Skipped) {
-  claim @flight_end == old @flight_end
+  proved require skipped.window >= @window
+  claim @window >= old @window and @flight_end == old @flight_end
   claim (old self).trails(self, skipped)
 
   @window = skipped.window
   if not @is_starting and skipped.last_number >= @flight_end { @credit += skipped.count }
-}
-
-// The rule over a whole history: once the window has been cut, no loss among the packets that had
-// been sent by then cuts it again, whatever comes in between. This exists only to be proved.
-pub fn is_cut_once_per_flight(edit reno: Reno, cut: Feedback, later: [Feedback]) -> Bool {
-  claim result
-
-  window_before = reno.window
-  reno.on_ack(cut)
-  if reno.window >= window_before { return true }
-
-  for ack in later {
-    invariant reno.flight_end >= cut.sent_count
-
-    window = reno.window
-    reno.on_ack(ack)
-    is_same_flight = ack.lost == 0 or ack.number - 1 < cut.sent_count
-    if is_same_flight and reno.window < window { return false }
-  }
-
-  true
 }

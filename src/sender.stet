@@ -47,7 +47,31 @@ pub type Sender {
   // The window is the one that the controller would have, had it missed nothing.
   claim if @informed is some(informed) { @skipped.window == informed.window() }
 
+  // A loss-driven window only shrinks by one cut, which takes in all that had been sent.
+  claim every method { @cuts_at_most_once(old self) }
+
+pub spec fn Sender.is_loss_driven(self) -> Bool { @controller.kind() == :loss }
+pub spec fn Sender.flight_end(self) -> Int { @controller.flight_end() }
+
+pub spec fn Sender.has_cut(self, before: Sender) -> Bool { @flight_end() != before.flight_end() }
+
+pub spec fn Sender.cuts_at_most_once(self, before: Sender) -> Bool {
+  @controller.kind() == before.controller.kind()
+    and if @has_cut(before) {
+      before.flight_end() < before.sent_count() <= @flight_end()
+        and @window() >= before.window() / 2
+    } else {
+      not @is_loss_driven() or @window() >= before.window()
+    }
+}
+
+// Whether these acknowledgments show the loss of a packet whose number is `first` or higher.
+pub spec fn Sender.shows_loss_from(self, acks: [Ack], first: Int) -> Bool {
+  any index, ack in acks { ack.number > max(first, @oldest_after(acks[..index])) }
+}
+
 pub fn Sender.new(kind: ControllerKind, start: Time = 0) -> Sender {
+  claim result.is_loss_driven() == (kind == :loss) and result.flight_end() == 0
   claim result.sent_count() == 0 and result.informed == result.controller
 
   fresh = Controller(kind)
@@ -65,10 +89,10 @@ pub fn Sender.sent_count(self) -> Int { @outstanding.end }
 
 // The packets from this one on are in flight. Each earlier one was acknowledged or shown to be
 // lost.
-pub spec fn Sender.oldest(self) -> Int { @outstanding.start }
+pub fn Sender.oldest(self) -> Int { @outstanding.start }
 
 // Whether these are for packets in flight, in the order that they were sent.
-pub spec fn Sender.awaits(self, acks: [Ack]) -> Bool {
+pub fn Sender.awaits(self, acks: [Ack]) -> Bool {
   every index, ack in acks {
     @oldest() <= ack.number < @sent_count()
       and every earlier in 0..index { acks[earlier].number < ack.number }
@@ -101,6 +125,7 @@ pub inline fn Sender.send(edit self, now: Time) -> Transmission? {
   claim (result is not none) == (now >= (old self).ready_at())
   claim @in_flight() == (old self).in_flight() + if result is none { 0 } else { 1 }
   claim @window() == (old self).window() and @oldest() == (old self).oldest()
+  claim not @has_cut(old self)
 
   // New data never goes beyond the window.
   claim if result is some(packet) and not packet.is_probe { @in_flight() <= @window() }
@@ -159,6 +184,15 @@ pub fn Sender.on_ack(edit self, now: Time, number: Size, held_for: Time = 0) {
   // Every packet after this one is still in flight.
   claim @sent_count() == (old self).sent_count() and @in_flight() == @sent_count() - (number + 1)
 
+  // The first loss from a flight halves a loss-driven window, and nothing else shrinks it.
+  claim if @is_loss_driven() {
+    if number > max((old self).oldest(), (old self).flight_end()) {
+      @window() == max((old self).window() / 2, 2) and @flight_end() == @sent_count()
+    } else {
+      not @has_cut(old self)
+    }
+  }
+
   lost = number - @outstanding.start
   sent = @outstanding.at(number)
   @outstanding.remove_before(number + 1)
@@ -216,11 +250,17 @@ pub const acks_at_once = Int.max_value() / max_time
 pub fn Sender.run(edit self, acks: [Ack], end: Time) {
   proved require @awaits(acks)
   claim @oldest() == (old self).oldest_after(acks) and @sent_count() >= (old self).sent_count()
+  claim if @is_loss_driven() {
+    @has_cut(old self) == (old self).shows_loss_from(acks, (old self).flight_end())
+  }
 
   var taken: Size = 0, after_last = 0
   loop {
     invariant taken <= acks.size and @oldest() == (old self).oldest_after(acks[..taken])
-    invariant @sent_count() >= (old self).sent_count()
+    invariant @sent_count() >= (old self).sent_count() and @cuts_at_most_once(old self)
+    invariant if @is_loss_driven() {
+      @has_cut(old self) == (old self).shows_loss_from(acks[..taken], (old self).flight_end())
+    }
 
     next = if taken < acks.size { acks[taken].at } else { end }
     @send_before(max(next, after_last))
@@ -239,6 +279,7 @@ pub fn Sender.run(edit self, acks: [Ack], end: Time) {
 
 inline fn Sender.send_before(edit self, end: Int) {
   claim @oldest() == (old self).oldest() and @sent_count() >= (old self).sent_count()
+  claim not @has_cut(old self)
 
   while @ready_at() < end { _ = @send(@ready_at()) }
 }
@@ -260,6 +301,12 @@ simd fn Sender.run_routine(edit self, acks: [Ack]) -> Size {
   claim result <= acks.size and @oldest() == (old self).oldest_after(acks[..result])
   claim @sent_count() >= (old self).sent_count()
 
+  // It makes no cut, and hides none that's due.
+  claim not @has_cut(old self)
+  claim if @is_loss_driven() {
+    not (old self).shows_loss_from(acks[..result], @flight_end())
+  }
+
   routine = @routine
   pacing_gap = @pacing_gap
   last_slot = @outstanding.start + @outstanding.capacity()
@@ -276,6 +323,11 @@ simd fn Sender.run_routine(edit self, acks: [Ack]) -> Size {
     invariant skipped.window == window and skipped.lowest_gap == lowest_gap
     invariant if taken > 0 { skipped.last_number == oldest - 1 }
     invariant @controller.allows(routine, skipped)
+    invariant if (old self).is_loss_driven() {
+      window >= (old self).window()
+        and not (old self).shows_loss_from(acks[..taken], (old self).flight_end())
+    }
+
     invariant if informed is some(plain) { @controller.trails(plain, skipped) }
 
     ack = acks[taken]
@@ -346,4 +398,33 @@ simd fn Sender.run_routine(edit self, acks: [Ack]) -> Size {
   (@smoothed_rtt, @probe_timeout) = (smoothed_rtt, 2 * smoothed_rtt)
   @total_rtt += total_rtt
   taken
+}
+
+// The rule over a whole history: once a loss-driven window has been cut, no loss among the packets
+// that had been sent by then cuts it again, whatever comes in between. This exists only to be
+// proved.
+pub fn is_cut_once_per_flight(edit sender: Sender, cut: Ack, later: [(List<Ack>, Time)]) -> Bool {
+  proved require sender.is_loss_driven()
+  claim result
+
+  window_before = sender.window()
+  sender.on_ack(cut.at, cut.number, cut.at - cut.unhindered_at)
+  if sender.window() >= window_before { return true }
+
+  flight_end = sender.sent_count()
+  for (acks, end) in later {
+    invariant sender.is_loss_driven() and sender.flight_end() >= flight_end
+
+    if not sender.awaits(acks) { continue }
+    (window, oldest) = (sender.window(), sender.oldest())
+    sender.run(acks, end)
+    is_same_flight = every index, ack in acks {
+      ack.number == (if index == 0 { oldest } else { acks[index - 1].number + 1 })
+        or ack.number - 1 < flight_end
+    }
+
+    if is_same_flight and sender.window() < window { return false }
+  }
+
+  true
 }
