@@ -22,6 +22,14 @@ data Sent { at: Time, progress: Progress }
 // How many packets had been acknowledged by a certain time. Two of these give a delivery rate.
 data Progress { acknowledged: Int, at: Time }
 
+// How things stood when a packet was sent.
+spec data Departure { oldest: Int, window: Int, is_probe: Bool }
+
+// New data never goes beyond the window.
+spec fn fit_their_windows(departures: [Departure]) -> Bool {
+  every number, sent in departures { sent.is_probe or number + 1 - sent.oldest <= sent.window }
+}
+
 pub type Sender {
   controller: Controller,
   outstanding: Ring<Sent> = Ring(),  // The latest packets, by number.
@@ -39,7 +47,11 @@ pub type Sender {
 
   // A controller that's told of every acknowledgment. It's none if that would have panicked.
   informed: ProofOnly<Controller?>,
+  departures: ProofOnly<List<Departure>> = proof_only([]),
 }
+  // Every packet that was ever sent is on record, and kept to the window of its time.
+  claim @departures.size == @outstanding.end and fit_their_windows(@departures)
+
   claim @controller.is_sound() and @controller.allows(@routine, @skipped)
   claim @skipped.last_number < @outstanding.start and @skipped.count <= @progress.acknowledged
   claim if @informed is some(informed) { @controller.trails(informed, @skipped) }
@@ -143,6 +155,8 @@ pub inline fn Sender.send(edit self, now: Time) -> Transmission? {
 
   // Time with nothing in flight says nothing about how fast the path delivers.
   if @in_flight() == 0 { @progress.at = now }
+  spec departure = Departure { oldest: @oldest(), window: @window(), is_probe: packet.is_probe }
+  @departures = proof_only(@departures + [departure])
   @outstanding.push(Sent { at: now, progress: @progress })
   @paced_until = now + @pacing_gap
   @quiet_since = now
@@ -250,6 +264,7 @@ pub const acks_at_once = Int.max_value() / max_time
 pub fn Sender.run(edit self, acks: [Ack], end: Time) {
   proved require @awaits(acks)
   claim @oldest() == (old self).oldest_after(acks) and @sent_count() >= (old self).sent_count()
+  claim @ready_at() >= end
   claim if @is_loss_driven() {
     @has_cut(old self) == (old self).shows_loss_from(acks, (old self).flight_end())
   }
@@ -279,18 +294,9 @@ pub fn Sender.run(edit self, acks: [Ack], end: Time) {
 
 inline fn Sender.send_before(edit self, end: Int) {
   claim @oldest() == (old self).oldest() and @sent_count() >= (old self).sent_count()
-  claim not @has_cut(old self)
+  claim not @has_cut(old self) and @ready_at() >= end
 
   while @ready_at() < end { _ = @send(@ready_at()) }
-}
-
-inline fn put_new(sent: Sent, number: Int, oldest: Int, window: Int, edit outstanding: Ring<Sent>) {
-  proved require outstanding.end <= number < outstanding.start + outstanding.capacity()
-
-  // New data never goes beyond the window.
-  proved require number + 1 - oldest <= window
-
-  outstanding.put(number, sent)
 }
 
 // Does what `on_ack` and `send` would, for as long as acknowledgments are routine and no probe can
@@ -314,11 +320,12 @@ simd fn Sender.run_routine(edit self, acks: [Ack]) -> Size {
   var oldest = @outstanding.start, count = @outstanding.end, window = @window(), taken: Size = 0
   var smoothed_rtt = @smoothed_rtt, paced_until = @paced_until, lowest_gap = @skipped.lowest_gap
   var total_rtt = 0
-  spec var informed: Controller? = @informed, skipped = @skipped
+  spec var informed: Controller? = @informed, skipped = @skipped, departures = @departures
   while taken < acks.size {
     invariant taken <= acks.size and oldest == (old self).oldest_after(acks[..taken])
     invariant @outstanding.has_bounds_of(old @outstanding)
     invariant @outstanding.end <= count <= last_slot
+    invariant departures.size == count and fit_their_windows(departures)
     invariant skipped.count == @skipped.count + taken and skipped.last_number < oldest
     invariant skipped.window == window and skipped.lowest_gap == lowest_gap
     invariant if taken > 0 { skipped.last_number == oldest - 1 }
@@ -375,8 +382,12 @@ simd fn Sender.run_routine(edit self, acks: [Ack]) -> Size {
     while now < max(next, ack.at + 1) and count < min(oldest + window, last_slot) {
       invariant @outstanding.has_bounds_of(old @outstanding)
       invariant @outstanding.end <= count <= last_slot
+      invariant departures.size == count and fit_their_windows(departures)
 
-      put_new(Sent { at: now, progress }, count, oldest, window, edit @outstanding)
+      @outstanding.put(count, Sent { at: now, progress })
+      spec departures += [
+        Departure { oldest: ack.number + 1, window: skipped.window, is_probe: false },
+      ]
       count += 1
       now += pacing_gap
       paced_until = now
@@ -393,7 +404,7 @@ simd fn Sender.run_routine(edit self, acks: [Ack]) -> Size {
   @quiet_since = max(@quiet_since, last.at)
   @progress = Progress { acknowledged: acknowledged_before + taken, at: last.unhindered_at }
   @skipped = Skipped { count: @skipped.count + taken, last_number: last.number, window, lowest_gap }
-  @informed = proof_only(informed)
+  (@informed, @departures) = (proof_only(informed), proof_only(departures))
   @paced_until = paced_until
   (@smoothed_rtt, @probe_timeout) = (smoothed_rtt, 2 * smoothed_rtt)
   @total_rtt += total_rtt
