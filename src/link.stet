@@ -3,10 +3,13 @@
 // Nothing can overtake in such a queue, so a packet's whole timetable is known as it joins. A link
 // therefore answers each packet at once, with when it will reach the far end, and holds none
 // itself.
+part link_proofs
+
 import random { Rng }
 import ./meters { LinkMeter }
 import ./offers { Offer }
 import ./scenario { LinkSpec }
+import ./timetable { Passage, Terms, is_lawful, is_sending_time, latest, waiting }
 import ./units { Chance, PacketSize, QueueSize, Rate, Time }
 
 // The answer for a packet that's dropped. Any other is a time, which is above zero.
@@ -18,6 +21,8 @@ type Turns {
   accepted: Int = 0,
   total_wait: i128 = 0,
   max_wait: Int = 0,
+  terms: ProofOnly<Terms>,
+  history: ProofOnly<List<Passage>> = proof_only([]),
 }
 
 // Returns whether the packet is accepted. A full queue's drops can't be predicted, so this is
@@ -40,28 +45,49 @@ inline fn Turns.give(edit self, now: Int, sending_time: Int, longest_wait: Int) 
 }
 
 // If all of a link's packets have one size, then the wait alone says how many are queued.
-data EvenQueue { sending_time: Time, longest_wait: Int }
+data EvenQueue { size: PacketSize, sending_time: Time, longest_wait: Int }
 
 fn EvenQueue.new(size: PacketSize, rate: Rate, capacity: QueueSize) -> EvenQueue {
   // A packet may wait only as long as it takes to send a queue that's within its size.
   claim result.sending_time == units.sending_time(size, rate)
   claim result.longest_wait / result.sending_time * size <= capacity
   claim result.longest_wait % result.sending_time == 0
+  claim result.size == size and result.suits(Terms { rate, capacity, is_lossy: false })
 
   sending_time = units.sending_time(size, rate)
-  EvenQueue { sending_time, longest_wait: capacity / size * sending_time }
+  EvenQueue { size, sending_time, longest_wait: capacity / size * sending_time }
 }
 
 data Waiting { starts_at: Int, size: PacketSize }
 
 // With several sizes, the queue has to list them.
 type MixedQueue { capacity: QueueSize, packets: Deque<Waiting> = Deque(), bytes: Int = 0 }
-  claim @bytes == @packets.stand_in().sum(packet => packet.size)
+  claim @bytes == @packets.items().sum(packet => packet.size)
   claim @bytes <= @capacity
+  claim every index, packet in @packets.items() {
+    every earlier in 0..index { @packets.items()[earlier].starts_at <= packet.starts_at }
+  }
 
 // Returns false if there's no room for a packet that has to wait until `starts_at`.
 fn MixedQueue.join(edit self, now: Int, starts_at: Int, size: PacketSize) -> Bool {
+  proved require @starts_by(starts_at)
+  claim @starts_by(starts_at) and @capacity == old @capacity
+  claim result == (bytes_after((old @packets).items(), now) + size <= @capacity)
+  claim every time: Int {
+    if time >= now {
+      bytes_after(@packets.items(), time)
+        == bytes_after((old @packets).items(), time)
+          + if result and time < starts_at { size } else { 0 }
+    }
+  }
+
   while @packets.first() is some(first) and first.starts_at <= now {
+    invariant every time: Int {
+      if time >= now {
+        bytes_after(@packets.items(), time) == bytes_after((old @packets).items(), time)
+      }
+    }
+
     @bytes -= first.size
     @packets.pop_front()
   }
@@ -80,18 +106,60 @@ pub type Link {
   loss: Chance,  // Of losing a packet as it comes to the link, whatever the queue holds.
   rng: Rng,
   queue: Queue,
-  turns: Turns = Turns {},
+  turns: Turns,
   offered: Int = 0,
+}
+  // It sends no faster than its rate, queues no more than its size, and drops only what it must.
+  claim is_lawful(@history(), @terms())
+  claim @terms().rate == @rate and @terms().is_lossy == (@loss > 0)
+  claim match @queue {
+    :even(queue) => queue.follows(@turns)
+    :mixed(queue) => queue.follows(@turns)
+  }
+
+  claim every method {
+    @terms() == (old self).terms() and (old self).history().is_prefix_of(@history())
+  }
+
+pub spec fn Link.terms(self) -> Terms { @turns.terms }
+pub spec fn Link.history(self) -> [Passage] { @turns.history }
+
+// A link that was made for one size takes every packet to have that size.
+pub spec fn Link.size_of(self, offer: Offer) -> Int {
+  if @queue is :even(queue) { queue.size } else { offers.size_of(offer) }
+}
+
+// Whether its history has gained these offers, with these answers, provided that `order` has each
+// of their positions once.
+pub spec fn Link.has_answered(
+  self,
+  before: Link,
+  start: Int,
+  batch: [Offer],
+  answers: [Int],
+  order: [Int],
+) -> Bool {
+  Call { before, start, batch, order }.has_reached(batch.size, @turns, answers)
 }
 
 // `sole_size` is the size of all the packets that it will be offered, if they have just one.
 pub fn Link.new(plan: LinkSpec, rng: Rng, sole_size: PacketSize?) -> Link {
+  claim result.terms() == terms_of(plan) and result.history().size == 0
+  claim every offer: Offer {
+    result.size_of(offer) == (sole_size else offers.size_of(offer))
+  }
+
   queue: Queue = match sole_size {
     some(size) => :even(EvenQueue(size, plan.rate, plan.queue))
     none => :mixed(MixedQueue { capacity: plan.queue })
   }
 
-  Link { rate: plan.rate, delay: plan.delay, loss: plan.loss, rng, queue }
+  turns = Turns { terms: proof_only(terms_of(plan)) }
+  Link { rate: plan.rate, delay: plan.delay, loss: plan.loss, rng, queue, turns }
+}
+
+pub spec fn terms_of(plan: LinkSpec) -> Terms {
+  Terms { rate: plan.rate, capacity: plan.queue, is_lossy: plan.loss > 0 }
 }
 
 // No packet that it's offered from now on will start to be sent before this.
@@ -100,59 +168,144 @@ pub fn Link.free_at(self) -> Int { @turns.free_at }
 // Replaces each offer with its answer. `keys` gives their order, and `start` is their window's.
 pub simd fn Link.answer(edit self, start: Time, keys: [Int], edit batch: [Offer]) {
   require keys.size == batch.size
+  claim @has_answered(old self, start, old batch, batch, offers.order_of(keys))
 
   count = batch.size
-  @serve(start, edit batch, turn => offers.position_of(keys[turn], count))
+  spec order = offers.order_of(keys)
+  @serve(start, edit batch, proof_only(order), turn => offers.position_of(keys[turn], count))
 }
 
 // The same, for offers that are in order already.
 pub simd fn Link.answer_in_order(edit self, start: Time, edit batch: [Offer]) {
-  @serve(start, edit batch, turn => turn)
+  claim @has_answered(old self, start, old batch, batch, range_list(0, batch.size))
+
+  spec order = range_list(0, batch.size)
+  @serve(start, edit batch, proof_only(order), turn => turn)
 }
 
-inline fn Link.serve(edit self, start: Time, edit batch: [Offer], position: fn(Int) -> Int) {
+inline fn Link.serve(
+  edit self,
+  start: Time,
+  edit batch: [Offer],
+  order: ProofOnly<List<Int>>,
+  position: fn(Int) -> Int,
+) {
+  proved require order.size == batch.size and every turn, at in order { position(turn) == at }
+  claim @has_answered(old self, start, old batch, batch, order)
+
+  spec call = Call { before: self, start, batch, order }
   @offered += batch.size
   var turns = @turns
   (delay, loss) = (@delay, @loss)
   match edit @queue {
     :even(queue) => {
-      (sending_time, longest_wait) = (queue.sending_time, queue.longest_wait)
+      even = copy queue
 
       // The usual case has a loop of its own, which needs no registers for random numbers.
       if loss == 0 {
         for turn in 0..batch.size {
-          turns.answer(start, sending_time, longest_wait, delay, edit batch[position(turn)])
+          invariant even.follows(turns) and call.has_reached(turn, turns, batch)
+
+          even.answer(start, false, delay, edit turns, edit batch[position(turn)])
         }
       } else {
         for turn in 0..batch.size {
-          limit = if is_lost(loss, edit @rng) { -1 } else { longest_wait }
-          turns.answer(start, sending_time, limit, delay, edit batch[position(turn)])
+          invariant even.follows(turns) and call.has_reached(turn, turns, batch)
+
+          is_unlucky = is_lost(loss, edit @rng)
+          even.answer(start, is_unlucky, delay, edit turns, edit batch[position(turn)])
         }
       }
     }
     :mixed(queue) => for turn in 0..batch.size {
-      edit offer = batch[position(turn)]
-      (now, size) = (start + offers.time_of(offer), offers.size_of(offer))
-      has_room = not is_lost(loss, edit @rng)
-        and (turns.free_at <= now or queue.join(now, turns.free_at, size))
-      limit = if has_room { Int.max_value() } else { -1 }
-      turns.answer(start, units.sending_time(size, @rate), limit, delay, edit offer)
+      invariant queue.follows(turns) and call.has_reached(turn, turns, batch)
+
+      is_unlucky = is_lost(loss, edit @rng)
+      queue.answer(start, is_unlucky, delay, @rate, edit turns, edit batch[position(turn)])
     }
   }
 
   @turns = turns
 }
 
-inline fn Turns.answer(
+inline fn EvenQueue.answer(
+  self,
+  start: Time,
+  is_unlucky: Bool,
+  delay: Time,
+  edit turns: Turns,
+  edit offer: Offer,
+) {
+  proved require @follows(turns) and (turns.terms.is_lossy or not is_unlucky)
+  claim @follows(turns)
+  claim turns.has_noted(old turns, start + offers.time_of(old offer), @size, offer, delay)
+
+  limit = if is_unlucky { -1 } else { @longest_wait }
+  offer = turns.answer(start + offers.time_of(offer), @size, @sending_time, limit, delay)
+  proof even_queue_keeps_up(self, old turns, turns, turns.history[turns.history.size - 1])
+}
+
+inline fn MixedQueue.answer(
   edit self,
   start: Time,
+  is_unlucky: Bool,
+  delay: Time,
+  rate: Rate,
+  edit turns: Turns,
+  edit offer: Offer,
+) {
+  proved require @follows(turns) and (turns.terms.is_lossy or not is_unlucky)
+  proved require turns.terms.rate == rate
+  claim @follows(turns)
+  claim turns.has_noted(
+    old turns,
+    start + offers.time_of(old offer),
+    offers.size_of(old offer),
+    offer,
+    delay,
+  )
+
+  (now, size) = (start + offers.time_of(offer), offers.size_of(offer))
+  has_room = not is_unlucky and (turns.free_at <= now or @join(now, turns.free_at, size))
+  limit = if has_room { Int.max_value() } else { -1 }
+  offer = turns.answer(now, size, units.sending_time(size, rate), limit, delay)
+  proof {
+    (before, next) = (old turns.history, turns.history[turns.history.size - 1])
+    since = max(latest(before), now)
+    timetable.after_one_more(before, next, turns.terms)
+    prove next.is_accepted == has_room
+    prove every time: Int {
+      if time >= since {
+        waiting(before + [next], time) == bytes_after(@packets.items(), time)
+      }
+    }
+
+    prove waiting(before + [next], since) <= @capacity
+    prove waiting(before, since) == bytes_after((old @packets).items(), since)
+    prove timetable.may_follow(before, next, turns.terms)
+  }
+}
+
+// Returns the answer to one offer.
+inline fn Turns.answer(
+  edit self,
+  now: Int,
+  size: Int,
   sending_time: Time,
   longest_wait: Int,
   delay: Time,
-  edit offer: Offer,
-) {
-  is_accepted = @give(start + offers.time_of(offer), sending_time, longest_wait)
-  offer = (@free_at + delay) & -Int(is_accepted)
+) -> Int {
+  proved require @free_at >= 0 and sending_time > 0
+  claim (result != dropped) == (max(old @free_at - now, 0) <= longest_wait)
+  claim @free_at
+    == if result == dropped { old @free_at } else { max(old @free_at, now) + sending_time }
+  claim @has_noted(old self, now, size, result, delay)
+
+  spec starts_at = max(@free_at, now)
+  is_accepted = @give(now, sending_time, longest_wait)
+  spec passage = Passage { came_at: now, size, is_accepted, starts_at, ends_at: @free_at }
+  @history = proof_only(@history + [passage])
+  (@free_at + delay) & -Int(is_accepted)
 }
 
 inline fn is_lost(loss: Chance, edit rng: Rng) -> Bool {
@@ -166,5 +319,5 @@ pub fn Link.read_meter(edit self, edit meter: LinkMeter) {
   meter.dropped = @offered - @turns.accepted
   meter.total_wait = @turns.total_wait
   meter.max_wait = @turns.max_wait
-  (@turns, @offered) = (Turns { free_at: @turns.free_at }, 0)
+  (@turns, @offered) = (Turns { ..@turns, accepted: 0, total_wait: 0, max_wait: 0 }, 0)
 }

@@ -23,6 +23,16 @@ pub fn position_of(key: Int, count: Size) -> Int {
   key & if count < low_part { low_part - 1 } else { -1 }
 }
 
+// The positions that these keys stand for.
+pub spec fn order_of(keys: [Int]) -> [Int] { keys.map(key => position_of(key, keys.size)) }
+
+// Whether this has each position below `count` once.
+pub spec fn is_shuffle(order: [Int], count: Int) -> Bool {
+  order.size == count and every turn, at in order {
+    0 <= at < count and every earlier in 0..turn { order[earlier] != at }
+  }
+}
+
 // Returns a key for each offer, from first to last. Their times are all below `span`.
 pub fn Sorter.sort(edit self, offers: [Offer], span: Int) -> edit [Int] {
   require 0 < span <= max_span

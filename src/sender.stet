@@ -132,6 +132,14 @@ pub inline fn Sender.ready_at(self) -> Int {
   if @has_room() { max(@paced_until, @quiet_since) } else { @quiet_since + @probe_timeout }
 }
 
+pub spec fn Sender.is_due_before(self, end: Int) -> Bool {
+  if @has_room() {
+    max(@paced_until, @quiet_since) < end
+  } else {
+    @quiet_since + @probe_timeout < end
+  }
+}
+
 // Returns the next packet, if it's time for one.
 pub inline fn Sender.send(edit self, now: Time) -> Transmission? {
   claim (result is not none) == (now >= (old self).ready_at())
@@ -264,7 +272,7 @@ pub const acks_at_once = Int.max_value() / max_time
 pub fn Sender.run(edit self, acks: [Ack], end: Time) {
   proved require @awaits(acks)
   claim @oldest() == (old self).oldest_after(acks) and @sent_count() >= (old self).sent_count()
-  claim @ready_at() >= end
+  claim not @is_due_before(end)
   claim if @is_loss_driven() {
     @has_cut(old self) == (old self).shows_loss_from(acks, (old self).flight_end())
   }
@@ -294,7 +302,7 @@ pub fn Sender.run(edit self, acks: [Ack], end: Time) {
 
 inline fn Sender.send_before(edit self, end: Int) {
   claim @oldest() == (old self).oldest() and @sent_count() >= (old self).sent_count()
-  claim not @has_cut(old self) and @ready_at() >= end
+  claim not @has_cut(old self) and not @is_due_before(end)
 
   while @ready_at() < end { _ = @send(@ready_at()) }
 }
