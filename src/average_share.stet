@@ -3,7 +3,7 @@
 // Flows that have the same path have the same share. So each path keeps one running total, and a
 // flow's is what that gained while the flow was on.
 import ./fair { Group }
-import ./scenario { Route, Scenario }
+import ./scenario { Route, Scenario, is_valid_path }
 import ./units { Rate, Time }
 
 // One flow's fair share, over the part of the stretch for which it was on.
@@ -22,10 +22,15 @@ data Stay { path: Size, start: Time, stop: Time }
 
 // All that a scenario's fair shares depend on.
 pub type Demand { capacities: List<Rate>, paths: List<Route>, stays: List<Stay> }
+  claim every path in @paths { is_valid_path(path, @capacities.size) }
 
 pub fn Demand.new(scenario: Scenario) -> Demand {
+  proved require scenario.has_valid_paths()
+
   var positions = Map<Route, Size>()
   stays = scenario.flows.map(flow => {
+    invariant every path, _ in positions { is_valid_path(path, scenario.links.size) }
+
     unused = positions.size
     Stay { path: positions.get_or_insert(flow.path, unused), start: flow.start, stop: flow.stop }
   })
@@ -84,6 +89,8 @@ fn Demand.share_out(self, start: Time, end: Time, edit histories: [PathHistory])
 
   var groups = List<Group>()
   for path, history in histories {
+    invariant fair.has_valid_paths(groups, @capacities.size)
+
     if history.flows_on > 0 {
       groups.push(Group { path: @paths[path], flows: history.flows_on })
     }

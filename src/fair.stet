@@ -1,4 +1,7 @@
 // Max-min fair shares, in whole bits per second.
+part fair_proofs
+
+import ./scenario { is_valid_path }
 import ./units { Rate }
 
 // The flows that have one path, and so get the same share. A path is a list of positions in
@@ -8,13 +11,8 @@ pub data Group { path: [Size], flows: Int where it > 0 }
 // The fair rate of each flow in a group, and the link that holds it to that rate.
 pub data Share { rate: Size, bottleneck: Size }
 
-// Returns a share for each group.
-pub fn max_min(capacities: [Rate], groups: [Group]) -> List<Share> {
-  claim is_max_min(capacities, groups, result)
-
-  shares = fill(capacities, groups)
-  if not passes_check(capacities, groups, shares) { panic("the shares aren't max-min fair") }
-  shares
+pub spec fn has_valid_paths(groups: [Group], link_count: Int) -> Bool {
+  every group in groups { is_valid_path(group.path, link_count) }
 }
 
 // No link is overloaded, and each flow has a bottleneck: a full link on which no flow is faster.
@@ -34,7 +32,7 @@ pub spec fn fits(capacities: [Rate], groups: [Group], shares: [Share]) -> Bool {
   every link, capacity in capacities { load(link, groups, shares) <= capacity }
 }
 
-pub fn flow_count(groups: [Group]) -> Int { groups.sum(group => group.flows) }
+pub spec fn flow_count(groups: [Group]) -> Int { groups.sum(group => group.flows) }
 
 spec fn load(link: Int, groups: [Group], shares: [Share]) -> Int {
   claim result >= 0
@@ -56,29 +54,35 @@ fn Room.even_split(self) -> Size { @spare / @waiting }
 // A group that crosses a link. Each link's users are chained, so that it needs no list of its own.
 type User { group: Size, previous: Size? }
 
-// Progressive filling: the link whose even split is smallest fixes its flows' shares, and what they
-// don't use of their other links is left for the rest.
-fn fill(capacities: [Rate], groups: [Group]) -> List<Share> {
-  var rooms = capacities.map(capacity => Room { spare: capacity }), users = List<User>()
-  for index, group in groups {
-    for link in group.path {
-      edit room = rooms[link]
-      users.push(User { group: index, previous: room.last_user })
-      room.last_user = users.size - 1
-      room.waiting += group.flows
-    }
-  }
+// Returns a share for each group, by progressive filling: the link whose even split is smallest
+// fixes its flows' shares, and what they don't use of their other links is left for the rest.
+pub fn max_min(capacities: [Rate], groups: [Group]) -> List<Share> {
+  require groups.sum(group => group.flows) <= 1 << 56
+  proved require has_valid_paths(groups, capacities.size)
+  claim is_max_min(capacities, groups, result)
+  claim never panics
 
-  var offers = Heap<Share>()
-  for link, room in rooms {
-    if room.waiting > 0 {
-      offers.push(Share { rate: room.even_split(), bottleneck: link }, is_lower)
-    }
-  }
-
+  var rooms = capacities.map(capacity => Room { spare: capacity })
+  users = list_users(groups, edit rooms)
+  var offers = first_offers(rooms)
   var shares: List<Share?> = List.filled(groups.size, none), unshared = groups.size
-  while unshared > 0 and offers.pop(is_lower) is some(offer) {
+  proof nothing_is_used_at_first(groups, shares)
+  spec var level = 0
+  while unshared > 0 {
+    invariant are_accounted(rooms, capacities, groups, shares)
+    invariant are_chained(rooms, users, groups)
+    invariant unshared == shares.count(share => share is none)
+    invariant is_heap(offers.items(), is_lower) and are_affordable(offers.items(), rooms, level)
+    invariant has_every_link(offers.items(), rooms, none)
+    invariant are_bottlenecked(shares, groups, rooms, level)
+
+    proof some_link_waits(rooms, capacities, groups, shares)
+    offer = offers.pop(is_lower) else panic("a link with waiting flows has an offer")
     room = rooms[offer.bottleneck]
+    prove has_every_link(offers.items(), rooms, offer.bottleneck)
+    prove are_affordable(offers.items(), rooms, offer.rate)
+    prove level <= offer.rate and offer.rate * room.waiting <= room.spare
+    spec level = offer.rate
     if room.waiting == 0 { continue }
 
     // A link's split only ever rises, so an outdated offer can wait until now to be renewed.
@@ -87,62 +91,151 @@ fn fill(capacities: [Rate], groups: [Group]) -> List<Share> {
       continue
     }
 
-    var next_user = room.last_user
-    while next_user is some(position) {
-      user = users[position]
-      next_user = user.previous
-      if shares[user.group] is not none { continue }
-      shares[user.group] = offer
-      unshared -= 1
-      group = groups[user.group]
-      for link in group.path {
-        rooms[link].spare -= group.flows * offer.rate
-        rooms[link].waiting -= group.flows
-      }
+    spec (rooms_before, shares_before) = (rooms, shares)
+    proof lowest_is_affordable_everywhere(offers.items(), rooms, offer)
+    proof waiting_is_within_the_flows(offer.bottleneck, groups, shares, groups.size)
+    unshared -= fill_link(offer, capacities, groups, users, edit rooms, edit shares)
+    proof offers_stay_affordable(offers.items(), rooms_before, rooms, offer.rate)
+    proof new_shares_are_bottlenecked(offer, groups, shares_before, shares, rooms_before, rooms)
+  }
+
+  fair = shares.map(share => share else panic("every group has a share"))
+  proof ends_max_min(capacities, groups, rooms, shares, fair, level)
+  fair
+}
+
+// Counts each link's flows as waiting, and chains its users.
+fn list_users(groups: [Group], edit rooms: [Room]) -> List<User> {
+  proved require has_valid_paths(groups, rooms.size) and flow_count(groups) <= 1 << 56
+  proved require every room in rooms { room.waiting == 0 and room.last_user is none }
+  claim are_chained(rooms, result, groups)
+  claim every link, room in rooms {
+    room.spare == (old rooms)[link].spare and room.waiting == flows_on(link, groups)
+  }
+
+  claim never panics
+
+  var users = List<User>()
+  for index, group in groups {
+    invariant are_chained(rooms, users, groups[..index])
+    invariant every link, room in rooms {
+      room.spare == (old rooms)[link].spare and room.waiting == flows_on(link, groups[..index])
+    }
+
+    prove flow_count(groups[..index]) + group.flows <= flow_count(groups)
+    add_users(index, group, edit users, edit rooms)
+  }
+
+  users
+}
+
+inline fn add_users(index: Size, group: Group, edit users: List<User>, edit rooms: [Room]) {
+  proved require is_valid_path(group.path, rooms.size) and are_linked(rooms, users)
+  proved require every room in rooms { room.waiting + group.flows <= 1 << 56 }
+  claim has_added(rooms, users, old rooms, old users, index, group.flows, group.path)
+  claim never panics
+
+  for step, link in group.path {
+    invariant has_added(rooms, users, old rooms, old users, index, group.flows, group.path[..step])
+
+    user = User { group: index, previous: rooms[link].last_user }
+    proof chains_survive(users, user)
+    users.push(user)
+    edit room = rooms[link]
+    room.last_user = users.size - 1
+    room.waiting += group.flows
+  }
+}
+
+fn first_offers(rooms: [Room]) -> Heap<Share> {
+  claim is_heap(result.items(), is_lower) and are_affordable(result.items(), rooms, 0)
+  claim has_every_link(result.items(), rooms, none)
+  claim never panics
+
+  var offers = Heap<Share>()
+  for link, room in rooms {
+    invariant is_heap(offers.items(), is_lower) and are_affordable(offers.items(), rooms, 0)
+    invariant has_every_link(offers.items(), rooms[..link], none)
+
+    if room.waiting > 0 {
+      offers.push(Share { rate: room.even_split(), bottleneck: link }, is_lower)
     }
   }
 
-  shares.map(share => share else panic("every path has a link"))
+  offers
+}
+
+// Gives the offer to each group on its link that has no share yet, and returns how many those are.
+fn fill_link(
+  offer: Share,
+  capacities: [Rate],
+  groups: [Group],
+  users: [User],
+  edit rooms: [Room],
+  edit shares: [Share?],
+) -> Int {
+  proved require has_valid_paths(groups, rooms.size) and offer.bottleneck < rooms.size
+  proved require are_accounted(rooms, capacities, groups, shares)
+    and are_chained(rooms, users, groups)
+  proved require every room in rooms { offer.rate * room.waiting <= room.spare }
+  claim are_accounted(rooms, capacities, groups, shares) and have_paid(rooms, old rooms, offer.rate)
+  claim have_taken(shares, old shares, groups, offer) and rooms[offer.bottleneck].waiting == 0
+  claim result == (old shares).count(share => share is none) - shares.count(share => share is none)
+  claim never panics
+
+  var next_user = rooms[offer.bottleneck].last_user, count = 0
+  while next_user is some(position) {
+    invariant are_accounted(rooms, capacities, groups, shares)
+      and have_paid(rooms, old rooms, offer.rate)
+    invariant count
+      == (old shares).count(share => share is none) - shares.count(share => share is none)
+    invariant next_user is none or (next_user else 0) < users.size
+    invariant every index: Int {
+      if leads_to(users, next_user, index) {
+        0 <= index < groups.size and groups[index].path.has(offer.bottleneck)
+      }
+    }
+
+    invariant every index, share in shares {
+      if (old shares)[index] is none and groups[index].path.has(offer.bottleneck) {
+        share == offer or (share is none and leads_to(users, next_user, index))
+      } else {
+        share == (old shares)[index]
+      }
+    }
+
+    user = users[position]
+    prove leads_to(users, next_user, user.group)
+    next_user = user.previous
+    if shares[user.group] is not none { continue }
+    proof one_more_share(groups, shares, user.group, offer)
+    take_room(groups[user.group], offer.rate, edit rooms)
+    shares[user.group] = offer
+    count += 1
+  }
+
+  proof waiting_is_within_the_flows(offer.bottleneck, groups, shares, groups.size)
+  count
+}
+
+inline fn take_room(group: Group, rate: Size, edit rooms: [Room]) {
+  proved require is_valid_path(group.path, rooms.size)
+  proved require every link in group.path {
+    group.flows <= rooms[link].waiting and rate * rooms[link].waiting <= rooms[link].spare
+  }
+
+  claim have_given(rooms, old rooms, group.path, group.flows, rate)
+  claim never panics
+
+  for step, link in group.path {
+    invariant have_given(rooms, old rooms, group.path[..step], group.flows, rate)
+
+    rooms[link].spare -= group.flows * rate
+    rooms[link].waiting -= group.flows
+  }
 }
 
 fn is_lower(a: Share, b: Share) -> Bool { (a.rate, a.bottleneck) < (b.rate, b.bottleneck) }
-
-// Tests `is_max_min` in one pass over the paths.
-fn passes_check(capacities: [Rate], groups: [Group], shares: [Share]) -> Bool {
-  claim if result { is_max_min(capacities, groups, shares) }
-
-  if shares.size != groups.size { return false }
-  var loads = List.filled(capacities.size, 0), fastest = List.filled(capacities.size, 0)
-  for index, group in groups {
-    invariant every link, used in loads { used == load(link, groups[..index], shares[..index]) }
-    invariant every other in 0..index {
-      every link in groups[other].path {
-        link < fastest.size and shares[other].rate <= fastest[link]
-      }
-    }
-
-    add_group(group, shares[index].rate, edit loads, edit fastest)
-  }
-
-  rounding = flow_count(groups)
-  every link, capacity in capacities { loads[link] <= capacity } and every own, share in shares {
-    share.bottleneck < capacities.size
-      and groups[own].path.has(share.bottleneck)
-      and capacities[share.bottleneck] - loads[share.bottleneck] < rounding
-      and fastest[share.bottleneck] <= share.rate
-  }
-}
-
-fn add_group(group: Group, rate: Size, edit loads: [Int], edit fastest: [Int]) {
-  claim every link, used in loads { used == (old loads)[link] + load_of_one(link, group, rate) }
-  claim every link, highest in fastest { highest >= (old fastest)[link] }
-  claim every link in group.path { link < fastest.size and rate <= fastest[link] }
-
-  for link in group.path {
-    loads[link] += group.flows * rate
-    fastest[link] = max(fastest[link], rate)
-  }
-}
 
 // The spec's own words: no flow can gain, by more than rounding, except from one that's no faster.
 pub proof fn no_gain_except_from_a_slower_flow(

@@ -2,8 +2,31 @@ fn one_flow_each(paths: [List<Size>]) -> List<Group> {
   paths.map(path => Group { path: path[..], flows: 1 })
 }
 
+// Tests what `is_max_min` says, in one pass over the paths.
+fn passes_check(capacities: [Rate], groups: [Group], shares: [Share]) -> Bool {
+  if shares.size != groups.size { return false }
+  var loads = List.filled(capacities.size, 0), fastest = List.filled(capacities.size, 0)
+  for index, group in groups {
+    for link in group.path {
+      loads[link] += group.flows * shares[index].rate
+      fastest[link] = max(fastest[link], shares[index].rate)
+    }
+  }
+
+  rounding = groups.sum(group => group.flows)
+  every link, capacity in capacities { loads[link] <= capacity } and every own, share in shares {
+    share.bottleneck < capacities.size
+      and groups[own].path.has(share.bottleneck)
+      and capacities[share.bottleneck] - loads[share.bottleneck] < rounding
+      and fastest[share.bottleneck] <= share.rate
+  }
+}
+
 fn shares_of(capacities: [Rate], paths: [List<Size>]) -> List<(Int, Int)> {
-  max_min(capacities, one_flow_each(paths)).map(share => (share.rate, share.bottleneck))
+  groups = one_flow_each(paths)
+  shares = max_min(capacities, groups)
+  expect passes_check(capacities, groups, shares)
+  shares.map(share => (share.rate, share.bottleneck))
 }
 
 test "flows on one link split it evenly, rounded down" {

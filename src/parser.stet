@@ -1,5 +1,5 @@
 // Reads a scenario's text, whose format README.md describes.
-import ./scenario { ControllerKind, FlowSpec, LinkSpec, Scenario }
+import ./scenario { ControllerKind, FlowSpec, LinkSpec, Scenario, is_valid_path }
 import ./units { Chance, Kind, PacketSize, QueueSize, Rate, Time }
 
 const byte_order_mark = "\u{feff}"
@@ -14,6 +14,8 @@ pub data Invalid { line: Int?, message: Text }
 type Mistake { message: Text }
 
 pub fn parse(text: Str) -> Scenario fails Invalid {
+  claim if succeeds { result.has_valid_paths() }
+
   var draft = Draft {}
   for index, line in text.trim_prefix(byte_order_mark).lines() {
     (content, _) = line.cut('#')
@@ -46,6 +48,8 @@ type Draft {
   link_positions: Map<Text, Size> = Map(),
   flow_names: Set<Text> = Set(),
 }
+  claim every _, link in @link_positions { link < @links.size }
+  claim every flow in @flows { is_valid_path(flow.path, @links.size) }
 
 fn Draft.add_line(edit self, words: [Str]) {
   match words {
@@ -120,8 +124,12 @@ fn Draft.add_flow(edit self, name: Str, words: [Str]) {
 }
 
 fn Draft.read_path(self, text: Str) -> List<Size> {
+  claim if succeeds { result.is_empty() or is_valid_path(result, @links.size) }
+
   var path = Set<Size>()
   for name in text.split(',') {
+    invariant every link in path { link < @links.size }
+
     link = @link_positions.get(name)
       else fail Mistake { message: "no link above this line is named \"{name}\"" }
 

@@ -8,6 +8,8 @@ import ./simulation { Simulation }
 import ./units { Time }
 
 pub fn summary(scenario: Scenario) -> Text {
+  proved require scenario.has_valid_paths()
+
   (meters, ledger) = measure(scenario)
   span = scenario.duration - scenario.warmup
   demand = Demand(scenario)

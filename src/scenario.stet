@@ -35,4 +35,15 @@ pub data FlowSpec {
 // The links that a flow crosses, in order, as positions in the scenario's list.
 pub type Route = List<Size> where it.size > 0
 
+// Whether it has a link, and has none twice.
+pub spec fn is_valid_path(path: [Size], link_count: Int) -> Bool {
+  path.size > 0 and every step, link in path {
+    link < link_count and every earlier in 0..step { path[earlier] != link }
+  }
+}
+
+pub spec fn Scenario.has_valid_paths(self) -> Bool {
+  every flow in @flows { is_valid_path(flow.path, @links.size) }
+}
+
 pub type ControllerKind = loss | delay | bandwidth

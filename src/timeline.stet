@@ -20,6 +20,7 @@ type Interval { start: Time, end: Time, meters: List<FlowMeter> }
 // Each interval after the warmup has a row for each flow that was on, labeled by its end.
 pub fn write<E>(scenario: Scenario, interval: Time, print: fn([u8]) fails E) {
   require interval > 0
+  proved require scenario.has_valid_paths()
 
   demand = Demand(scenario)
   var simulation = Simulation(scenario), finished = List<Interval>()
