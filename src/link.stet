@@ -129,8 +129,7 @@ pub spec fn Link.size_of(self, offer: Offer) -> Int {
   if @queue is :even(queue) { queue.size } else { offers.size_of(offer) }
 }
 
-// Whether its history has gained these offers, with these answers, provided that `order` has each
-// of their positions once.
+// Whether its history has gained these offers, each once and in this order, with these answers.
 pub spec fn Link.has_answered(
   self,
   before: Link,
@@ -168,6 +167,7 @@ pub fn Link.free_at(self) -> Int { @turns.free_at }
 // Replaces each offer with its answer. `keys` gives their order, and `start` is their window's.
 pub simd fn Link.answer(edit self, start: Time, keys: [Int], edit batch: [Offer]) {
   require keys.size == batch.size
+  proved require offers.is_by_time(offers.order_of(keys), batch)
   claim @has_answered(old self, start, old batch, batch, offers.order_of(keys))
 
   count = batch.size
@@ -190,7 +190,8 @@ inline fn Link.serve(
   order: ProofOnly<List<Int>>,
   position: fn(Int) -> Int,
 ) {
-  proved require order.size == batch.size and every turn, at in order { position(turn) == at }
+  proved require offers.is_shuffle(order, batch.size)
+  proved require every turn, at in order { position(turn) == at }
   claim @has_answered(old self, start, old batch, batch, order)
 
   spec call = Call { before: self, start, batch, order }

@@ -10,14 +10,15 @@ spec fn Call.has_reached(self, count: Int, turns: Turns, answers: [Int]) -> Bool
   if not (0 <= count == turns.history.size - known and answers.size == @batch.size) { return false }
   turns.terms == @before.terms()
     and @before.history().is_prefix_of(turns.history)
-    and (not offers.is_shuffle(@order, answers.size) or every turn, at in @order {
+    and offers.is_shuffle(@order, answers.size)
+    and every turn, at in @order {
       (now, size) = (@start + offers.time_of(@batch[at]), @before.size_of(@batch[at]))
       if turn < count {
         records(turns.history[known + turn], now, size, answers[at], @before.delay)
       } else {
         answers[at] == @batch[at]
       }
-    })
+    }
 }
 
 spec fn records(passage: Passage, now: Int, size: Int, answer: Int, delay: Int) -> Bool {
