@@ -167,11 +167,14 @@ pub fn Link.free_at(self) -> Int { @turns.free_at }
 // Replaces each offer with its answer. `keys` gives their order, and `start` is their window's.
 pub simd fn Link.answer(edit self, start: Time, keys: [Int], edit batch: [Offer]) {
   require keys.size == batch.size
-  proved require offers.is_by_time(offers.order_of(keys), batch)
-  claim @has_answered(old self, start, old batch, batch, offers.order_of(keys))
+  spec order = offers.order_of(keys)
+  proved require offers.is_shuffle(order, batch.size) and every turn in 1..order.size {
+    offers.time_of(batch[order[turn - 1]]) <= offers.time_of(batch[order[turn]])
+  }
+
+  claim @has_answered(old self, start, old batch, batch, order)
 
   count = batch.size
-  spec order = offers.order_of(keys)
   @serve(start, edit batch, proof_only(order), turn => offers.position_of(keys[turn], count))
 }
 
