@@ -70,3 +70,10 @@ test "after ten seconds with no lower round trip, it holds four packets for 200 
   expect trial.bbr.mode is :cruise(_, _)
   expect (trial.bbr.min_rtt, trial.bbr.best_gap) == (10 * millisecond, millisecond)
 }
+
+test "nothing is routine while the first pace is below the model's" {
+  (packets, is_routine) = each((1, true), (48, false))
+  var trial = Trial {}
+  _ = trial.round(packets)
+  expect (trial.bbr.routine().end_number > 0) == is_routine
+}

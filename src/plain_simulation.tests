@@ -257,3 +257,42 @@ test "so it does when a probe falls due among routine acknowledgments" {
   expect simulation.ledger().sent == 188_180
   expect_agreement(scenario, Division { flow_shards: 1, link_shards: 1 }, 1000, scenario.duration)
 }
+
+// Round trips here start far shorter than the queues make them, which brings probes, and the
+// windows of time are short.
+test "so it does on fast links with hardly any delay" (seed: Int) {
+  var rng = random.new(seed)
+  for _ in 0..20 {
+    division = Division { flow_shards: 1 + rng.below(4), link_shards: 1 + rng.below(3) }
+    busy_from = [0, 1, 4, 1000][rng.below(4)]
+    expect_agreement(fast_scenario(edit rng), division, busy_from, 2 * millisecond)
+  }
+}
+
+fn fast_scenario(edit rng: Rng) -> Scenario {
+  var text = "run duration=10ms seed={rng.below(1000)}\n"
+  for link in ["a", "b", "c"] {
+    rate = pick(edit rng, "100Mbps 10Mbps 99999989bps")
+    delay = pick(edit rng, "0ns 1ns 1ns 30us")
+    queue = pick(edit rng, "0B 1500B 20kB 10MB")
+    loss = pick(edit rng, "0% 0% 0% 5% 60%")
+    text.add("link {link} rate={rate} delay={delay} queue={queue} loss={loss}\n")
+  }
+
+  for flow in 0..1 + rng.below(4) {
+    controller = pick(edit rng, "loss delay bandwidth")
+    path = pick(edit rng, "a b a,b b,a c,b c,a,b")
+    packet = pick(edit rng, "1500B 1500B 200B 40B")
+    (start, stop) = (pick(edit rng, "0ns 1ns 10us 1ms"), pick(edit rng, "1s 1s 2ms"))
+    (extra, jitter) = (pick(edit rng, "0ns 1ns 100us"), pick(edit rng, "0ns 3us 300us"))
+    text.add("flow f{flow} controller={controller} path={path} packet={packet} ")
+    text.add("start={start} stop={stop} extra-rtt={extra} jitter={jitter}\n")
+  }
+
+  parser.parse(text)
+}
+
+fn pick(edit rng: Rng, choices: Str) -> Text {
+  words = choices.words().list()
+  words[rng.below(words.size)]
+}

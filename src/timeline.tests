@@ -21,3 +21,9 @@ test "each flow has a row for each interval, however the intervals are batched" 
   expect written.utf8() == expected
   expect expected.lines().size == 1 + flow_count * scenario.duration.ceil_div(interval)
 }
+
+test "a number is written in full, whether or not it fits in 64 bits" {
+  var text = ""
+  for number in [i128(Int.max_value()), i128(Int.max_value()) + 1] { add_number(number, edit text) }
+  expect text == "92233720368547758079223372036854775808"
+}

@@ -32,3 +32,11 @@ awk 'BEGIN {
 }' > crowd
 check crowd $((1000000 * 1500))
 [ "$(grep -c '^f[0-9]' crowd.out)" -eq 2000 ]
+
+# Output that can't be written has an exit code of its own.
+if [ -w /dev/full ]; then
+  code=0
+  "$PROGRAM" --every 100ms crowd > /dev/full 2> lost || code=$?
+  [ "$code" -eq 3 ]
+  grep -q 'the output is incomplete' lost
+fi
