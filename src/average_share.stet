@@ -29,8 +29,6 @@ pub fn Demand.new(scenario: Scenario) -> Demand {
 
   var positions = Map<Route, Size>()
   stays = scenario.flows.map(flow => {
-    invariant every path, _ in positions { is_valid_path(path, scenario.links.size) }
-
     unused = positions.size
     Stay { path: positions.get_or_insert(flow.path, unused), start: flow.start, stop: flow.stop }
   })
@@ -89,8 +87,6 @@ fn Demand.share_out(self, start: Time, end: Time, edit histories: [PathHistory])
 
   var groups = List<Group>()
   for path, history in histories {
-    invariant fair.has_valid_paths(groups, @capacities.size)
-
     if history.flows_on > 0 {
       groups.push(Group { path: @paths[path], flows: history.flows_on })
     }

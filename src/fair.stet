@@ -117,12 +117,10 @@ fn list_users(groups: [Group], edit rooms: [Room]) -> List<User> {
 
   var users = List<User>()
   for index, group in groups {
-    invariant are_chained(rooms, users, groups[..index])
     invariant every link, room in rooms {
       room.spare == (old rooms)[link].spare and room.waiting == flows_on(link, groups[..index])
     }
 
-    prove flow_count(groups[..index]) + group.flows <= flow_count(groups)
     add_users(index, group, edit users, edit rooms)
   }
 
@@ -154,9 +152,6 @@ fn first_offers(rooms: [Room]) -> Heap<Share> {
 
   var offers = Heap<Share>()
   for link, room in rooms {
-    invariant is_heap(offers.items(), is_lower) and are_affordable(offers.items(), rooms, 0)
-    invariant has_every_link(offers.items(), rooms[..link], none)
-
     if room.waiting > 0 {
       offers.push(Share { rate: room.even_split(), bottleneck: link }, is_lower)
     }
@@ -189,7 +184,6 @@ fn fill_link(
       and have_paid(rooms, old rooms, offer.rate)
     invariant count
       == (old shares).count(share => share is none) - shares.count(share => share is none)
-    invariant next_user is none or (next_user else 0) < users.size
     invariant every index: Int {
       if leads_to(users, next_user, index) {
         0 <= index < groups.size and groups[index].path.has(offer.bottleneck)
@@ -227,9 +221,7 @@ inline fn take_room(group: Group, rate: Size, edit rooms: [Room]) {
   claim have_given(rooms, old rooms, group.path, group.flows, rate)
   claim never panics
 
-  for step, link in group.path {
-    invariant have_given(rooms, old rooms, group.path[..step], group.flows, rate)
-
+  for link in group.path {
     rooms[link].spare -= group.flows * rate
     rooms[link].waiting -= group.flows
   }

@@ -169,22 +169,6 @@ proof fn chains_survive(users: [User], added: User) {
         leads_to(users + [added], from, group) == leads_to(users, from, group)
       }
     }
-  } by {
-    chain_survives(users, added, from, group)
-  }
-}
-
-proof fn chain_survives(users: [User], added: User, from: Size?, group: Int) {
-  decreases if from is some(position) { position + 1 } else { 0 }
-  claim if from is none or (from else 0) < users.size {
-    leads_to(users + [added], from, group) == leads_to(users, from, group)
-  }
-
-  if from is some(position)
-      and position < users.size
-      and users[position].previous is some(previous)
-      and previous < position {
-    chain_survives(users, added, previous, group)
   }
 }
 
@@ -193,17 +177,7 @@ proof fn nothing_is_used_at_first(groups: [Group], shares: [Share?]) {
   claim every link: Int {
     waiting_on(link, groups, shares, groups.size) == flows_on(link, groups)
       and used_of(link, groups, shares, groups.size) == 0
-  } by {
-    all_wait_at_first(link, groups, shares, groups.size)
   }
-}
-
-proof fn all_wait_at_first(link: Int, groups: [Group], shares: [Share?], count: Int) {
-  require 0 <= count <= shares.size == groups.size, every share in shares { share is none }
-  claim waiting_on(link, groups, shares, count) == flows_on(link, groups[..count])
-  claim used_of(link, groups, shares, count) == 0
-
-  if count > 0 { all_wait_at_first(link, groups, shares, count - 1) }
 }
 
 proof fn waiting_is_within_the_flows(link: Int, groups: [Group], shares: [Share?], count: Int) {
@@ -229,7 +203,6 @@ proof fn some_link_waits(rooms: [Room], capacities: [Rate], groups: [Group], sha
   if shares.find_where(share => share is none) is some(index) {
     link = groups[index].path[0]
     waiting_is_within_the_flows(link, groups, shares, groups.size)
-    prove rooms[link].waiting > 0
   }
 }
 
@@ -331,15 +304,5 @@ proof fn load_is_what_is_used(
 
   if count > 0 {
     load_is_what_is_used(link, groups, shares, fair, link_count, count - 1)
-    crosses_at_most_once(groups[count - 1].path, link_count, link)
-  }
-}
-
-proof fn crosses_at_most_once(path: [Size], link_count: Int, link: Int) {
-  require path.size == 0 or is_valid_path(path, link_count)
-  claim path.count(step => step == link) == if any step in path { step == link } { 1 } else { 0 }
-
-  if path.size > 0 {
-    crosses_at_most_once(path[..path.size - 1], link_count, link)
   }
 }

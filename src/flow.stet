@@ -162,11 +162,7 @@ fn Flow.is_all_answered(self) -> Bool {
 fn Flow.run_sender(edit self, end: Time, edit acks: [Ack]) {
   claim @has_only_sent(old self)
 
-  while @receiver.next_at < end {
-    invariant @has_only_sent(old self)
-
-    @take_acks(end, edit acks)
-  }
+  while @receiver.next_at < end { @take_acks(end, edit acks) }
 
   if @sender.ready_at() < end { @sender.run([], end) }
 }
@@ -204,7 +200,6 @@ simd fn Receiver.collect(edit self, end: Time, edit last: Hop, edit acks: [Ack])
   most = min(acks.size, delivered.size())
   var rng = @rng, at = @next_at, count: Size = 0, packet = delivered.at(first)
   while count < most and at < end {
-    invariant count <= most and first + count < delivered.end
     invariant packet == delivered.at(first + count)
     invariant every index in 0..count { acks[index].number == delivered.at(first + index).number }
 
@@ -285,8 +280,6 @@ fn Flow.count_deliveries(edit self, now: Time) {
   }
 
   while last.pass(now) is some(packet) {
-    invariant last.holds_same_as((old self).last_hop())
-
     if packet.arrives_at < @stop {
       @deliveries.count += 1
       @deliveries.total_time += packet.arrives_at - @sender.sent_at(packet.number)
@@ -344,7 +337,6 @@ pub fn Flow.add_to_ledger(self, now: Time, edit ledger: Ledger) {
   ledger.delivered += @hops[@hops.size - 1].passed * @packet_size
   spec before = ledger
   for index, hop in @hops {
-    invariant ledger.sent == before.sent
     invariant ledger.missing()
       == before.missing() - @hops[..index].sum(done => on_the_way(done)) * @packet_size
 

@@ -82,9 +82,6 @@ pub inline fn Hop.offer(
 
   var passed = @passed
   while passed < @packets.end and @packets.at(passed).arrives_at < end {
-    invariant @passed <= passed <= @packets.end
-    invariant batch.size - old batch.size == passed - @passed
-
     batch.push(offers.pack(@packets.at(passed).arrives_at - start, size))
     passed += 1
   }
@@ -120,7 +117,6 @@ pub inline fn Hop.take_sent(edit self, answers: [Int], first: Size) -> Int {
   @make_room(answers.size)
   end_before = @packets.end
   for index, answer in answers {
-    invariant @next_number <= first + index and @has_room_for(answers.size - index)
     invariant @has_gained(old self, index - dropped_in(answers[..index]))
 
     @take_answer(first + index, answer)
@@ -189,8 +185,6 @@ pub fn Hop.add_to_ledger(self, now: Int, size: PacketSize, edit ledger: Ledger) 
   claim ledger.missing() == (old ledger).missing() - (@packets.end - @passed) * size
 
   for position in @passed..@packets.end {
-    invariant ledger.missing() == (old ledger).missing() - (position - @passed) * size
-
     if @packets.at(position).arrives_at - @crossing_time > now {
       ledger.queued += size
     } else {

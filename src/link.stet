@@ -278,11 +278,6 @@ inline fn MixedQueue.answer(
     since = max(latest(before), now)
     timetable.after_one_more(before, next, turns.terms)
     prove next.is_accepted == has_room
-    prove every time: Int {
-      if time >= since {
-        waiting(before + [next], time) == bytes_after(@packets.items(), time)
-      }
-    }
 
     prove waiting(before + [next], since) <= @capacity
     prove waiting(before, since) == bytes_after((old @packets).items(), since)

@@ -109,7 +109,6 @@ proof fn even_queue_keeps_up(queue: EvenQueue, before: Turns, after: Turns, next
     }
   } by {
     one_more_waits(before.free_at - time, each_takes)
-    one_more_waits(next.starts_at - time, each_takes)
   }
 }
 

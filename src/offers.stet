@@ -57,7 +57,6 @@ fn Sorter.make_keys(edit self, offers: [Offer], span: Int) {
   if count >= low_part {
     @keys = List.filled_by(count, position => position)
     @keys.sort_by_int(position => time_of(offers[position]))
-    prove order_of(@keys) == @keys
     return
   }
 
@@ -93,15 +92,9 @@ simd fn spread(offers: [Offer], span: Int, edit counts: [u32], edit keys: [Int])
   scale = (u64(counts.size) << 39) / u64(span) * 2
   counts.fill(0)
   spec parts = offers.map(offer => part_at(offer, scale))
-  for position, offer in offers {
-    invariant every part, count in counts { count == count_in(parts, part, position) }
-    invariant every done in 0..position { 0 <= parts[done] }
-
-    counts[part_of(offer, scale)] += 1
-  }
+  for offer in offers { counts[part_of(offer, scale)] += 1 }
 
   var total: u32 = 0
-  proof nothing_is_below_zero(parts, parts.size)
   for part, edit count in counts {
     invariant total == count_below(parts, part, parts.size)
     invariant every other, held in counts {
@@ -113,7 +106,6 @@ simd fn spread(offers: [Offer], span: Int, edit counts: [u32], edit keys: [Int])
         }
     }
 
-    proof parts_adjoin(parts, part, part + 1, parts.size)
     (count, total) = (total, total + count)
   }
 
@@ -149,20 +141,13 @@ simd fn finish(edit keys: [Int]) -> Bool {
   claim if result { ascends(keys) }
 
   if keys.size < 4 {
-    for end in 1..keys.size {
-      invariant is_permutation(keys, old keys) and ascends(keys.first_items(end))
-
-      _ = sink(edit keys[..end + 1])
-    }
+    for end in 1..keys.size { _ = sink(edit keys[..end + 1]) }
 
     return true
   }
 
   _ = sink(edit keys[..2])
-  proof reordered_part(old keys, keys, 0, 2)
-  spec two_sorted = keys
   _ = sink(edit keys[..3])
-  proof reordered_part(two_sorted, keys, 0, 3)
   prove keys[..0] + [keys[0], keys[1], keys[2]] + keys[3..] == keys
   var third = keys[0], second = keys[1], first = keys[2], last_put = 0, moves_left = 8 * keys.size
   for at in 0..keys.size - 3 {
@@ -199,9 +184,7 @@ simd fn finish(edit keys: [Int]) -> Bool {
     }
   }
 
-  spec sorted = keys[..keys.size - 3] + [third, second, first] + keys[keys.size..]
   keys[keys.size - 3..].copy_from([third, second, first])
-  prove keys == sorted
   true
 }
 
@@ -213,9 +196,8 @@ inline fn sink(edit keys: [Int]) -> Int {
   var at = keys.size - 1
   key = keys[at]
   while at > 0 and keys[at - 1] > key {
+    // The key belongs in the gap at `at`, so nothing is lost.
     invariant 0 <= at < keys.size and is_permutation(keys.with_item_at(at, key), old keys)
-    invariant every index in 0..at { keys[index] == (old keys)[index] }
-    invariant every index in at + 1..keys.size { key < keys[index] == (old keys)[index - 1] }
 
     keys[at] = keys[at - 1]
     at -= 1

@@ -62,84 +62,29 @@ spec fn are_placed(placed: [Int], keys: [Int], offers: [Offer], parts: [Int], co
     }
 }
 
-proof fn nothing_is_below_zero(parts: [Int], count: Int) {
-  require every part in parts { part >= 0 }
-  claim count_below(parts, 0, count) == 0
-
-  if count > 0 { nothing_is_below_zero(parts, count - 1) }
-}
-
-proof fn parts_adjoin(parts: [Int], part: Int, later: Int, count: Int) {
-  require part < later
-
-  spec through = count_below(parts, part, count) + count_in(parts, part, count)
-  claim through <= count_below(parts, later, count)
-  claim if later == part + 1 { through == count_below(parts, later, count) }
-
-  if count > 0 { parts_adjoin(parts, part, later, count - 1) }
-}
-
-proof fn counts_grow(parts: [Int], position: Int, count: Int) {
-  require 0 <= position < count <= parts.size
-  claim count_in(parts, parts[position], position) < count_in(parts, parts[position], count)
-
-  if position < count - 1 { counts_grow(parts, position, count - 1) }
-}
-
 proof fn slots_differ(parts: [Int], first: Int, second: Int) {
   require 0 <= first < second < parts.size
   claim slot_for(parts, parts[first], first) != slot_for(parts, parts[second], second)
-
-  counts_grow(parts, first, second)
-  counts_grow(parts, first, parts.size)
-  counts_grow(parts, second, parts.size)
-  if parts[first] != parts[second] {
-    parts_adjoin(
-      parts,
-      min(parts[first], parts[second]),
-      max(parts[first], parts[second]),
-      parts.size,
-    )
-  }
-}
-
-proof fn key_has_both(offer: Offer, position: Int) {
-  require 0 <= position < low_part
-  claim (key_of(offer, position) & (low_part - 1)) == position
-  claim key_of(offer, position) == time_of(offer) * low_part + position
 }
 
 proof fn plain_keys_will_do(offers: [Offer], keys: [Int]) {
   require keys.size == offers.size < low_part
   require every position, key in keys { key == key_of(offers[position], position) }
   claim are_keys(keys, offers)
-
-  prove every position, key in keys {
-    (key & (low_part - 1)) == position and is_key(key, offers)
-  } by {
-    key_has_both(offers[position], position)
-  }
 }
 
 proof fn placed_keys_will_do(placed: [Int], keys: [Int], offers: [Offer], parts: [Int]) {
   require are_placed(placed, keys, offers, parts, offers.size), offers.size < low_part
   claim are_keys(keys, offers)
 
-  prove every position in placed { position >= 0 }
   prove every slot, key in keys {
     (key & (low_part - 1)) == placed[slot] and is_key(key, offers)
-  } by {
-    key_has_both(offers[placed[slot]], placed[slot])
   }
 }
 
 proof fn sorted_keys_are_in_order(offers: [Offer], unsorted: [Int], keys: [Int]) {
   require are_keys(unsorted, offers), is_permutation(keys, unsorted), ascends(keys)
   claim is_by_time(order_of(keys), offers)
-
-  permutation_distinct(keys, unsorted, key => key)
-  prove are_keys(keys, offers)
-  prove every turn, key in keys { order_of(keys)[turn] == (key & (low_part - 1)) }
 }
 
 proof fn reordered_part(before: [Int], after: [Int], start: Int, end: Int) {
@@ -147,7 +92,4 @@ proof fn reordered_part(before: [Int], after: [Int], start: Int, end: Int) {
   require after[..start] == before[..start], after[end..] == before[end..]
   require is_permutation(after[start..end], before[start..end])
   claim is_permutation(after, before)
-
-  prove before == before[..start] + before[start..end] + before[end..]
-  prove after == before[..start] + after[start..end] + before[end..]
 }

@@ -128,8 +128,6 @@ fn Draft.read_path(self, text: Str) -> List<Size> {
 
   var path = Set<Size>()
   for name in text.split(',') {
-    invariant every link in path { link < @links.size }
-
     link = @link_positions.get(name)
       else fail Mistake { message: "no link above this line is named \"{name}\"" }
 

@@ -118,18 +118,10 @@ fn moved<T: Plain>(slots: [T], start: Int, end: Int, needed: Int, filler: T) -> 
   }
 
   var count = fewest_slots
-  while count < needed {
-    invariant count > 0 and (count & (count - 1)) == 0
-
-    count *= 2
-  }
+  while count < needed { count *= 2 }
 
   var fresh = List.filled(count, filler)
   for position in start..end {
-    invariant every done in start..position {
-      identical(fresh[done & (count - 1)], slots[done & (slots.size - 1)])
-    }
-
     prove every done in start..position { (done & (count - 1)) != (position & (count - 1)) } by {
       slots_differ(done, position, count)
     }

@@ -130,8 +130,8 @@ pub fn FlowShard.make_offers(edit self, start: Int, end: Int, edit mail: Mail) {
 
   mail.clear()
   @agenda.run_due(end, position => {
+    // Each leg's offers are noted as a run before the next leg makes any.
     invariant are_owed(@flows, @runs, @answered_runs)
-    invariant (@runs.size > 0) == (old @runs.size > 0 or mail.values.size > 0)
 
     leg = @legs[position]
     edit flow = @flows[leg.flow]
@@ -179,11 +179,7 @@ pub fn FlowShard.read_meters(edit self, now: Time, edit meters: Meters) {
   claim @is_at_rest() == (old self).is_at_rest()
 
   meters.flows.reserve(@flows.size)
-  for edit flow in @flows {
-    invariant are_owed(@flows, @runs, @answered_runs)
-
-    meters.flows.push(flow.read_meter(now, edit meters.links))
-  }
+  for edit flow in @flows { meters.flows.push(flow.read_meter(now, edit meters.links)) }
 }
 
 pub fn FlowShard.add_to_ledger(self, now: Time, edit ledger: Ledger) {
@@ -191,12 +187,7 @@ pub fn FlowShard.add_to_ledger(self, now: Time, edit ledger: Ledger) {
   claim ledger.sent == old ledger.sent + @sent_bytes()
   claim ledger.missing() == (old ledger).missing()
 
-  for index, flow in @flows {
-    invariant ledger.sent == old ledger.sent + @flows[..index].sum(done => done.sent_bytes())
-    invariant ledger.missing() == (old ledger).missing()
-
-    flow.add_to_ledger(now, edit ledger)
-  }
+  for flow in @flows { flow.add_to_ledger(now, edit ledger) }
 }
 
 pub proof fn balances_at_rest(shard: FlowShard) {

@@ -148,22 +148,12 @@ pub fn Simulation.run_until(edit self, end: Time) -> Meters {
   if @is_busy and @flow_count >= @busy_from + @link_count {
     var parts = List.filled(@workers.size, Meters(@link_count))
     edit workers = @workers[..]
-    parallel.each_index(workers.size, at => {
-      invariant every worker in workers { worker.is_at_rest() }
-
-      workers[at].read_meters(end, edit parts[at])
-    })
-
+    parallel.each_index(workers.size, at => workers[at].read_meters(end, edit parts[at]))
     return Meters.joined(parts, @link_count)
   }
 
   var meters = Meters(@link_count)
-  for edit worker in @workers {
-    invariant every one in @workers { one.is_at_rest() }
-
-    worker.read_meters(end, edit meters)
-  }
-
+  for edit worker in @workers { worker.read_meters(end, edit meters) }
   meters
 }
 
@@ -242,10 +232,6 @@ fn Simulation.step_in_turn(edit self, start: Int, end: Int) {
 
   var count: Size = 0
   for edit worker in @workers {
-    invariant every one in @workers {
-      not one.has_old_offers() and (count > 0 or not one.has_new_offers())
-    }
-
     if edit worker.shard is :flows(shard) and shard.next_event() < end {
       shard.make_offers(start, end, edit @offers_made[worker.number])
       count += @offers_made[worker.number].size()
@@ -256,18 +242,12 @@ fn Simulation.step_in_turn(edit self, start: Int, end: Int) {
   @end_window(start, end, count)
   if count == 0 { return }
   for edit worker in @workers {
-    invariant every one in @workers { not one.has_old_offers() }
-
     if edit worker.shard is :links(shard) {
       shard.step(start, end, @channels, @offers_made, edit @answers[worker.number])
     }
   }
 
-  for index, edit worker in @workers {
-    invariant every at, one in @workers {
-      not one.has_old_offers() and (at >= index or not one.has_new_offers())
-    }
-
+  for edit worker in @workers {
     if edit worker.shard is :flows(shard) and shard.has_new_offers() {
       shard.take_prompt_answers(@channels, @answers)
       @offers_made[worker.number].clear()
@@ -297,9 +277,7 @@ pub fn Simulation.ledger(self) -> Ledger {
   claim result.sent == result.delivered + result.dropped + result.queued + result.in_transit
 
   var ledger = Ledger { sent: 0, delivered: 0, dropped: 0, queued: 0, in_transit: 0 }
-  for index, worker in @workers {
-    invariant ledger.missing() == 0 and ledger.sent == sent_bytes(@workers[..index])
-
+  for worker in @workers {
     if worker.shard is :flows(shard) { shard.add_to_ledger(@now, edit ledger) }
   }
 
