@@ -80,20 +80,19 @@ A packet affects nothing until it has crossed its link. So the flows run a windo
 It's fastest when the shared links have long delays or standing queues. One with neither makes the windows short. With no delay at all, a window has about one packet, and the speed falls to one or two million a second. test/load.sh has the scenarios that it was tuned on.
 
 ## What's proved
-- A sender never sends new data that would put more packets in flight, by its own count, than its window. Only a probe, which repeats old data, may go beyond it, and each needs a silence first. That the count matches the packets still unanswered, and that the window is the one its controller would have chosen, are only tested.
-- Once the loss-driven controller has cut its window, no loss among the packets sent by then cuts it again. The loss of a later packet does halve it, down to two packets. Telling it which packets were lost, and skipping the acknowledgments that can't cut it, are only tested.
-- A link gives each packet that it accepts a turn of its own, and a packet's sending time is no shorter than the link's rate allows. Using that time for the turn, and that packets then arrive on time, are only tested.
-- A queue with packets of several sizes never holds more than its size. With one size, the longest wait that's allowed is the time to send a queue that fits, and no packet waits longer than it's allowed. That the link applies these limits is only tested.
+These hold for every run that doesn't panic.
+
+- **The window.** A sender never sends new data that would put more packets in flight than its window. Only a probe, which repeats old data, may go beyond it, and each needs a silence first. The packets in flight are all those after the last one acknowledged, and take in every packet that the flow has at a link. The window is the one that the controller would have if it were told of every acknowledgment, though routine ones are skipped. A flow offers its first link one packet for each that its sender sent. When packets are sent, and how long a probe's first silence is, are only tested.
+- **One cut for each flight.** Once a loss-driven sender has cut its window, no loss among the packets sent by then cuts it again. The loss of a later packet does halve it, down to two packets, and nothing else shrinks it. This covers the whole sender, from the acknowledgments that it's given, and a flow gives it those in order. That a flow gets the controller that its scenario names is only tested.
+- **Bytes.** After every send, answer and acknowledgment, each packet that a flow has sent is in just one place: dropped, at one link, acknowledged, or waiting for its first link's answer. At the end of the warmup, of each interval of a timeline and of the run, no packet is waiting for any link's answer, and bytes sent equal those delivered, dropped, queued or in transit. The report's figures add up in the same way before they're printed. Whether a packet that wasn't dropped counts as delivered, queued or in transit depends on its times, and is only tested.
+- **Links.** A link answers each packet that it's offered once. It sends those that it accepts one at a time, as soon as it's free, and in no stretch of time faster than its rate. If packets come in order of time, its queue never holds more than its size, and a link with no random loss only drops a packet that doesn't fit. The sort that puts one window's packets in order is proved too. That the windows follow each other in time, that a flow's own first link gets its packets in order, that a link which is set up for one packet size gets no other, and that each answer goes back to the right packet, are only tested.
+- **Fair shares.** The search gives shares that fit in every link, and in which no flow could gain except from one that's no faster, apart from rounding of less than one bit per second for each flow. It never panics on a scenario that was accepted. That it ends, that it's given the flows that are on, and the averaging over time, are only tested.
 
 ## What's checked at run time
-Every set of fair shares is checked before it's used. The check is proved to pass only shares that fit in every link, and in which no flow could gain except from one that's no faster, apart from rounding of less than one bit per second for each flow. It gives one share to all the flows that have the same path. That the search always finds such shares is only tested.
-
-Before a report is printed, the packets in the network are counted one by one, and the bytes sent are checked to equal those delivered, dropped, queued or in transit. That this always holds is only tested.
-
-Overflow and indexes are checked at run time where the compiler doesn't rule them out.
+Overflow, indexes and the ranges of numbers, where the compiler doesn't rule them out.
 
 ## What's only tested
-- The simulation agrees exactly with a plain simulator on generated networks, however it's divided into shards. So do the senders, the fair shares and their averages with plain versions.
+- The simulation agrees exactly with a plain simulator on generated networks, slow and fast, however it's divided into shards. So do the senders, the fair shares and their averages with plain versions. This is what checks the time of each event.
 - The controllers' other rules, step by step, and their known behavior in whole runs, such as the square-root law for loss.
-- Reading scenarios, the printed figures, and that a scenario always gives the same report.
+- Reading scenarios, the printed figures, a timeline's rows, and that a scenario always gives the same report.
 - The ends of the ranges, thousands of flows, and that three runs of tens of millions of packets, on several cores, print what the first version did.
