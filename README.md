@@ -84,7 +84,7 @@ These hold for every run that doesn't panic.
 
 - **The window.** A sender never sends new data that would put more packets in flight than its window. Only a probe, which repeats old data, may go beyond it, and each needs a silence first. The packets in flight are all those after the last one acknowledged, and take in every packet that the flow has at a link. The window is the one that the controller would have if it were told of every acknowledgment, though routine ones are skipped. A flow offers its first link one packet for each that its sender sent. When packets are sent, and how long a probe's first silence is, are only tested.
 - **One cut for each flight.** Once a loss-driven sender has cut its window, no loss among the packets sent by then cuts it again. The loss of a later packet does halve it, down to two packets, and nothing else shrinks it. This covers the whole sender, from the acknowledgments that it's given, and a flow gives it those in order. That a flow gets the controller that its scenario names is only tested.
-- **Bytes.** After every send, answer and acknowledgment, each packet that a flow has sent is in just one place: dropped, at one link, acknowledged, or waiting for its first link's answer. At the end of the warmup, of each interval of a timeline and of the run, no packet is waiting for any link's answer, and bytes sent equal those delivered, dropped, queued or in transit. The report's figures add up in the same way before they're printed. Whether a packet that wasn't dropped counts as delivered, queued or in transit depends on its times, and is only tested.
+- **Bytes.** After every send, answer and acknowledgment, each packet that a flow has sent is in just one place: dropped, at one link, delivered and done with, or waiting for its first link's answer. At the end of the warmup, of each interval of a timeline and of the run, no packet is waiting for any link's answer, and bytes sent equal those delivered, dropped, queued or in transit. The report's figures add up in the same way before they're printed. Whether a packet that wasn't dropped counts as delivered, queued or in transit depends on its times, and is only tested.
 - **Links.** A link answers each packet that it's offered once. It sends those that it accepts one at a time, as soon as it's free, and in no stretch of time faster than its rate. If packets come in order of time, its queue never holds more than its size, and a link with no random loss only drops a packet that doesn't fit. The sort that puts one window's packets in order is proved too. That the windows follow each other in time, that a flow's own first link gets its packets in order, that a link which is set up for one packet size gets no other, and that each answer goes back to the right packet, are only tested.
 - **Fair shares.** The search gives shares that fit in every link, and in which no flow could gain except from one that's no faster, apart from rounding of less than one bit per second for each flow. It never panics on a scenario that was accepted. That it ends, that it's given the flows that are on, and the averaging over time, are only tested.
 
