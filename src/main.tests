@@ -48,6 +48,21 @@ test "the warmup is left out of the rates, but not of the bytes" with scenarios 
   })
 }
 
+test "a flow can't lose more than all of the packets that it sent" with scenarios {
+  // The slow link drops nine of the first ten packets at 50 ms, after the warmup that they were
+  // sent in. Two more are sent at 132 ms, and it drops one of those.
+  input = """
+    run duration=200ms warmup=45ms
+    link fast rate=1Gbps delay=50ms queue=1MB
+    link slow rate=1Mbps delay=10ms queue=0B
+    flow ann controller=loss path=fast,slow jitter=0s
+    """
+
+  with_tool(() => {
+    expect run_command("-", input: input).stdout.lines()[3].words().last() == "50.000%"
+  })
+}
+
 test "each mistake has its message and exit code" with scenarios {
   with_tool(() => {
     expect run_command("-", input: "\nrun")
