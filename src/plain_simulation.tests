@@ -2,15 +2,17 @@
 // controllers. It keeps every event in one list, has an event for the end of each transmission, and
 // finds the ledger by looking at each packet.
 import random { Rng }
+import ./figures
 import ./layout { Division }
 import ./meters { FlowMeter, Ledger, LinkMeter, Meters }
 import ./parser
 import ./plain_sender { PlainSender }
+import ./report
 import ./scenario { ControllerKind, FlowSpec, LinkSpec, Scenario }
 import ./simulation { Simulation }
 import ./units { millisecond, second }
 
-type Parcel { flow: Size, number: Size, size: Int, step: Size = 0, waited: Int = 0 }
+type Parcel { flow: Size, number: Size, size: Int, sent_at: Int, step: Size = 0, waited: Int = 0 }
 
 type Happening =
   | link_is_free(link: Size)
@@ -39,6 +41,7 @@ type Plain {
   links: List<PlainLink>,
   meters: Meters,
   pending: List<Due> = [],
+  drops: List<Parcel> = [],
   now: Int = 0,
   ledger: Ledger = Ledger { sent: 0, delivered: 0, dropped: 0, queued: 0, in_transit: 0 },
 }
@@ -106,7 +109,7 @@ fn Plain.send(edit self, flow: Size) {
     size = @scenario.flows[flow].packet
     @ledger.sent += size
     @meters.flows[flow].sent += 1
-    @enter(Parcel { flow, number: sent.number, size })
+    @enter(Parcel { flow, number: sent.number, size, sent_at: @now })
   }
 }
 
@@ -118,6 +121,7 @@ fn Plain.enter(edit self, parcel: Parcel) {
     @ledger.dropped += parcel.size
     @meters.links[link].dropped += 1
     @meters.flows[parcel.flow].dropped += 1
+    @drops.push(parcel)
     return
   }
 
@@ -266,6 +270,25 @@ test "so it does on fast links with hardly any delay" (seed: Int) {
     division = Division { flow_shards: 1 + rng.below(4), link_shards: 1 + rng.below(3) }
     busy_from = [0, 1, 4, 1000][rng.below(4)]
     expect_agreement(fast_scenario(edit rng), division, busy_from, 2 * millisecond)
+  }
+}
+
+test "the report says how many of the packets that a flow sent after the warmup were dropped" (
+  seed: Int,
+) {
+  var rng = random.new(seed)
+  for _ in 0..10 {
+    scenario = Scenario { ..fast_scenario(edit rng), warmup: rng.below(2 * millisecond) }
+    var plain = Plain(scenario)
+    _ = plain.run_until(scenario.warmup)
+    meters = plain.run_until(scenario.duration)
+    summary = report.summary(scenario)
+    rows = summary.lines()
+    for flow, meter in meters.flows {
+      dropped =
+        plain.drops.count(parcel => parcel.flow == flow and parcel.sent_at >= scenario.warmup)
+      expect rows[3 + flow].words().last() == figures.percent(dropped, meter.sent, places: 3)
+    }
   }
 }
 
