@@ -16,6 +16,7 @@
 ## Other rules that a user would notice
 - A flow's rate and fair share are averaged over the part of the measured time for which it's on. A flow that's never on in that time is shown as "(not on)", and has no timeline rows. Controllers' totals are averaged over all of the measured time.
 - A rate counts whole packets that reach the receiver before the flow stops, including a probe that turns out to be a duplicate. So over a short interval it can exceed the link's rate by a packet.
+- A flow's dropped figure is the share of the packets that it sent after the warmup that had been dropped by the end. A link's is the share of those that came to it after the warmup. A timeline counts each drop in the interval in which it happens, so it leaves out one that comes after the flow's last row.
 - Fair shares depend only on link rates, paths and which flows are on. They ignore random loss. The bottleneck column lists each link that set the flow's share at some time.
 - Queue delay is the wait before a packet starts to be sent. A flow's is the mean, over its delivered packets, of the waits along its path. A link's covers the packets that it accepted.
 - The packet that a link is sending counts as in transit, and takes no room in the queue. So `queue=0B` still carries packets that find the link idle.

@@ -30,6 +30,7 @@ pub type Flow {
   stop: Time,
   answered: Int = 0,  // How many packets the first link has answered.
   dropped: Int = 0,
+  dropped_late: Int = 0,  // Of those, the ones with a reading between their send and their drop.
   is_retired: Bool = false,
   deliveries: Deliveries = Deliveries {},  // As of the last reading.
   metered: FlowMeter = FlowMeter {},       // The sum of all readings.
@@ -248,6 +249,7 @@ pub fn Flow.take_answers(edit self, hop: Size, answers: [Int]) -> Size {
     @dropped += @hops[0].take_sent(answers, @answered)
     @answered += answers.size
   } else {
+    @dropped_late += @hops[hop - 1].dropped_below(@metered.sent, answers)
     @dropped += @hops[hop].take_from(answers, edit @hops[hop - 1])
   }
 
@@ -318,6 +320,7 @@ pub fn Flow.read_meter(edit self, now: Time, edit links: [LinkMeter]) -> FlowMet
   total = FlowMeter {
     sent: @sender.sent_count(),
     dropped: @dropped,
+    dropped_of_sent: @dropped - @dropped_late,
     delivered: @deliveries.count,
     total_wait: @deliveries.total_time - crossing_time * @deliveries.count,
     window: @sender.window(),

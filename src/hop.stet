@@ -150,6 +150,19 @@ pub fn Hop.take_from(edit self, answers: [Int], edit from: Hop) -> Int {
   answers.size - (@packets.end - end_before)
 }
 
+// How many packets below a certain number the next link dropped, by its answers to the oldest here.
+pub fn Hop.dropped_below(self, number: Int, answers: [Int]) -> Int {
+  proved require answers.size <= @packets.size()
+
+  var count = 0
+  for index, answer in answers {
+    if @packets.at(@packets.start + index).number >= number { break }
+    count += Int(answer == dropped)
+  }
+
+  count
+}
+
 inline fn Hop.make_room(edit self, more: Size) {
   claim @has_gained(old self, 0) and @next_number == old @next_number and @has_room_for(more)
 

@@ -12,10 +12,11 @@ pub data LinkMeter {
 
 pub data FlowMeter {
   sent: Int = 0,
-  dropped: Int = 0,
-  delivered: Int = 0,    // Before the flow stopped, since its rate is for the time that it was on.
+  dropped: Int = 0,  // Whenever they were sent.
+  dropped_of_sent: Int = 0,  // Of those that were sent in this stretch.
+  delivered: Int = 0,  // Before the flow stopped, since its rate is for the time that it was on.
   total_wait: i128 = 0,  // Of the packets that were delivered, in all the queues on their path.
-  window: Int = 0,       // At the end of the stretch. It's 0 if the flow hadn't started.
+  window: Int = 0,  // At the end of the stretch. It's 0 if the flow hadn't started.
 }
 
 // The flows' meters are added as they're read.
@@ -46,6 +47,7 @@ pub fn FlowMeter.since(self, earlier: FlowMeter) -> FlowMeter {
   FlowMeter {
     sent: @sent - earlier.sent,
     dropped: @dropped - earlier.dropped,
+    dropped_of_sent: @dropped_of_sent - earlier.dropped_of_sent,
     delivered: @delivered - earlier.delivered,
     total_wait: @total_wait - earlier.total_wait,
     window: @window,

@@ -40,8 +40,8 @@ type Plain {
   flow_rngs: List<Rng>,
   links: List<PlainLink>,
   meters: Meters,
+  metered_from: Int = 0,
   pending: List<Due> = [],
-  drops: List<Parcel> = [],
   now: Int = 0,
   ledger: Ledger = Ledger { sent: 0, delivered: 0, dropped: 0, queued: 0, in_transit: 0 },
 }
@@ -78,6 +78,7 @@ fn Plain.run_until(edit self, end: Int) -> Meters {
     if end > @scenario.flows[flow].start { @meters.flows[flow].window = sender.window() }
   }
 
+  @metered_from = end
   @meters
 }
 
@@ -121,7 +122,7 @@ fn Plain.enter(edit self, parcel: Parcel) {
     @ledger.dropped += parcel.size
     @meters.links[link].dropped += 1
     @meters.flows[parcel.flow].dropped += 1
-    @drops.push(parcel)
+    if parcel.sent_at >= @metered_from { @meters.flows[parcel.flow].dropped_of_sent += 1 }
     return
   }
 
@@ -285,9 +286,8 @@ test "the report says how many of the packets that a flow sent after the warmup 
     summary = report.summary(scenario)
     rows = summary.lines()
     for flow, meter in meters.flows {
-      dropped =
-        plain.drops.count(parcel => parcel.flow == flow and parcel.sent_at >= scenario.warmup)
-      expect rows[3 + flow].words().last() == figures.percent(dropped, meter.sent, places: 3)
+      expect rows[3 + flow].words().last()
+        == figures.percent(meter.dropped_of_sent, meter.sent, places: 3)
     }
   }
 }

@@ -56,7 +56,7 @@ fn flow_table(scenario: Scenario, meters: [FlowMeter], demand: Demand, shares: A
       figures.rate(fair_rate),
       figures.percent(rate, fair_rate),
       figures.mean_delay(meter.total_wait, meter.delivered),
-      figures.percent(meter.dropped, meter.sent, places: 3),
+      figures.percent(meter.dropped_of_sent, meter.sent, places: 3),
     ])
   }
 
