@@ -1,5 +1,7 @@
+import random
+import ./fair { Group }
 import ./parser
-import ./scenario { FlowSpec, LinkSpec }
+import ./scenario { FlowSpec }
 import ./units { second }
 
 const comings_and_goings = """
@@ -92,5 +94,34 @@ test "the averages match a plain version" (
   }
 
   end = start + 2 * length + 1
+  expect outcomes(scenario, start, end) == plain_outcomes(scenario, start, end)
+}
+
+// Links of equal rate make ties, which have to go the same way whichever other links are in use.
+test "so they do when many paths come and go" (seed: Int) {
+  var rng = random.new(seed)
+  links = List.filled_by(12, _ => {
+    LinkSpec { name: "l", rate: 1000 * (1 + rng.below(3)), delay: 0, queue: 0, loss: 0 }
+  })
+
+  flows = List.filled_by(60, _ => {
+    var path: List<Size> = List.filled_by(links.size, link => link)
+    rng.shuffle(edit path)
+    path.truncate(1 + rng.below(3))
+    start = rng.below(50)
+    FlowSpec {
+      name: "f",
+      controller: :loss,
+      path,
+      packet: 1500,
+      return_delay: 0,
+      jitter: 0,
+      start,
+      stop: start + 1 + rng.below(12),
+    }
+  })
+
+  scenario = Scenario { duration: 60, warmup: 0, seed, links, flows }
+  (start, end) = (rng.below(20), 30 + rng.below(30))
   expect outcomes(scenario, start, end) == plain_outcomes(scenario, start, end)
 }

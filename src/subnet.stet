@@ -1,0 +1,51 @@
+// Some of a network's paths, and only the links that they cross. A search for fair shares takes
+// time for each link that it's given, and most of a large network may be out of use.
+import ./fair { Group, Share }
+import ./scenario { LinkSpec, Route, is_valid_path }
+import ./units { Rate }
+
+// The links are numbered afresh. They keep their order, since that settles ties.
+pub type Subnet {
+  pub readonly paths: List<Size>,  // As positions among all of the network's.
+  links: List<Size>,               // The same.
+  routes: List<Route>,             // Each path's links, as positions in `links`.
+  capacities: List<Rate>,
+}
+  claim every route in @routes { is_valid_path(route, @capacities.size) }
+
+pub fn Subnet.new(all_links: [LinkSpec], all_routes: [Route], take paths: List<Size>) -> Subnet {
+  proved require every route in all_routes { is_valid_path(route, all_links.size) }
+
+  paths.sort()
+  paths.dedup()
+  var links = List<Size>()
+  for path in paths { links.extend(all_routes[path]) }
+  links.sort()
+  links.dedup()
+
+  routes = paths.map(path => Route(all_routes[path].map(link => position_in(links, link))))
+  capacities = links.map(link => all_links[link].rate)
+  Subnet { paths, links, routes, capacities }
+}
+
+fn position_in(sorted: [Size], link: Size) -> Size {
+  claim result < sorted.size and sorted[result] == link
+
+  position = sorted.partition_point(other => other < link)
+  if sorted[position] != link { panic("every link of a path is listed") }
+  position
+}
+
+// Gives `note` each path that has flows on it, with their fair share.
+pub inline fn Subnet.share_out(self, flows_on: [Size], note: fn(Size, Share)) {
+  var groups = List<Group>(), paths_on = List<Size>()
+  for position, path in @paths {
+    if flows_on[path] == 0 { continue }
+    groups.push(Group { path: @routes[position], flows: flows_on[path] })
+    paths_on.push(path)
+  }
+
+  for position, share in fair.max_min(@capacities, groups) {
+    note(paths_on[position], Share { ..share, bottleneck: @links[share.bottleneck] })
+  }
+}
