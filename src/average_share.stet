@@ -22,15 +22,17 @@ pub fn AverageShare.rate(self) -> Int? {
 // A flow's path, as a position among the different ones, and when the flow is on.
 data Stay { path: Size, start: Time, stop: Time }
 
-// All that a scenario's fair shares depend on.
+// All that the fair shares of some flows depend on, at times when no others are on.
 pub type Demand { links: [LinkSpec], paths: List<Route>, stays: List<Stay> }
   claim every path in @paths { is_valid_path(path, @links.size) }
 
-pub fn Demand.new(scenario: Scenario) -> Demand {
+// From here on, a flow is known by its position in `flows`.
+pub fn Demand.new(scenario: Scenario, flows: [Size]) -> Demand {
   proved require scenario.has_valid_paths()
 
   var positions = Map<Route, Size>()
-  stays = scenario.flows.map(flow => {
+  stays = flows.map(index => {
+    flow = scenario.flows[index]
     unused = positions.size
     Stay { path: positions.get_or_insert(flow.path, unused), start: flow.start, stop: flow.stop }
   })

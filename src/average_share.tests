@@ -18,7 +18,7 @@ type Outcome { time_on: Int = 0, total: i128 = 0, bottlenecks: List<Size> = [] }
 fn Outcome.rate(self) -> Int? { AverageShare { time_on: @time_on, total: @total }.rate() }
 
 fn outcomes(scenario: Scenario, start: Time, end: Time) -> List<Outcome> {
-  demand = Demand(scenario)
+  demand = Demand(scenario, scenario.all_flows())
   shares = demand.between(start, end)
   List.filled_by(scenario.flows.size, flow => Outcome {
     time_on: shares.flows[flow].time_on,

@@ -301,22 +301,14 @@ fn Flow.retire(edit self, now: Time) {
   @is_retired = true
 }
 
-// Returns what was counted since the last call, and adds the bytes that its links carried to their
-// meters. Every offer before `now` has to have been answered.
-pub fn Flow.read_meter(edit self, now: Time, edit links: [LinkMeter]) -> FlowMeter {
+// Returns what was counted since the last call. Every offer before `now` has to have been answered.
+pub fn Flow.read_meter(edit self, now: Time) -> FlowMeter {
   claim @awaits_more(old self, 0, 0)
 
   if now <= @start { return FlowMeter {} }
 
   if not @is_retired { @count_deliveries(now) }
-  if edit @own_link is some(own) { own.read_meter(edit links[@hops[0].link]) }
-  var crossing_time = i128(0)
-  for edit hop in @hops {
-    links[hop.link].carried_bytes += (hop.passed - hop.metered) * @packet_size
-    hop.metered = hop.passed
-    crossing_time += hop.crossing_time
-  }
-
+  crossing_time = @hops.sum(hop => i128(hop.crossing_time))
   total = FlowMeter {
     sent: @sender.sent_count(),
     dropped: @dropped,
@@ -327,6 +319,18 @@ pub fn Flow.read_meter(edit self, now: Time, edit links: [LinkMeter]) -> FlowMet
   }
 
   total.since(replace(edit @metered, total))
+}
+
+// Adds the bytes that its links carried since the last call to their meters, and reads its own
+// link's. Its meter has to have just been read.
+pub fn Flow.read_link_meters(edit self, edit links: [LinkMeter]) {
+  claim @awaits_more(old self, 0, 0)
+
+  if edit @own_link is some(own) { own.read_meter(edit links[@hops[0].link]) }
+  for edit hop in @hops {
+    links[hop.link].carried_bytes += (hop.passed - hop.metered) * @packet_size
+    hop.metered = hop.passed
+  }
 }
 
 // Adds where its bytes are. Its meter has to have been read at `now`.

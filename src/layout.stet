@@ -108,7 +108,7 @@ pub fn Layout.new(scenario: Scenario, division: Division) -> Layout {
       Flow(scenario, first + at, own_link)
     })
 
-    FlowShard(flows, legs[shard].take())
+    FlowShard(first, flows, legs[shard].take())
   })
 
   link_shards =

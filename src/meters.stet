@@ -24,25 +24,6 @@ pub fn Meters.new(link_count: Size) -> Meters {
   Meters { links: List.filled(link_count, LinkMeter {}), flows: [] }
 }
 
-// Each part has some of the flows, in order, and some of what was counted at each link.
-pub fn Meters.joined(parts: [Meters], link_count: Size) -> Meters {
-  var whole = Meters(link_count)
-  whole.flows.reserve_exact(parts.sum(part => part.flows.size))
-  for part in parts {
-    whole.flows.extend(part.flows)
-    for link, meter in part.links {
-      edit total = whole.links[link]
-      total.accepted += meter.accepted
-      total.dropped += meter.dropped
-      total.carried_bytes += meter.carried_bytes
-      total.total_wait += meter.total_wait
-      total.max_wait = max(total.max_wait, meter.max_wait)
-    }
-  }
-
-  whole
-}
-
 pub fn FlowMeter.since(self, earlier: FlowMeter) -> FlowMeter {
   FlowMeter {
     sent: @sent - earlier.sent,

@@ -180,9 +180,13 @@ fn Plain.full_ledger(self) -> Ledger {
 
 fn expect_agreement(scenario: Scenario, division: Division, busy_from: Int, interval: Int) {
   var real = Simulation.divided(scenario, division, busy_from), plain = Plain(scenario)
+  var partly_read = Simulation.divided(scenario, division, busy_from)
+  some_flows = scenario.all_flows().filter(flow => flow != 1)
   for end in 0..=scenario.duration by interval {
-    expect real.run_until(end) == plain.run_until(end)
+    meters = plain.run_until(end)
+    expect real.run_until(end) == meters
     expect real.ledger() == plain.full_ledger()
+    expect partly_read.run_and_read(end, some_flows) == some_flows.map(flow => meters.flows[flow])
   }
 }
 

@@ -12,7 +12,7 @@ pub fn summary(scenario: Scenario) -> Text {
 
   (meters, ledger) = measure(scenario)
   span = scenario.duration - scenario.warmup
-  demand = Demand(scenario)
+  demand = Demand(scenario, scenario.all_flows())
   shares = demand.between(scenario.warmup, scenario.duration)
 
   sections: List<Text> = [

@@ -10,6 +10,8 @@ pub data Scenario {
   flows: List<FlowSpec>,
 } where warmup < duration
 
+pub fn Scenario.all_flows(self) -> List<Size> { List.filled_by(@flows.size, flow => flow) }
+
 // Each link and each flow has random numbers of its own, which no other draws from.
 pub fn Scenario.link_rng(self, link: Size) -> Rng { random.stream(@seed, 2 * link) }
 pub fn Scenario.flow_rng(self, flow: Size) -> Rng { random.stream(@seed, 2 * flow + 1) }

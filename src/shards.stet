@@ -3,7 +3,7 @@
 import ./agenda { Agenda, idle }
 import ./flow { Flow }
 import ./link { Link }
-import ./meters { Ledger, Meters }
+import ./meters { FlowMeter, Ledger, Meters }
 import ./offers { Sorter }
 import ./sender { Ack, acks_at_once }
 import ./units { Time }
@@ -38,6 +38,7 @@ pub data Leg { flow: Size, hop: Size, channel: Size }
 data Run { leg: Leg, count: Size }
 
 pub type FlowShard {
+  first_flow: Size,  // Its position in the scenario.
   flows: List<Flow>,
   legs: List<Leg>,  // In the order that their offers take at the same time, for each link in turn.
   first_hops: List<Size>,  // Where each flow begins in `hop_legs`.
@@ -77,7 +78,7 @@ pub spec fn FlowShard.is_balanced(self) -> Bool {
 
 pub spec fn FlowShard.sent_bytes(self) -> Int { @flows.sum(flow => flow.sent_bytes()) }
 
-pub fn FlowShard.new(take flows: List<Flow>, take legs: List<Leg>) -> FlowShard {
+pub fn FlowShard.new(first_flow: Size, take flows: List<Flow>, take legs: List<Leg>) -> FlowShard {
   proved require every flow in flows { flow.awaits_nothing() }
   claim result.is_at_rest()
 
@@ -93,7 +94,7 @@ pub fn FlowShard.new(take flows: List<Flow>, take legs: List<Leg>) -> FlowShard 
     agenda.bring_forward(position, flows[leg.flow].next_event(leg.hop))
   }
 
-  FlowShard { flows, legs, first_hops, hop_legs, agenda }
+  FlowShard { first_flow, flows, legs, first_hops, hop_legs, agenda }
 }
 
 pub fn FlowShard.next_event(self) -> Int { @agenda.earliest() }
@@ -179,7 +180,20 @@ pub fn FlowShard.read_meters(edit self, now: Time, edit meters: Meters) {
   claim @is_at_rest() == (old self).is_at_rest()
 
   meters.flows.reserve(@flows.size)
-  for edit flow in @flows { meters.flows.push(flow.read_meter(now, edit meters.links)) }
+  for edit flow in @flows {
+    meters.flows.push(flow.read_meter(now))
+    flow.read_link_meters(edit meters.links)
+  }
+}
+
+// Adds the meters of those of `flows` that are its own. They're in the scenario's order.
+pub fn FlowShard.read_some(edit self, now: Time, flows: [Size], edit meters: List<FlowMeter>) {
+  claim @is_at_rest() == (old self).is_at_rest()
+
+  for flow in flows[flows.partition_point(flow => flow < @first_flow)..] {
+    if flow >= @first_flow + @flows.size { break }
+    meters.push(@flows[flow - @first_flow].read_meter(now))
+  }
 }
 
 pub fn FlowShard.add_to_ledger(self, now: Time, edit ledger: Ledger) {

@@ -10,7 +10,7 @@
 import parallel
 import ./agenda { idle }
 import ./layout { Division, Layout }
-import ./meters { Ledger, Meters }
+import ./meters { FlowMeter, Ledger, Meters }
 import ./offers { max_span }
 import ./scenario { Scenario }
 import ./shards { Channel, FlowShard, LinkShard, Mail }
@@ -63,12 +63,17 @@ fn Worker.read_meters(edit self, now: Time, edit meters: Meters) {
   }
 }
 
+fn Worker.read_some(edit self, now: Time, flows: [Size], edit meters: List<FlowMeter>) {
+  claim @is_at_rest() == (old self).is_at_rest()
+
+  if edit @shard is :flows(shard) { shard.read_some(now, flows, edit meters) }
+}
+
 pub type Simulation {
   channels: List<Channel>,
   workers: List<Worker>,
   offers_made: List<Mail>,  // What each flow shard wrote in the last step.
   answers: List<Mail>,      // And each link shard.
-  flow_count: Size,
   link_count: Size,
   busy_from: Int,
   // A window with `busy_from` offers sets this, and it lasts while they have a quarter as many.
@@ -119,15 +124,7 @@ pub fn Simulation.divided(scenario: Scenario, division: Division, busy_from: Int
     }
   })
 
-  Simulation {
-    channels,
-    workers,
-    offers_made,
-    answers,
-    flow_count: scenario.flows.size,
-    link_count: scenario.links.size,
-    busy_from,
-  }
+  Simulation { channels, workers, offers_made, answers, link_count: scenario.links.size, busy_from }
 }
 
 // Runs the events that come before `end`, and returns what was counted since the last call.
@@ -135,6 +132,35 @@ pub fn Simulation.run_until(edit self, end: Time) -> Meters {
   require end >= @now
   claim @is_at_rest()
   claim @is_balanced() by { balances_at_rest(self) }
+
+  @advance(end)
+  var meters = Meters(@link_count)
+  for edit worker in @workers { worker.read_meters(end, edit meters) }
+  meters
+}
+
+// The same, but it reads only these flows' meters, and spends no time on the others. They have to
+// be in the scenario's order.
+pub fn Simulation.run_and_read(edit self, end: Time, flows: [Size]) -> List<FlowMeter> {
+  require end >= @now
+  claim @is_at_rest()
+  claim @is_balanced() by { balances_at_rest(self) }
+
+  @advance(end)
+  if @is_busy and flows.size >= @busy_from {
+    var parts = List.filled(@workers.size, List<FlowMeter>())
+    edit workers = @workers[..]
+    parallel.each_index(workers.size, at => workers[at].read_some(end, flows, edit parts[at]))
+    return parts.flatten()
+  }
+
+  var meters = List<FlowMeter>()
+  for edit worker in @workers { worker.read_some(end, flows, edit meters) }
+  meters
+}
+
+fn Simulation.advance(edit self, end: Time) {
+  claim @is_at_rest()
 
   while @now < end or @offered + @answered > 0 {
     (start, stop) = @next_window(end)
@@ -144,17 +170,6 @@ pub fn Simulation.run_until(edit self, end: Time) -> Meters {
       @step_in_turn(start, stop)
     }
   }
-
-  if @is_busy and @flow_count >= @busy_from + @link_count {
-    var parts = List.filled(@workers.size, Meters(@link_count))
-    edit workers = @workers[..]
-    parallel.each_index(workers.size, at => workers[at].read_meters(end, edit parts[at]))
-    return Meters.joined(parts, @link_count)
-  }
-
-  var meters = Meters(@link_count)
-  for edit worker in @workers { worker.read_meters(end, edit meters) }
-  meters
 }
 
 proof fn balances_at_rest(simulation: Simulation) {

@@ -3,6 +3,7 @@ import parallel
 import ./average_share { Demand }
 import ./figures
 import ./meters { FlowMeter }
+import ./roster { Roster }
 import ./scenario { Scenario }
 import ./simulation { Simulation }
 import ./units { Time }
@@ -12,39 +13,64 @@ const header = "seconds,flow,controller,rate_bps,fair_share_bps,queue_delay_ns,d
 // So many intervals are run, and then their rows are written on several cores.
 const intervals_at_once = 4
 
-// With fewer flows than this, one core writes them sooner.
+// With fewer flows on than this, one core writes them sooner.
 const fewest_flows_for_cores = 32
 
-type Interval { start: Time, end: Time, meters: List<FlowMeter> }
+// The flows that were on in an interval, and their meters.
+type Interval { start: Time, end: Time, flows: List<Size>, meters: List<FlowMeter> }
 
 // Each interval after the warmup has a row for each flow that was on, labeled by its end.
 pub fn write<E>(scenario: Scenario, interval: Time, print: fn([u8]) fails E) {
   require interval > 0
   proved require scenario.has_valid_paths()
 
-  demand = Demand(scenario)
-  var simulation = Simulation(scenario), finished = List<Interval>()
-  _ = simulation.run_until(scenario.warmup)
+  var simulation = Simulation(scenario), roster = Roster(scenario.flows)
+  var finished = List<Interval>(), start = scenario.warmup
+  _ = simulation.run_until(start)
   print(header)
-  for start in scenario.warmup..scenario.duration by interval {
+  while start < scenario.duration {
     end = min(start + interval, scenario.duration)
-    finished.push(Interval { start, end, meters: simulation.run_until(end).flows })
-    if scenario.flows.size < fewest_flows_for_cores {
-      print(rows(scenario, demand, finished.remove(0)))
-    } else if finished.size == intervals_at_once or end == scenario.duration {
-      for text in parallel.map(finished, one => rows(scenario, demand, one)) { print(text) }
-      finished.clear()
+    flows = roster.on_between(start, end)
+    if flows.is_empty() {
+      // This goes on to the interval in which a flow next starts.
+      next_start = roster.next_start() else break
+      if next_start >= scenario.duration { break }
+      start += (next_start - start).round_down(interval)
+      continue
     }
+
+    is_small = flows.size < fewest_flows_for_cores
+    meters = simulation.run_and_read(end, flows)
+    finished.push(Interval { start, end, flows, meters })
+    if is_small or finished.size == intervals_at_once { flush(scenario, edit finished, print) }
+    start = end
   }
+
+  flush(scenario, edit finished, print)
 }
 
-fn rows(scenario: Scenario, demand: Demand, interval: Interval) -> Text {
+fn flush<E>(scenario: Scenario, edit finished: List<Interval>, print: fn([u8]) fails E) {
+  proved require scenario.has_valid_paths()
+
+  if finished is [one] {
+    print(rows(scenario, one))
+  } else {
+    for text in parallel.map(finished, one => rows(scenario, one)) { print(text) }
+  }
+
+  finished.clear()
+}
+
+fn rows(scenario: Scenario, interval: Interval) -> Text {
+  proved require scenario.has_valid_paths()
+
   var text = ""
   seconds = figures.seconds(interval.end)
-  for index, share in demand.between(interval.start, interval.end).flows {
-    fair_rate = share.rate() else continue
-    flow = scenario.flows[index]
-    meter = interval.meters[index]
+  shares = Demand(scenario, interval.flows).between(interval.start, interval.end).flows
+  for position, share in shares {
+    fair_rate = share.rate() else panic("the roster lists only flows that are on")
+    flow = scenario.flows[interval.flows[position]]
+    meter = interval.meters[position]
 
     text.add("{seconds},{flow.name},{flow.controller.name},")
     add_number(units.rate_of(meter.delivered * flow.packet, share.time_on), edit text)

@@ -1,5 +1,27 @@
+import random
 import ./parser
 import ./units { millisecond }
+
+// Reads every flow's meter and works out its share in every interval.
+fn plain_timeline(scenario: Scenario, interval: Time) -> Text {
+  var simulation = Simulation(scenario), text: Text = header
+  demand = Demand(scenario, scenario.all_flows())
+  _ = simulation.run_until(scenario.warmup)
+  for start in scenario.warmup..scenario.duration by interval {
+    end = min(start + interval, scenario.duration)
+    meters = simulation.run_until(end).flows
+    for index, share in demand.between(start, end).flows {
+      fair_rate = share.rate() else continue
+      (flow, meter) = (scenario.flows[index], meters[index])
+      rate = units.rate_of(meter.delivered * flow.packet, share.time_on)
+      delay = if meter.delivered == 0 { "" } else { "{meter.total_wait / meter.delivered / 1000}" }
+      text.add("{figures.seconds(end)},{flow.name},{flow.controller.name},{rate},{fair_rate},")
+      text.add("{delay},{meter.dropped},{meter.window}\n")
+    }
+  }
+
+  text
+}
 
 test "each flow has a row for each interval, however the intervals are batched" {
   flow_count = each(fewest_flows_for_cores - 1, fewest_flows_for_cores)
@@ -8,18 +30,41 @@ test "each flow has a row for each interval, however the intervals are batched" 
   for flow in 0..flow_count { text.add("flow f{flow} controller=loss path=l\n") }
   scenario = parser.parse(text)
 
-  var simulation = Simulation(scenario), expected: Text = header, start = 0
-  while start < scenario.duration {
-    end = min(start + interval, scenario.duration)
-    meters = simulation.run_until(end).flows
-    expected.add(rows(scenario, Demand(scenario), Interval { start, end, meters }))
-    start = end
-  }
-
+  expected = plain_timeline(scenario, interval)
   var written = List<u8>()
   write(scenario, interval, piece => written.extend(piece))
   expect written.utf8() == expected
   expect expected.lines().size == 1 + flow_count * scenario.duration.ceil_div(interval)
+}
+
+// Times are multiples of 10 ms, so that starts and stops often fall on the ends of intervals.
+test "flows that come and go have rows for just the intervals in which they're on" (seed: Int) {
+  var rng = random.new(seed)
+  var text = "run duration=1s warmup={10 * rng.below(30)}ms\n"
+  for link in ["a", "b"] { text.add("link {link} rate=1Mbps delay=10ms queue=6kB\n") }
+  longest = 1 + rng.below(60)
+  for flow in 0..if rng.below(2) == 0 { 1 + rng.below(5) } else { 100 } {
+    start = 10 * rng.below(110)
+    text.add("flow f{flow} controller=loss path={if rng.below(2) == 0 { "a,b" } else { "b" }} ")
+    text.add("start={start}ms stop={start + 10 * (1 + rng.below(longest))}ms\n")
+  }
+
+  (scenario, interval) = (parser.parse(text), 10 * (1 + rng.below(12)) * millisecond)
+  var written = List<u8>()
+  write(scenario, interval, piece => written.extend(piece))
+  expect written.utf8() == plain_timeline(scenario, interval)
+}
+
+test "a flow that starts as the run ends, in a short last interval, has no row" {
+  scenario = parser.parse("""
+    run duration=1s
+    link l rate=1Mbps delay=10ms queue=6kB
+    flow f controller=loss path=l start=1s
+    """)
+
+  var written = List<u8>()
+  write(scenario, 300 * millisecond, piece => written.extend(piece))
+  expect written.utf8() == header
 }
 
 test "a number is written in full, whether or not it fits in 64 bits" {
