@@ -241,6 +241,7 @@ simd fn add_sent(
 // Takes a link's answers to the oldest offers that it hadn't answered. Returns the hop whose next
 // event they may have brought forward.
 pub fn Flow.take_answers(edit self, hop: Size, answers: [Int]) -> Size {
+  require hop < @hops.size
   proved require if hop < @hops.size { answers.size <= @unanswered(hop) }
   claim @awaits_more(old self, hop, -answers.size)
   claim @dropped == old @dropped + dropped_in(answers)
