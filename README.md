@@ -42,7 +42,7 @@ To see how the flows fare over time, ask for CSV. Each row has a flow's rate, fa
 
     tmp/proving-ground --every 5s examples/latecomer.txt
 
-examples/parking-lot.txt has several bottlenecks. A file named `-` is standard input. The exit code is 1 for a mistake in the scenario, 2 for a wrong command line or a file that can't be read, and 3 if output was lost.
+examples/parking-lot.txt has several bottlenecks. A file named `-` is standard input. The exit code is 1 for a mistake in the scenario, 2 for a wrong command line or a file that can't be read, and 3 if output was lost. A closed pipe, as with `| head`, ends it quietly with 141.
 
 ## Scenarios
 A scenario has one `run` line, and a line for each link and each flow. A link has to come before the flows that use it. `#` starts a comment.
@@ -65,28 +65,30 @@ A scenario has one `run` line, and a line for each link and each flow. A link ha
 
 Times are in `ns`, `us`, `ms` or `s`, up to a day. Rates are in `bps`, `kbps`, `Mbps` or `Gbps`, from 1 kbps to 1000 Gbps. Sizes are in `B`, `kB`, `MB` or `GB`: 40 to 65,535 bytes for a packet, and up to 1000 GB for a queue. A kilo is 1000, and fractions such as `1.5ms` are allowed.
 
-With `jitter=0s`, a few microseconds of delay can decide which flow finds the queue full for a whole run. Even with jitter, try a few seeds before you trust a close result.
+With `jitter=0s`, a few microseconds of delay can decide which flow finds the queue full for a whole run. Even with jitter, try a few seeds before you trust a close result. Jitter also makes packets leave in small bursts, so with a queue of one or two packets, try `jitter=0s` as well.
 
 ## The controllers
 | Name | After | How it slows down |
 |-|-|-|
 | `loss` | NewReno | Adds a packet to its window each round trip, and halves it on a loss. |
 | `delay` | Vegas | Moves its window to keep two to four of its own packets queued, and takes a quarter off on a loss. |
-| `bandwidth` | BBR, version 1 | Paces at its best delivery rate of the last ten round trips, tries a quarter more in every eighth, and nearly stops for 200 ms every 10 s to measure the bare round trip. A loss doesn't slow it. |
+| `bandwidth` | BBR, version 1 | Paces at its best delivery rate of the last ten round trips, tries a quarter more in every eighth, and nearly stops for 200 ms every 10 s to measure the bare round trip. It doesn't react to a loss, though its measured rate fades away if about a fifth of its packets or more are lost. |
 
 ## How it runs
 A packet affects nothing until it has crossed its link. So the flows run a window of time ahead, each link then sorts and answers all of that window's packets at once, and busy windows are shared among cores. The result is exactly that of taking one event at a time, on any number of cores. `STET_CORES=1` keeps it to one.
 
 It's fastest when the shared links have long delays or standing queues. One with neither makes the windows short. With no delay at all, a window has about one packet, and the speed falls to one or two million a second. test/load.sh has the scenarios that it was tuned on.
 
+Flows that aren't on cost almost nothing. But the fair shares are found afresh at each moment when a flow starts or stops, which takes time for every different path that's on. So 10,000 flows that start one after another and stay on, each with a link of its own, take 2 s, and 100,000 take three minutes. Starting them in groups avoids that.
+
 ## What's proved
-These hold for every run that doesn't panic.
+These hold for every run that doesn't panic. That each flow and link is given the settings in its scenario, such as its controller or its rate, is only tested.
 
 - **The window.** A sender never sends new data that would put more packets in flight than its window. Only a probe, which repeats old data, may go beyond it, and each needs a silence first. The packets in flight are all those after the last one acknowledged, and take in every packet that the flow has at a link. The window is the one that the controller would have if it were told of every acknowledgment, though routine ones are skipped. A flow offers its first link one packet for each that its sender sent. When packets are sent, and how long a probe's first silence is, are only tested.
-- **One cut for each flight.** Once a loss-driven sender has cut its window, no loss among the packets sent by then cuts it again. The loss of a later packet does halve it, down to two packets, and nothing else shrinks it. This covers the whole sender, from the acknowledgments that it's given, and a flow gives it those in order. That a flow gets the controller that its scenario names is only tested.
-- **Bytes.** After every send, answer and acknowledgment, each packet that a flow has sent is in just one place: dropped, at one link, delivered and done with, or waiting for its first link's answer. At the end of the warmup, of each interval of a timeline and of the run, no packet is waiting for any link's answer, and bytes sent equal those delivered, dropped, queued or in transit. The report's figures add up in the same way before they're printed. Whether a packet that wasn't dropped counts as delivered, queued or in transit depends on its times, and is only tested.
-- **Links.** A link answers each packet that it's offered once. It sends those that it accepts one at a time, as soon as it's free, and in no stretch of time faster than its rate. If packets come in order of time, its queue never holds more than its size, and a link with no random loss only drops a packet that doesn't fit. The sort that puts one window's packets in order is proved too. That the windows follow each other in time, that a flow's own first link gets its packets in order, that a link which is set up for one packet size gets no other, and that each answer goes back to the right packet, are only tested.
-- **Fair shares.** The search gives shares that fit in every link, and in which no flow could gain except from one that's no faster, apart from rounding of less than one bit per second for each flow. It never panics on a scenario that was accepted. That it ends, that it's given the flows that are on, and the averaging over time, are only tested.
+- **One cut for each flight.** Once a loss-driven sender has cut its window, no loss among the packets sent by then cuts it again. The loss of a later packet does halve it, down to two packets, and nothing else shrinks it. This covers the whole sender, from the acknowledgments that it's given, and a flow gives it those in order.
+- **Bytes.** After every send, answer and acknowledgment, each packet that a flow has sent is in just one place: dropped, at one link, delivered and done with, or waiting for its first link's answer. At the end of the warmup, and of the measured time or each timeline interval that has rows, no packet is waiting for any link's answer, and bytes sent equal those delivered, dropped, queued or in transit. The report's figures add up in the same way before they're printed. Only that sum is proved. Which of the four figures a packet is counted in is only tested.
+- **Links.** A link answers each packet that it's offered once. It sends those that it accepts one at a time, as soon as it's free, and in no stretch of time faster than its rate. If packets come in order of time, its queue never holds more than its size, and a link with no random loss only drops a packet that doesn't fit. The sort that puts one window's packets in order is proved too. These are only tested: that a link is told each packet's true size and time, that packets otherwise come to it in order, that each answer goes back to the right packet, and how many it loses at random.
+- **Fair shares.** The search gives shares that fit in every link, and in which no flow could gain except from one that's no faster, apart from rounding. With 100 flows on, that gain is under 100 bits per second. The search never panics on a scenario that was accepted. That it ends, that it's given the flows that are on and their links, and the averaging over time, are only tested.
 
 ## What's checked at run time
 Overflow, indexes and the ranges of numbers, where the compiler doesn't rule them out.
@@ -95,4 +97,4 @@ Overflow, indexes and the ranges of numbers, where the compiler doesn't rule the
 - The simulation agrees exactly with a plain simulator on generated networks, slow and fast, however it's divided into shards. So do the senders, the fair shares and their averages with plain versions. This is what checks the time of each event.
 - The controllers' other rules, step by step, and their known behavior in whole runs, such as the square-root law for loss.
 - Reading scenarios, the printed figures, a timeline's rows, and that a scenario always gives the same report.
-- The ends of the ranges, thousands of flows, and that three runs of tens of millions of packets, on several cores, print what the first version did.
+- The ends of the ranges, thousands of flows at once, that 100,000 short flows take only seconds, and that three runs of tens of millions of packets, on several cores, print what the first version did.
