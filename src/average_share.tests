@@ -83,7 +83,7 @@ test "the averages match a plain version" (
     }),
     flows: flows.map(flow => FlowSpec {
       name: "f",
-      controller: :loss,
+      controller: 0,
       path: routes[flow.path],
       packet: 1500,
       return_delay: 0,
@@ -111,7 +111,7 @@ test "so they do when many paths come and go" (seed: Int) {
     start = rng.below(50)
     FlowSpec {
       name: "f",
-      controller: :loss,
+      controller: 0,
       path,
       packet: 1500,
       return_delay: 0,

@@ -144,3 +144,45 @@ test "a controller's flows are added up, over the whole span" with scenarios {
     ]
   })
 }
+
+test "defined controllers go by their own names, and their totals follow the built-in ones"
+    with scenarios {
+  input = """
+    controller z base=loss
+    controller unused base=loss
+    controller late base=loss
+    controller a base=delay
+    flow bo controller=a path=core
+    flow cy controller=z path=core
+    flow di controller=late path=core start=1s
+    flow ed controller=z path=core
+    flow flo controller=bandwidth path=core
+    """
+
+  with_tool(() => {
+    lines = run_command("-", input: "{first_flight}\n{input}").stdout.lines().map(line => "{line}")
+    expect lines[3..9].map(line => line.words().list()[..2].join(" "))
+      == ["ann loss", "bo a", "cy z", "di late", "ed z", "flo bandwidth"]
+    expect lines[11..15].map(line => line.words().list()[..2].join(" "))
+      == ["loss 1", "bandwidth 1", "z 2", "a 1"]
+    expect lines[15] == ""
+    expect run_command("--every 1s -", input: "{first_flight}\n{input}").stdout
+      .contains("\n0.04,bo,a,")
+  })
+}
+
+test "a controller with only a base gives that base's figures" with scenarios {
+  base = each("loss", "delay", "bandwidth")
+  network = """
+    run duration=12s
+    link l rate=2Mbps delay=10ms queue=9kB loss=0.1%
+    controller twin base={base}
+    flow rival controller=loss path=l start=1s
+    flow f path=l controller=
+    """
+
+  with_tool(() => {
+    expect run_command("--every 100ms -", input: "{network}twin").stdout.replace("twin", base)
+      == run_command("--every 100ms -", input: "{network}{base}").stdout
+  })
+}

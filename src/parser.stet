@@ -1,5 +1,5 @@
 // Reads a scenario's text, whose format README.md describes.
-import ./scenario { ControllerKind, FlowSpec, LinkSpec, Scenario, is_valid_path }
+import ./scenario { ControllerKind, ControllerSpec, FlowSpec, LinkSpec, Scenario, is_valid_path }
 import ./units { Chance, Kind, PacketSize, QueueSize, Rate, Time }
 
 const byte_order_mark = "\u{feff}"
@@ -33,6 +33,7 @@ pub fn parse(text: Str) -> Scenario fails Invalid {
     duration: run.duration,
     warmup: run.warmup,
     seed: run.seed,
+    controllers: draft.controllers,
     links: draft.links,
     flows: draft.flows,
   }
@@ -43,8 +44,11 @@ type Run { duration: Time, warmup: Time, seed: Int }
 // The lines that have been read so far.
 type Draft {
   run: Run? = none,
+  controllers: List<ControllerSpec> = scenario.built_in_controllers(),
   links: List<LinkSpec> = [],
   flows: List<FlowSpec> = [],
+  controller_positions: Map<Text, Size> =
+    Map.of(ControllerKind.all, kind => (kind.name, Int(kind))),
   link_positions: Map<Text, Size> = Map(),
   flow_names: Set<Text> = Set(),
 }
@@ -55,9 +59,10 @@ fn Draft.add_line(edit self, words: [Str]) {
   match words {
     [] => {}
     ["run", ..] => @add_run(words[1..])
+    ["controller", name, ..] => @add_controller(name, words[2..])
     ["link", name, ..] => @add_link(name, words[2..])
     ["flow", name, ..] => @add_flow(name, words[2..])
-    else => fail Mistake { message: "expected run, link NAME or flow NAME" }
+    else => fail Mistake { message: "expected run, controller NAME, link NAME or flow NAME" }
   }
 }
 
@@ -72,6 +77,18 @@ fn Draft.add_run(edit self, words: [Str]) {
 
   @run = Run { duration, warmup, seed: fields.whole_number("seed", fallback: default_seed) }
 }
+
+fn Draft.add_controller(edit self, name: Str, words: [Str]) {
+  check_name(name, is_taken: @controller_positions.has(name))
+  base_name = Fields(words, ["base"]).text("base")
+  base = ControllerKind.from_name(base_name)
+    else fail Mistake { message: "base must be one of: {base_names()}, but found \"{base_name}\"" }
+
+  @controller_positions[name] = @controllers.size
+  @controllers.push(ControllerSpec { name, base })
+}
+
+fn base_names() -> Text { ControllerKind.all.map(kind => kind.name).join(", ") }
 
 fn Draft.add_link(edit self, name: Str, words: [Str]) {
   check_name(name, is_taken: @link_positions.has(name))
@@ -93,11 +110,7 @@ fn Draft.add_link(edit self, name: Str, words: [Str]) {
 fn Draft.add_flow(edit self, name: Str, words: [Str]) {
   check_name(name, is_taken: @flow_names.has(name))
   fields = Fields(words, ["controller", "path", "packet", "extra-rtt", "jitter", "start", "stop"])
-  controller = ControllerKind.from_name(fields.text("controller")) else {
-    choices = ControllerKind.all.map(kind => kind.name).join(", ")
-    fail Mistake { message: "controller must be one of: {choices}" }
-  }
-
+  controller = @find_controller(fields.text("controller"))
   path = @read_path(fields.text("path"))
   packet = fields.packet_size("packet", fallback: default_packet)
 
@@ -121,6 +134,13 @@ fn Draft.add_flow(edit self, name: Str, words: [Str]) {
 
   @flow_names.add(name)
   @flows.push(FlowSpec { name, controller, path, packet, return_delay, jitter, start, stop })
+}
+
+fn Draft.find_controller(self, name: Str) -> Size {
+  @controller_positions.get(name) else {
+    choices = "{base_names()}, or one that's defined above this line"
+    fail Mistake { message: "controller must be one of: {choices}, but found \"{name}\"" }
+  }
 }
 
 fn Draft.read_path(self, text: Str) -> List<Size> {

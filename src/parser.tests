@@ -38,8 +38,14 @@ fn complaint(line: Str) -> Text {
   "accepted"
 }
 
+fn unknown_controller(name: Str) -> Text {
+  choices = "loss, delay, bandwidth, or one that's defined above this line"
+  "controller must be one of: {choices}, but found \"{name}\""
+}
+
 test "a malformed line is refused" {
-  expect complaint(each("walk", "link", "flow")) == "expected run, link NAME or flow NAME"
+  expect complaint(each("walk", "controller", "link", "flow"))
+    == "expected run, controller NAME, link NAME or flow NAME"
   expect complaint("run 5s") == `expected KEY=VALUE, but found "5s"`
   expect complaint("link m speed=1Mbps") == `"speed" isn't one of: rate, delay, queue, loss`
   expect complaint("run duration=1s duration=2s") == "duration is given twice"
@@ -57,7 +63,7 @@ test "a bad value is refused" {
     == "loss must be {Kind.chance.expected}"
   expect complaint("flow g controller=loss path=l packet=1B")
     == "packet must be {Kind.packet.expected}"
-  expect complaint("flow g controller=cubic") == "controller must be one of: loss, delay, bandwidth"
+  expect complaint("flow g controller=cubic") == unknown_controller("cubic")
 }
 
 test "values that don't fit together are refused" {
@@ -77,6 +83,34 @@ test "names are unique, and a path names each link once" {
   expect complaint("flow g controller=loss path=l,m") == `no link above this line is named "m"`
   expect complaint("flow g controller=loss path=") == `no link above this line is named ""`
   expect complaint("flow g controller=loss path=l,l") == "the path crosses l twice"
+}
+
+test "a controller has a name of its own, which a link or a flow may share" {
+  twins = parse("{sample}\ncontroller a base=delay\ncontroller far base=loss")
+  expect twins.controllers[3..].map(controller => controller.name) == ["a", "far"]
+  expect complaint("controller base=loss")
+    == `expected a name of letters, digits, - and _, but found "base=loss"`
+  built_in = each(ControllerKind.all).name
+  expect complaint("controller {built_in} base=loss") == "the name {built_in} is already in use"
+  expect parse("controller c base=loss\ncontroller c base=loss") fails Invalid {
+    line: 2,
+    message: "the name c is already in use",
+  }
+}
+
+test "a controller's base is one of the built-in three" {
+  expect complaint("controller c") == "base is missing"
+  expect parse("controller c base=loss\ncontroller d base=c") fails Invalid {
+    line: 2,
+    message: `base must be one of: loss, delay, bandwidth, but found "c"`,
+  }
+}
+
+test "a controller can't be used before its line" {
+  expect parse("flow f controller=c\ncontroller c base=loss") fails Invalid {
+    line: 1,
+    message: unknown_controller("c"),
+  }
 }
 
 test "a scenario needs one run line and a flow" {

@@ -49,7 +49,7 @@ type Plain {
 fn Plain.new(scenario: Scenario) -> Plain {
   Plain {
     scenario,
-    senders: scenario.flows.map(flow => PlainSender(flow.controller)),
+    senders: scenario.flows.map(flow => PlainSender(scenario.controllers[flow.controller].base)),
     link_rngs: List.filled_by(scenario.links.size, link => scenario.link_rng(link)),
     flow_rngs: List.filled_by(scenario.flows.size, flow => scenario.flow_rng(flow)),
     links: scenario.links.map(_ => PlainLink {}),
@@ -219,7 +219,7 @@ fn LinkChoice.to_spec(self) -> LinkSpec {
 fn FlowChoice.to_spec(self) -> FlowSpec {
   FlowSpec {
     name: "f",
-    controller: @controller,
+    controller: Int(@controller),
     path: paths[@path],
     packet: [1000, 500, 1500, 999][@packet],
     return_delay: [5, 0, 10, 80][@delay] * millisecond,

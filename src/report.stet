@@ -3,7 +3,7 @@ import unicode
 import ./average_share { AverageShare, Averages, Demand }
 import ./figures
 import ./meters { FlowMeter, Ledger, LinkMeter, Meters }
-import ./scenario { ControllerKind, LinkSpec, Scenario }
+import ./scenario { LinkSpec, Scenario }
 import ./simulation { Simulation }
 import ./units { Time }
 
@@ -40,17 +40,18 @@ fn flow_table(scenario: Scenario, meters: [FlowMeter], demand: Demand, shares: A
   ]
 
   for index, flow in scenario.flows {
+    controller = scenario.controllers[flow.controller].name
     meter = meters[index]
     share = shares.flows[index]
     fair_rate = share.rate() else {
-      rows.push([flow.name, flow.controller.name, "(not on)"])
+      rows.push([flow.name, controller, "(not on)"])
       continue
     }
 
     rate = units.rate_of(meter.delivered * flow.packet, share.time_on)
     rows.push([
       flow.name,
-      flow.controller.name,
+      controller,
       demand.bottlenecks(index, shares).map(link => scenario.links[link].name).join(","),
       figures.rate(rate),
       figures.rate(fair_rate),
@@ -63,6 +64,8 @@ fn flow_table(scenario: Scenario, meters: [FlowMeter], demand: Demand, shares: A
   unicode.format_table(rows, [:left, :left, :left, :right, :right, :right, :right, :right])
 }
 
+type Total { flows: Int = 0, bytes: i128 = 0, share: i128 = 0 }
+
 // Adds up the flows of each controller. The totals are averaged over the whole span.
 fn controller_table(
   scenario: Scenario,
@@ -70,22 +73,23 @@ fn controller_table(
   shares: [AverageShare],
   span: Time,
 ) -> Text {
-  var rows: List<List<Text>> = [["controller", "flows", "total rate", "fair share", "of fair"]]
-  for kind in ControllerKind.all {
-    var flow_count = 0, bytes = i128(0), share_total = i128(0)
-    for index, flow in scenario.flows {
-      if flow.controller != kind or shares[index].time_on == 0 { continue }
-      flow_count += 1
-      bytes += meters[index].delivered * flow.packet
-      share_total += shares[index].total
-    }
+  var totals = scenario.controllers.map(_ => Total {})
+  for index, flow in scenario.flows {
+    if shares[index].time_on == 0 { continue }
+    edit total = totals[flow.controller]
+    total.flows += 1
+    total.bytes += meters[index].delivered * flow.packet
+    total.share += shares[index].total
+  }
 
-    if flow_count == 0 { continue }
-    rate = units.rate_of(bytes, span)
-    fair_rate = share_total / span
+  var rows: List<List<Text>> = [["controller", "flows", "total rate", "fair share", "of fair"]]
+  for index, total in totals {
+    if total.flows == 0 { continue }
+    rate = units.rate_of(total.bytes, span)
+    fair_rate = total.share / span
     rows.push([
-      kind.name,
-      "{flow_count}",
+      scenario.controllers[index].name,
+      "{total.flows}",
       figures.rate(rate),
       figures.rate(fair_rate),
       figures.percent(rate, fair_rate),

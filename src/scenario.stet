@@ -6,6 +6,7 @@ pub data Scenario {
   duration: Time,
   warmup: Time,
   seed: Int,
+  controllers: List<ControllerSpec> = built_in_controllers(),  // Then come any that it defines.
   links: List<LinkSpec>,
   flows: List<FlowSpec>,
 } where warmup < duration
@@ -23,9 +24,15 @@ pub fn Scenario.crossing_time(self, flow: Size, link: Size) -> Int {
 
 pub data LinkSpec { name: Text, rate: Rate, delay: Time, queue: QueueSize, loss: Chance }
 
+pub data ControllerSpec { name: Text, base: ControllerKind }
+
+pub fn built_in_controllers() -> List<ControllerSpec> {
+  ControllerKind.all.map(base => ControllerSpec { name: base.name, base })
+}
+
 pub data FlowSpec {
   name: Text,
-  controller: ControllerKind,
+  controller: Size,  // As a position in the scenario's list.
   path: Route,
   packet: PacketSize,
   return_delay: Time,  // How long an acknowledgment takes to get back to the sender.

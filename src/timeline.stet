@@ -72,7 +72,7 @@ fn rows(scenario: Scenario, interval: Interval) -> Text {
     flow = scenario.flows[interval.flows[position]]
     meter = interval.meters[position]
 
-    text.add("{seconds},{flow.name},{flow.controller.name},")
+    text.add("{seconds},{flow.name},{scenario.controllers[flow.controller].name},")
     add_number(units.rate_of(meter.delivered * flow.packet, share.time_on), edit text)
     text.add(",{fair_rate},")
     if meter.delivered > 0 {

@@ -15,7 +15,8 @@ fn plain_timeline(scenario: Scenario, interval: Time) -> Text {
       (flow, meter) = (scenario.flows[index], meters[index])
       rate = units.rate_of(meter.delivered * flow.packet, share.time_on)
       delay = if meter.delivered == 0 { "" } else { "{meter.total_wait / meter.delivered / 1000}" }
-      text.add("{figures.seconds(end)},{flow.name},{flow.controller.name},{rate},{fair_rate},")
+      controller = scenario.controllers[flow.controller].name
+      text.add("{figures.seconds(end)},{flow.name},{controller},{rate},{fair_rate},")
       text.add("{delay},{meter.dropped},{meter.window}\n")
     }
   }
