@@ -3,7 +3,8 @@
 // window, twice what the model says the path holds, is only a backstop. A loss doesn't slow it.
 //
 // A rate is kept as the gap between packets, in picoseconds, so a higher rate is a smaller number.
-import ./feedback { Feedback, Routine, Skipped, Window, initial_window }
+import ./feedback { Feedback, Routine, Skipped, Window }
+import ./tuning { ControllerKind, Tuning }
 import ./units { Time, max_time, millisecond, second }
 
 // Gains are in eighths.
@@ -17,7 +18,7 @@ const rate_memory = 10  // Round trips.
 const rtt_memory = 10 * second
 const flat_rounds_to_end_startup = 3
 const rtt_probe_time = 200 * millisecond
-const smallest_window = 4
+const smallest_window = ControllerKind.bandwidth.floor
 
 type Mode =
   | startup                              // Doubles the rate each round trip, until it stops rising.
@@ -27,8 +28,9 @@ type Mode =
   | probe_rtt(until: Int, packet: Size)  // Stays there until that time and that acknowledgment.
 
 pub type Bbr {
+  pub readonly tuning: Tuning,
   mode: Mode = :startup,
-  allowance: Window = initial_window,
+  allowance: Window,
   pub readonly pacing_gap: Int = 0,  // The first window isn't paced, since nothing is known yet.
 
   round: Size = 0,
@@ -63,7 +65,7 @@ pub spec fn Bbr.is_settled(self) -> Bool {
   }
 }
 
-pub fn Bbr.new() -> Bbr { Bbr {} }
+pub fn Bbr.new(tuning: Tuning) -> Bbr { Bbr { tuning, allowance: tuning.first_window } }
 
 pub fn Bbr.window(self) -> Window {
   if @is_probing_rtt() { smallest_window } else { @allowance }
@@ -103,7 +105,7 @@ pub fn Bbr.routine(self) -> Routine {
       if @best_gap * unit_gain / startup_gain < @pacing_gap { return Routine {} }
       Routine {
         ..steady,
-        ceiling: if @round <= 1 { Int.max_value() } else { max(@target(), @allowance) },
+        ceiling: if @round <= 1 { @tuning.max_window } else { max(@target(), @allowance) },
       }
     }
     :drain => Routine { ..steady, least_in_flight: @path_packets + 1 }
@@ -121,7 +123,7 @@ pub fn Bbr.round_gap(self) -> Time { @round_gaps[@round % rate_memory] }
 // Whether `routine` is right for this controller, once routine has brought it to `window`.
 pub spec fn Bbr.allows(self, routine: Routine, window: Int) -> Bool {
   gain = if @mode is :cruise(_, _) { cruise_window_gain } else { startup_gain }
-  target = max(@path_packets * gain / unit_gain, smallest_window)
+  target = min(max(@path_packets * gain / unit_gain, smallest_window), @tuning.max_window)
   is_draining = routine.least_in_flight > @path_packets
   @is_settled()
     and routine.end_number <= @round_end
@@ -130,7 +132,7 @@ pub spec fn Bbr.allows(self, routine: Routine, window: Int) -> Bool {
     and routine.least_gap == @best_gap
     and match @mode {
       :startup => @pacing_gap <= @best_gap * unit_gain / startup_gain
-        and routine.ceiling == if @round <= 1 { Int.max_value() } else { max(target, window) }
+        and routine.ceiling == if @round <= 1 { @tuning.max_window } else { max(target, window) }
       :drain => routine.ceiling == target and is_draining
       :cruise(phase, since) => routine.ceiling == target
         and routine.until <= since + @min_rtt
@@ -222,7 +224,7 @@ fn start_cruise(ack: Feedback) -> Mode {
 
 fn Bbr.target(self) -> Window {
   gain = if @mode is :cruise(_, _) { cruise_window_gain } else { startup_gain }
-  max(@path_packets * gain / unit_gain, smallest_window)
+  min(max(@path_packets * gain / unit_gain, smallest_window), @tuning.max_window)
 }
 
 fn Bbr.set_allowance(edit self) {
@@ -232,7 +234,7 @@ fn Bbr.set_allowance(edit self) {
   if @has_found_rate() {
     @allowance = min(@allowance + 1, target)
   } else if @allowance < target or @round <= 1 {
-    @allowance += 1
+    @allowance = @tuning.grown(@allowance)
   }
 }
 
@@ -246,6 +248,6 @@ fn Bbr.set_pacing(edit self, is_first_ack: Bool) {
 
   // The first rates that are measured are far too low, since the first window is still arriving.
   // So the startup begins from that window's own rate, and never slows down.
-  gap = (if is_first_ack { @min_rtt / initial_window } else { @best_gap }) * unit_gain / gain
+  gap = (if is_first_ack { @min_rtt / @tuning.first_window } else { @best_gap }) * unit_gain / gain
   if is_first_ack or @has_found_rate() or gap < @pacing_gap { @pacing_gap = gap }
 }

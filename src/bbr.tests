@@ -1,7 +1,9 @@
 import ./feedback { Delivery }
 
+const usual = Tuning(:bandwidth)
+
 // A path that acknowledges one packet at a time, with the round trip and the rate that a test sets.
-type Trial { bbr: Bbr = Bbr {}, now: Time = 0, number: Size = 0 }
+type Trial { bbr: Bbr = Bbr(usual), now: Time = 0, number: Size = 0 }
 
 // Acknowledges the first packet of the next round, and returns the pacing gap in microseconds.
 fn Trial.round(edit self, packets: Size, rtt_ms: Int = 48, in_flight: Size = 100) -> Int {
@@ -15,8 +17,8 @@ fn Trial.round(edit self, packets: Size, rtt_ms: Int = 48, in_flight: Size = 100
 }
 
 // The path delivers a packet each millisecond, and holds 48.
-fn cruising() -> Trial {
-  var trial = Trial {}
+fn cruising(tuning: Tuning = usual) -> Trial {
+  var trial = Trial { bbr: Bbr(tuning) }
   for _ in 0..5 { _ = trial.round(48, in_flight: 48) }
   expect trial.bbr.mode is :cruise(_, _)
   trial
@@ -76,4 +78,18 @@ test "nothing is routine while the first pace is below the model's" {
   var trial = Trial {}
   _ = trial.round(packets)
   expect (trial.bbr.routine().end_number > 0) == is_routine
+}
+
+test "the first pace is that of first-window" {
+  var trial = Trial { bbr: Bbr(Tuning { ..usual, first_window: 4 }) }
+  expect trial.bbr.window() == 4
+  expect trial.round(1, rtt_ms: 92) == 8000  // 23/8 of four packets in 92 ms.
+}
+
+test "the window stops at max-window, from the first round on" {
+  var trial = Trial { bbr: Bbr(Tuning { ..usual, max_window: 10 }) }
+  for _ in 0..50 {
+    _ = trial.round(48, in_flight: 10)
+    expect trial.bbr.window() == 10
+  }
 }

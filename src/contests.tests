@@ -1,6 +1,6 @@
 // Whole runs, held against what is known of these controllers from theory and from real networks.
 import ./parser
-import ./scenario { ControllerKind }
+import ./tuning { ControllerKind }
 import ./simulation { Simulation }
 import ./units { microsecond }
 

@@ -2,19 +2,19 @@
 import ./bbr { Bbr }
 import ./feedback { Feedback, Routine, Skipped, Window }
 import ./reno { Reno }
-import ./scenario { ControllerKind }
+import ./tuning { ControllerKind, Tuning }
 import ./vegas { Vegas }
 import ./units { Time }
 
 pub type Controller = loss(Reno) | delay(Vegas) | bandwidth(Bbr)
 
-pub fn Controller.new(kind: ControllerKind) -> Controller {
-  claim result.kind() == kind and result.is_sound()
+pub fn Controller.new(tuning: Tuning) -> Controller {
+  claim result.tuning() == tuning and result.is_sound()
 
-  match kind {
-    :loss => :loss(Reno())
-    :delay => :delay(Vegas())
-    :bandwidth => :bandwidth(Bbr())
+  match tuning.base {
+    :loss => :loss(Reno(tuning))
+    :delay => :delay(Vegas(tuning))
+    :bandwidth => :bandwidth(Bbr(tuning))
   }
 }
 
@@ -23,6 +23,14 @@ pub spec fn Controller.kind(self) -> ControllerKind {
     :loss(_) => :loss
     :delay(_) => :delay
     :bandwidth(_) => :bandwidth
+  }
+}
+
+pub spec fn Controller.tuning(self) -> Tuning {
+  match self {
+    :loss(reno) => reno.tuning
+    :delay(vegas) => vegas.tuning
+    :bandwidth(bbr) => bbr.tuning
   }
 }
 

@@ -1,8 +1,7 @@
-// What every controller is told, and the windows that they all start from.
+// What every controller is told.
 import ./units { Time, max_time }
 
 // Windows count packets. All of a flow's packets have one size.
-pub const initial_window = 10
 pub const min_window = 2
 
 pub type Window = Int where it >= min_window

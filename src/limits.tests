@@ -1,7 +1,7 @@
 // Scenarios at the ends of every range, where the arithmetic would overflow if it could.
 import ./parser
 import ./report
-import ./scenario { ControllerKind }
+import ./tuning { ControllerKind }
 import ./timeline
 
 // Each rate has a run that's short enough for a test, and the largest queue that it allows.

@@ -1,5 +1,6 @@
 // Reads a scenario's text, whose format README.md describes.
-import ./scenario { ControllerKind, ControllerSpec, FlowSpec, LinkSpec, Scenario, is_valid_path }
+import ./scenario { ControllerSpec, FlowSpec, LinkSpec, Scenario, is_valid_path }
+import ./tuning { ControllerKind, Tuning, most_packets }
 import ./units { Chance, Kind, PacketSize, QueueSize, Rate, Time }
 
 const byte_order_mark = "\u{feff}"
@@ -80,12 +81,27 @@ fn Draft.add_run(edit self, words: [Str]) {
 
 fn Draft.add_controller(edit self, name: Str, words: [Str]) {
   check_name(name, is_taken: @controller_positions.has(name))
-  base_name = Fields(words, ["base"]).text("base")
+  tuning = read_tuning(Fields(words, ["base", "first-window", "max-window"]))
+  @controller_positions[name] = @controllers.size
+  @controllers.push(ControllerSpec { name, tuning })
+}
+
+fn read_tuning(fields: Fields) -> Tuning {
+  base_name = fields.text("base")
   base = ControllerKind.from_name(base_name)
     else fail Mistake { message: "base must be one of: {base_names()}, but found \"{base_name}\"" }
 
-  @controller_positions[name] = @controllers.size
-  @controllers.push(ControllerSpec { name, base })
+  usual = Tuning(base)
+  max_window = fields.packets("max-window", least: base.floor) else usual.max_window
+  first_window =
+    fields.packets("first-window", least: base.floor) else min(usual.first_window, max_window)
+  if first_window > max_window {
+    fail Mistake {
+      message: "first-window is {first_window}, which is above max-window, {max_window}",
+    }
+  }
+
+  Tuning { base, first_window, max_window }
 }
 
 fn base_names() -> Text { ControllerKind.all.map(kind => kind.name).join(", ") }
@@ -219,6 +235,15 @@ fn Fields.whole_number(self, key: Str, fallback: Int) -> Int {
   if not @values.has(key) { return fallback }
   @text(key).to_int()
     else fail Mistake { message: "{key} must be a whole number of at most 64 bits" }
+}
+
+fn Fields.packets(self, key: Str, least: Int) -> Int? {
+  text = try @values.get(key)
+  if units.parse_decimal(text, places: 0) is some(count) and least <= count <= most_packets {
+    return count
+  }
+
+  fail Mistake { message: "{key} must be a whole number from {least} to {most_packets}" }
 }
 
 fn bad_value(key: Str, kind: Kind) -> Mistake {

@@ -113,6 +113,29 @@ test "a controller can't be used before its line" {
   }
 }
 
+fn tuning_of(fields: Str) -> Tuning {
+  parse("{sample}\ncontroller c {fields}").controllers[3].tuning
+}
+
+test "a window's settings go from the floor to a million" {
+  (base, floor) = each(("loss", 2), ("delay", 2), ("bandwidth", 4))
+  window = each(floor, 1_000_000)
+  tuning = tuning_of("base={base} first-window={window} max-window={window}")
+  expect (tuning.first_window, tuning.max_window) == (window, window)
+
+  key = each("first-window", "max-window")
+  expect complaint(
+    "controller c base={base} {key}={each("{floor - 1}", "1000001", "4.5", "none", "")}"
+  ) == "{key} must be a whole number from {floor} to 1000000"
+}
+
+test "first-window is 10 or max-window if that's less, and can't be set above it" {
+  expect [9, 10, 11].map(most => tuning_of("base=loss max-window={most}").first_window)
+    == [9, 10, 10]
+  expect complaint("controller c base=loss first-window=8 max-window=7")
+    == "first-window is 8, which is above max-window, 7"
+}
+
 test "a scenario needs one run line and a flow" {
   expect parse("") fails Invalid { line: none, message: "the scenario has no run line" }
   expect parse("run duration=1s") fails Invalid { line: none, message: "the scenario has no flows" }

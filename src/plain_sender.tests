@@ -1,7 +1,7 @@
 // A plain sender, which tells its controller of every acknowledgment.
 import ./controller { Controller }
 import ./feedback { Delivery, Feedback, Window }
-import ./scenario { ControllerKind }
+import ./tuning { Tuning }
 import ./units { Time }
 
 const first_probe_timeout = units.second
@@ -25,8 +25,8 @@ pub type PlainSender {
   probe_timeout: Int = first_probe_timeout,
 }
 
-pub fn PlainSender.new(kind: ControllerKind) -> PlainSender {
-  PlainSender { controller: Controller(kind) }
+pub fn PlainSender.new(tuning: Tuning) -> PlainSender {
+  PlainSender { controller: Controller(tuning) }
 }
 
 pub fn PlainSender.window(self) -> Window { @controller.window() }

@@ -8,8 +8,9 @@ import ./meters { FlowMeter, Ledger, LinkMeter, Meters }
 import ./parser
 import ./plain_sender { PlainSender }
 import ./report
-import ./scenario { ControllerKind, FlowSpec, LinkSpec, Scenario }
+import ./scenario { FlowSpec, LinkSpec, Scenario }
 import ./simulation { Simulation }
+import ./tuning { ControllerKind }
 import ./units { millisecond, second }
 
 type Parcel { flow: Size, number: Size, size: Int, sent_at: Int, step: Size = 0, waited: Int = 0 }
@@ -49,7 +50,7 @@ type Plain {
 fn Plain.new(scenario: Scenario) -> Plain {
   Plain {
     scenario,
-    senders: scenario.flows.map(flow => PlainSender(scenario.controllers[flow.controller].base)),
+    senders: scenario.flows.map(flow => PlainSender(scenario.controllers[flow.controller].tuning)),
     link_rngs: List.filled_by(scenario.links.size, link => scenario.link_rng(link)),
     flow_rngs: List.filled_by(scenario.flows.size, flow => scenario.flow_rng(flow)),
     links: scenario.links.map(_ => PlainLink {}),

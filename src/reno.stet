@@ -1,16 +1,18 @@
 // The loss-driven controller, after NewReno. Its window doubles each round trip until the first
 // loss. From then on it grows by one packet each round trip, and is halved on a loss.
-import ./feedback { Feedback, Routine, Skipped, Window, initial_window, min_window }
+import ./feedback { Feedback, Routine, Skipped, Window, min_window }
+import ./tuning { Tuning }
 
 pub type Reno {
-  pub readonly window: Window = initial_window,
+  pub readonly tuning: Tuning,
+  pub readonly window: Window,
   is_starting: Bool = true,
   credit: Size = 0,                   // Acknowledgments toward the next packet of growth.
   pub readonly flight_end: Size = 0,  // Packets below this number were sent before the last cut.
 }
   claim if @is_starting { @credit == 0 }
 
-pub fn Reno.new() -> Reno { Reno {} }
+pub fn Reno.new(tuning: Tuning) -> Reno { Reno { tuning, window: tuning.first_window } }
 
 pub fn Reno.on_ack(edit self, ack: Feedback) {
   // The first loss from a flight halves the window, and nothing else shrinks it.
@@ -22,6 +24,7 @@ pub fn Reno.on_ack(edit self, ack: Feedback) {
 
   if ack.has_loss_from(@flight_end) {
     self = Reno {
+      tuning: @tuning,
       window: max(@window / 2, min_window),
       is_starting: false,
       flight_end: ack.sent_count,
@@ -34,7 +37,7 @@ pub fn Reno.on_ack(edit self, ack: Feedback) {
 fn Reno.grow(edit self) {
   @credit += 1
   if @is_starting or @credit >= @window {
-    @window += 1
+    @window = @tuning.grown(@window)
     @credit = 0
   }
 }
@@ -47,7 +50,7 @@ pub fn Reno.routine(self, next: Size) -> Routine {
   if next < @flight_end {
     Routine { end_number: @flight_end, ceiling: @window }
   } else if @is_starting {
-    Routine { end_number: Int.max_value(), most_lost: 0, ceiling: Int.max_value() }
+    Routine { end_number: Int.max_value(), most_lost: 0, ceiling: @tuning.max_window }
   } else {
     Routine { end_number: next + @window - @credit - 1, most_lost: 0, ceiling: @window }
   }
@@ -61,7 +64,7 @@ pub spec fn Reno.allows(self, routine: Routine, skipped: Skipped) -> Bool {
   if first_skipped < @flight_end or routine.most_lost > 0 {
     is_level and skipped.last_number < routine.end_number <= @flight_end
   } else if @is_starting {
-    routine.ceiling == Int.max_value()
+    routine.ceiling == @tuning.max_window
   } else {
     credit = @credit + skipped.count
     is_level and routine.end_number - skipped.last_number <= skipped.window - credit
@@ -71,7 +74,8 @@ pub spec fn Reno.allows(self, routine: Routine, skipped: Skipped) -> Bool {
 // Whether catching up on what's `skipped` would make it the same as `informed`.
 pub spec fn Reno.trails(self, informed: Reno, skipped: Skipped) -> Bool {
   earns_credit = not @is_starting and skipped.last_number >= @flight_end
-  informed.window == skipped.window
+  informed.tuning == @tuning
+    and informed.window == skipped.window
     and informed.is_starting == @is_starting
     and informed.credit == @credit + if earns_credit { skipped.count } else { 0 }
     and informed.flight_end == @flight_end

@@ -1,5 +1,7 @@
 import ./feedback { Delivery }
 
+const usual = Tuning(:loss)
+
 fn Reno.acknowledge(edit self, number: Size, sent_count: Size, lost: Size = 0) -> Int {
   @on_ack(Feedback {
     now: 1,
@@ -14,12 +16,12 @@ fn Reno.acknowledge(edit self, number: Size, sent_count: Size, lost: Size = 0) -
 }
 
 test "the window doubles in the first round trip" {
-  var reno = Reno()
+  var reno = Reno(usual)
   for number in 0..10 { expect reno.acknowledge(number, 100) == 11 + number }
 }
 
 test "several losses from one flight make one cut, and one from the next makes another" {
-  var reno = Reno { window: 40 }
+  var reno = Reno { tuning: usual, window: 40 }
   expect reno.acknowledge(1, 40, lost: 1) == 20
   expect reno.acknowledge(10, 40, lost: 8) == 20
   expect reno.acknowledge(40, 60, lost: 29) == 20  // Packet 39 was the last of the first flight.
@@ -27,13 +29,13 @@ test "several losses from one flight make one cut, and one from the next makes a
 }
 
 test "a run of losses that reaches into the next flight makes a cut" {
-  var reno = Reno { window: 40 }
+  var reno = Reno { tuning: usual, window: 40 }
   expect reno.acknowledge(1, 40, lost: 1) == 20
   expect reno.acknowledge(41, 60, lost: 39) == 10
 }
 
 test "after a cut, the window holds for that flight and then grows by one each round trip" {
-  var reno = Reno()
+  var reno = Reno(usual)
   expect reno.acknowledge(1, 10, lost: 1) == 5
   for number in 2..14 { expect reno.acknowledge(number, 100) == 5 }
   for number in 14..20 { expect reno.acknowledge(number, 100) == 6 }
@@ -41,7 +43,15 @@ test "after a cut, the window holds for that flight and then grows by one each r
 }
 
 test "the window never falls below two packets" {
-  var reno = Reno { window: 3 }
+  var reno = Reno { tuning: usual, window: 3 }
   expect reno.acknowledge(1, 3, lost: 1) == 2
   expect reno.acknowledge(4, 5, lost: 1) == 2
+}
+
+test "the window starts at first-window, stops at max-window, and is cut from there" {
+  var reno = Reno(Tuning { ..usual, first_window: 4, max_window: 6 })
+  for number in 0..20 { expect reno.acknowledge(number, 30) == min(5 + number, 6) }
+  expect reno.acknowledge(21, 30, lost: 1) == 3
+  for number in 30..99 { expect reno.acknowledge(number, 100) <= 6 }
+  expect reno.window == 6
 }

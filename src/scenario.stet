@@ -1,5 +1,6 @@
 // What the user asks to have simulated.
 import random { Rng }
+import ./tuning { ControllerKind, Tuning }
 import ./units { Chance, PacketSize, QueueSize, Rate, Time }
 
 pub data Scenario {
@@ -24,10 +25,10 @@ pub fn Scenario.crossing_time(self, flow: Size, link: Size) -> Int {
 
 pub data LinkSpec { name: Text, rate: Rate, delay: Time, queue: QueueSize, loss: Chance }
 
-pub data ControllerSpec { name: Text, base: ControllerKind }
+pub data ControllerSpec { name: Text, tuning: Tuning }
 
 pub fn built_in_controllers() -> List<ControllerSpec> {
-  ControllerKind.all.map(base => ControllerSpec { name: base.name, base })
+  ControllerKind.all.map(base => ControllerSpec { name: base.name, tuning: Tuning(base) })
 }
 
 pub data FlowSpec {
@@ -54,5 +55,3 @@ pub spec fn is_valid_path(path: [Size], link_count: Int) -> Bool {
 pub spec fn Scenario.has_valid_paths(self) -> Bool {
   every flow in @flows { is_valid_path(flow.path, @links.size) }
 }
-
-pub type ControllerKind = loss | delay | bandwidth

@@ -6,7 +6,7 @@
 import ./controller { Controller, skipping_is_as_good_as_telling }
 import ./feedback { Delivery, Feedback, Routine, Skipped, Window }
 import ./ring { Ring }
-import ./scenario { ControllerKind }
+import ./tuning { Tuning }
 import ./units { Time, max_time }
 
 const first_probe_timeout = units.second
@@ -82,11 +82,11 @@ pub spec fn Sender.shows_loss_from(self, acks: [Ack], first: Int) -> Bool {
   any index, ack in acks { ack.number > max(first, @oldest_after(acks[..index])) }
 }
 
-pub fn Sender.new(kind: ControllerKind, start: Time = 0) -> Sender {
-  claim result.is_loss_driven() == (kind == :loss) and result.flight_end() == 0
+pub fn Sender.new(tuning: Tuning, start: Time = 0) -> Sender {
+  claim result.is_loss_driven() == (tuning.base == :loss) and result.flight_end() == 0
   claim result.sent_count() == 0 and result.informed == result.controller
 
-  fresh = Controller(kind)
+  fresh = Controller(tuning)
   Sender {
     controller: fresh,
     quiet_since: start,

@@ -1,5 +1,6 @@
 import random
 import ./plain_sender { PlainSender }
+import ./tuning { ControllerKind }
 import ./units { millisecond, second }
 
 // Sends all that may be sent, and returns the packets' numbers.
@@ -14,7 +15,7 @@ fn Sender.burst(edit self, now: Time) -> List<Size> {
 }
 
 test "a sender fills its window, and then waits for acknowledgments" {
-  var sender = Sender(:loss)
+  var sender = Sender(Tuning(:loss))
   expect sender.burst(0).size == 10
   expect sender.burst(50 * millisecond) == []
   sender.on_ack(100 * millisecond, 0)
@@ -22,7 +23,7 @@ test "a sender fills its window, and then waits for acknowledgments" {
 }
 
 test "a gap in the acknowledgments is a loss, and nothing is sent until the flight fits again" {
-  var sender = Sender(:loss)
+  var sender = Sender(Tuning(:loss))
   _ = sender.burst(0)
   sender.on_ack(100 * millisecond, 2)
   expect (sender.in_flight(), sender.window()) == (7, 5)
@@ -36,7 +37,7 @@ test "a gap in the acknowledgments is a loss, and nothing is sent until the flig
 }
 
 test "silence brings probes, ever further apart, and the answer to one makes one cut" {
-  var sender = Sender(:loss)
+  var sender = Sender(Tuning(:loss))
   _ = sender.burst(0)
   for index, seconds in [1, 3, 7] {
     expect sender.send(seconds * second - 1) is none
@@ -50,7 +51,7 @@ test "silence brings probes, ever further apart, and the answer to one makes one
 }
 
 test "a probe that wasn't needed cuts nothing" {
-  var sender = Sender(:loss)
+  var sender = Sender(Tuning(:loss))
   _ = sender.burst(0)
   expect sender.send(second) is not none
   for number in 0..=10 { sender.on_ack(2 * second, number) }
@@ -62,7 +63,7 @@ type Pause = Int where 0 <= it <= 3 * second
 type Gap = Int where 0 <= it <= 3
 
 test "in any history, new data fits in the window" (kind: ControllerKind, steps: List<Step>) {
-  var sender = Sender(kind), unanswered = List<Size>(), now = 0
+  var sender = Sender(Tuning(kind)), unanswered = List<Size>(), now = 0
   for step in steps {
     match step {
       :wait(pause) => now += pause
@@ -82,7 +83,7 @@ test "in any history, new data fits in the window" (kind: ControllerKind, steps:
 }
 
 test "time that the receiver held an acknowledgment isn't taken for a queue" {
-  var sender = Sender(:delay), now = 0
+  var sender = Sender(Tuning(:delay)), now = 0
   for held_for in [0, 0, 200 * millisecond] {
     numbers = sender.burst(now)
     now += 100 * millisecond + held_for
@@ -93,7 +94,7 @@ test "time that the receiver held an acknowledgment isn't taken for a queue" {
 }
 
 test "a silence between two routine acknowledgments brings a probe" {
-  var sender = Sender(:loss)
+  var sender = Sender(Tuning(:loss))
   sender.run([], 1)
   acks = [10, 11, 40].map(ms => ms * millisecond)
   sender.run(
@@ -106,7 +107,7 @@ test "a silence between two routine acknowledgments brings a probe" {
 }
 
 test "a paced sender spreads its packets, though its window has room" {
-  var sender = Sender(:bandwidth)
+  var sender = Sender(Tuning(:bandwidth))
   _ = sender.burst(0)
   for number in 0..10 { sender.on_ack(230 * millisecond, number) }
 
@@ -118,7 +119,7 @@ test "a paced sender spreads its packets, though its window has room" {
 
 // Half a minute on a path whose delay wanders, which takes each controller through all its phases.
 test "skipping routine acknowledgments changes nothing" (kind: ControllerKind, seed: Int) {
-  var sender = Sender(kind), plain = PlainSender(kind), rng = random.new(seed)
+  var sender = Sender(Tuning(kind)), plain = PlainSender(Tuning(kind)), rng = random.new(seed)
   var acks = Deque<Ack>(), free_at = 0, last_at = 0
   one_lost_in = [3, 50, 5000][rng.below(3)]
   jitter = [1, 5, 100][rng.below(3)] * millisecond

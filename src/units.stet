@@ -60,8 +60,19 @@ const numeric = ascii_set("0123456789.")
 // Reads a quantity such as 1.5ms. It has to be a whole number of the kind's smallest unit.
 fn parse(kind: Kind, text: Str) -> Int? {
   unit_start = text.bytes.skip(0, numeric)
-  places = try exponent(kind, text[unit_start..])
-  (whole, after_point) = text[..unit_start].cut('.')
+  scaled(text[..unit_start], try exponent(kind, text[unit_start..]))
+}
+
+// Reads a number that's written with at most so many decimal places, as a count of the last.
+pub fn parse_decimal(text: Str, places: Size) -> Int? {
+  (_, after_point) = text.cut('.')
+  if text.bytes.skip(0, numeric) < text.size or (after_point else "").size > places { return none }
+  scaled(text, places)
+}
+
+// Moves the point of a number so many places to the right, if that leaves it whole.
+fn scaled(number: Str, places: Size) -> Int? {
+  (whole, after_point) = number.cut('.')
   if whole.is_empty() or after_point == "" { return none }
 
   fraction = (after_point else "").pad_end(places, '0')

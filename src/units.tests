@@ -38,3 +38,11 @@ test "a packet's sending time is rounded up" {
   expect sending_time(1500, 12_000_000) == millisecond
   expect sending_time(125, 3000) == 333_333_333_334
 }
+
+test "a setting's number has at most so many decimal places" {
+  expect ["7", "07.2", "7.25"].map(text => parse_decimal(text, 2)) == [700, 720, 725]
+  expect parse_decimal(each("", ".5", "5.", "1.005", "1.500", "1..", "+1", "1e3", "1.é", "1%"), 2)
+    is none
+  expect parse_decimal("12", 0) == 12
+  expect parse_decimal(each("12.0", "99999999999999999999"), 0) is none
+}

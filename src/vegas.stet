@@ -1,6 +1,7 @@
 // The delay-driven controller, after Vegas. Once each round trip, it works out from the delay how
 // many of its packets are queued, and moves its window by one to keep that between two and four.
-import ./feedback { Feedback, Routine, Skipped, Window, initial_window, min_window }
+import ./feedback { Feedback, Routine, Skipped, Window, min_window }
+import ./tuning { Tuning }
 import ./units { Time, max_time }
 
 const fewest_queued = 2
@@ -11,7 +12,8 @@ const most_queued = 4
 type Phase = doubling | holding | steering
 
 pub type Vegas {
-  pub readonly window: Window = initial_window,
+  pub readonly tuning: Tuning,
+  pub readonly window: Window,
   phase: Phase = :holding,
   base_rtt: Time = max_time,  // The lowest ever seen, which is taken to have had no queue.
   round_rtt: Time = max_time,  // The lowest in this round, so that a burst isn't taken for a queue.
@@ -20,7 +22,7 @@ pub type Vegas {
 }
   claim @base_rtt <= @round_rtt
 
-pub fn Vegas.new() -> Vegas { Vegas {} }
+pub fn Vegas.new(tuning: Tuning) -> Vegas { Vegas { tuning, window: tuning.first_window } }
 
 pub fn Vegas.on_ack(edit self, ack: Feedback) {
   @base_rtt = min(@base_rtt, ack.rtt)
@@ -43,7 +45,7 @@ pub fn Vegas.on_ack(edit self, ack: Feedback) {
     @start_round(ack)
   }
 
-  if @phase is :doubling { @window += 1 }
+  if @phase is :doubling { @window = @tuning.grown(@window) }
 }
 
 pub fn Vegas.routine(self, next: Size) -> Routine {
@@ -52,7 +54,7 @@ pub fn Vegas.routine(self, next: Size) -> Routine {
   in_round = Routine {
     end_number: @round_end,
     least_rtt: @round_rtt,
-    ceiling: if @phase is :doubling { Int.max_value() } else { @window },
+    ceiling: if @phase is :doubling { @tuning.max_window } else { @window },
   }
 
   if next < @flight_end {
@@ -67,7 +69,7 @@ pub spec fn Vegas.allows(self, routine: Routine, skipped: Skipped) -> Bool {
   routine.end_number <= @round_end
     and (routine.most_lost == 0 or routine.end_number <= @flight_end)
     and routine.least_rtt >= @round_rtt
-    and routine.ceiling == if @phase is :doubling { Int.max_value() } else { skipped.window }
+    and routine.ceiling == if @phase is :doubling { @tuning.max_window } else { skipped.window }
 }
 
 // Whether catching up on what's `skipped` would make it the same as `informed`.
@@ -98,5 +100,9 @@ fn Vegas.end_hold(edit self, rtt: Time) {
 
 fn Vegas.steer(edit self) {
   queued = @queued_packets(@round_rtt)
-  if queued < fewest_queued { @window += 1 } else if queued > most_queued { @window -= 1 }
+  if queued < fewest_queued {
+    @window = @tuning.grown(@window)
+  } else if queued > most_queued {
+    @window -= 1
+  }
 }

@@ -1,6 +1,8 @@
 import ./feedback { Delivery }
 import ./units { millisecond }
 
+const usual = Tuning(:delay)
+
 fn Vegas.acknowledge(edit self, number: Size, rtt_ms: Int, lost: Size = 0) -> Int {
   rtt = rtt_ms * millisecond
   delivery = Delivery { packets: 1, span: rtt }
@@ -9,8 +11,8 @@ fn Vegas.acknowledge(edit self, number: Size, rtt_ms: Int, lost: Size = 0) -> In
 }
 
 // With a window of 20 and a round trip of 100 ms, each 5 ms of delay is one queued packet.
-fn settled(base_ms: Int) -> Vegas {
-  Vegas { window: 20, phase: :steering, base_rtt: base_ms * millisecond }
+fn settled(base_ms: Int, tuning: Tuning = usual) -> Vegas {
+  Vegas { tuning, window: 20, phase: :steering, base_rtt: base_ms * millisecond }
 }
 
 test "the window moves to keep two to four packets queued" {
@@ -29,7 +31,7 @@ test "it moves once each round, by the round's lowest delay" {
 }
 
 test "the start doubles in every other round, until a queue outlasts a hold" {
-  var vegas = Vegas { window: 39 }
+  var vegas = Vegas { tuning: usual, window: 39 }
   expect vegas.acknowledge(0, 100) == 40
   expect vegas.acknowledge(20, 100) == 40
   expect vegas.acknowledge(21, 200) == 40
@@ -42,4 +44,10 @@ test "a flight's losses take a quarter off, once" {
   expect vegas.acknowledge(1, 100, lost: 1) == 15
   expect vegas.acknowledge(20, 100, lost: 5) == 15
   expect vegas.acknowledge(22, 100, lost: 1) == 11
+}
+
+test "neither the doubling nor the steering goes beyond max-window" {
+  tuning = Tuning { ..usual, first_window: 19, max_window: 20 }
+  var vegas = each(Vegas(tuning), settled(100, tuning))
+  for number in 0..100 { expect vegas.acknowledge(number, 100) == 20 }
 }
