@@ -1,6 +1,8 @@
 // Reads a scenario's text, whose format README.md describes.
 import ./scenario { ControllerSpec, FlowSpec, LinkSpec, Scenario, is_valid_path }
-import ./tuning { ControllerKind, Tuning, most_packets }
+import ./tuning {
+  ControllerKind, Growth, GrowthAmount, Percentage, Tuning, hundredths, most_packets,
+}
 import ./units { Chance, Kind, PacketSize, QueueSize, Rate, Time }
 
 const byte_order_mark = "\u{feff}"
@@ -81,7 +83,7 @@ fn Draft.add_run(edit self, words: [Str]) {
 
 fn Draft.add_controller(edit self, name: Str, words: [Str]) {
   check_name(name, is_taken: @controller_positions.has(name))
-  tuning = read_tuning(Fields(words, ["base", "first-window", "max-window"]))
+  tuning = read_tuning(Fields(words, ["base", "first-window", "max-window", "cut", "growth"]))
   @controller_positions[name] = @controllers.size
   @controllers.push(ControllerSpec { name, tuning })
 }
@@ -90,6 +92,12 @@ fn read_tuning(fields: Fields) -> Tuning {
   base_name = fields.text("base")
   base = ControllerKind.from_name(base_name)
     else fail Mistake { message: "base must be one of: {base_names()}, but found \"{base_name}\"" }
+
+  for key, _ in fields.values {
+    if not applies(key, base) {
+      fail Mistake { message: "{key} doesn't apply to base={base.name}" }
+    }
+  }
 
   usual = Tuning(base)
   max_window = fields.packets("max-window", least: base.floor) else usual.max_window
@@ -101,7 +109,20 @@ fn read_tuning(fields: Fields) -> Tuning {
     }
   }
 
-  Tuning { base, first_window, max_window }
+  Tuning {
+    base,
+    first_window,
+    max_window,
+    cut: fields.percentage("cut", 0, 100) else usual.cut,
+    growth: fields.growth("growth") else usual.growth,
+  }
+}
+
+table applies(key: Str, base: ControllerKind) -> Bool {
+  "base" or "first-window" or "max-window" | _               => true
+  "cut"                                    | :loss or :delay => true
+  "growth"                                 | :loss           => true
+  _                                        | _               => false
 }
 
 fn base_names() -> Text { ControllerKind.all.map(kind => kind.name).join(", ") }
@@ -244,6 +265,29 @@ fn Fields.packets(self, key: Str, least: Int) -> Int? {
   }
 
   fail Mistake { message: "{key} must be a whole number from {least} to {most_packets}" }
+}
+
+const two_places = "with at most two decimal places"
+
+fn Fields.percentage(self, key: Str, least: Int, most: Int) -> Percentage? {
+  text = try @values.get(key)
+  if text.strip_suffix("%") is some(number)
+      and units.parse_decimal(number, places: 2) is some(amount)
+      and least * hundredths <= amount <= most * hundredths {
+    return amount
+  }
+
+  fail Mistake { message: "{key} must be a percentage from {least}% to {most}%, {two_places}" }
+}
+
+fn Fields.growth(self, key: Str) -> Growth? {
+  text = try @values.get(key)
+  if units.parse_decimal(text.trim_suffix("%"), places: 2) is some(number)
+      and GrowthAmount.of(number) is some(amount) {
+    return if text.ends_with("%") { :percent(amount) } else { :packets(amount) }
+  }
+
+  fail Mistake { message: "{key} must be from 0.01 to 100, or from 0.01% to 100%, {two_places}" }
 }
 
 fn bad_value(key: Str, kind: Kind) -> Mistake {

@@ -136,6 +136,27 @@ test "first-window is 10 or max-window if that's less, and can't be set above it
     == "first-window is 8, which is above max-window, 7"
 }
 
+test "a cut goes from 0% to 100%" {
+  expect ["0%", "12.34%", "100%"].map(cut => tuning_of("base=delay cut={cut}").cut else -1)
+    == [0, 1234, 10_000]
+  expect complaint(
+    "controller c base=loss cut={each("100.01%", "-1%", "0.001%", "30", "%", "5%%")}"
+  ) == "cut must be a percentage from 0% to 100%, with at most two decimal places"
+}
+
+test "growth is in packets or a percentage, from 0.01 to 100" {
+  (text, amount) = each(("0.01", 1), ("100", 10_000))
+  expect tuning_of("base=loss growth={text}").growth == :packets(amount)
+  expect tuning_of("base=loss growth={text}%").growth == :percent(amount)
+  expect complaint(
+    "controller c base=loss growth={each("0", "100.01", "0.015", "", "1%%", "0%", "100.01%")}"
+  ) == "growth must be from 0.01 to 100, or from 0.01% to 100%, with at most two decimal places"
+}
+
+test "a setting has to apply to its base" {
+  expect complaint("controller c base=delay growth=1") == "growth doesn't apply to base=delay"
+}
+
 test "a scenario needs one run line and a flow" {
   expect parse("") fails Invalid { line: none, message: "the scenario has no run line" }
   expect parse("run duration=1s") fails Invalid { line: none, message: "the scenario has no flows" }

@@ -1,6 +1,7 @@
 // The loss-driven controller, after NewReno. Its window doubles each round trip until the first
-// loss. From then on it grows by one packet each round trip, and is halved on a loss.
-import ./feedback { Feedback, Routine, Skipped, Window, min_window }
+// loss. From then on it's cut on a loss, and grows in between. Unless it's tuned otherwise, that's
+// by half, and by one packet each round trip.
+import ./feedback { Feedback, Routine, Skipped, Window }
 import ./tuning { Tuning }
 
 pub type Reno {
@@ -15,9 +16,9 @@ pub type Reno {
 pub fn Reno.new(tuning: Tuning) -> Reno { Reno { tuning, window: tuning.first_window } }
 
 pub fn Reno.on_ack(edit self, ack: Feedback) {
-  // The first loss from a flight halves the window, and nothing else shrinks it.
+  // The first loss from a flight cuts the window, and nothing else shrinks it.
   claim if ack.has_loss_from(old @flight_end) {
-    @window == max(old @window / 2, 2) and @flight_end == ack.sent_count
+    @window == @tuning.after_cut(old @window) and @flight_end == ack.sent_count
   } else {
     old @window <= @window <= old @window + 1 and @flight_end == old @flight_end
   }
@@ -25,7 +26,7 @@ pub fn Reno.on_ack(edit self, ack: Feedback) {
   if ack.has_loss_from(@flight_end) {
     self = Reno {
       tuning: @tuning,
-      window: max(@window / 2, min_window),
+      window: @tuning.after_cut(@window),
       is_starting: false,
       flight_end: ack.sent_count,
     }
@@ -36,7 +37,7 @@ pub fn Reno.on_ack(edit self, ack: Feedback) {
 
 fn Reno.grow(edit self) {
   @credit += 1
-  if @is_starting or @credit >= @window {
+  if @is_starting or @credit >= @tuning.acks_to_grow(@window) {
     @window = @tuning.grown(@window)
     @credit = 0
   }
@@ -52,7 +53,8 @@ pub fn Reno.routine(self, next: Size) -> Routine {
   } else if @is_starting {
     Routine { end_number: Int.max_value(), most_lost: 0, ceiling: @tuning.max_window }
   } else {
-    Routine { end_number: next + @window - @credit - 1, most_lost: 0, ceiling: @window }
+    to_go = @tuning.acks_to_grow(@window) - @credit
+    Routine { end_number: next + to_go - 1, most_lost: 0, ceiling: @window }
   }
 }
 
@@ -66,8 +68,8 @@ pub spec fn Reno.allows(self, routine: Routine, skipped: Skipped) -> Bool {
   } else if @is_starting {
     routine.ceiling == @tuning.max_window
   } else {
-    credit = @credit + skipped.count
-    is_level and routine.end_number - skipped.last_number <= skipped.window - credit
+    to_go = @tuning.acks_to_grow(skipped.window) - (@credit + skipped.count)
+    is_level and routine.end_number - skipped.last_number <= to_go
   }
 }
 

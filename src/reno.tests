@@ -1,4 +1,5 @@
 import ./feedback { Delivery }
+import ./tuning { Growth }
 
 const usual = Tuning(:loss)
 
@@ -54,4 +55,29 @@ test "the window starts at first-window, stops at max-window, and is cut from th
   expect reno.acknowledge(21, 30, lost: 1) == 3
   for number in 30..99 { expect reno.acknowledge(number, 100) <= 6 }
   expect reno.window == 6
+}
+
+test "a cut is rounded down, and leaves at least the floor" {
+  (cut, window) = each((0, 41), (1, 40), (1250, 35), (3000, 28), (9999, 2), (10_000, 2))
+  var reno = Reno { tuning: Tuning { ..usual, cut }, window: 41 }
+  expect reno.acknowledge(1, 41, lost: 1) == window
+
+  // Whatever its size, it ends the doubling, and is the only one for its flight.
+  expect reno.acknowledge(40, 50, lost: 1) == window and reno.acknowledge(41, 50) == window
+}
+
+test "a packet is added when the count reaches the exact quotient, and the count starts again" {
+  (growth, acks) = each(
+    (Growth.packets(300), [4, 4, 4, 5]),
+    (Growth.packets(53), [19, 21, 23, 25]),
+    (Growth.packets(10_000), [1, 1, 1, 1]),
+    (Growth.percent(300), [34, 34, 34, 34]),
+    (Growth.percent(10_000), [1, 1, 1, 1]),
+  )
+
+  var reno = Reno { tuning: Tuning { ..usual, growth }, window: 10, is_starting: false }
+  for added, count in acks {
+    for _ in 1..count { expect reno.acknowledge(0, 1) == 10 + added }
+    expect reno.acknowledge(0, 1) == 11 + added
+  }
 }

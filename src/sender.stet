@@ -71,7 +71,7 @@ pub spec fn Sender.cuts_at_most_once(self, before: Sender) -> Bool {
   @controller.kind() == before.controller.kind()
     and if @has_cut(before) {
       before.flight_end() < before.sent_count() <= @flight_end()
-        and @window() >= before.window() / 2
+        and @window() >= @controller.tuning().after_cut(before.window())
     } else {
       not @is_loss_driven() or @window() >= before.window()
     }
@@ -206,10 +206,11 @@ pub fn Sender.on_ack(edit self, now: Time, number: Size, held_for: Time = 0) {
   // Every packet after this one is still in flight.
   claim @sent_count() == (old self).sent_count() and @in_flight() == @sent_count() - (number + 1)
 
-  // The first loss from a flight halves a loss-driven window, and nothing else shrinks it.
+  // The first loss from a flight cuts a loss-driven window, and nothing else shrinks it.
   claim if @is_loss_driven() {
     if number > max((old self).oldest(), (old self).flight_end()) {
-      @window() == max((old self).window() / 2, 2) and @flight_end() == @sent_count()
+      @window() == @controller.tuning().after_cut((old self).window())
+        and @flight_end() == @sent_count()
     } else {
       not @has_cut(old self)
     }

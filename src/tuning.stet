@@ -1,12 +1,21 @@
 // The constants of a controller, which a scenario's settings can replace.
 import ./feedback { Window, min_window }
 
-// The built-in controllers, and the window that each never falls below.
-pub table ControllerKind | floor: Window {
-  loss                   | min_window
-  delay                  | min_window
-  bandwidth              | 4
+// A setting may have two decimal places, so it's kept in hundredths: of a packet, or of a percent.
+pub const hundredths = 100
+pub const whole = 100 * hundredths
+pub type Percentage = Int where 0 <= it <= whole
+
+// The built-in controllers, the window that each never falls below, and what a loss takes off.
+pub table ControllerKind | floor: Window | cut: Percentage? {
+  loss                   | min_window    | whole / 2
+  delay                  | min_window    | whole / 4
+  bandwidth              | 4             | none
 }
+
+// What a window gains in each round trip.
+pub type Growth = packets(GrowthAmount) | percent(GrowthAmount)
+pub type GrowthAmount = Int where 1 <= it <= 100 * hundredths
 
 // The most packets that a setting can give.
 pub const most_packets = 1_000_000
@@ -18,14 +27,30 @@ pub data Tuning {
   base: ControllerKind,
   first_window: Window = 10,
   max_window: Window = no_max_window,
+  cut: Percentage?,
+  growth: Growth = :packets(hundredths),
 } where base.floor <= first_window <= max_window
 
 // The tuning of a built-in controller.
-pub fn Tuning.new(base: ControllerKind) -> Tuning { Tuning { base } }
+pub fn Tuning.new(base: ControllerKind) -> Tuning { Tuning { base, cut: base.cut } }
 
 pub spec fn Tuning.permits(self, window: Int) -> Bool { @base.floor <= window <= @max_window }
 
 // The window with one more packet, if it may have one.
 pub fn Tuning.grown(self, window: Window) -> Window {
   if window < @max_window { window + 1 } else { window }
+}
+
+// What a loss leaves of a window.
+pub fn Tuning.after_cut(self, window: Window) -> Window {
+  cut = @cut else panic("a controller with no cut doesn't react to loss")
+  max(window * (whole - cut) / whole, @base.floor)
+}
+
+// How many acknowledgments earn a window its next packet, once the doubling is over.
+pub fn Tuning.acks_to_grow(self, window: Window) -> Int {
+  match @growth {
+    :packets(amount) => (window * hundredths).ceil_div(amount)
+    :percent(amount) => whole.ceil_div(amount)
+  }
 }

@@ -1,6 +1,6 @@
 // The delay-driven controller, after Vegas. Once each round trip, it works out from the delay how
 // many of its packets are queued, and moves its window by one to keep that between two and four.
-import ./feedback { Feedback, Routine, Skipped, Window, min_window }
+import ./feedback { Feedback, Routine, Skipped, Window }
 import ./tuning { Tuning }
 import ./units { Time, max_time }
 
@@ -28,7 +28,7 @@ pub fn Vegas.on_ack(edit self, ack: Feedback) {
   @base_rtt = min(@base_rtt, ack.rtt)
   @round_rtt = min(@round_rtt, ack.rtt)
   if ack.has_loss_from(@flight_end) {
-    @window = max(@window * 3 / 4, min_window)
+    @window = @tuning.after_cut(@window)
     @phase = :steering
     @flight_end = ack.sent_count
     @start_round(ack)

@@ -51,3 +51,11 @@ test "neither the doubling nor the steering goes beyond max-window" {
   var vegas = each(Vegas(tuning), settled(100, tuning))
   for number in 0..100 { expect vegas.acknowledge(number, 100) == 20 }
 }
+
+test "a cut of any size ends the doubling, and is taken once" {
+  (cut, window) = each((0, 40), (6000, 16), (10_000, 2))
+  var vegas = Vegas { tuning: Tuning { ..usual, cut }, window: 39 }
+  expect vegas.acknowledge(0, 100) == 40
+  expect vegas.acknowledge(2, 100, lost: 1) == window
+  expect vegas.acknowledge(21, 100, lost: 5) == window
+}
