@@ -55,3 +55,74 @@ test "loss-driven controllers with their own cuts, growth and windows" with scen
 
   expect_output("--every 500ms -", input, expected)
 }
+
+test "delay-driven controllers with their own ranges, cuts and windows" with scenarios {
+  input = """
+    run duration=8s
+    link p rate=12Mbps delay=10ms queue=150kB
+    link q rate=12Mbps delay=10ms queue=15kB
+    link r rate=12Mbps delay=10ms queue=150kB
+    controller deep base=delay fewest=20 most=24
+    controller timid base=delay fewest=20 most=20 cut=60% first-window=2
+    controller held base=delay fewest=30 most=40 max-window=26
+    flow a controller=deep path=p jitter=0s
+    flow b controller=timid path=q jitter=0s
+    flow c controller=held path=r jitter=0s
+    flow d controller=loss path=p start=4s jitter=0s
+    """
+  expected = """
+    seconds,flow,controller,rate_bps,fair_share_bps,queue_delay_ns,dropped,window
+    2,a,deep,11856000,12000000,21692813,0,41
+    2,b,timid,10248000,12000000,3922716,12,26
+    2,c,held,11856000,12000000,4941801,0,26
+    4,a,deep,12000000,12000000,20000000,0,41
+    4,b,timid,10896000,12000000,4444933,8,27
+    4,c,held,12000000,12000000,5000000,0,26
+    6,a,deep,3924000,6000000,83868501,0,30
+    6,b,timid,10896000,12000000,4452643,8,28
+    6,c,held,12000000,12000000,5000000,0,26
+    6,d,loss,8076000,6000000,93268945,82,46
+    8,a,deep,4176000,6000000,65344827,0,30
+    8,b,timid,10896000,12000000,4459801,8,28
+    8,c,held,12000000,12000000,5000000,0,26
+    8,d,loss,7824000,6000000,66081288,0,68
+
+    """
+
+  expect_output("--every 2s -", input, expected)
+}
+
+test "controllers that spell out their bases' settings" with scenarios {
+  input = """
+    run duration=12s warmup=1s
+    link core rate=12Mbps delay=10ms queue=60kB
+    controller z base=bandwidth
+    controller y base=delay cut=25% fewest=2 most=4
+    controller x base=loss first-window=10 cut=50% growth=1
+    flow a controller=x path=core jitter=0s
+    flow b controller=y path=core extra-rtt=3.3ms jitter=0s
+    flow c controller=z path=core extra-rtt=7.7ms jitter=0s
+    """
+  expected = """
+    Measured from 1s to 12s
+
+    flow  controller  bottleneck        rate  fair share  of fair  queue delay  dropped
+    a     x           core        1.018 Mbps  4.000 Mbps    25.4%    33.514 ms   3.597%
+    b     y           core        1.107 Mbps  4.000 Mbps    27.7%    32.038 ms   1.362%
+    c     z           core        9.820 Mbps  4.000 Mbps   245.5%    35.004 ms   1.930%
+
+    controller  flows  total rate  fair share  of fair
+    z               1  9.820 Mbps  4.000 Mbps   245.5%
+    y               1  1.107 Mbps  4.000 Mbps    27.7%
+    x               1  1.018 Mbps  4.000 Mbps    25.4%
+
+    link         rate   used  queue delay  max delay  dropped
+    core  12.000 Mbps  99.5%    34.607 ms  40.000 ms   2.023%
+
+    whole run        sent   delivered    dropped  queued  in transit
+    bytes      18,994,500  17,908,500  1,017,000  52,500      16,500
+
+    """
+
+  expect_output("-", input, expected)
+}

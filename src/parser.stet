@@ -83,7 +83,9 @@ fn Draft.add_run(edit self, words: [Str]) {
 
 fn Draft.add_controller(edit self, name: Str, words: [Str]) {
   check_name(name, is_taken: @controller_positions.has(name))
-  tuning = read_tuning(Fields(words, ["base", "first-window", "max-window", "cut", "growth"]))
+  tuning = read_tuning(Fields(words, [
+    "base", "first-window", "max-window", "cut", "growth", "fewest", "most",
+  ]))
   @controller_positions[name] = @controllers.size
   @controllers.push(ControllerSpec { name, tuning })
 }
@@ -103,11 +105,11 @@ fn read_tuning(fields: Fields) -> Tuning {
   max_window = fields.packets("max-window", least: base.floor) else usual.max_window
   first_window =
     fields.packets("first-window", least: base.floor) else min(usual.first_window, max_window)
-  if first_window > max_window {
-    fail Mistake {
-      message: "first-window is {first_window}, which is above max-window, {max_window}",
-    }
-  }
+  check_order("first-window", first_window, "max-window", max_window)
+
+  fewest_queued = fields.packets("fewest", least: 1) else usual.fewest_queued
+  most_queued = fields.packets("most", least: 1) else usual.most_queued
+  check_order("fewest", fewest_queued, "most", most_queued)
 
   Tuning {
     base,
@@ -115,12 +117,21 @@ fn read_tuning(fields: Fields) -> Tuning {
     max_window,
     cut: fields.percentage("cut", 0, 100) else usual.cut,
     growth: fields.growth("growth") else usual.growth,
+    fewest_queued,
+    most_queued,
+  }
+}
+
+fn check_order(low_key: Str, low: Int, high_key: Str, high: Int) {
+  if low > high {
+    fail Mistake { message: "{low_key} is {low}, which is above {high_key}, {high}" }
   }
 }
 
 table applies(key: Str, base: ControllerKind) -> Bool {
   "base" or "first-window" or "max-window" | _               => true
   "cut"                                    | :loss or :delay => true
+  "fewest" or "most"                       | :delay          => true
   "growth"                                 | :loss           => true
   _                                        | _               => false
 }

@@ -153,6 +153,18 @@ test "growth is in packets or a percentage, from 0.01 to 100" {
   ) == "growth must be from 0.01 to 100, or from 0.01% to 100%, with at most two decimal places"
 }
 
+test "fewest and most go from 1 to a million, and have to be in order, counting defaults" {
+  widest = tuning_of("base=delay fewest=1 most=1000000")
+  expect (widest.fewest_queued, widest.most_queued) == (1, 1_000_000)
+  expect tuning_of("base=delay fewest=4").most_queued == 4
+  expect complaint("controller c base=delay fewest=5") == "fewest is 5, which is above most, 4"
+  expect complaint("controller c base=delay most=1") == "fewest is 2, which is above most, 1"
+
+  key = each("fewest", "most")
+  expect complaint("controller c base=delay {key}={each("0", "1000001", "2.5")}")
+    == "{key} must be a whole number from 1 to 1000000"
+}
+
 test "a setting has to apply to its base" {
   expect complaint("controller c base=delay growth=1") == "growth doesn't apply to base=delay"
 }

@@ -19,6 +19,7 @@ pub type GrowthAmount = Int where 1 <= it <= 100 * hundredths
 
 // The most packets that a setting can give.
 pub const most_packets = 1_000_000
+pub type Queued = Int where 1 <= it <= most_packets
 
 // What `max_window` is if there's none. No window could grow this far.
 pub const no_max_window = Int.max_value()
@@ -29,7 +30,9 @@ pub data Tuning {
   max_window: Window = no_max_window,
   cut: Percentage?,
   growth: Growth = :packets(hundredths),
-} where base.floor <= first_window <= max_window
+  fewest_queued: Queued = 2,
+  most_queued: Queued = 4,
+} where base.floor <= first_window <= max_window and fewest_queued <= most_queued
 
 // The tuning of a built-in controller.
 pub fn Tuning.new(base: ControllerKind) -> Tuning { Tuning { base, cut: base.cut } }

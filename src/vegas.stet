@@ -1,11 +1,9 @@
 // The delay-driven controller, after Vegas. Once each round trip, it works out from the delay how
-// many of its packets are queued, and moves its window by one to keep that between two and four.
+// many of its packets are queued, and moves its window by one to keep that within its tuning's
+// range.
 import ./feedback { Feedback, Routine, Skipped, Window }
 import ./tuning { Tuning }
 import ./units { Time, max_time }
-
-const fewest_queued = 2
-const most_queued = 4
 
 // At the start, the window doubles only in every other round. The round in between lets the burst
 // drain, so that any queue that's left shows the window to be too large.
@@ -90,19 +88,19 @@ fn Vegas.queued_packets(self, rtt: Time) -> Int { Int(i128(@window) * (rtt - @ba
 // Only the acknowledgment that ends the round is for a packet that was sent during the hold.
 fn Vegas.end_hold(edit self, rtt: Time) {
   queued = @queued_packets(rtt)
-  if queued < fewest_queued {
+  if queued < @tuning.fewest_queued {
     @phase = :doubling
   } else {
     @phase = :steering
-    @window = @window - queued + fewest_queued
+    @window = @window - queued + @tuning.fewest_queued
   }
 }
 
 fn Vegas.steer(edit self) {
   queued = @queued_packets(@round_rtt)
-  if queued < fewest_queued {
+  if queued < @tuning.fewest_queued {
     @window = @tuning.grown(@window)
-  } else if queued > most_queued {
+  } else if queued > @tuning.most_queued {
     @window -= 1
   }
 }

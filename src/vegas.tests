@@ -59,3 +59,23 @@ test "a cut of any size ends the doubling, and is taken once" {
   expect vegas.acknowledge(2, 100, lost: 1) == window
   expect vegas.acknowledge(21, 100, lost: 5) == window
 }
+
+test "fewest and most set the range that it steers to" {
+  (base_ms, window) = each((55, 21), (50, 20), (40, 20), (35, 19))
+  var vegas = settled(base_ms, Tuning { ..usual, fewest_queued: 10, most_queued: 12 })
+  expect vegas.acknowledge(0, 100) == window
+}
+
+test "the start goes on until fewest are queued, and then leaves that many" {
+  (fewest_queued, window) = each((21, 41), (20, 40), (1, 21))
+  var vegas = Vegas { tuning: Tuning { ..usual, fewest_queued, most_queued: 30 }, window: 39 }
+  for number in [0, 20] { expect vegas.acknowledge(number, 100) == 40 }
+  expect vegas.acknowledge(40, 200) == window
+}
+
+test "a range of one packet keeps to the floor, however long the delay" {
+  tuning = Tuning { ..usual, fewest_queued: 1, most_queued: 1 }
+  var vegas = Vegas { tuning, window: 10, phase: each(Phase.holding, Phase.steering), base_rtt: 1 }
+  for round in 0..20 { _ = vegas.acknowledge(20 * round, 86_400_000) }
+  expect vegas.window == 2
+}
