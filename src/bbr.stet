@@ -1,18 +1,19 @@
 // The bandwidth-modeling controller, after the first BBR. It models the path by its best recent
 // delivery rate and its lowest recent round trip, and paces its packets at about that rate. Its
-// window, twice what the model says the path holds, is only a backstop. A loss doesn't slow it.
+// window, a multiple of what the model says the path holds, is only a backstop. A loss doesn't slow
+// it.
 //
 // A rate is kept as the gap between packets, in picoseconds, so a higher rate is a smaller number.
 import ./feedback { Feedback, Routine, Skipped, Window }
-import ./tuning { ControllerKind, Tuning }
+import ./tuning { ControllerKind, Tuning, hundredths, whole }
 import ./units { Time, max_time, millisecond, second }
 
-// Gains are in eighths.
-const unit_gain = 8
-const startup_gain = 23
-const drain_gain = 3
-const cruise_window_gain = 16
-const cruise_gains = [10, 6, 8, 8, 8, 8, 8, 8]
+// Gains are in hundredths of a percent.
+type Gain = Int where whole / 10 <= it <= 10 * whole
+const unit_gain = whole
+const startup_gain = 23 * whole / 8
+const drain_gain = 3 * whole / 8
+const cruise_phases = 8
 
 const rate_memory = 10  // Round trips.
 const rtt_memory = 10 * second
@@ -57,9 +58,9 @@ pub spec fn Bbr.is_sound(self) -> Bool {
 pub spec fn Bbr.is_settled(self) -> Bool {
   @best_gap > 0 and @path_packets == (@min_rtt + @best_gap - 1) / @best_gap and match @mode {
     :startup => not @has_found_rate()
-    :drain => @pacing_gap == @best_gap * unit_gain / drain_gain
+    :drain => @pacing_gap == paced(@best_gap, drain_gain)
     :cruise(phase, _) => {
-      phase < cruise_gains.size and @pacing_gap == @best_gap * unit_gain / cruise_gains[phase]
+      phase < cruise_phases and @pacing_gap == paced(@best_gap, @cruise_gain(phase))
     }
     :empty_path | :probe_rtt(_, _) => true
   }
@@ -102,7 +103,7 @@ pub fn Bbr.routine(self) -> Routine {
   match @mode {
     :startup => {
       // The first pace isn't the model's, so the next acknowledgment could raise it.
-      if @best_gap * unit_gain / startup_gain < @pacing_gap { return Routine {} }
+      if paced(@best_gap, startup_gain) < @pacing_gap { return Routine {} }
       Routine {
         ..steady,
         ceiling: if @round <= 1 { @tuning.max_window } else { max(@target(), @allowance) },
@@ -112,7 +113,7 @@ pub fn Bbr.routine(self) -> Routine {
     :cruise(phase, since) => Routine {
       ..steady,
       until: min(steady.until, since + @min_rtt),
-      least_in_flight: if cruise_gains[phase] < unit_gain { @path_packets + 1 } else { 0 },
+      least_in_flight: if @cruise_gain(phase) < unit_gain { @path_packets + 1 } else { 0 },
     }
     :empty_path | :probe_rtt(_, _) => Routine {}
   }
@@ -122,7 +123,7 @@ pub fn Bbr.round_gap(self) -> Time { @round_gaps[@round % rate_memory] }
 
 // Whether `routine` is right for this controller, once routine has brought it to `window`.
 pub spec fn Bbr.allows(self, routine: Routine, window: Int) -> Bool {
-  gain = if @mode is :cruise(_, _) { cruise_window_gain } else { startup_gain }
+  gain = if @mode is :cruise(_, _) { @cruise_window_gain() } else { startup_gain }
   target = min(max(@path_packets * gain / unit_gain, smallest_window), @tuning.max_window)
   is_draining = routine.least_in_flight > @path_packets
   @is_settled()
@@ -131,12 +132,12 @@ pub spec fn Bbr.allows(self, routine: Routine, window: Int) -> Bool {
     and routine.least_rtt >= @min_rtt
     and routine.least_gap == @best_gap
     and match @mode {
-      :startup => @pacing_gap <= @best_gap * unit_gain / startup_gain
+      :startup => @pacing_gap <= paced(@best_gap, startup_gain)
         and routine.ceiling == if @round <= 1 { @tuning.max_window } else { max(target, window) }
       :drain => routine.ceiling == target and is_draining
       :cruise(phase, since) => routine.ceiling == target
         and routine.until <= since + @min_rtt
-        and (cruise_gains[phase] >= unit_gain or is_draining)
+        and (@cruise_gain(phase) >= unit_gain or is_draining)
       :empty_path | :probe_rtt(_, _) => false
     }
 }
@@ -195,7 +196,7 @@ fn Bbr.next_mode(self, ack: Feedback, path_packets: Int) -> Mode {
     :startup => if @has_found_rate() { :drain } else { @mode }
     :drain => if in_flight <= path_packets { start_cruise(ack) } else { @mode }
     :cruise(phase, since) => {
-      gain = cruise_gains[phase]
+      gain = @cruise_gain(phase)
       has_lasted = ack.now - since > @min_rtt
       is_over = if gain > unit_gain {
         has_lasted and (ack.lost > 0 or in_flight + 1 >= path_packets * gain / unit_gain)
@@ -203,7 +204,7 @@ fn Bbr.next_mode(self, ack: Feedback, path_packets: Int) -> Mode {
         has_lasted or (gain < unit_gain and in_flight <= path_packets)
       }
 
-      if is_over { :cruise((phase + 1) % cruise_gains.size, ack.now) } else { @mode }
+      if is_over { :cruise((phase + 1) % cruise_phases, ack.now) } else { @mode }
     }
     :empty_path => {
       if in_flight > smallest_window { return @mode }
@@ -219,11 +220,25 @@ fn Bbr.next_mode(self, ack: Feedback, path_packets: Int) -> Mode {
 // Starts at any phase but the slow one. The packet's number stands in for a random choice, so that
 // flows don't all look for room at once.
 fn start_cruise(ack: Feedback) -> Mode {
-  :cruise((2 + ack.number % (cruise_gains.size - 1)) % cruise_gains.size, ack.now)
+  :cruise((2 + ack.number % (cruise_phases - 1)) % cruise_phases, ack.now)
 }
 
+// The first phase of a cruise is faster, and the second is as much slower.
+fn Bbr.cruise_gain(self, phase: Size) -> Gain {
+  match phase {
+    0 => unit_gain + @tuning.surge
+    1 => unit_gain - @tuning.surge
+    else => unit_gain
+  }
+}
+
+fn Bbr.cruise_window_gain(self) -> Gain { @tuning.headroom * (unit_gain / hundredths) }
+
+// The gap between packets once their rate is multiplied by a gain.
+fn paced(gap: Time, gain: Gain) -> Int { Int(i128(gap) * unit_gain / gain) }
+
 fn Bbr.target(self) -> Window {
-  gain = if @mode is :cruise(_, _) { cruise_window_gain } else { startup_gain }
+  gain = if @mode is :cruise(_, _) { @cruise_window_gain() } else { startup_gain }
   min(max(@path_packets * gain / unit_gain, smallest_window), @tuning.max_window)
 }
 
@@ -242,12 +257,12 @@ fn Bbr.set_pacing(edit self, is_first_ack: Bool) {
   gain = match @mode {
     :startup => startup_gain
     :drain => drain_gain
-    :cruise(phase, _) => cruise_gains[phase]
+    :cruise(phase, _) => @cruise_gain(phase)
     :empty_path | :probe_rtt(_, _) => unit_gain
   }
 
   // The first rates that are measured are far too low, since the first window is still arriving.
   // So the startup begins from that window's own rate, and never slows down.
-  gap = (if is_first_ack { @min_rtt / @tuning.first_window } else { @best_gap }) * unit_gain / gain
+  gap = paced(if is_first_ack { @min_rtt / @tuning.first_window } else { @best_gap }, gain)
   if is_first_ack or @has_found_rate() or gap < @pacing_gap { @pacing_gap = gap }
 }

@@ -93,3 +93,28 @@ test "the window stops at max-window, from the first round on" {
     expect trial.bbr.window() == 10
   }
 }
+
+test "surge sets how much faster and slower those two rounds are" {
+  (surge, fast, slow) = each((100, 990, 1010), (3333, 750, 1499), (9000, 526, 10_000))
+  var trial = cruising(Tuning { ..usual, surge })
+  while trial.round(48) != fast {}
+  expect List.filled_by(8, _ => trial.round(48)) == [slow, 1000, 1000, 1000, 1000, 1000, 1000, fast]
+}
+
+test "the faster round lasts until surge more than the path holds is in flight" {
+  var trial = cruising(Tuning { ..usual, surge: 5000 })
+  while trial.round(48) != 666 {}
+  expect trial.round(48, in_flight: 70) == 666
+  expect trial.round(48, in_flight: 71) == 2000
+}
+
+test "headroom sets the steady window, rounded down" {
+  (headroom, window) = each((100, 48), (133, 63), (1000, 480))
+  var trial = cruising(Tuning { ..usual, headroom })
+  for _ in 0..600 { _ = trial.round(48, in_flight: 4) }
+  expect trial.bbr.allowance == window
+}
+
+test "the slowest pace is worked out exactly for the longest gap" {
+  expect paced(max_time, whole / 10) == 10 * max_time
+}

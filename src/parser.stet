@@ -83,14 +83,15 @@ fn Draft.add_run(edit self, words: [Str]) {
 
 fn Draft.add_controller(edit self, name: Str, words: [Str]) {
   check_name(name, is_taken: @controller_positions.has(name))
-  tuning = read_tuning(Fields(words, [
-    "base", "first-window", "max-window", "cut", "growth", "fewest", "most",
-  ]))
+  tuning = read_tuning(words)
   @controller_positions[name] = @controllers.size
   @controllers.push(ControllerSpec { name, tuning })
 }
 
-fn read_tuning(fields: Fields) -> Tuning {
+fn read_tuning(words: [Str]) -> Tuning {
+  fields = Fields(words, [
+    "base", "first-window", "max-window", "cut", "growth", "fewest", "most", "surge", "headroom",
+  ])
   base_name = fields.text("base")
   base = ControllerKind.from_name(base_name)
     else fail Mistake { message: "base must be one of: {base_names()}, but found \"{base_name}\"" }
@@ -119,6 +120,8 @@ fn read_tuning(fields: Fields) -> Tuning {
     growth: fields.growth("growth") else usual.growth,
     fewest_queued,
     most_queued,
+    surge: fields.percentage("surge", 1, 90) else usual.surge,
+    headroom: fields.multiple("headroom", 1, 10) else usual.headroom,
   }
 }
 
@@ -132,6 +135,7 @@ table applies(key: Str, base: ControllerKind) -> Bool {
   "base" or "first-window" or "max-window" | _               => true
   "cut"                                    | :loss or :delay => true
   "fewest" or "most"                       | :delay          => true
+  "surge" or "headroom"                    | :bandwidth      => true
   "growth"                                 | :loss           => true
   _                                        | _               => false
 }
@@ -283,12 +287,22 @@ const two_places = "with at most two decimal places"
 fn Fields.percentage(self, key: Str, least: Int, most: Int) -> Percentage? {
   text = try @values.get(key)
   if text.strip_suffix("%") is some(number)
-      and units.parse_decimal(number, places: 2) is some(amount)
-      and least * hundredths <= amount <= most * hundredths {
+      and hundredths_within(number, least, most) is some(amount) {
     return amount
   }
 
   fail Mistake { message: "{key} must be a percentage from {least}% to {most}%, {two_places}" }
+}
+
+fn Fields.multiple(self, key: Str, least: Int, most: Int) -> Int? {
+  text = try @values.get(key)
+  if hundredths_within(text, least, most) is some(amount) { return amount }
+  fail Mistake { message: "{key} must be a number from {least} to {most}, {two_places}" }
+}
+
+fn hundredths_within(number: Str, least: Int, most: Int) -> Int? {
+  amount = try units.parse_decimal(number, places: 2)
+  if least * hundredths <= amount <= most * hundredths { amount } else { none }
 }
 
 fn Fields.growth(self, key: Str) -> Growth? {

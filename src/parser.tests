@@ -165,6 +165,19 @@ test "fewest and most go from 1 to a million, and have to be in order, counting 
     == "{key} must be a whole number from 1 to 1000000"
 }
 
+test "surge goes from 1% to 90%, and headroom from 1 to 10" {
+  expect ["1%", "12.34%", "90%"].map(surge => Int(tuning_of("base=bandwidth surge={surge}").surge))
+    == [100, 1234, 9000]
+  expect complaint("controller c base=bandwidth surge={each("0.99%", "90.01%", "25")}")
+    == "surge must be a percentage from 1% to 90%, with at most two decimal places"
+
+  expect ["1", "1.25", "10"].map(
+    times => Int(tuning_of("base=bandwidth headroom={times}").headroom)
+  ) == [100, 125, 1000]
+  expect complaint("controller c base=bandwidth headroom={each("0.99", "10.01", "1.255", "2%")}")
+    == "headroom must be a number from 1 to 10, with at most two decimal places"
+}
+
 test "a setting has to apply to its base" {
   expect complaint("controller c base=delay growth=1") == "growth doesn't apply to base=delay"
 }

@@ -1,10 +1,14 @@
 // The constants of a controller, which a scenario's settings can replace.
 import ./feedback { Window, min_window }
 
-// A setting may have two decimal places, so it's kept in hundredths: of a packet, or of a percent.
+// A setting may have two decimal places, so it's kept in hundredths: `12.5%` is 1250, and `2`
+// is 200.
 pub const hundredths = 100
 pub const whole = 100 * hundredths
 pub type Percentage = Int where 0 <= it <= whole
+
+pub type Surge = Int where hundredths <= it <= 90 * hundredths
+pub type Headroom = Int where hundredths <= it <= 10 * hundredths
 
 // The built-in controllers, the window that each never falls below, and what a loss takes off.
 pub table ControllerKind | floor: Window | cut: Percentage? {
@@ -32,6 +36,8 @@ pub data Tuning {
   growth: Growth = :packets(hundredths),
   fewest_queued: Queued = 2,
   most_queued: Queued = 4,
+  surge: Surge = whole / 4,
+  headroom: Headroom = 2 * hundredths,
 } where base.floor <= first_window <= max_window and fewest_queued <= most_queued
 
 // The tuning of a built-in controller.
