@@ -1,11 +1,12 @@
 // The bandwidth-modeling controller, after the first BBR. It models the path by its best recent
 // delivery rate and its lowest recent round trip, and paces its packets at about that rate. Its
 // window, a multiple of what the model says the path holds, is only a backstop. A loss doesn't slow
-// it.
+// it, unless it's tuned with a cut. Then a loss-driven window limits its own.
 //
 // A rate is kept as the gap between packets, in picoseconds, so a higher rate is a smaller number.
 import ./feedback { Feedback, Routine, Skipped, Window }
-import ./tuning { ControllerKind, Tuning, hundredths, whole }
+import ./reno { Reno }
+import ./tuning { ControllerKind, Tuning, hundredths, no_max_window, whole }
 import ./units { Time, max_time, millisecond, second }
 
 // Gains are in hundredths of a percent.
@@ -31,7 +32,8 @@ type Mode =
 pub type Bbr {
   pub readonly tuning: Tuning,
   mode: Mode = :startup,
-  allowance: Window,
+  allowance: Window,                 // The window that the model alone calls for.
+  limit: Reno?,                      // It has one if it has a cut.
   pub readonly pacing_gap: Int = 0,  // The first window isn't paced, since nothing is known yet.
 
   round: Size = 0,
@@ -66,17 +68,25 @@ pub spec fn Bbr.is_settled(self) -> Bool {
   }
 }
 
-pub fn Bbr.new(tuning: Tuning) -> Bbr { Bbr { tuning, allowance: tuning.first_window } }
+pub fn Bbr.new(tuning: Tuning) -> Bbr {
+  limit = if tuning.cut is none { none } else { Reno.wide_open(tuning) }
+  Bbr { tuning, allowance: tuning.first_window, limit }
+}
 
 pub fn Bbr.window(self) -> Window {
-  if @is_probing_rtt() { smallest_window } else { @allowance }
+  if @is_probing_rtt() { smallest_window } else { min(@allowance, @limit_window()) }
 }
+
+fn Bbr.limit_window(self) -> Window { @limit?.window else no_max_window }
 
 fn Bbr.is_probing_rtt(self) -> Bool { @mode is :empty_path | :probe_rtt(_, _) }
 fn Bbr.has_found_rate(self) -> Bool { @flat_rounds >= flat_rounds_to_end_startup }
 
 pub fn Bbr.on_ack(edit self, ack: Feedback) {
   claim if (old self).is_sound() { @is_sound() and @is_settled() }
+
+  // This comes first, since a cut is from the window as it was before this acknowledgment.
+  if edit @limit is some(limit) { limit.on_ack(ack, other_window: @allowance) }
 
   is_first_ack = @round_end == 0
   @track_rate(ack)
@@ -88,26 +98,38 @@ pub fn Bbr.on_ack(edit self, ack: Feedback) {
   @set_pacing(is_first_ack)
 }
 
-// An acknowledgment is routine if it leaves the round, the model and the mode as they are.
-pub fn Bbr.routine(self) -> Routine {
-  claim if @is_settled() { result.end_number == 0 or @allows(result, @allowance) }
+// An acknowledgment is routine if it leaves the round, the model, the mode and the limit as they
+// are.
+pub fn Bbr.routine(self, next: Size) -> Routine {
+  claim if @is_settled() {
+    result.end_number == 0 or @allows(result, Skipped {
+      count: 0,
+      last_number: next - 1,
+      window: @window(),
+      lowest_gap: 0,
+    })
+  }
 
-  steady = Routine {
+  var steady = Routine {
     end_number: @round_end,
     until: min(@min_rtt_at + rtt_memory, max_time),
     least_rtt: @min_rtt,
     least_gap: @best_gap,
-    ceiling: @target(),
+    ceiling: @ceiling(),
+  }
+
+  if @limit is some(limit) {
+    level = limit.routine(next)
+    steady.end_number = min(steady.end_number, level.end_number)
+    steady.most_lost = level.most_lost
+    steady.ceiling = min(steady.ceiling, limit.window)
   }
 
   match @mode {
     :startup => {
       // The first pace isn't the model's, so the next acknowledgment could raise it.
       if paced(@best_gap, startup_gain) < @pacing_gap { return Routine {} }
-      Routine {
-        ..steady,
-        ceiling: if @round <= 1 { @tuning.max_window } else { max(@target(), @allowance) },
-      }
+      steady
     }
     :drain => Routine { ..steady, least_in_flight: @path_packets + 1 }
     :cruise(phase, since) => Routine {
@@ -119,40 +141,68 @@ pub fn Bbr.routine(self) -> Routine {
   }
 }
 
+// How far routine acknowledgments can raise the allowance.
+fn Bbr.ceiling(self) -> Window {
+  if @mode is not :startup { return @target() }
+  if @round <= 1 { @tuning.max_window } else { max(@target(), @allowance) }
+}
+
 pub fn Bbr.round_gap(self) -> Time { @round_gaps[@round % rate_memory] }
 
-// Whether `routine` is right for this controller, once routine has brought it to `window`.
-pub spec fn Bbr.allows(self, routine: Routine, window: Int) -> Bool {
-  gain = if @mode is :cruise(_, _) { @cruise_window_gain() } else { startup_gain }
-  target = min(max(@path_packets * gain / unit_gain, smallest_window), @tuning.max_window)
+// Whether `routine` is right for this controller, once it has missed what's `skipped`.
+pub spec fn Bbr.allows(self, routine: Routine, skipped: Skipped) -> Bool {
   is_draining = routine.least_in_flight > @path_packets
   @is_settled()
     and routine.end_number <= @round_end
     and routine.until <= @min_rtt_at + rtt_memory
     and routine.least_rtt >= @min_rtt
     and routine.least_gap == @best_gap
+    and routine.ceiling == min(@allowance_after(no_max_window), @limit_window())
+    and skipped.window == min(@allowance_after(skipped.count), @limit_window())
+    and (if @limit is some(limit) { limit.stays_level(routine, skipped) } else { true })
     and match @mode {
       :startup => @pacing_gap <= paced(@best_gap, startup_gain)
-        and routine.ceiling == if @round <= 1 { @tuning.max_window } else { max(target, window) }
-      :drain => routine.ceiling == target and is_draining
-      :cruise(phase, since) => routine.ceiling == target
-        and routine.until <= since + @min_rtt
-        and (@cruise_gain(phase) >= unit_gain or is_draining)
+      :drain => is_draining
+      :cruise(phase, since) =>
+        routine.until <= since + @min_rtt and (@cruise_gain(phase) >= unit_gain or is_draining)
       :empty_path | :probe_rtt(_, _) => false
     }
 }
 
+// What so many routine acknowledgments bring the allowance to.
+spec fn Bbr.allowance_after(self, count: Int) -> Int {
+  if count == 0 { return @allowance }
+  gain = if @mode is :cruise(_, _) { @cruise_window_gain() } else { startup_gain }
+  target = max(@path_packets * gain / unit_gain, smallest_window)
+  grown = min(@allowance + count, @tuning.max_window)
+  if @mode is not :startup { return min(grown, target) }
+  if @round <= 1 { grown } else { min(grown, max(target, @allowance)) }
+}
+
 // Whether catching up on what's `skipped` would make it the same as `informed`.
 pub spec fn Bbr.trails(self, informed: Bbr, skipped: Skipped) -> Bool {
-  informed == Bbr { ..self, allowance: skipped.window, round_gaps: informed.round_gaps }
+  informed == Bbr {
+    ..self,
+    allowance: informed.allowance,
+    limit: informed.limit,
+    round_gaps: informed.round_gaps,
+  }
+    and informed.allowance == @allowance_after(skipped.count)
     and informed.round_gaps == @round_gaps.with_item_at(@round % rate_memory, skipped.lowest_gap)
+    and match @limit {
+      some(limit) => informed.limit is some(other)
+        and limit.trails(other, Skipped { ..skipped, window: limit.window })
+      none => informed.limit is none
+    }
 }
 
 pub fn Bbr.catch_up(edit self, skipped: Skipped) {
+  proved require skipped.count > 0
   claim (old self).trails(self, skipped)
 
-  @allowance = skipped.window
+  @allowance = min(@allowance + skipped.count, @ceiling())
   @round_gaps[@round % rate_memory] = skipped.lowest_gap
+  if edit @limit is some(limit) { limit.catch_up(Skipped { ..skipped, window: limit.window }) }
 }
 
 fn Bbr.track_rate(edit self, ack: Feedback) {

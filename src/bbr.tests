@@ -16,6 +16,15 @@ fn Trial.round(edit self, packets: Size, rtt_ms: Int = 48, in_flight: Size = 100
   @bbr.pacing_gap / units.microsecond
 }
 
+// Acknowledges the next packet but `lost`, with 48 more in flight, and returns the window.
+fn Trial.acknowledge(edit self, lost: Size = 0) -> Int {
+  (number, rtt) = (@number + lost, 48 * millisecond)
+  delivery = Delivery { packets: 48, span: rtt }
+  @bbr.on_ack(Feedback { now: @now, number, rtt, lost, sent_count: number + 49, delivery })
+  @number = number + 1
+  @bbr.window()
+}
+
 // The path delivers a packet each millisecond, and holds 48.
 fn cruising(tuning: Tuning = usual) -> Trial {
   var trial = Trial { bbr: Bbr(tuning) }
@@ -77,7 +86,7 @@ test "nothing is routine while the first pace is below the model's" {
   (packets, is_routine) = each((1, true), (48, false))
   var trial = Trial {}
   _ = trial.round(packets)
-  expect (trial.bbr.routine().end_number > 0) == is_routine
+  expect (trial.bbr.routine(1).end_number > 0) == is_routine
 }
 
 test "the first pace is that of first-window" {
@@ -117,4 +126,51 @@ test "headroom sets the steady window, rounded down" {
 
 test "the slowest pace is worked out exactly for the longest gap" {
   expect paced(max_time, whole / 10) == 10 * max_time
+}
+
+// Its window has reached twice the 48 packets that the path holds.
+fn steady(cut: Int?, max_window: Int = no_max_window) -> Trial {
+  var trial = cruising(Tuning { ..usual, cut, max_window })
+  for _ in 0..100 { _ = trial.acknowledge() }
+  expect trial.bbr.window() == min(96, max_window)
+  trial
+}
+
+test "with a cut, a flight's first loss sets a limit, from the window in use" {
+  (cut, max_window, once, twice) =
+    each((2500, 1000, 72, 54), (2500, 40, 30, 22), (0, 1000, 96, 96), (10_000, 1000, 4, 4))
+  var trial = steady(cut, max_window)
+  expect trial.acknowledge(lost: 1) == once
+  expect trial.acknowledge(lost: 47) == once
+  expect trial.acknowledge(lost: 1) == twice
+}
+
+test "with no cut, a loss changes no window" {
+  var trial = steady(cut: none)
+  expect trial.acknowledge(lost: 1) == 96
+}
+
+test "the limit holds for the flight, and then grows until the model's window is the smaller" {
+  var trial = steady(cut: 200)
+  expect trial.acknowledge(lost: 1) == 94
+  for _ in 0..48 + 93 { expect trial.acknowledge() == 94 }
+  for _ in 0..95 { expect trial.acknowledge() == 95 }
+  for _ in 0..500 { expect trial.acknowledge() == 96 }
+
+  // The limit is above 100 by now, but it's the window that's cut.
+  expect trial.acknowledge(lost: 1) == 94
+}
+
+test "the cut is from the window before the acknowledgment, even at 0% in the startup" {
+  var trial = Trial { bbr: Bbr(Tuning { ..usual, cut: 0 }) }
+  expect trial.acknowledge() == 11
+  expect trial.acknowledge(lost: 1) == 11 and trial.bbr.allowance == 12
+}
+
+test "while it holds four packets, the cut is from the window that it would otherwise have" {
+  var trial = steady(cut: 2500)
+  while trial.bbr.window() > 4 { _ = trial.round(48) }
+  expect trial.acknowledge(lost: 1) == 4
+  while trial.bbr.window() == 4 { _ = trial.round(48, in_flight: 3) }
+  expect trial.bbr.window() == 72
 }

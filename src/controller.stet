@@ -81,7 +81,7 @@ pub fn Controller.routine(self, next: Size) -> Routine {
   match self {
     :loss(reno) => reno.routine(next)
     :delay(vegas) => vegas.routine(next)
-    :bandwidth(bbr) => bbr.routine()
+    :bandwidth(bbr) => bbr.routine(next)
   }
 }
 
@@ -104,7 +104,7 @@ pub spec fn Controller.allows(self, routine: Routine, skipped: Skipped) -> Bool 
   is_right = routine.least_gap <= skipped.lowest_gap and match self {
     :loss(reno) => reno.allows(routine, skipped)
     :delay(vegas) => vegas.allows(routine, skipped)
-    :bandwidth(bbr) => bbr.allows(routine, skipped.window)
+    :bandwidth(bbr) => bbr.allows(routine, skipped)
   }
 
   if skipped.count == 0 {

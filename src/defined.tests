@@ -126,3 +126,105 @@ test "controllers that spell out their bases' settings" with scenarios {
 
   expect_output("-", input, expected)
 }
+
+test "bandwidth-modeling controllers that react to loss, or surge less" with scenarios {
+  input = """
+    run duration=12s
+    link p rate=12Mbps delay=20ms queue=18kB
+    link q rate=12Mbps delay=20ms queue=150kB
+    controller polite base=bandwidth cut=30% growth=2
+    controller calm base=bandwidth surge=10% headroom=1.5 first-window=20
+    flow a controller=polite path=p jitter=0s
+    flow b controller=loss path=p start=2s jitter=0s
+    flow c controller=calm path=q jitter=0s
+    """
+  expected = """
+    seconds,flow,controller,rate_bps,fair_share_bps,queue_delay_ns,dropped,window
+    2,a,polite,11394000,12000000,2846732,92,82
+    2,c,calm,11742000,12000000,15187498,0,61
+    4,a,polite,9942000,6000000,5474534,46,37
+    4,b,loss,1818000,6000000,6200321,16,6
+    4,c,calm,12000000,12000000,1535904,0,61
+    6,a,polite,9834000,6000000,4645557,13,45
+    6,b,loss,1914000,6000000,5367669,6,5
+    6,c,calm,12000000,12000000,1525530,0,61
+    8,a,polite,9996000,6000000,5000950,21,33
+    8,b,loss,1812000,6000000,5632359,6,4
+    8,c,calm,12000000,12000000,1508596,0,61
+    10,a,polite,9870000,6000000,4292666,12,41
+    10,b,loss,1830000,6000000,5016916,5,10
+    10,c,calm,12000000,12000000,1506035,0,61
+    12,a,polite,8712000,6000000,4890740,18,38
+    12,b,loss,1998000,6000000,5093751,6,7
+    12,c,calm,10668000,12000000,1519349,0,61
+
+    """
+
+  expect_output("--every 2s -", input, expected)
+}
+
+test "a report with defined controllers, of which one is unused and one is never on"
+    with scenarios {
+  input = """
+    run duration=12s warmup=2s
+    controller unused base=delay
+    controller fixed base=loss first-window=14 max-window=14 cut=0%
+    controller gentle base=loss cut=30% growth=0.53
+    controller late base=bandwidth cut=10%
+    link own rate=12Mbps delay=10ms queue=150kB
+    link core rate=12Mbps delay=10ms queue=45kB
+    flow a controller=gentle path=core jitter=0s
+    flow b controller=loss path=core start=50ms jitter=0s
+    flow c controller=gentle path=core start=100ms jitter=0s
+    flow fixed controller=fixed path=own jitter=0s
+    flow e controller=late path=own start=20s jitter=0s
+    """
+  expected = """
+    Measured from 2s to 12s
+
+    flow   controller  bottleneck        rate   fair share  of fair  queue delay  dropped
+    a      gentle      core        5.368 Mbps   4.000 Mbps   134.2%    21.831 ms   0.357%
+    b      loss        core        5.189 Mbps   4.000 Mbps   129.7%    21.720 ms   0.391%
+    c      gentle      core        1.444 Mbps   4.000 Mbps    36.1%    22.637 ms   0.983%
+    fixed  fixed       own         7.997 Mbps  12.000 Mbps    66.6%     0.000 ms   0.000%
+    e      late        (not on)
+
+    controller  flows  total rate   fair share  of fair
+    loss            1  5.189 Mbps   4.000 Mbps   129.7%
+    fixed           1  7.997 Mbps  12.000 Mbps    66.6%
+    gentle          2  6.811 Mbps   8.000 Mbps    85.1%
+
+    link         rate    used  queue delay  max delay  dropped
+    own   12.000 Mbps   66.6%     0.000 ms   0.000 ms   0.000%
+    core  12.000 Mbps  100.0%    21.879 ms  30.000 ms   0.448%
+
+    whole run        sent   delivered  dropped  queued  in transit
+    bytes      30,207,000  29,956,500  196,500  22,500      31,500
+
+    """
+
+  expect_output("-", input, expected)
+}
+
+test "a mistake exits with 1, and gives the line and what's at fault" with scenarios {
+  (lines, message) = each(
+    (
+      "controller spare base=bandwidth growth=2\nflow a controller=loss path=core",
+      "growth doesn't apply to base=bandwidth without a cut",
+    ),
+    (
+      "controller deep base=delay fewest=5\nflow a controller=deep path=core",
+      "fewest is 5, which is above most, 4",
+    ),
+    (
+      "flow a controller=gentle path=core\ncontroller gentle base=loss cut=30%",
+      `controller must be one of: loss, delay, bandwidth, or one that's defined above this line, but found "gentle"`,
+    ),
+  )
+
+  input = "run duration=1s\nlink core rate=12Mbps delay=10ms queue=60kB\n{lines}\n"
+  scenarios.run(main.main, autostart: false, () => {
+    expect run_command("-", input: input)
+      == CommandResult { exit_code: 1, stderr: "proving-ground: line 3: {message}\n" }
+  })
+}

@@ -103,6 +103,11 @@ fn read_tuning(words: [Str]) -> Tuning {
   }
 
   usual = Tuning(base)
+  cut = fields.percentage("cut", 0, 100) else usual.cut
+  if cut is none and fields.values.has("growth") {
+    fail Mistake { message: "growth doesn't apply to base={base.name} without a cut" }
+  }
+
   max_window = fields.packets("max-window", least: base.floor) else usual.max_window
   first_window =
     fields.packets("first-window", least: base.floor) else min(usual.first_window, max_window)
@@ -116,7 +121,7 @@ fn read_tuning(words: [Str]) -> Tuning {
     base,
     first_window,
     max_window,
-    cut: fields.percentage("cut", 0, 100) else usual.cut,
+    cut,
     growth: fields.growth("growth") else usual.growth,
     fewest_queued,
     most_queued,
@@ -132,12 +137,11 @@ fn check_order(low_key: Str, low: Int, high_key: Str, high: Int) {
 }
 
 table applies(key: Str, base: ControllerKind) -> Bool {
-  "base" or "first-window" or "max-window" | _               => true
-  "cut"                                    | :loss or :delay => true
-  "fewest" or "most"                       | :delay          => true
-  "surge" or "headroom"                    | :bandwidth      => true
-  "growth"                                 | :loss           => true
-  _                                        | _               => false
+  "base" or "first-window" or "max-window" or "cut" | _ => true
+  "growth"              | :loss or :bandwidth           => true
+  "fewest" or "most"    | :delay                        => true
+  "surge" or "headroom" | :bandwidth                    => true
+  _                     | _                             => false
 }
 
 fn base_names() -> Text { ControllerKind.all.map(kind => kind.name).join(", ") }

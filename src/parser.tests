@@ -179,7 +179,22 @@ test "surge goes from 1% to 90%, and headroom from 1 to 10" {
 }
 
 test "a setting has to apply to its base" {
-  expect complaint("controller c base=delay growth=1") == "growth doesn't apply to base=delay"
+  (base, keys) = each(
+    ("loss", "fewest most surge headroom"),
+    ("delay", "growth surge headroom"),
+    ("bandwidth", "fewest most"),
+  )
+
+  for key in keys.words() {
+    expect complaint("controller c base={base} cut=1% {key}=2")
+      == "{key} doesn't apply to base={base}"
+  }
+}
+
+test "growth applies to bandwidth only with a cut, of any size" {
+  expect complaint("controller c base=bandwidth growth=2")
+    == "growth doesn't apply to base=bandwidth without a cut"
+  expect tuning_of("growth=2 cut=0% base=bandwidth").growth == :packets(200)
 }
 
 test "a scenario needs one run line and a flow" {

@@ -2,7 +2,7 @@
 // loss. From then on it's cut on a loss, and grows in between. Unless it's tuned otherwise, that's
 // by half, and by one packet each round trip.
 import ./feedback { Feedback, Routine, Skipped, Window }
-import ./tuning { Tuning }
+import ./tuning { Tuning, no_max_window }
 
 pub type Reno {
   pub readonly tuning: Tuning,
@@ -15,10 +15,14 @@ pub type Reno {
 
 pub fn Reno.new(tuning: Tuning) -> Reno { Reno { tuning, window: tuning.first_window } }
 
-pub fn Reno.on_ack(edit self, ack: Feedback) {
+// A window that holds nothing back until the first loss, for use as a limit on another.
+pub fn Reno.wide_open(tuning: Tuning) -> Reno { Reno { tuning, window: tuning.max_window } }
+
+// If this is a limit on `other_window`, the smaller of the two is in use, and a cut is from that.
+pub fn Reno.on_ack(edit self, ack: Feedback, other_window: Window = no_max_window) {
   // The first loss from a flight cuts the window, and nothing else shrinks it.
   claim if ack.has_loss_from(old @flight_end) {
-    @window == @tuning.after_cut(old @window) and @flight_end == ack.sent_count
+    @window == @tuning.after_cut(min(old @window, other_window)) and @flight_end == ack.sent_count
   } else {
     old @window <= @window <= old @window + 1 and @flight_end == old @flight_end
   }
@@ -26,7 +30,7 @@ pub fn Reno.on_ack(edit self, ack: Feedback) {
   if ack.has_loss_from(@flight_end) {
     self = Reno {
       tuning: @tuning,
-      window: @tuning.after_cut(@window),
+      window: @tuning.after_cut(min(@window, other_window)),
       is_starting: false,
       flight_end: ack.sent_count,
     }
@@ -64,13 +68,18 @@ pub spec fn Reno.allows(self, routine: Routine, skipped: Skipped) -> Bool {
   is_level = routine.ceiling == skipped.window
   first_skipped = skipped.last_number + 1 - skipped.count
   if first_skipped < @flight_end or routine.most_lost > 0 {
-    is_level and skipped.last_number < routine.end_number <= @flight_end
+    is_level and skipped.last_number < @flight_end and routine.end_number <= @flight_end
   } else if @is_starting {
     routine.ceiling == @tuning.max_window
   } else {
     to_go = @tuning.acks_to_grow(skipped.window) - (@credit + skipped.count)
     is_level and routine.end_number - skipped.last_number <= to_go
   }
+}
+
+// Whether `routine` is right for this as a limit, which routine acknowledgments mustn't move.
+pub spec fn Reno.stays_level(self, routine: Routine, skipped: Skipped) -> Bool {
+  @allows(Routine { ..routine, ceiling: @window }, Skipped { ..skipped, window: @window })
 }
 
 // Whether catching up on what's `skipped` would make it the same as `informed`.
