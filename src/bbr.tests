@@ -1,4 +1,6 @@
+import random
 import ./feedback { Delivery }
+import ./tunings { random_tuning }
 
 const usual = Tuning(:bandwidth)
 
@@ -173,4 +175,41 @@ test "while it holds four packets, the cut is from the window that it would othe
   expect trial.acknowledge(lost: 1) == 4
   while trial.bbr.window() == 4 { _ = trial.round(48, in_flight: 3) }
   expect trial.bbr.window() == 72
+}
+
+// The plain model keeps its own limit, beside a controller that has no cut and no max-window.
+test "the window is the smaller of the limit and the one that it would have without" (seed: Int) {
+  var rng = random.new(seed)
+  tuning = random_tuning(:bandwidth, edit rng)
+  var bbr = Bbr(tuning), free = Bbr(Tuning { ..tuning, cut: none, max_window: no_max_window })
+  var limit: Int? = none, count = 0, flight_end = 0, next = 0, sent_count = 0, now = 0
+  one_lost_in = [5, 50, 500][rng.below(3)]
+  for _ in 0..2000 {
+    lost = if rng.below(one_lost_in) == 0 { 1 + rng.below(3) } else { 0 }
+    number = next + lost
+    next = number + 1
+    sent_count = max(sent_count, next + rng.below(free.window()))
+    now += rng.below(30 * millisecond)
+    rtt = (40 + rng.below(5)) * millisecond
+    delivery = Delivery { packets: 1 + rng.below(30), span: rtt }
+    ack = Feedback { now, number, rtt, lost, sent_count, delivery }
+
+    if tuning.cut is some(cut) and lost > 0 and number > flight_end {
+      in_use = min(min(free.allowance, tuning.max_window), limit else no_max_window)
+      (limit, count, flight_end) = (max(in_use * (10_000 - cut) / 10_000, 4), 0, sent_count)
+    } else if limit is some(size) and number >= flight_end {
+      count += 1
+      is_due = match tuning.growth {
+        :packets(amount) => count * amount >= size * 100
+        :percent(amount) => count * amount >= 10_000
+      }
+
+      if is_due { (limit, count) = (size + 1, 0) }
+    }
+
+    bbr.on_ack(ack)
+    free.on_ack(ack)
+    expect bbr.window() == min(min(free.window(), tuning.max_window), limit else no_max_window)
+    expect bbr.pacing_gap == free.pacing_gap
+  }
 }

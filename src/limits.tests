@@ -35,6 +35,30 @@ test "every mix of extreme values runs to its end" {
   expect lines == 3
 }
 
+const extreme_settings: List<Text> = [
+  "base=loss first-window=2 cut=100% growth=0.01",
+  "base=loss max-window=2 cut=0% growth=100%",
+  "base=loss cut=0% growth=100",
+  "base=delay first-window=2 cut=100% fewest=1 most=1",
+  "base=delay cut=0% fewest=1000000 most=1000000",
+  "base=bandwidth max-window=4 surge=90% headroom=1",
+  "base=bandwidth cut=100% growth=0.01% surge=90% headroom=10",
+  "base=bandwidth first-window=4 cut=0% growth=100 surge=1% headroom=10",
+]
+
+test "so does every extreme of a controller's settings" {
+  (scale, settings) = (each(Scale.all), each(extreme_settings))
+  (rtt, loss) = (each("0s", "100ns", "5000s"), each(0, 50))
+  scenario = parser.parse("""
+    run duration={scale.duration}
+    controller c {settings}
+    link l rate={scale.rate} delay=0s queue={each("0B", "1MB")} loss={loss}%
+    flow a controller=c path=l extra-rtt={rtt} packet=65535B
+    """)
+
+  expect report.summary(scenario).contains("in transit")
+}
+
 test "many large packets in one picosecond make a rate beyond 64 bits" {
   var text = "run warmup=524.28ns duration=524.281ns\n"
   for n in 0..20 {

@@ -11,6 +11,7 @@ import ./report
 import ./scenario { FlowSpec, LinkSpec, Scenario }
 import ./simulation { Simulation }
 import ./tuning { ControllerKind }
+import ./tunings { random_tuning }
 import ./units { millisecond, second }
 
 type Parcel { flow: Size, number: Size, size: Int, sent_at: Int, step: Size = 0, waited: Int = 0 }
@@ -276,6 +277,20 @@ test "so it does on fast links with hardly any delay" (seed: Int) {
     division = Division { flow_shards: 1 + rng.below(4), link_shards: 1 + rng.below(3) }
     busy_from = [0, 1, 4, 1000][rng.below(4)]
     expect_agreement(fast_scenario(edit rng), division, busy_from, 2 * millisecond)
+  }
+}
+
+test "so it does with defined controllers" (seed: Int) {
+  var rng = random.new(seed)
+  for _ in 0..5 {
+    var scenario = fast_scenario(edit rng)
+    for edit controller in scenario.controllers {
+      controller.tuning = random_tuning(controller.tuning.base, edit rng)
+    }
+
+    division = Division { flow_shards: 1 + rng.below(4), link_shards: 1 + rng.below(3) }
+    busy_from = [0, 1, 4, 1000][rng.below(4)]
+    expect_agreement(scenario, division, busy_from, 2 * millisecond)
   }
 }
 

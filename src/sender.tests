@@ -1,6 +1,7 @@
 import random
 import ./plain_sender { PlainSender }
 import ./tuning { ControllerKind }
+import ./tunings { random_tuning }
 import ./units { millisecond, second }
 
 // Sends all that may be sent, and returns the packets' numbers.
@@ -117,9 +118,20 @@ test "a paced sender spreads its packets, though its window has room" {
   expect sender.burst(238 * millisecond) == [11]
 }
 
-// Half a minute on a path whose delay wanders, which takes each controller through all its phases.
 test "skipping routine acknowledgments changes nothing" (kind: ControllerKind, seed: Int) {
-  var sender = Sender(Tuning(kind)), plain = PlainSender(Tuning(kind)), rng = random.new(seed)
+  var rng = random.new(seed)
+  expect_agreement(Tuning(kind), edit rng)
+}
+
+test "nor does it with any settings" (kind: ControllerKind, seed: Int) {
+  var rng = random.new(seed)
+  tuning = random_tuning(kind, edit rng)
+  expect_agreement(tuning, edit rng)
+}
+
+// Half a minute on a path whose delay wanders, which takes each controller through all its phases.
+fn expect_agreement(tuning: Tuning, edit rng: random.Rng) {
+  var sender = Sender(tuning), plain = PlainSender(tuning)
   var acks = Deque<Ack>(), free_at = 0, last_at = 0
   one_lost_in = [3, 50, 5000][rng.below(3)]
   jitter = [1, 5, 100][rng.below(3)] * millisecond
@@ -149,5 +161,6 @@ test "skipping routine acknowledgments changes nothing" (kind: ControllerKind, s
     expect List.filled_by(sender.sent_count() - first, at => Int(sender.sent_at(first + at)))
       == sent_at
     expect (sender.ready_at(), sender.window()) == (plain.ready_at(), plain.window())
+    expect tuning.base.floor <= sender.window() <= tuning.max_window
   }
 }
