@@ -14,7 +14,9 @@ type Gain = Int where whole / 10 <= it <= 10 * whole
 const unit_gain = whole
 const startup_gain = 23 * whole / 8
 const drain_gain = 3 * whole / 8
+
 const cruise_phases = 8
+type Phase = Int where 0 <= it < cruise_phases
 
 const rate_memory = 10  // Round trips.
 const rtt_memory = 10 * second
@@ -25,7 +27,7 @@ const smallest_window = ControllerKind.bandwidth.floor
 type Mode =
   | startup                              // Doubles the rate each round trip, until it stops rising.
   | drain                                // Empties the queue that the startup made.
-  | cruise(phase: Size, since: Time)     // Cycles through the cruise gains, to look for more room.
+  | cruise(phase: Phase, since: Time)    // Cycles through the cruise gains, to look for more room.
   | empty_path                           // Waits for the flight to shrink to the smallest window.
   | probe_rtt(until: Int, packet: Size)  // Stays there until that time and that acknowledgment.
 
@@ -48,6 +50,18 @@ pub type Bbr {
   plateau_gap: Time = max_time,  // The best gap when the rate last rose by a quarter.
   flat_rounds: Size = 0,
 }
+  claim @tuning.base == :bandwidth and @tuning.permits(@allowance)
+  claim match @limit {
+    some(limit) => @tuning.cut is not none and limit.tuning == @tuning and limit.is_done_doubling()
+    none => @tuning.cut is none
+  }
+
+  claim every method { @tuning == old @tuning }
+
+// The packets below this number were sent before the last cut.
+pub spec fn Bbr.flight_end(self) -> Int {
+  if @limit is some(limit) { limit.flight_end } else { 0 }
+}
 
 // What every acknowledgment leaves true, and the next relies on.
 pub spec fn Bbr.is_sound(self) -> Bool {
@@ -61,14 +75,14 @@ pub spec fn Bbr.is_settled(self) -> Bool {
   @best_gap > 0 and @path_packets == (@min_rtt + @best_gap - 1) / @best_gap and match @mode {
     :startup => not @has_found_rate()
     :drain => @pacing_gap == paced(@best_gap, drain_gain)
-    :cruise(phase, _) => {
-      phase < cruise_phases and @pacing_gap == paced(@best_gap, @cruise_gain(phase))
-    }
+    :cruise(phase, _) => @pacing_gap == paced(@best_gap, @cruise_gain(phase))
     :empty_path | :probe_rtt(_, _) => true
   }
 }
 
 pub fn Bbr.new(tuning: Tuning) -> Bbr {
+  proved require tuning.base == :bandwidth
+
   limit = if tuning.cut is none { none } else { Reno.wide_open(tuning) }
   Bbr { tuning, allowance: tuning.first_window, limit }
 }
@@ -84,6 +98,14 @@ fn Bbr.has_found_rate(self) -> Bool { @flat_rounds >= flat_rounds_to_end_startup
 
 pub fn Bbr.on_ack(edit self, ack: Feedback) {
   claim if (old self).is_sound() { @is_sound() and @is_settled() }
+
+  // The first loss from a flight sets the limit, and nothing else lowers it.
+  claim if @tuning.cut is not none and ack.has_loss_from((old self).flight_end()) {
+    @limit_window() == @tuning.left_by_cut(min(old @allowance, (old self).limit_window()))
+      and @flight_end() == ack.sent_count
+  } else {
+    @limit_window() >= (old self).limit_window() and @flight_end() == (old self).flight_end()
+  }
 
   // This comes first, since a cut is from the window as it was before this acknowledgment.
   if edit @limit is some(limit) { limit.on_ack(ack, other_window: @allowance) }
@@ -157,7 +179,7 @@ pub spec fn Bbr.allows(self, routine: Routine, skipped: Skipped) -> Bool {
     and routine.until <= @min_rtt_at + rtt_memory
     and routine.least_rtt >= @min_rtt
     and routine.least_gap == @best_gap
-    and routine.ceiling == min(@allowance_after(no_max_window), @limit_window())
+    and routine.ceiling == min(@highest_allowance(), @limit_window())
     and skipped.window == min(@allowance_after(skipped.count), @limit_window())
     and (if @limit is some(limit) { limit.stays_level(routine, skipped) } else { true })
     and match @mode {
@@ -171,28 +193,26 @@ pub spec fn Bbr.allows(self, routine: Routine, skipped: Skipped) -> Bool {
 
 // What so many routine acknowledgments bring the allowance to.
 spec fn Bbr.allowance_after(self, count: Int) -> Int {
-  if count == 0 { return @allowance }
+  if count == 0 { @allowance } else { min(@allowance + count, @highest_allowance()) }
+}
+
+spec fn Bbr.highest_allowance(self) -> Int {
+  if @mode is :startup and @round <= 1 { return @tuning.max_window }
   gain = if @mode is :cruise(_, _) { @cruise_window_gain() } else { startup_gain }
-  target = max(@path_packets * gain / unit_gain, smallest_window)
-  grown = min(@allowance + count, @tuning.max_window)
-  if @mode is not :startup { return min(grown, target) }
-  if @round <= 1 { grown } else { min(grown, max(target, @allowance)) }
+  target = min(max(@path_packets * gain / unit_gain, smallest_window), @tuning.max_window)
+  if @mode is :startup { max(target, @allowance) } else { target }
 }
 
 // Whether catching up on what's `skipped` would make it the same as `informed`.
 pub spec fn Bbr.trails(self, informed: Bbr, skipped: Skipped) -> Bool {
-  informed == Bbr {
-    ..self,
-    allowance: informed.allowance,
-    limit: informed.limit,
-    round_gaps: informed.round_gaps,
-  }
-    and informed.allowance == @allowance_after(skipped.count)
-    and informed.round_gaps == @round_gaps.with_item_at(@round % rate_memory, skipped.lowest_gap)
+  (allowance, limit, round_gaps) = (informed.allowance, informed.limit, informed.round_gaps)
+  informed == Bbr { ..self, allowance, limit, round_gaps }
+    and allowance == @allowance_after(skipped.count)
+    and round_gaps == @round_gaps.with_item_at(@round % rate_memory, skipped.lowest_gap)
     and match @limit {
-      some(limit) => informed.limit is some(other)
-        and limit.trails(other, Skipped { ..skipped, window: limit.window })
-      none => informed.limit is none
+      some(own) =>
+        limit is some(other) and own.trails(other, Skipped { ..skipped, window: own.window })
+      none => limit is none
     }
 }
 
@@ -274,7 +294,7 @@ fn start_cruise(ack: Feedback) -> Mode {
 }
 
 // The first phase of a cruise is faster, and the second is as much slower.
-fn Bbr.cruise_gain(self, phase: Size) -> Gain {
+fn Bbr.cruise_gain(self, phase: Phase) -> Gain {
   match phase {
     0 => unit_gain + @tuning.surge
     1 => unit_gain - @tuning.surge

@@ -9,7 +9,7 @@ import ./units { Time }
 pub type Controller = loss(Reno) | delay(Vegas) | bandwidth(Bbr)
 
 pub fn Controller.new(tuning: Tuning) -> Controller {
-  claim result.tuning() == tuning and result.is_sound()
+  claim result.tuning() == tuning and result.kind() == tuning.base and result.is_sound()
 
   match tuning.base {
     :loss => :loss(Reno(tuning))
@@ -34,9 +34,13 @@ pub spec fn Controller.tuning(self) -> Tuning {
   }
 }
 
-// The packets below this number were sent before the loss-driven controller's last cut.
+// The packets below this number were sent before its last cut.
 pub spec fn Controller.flight_end(self) -> Int {
-  if self is :loss(reno) { reno.flight_end } else { 0 }
+  match self {
+    :loss(reno) => reno.flight_end
+    :delay(vegas) => vegas.flight_end
+    :bandwidth(bbr) => bbr.flight_end()
+  }
 }
 
 pub spec fn Controller.is_sound(self) -> Bool {
@@ -48,6 +52,8 @@ pub spec fn Controller.is_settled(self) -> Bool {
 }
 
 pub fn Controller.window(self) -> Window {
+  claim @tuning().permits(result)
+
   match self {
     :loss(reno) => reno.window
     :delay(vegas) => vegas.window
@@ -64,7 +70,7 @@ pub fn Controller.pacing_gap(self) -> Int {
 }
 
 pub fn Controller.on_ack(edit self, ack: Feedback) {
-  claim @kind() == (old self).kind()
+  claim @kind() == (old self).kind() and @tuning() == (old self).tuning()
   claim if (old self).is_sound() { @is_sound() and @is_settled() }
 
   match edit self {
@@ -126,6 +132,7 @@ pub spec fn Controller.trails(self, informed: Controller, skipped: Skipped) -> B
 
 pub fn Controller.catch_up(edit self, skipped: Skipped) {
   proved require if @kind() == :loss { skipped.window >= @window() }
+  proved require @tuning().permits(skipped.window) and skipped.count >= 0
   claim (old self).trails(self, skipped)
 
   if skipped.count == 0 { return }
@@ -142,6 +149,21 @@ pub fn Controller.told(self, ack: Feedback) -> Controller? {
   var next = copy self
   next.on_ack(ack)
   next
+}
+
+// Once a flight has had its cut, another loss from it does nothing to the window, whatever the
+// base.
+pub proof fn an_old_loss_is_as_good_as_none(
+  controller: Controller,
+  ack: Feedback,
+  next: Controller,
+  spared: Controller,
+) {
+  require not ack.has_loss_from(controller.flight_end())
+  require controller.told(ack) == next, controller.told(Feedback { ..ack, lost: 0 }) == spared
+  claim next.window() == spared.window() and next.flight_end() == controller.flight_end()
+
+  cases controller
 }
 
 // Skipping a routine acknowledgment, and catching up later, is the same as being told of it.

@@ -137,11 +137,10 @@ fn check_order(low_key: Str, low: Int, high_key: Str, high: Int) {
 }
 
 table applies(key: Str, base: ControllerKind) -> Bool {
-  "base" or "first-window" or "max-window" or "cut" | _ => true
-  "growth"              | :loss or :bandwidth           => true
-  "fewest" or "most"    | :delay                        => true
-  "surge" or "headroom" | :bandwidth                    => true
-  _                     | _                             => false
+  "growth"              | :delay              => false
+  "fewest" or "most"    | :loss or :bandwidth => false
+  "surge" or "headroom" | :loss or :delay     => false
+  _                     | _                   => true
 }
 
 fn base_names() -> Text { ControllerKind.all.map(kind => kind.name).join(", ") }

@@ -12,20 +12,37 @@ pub type Reno {
   pub readonly flight_end: Size = 0,  // Packets below this number were sent before the last cut.
 }
   claim if @is_starting { @credit == 0 }
+  claim @tuning.cut is not none and @tuning.permits(@window)
+  claim every method { @tuning == old @tuning }
 
-pub fn Reno.new(tuning: Tuning) -> Reno { Reno { tuning, window: tuning.first_window } }
+// Whether it only grows by counting, as a limit has to.
+pub spec fn Reno.is_done_doubling(self) -> Bool {
+  not @is_starting or @window == @tuning.max_window
+}
+
+pub fn Reno.new(tuning: Tuning) -> Reno {
+  proved require tuning.cut is not none
+
+  Reno { tuning, window: tuning.first_window }
+}
 
 // A window that holds nothing back until the first loss, for use as a limit on another.
-pub fn Reno.wide_open(tuning: Tuning) -> Reno { Reno { tuning, window: tuning.max_window } }
+pub fn Reno.wide_open(tuning: Tuning) -> Reno {
+  proved require tuning.cut is not none
+
+  Reno { tuning, window: tuning.max_window }
+}
 
 // If this is a limit on `other_window`, the smaller of the two is in use, and a cut is from that.
 pub fn Reno.on_ack(edit self, ack: Feedback, other_window: Window = no_max_window) {
   // The first loss from a flight cuts the window, and nothing else shrinks it.
   claim if ack.has_loss_from(old @flight_end) {
-    @window == @tuning.after_cut(min(old @window, other_window)) and @flight_end == ack.sent_count
+    @window == @tuning.left_by_cut(min(old @window, other_window)) and @flight_end == ack.sent_count
   } else {
     old @window <= @window <= old @window + 1 and @flight_end == old @flight_end
   }
+
+  claim if (old self).is_done_doubling() { @is_done_doubling() }
 
   if ack.has_loss_from(@flight_end) {
     self = Reno {
@@ -72,8 +89,8 @@ pub spec fn Reno.allows(self, routine: Routine, skipped: Skipped) -> Bool {
   } else if @is_starting {
     routine.ceiling == @tuning.max_window
   } else {
-    to_go = @tuning.acks_to_grow(skipped.window) - (@credit + skipped.count)
-    is_level and routine.end_number - skipped.last_number <= to_go
+    most_credit = @credit + skipped.count + (routine.end_number - 1 - skipped.last_number)
+    is_level and not @tuning.earns_packet(skipped.window, most_credit)
   }
 }
 
@@ -93,7 +110,7 @@ pub spec fn Reno.trails(self, informed: Reno, skipped: Skipped) -> Bool {
 }
 
 pub fn Reno.catch_up(edit self, skipped: Skipped) {
-  proved require skipped.window >= @window
+  proved require @window <= skipped.window <= @tuning.max_window
   claim @window >= old @window and @flight_end == old @flight_end
   claim (old self).trails(self, skipped)
 

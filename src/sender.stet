@@ -59,19 +59,25 @@ pub type Sender {
   // The window is the one that the controller would have, had it missed nothing.
   claim if @informed is some(informed) { @skipped.window == informed.window() }
 
-  // A loss-driven window only shrinks by one cut, which takes in all that had been sent.
+  // It's never above its max-window, or below its floor.
+  claim @tuning().permits(@skipped.window)
+
+  // A cut takes in all that had been sent, and a loss-driven window only shrinks by one cut.
   claim every method { @cuts_at_most_once(old self) }
 
+pub spec fn Sender.tuning(self) -> Tuning { @controller.tuning() }
 pub spec fn Sender.is_loss_driven(self) -> Bool { @controller.kind() == :loss }
+pub spec fn Sender.reacts_to_loss(self) -> Bool { @tuning().cut is not none }
 pub spec fn Sender.flight_end(self) -> Int { @controller.flight_end() }
 
 pub spec fn Sender.has_cut(self, before: Sender) -> Bool { @flight_end() != before.flight_end() }
 
 pub spec fn Sender.cuts_at_most_once(self, before: Sender) -> Bool {
   @controller.kind() == before.controller.kind()
+    and @tuning() == before.tuning()
     and if @has_cut(before) {
       before.flight_end() < before.sent_count() <= @flight_end()
-        and @window() >= @controller.tuning().after_cut(before.window())
+        and (not @is_loss_driven() or @window() >= @tuning().left_by_cut(before.window()))
     } else {
       not @is_loss_driven() or @window() >= before.window()
     }
@@ -84,6 +90,7 @@ pub spec fn Sender.shows_loss_from(self, acks: [Ack], first: Int) -> Bool {
 
 pub fn Sender.new(tuning: Tuning, start: Time = 0) -> Sender {
   claim result.is_loss_driven() == (tuning.base == :loss) and result.flight_end() == 0
+  claim result.tuning() == tuning and result.window() == tuning.first_window
   claim result.sent_count() == 0 and result.informed == result.controller
 
   fresh = Controller(tuning)
@@ -206,14 +213,13 @@ pub fn Sender.on_ack(edit self, now: Time, number: Size, held_for: Time = 0) {
   // Every packet after this one is still in flight.
   claim @sent_count() == (old self).sent_count() and @in_flight() == @sent_count() - (number + 1)
 
-  // The first loss from a flight cuts a loss-driven window, and nothing else shrinks it.
-  claim if @is_loss_driven() {
-    if number > max((old self).oldest(), (old self).flight_end()) {
-      @window() == @controller.tuning().after_cut((old self).window())
-        and @flight_end() == @sent_count()
-    } else {
-      not @has_cut(old self)
-    }
+  // The first loss from a flight makes a cut, and nothing else does.
+  claim if @reacts_to_loss() and number > max((old self).oldest(), (old self).flight_end()) {
+    @flight_end() == @sent_count()
+      and (@controller.kind() == :bandwidth
+        or @window() == @tuning().left_by_cut((old self).window()))
+  } else {
+    not @has_cut(old self)
   }
 
   lost = number - @outstanding.start
@@ -274,17 +280,15 @@ pub fn Sender.run(edit self, acks: [Ack], end: Time) {
   proved require @awaits(acks)
   claim @oldest() == (old self).oldest_after(acks) and @sent_count() >= (old self).sent_count()
   claim not @is_due_before(end)
-  claim if @is_loss_driven() {
-    @has_cut(old self) == (old self).shows_loss_from(acks, (old self).flight_end())
-  }
+  claim @has_cut(old self)
+    == (@reacts_to_loss() and (old self).shows_loss_from(acks, (old self).flight_end()))
 
   var taken: Size = 0, after_last = 0
   loop {
     invariant taken <= acks.size and @oldest() == (old self).oldest_after(acks[..taken])
     invariant @sent_count() >= (old self).sent_count() and @cuts_at_most_once(old self)
-    invariant if @is_loss_driven() {
-      @has_cut(old self) == (old self).shows_loss_from(acks[..taken], (old self).flight_end())
-    }
+    invariant @has_cut(old self)
+      == (@reacts_to_loss() and (old self).shows_loss_from(acks[..taken], (old self).flight_end()))
 
     next = if taken < acks.size { acks[taken].at } else { end }
     @send_before(max(next, after_last))
@@ -318,7 +322,7 @@ simd fn Sender.run_routine(edit self, acks: [Ack]) -> Size {
 
   // It makes no cut, and hides none that's due.
   claim not @has_cut(old self)
-  claim if @is_loss_driven() {
+  claim if @reacts_to_loss() {
     not (old self).shows_loss_from(acks[..result], @flight_end())
   }
 
@@ -339,9 +343,10 @@ simd fn Sender.run_routine(edit self, acks: [Ack]) -> Size {
     invariant skipped.window == window and skipped.lowest_gap == lowest_gap
     invariant if taken > 0 { skipped.last_number == oldest - 1 }
     invariant @controller.allows(routine, skipped)
-    invariant if (old self).is_loss_driven() {
-      window >= (old self).window()
-        and not (old self).shows_loss_from(acks[..taken], (old self).flight_end())
+    invariant @tuning().permits(window)
+    invariant if (old self).is_loss_driven() { window >= (old self).window() }
+    invariant if (old self).reacts_to_loss() {
+      not (old self).shows_loss_from(acks[..taken], (old self).flight_end())
     }
 
     invariant if informed is some(plain) { @controller.trails(plain, skipped) }

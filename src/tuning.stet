@@ -38,7 +38,10 @@ pub data Tuning {
   most_queued: Queued = 4,
   surge: Surge = whole / 4,
   headroom: Headroom = 2 * hundredths,
-} where base.floor <= first_window <= max_window and fewest_queued <= most_queued
+}
+  where base.floor <= first_window <= max_window
+    and fewest_queued <= most_queued
+    and (cut is not none or base == :bandwidth)
 
 // The tuning of a built-in controller.
 pub fn Tuning.new(base: ControllerKind) -> Tuning { Tuning { base, cut: base.cut } }
@@ -50,14 +53,34 @@ pub fn Tuning.grown(self, window: Window) -> Window {
   if window < @max_window { window + 1 } else { window }
 }
 
-// What a loss leaves of a window.
+// What a loss leaves of a window: all but the cut, rounded down, and at least the floor.
+pub spec fn Tuning.left_by_cut(self, window: Int) -> Int {
+  if @cut is some(cut) { max(window * (10_000 - cut) / 10_000, @base.floor) } else { window }
+}
+
 pub fn Tuning.after_cut(self, window: Window) -> Window {
-  cut = @cut else panic("a controller with no cut doesn't react to loss")
+  proved require @cut is not none
+  claim result == @left_by_cut(window)
+
+  // A loss never makes a window larger.
+  claim if @permits(window) { @permits(result) and result <= window }
+
+  cut = @cut else panic("only a controller with a cut reacts to loss")
   max(window * (whole - cut) / whole, @base.floor)
+}
+
+// Whether a count of acknowledgments has reached the window, or 100%, divided by the growth.
+pub spec fn Tuning.earns_packet(self, window: Int, count: Int) -> Bool {
+  match @growth {
+    :packets(amount) => count * amount >= window * 100
+    :percent(amount) => count * amount >= 10_000
+  }
 }
 
 // How many acknowledgments earn a window its next packet, once the doubling is over.
 pub fn Tuning.acks_to_grow(self, window: Window) -> Int {
+  claim @earns_packet(window, result) and not @earns_packet(window, result - 1)
+
   match @growth {
     :packets(amount) => (window * hundredths).ceil_div(amount)
     :percent(amount) => whole.ceil_div(amount)

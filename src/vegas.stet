@@ -13,16 +13,30 @@ pub type Vegas {
   pub readonly tuning: Tuning,
   pub readonly window: Window,
   phase: Phase = :holding,
-  base_rtt: Time = max_time,  // The lowest ever seen, which is taken to have had no queue.
+  base_rtt: Time = max_time,   // The lowest ever seen, which is taken to have had no queue.
   round_rtt: Time = max_time,  // The lowest in this round, so that a burst isn't taken for a queue.
-  round_end: Size = 0,  // The round ends when this packet or a later one is acknowledged.
-  flight_end: Size = 0,  // Packets below this number were sent before the last cut for a loss.
+  round_end: Size = 0,         // The round ends when this packet or a later one is acknowledged.
+  // Packets below this number were sent before the last cut for a loss.
+  pub readonly flight_end: Size = 0,
 }
   claim @base_rtt <= @round_rtt
+  claim @tuning.base == :delay and @tuning.permits(@window)
+  claim every method { @tuning == old @tuning }
 
-pub fn Vegas.new(tuning: Tuning) -> Vegas { Vegas { tuning, window: tuning.first_window } }
+pub fn Vegas.new(tuning: Tuning) -> Vegas {
+  proved require tuning.base == :delay
+
+  Vegas { tuning, window: tuning.first_window }
+}
 
 pub fn Vegas.on_ack(edit self, ack: Feedback) {
+  // The first loss from a flight cuts the window.
+  claim if ack.has_loss_from(old @flight_end) {
+    @window == @tuning.left_by_cut(old @window) and @flight_end == ack.sent_count
+  } else {
+    @flight_end == old @flight_end
+  }
+
   @base_rtt = min(@base_rtt, ack.rtt)
   @round_rtt = min(@round_rtt, ack.rtt)
   if ack.has_loss_from(@flight_end) {
@@ -75,7 +89,11 @@ pub spec fn Vegas.trails(self, informed: Vegas, skipped: Skipped) -> Bool {
   informed == Vegas { ..self, window: skipped.window }
 }
 
-pub fn Vegas.catch_up(edit self, skipped: Skipped) { @window = skipped.window }
+pub fn Vegas.catch_up(edit self, skipped: Skipped) {
+  proved require @tuning.permits(skipped.window)
+
+  @window = skipped.window
+}
 
 fn Vegas.start_round(edit self, ack: Feedback) {
   @round_end = ack.sent_count
