@@ -42,10 +42,10 @@ To see how the flows fare over time, ask for CSV. Each row has a flow's rate, fa
 
     tmp/proving-ground --every 5s examples/latecomer.txt
 
-examples/parking-lot.txt has several bottlenecks. A file named `-` is standard input. The exit code is 1 for a mistake in the scenario, 2 for a wrong command line or a file that can't be read, and 3 if output was lost. A closed pipe, as with `| head`, ends it quietly with 141.
+examples/parking-lot.txt has several bottlenecks, and examples/own-rules.txt defines its own controllers. A file named `-` is standard input. The exit code is 1 for a mistake in the scenario, 2 for a wrong command line or a file that can't be read, and 3 if output was lost. A closed pipe, as with `| head`, ends it quietly with 141.
 
 ## Scenarios
-A scenario has one `run` line, and a line for each link and each flow. A link has to come before the flows that use it. `#` starts a comment.
+A scenario has one `run` line, and a line for each link and each flow. It may also [define controllers](#your-own-controllers). A link or a controller has to come before the flows that use it. `#` starts a comment.
 
 | Line | Field | Meaning | Default |
 |-|-|-|-|
@@ -56,7 +56,7 @@ A scenario has one `run` line, and a line for each link and each flow. A link ha
 | | `delay` | How long a bit takes to cross it | |
 | | `queue` | How much may wait. A packet that doesn't fit is dropped | |
 | | `loss` | The chance of losing a packet anyway, such as `0.1%` | `0%` |
-| `flow NAME` | `controller` | `loss`, `delay` or `bandwidth` | |
+| `flow NAME` | `controller` | `loss`, `delay`, `bandwidth` or one that you've defined | |
 | | `path` | The links that it crosses, in order, such as `west,east` | |
 | | `packet` | The size of its packets | `1500B` |
 | | `extra-rtt` | Added to its round trip, which is otherwise twice its links' delays | `0s` |
@@ -74,18 +74,45 @@ With `jitter=0s`, a few microseconds of delay can decide which flow finds the qu
 | `delay` | Vegas | Moves its window to keep two to four of its own packets queued, and takes a quarter off on a loss. |
 | `bandwidth` | BBR, version 1 | Paces at its best delivery rate of the last ten round trips, tries a quarter more in every eighth, and nearly stops for 200 ms every 10 s to measure the bare round trip. It doesn't react to a loss, though its measured rate fades away if about a fifth of its packets or more are lost. |
 
+## Your own controllers
+    controller gentle base=loss cut=30% growth=0.53
+    flow a controller=gentle path=core
+
+`base` is `loss`, `delay` or `bandwidth`. The controller acts as its base does, with each setting in place of the base's constant. A window's floor is 2 packets, or 4 for `bandwidth`.
+
+| Setting | Bases | Meaning | Range | Default |
+|-|-|-|-|-|
+| `first-window` | all | The window at the start | floor to 1000000 | 10, or `max-window` if less |
+| `max-window` | all | Where the window stops growing | floor to 1000000 | none |
+| `cut` | all | What a loss takes off | 0% to 100% | 50% for `loss`, 25% for `delay`, none for `bandwidth` |
+| `growth` | `loss`, or `bandwidth` with a `cut` | Packets added each round trip, or a percentage of the window | 0.01 to 100, or 0.01% to 100% | 1 |
+| `fewest`, `most` | `delay` | How many of its packets to keep queued | 1 to 1000000 | 2, 4 |
+| `surge` | `bandwidth` | How much faster it tries in every eighth round, and how much slower in the next | 1% to 90% | 25% |
+| `headroom` | `bandwidth` | Its steady window, as a multiple of what the path holds | 1 to 10 | 2 |
+
+Windows, `fewest` and `most` are whole numbers, and the others may have two decimal places. `first-window` can't be above `max-window`, nor `fewest` above `most`, counting defaults. The name can't be another controller's, but a link or a flow may share it.
+
+- **A cut** is taken from the window in use, is rounded down, and leaves at least the floor. Even at 0%, a loss ends the doubling with which `loss` and `delay` start.
+- **Growth** follows that doubling. The window gains one packet when its count of acknowledgments reaches the window divided by `growth`, or 100% divided by it for a percentage. The count then returns to zero.
+- **A `bandwidth` controller with a `cut` reacts to loss.** The first loss from each flight sets a limit, by cutting the window that it had just before. While it holds 4 packets to measure the bare round trip, the cut is from the window that it would otherwise have. The limit then grows as a loss-driven window does after a cut. The window is the smaller of the limit and the one that it would have without, and the pacing rules stay the same.
+
+The report and the timeline show a controller's own name. The totals have a row for each controller with a flow that's on: the built-in three, and then the defined ones in the order of their lines.
+
 ## How it runs
 A packet affects nothing until it has crossed its link. So the flows run a window of time ahead, each link then sorts and answers all of that window's packets at once, and busy windows are shared among cores. The result is exactly that of taking one event at a time, on any number of cores. `STET_CORES=1` keeps it to one.
 
 It's fastest when the shared links have long delays or standing queues. One with neither makes the windows short. With no delay at all, a window has about one packet, and the speed falls to one or two million a second. test/load.sh has the scenarios that it was tuned on.
 
+A dropped packet takes time too. So a controller that hardly slows down, such as one with `cut=0%` and a huge window, can make even a slow link's run a long one.
+
 Flows that aren't on cost almost nothing. But the fair shares are found afresh at each moment when a flow starts or stops, which takes time for every different path that's on. So 10,000 flows that start one after another and stay on, each with a link of its own, take 2 s, and 100,000 take three minutes. Starting them in groups avoids that.
 
 ## What's proved
-These hold for every run that doesn't panic. That each flow and link is given the settings in its scenario, such as its controller or its rate, is only tested.
+These hold for every run that doesn't panic. That each flow and link is given the settings in its scenario, such as its controller and that controller's settings, or its rate, is only tested.
 
 - **The window.** A sender never sends new data that would put more packets in flight than its window. Only a probe, which repeats old data, may go beyond it, and each needs a silence first. The packets in flight are all those after the last one acknowledged, and take in every packet that the flow has at a link. The window is the one that the controller would have if it were told of every acknowledgment, though routine ones are skipped. A flow offers its first link one packet for each that its sender sent. When packets are sent, and how long a probe's first silence is, are only tested.
-- **One cut for each flight.** Once a loss-driven sender has cut its window, no loss among the packets sent by then cuts it again. The loss of a later packet does halve it, down to two packets, and nothing else shrinks it. This covers the whole sender, from the acknowledgments that it's given, and a flow gives it those in order.
+- **A window's bounds.** A sender's window is never above its `max-window` or below its floor.
+- **One cut for each flight.** Once a controller of any base has taken its `cut`, a loss among the packets sent by then leaves its window as it would be with no loss. The loss of a later packet does take the cut, rounded down and to no less than the floor: from the window for `loss` and `delay`, and to set the limit for `bandwidth`. Nothing else shrinks a loss-driven window or lowers a limit. This covers the whole sender, from the acknowledgments that it's given, and a flow gives it those in order.
 - **Bytes.** After every send, answer and acknowledgment, each packet that a flow has sent is in just one place: dropped, at one link, delivered and done with, or waiting for its first link's answer. At the end of the warmup, and of the measured time or each timeline interval that has rows, no packet is waiting for any link's answer, and bytes sent equal those delivered, dropped, queued or in transit. The report's figures add up in the same way before they're printed. Only that sum is proved. Which of the four figures a packet is counted in is only tested.
 - **Links.** A link answers each packet that it's offered once. It sends those that it accepts one at a time, as soon as it's free, and in no stretch of time faster than its rate. If packets come in order of time, its queue never holds more than its size, and a link with no random loss only drops a packet that doesn't fit. The sort that puts one window's packets in order is proved too. These are only tested: that a link is told each packet's true size and time, that packets otherwise come to it in order, that each answer goes back to the right packet, and how many it loses at random.
 - **Fair shares.** The search gives shares that fit in every link, and in which no flow could gain except from one that's no faster, apart from rounding. With 100 flows on, that gain is under 100 bits per second. The search never panics on a scenario that was accepted. That it ends, that it's given the flows that are on and their links, and the averaging over time, are only tested.
@@ -94,7 +121,8 @@ These hold for every run that doesn't panic. That each flow and link is given th
 Overflow, indexes and the ranges of numbers, where the compiler doesn't rule them out.
 
 ## What's only tested
-- The simulation agrees exactly with a plain simulator on generated networks, slow and fast, however it's divided into shards. So do the senders, the fair shares and their averages with plain versions. This is what checks the time of each event.
-- The controllers' other rules, step by step, and their known behavior in whole runs, such as the square-root law for loss.
+- The simulation agrees exactly with a plain simulator on generated networks, slow and fast, with built-in and defined controllers, however it's divided into shards. So do the senders, the fair shares and their averages with plain versions. This is what checks the time of each event.
+- The controllers' other rules and settings, step by step, and their known behavior in whole runs, such as the square-root law for loss. A `bandwidth` controller's limit is also compared with a plain version.
+- That a controller with only a base gives that base's figures.
 - Reading scenarios, the printed figures, a timeline's rows, and that a scenario always gives the same report.
-- The ends of the ranges, thousands of flows at once, that 100,000 short flows take only seconds, and that three runs of tens of millions of packets, on several cores, print what the first version did.
+- The ends of the ranges, thousands of flows at once, that 100,000 short flows take only seconds, even with a controller each, and that three runs of tens of millions of packets, on several cores, print what the first version did.
