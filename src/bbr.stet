@@ -305,7 +305,10 @@ fn Bbr.cruise_gain(self, phase: Phase) -> Gain {
 fn Bbr.cruise_window_gain(self) -> Gain { @tuning.headroom * (unit_gain / hundredths) }
 
 // The gap between packets once their rate is multiplied by a gain.
-fn paced(gap: Time, gain: Gain) -> Int { Int(i128(gap) * unit_gain / gain) }
+fn paced(gap: Time, gain: Gain) -> Int {
+  // Most of a cruise needs no division, and a wide one is slow.
+  if gain == unit_gain { gap } else { Int(i128(gap) * unit_gain / gain) }
+}
 
 fn Bbr.target(self) -> Window {
   gain = if @mode is :cruise(_, _) { @cruise_window_gain() } else { startup_gain }
