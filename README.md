@@ -95,6 +95,7 @@ Windows, `fewest` and `most` are whole numbers, and the others may have two deci
 - **A cut** is taken from the window in use, is rounded down, and leaves at least the floor. Even at 0%, a loss ends the doubling with which `loss` and `delay` start.
 - **Growth** follows that doubling. The window gains one packet when its count of acknowledgments reaches the window divided by `growth`, or 100% divided by it for a percentage. The count then returns to zero.
 - **A `bandwidth` controller with a `cut` reacts to loss.** The first loss from each flight sets a limit, by cutting the window that it had just before. While it holds 4 packets to measure the bare round trip, the cut is from the window that it would otherwise have. The limit then grows as a loss-driven window does after a cut. The window is the smaller of the limit and the one that it would have without, and the pacing rules stay the same.
+- **Too little `headroom` for the `surge` can lengthen the queue.** A surge lasts until the flow has a loss, or has `surge` more in flight than the path holds. If the window can't hold that, as with `headroom=1.2` and the default `surge`, the flow keeps the faster pace until a loss or its next measurement of the bare round trip. A low `max-window`, or the limit from a cut, can do the same.
 
 The report and the timeline show a controller's own name. The totals have a row for each controller with a flow that's on: the built-in three, and then the defined ones in the order of their lines.
 
