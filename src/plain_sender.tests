@@ -1,8 +1,9 @@
-// A plain sender, which tells its controller of every acknowledgment.
+// A plain sender, which tells its controller of every acknowledgment, and gives one packet at a
+// time.
 import ./controller { Controller }
 import ./feedback { Delivery, Feedback, Window }
 import ./tuning { Tuning }
-import ./units { Time }
+import ./units { Burst, Time }
 
 const first_probe_timeout = units.second
 
@@ -16,6 +17,8 @@ data Progress { acknowledged: Size, at: Time }
 
 pub type PlainSender {
   controller: Controller,
+  burst: Burst,
+  left_in_burst: Size = 0,
   outstanding: Deque<Sent> = Deque(),  // The latest packets, oldest first.
   sent_count: Size = 0,
   progress: Progress = Progress { acknowledged: 0, at: 0 },
@@ -25,30 +28,38 @@ pub type PlainSender {
   probe_timeout: Int = first_probe_timeout,
 }
 
-pub fn PlainSender.new(tuning: Tuning) -> PlainSender {
-  PlainSender { controller: Controller(tuning) }
+pub fn PlainSender.new(tuning: Tuning, burst: Burst = 1) -> PlainSender {
+  PlainSender { controller: Controller(tuning), burst }
 }
 
 pub fn PlainSender.window(self) -> Window { @controller.window() }
 pub fn PlainSender.in_flight(self) -> Size { @outstanding.size }
 
-fn PlainSender.has_room(self) -> Bool { @in_flight() < @window() }
+fn PlainSender.room(self) -> Int { @window() - @in_flight() }
+fn PlainSender.waits_for_room(self) -> Bool { @room() < @burst and not @outstanding.is_empty() }
 
 // The earliest time at which `send` gives a packet, unless an acknowledgment comes first.
 pub fn PlainSender.ready_at(self) -> Int {
-  if @has_room() { max(@paced_until, @quiet_since) } else { @quiet_since + @probe_timeout }
+  if @left_in_burst > 0 { return @quiet_since }
+  if @waits_for_room() { @quiet_since + @probe_timeout } else { max(@paced_until, @quiet_since) }
 }
 
 // Returns the next packet, if it's time for one.
 pub fn PlainSender.send(edit self, now: Time) -> Transmission? {
   if now < @ready_at() { return none }
-  packet = Transmission { number: @sent_count, is_probe: not @has_room() }
+  is_first = @left_in_burst == 0
+  packet = Transmission { number: @sent_count, is_probe: is_first and @waits_for_room() }
   if packet.is_probe { @probe_timeout *= 2 }
+  if is_first {
+    @left_in_burst = if packet.is_probe { 1 } else { min(@burst, @room()) }
+    @paced_until = now
+  }
 
   // Time with nothing in flight says nothing about how fast the path delivers.
   if @outstanding.is_empty() { @progress.at = now }
   @outstanding.push_back(Sent { at: now, progress: @progress })
-  @paced_until = now + @controller.pacing_gap()
+  @paced_until += @controller.pacing_gap()
+  @left_in_burst -= 1
   @sent_count += 1
   @quiet_since = now
   packet

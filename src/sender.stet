@@ -7,14 +7,15 @@ import ./controller { Controller, skipping_is_as_good_as_telling }
 import ./feedback { Delivery, Feedback, Routine, Skipped, Window }
 import ./ring { Ring }
 import ./tuning { Tuning }
-import ./units { Time, max_time }
+import ./units { Burst, Time, max_time }
 
 const first_probe_timeout = units.second
 
 // A large window's packets don't fit in the cache, so they're fetched this many ahead.
 const prefetch_distance = 32
 
-pub data Transmission { number: Int, is_probe: Bool }
+// Packets that leave at the same instant, from this number on.
+pub data Transmission { number: Int, count: Burst = 1, is_probe: Bool }
 
 // What's remembered of a packet until it's acknowledged or known to be lost.
 data Sent { at: Time, progress: Progress }
@@ -32,6 +33,7 @@ spec fn fit_their_windows(departures: [Departure]) -> Bool {
 
 pub type Sender {
   controller: Controller,
+  burst: Burst,
   outstanding: Ring<Sent> = Ring(),  // The latest packets, by number.
   progress: Progress = Progress { acknowledged: 0, at: 0 },
   paced_until: Int = 0,
@@ -88,7 +90,7 @@ pub spec fn Sender.shows_loss_from(self, acks: [Ack], first: Int) -> Bool {
   any index, ack in acks { ack.number > max(first, @oldest_after(acks[..index])) }
 }
 
-pub fn Sender.new(tuning: Tuning, start: Time = 0) -> Sender {
+pub fn Sender.new(tuning: Tuning, start: Time = 0, burst: Burst = 1) -> Sender {
   claim result.is_loss_driven() == (tuning.base == :loss) and result.flight_end() == 0
   claim result.tuning() == tuning and result.window() == tuning.first_window
   claim result.sent_count() == 0 and result.informed == result.controller
@@ -96,6 +98,7 @@ pub fn Sender.new(tuning: Tuning, start: Time = 0) -> Sender {
   fresh = Controller(tuning)
   Sender {
     controller: fresh,
+    burst,
     quiet_since: start,
     skipped: fresh.nothing_skipped(0),
     informed: proof_only(fresh),
@@ -132,7 +135,8 @@ pub fn Sender.sent_at(self, number: Int) -> Time {
 // For a sender that has stopped for good.
 pub fn Sender.release(edit self) { @outstanding.release() }
 
-fn Sender.has_room(self) -> Bool { @in_flight() < @window() }
+// New data waits for room for a whole burst, unless no acknowledgment is coming to make any.
+fn Sender.has_room(self) -> Bool { @in_flight() + @burst <= @window() or @in_flight() == 0 }
 
 // The earliest time at which `send` gives a packet, unless an acknowledgment comes first.
 pub inline fn Sender.ready_at(self) -> Int {
@@ -147,35 +151,39 @@ pub spec fn Sender.is_due_before(self, end: Int) -> Bool {
   }
 }
 
-// Returns the next packet, if it's time for one.
+// Returns the next burst or probe, if it's time for one.
 pub inline fn Sender.send(edit self, now: Time) -> Transmission? {
   claim (result is not none) == (now >= (old self).ready_at())
-  claim @in_flight() == (old self).in_flight() + if result is none { 0 } else { 1 }
+  claim @in_flight() == (old self).in_flight() + (result?.count else 0)
   claim @window() == (old self).window() and @oldest() == (old self).oldest()
   claim not @has_cut(old self)
 
   // New data never goes beyond the window.
-  claim if result is some(packet) and not packet.is_probe { @in_flight() <= @window() }
+  claim if result is some(sent) and not sent.is_probe { @in_flight() <= @window() }
 
   // Nor can probes stand in for it: each needs a silence, and the next needs one twice as long.
-  claim if result is some(packet) and packet.is_probe {
+  claim if result is some(sent) and sent.is_probe {
     now - old @quiet_since >= old @probe_timeout
       and @quiet_since == now
       and @probe_timeout == 2 * old @probe_timeout
   }
 
   if now < @ready_at() { return none }
-  packet = Transmission { number: @sent_count(), is_probe: not @has_room() }
-  if packet.is_probe { @probe_timeout *= 2 }
+  (number, is_probe) = (@sent_count(), not @has_room())
+  count = if is_probe { 1 } else { min(@burst, @window()) }
+  if is_probe { @probe_timeout *= 2 }
 
   // Time with nothing in flight says nothing about how fast the path delivers.
   if @in_flight() == 0 { @progress.at = now }
-  spec departure = Departure { oldest: @oldest(), window: @window(), is_probe: packet.is_probe }
-  @departures = proof_only(@departures + [departure])
-  @outstanding.push(Sent { at: now, progress: @progress })
-  @paced_until = now + @pacing_gap
+  spec departure = Departure { oldest: @oldest(), window: @window(), is_probe }
+  for _ in 0..count {
+    @departures = proof_only(@departures + [departure])
+    @outstanding.push(Sent { at: now, progress: @progress })
+  }
+
+  @paced_until = now + count * @pacing_gap
   @quiet_since = now
-  packet
+  Transmission { number, count, is_probe }
 }
 
 // What one acknowledgment says, if it makes sense. The packets from `oldest` up to `sent_count`
@@ -327,7 +335,7 @@ simd fn Sender.run_routine(edit self, acks: [Ack]) -> Size {
   }
 
   routine = @routine
-  pacing_gap = @pacing_gap
+  (burst, burst_gap) = (@burst, @burst * @pacing_gap)
   last_slot = @outstanding.start + @outstanding.capacity()
   acknowledged_before = @progress.acknowledged
   var oldest = @outstanding.start, count = @outstanding.end, window = @window(), taken: Size = 0
@@ -393,21 +401,24 @@ simd fn Sender.run_routine(edit self, acks: [Ack]) -> Size {
     next = acks[taken].at
     if next - ack.at > 2 * smoothed_rtt { break }
     var now = max(paced_until, ack.at)
-    while now < max(next, ack.at + 1) and count < min(oldest + window, last_slot) {
+    while now < max(next, ack.at + 1) and count + burst <= min(oldest + window, last_slot) {
       invariant @outstanding.has_bounds_of(old @outstanding)
       invariant @outstanding.end <= count <= last_slot
       invariant departures.size == count and fit_their_windows(departures)
 
-      @outstanding.put(count, Sent { at: now, progress })
-      spec departures += [
-        Departure { oldest: ack.number + 1, window: skipped.window, is_probe: false },
-      ]
-      count += 1
-      now += pacing_gap
+      for _ in 0..burst {
+        @outstanding.put(count, Sent { at: now, progress })
+        spec departures += [
+          Departure { oldest: ack.number + 1, window: skipped.window, is_probe: false },
+        ]
+        count += 1
+      }
+
+      now += burst_gap
       paced_until = now
     }
 
-    if count == last_slot { break }
+    if count + burst > last_slot { break }
   }
 
   if taken == 0 { return 0 }

@@ -5,11 +5,11 @@ import ./tunings { random_tuning }
 import ./units { millisecond, second }
 
 // Sends all that may be sent, and returns the packets' numbers.
-fn Sender.burst(edit self, now: Time) -> List<Size> {
+fn Sender.send_all(edit self, now: Time) -> List<Size> {
   var numbers = List<Size>()
-  while @send(now) is some(packet) {
-    expect not packet.is_probe
-    numbers.push(packet.number)
+  while @send(now) is some(sent) {
+    expect not sent.is_probe
+    for number in sent.number..sent.number + sent.count { numbers.push(number) }
   }
 
   numbers
@@ -17,29 +17,29 @@ fn Sender.burst(edit self, now: Time) -> List<Size> {
 
 test "a sender fills its window, and then waits for acknowledgments" {
   var sender = Sender(Tuning(:loss))
-  expect sender.burst(0).size == 10
-  expect sender.burst(50 * millisecond) == []
+  expect sender.send_all(0).size == 10
+  expect sender.send_all(50 * millisecond) == []
   sender.on_ack(100 * millisecond, 0)
-  expect sender.burst(100 * millisecond) == [10, 11]
+  expect sender.send_all(100 * millisecond) == [10, 11]
 }
 
 test "a gap in the acknowledgments is a loss, and nothing is sent until the flight fits again" {
   var sender = Sender(Tuning(:loss))
-  _ = sender.burst(0)
+  _ = sender.send_all(0)
   sender.on_ack(100 * millisecond, 2)
   expect (sender.in_flight(), sender.window()) == (7, 5)
   for number in 3..5 {
     sender.on_ack(100 * millisecond, number)
-    expect sender.burst(100 * millisecond) == []
+    expect sender.send_all(100 * millisecond) == []
   }
 
   sender.on_ack(100 * millisecond, 5)
-  expect sender.burst(100 * millisecond) == [10]
+  expect sender.send_all(100 * millisecond) == [10]
 }
 
 test "silence brings probes, ever further apart, and the answer to one makes one cut" {
   var sender = Sender(Tuning(:loss))
-  _ = sender.burst(0)
+  _ = sender.send_all(0)
   for index, seconds in [1, 3, 7] {
     expect sender.send(seconds * second - 1) is none
     expect sender.send(seconds * second) == Transmission { number: 10 + index, is_probe: true }
@@ -47,13 +47,13 @@ test "silence brings probes, ever further apart, and the answer to one makes one
 
   answered_at = 7 * second + 100 * millisecond
   sender.on_ack(answered_at, 12)
-  expect sender.burst(answered_at) == [13, 14, 15, 16, 17]
+  expect sender.send_all(answered_at) == [13, 14, 15, 16, 17]
   expect sender.ready_at() == answered_at + 200 * millisecond
 }
 
 test "a probe that wasn't needed cuts nothing" {
   var sender = Sender(Tuning(:loss))
-  _ = sender.burst(0)
+  _ = sender.send_all(0)
   expect sender.send(second) is not none
   for number in 0..=10 { sender.on_ack(2 * second, number) }
   expect sender.window() == 21
@@ -86,7 +86,7 @@ test "in any history, new data fits in the window" (kind: ControllerKind, steps:
 test "time that the receiver held an acknowledgment isn't taken for a queue" {
   var sender = Sender(Tuning(:delay)), now = 0
   for held_for in [0, 0, 200 * millisecond] {
-    numbers = sender.burst(now)
+    numbers = sender.send_all(now)
     now += 100 * millisecond + held_for
     for number in numbers { sender.on_ack(now, number, held_for) }
   }
@@ -109,13 +109,55 @@ test "a silence between two routine acknowledgments brings a probe" {
 
 test "a paced sender spreads its packets, though its window has room" {
   var sender = Sender(Tuning(:bandwidth))
-  _ = sender.burst(0)
+  _ = sender.send_all(0)
   for number in 0..10 { sender.on_ack(230 * millisecond, number) }
 
   // Ten packets were delivered in 230 ms, and the start paces at 23/8 of that.
-  expect sender.burst(230 * millisecond) == [10]
+  expect sender.send_all(230 * millisecond) == [10]
   expect sender.ready_at() == 238 * millisecond
-  expect sender.burst(238 * millisecond) == [11]
+  expect sender.send_all(238 * millisecond) == [11]
+}
+
+test "a sender holds a burst back until there's room for all of it" {
+  var sender = Sender(Tuning { ..Tuning(:loss), max_window: 10 }, burst: 4)
+  expect sender.send_all(0).size == 8
+  sender.on_ack(100 * millisecond, 0)
+  expect sender.send_all(100 * millisecond) == []
+  sender.on_ack(101 * millisecond, 1)
+  expect sender.send_all(101 * millisecond) == [8, 9, 10, 11]
+}
+
+test "a window that's smaller than a burst is sent whole, once nothing is in flight" {
+  var sender = Sender(Tuning(:loss), burst: 64)
+  expect sender.send_all(0).size == 10
+  for number in 0..9 {
+    sender.on_ack(100 * millisecond, number)
+    expect sender.send_all(100 * millisecond) == []
+  }
+
+  sender.on_ack(100 * millisecond, 9)
+  expect sender.send_all(100 * millisecond).size == 20
+}
+
+test "a sender that's waiting for room probes with one packet" {
+  var sender = Sender(Tuning(:loss), burst: 6)
+  expect sender.send_all(0).size == 6
+  expect sender.send(second - 1) is none
+  expect sender.send(second) == Transmission { number: 6, count: 1, is_probe: true }
+  expect sender.ready_at() == 3 * second
+}
+
+test "a paced sender waits a gap for each packet of a burst, even a short one" {
+  (burst, count) = each((10, 10), (64, 20))
+  var sender = Sender(Tuning(:bandwidth), burst: burst)
+  _ = sender.send_all(0)
+  for number in 0..10 { sender.on_ack(230 * millisecond, number) }
+  expect sender.send_all(230 * millisecond).size == count
+
+  // The gap was 8 ms when they left. These acknowledgments shorten it, but not the wait.
+  for number in 10..10 + count { sender.on_ack(240 * millisecond, number) }
+  expect sender.pacing_gap < 8 * millisecond
+  expect sender.ready_at() == (230 + 8 * count) * millisecond
 }
 
 test "skipping routine acknowledgments changes nothing" (kind: ControllerKind, seed: Int) {
@@ -129,9 +171,16 @@ test "nor does it with any settings" (kind: ControllerKind, seed: Int) {
   expect_agreement(tuning, edit rng)
 }
 
+test "nor with bursts" (kind: ControllerKind, burst: Burst, seed: Int) {
+  var rng = random.new(seed)
+  tuning = random_tuning(kind, edit rng)
+  expect_agreement(tuning, edit rng, burst)
+  expect_agreement(tuning, edit rng, 2 + burst % 4)
+}
+
 // Half a minute on a path whose delay wanders, which takes each controller through all its phases.
-fn expect_agreement(tuning: Tuning, edit rng: random.Rng) {
-  var sender = Sender(tuning), plain = PlainSender(tuning)
+fn expect_agreement(tuning: Tuning, edit rng: random.Rng, burst: Burst = 1) {
+  var sender = Sender(tuning, burst: burst), plain = PlainSender(tuning, burst)
   var acks = Deque<Ack>(), free_at = 0, last_at = 0
   one_lost_in = [3, 50, 5000][rng.below(3)]
   jitter = [1, 5, 100][rng.below(3)] * millisecond

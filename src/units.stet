@@ -24,6 +24,10 @@ pub type PacketSize = Int where 40 <= it <= 65_535
 // Bytes.
 pub type QueueSize = Int where 0 <= it <= 1_000_000_000_000
 
+// How many packets a sender hands over at once.
+pub const max_burst = 64
+pub type Burst = Int where 1 <= it <= max_burst
+
 // Parts in a billion.
 pub const certain = 1_000_000_000
 pub type Chance = Int where 0 <= it <= certain
