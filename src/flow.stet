@@ -81,7 +81,7 @@ pub fn Flow.new(scenario: Scenario, index: Size, take own_link: Link?) -> Flow {
 
   plan = scenario.flows[index]
   Flow {
-    sender: Sender(scenario.controllers[plan.controller].tuning, plan.start),
+    sender: Sender(scenario.controllers[plan.controller].tuning, plan.start, plan.burst),
     receiver: Receiver {
       return_delay: plan.return_delay,
       jitter: plan.jitter,

@@ -7,6 +7,7 @@ import ./units { Chance, Kind, PacketSize, QueueSize, Rate, Time }
 
 const byte_order_mark = "\u{feff}"
 const default_packet = 1500
+const default_burst = 1
 const default_seed = 1
 const name_characters = ascii_set_where(c => c is 'a'..='z' | 'A'..='Z' | '0'..='9' | '_' | '-')
 
@@ -164,10 +165,12 @@ fn Draft.add_link(edit self, name: Str, words: [Str]) {
 
 fn Draft.add_flow(edit self, name: Str, words: [Str]) {
   check_name(name, is_taken: @flow_names.has(name))
-  fields = Fields(words, ["controller", "path", "packet", "extra-rtt", "jitter", "start", "stop"])
+  fields =
+    Fields(words, ["controller", "path", "packet", "extra-rtt", "jitter", "start", "stop", "burst"])
   controller = @find_controller(fields.text("controller"))
   path = @read_path(fields.text("path"))
   packet = fields.packet_size("packet", fallback: default_packet)
+  burst = fields.packets("burst", least: 1, most: units.max_burst) else default_burst
 
   start = fields.time("start", fallback: 0)
   stop = fields.time("stop", fallback: units.max_time)
@@ -188,7 +191,7 @@ fn Draft.add_flow(edit self, name: Str, words: [Str]) {
   jitter = fields.time("jitter", fallback: units.sending_time(packet, slowest_rate))
 
   @flow_names.add(name)
-  @flows.push(FlowSpec { name, controller, path, packet, return_delay, jitter, start, stop })
+  @flows.push(FlowSpec { name, controller, path, packet, burst, return_delay, jitter, start, stop })
 }
 
 fn Draft.find_controller(self, name: Str) -> Size {
@@ -276,13 +279,11 @@ fn Fields.whole_number(self, key: Str, fallback: Int) -> Int {
     else fail Mistake { message: "{key} must be a whole number of at most 64 bits" }
 }
 
-fn Fields.packets(self, key: Str, least: Int) -> Int? {
+fn Fields.packets(self, key: Str, least: Int, most: Int = most_packets) -> Int? {
   text = try @values.get(key)
-  if units.parse_decimal(text, places: 0) is some(count) and least <= count <= most_packets {
-    return count
-  }
+  if units.parse_decimal(text, places: 0) is some(count) and least <= count <= most { return count }
 
-  fail Mistake { message: "{key} must be a whole number from {least} to {most_packets}" }
+  fail Mistake { message: "{key} must be a whole number from {least} to {most}" }
 }
 
 const two_places = "with at most two decimal places"

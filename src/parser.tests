@@ -24,6 +24,16 @@ test "jitter is one packet's time on the slowest link, unless it's given" {
   expect parse(sample).flows.map(flow => flow.jitter) == [400 * units.microsecond, 0]
 }
 
+test "a burst is a whole number from 1 to 64, and 1 unless it's given" {
+  burst = each(1, 64)
+  flows = parse("{sample}\nflow c controller=delay path=far burst={burst}").flows
+  expect flows.map(flow => Int(flow.burst)) == [1, 1, burst]
+
+  bad = each("0", "65", "-1", "+4", "2.5", "4.0", "4B", "", "99999999999999999999")
+  expect complaint("flow g controller=loss path=l burst={bad}")
+    == "burst must be a whole number from 1 to 64"
+}
+
 test "a file from a Windows editor reads the same" {
   expect parse("\u{feff}" + sample.replace("\n", "\r\n")) == parse(sample)
 }

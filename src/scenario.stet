@@ -1,7 +1,7 @@
 // What the user asks to have simulated.
 import random { Rng }
 import ./tuning { ControllerKind, Tuning }
-import ./units { Chance, PacketSize, QueueSize, Rate, Time }
+import ./units { Burst, Chance, PacketSize, QueueSize, Rate, Time }
 
 pub data Scenario {
   duration: Time,
@@ -36,6 +36,7 @@ pub data FlowSpec {
   controller: Size,  // As a position in the scenario's list.
   path: Route,
   packet: PacketSize,
+  burst: Burst = 1,
   return_delay: Time,  // How long an acknowledgment takes to get back to the sender.
   jitter: Time,        // The longest that the receiver holds one back, at random.
   start: Time,
