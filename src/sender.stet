@@ -136,7 +136,7 @@ pub fn Sender.sent_at(self, number: Int) -> Time {
 pub fn Sender.release(edit self) { @outstanding.release() }
 
 // New data waits for room for a whole burst, unless no acknowledgment is coming to make any.
-fn Sender.has_room(self) -> Bool { @in_flight() + @burst <= @window() or @in_flight() == 0 }
+fn Sender.has_room(self) -> Bool { @in_flight() <= @window() - @burst or @in_flight() == 0 }
 
 // The earliest time at which `send` gives a packet, unless an acknowledgment comes first.
 pub inline fn Sender.ready_at(self) -> Int {
@@ -176,10 +176,10 @@ pub inline fn Sender.send(edit self, now: Time) -> Transmission? {
   // Time with nothing in flight says nothing about how fast the path delivers.
   if @in_flight() == 0 { @progress.at = now }
   spec departure = Departure { oldest: @oldest(), window: @window(), is_probe }
-  for _ in 0..count {
-    @departures = proof_only(@departures + [departure])
-    @outstanding.push(Sent { at: now, progress: @progress })
-  }
+  @departures = proof_only(@departures + List.filled(count, departure))
+  packet = Sent { at: now, progress: @progress }
+  @outstanding.push(packet)  // Most sends have only this one, and are quicker with no loop.
+  for _ in 1..count { @outstanding.push(packet) }
 
   @paced_until = now + count * @pacing_gap
   @quiet_since = now
@@ -323,8 +323,15 @@ inline fn Sender.send_before(edit self, end: Int) {
 // Does what `on_ack` and `send` would, for as long as acknowledgments are routine and no probe can
 // be due. Returns how many it took. It may leave some of the sends that follow the last of them.
 simd fn Sender.run_routine(edit self, acks: [Ack]) -> Size {
-  require acks.size <= acks_at_once
   proved require @awaits(acks)
+
+  // A constant gives flows with no bursts their own copy of the loop, which is quicker.
+  if @burst == 1 { @routine_loop(acks, 1) } else { @routine_loop(acks, @burst) }
+}
+
+inline fn Sender.routine_loop(edit self, acks: [Ack], burst: Burst) -> Size {
+  require acks.size <= acks_at_once
+  proved require @awaits(acks) and burst == @burst
   claim result <= acks.size and @oldest() == (old self).oldest_after(acks[..result])
   claim @sent_count() >= (old self).sent_count()
 
@@ -335,7 +342,7 @@ simd fn Sender.run_routine(edit self, acks: [Ack]) -> Size {
   }
 
   routine = @routine
-  (burst, burst_gap) = (@burst, @burst * @pacing_gap)
+  burst_gap = burst * @pacing_gap
   last_slot = @outstanding.start + @outstanding.capacity()
   acknowledged_before = @progress.acknowledged
   var oldest = @outstanding.start, count = @outstanding.end, window = @window(), taken: Size = 0
@@ -401,7 +408,7 @@ simd fn Sender.run_routine(edit self, acks: [Ack]) -> Size {
     next = acks[taken].at
     if next - ack.at > 2 * smoothed_rtt { break }
     var now = max(paced_until, ack.at)
-    while now < max(next, ack.at + 1) and count + burst <= min(oldest + window, last_slot) {
+    while now < max(next, ack.at + 1) and count + (burst - 1) < min(oldest + window, last_slot) {
       invariant @outstanding.has_bounds_of(old @outstanding)
       invariant @outstanding.end <= count <= last_slot
       invariant departures.size == count and fit_their_windows(departures)
@@ -418,7 +425,7 @@ simd fn Sender.run_routine(edit self, acks: [Ack]) -> Size {
       paced_until = now
     }
 
-    if count + burst > last_slot { break }
+    if count + (burst - 1) >= last_slot { break }
   }
 
   if taken == 0 { return 0 }
