@@ -91,6 +91,22 @@ test "each controller takes up the room that another flow leaves" {
   expect on_one_link("66kB", [kind.name, "loss stop=10s"]).rates[0] >= 11_400
 }
 
+test "no size of burst stalls a flow" {
+  (kind, burst) = (each(ControllerKind.all), each(2, 5, 11, 64))
+
+  // The least window is two packets in each round trip, which is 600 kbit/s.
+  expect on_one_link("300kB", ["{kind.name} burst={burst}"]).rates[0] >= 600
+}
+
+test "nor does losing all but the first packet of each, though a measured rate may fade" {
+  (kind, burst) = (each(ControllerKind.all), each(2, 5, 11, 64))
+  rate = on_one_link("0B", ["{kind.name} burst={burst}"]).rates[0]
+
+  // With the probe that shows the loss, a burst takes four round trips. One packet in that time is
+  // 75 kbit/s. Only a pace can make it less, and a flow that loses half keeps halving its pace.
+  if kind == :bandwidth and burst == 2 { expect 0 < rate < 75 } else { expect rate >= 75 }
+}
+
 const lossy_link = """
   run duration=120s warmup=10s
   link l rate=12Mbps delay=19.5ms queue=60kB loss=1%

@@ -59,6 +59,19 @@ test "so does every extreme of a controller's settings" {
   expect report.summary(scenario).contains("in transit")
 }
 
+test "so do the largest bursts, whose pacing gaps add up" {
+  (scale, settings) = (each(Scale.all), each(extreme_settings))
+  (rtt, loss) = (each("0s", "5000s", "40000s"), each(0, 50))
+  scenario = parser.parse("""
+    run duration={scale.duration}
+    controller c {settings}
+    link l rate={scale.rate} delay=0s queue={each("0B", "1MB")} loss={loss}%
+    flow a controller=c path=l extra-rtt={rtt} packet=65535B burst=64
+    """)
+
+  expect report.summary(scenario).contains("in transit")
+}
+
 test "many large packets in one picosecond make a rate beyond 64 bits" {
   var text = "run warmup=524.28ns duration=524.281ns\n"
   for n in 0..20 {

@@ -51,7 +51,9 @@ type Plain {
 fn Plain.new(scenario: Scenario) -> Plain {
   Plain {
     scenario,
-    senders: scenario.flows.map(flow => PlainSender(scenario.controllers[flow.controller].tuning)),
+    senders: scenario.flows.map(flow => {
+      PlainSender(scenario.controllers[flow.controller].tuning, flow.burst)
+    }),
     link_rngs: List.filled_by(scenario.links.size, link => scenario.link_rng(link)),
     flow_rngs: List.filled_by(scenario.flows.size, flow => scenario.flow_rng(flow)),
     links: scenario.links.map(_ => PlainLink {}),
@@ -200,6 +202,7 @@ type FlowChoice {
   controller: ControllerKind,
   path: Choice,
   packet: Choice,
+  burst: Choice?,
   delay: Choice,
   jitter: Choice,
   start: Choice,
@@ -224,6 +227,7 @@ fn FlowChoice.to_spec(self) -> FlowSpec {
     controller: Int(@controller),
     path: paths[@path],
     packet: [1000, 500, 1500, 999][@packet],
+    burst: if @burst is some(burst) { [2, 3, 7, 64][burst] } else { 1 },
     return_delay: [5, 0, 10, 80][@delay] * millisecond,
     jitter: [0, 0, 3, 50][@jitter] * millisecond,
     start: [0, 0, 250, 333][@start] * millisecond,
@@ -286,6 +290,23 @@ test "so it does with defined controllers" (seed: Int) {
     var scenario = fast_scenario(edit rng)
     for edit controller in scenario.controllers {
       controller.tuning = random_tuning(controller.tuning.base, edit rng)
+    }
+
+    division = Division { flow_shards: 1 + rng.below(4), link_shards: 1 + rng.below(3) }
+    busy_from = [0, 1, 4, 1000][rng.below(4)]
+    expect_agreement(scenario, division, busy_from, 2 * millisecond)
+  }
+}
+
+test "so it does with bursts" (seed: Int) {
+  var rng = random.new(seed)
+  for _ in 0..5 {
+    var scenario = fast_scenario(edit rng)
+    for edit flow in scenario.flows { flow.burst = 1 + rng.below([4, 16, 64][rng.below(3)]) }
+    for edit controller in scenario.controllers {
+      if rng.below(2) == 0 {
+        controller.tuning = random_tuning(controller.tuning.base, edit rng)
+      }
     }
 
     division = Division { flow_shards: 1 + rng.below(4), link_shards: 1 + rng.below(3) }

@@ -23,6 +23,9 @@ END
 check fast $((10000000 * 1500))
 "$PROGRAM" - < fast | cmp - fast.out
 
+sed '/^flow/s/$/ burst=64/' fast > fast-bursts
+check fast-bursts $((10000000 * 1500))
+
 awk 'BEGIN {
   split("loss delay bandwidth", kinds)
   print "run duration=3s"
@@ -32,6 +35,17 @@ awk 'BEGIN {
 }' > crowd
 check crowd $((1000000 * 1500))
 [ "$(grep -c '^f[0-9]' crowd.out)" -eq 2000 ]
+
+# Every flow's first burst comes at the same instant.
+awk 'BEGIN {
+  split("loss delay bandwidth", kinds)
+  print "run duration=2s"
+  for (i = 1; i <= 3; i++) print "controller c" i " base=" kinds[i] " first-window=64"
+  print "link core rate=100Gbps delay=5ms queue=1GB"
+  for (i = 0; i < 20000; i++) print "flow f" i " controller=c" i % 3 + 1 " path=core burst=64"
+}' > volley
+check volley $((10000000 * 1500))
+STET_CORES=1 "$PROGRAM" volley | cmp - volley.out
 
 # Output that can't be written has an exit code of its own.
 if [ -w /dev/full ]; then
