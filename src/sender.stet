@@ -67,6 +67,8 @@ pub type Sender {
   // A cut takes in all that had been sent, and a loss-driven window only shrinks by one cut.
   claim every method { @cuts_at_most_once(old self) }
 
+  claim every method { @burst == old @burst }
+
 pub spec fn Sender.tuning(self) -> Tuning { @controller.tuning() }
 pub spec fn Sender.is_loss_driven(self) -> Bool { @controller.kind() == :loss }
 pub spec fn Sender.reacts_to_loss(self) -> Bool { @tuning().cut is not none }
@@ -93,7 +95,7 @@ pub spec fn Sender.shows_loss_from(self, acks: [Ack], first: Int) -> Bool {
 pub fn Sender.new(tuning: Tuning, start: Time = 0, burst: Burst = 1) -> Sender {
   claim result.is_loss_driven() == (tuning.base == :loss) and result.flight_end() == 0
   claim result.tuning() == tuning and result.window() == tuning.first_window
-  claim result.sent_count() == 0 and result.informed == result.controller
+  claim result.sent_count() == 0 and result.burst == burst and result.informed == result.controller
 
   fresh = Controller(tuning)
   Sender {
@@ -161,9 +163,25 @@ pub inline fn Sender.send(edit self, now: Time) -> Transmission? {
   // New data never goes beyond the window.
   claim if result is some(sent) and not sent.is_probe { @in_flight() <= @window() }
 
-  // Nor can probes stand in for it: each needs a silence, and the next needs one twice as long.
+  // It comes as a whole burst, unless nothing is in flight and the window couldn't hold one. All
+  // of it leaves at once, and then the sender waits a gap for each packet.
+  claim if result is some(sent) and not sent.is_probe {
+    (sent.count == @burst or ((old self).in_flight() == 0 and sent.count == @window() < @burst))
+      and now >= old @paced_until
+      and @paced_until == now + sent.count * old @pacing_gap
+      and every number in (old self).sent_count()..@sent_count() { @sent_at(number) == now }
+  }
+
+  // With room for a burst, or with nothing in flight, only the pace delays new data.
+  claim if (old self).in_flight() == 0 or (old self).in_flight() + @burst <= @window() {
+    (result is some(sent) and not sent.is_probe) == (now >= max(old @paced_until, old @quiet_since))
+  }
+
+  // Probes can't stand in for it: each is one packet after a silence, and the next needs a silence
+  // twice as long.
   claim if result is some(sent) and sent.is_probe {
-    now - old @quiet_since >= old @probe_timeout
+    sent.count == 1
+      and now - old @quiet_since >= old @probe_timeout
       and @quiet_since == now
       and @probe_timeout == 2 * old @probe_timeout
   }
@@ -179,7 +197,12 @@ pub inline fn Sender.send(edit self, now: Time) -> Transmission? {
   @departures = proof_only(@departures + List.filled(count, departure))
   packet = Sent { at: now, progress: @progress }
   @outstanding.push(packet)  // Most sends have only this one, and are quicker with no loop.
-  for _ in 1..count { @outstanding.push(packet) }
+  for done in 1..count {
+    invariant @outstanding.end == number + done
+    invariant every at in number..@outstanding.end { @outstanding.at(at).at == now }
+
+    @outstanding.push(packet)
+  }
 
   @paced_until = now + count * @pacing_gap
   @quiet_since = now
@@ -288,6 +311,11 @@ pub fn Sender.run(edit self, acks: [Ack], end: Time) {
   proved require @awaits(acks)
   claim @oldest() == (old self).oldest_after(acks) and @sent_count() >= (old self).sent_count()
   claim not @is_due_before(end)
+
+  // Waiting for a burst never stalls it. If it's left with nothing in flight, that's for its pace,
+  // unless its start or its last event is as late as `end`.
+  claim if @in_flight() == 0 { @paced_until >= end or @quiet_since >= end }
+
   claim @has_cut(old self)
     == (@reacts_to_loss() and (old self).shows_loss_from(acks, (old self).flight_end()))
 
@@ -335,6 +363,9 @@ inline fn Sender.routine_loop(edit self, acks: [Ack], burst: Burst) -> Size {
   claim result <= acks.size and @oldest() == (old self).oldest_after(acks[..result])
   claim @sent_count() >= (old self).sent_count()
 
+  // It sends only whole bursts.
+  claim (@sent_count() - (old self).sent_count()) % burst == 0
+
   // It makes no cut, and hides none that's due.
   claim not @has_cut(old self)
   claim if @reacts_to_loss() {
@@ -342,18 +373,22 @@ inline fn Sender.routine_loop(edit self, acks: [Ack], burst: Burst) -> Size {
   }
 
   routine = @routine
-  burst_gap = burst * @pacing_gap
+  pacing_gap = @pacing_gap
   last_slot = @outstanding.start + @outstanding.capacity()
   acknowledged_before = @progress.acknowledged
   var oldest = @outstanding.start, count = @outstanding.end, window = @window(), taken: Size = 0
   var smoothed_rtt = @smoothed_rtt, paced_until = @paced_until, lowest_gap = @skipped.lowest_gap
   var total_rtt = 0
-  spec var informed: Controller? = @informed, skipped = @skipped, departures = @departures
+  spec var informed: Controller? = @informed,
+    skipped = @skipped,
+    departures = @departures,
+    bursts = 0
   while taken < acks.size {
     invariant taken <= acks.size and oldest == (old self).oldest_after(acks[..taken])
     invariant @outstanding.has_bounds_of(old @outstanding)
     invariant @outstanding.end <= count <= last_slot
     invariant departures.size == count and fit_their_windows(departures)
+    invariant count == @outstanding.end + bursts * burst
     invariant skipped.count == @skipped.count + taken and skipped.last_number < oldest
     invariant skipped.window == window and skipped.lowest_gap == lowest_gap
     invariant if taken > 0 { skipped.last_number == oldest - 1 }
@@ -412,8 +447,14 @@ inline fn Sender.routine_loop(edit self, acks: [Ack], burst: Burst) -> Size {
       invariant @outstanding.has_bounds_of(old @outstanding)
       invariant @outstanding.end <= count <= last_slot
       invariant departures.size == count and fit_their_windows(departures)
+      invariant count == @outstanding.end + bursts * burst
 
-      for _ in 0..burst {
+      spec first = count
+      for done in 0..burst {
+        invariant @outstanding.has_bounds_of(old @outstanding)
+        invariant count == first + done
+        invariant departures.size == count and fit_their_windows(departures)
+
         @outstanding.put(count, Sent { at: now, progress })
         spec departures += [
           Departure { oldest: ack.number + 1, window: skipped.window, is_probe: false },
@@ -421,7 +462,8 @@ inline fn Sender.routine_loop(edit self, acks: [Ack], burst: Burst) -> Size {
         count += 1
       }
 
-      now += burst_gap
+      spec bursts += 1
+      now += burst * pacing_gap
       paced_until = now
     }
 
