@@ -1,7 +1,7 @@
 # Notes
 
 ## Open questions about the spec
-None.
+- **Should a probe cut short the wait after a burst?** A probe has always started the pace afresh, and `burst=1` has to keep that. So new data waits one gap from a probe, even if more of the last burst's wait was left. This only shows when a paced flow loses the end of a burst and its wait is several round trips long. With `queue=0B`, a lone `bandwidth` flow got 2.5% more than it would by keeping the longer wait.
 
 ## Rules that must always hold
 1. No sender adds new data beyond its current window.

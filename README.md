@@ -42,7 +42,7 @@ To see how the flows fare over time, ask for CSV. Each row has a flow's rate, fa
 
     tmp/proving-ground --every 5s examples/latecomer.txt
 
-examples/parking-lot.txt has several bottlenecks, and examples/own-rules.txt defines its own controllers. A file named `-` is standard input. The exit code is 1 for a mistake in the scenario, 2 for a wrong command line or a file that can't be read, and 3 if output was lost. A closed pipe, as with `| head`, ends it quietly with 141.
+examples/parking-lot.txt has several bottlenecks, examples/own-rules.txt defines its own controllers, and examples/bursts.txt has a flow that sends in bursts. A file named `-` is standard input. The exit code is 1 for a mistake in the scenario, 2 for a wrong command line or a file that can't be read, and 3 if output was lost. A closed pipe, as with `| head`, ends it quietly with 141.
 
 ## Scenarios
 A scenario has one `run` line, and a line for each link and each flow. It may also [define controllers](#your-own-controllers). A link or a controller has to come before the flows that use it. `#` starts a comment.
@@ -59,6 +59,7 @@ A scenario has one `run` line, and a line for each link and each flow. It may al
 | `flow NAME` | `controller` | `loss`, `delay`, `bandwidth` or one that you've defined | |
 | | `path` | The links that it crosses, in order, such as `west,east` | |
 | | `packet` | The size of its packets | `1500B` |
+| | `burst` | How many packets it [sends at once](#bursts), from 1 to 64 | `1` |
 | | `extra-rtt` | Added to its round trip, which is otherwise twice its links' delays | `0s` |
 | | `start`, `stop` | When it's on. It always has data to send | the whole run |
 | | `jitter` | The longest that its receiver holds back an acknowledgment, at random | one packet's time on its slowest link |
@@ -66,6 +67,18 @@ A scenario has one `run` line, and a line for each link and each flow. It may al
 Times are in `ns`, `us`, `ms` or `s`, up to a day. Rates are in `bps`, `kbps`, `Mbps` or `Gbps`, from 1 kbps to 1000 Gbps. Sizes are in `B`, `kB`, `MB` or `GB`: 40 to 65,535 bytes for a packet, and up to 1000 GB for a queue. A kilo is 1000, and fractions such as `1.5ms` are allowed.
 
 With `jitter=0s`, a few microseconds of delay can decide which flow finds the queue full for a whole run. Even with jitter, try a few seeds before you trust a close result. Jitter also makes packets leave in small bursts, so with a queue of one or two packets, try `jitter=0s` as well.
+
+## Bursts
+    flow a controller=loss path=core burst=4
+
+Real senders hand packets to their network card in batches, which overflow short queues that evenly spaced packets would fit. With `burst`, a flow of any controller sends new data that many packets at a time, all at the same instant. Each packet is still queued, dropped, acknowledged and counted on its own.
+
+- **With room for fewer** in its window, the flow holds them back until acknowledgments make room for a whole burst. With nothing in flight, it sends as soon as its pace allows: a burst, or its whole window if that's smaller.
+- **An unpaced flow** may send several bursts at one instant. The one above starts with eight packets, of its window of ten.
+- **A paced flow** waits after a burst for the pacing gap that it had then, once for each packet.
+- **A probe** is one packet. A flow that's waiting for room sends one after a silence.
+
+A burst that's large beside the window can leave the link idle while the flow waits. One that doesn't fit in the queue loses its last packets, which can make a `bandwidth` flow's measured rate fade away.
 
 ## The controllers
 | Name | After | How it slows down |
@@ -109,9 +122,10 @@ A dropped packet takes time too. So a controller that hardly slows down, such as
 Flows that aren't on cost almost nothing. But the fair shares are found afresh at each moment when a flow starts or stops, which takes time for every different path that's on. So 10,000 flows that start one after another and stay on, each with a link of its own, take 2 s, and 100,000 take three minutes. Starting them in groups avoids that.
 
 ## What's proved
-These hold for every run that doesn't panic. That each flow and link is given the settings in its scenario, such as its controller and that controller's settings, or its rate, is only tested.
+These hold for every run that doesn't panic. That each flow and link is given the settings in its scenario, such as its controller and that controller's settings, its `burst` or its rate, is only tested.
 
-- **The window.** A sender never sends new data that would put more packets in flight than its window. Only a probe, which repeats old data, may go beyond it, and each needs a silence first. The packets in flight are all those after the last one acknowledged, and take in every packet that the flow has at a link. The window is the one that the controller would have if it were told of every acknowledgment, though routine ones are skipped. A flow offers its first link one packet for each that its sender sent. When packets are sent, and how long a probe's first silence is, are only tested.
+- **The window.** A sender never sends new data that would put more packets in flight than its window. Only a probe, which repeats old data, may go beyond it, and each needs a silence first. The packets in flight are all those after the last one acknowledged, and take in every packet that the flow has at a link. The window is the one that the controller would have if it were told of every acknowledgment, though routine ones are skipped. A flow offers its first link one packet for each that its sender sent. When packets are sent, beyond what the next point says, and how long a probe's first silence is, are only tested.
+- **Bursts.** Waiting for a burst never stalls a sender: with nothing in flight, only its pace delays new data. New data leaves a whole burst at one instant, or a whole window if that's smaller and nothing is in flight, and the sender then sets a wait of one gap for each packet. A probe is one packet. Among routine acknowledgments, which are most of them, the proof only shows that what's sent adds up to whole bursts, and their times are only tested. So are that the gap is the controller's, and that a flow runs its sender when it's due.
 - **A window's bounds.** A sender's window is never above its `max-window` or below its floor.
 - **One cut for each flight.** Once a controller of any base has taken its `cut`, a loss among the packets sent by then leaves its window as it would be with no loss. The loss of a later packet does take the cut, rounded down and to no less than the floor: from the window for `loss` and `delay`, and to set the limit for `bandwidth`. Nothing else shrinks a loss-driven window or lowers a limit. This covers the whole sender, from the acknowledgments that it's given, and a flow gives it those in order.
 - **Bytes.** After every send, answer and acknowledgment, each packet that a flow has sent is in just one place: dropped, at one link, delivered and done with, or waiting for its first link's answer. At the end of the warmup, and of the measured time or each timeline interval that has rows, no packet is waiting for any link's answer, and bytes sent equal those delivered, dropped, queued or in transit. The report's figures add up in the same way before they're printed. Only that sum is proved. Which of the four figures a packet is counted in is only tested.
@@ -122,8 +136,8 @@ These hold for every run that doesn't panic. That each flow and link is given th
 Overflow, indexes and the ranges of numbers, where the compiler doesn't rule them out.
 
 ## What's only tested
-- The simulation agrees exactly with a plain simulator on generated networks, slow and fast, with built-in and defined controllers, however it's divided into shards. So do the senders, the fair shares and their averages with plain versions. This is what checks the time of each event.
+- The simulation agrees exactly with a plain simulator on generated networks, slow and fast, with built-in and defined controllers, with bursts and without, however it's divided into shards. So do the senders, the fair shares and their averages with plain versions. This is what checks the time of each event.
 - The controllers' other rules and settings, step by step, and their known behavior in whole runs, such as the square-root law for loss. A `bandwidth` controller's limit is also compared with a plain version.
-- That a controller with only a base gives that base's figures.
+- That a controller with only a base gives that base's figures, and that `burst=1` gives those from before there were bursts.
 - Reading scenarios, the printed figures, a timeline's rows, and that a scenario always gives the same report.
 - The ends of the ranges, thousands of flows at once, that 100,000 short flows take only seconds, even with a controller each, and that three runs of tens of millions of packets, on several cores, print what the first version did.
