@@ -330,7 +330,7 @@ pub fn Sender.run(edit self, acks: [Ack], end: Time) {
     @send_before(max(next, after_last))
     if taken == acks.size { return @outstanding.trim(0) }
 
-    routine_count = @run_routine(acks[taken..].first_items(acks_at_once))
+    routine_count = @take_routine(acks[taken..].first_items(acks_at_once))
     if routine_count == 0 {
       ack = acks[taken]
       @on_ack(ack.at, ack.number, ack.at - ack.unhindered_at)
@@ -348,16 +348,16 @@ inline fn Sender.send_before(edit self, end: Int) {
   while @ready_at() < end { _ = @send(@ready_at()) }
 }
 
-// Does what `on_ack` and `send` would, for as long as acknowledgments are routine and no probe can
-// be due. Returns how many it took. It may leave some of the sends that follow the last of them.
-simd fn Sender.run_routine(edit self, acks: [Ack]) -> Size {
+// A constant gives flows with no bursts their own copy of the loop, which is quicker.
+simd fn Sender.take_routine(edit self, acks: [Ack]) -> Size {
   proved require @awaits(acks)
 
-  // A constant gives flows with no bursts their own copy of the loop, which is quicker.
-  if @burst == 1 { @routine_loop(acks, 1) } else { @routine_loop(acks, @burst) }
+  if @burst == 1 { @run_routine(acks, 1) } else { @run_routine(acks, @burst) }
 }
 
-inline fn Sender.routine_loop(edit self, acks: [Ack], burst: Burst) -> Size {
+// Does what `on_ack` and `send` would, for as long as acknowledgments are routine and no probe can
+// be due. Returns how many it took. It may leave some of the sends that follow the last of them.
+inline fn Sender.run_routine(edit self, acks: [Ack], burst: Burst) -> Size {
   require acks.size <= acks_at_once
   proved require @awaits(acks) and burst == @burst
   claim result <= acks.size and @oldest() == (old self).oldest_after(acks[..result])
