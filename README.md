@@ -122,15 +122,20 @@ A dropped packet takes time too. So a controller that hardly slows down, such as
 Flows that aren't on cost almost nothing. But the fair shares are found afresh at each moment when a flow starts or stops, which takes time for every different path that's on. So 10,000 flows that start one after another and stay on, each with a link of its own, take 2 s, and 100,000 take three minutes. Starting them in groups avoids that.
 
 ## What's proved
-These hold for every run that doesn't panic. That each flow and link is given the settings in its scenario, such as its controller and that controller's settings, its `burst` or its rate, is only tested.
+These hold for every run that doesn't panic. They share two gaps, which are only tested:
 
-- **The window.** A sender never sends new data that would put more packets in flight than its window. Only a probe, which repeats old data, may go beyond it, and each needs a silence first. The packets in flight are all those after the last one acknowledged, and take in every packet that the flow has at a link. The window is the one that the controller would have if it were told of every acknowledgment, though routine ones are skipped. A flow offers its first link one packet for each that its sender sent. When packets are sent, beyond what the next point says, and how long a probe's first silence is, are only tested.
-- **Bursts.** Waiting for a burst never stalls a sender: with nothing in flight, only its pace delays new data. New data leaves a whole burst at one instant, or a whole window if that's smaller and nothing is in flight, and the sender then sets a wait of one gap for each packet. A probe is one packet. Among routine acknowledgments, which are most of them, the proof only shows that what's sent adds up to whole bursts, and their times are only tested. So are that the gap is the controller's, and that a flow runs its sender when it's due.
+- that each flow, controller and link is given its own settings from the scenario
+- when things happen, except where a rule below says so. That includes how long a pacing gap or a silence is, and that each packet is sent when it's due and comes to its links in order of time
+
+The rules:
+
+- **The window.** A sender never sends new data that would put more packets in flight than its window. Only a probe, which repeats old data, may go beyond it, and each needs a silence first. A packet is in flight until it or a later one is acknowledged, so every packet at a link counts. The window is the one that the controller would have if it were told of every acknowledgment, though routine ones are skipped for speed. A flow gives its first link just as many packets as its sender sent.
+- **Bursts.** With nothing in flight, a sender never waits for room for a burst. That nothing else but its pace delays it then is only tested. New data leaves in whole bursts, or as a whole window if that's smaller and nothing is in flight. A probe is one packet. That a burst leaves at one instant, and is followed by a wait of one gap for each packet, is only tested for those that routine acknowledgments let go, which can be most of them. It's proved for the rest.
 - **A window's bounds.** A sender's window is never above its `max-window` or below its floor.
-- **One cut for each flight.** Once a controller of any base has taken its `cut`, a loss among the packets sent by then leaves its window as it would be with no loss. The loss of a later packet does take the cut, rounded down and to no less than the floor: from the window for `loss` and `delay`, and to set the limit for `bandwidth`. Nothing else shrinks a loss-driven window or lowers a limit. This covers the whole sender, from the acknowledgments that it's given, and a flow gives it those in order.
-- **Bytes.** After every send, answer and acknowledgment, each packet that a flow has sent is in just one place: dropped, at one link, delivered and done with, or waiting for its first link's answer. At the end of the warmup, and of the measured time or each timeline interval that has rows, no packet is waiting for any link's answer, and bytes sent equal those delivered, dropped, queued or in transit. The report's figures add up in the same way before they're printed. Only that sum is proved. Which of the four figures a packet is counted in is only tested.
-- **Links.** A link answers each packet that it's offered once. It sends those that it accepts one at a time, as soon as it's free, and in no stretch of time faster than its rate. If packets come in order of time, its queue never holds more than its size, and a link with no random loss only drops a packet that doesn't fit. The sort that puts one window's packets in order is proved too. These are only tested: that a link is told each packet's true size and time, that packets otherwise come to it in order, that each answer goes back to the right packet, and how many it loses at random.
-- **Fair shares.** The search gives shares that fit in every link, and in which no flow could gain except from one that's no faster, apart from rounding. With 100 flows on, that gain is under 100 bits per second. The search never panics on a scenario that was accepted. That it ends, that it's given the flows that are on and their links, and the averaging over time, are only tested.
+- **One cut for each flight.** Once a controller of any base has taken its `cut`, a loss among the packets sent by then leaves its window as it would be with no loss. The loss of a later packet does take the cut, rounded down and to no less than the floor: from the window for `loss` and `delay`, and to set the limit for `bandwidth`. Nothing else shrinks a loss-driven window or lowers a limit.
+- **Bytes.** Bytes sent equal those delivered, dropped, queued or in transit: at the end of the warmup, at the end of the run or of each timeline interval that has rows, and in the report's figures before they're printed. In between, no packet goes missing or is counted twice. Which of the four figures a packet is counted in is only tested.
+- **Links.** A link accepts or drops each packet once. It sends those that it accepts one at a time, as soon as it's free, and in no stretch of time faster than its rate. If packets come in order of time, its queue never holds more than its size, and a link with no random loss only drops a packet that doesn't fit. The sort that puts each batch of packets in order is proved too. These are only tested: that a link is told each packet's true size, that its verdict goes back to the right packet, and how many it loses at random.
+- **Fair shares.** The shares fit in every link, and no flow could gain except from one that's no faster, apart from rounding. With 100 flows on, that gain is under 100 bits per second. The search for them never panics on a scenario that was accepted. These are only tested: that it ends, that it's given the flows that are on and their links, and the averaging over time. The proof doesn't say which of two links that tie is listed as the bottleneck.
 
 ## What's checked at run time
 Overflow, indexes and the ranges of numbers, where the compiler doesn't rule them out.
