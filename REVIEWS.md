@@ -1,5 +1,44 @@
 # Reviews
 
+## 2027-01-07, a second look, of 3c21f2b
+Two bugs, and neither changes a figure. The code is the same as in the review below, so that one's bugs are still open.
+
+### 1. A short link that only one flow uses can make a run take minutes in place of seconds
+    { echo 'run duration=200s'
+      echo 'link core rate=10Gbps delay=10ms queue=25MB'
+      for i in $(seq 100); do
+        echo "link lan$i rate=1Gbps delay=1us queue=1MB"
+        echo "link wan$i rate=1Gbps delay=1ms queue=1MB"
+        echo "flow f$i controller=bandwidth path=wan$i,lan$i,core"
+      done
+    } | tmp/main -
+
+**Right:** about as long as with `path=lan$i,wan$i,core`, which is 13 s on four cores, and prints the same figures for every flow and for `core`. README.md warns only about shared links, and `core` has both a long delay and a standing queue.
+
+**Seen:** 128 s, with three of the four cores idle. In a like network, a flow's own link with no delay cost nothing as the first or the last of its path, and 13 times as much in between. Unlike in bug 1 below, every flow is on, so skipping those that aren't won't be enough.
+
+### 2. A seed of 64 bits is refused for not fitting in 64 bits
+    run duration=1s seed=18446744073709551615
+    link core rate=12Mbps delay=10ms queue=30kB
+    flow a controller=loss path=core
+
+**Right:** it runs, or the message gives the true range. Neither README.md nor NOTES.md gives one, and half of all random unsigned 64-bit seeds are above 9223372036854775807.
+
+**Seen:** exit 1, with "seed must be a whole number of at most 64 bits". This is minor.
+
+### For the owner to decide
+These follow the rules as written.
+- **A flow can stay silent on an idle link for 44 s,** since the wait between probes doubles "with no limit". On `rate=10Mbps delay=10ms queue=30kB` with `seed=5`, list 20 `bandwidth` flows with `stop=70s`, and then a `loss` flow with `start=5s`. It has the link to itself from 70 s, and delivers nothing until after 114 s. The other 19 of 20 seeds were back within 2 s. Should the wait have a cap?
+- **Jitter of more than a round trip starves a lone `bandwidth` flow.** With `rate=100Mbps delay=1ms queue=10MB`, it gets 97% at `jitter=2ms`, 21% at `5ms` and 5% at `10ms`, while `loss` and `delay` keep over 99%. NOTES.md says that controllers leave jitter out of their measurements, so a designer may expect it not to matter.
+- **A huge queue, written to mean "never drop", takes memory without limit.** One `loss` flow on `rate=10Gbps delay=10ms queue=1000GB` took 2.8 GB for 60 s, and 5.6 GB for 120 s. At that pace, ten minutes would need 28 GB. README.md warns of slow runs, but not of memory.
+
+### What was tried
+- 2,995 random networks **with jitter and random loss,** which the last comparison left out, against a separate simulator in Go that takes one event at a time. They had up to 2,000 flows and 10 million packets, on two to four cores, with 886 million packets in all. The timelines, the flows' and the links' figures and the bytes all agreed. Fair shares and the controllers' totals weren't compared, and the model's controllers follow the code where README.md gives no detail.
+- Lone flows of each kind from 64 kbps to 1 Gbps, with delays from 10 us to 300 ms, and each kind after its rivals leave. A `bandwidth` flow's rate fades at about a fifth of its packets lost, as README.md says, and README.md's first example prints what it shows.
+- Eight runs at once, a run held to one or two cores, 100 packet sizes on one link, 10,000 separate links, and 100,000 flows on one link. None was slow.
+- Odd settings, seeds, `loss` and `--every`; Latin-1, lone CRs and control characters; and a file reached by a link, a pipe or a name that isn't UTF-8. Apart from bug 2, each was read rightly or refused. A lone CR doesn't end a line, or a comment.
+- What README.md calls proved wasn't checked again.
+
 ## 2027-01-07, of b9c8a26
 Two bugs. Neither changes a rate, a delay or a count of bytes.
 
