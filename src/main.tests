@@ -91,6 +91,41 @@ test "the seed alone decides a run's chances" with scenarios {
   })
 }
 
+test "a seed may be any number of 64 bits, signed or not" with scenarios {
+  input = """
+    run duration=1s seed=18446744073709551615
+    link core rate=12Mbps delay=10ms queue=30kB loss=1%
+    flow a controller=loss path=core
+    """
+  expected = """
+    Measured from 0s to 1s
+
+    flow  controller  bottleneck        rate   fair share  of fair  queue delay  dropped
+    a     loss        core        8.616 Mbps  12.000 Mbps    71.8%     3.778 ms   5.707%
+
+    controller  flows  total rate   fair share  of fair
+    loss            1  8.616 Mbps  12.000 Mbps    71.8%
+
+    link         rate   used  queue delay  max delay  dropped
+    core  12.000 Mbps  71.8%     3.741 ms  19.984 ms   5.707%
+
+    whole run       sent  delivered  dropped  queued  in transit
+    bytes      1,156,500  1,077,000   66,000       0      13,500
+
+    """
+
+  with_tool(() => {
+    expect run_command("-", input: input) == CommandResult { stdout: expected }
+    expect run_command("-", input: input.replace("18446744073709551615", "-1")).stdout == expected
+
+    range = "from -9223372036854775808 to 18446744073709551615"
+    expect run_command("-", input: input.replace("551615", "551616")) == CommandResult {
+      exit_code: 1,
+      stderr: "proving-ground: line 1: seed must be a whole number {range}\n",
+    }
+  })
+}
+
 test "a flow is judged over the time that it's on" with scenarios {
   with_tool(() => {
     // Bo's packets arrive each millisecond from 31 ms, so four of them before it stops.
