@@ -34,6 +34,22 @@ test "a burst is a whole number from 1 to 64, and 1 unless it's given" {
     == "burst must be a whole number from 1 to 64"
 }
 
+test "any 64 bits are a seed, with a sign or without, and nothing beyond them is" (bits: Int) {
+  turn = i128(u64.max_value()) + 1
+  for seed in [bits, bits ^ Int.min_value(), Int.min_value(), -1, 0, Int.max_value()] {
+    unsigned = i128(seed).floor_mod(turn)
+    for text in ["{seed}", "{unsigned}", "+0{unsigned}"] {
+      expect parse(sample.replace("seed=7", "seed={text}")).seed == seed
+    }
+
+    for beyond in [unsigned + turn, seed - turn] {
+      expect complaint("run duration=1s seed={beyond}") == bad_seed
+    }
+  }
+}
+
+const bad_seed = "seed must be a whole number from -9223372036854775808 to 18446744073709551615"
+
 test "a file from a Windows editor reads the same" {
   expect parse("\u{feff}" + sample.replace("\n", "\r\n")) == parse(sample)
 }
