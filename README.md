@@ -51,7 +51,7 @@ A scenario has one `run` line, and a line for each link and each flow. It may al
 |-|-|-|-|
 | `run` | `duration` | How long to simulate | |
 | | `warmup` | How much of the start to leave out of the measurements | `0s` |
-| | `seed` | The number that decides jitter and random loss | `1` |
+| | `seed` | The whole number that decides jitter and random loss, from -9223372036854775808 to 18446744073709551615 | `1` |
 | `link NAME` | `rate` | How fast it sends | |
 | | `delay` | How long a bit takes to cross it | |
 | | `queue` | How much may wait. A packet that doesn't fit is dropped | |
@@ -64,7 +64,7 @@ A scenario has one `run` line, and a line for each link and each flow. It may al
 | | `start`, `stop` | When it's on. It always has data to send | the whole run |
 | | `jitter` | The longest that its receiver holds back an acknowledgment, at random | one packet's time on its slowest link |
 
-Times are in `ns`, `us`, `ms` or `s`, up to a day. Rates are in `bps`, `kbps`, `Mbps` or `Gbps`, from 1 kbps to 1000 Gbps. Sizes are in `B`, `kB`, `MB` or `GB`: 40 to 65,535 bytes for a packet, and up to 1000 GB for a queue. A kilo is 1000, and fractions such as `1.5ms` are allowed.
+Times are in `ns`, `us`, `ms` or `s`, up to a day. Rates are in `bps`, `kbps`, `Mbps` or `Gbps`, from 1 kbps to 1000 Gbps. Sizes are in `B`, `kB`, `MB` or `GB`: 40 to 65,535 bytes for a packet, and up to 1000 GB for a queue. A kilo is 1000, and fractions such as `1.5ms` are allowed. A seed above 9223372036854775807 gives the figures of the one that's 18446744073709551616 less.
 
 With `jitter=0s`, a few microseconds of delay can decide which flow finds the queue full for a whole run. Even with jitter, try a few seeds before you trust a close result. Jitter also makes packets leave in small bursts, so with a queue of one or two packets, try `jitter=0s` as well.
 

@@ -79,7 +79,7 @@ fn Draft.add_run(edit self, words: [Str]) {
     fail Mistake { message: "duration must be longer than warmup" }
   }
 
-  @run = Run { duration, warmup, seed: fields.whole_number("seed", fallback: default_seed) }
+  @run = Run { duration, warmup, seed: fields.seed("seed", fallback: default_seed) }
 }
 
 fn Draft.add_controller(edit self, name: Str, words: [Str]) {
@@ -273,10 +273,15 @@ fn Fields.chance(self, key: Str, fallback: Chance) -> Chance {
   units.parse_chance(@text(key)) else fail bad_value(key, :chance)
 }
 
-fn Fields.whole_number(self, key: Str, fallback: Int) -> Int {
-  if not @values.has(key) { return fallback }
-  @text(key).to_int()
-    else fail Mistake { message: "{key} must be a whole number of at most 64 bits" }
+// A seed is any 64 bits, which may be written with a sign or without.
+fn Fields.seed(self, key: Str, fallback: Int) -> Int {
+  text = @values.get(key) else return fallback
+  if text.to_int() is some(signed) { return signed }
+  if text.trim_prefix("+").to_u64() is some(unsigned) { return Int.wrap(unsigned) }
+
+  fail Mistake {
+    message: "{key} must be a whole number from {Int.min_value()} to {u64.max_value()}",
+  }
 }
 
 fn Fields.packets(self, key: Str, least: Int, most: Int = most_packets) -> Int? {

@@ -82,7 +82,10 @@ test "a malformed line is refused" {
 
 test "a bad value is refused" {
   expect complaint("run duration=5") == "duration must be {Kind.time.expected}"
-  expect complaint("run duration=1s seed=x") == "seed must be a whole number of at most 64 bits"
+  for seed in ["x", "", "1.0", "++1", "+-1"] {
+    expect complaint("run duration=1s seed={seed}") == bad_seed
+  }
+
   expect complaint("link m rate=0bps") == "rate must be {Kind.rate.expected}"
   expect complaint("link m rate=1Mbps delay=0s queue=") == "queue must be {Kind.queue.expected}"
   expect complaint("link m rate=1Mbps delay=0s queue=0B loss=0.1")
