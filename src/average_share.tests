@@ -1,4 +1,5 @@
 import random
+import ./exact_shares { exact_bottlenecks }
 import ./fair { Group }
 import ./parser
 import ./scenario { FlowSpec }
@@ -52,11 +53,13 @@ fn plain_outcomes(scenario: Scenario, start: Time, end: Time) -> List<Outcome> {
     }
 
     groups = flows_on.map(index => Group { path: scenario.flows[index].path, flows: 1 })
+    bottlenecks =
+      exact_bottlenecks(scenario.links, flows_on.map(index => scenario.flows[index].path))
     for position, share in fair.max_min(scenario.links.map(link => link.rate), groups) {
       edit outcome = found[flows_on[position]]
       outcome.time_on += 1
       outcome.total += share.rate
-      outcome.bottlenecks.push_unique(share.bottleneck)
+      outcome.bottlenecks.push_unique(bottlenecks[position])
     }
   }
 
@@ -124,4 +127,74 @@ test "so they do when many paths come and go" (seed: Int) {
   scenario = Scenario { duration: 60, warmup: 0, seed, links, flows }
   (start, end) = (rng.below(20), 30 + rng.below(30))
   expect outcomes(scenario, start, end) == plain_outcomes(scenario, start, end)
+}
+
+fn network(rates: [Int], paths: [List<Size>]) -> Scenario {
+  Scenario {
+    duration: 1,
+    warmup: 0,
+    seed: 0,
+    links: rates.map(rate => LinkSpec { name: "l", rate, delay: 0, queue: 0, loss: 0 }),
+    flows: paths.map(path => FlowSpec {
+      name: "f",
+      controller: 0,
+      path,
+      packet: 1500,
+      return_delay: 0,
+      jitter: 0,
+      start: 0,
+      stop: 1,
+    }),
+  }
+}
+
+fn expect_exact_bottlenecks(rates: [Int], paths: [List<Size>], scales: [Int]) {
+  expected = exact_bottlenecks(network(rates, paths).links, paths)
+  for scale in scales {
+    found = outcomes(network(rates.map(rate => rate * scale), paths), 0, 1)
+    expect found.map(outcome => outcome.bottlenecks) == expected.map(link => List.filled(1, link))
+  }
+}
+
+test "the bottlenecks are those of exact shares, at any scale" (seed: Int) {
+  var rng = random.new(seed)
+  for _ in 0..50 {
+    rates = List.filled_by(2 + rng.below(5), _ => [1000, 1000, 1000, 2000, 1001][rng.below(5)])
+    copies = [1, 1, 7, 101][rng.below(4)]
+    var paths = List<List<Size>>()
+    for _ in 0..1 + rng.below(12) {
+      var path: List<Size> = List.filled_by(rates.size, link => link)
+      rng.shuffle(edit path)
+      path.truncate(1 + rng.below(2))
+      paths.grow_by(copies, path)
+    }
+
+    expect_exact_bottlenecks(rates, paths, scales: [1, 3, 10_000, 499_999_993])
+  }
+}
+
+// A flow's rounding goes to a flow on each of two links, and both of those pass it on to the next
+// stage's. So it doubles at each stage, until it's far more than a bit per second for each flow.
+test "so they are when rounding adds up from link to link" {
+  var rates: List<Int> = [1_000_000], paths: List<List<Size>> = [[0], [0], [0]]
+  var thirds = 1_000_000  // The last flow's exact share, in thirds of a bit per second.
+  for _ in 0..12 {
+    (left, right, next) = (rates.size, rates.size + 1, rates.size + 2)
+    rates.extend([thirds * 2 / 3 + 100_000, thirds * 2 / 3 + 100_000, thirds + 500_000])
+    thirds = 3 * rates[next] - 2 * (3 * rates[left] - thirds)
+    paths[paths.size - 1].extend([left, right])
+    paths.extend([[left, next], [right, next], [next]])
+  }
+
+  // The last flow and two more fill another link, which is the last or the first in the scenario.
+  tied = rates.size
+  rates.push(thirds)
+  paths[paths.size - 1].push(tied)
+  paths.extend([[tied], [tied]])
+  if each(false, true) {
+    rates.reverse()
+    paths = paths.map(path => path.map(link => tied - link))
+  }
+
+  expect_exact_bottlenecks(rates, paths, scales: [1, 3, 10_000])
 }
