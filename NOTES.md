@@ -14,6 +14,7 @@
 8. A controller with only a base gives exactly that base's figures.
 9. Waiting for a burst never stalls a flow: with nothing in flight, only its pace delays new data.
 10. `burst=1` gives exactly the figures of a flow that sends each packet on its own, as quickly.
+11. Multiplying all the links' rates by one number changes no flow's bottleneck, unless different shares come within rounding of each other.
 
 ## Other rules that a user would notice
 - New data is every packet but a probe. Data that replaces a lost packet waits for the window as new data does.
@@ -26,7 +27,7 @@
 - A flow's rate and fair share are averaged over the part of the measured time for which it's on. A flow that's never on in that time is shown as "(not on)", and has no timeline rows. Controllers' totals are averaged over all of the measured time.
 - A rate counts whole packets that reach the receiver before the flow stops, including a probe that turns out to be a duplicate. So over a short interval it can exceed the link's rate by a packet, and a flow that's on for less than its path's delay has a rate of 0.
 - A flow's dropped figure is the share of the packets that it sent after the warmup that had been dropped by the end. A link's is the share of those that came to it after the warmup. A timeline counts each drop in the interval in which it happens, so it leaves out one that comes after the flow's last row.
-- Fair shares depend only on link rates, paths and which flows are on. They ignore random loss. The bottleneck column lists each link that set the flow's share at some time. Of links that tie, it lists the first in the scenario.
+- Fair shares depend only on link rates, paths and which flows are on. They ignore random loss.
 - Queue delay is the wait before a packet starts to be sent. A flow's is the mean, over its delivered packets, of the waits along its path. A link's covers the packets that it accepted.
 - The packet that a link is sending counts as in transit, and takes no room in the queue. So `queue=0B` still carries packets that find the link idle.
 - A packet that's lost at random is lost before the queue, uses none of the link's time, and counts as dropped.

@@ -42,6 +42,8 @@ To see how the flows fare over time, ask for CSV. Each row has a flow's rate, fa
 
     tmp/proving-ground --every 5s examples/latecomer.txt
 
+A flow's bottleneck at each moment is the first link in the scenario, of those on its path, that the fair shares fill and on which no flow's share is larger. The column lists each that it had. Shares are printed from whole bits per second, but are compared far more finely for this, so rounding breaks no tie. Two shares, or a link's rate and its load, count as equal only within about a trillionth of the fastest link's rate, which is 0.01 bits per second at 10 Gbps.
+
 examples/parking-lot.txt has several bottlenecks, examples/own-rules.txt defines its own controllers, and examples/bursts.txt has a flow that sends in bursts. A file named `-` is standard input. The exit code is 1 for a mistake in the scenario, 2 for a wrong command line or a file that can't be read, and 3 if output was lost. A closed pipe, as with `| head`, ends it quietly with 141.
 
 ## Scenarios

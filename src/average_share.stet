@@ -40,23 +40,22 @@ pub fn Demand.new(scenario: Scenario, flows: [Size]) -> Demand {
   Demand { links: scenario.links, paths: positions.keys(), stays }
 }
 
-// A link that became a path's bottleneck at some time.
-data Limit { since: Time, link: Size }
-
-type PathHistory { total: i128 = 0, limits: List<Limit> = [] }
-
-pub type Averages { pub readonly flows: List<AverageShare>, histories: List<PathHistory> }
+fn Stay.time_between(self, start: Time, end: Time) -> Time {
+  max(min(@stop, end) - max(@start, start), 0)
+}
 
 // A flow starts or stops.
 data Change { at: Time, flow: Size }
 
-pub fn Demand.between(self, start: Time, end: Time) -> Averages {
-  var flows = List.filled(@stays.size, AverageShare {}), changes = List<Change>()
-  var histories = List.filled(@paths.size, PathHistory {})
+// A time in which no flow starts or stops, which may be empty, and the flow that then does.
+data Phase { start: Time, end: Time, subnet: read Subnet, flows_on: [Size], ended_by: Size? }
+
+// Cuts a stretch into phases. Each one's subnet has every path that's on.
+inline fn Demand.each_phase(self, start: Time, end: Time, visit: fn(Phase)) {
   var flows_on: List<Size> = List.filled(@paths.size, 0), paths_on = List<Size>()
+  var changes = List<Change>()
   for flow, stay in @stays {
     if stay.stop <= start or stay.start >= end { continue }
-    flows[flow].time_on = min(stay.stop, end) - max(stay.start, start)
     if stay.start > start {
       changes.push(Change { at: stay.start, flow })
     } else {
@@ -75,60 +74,73 @@ pub fn Demand.between(self, start: Time, end: Time) -> Averages {
     rest = rest[batch.size..]
     subnet = Subnet(@links, @paths, paths_on + batch.map(change => @stays[change.flow].path))
     for change in batch {
-      share_out(subnet, flows_on, now, change.at, edit histories)
+      visit(Phase { start: now, end: change.at, subnet, flows_on, ended_by: change.flow })
       now = change.at
       stay = @stays[change.flow]
-      (is_start, total) = (now == stay.start, histories[stay.path].total)
-      flows_on[stay.path] += if is_start { 1 } else { -1 }
-      flows[change.flow].total += if is_start { -total } else { total }
+      flows_on[stay.path] += if now == stay.start { 1 } else { -1 }
     }
 
     if rest.is_empty() {
-      share_out(subnet, flows_on, now, end, edit histories)
+      visit(Phase { start: now, end, subnet, flows_on, ended_by: none })
       now = end
     }
 
     paths_on = subnet.paths.filter(path => flows_on[path] > 0)
   }
-
-  for flow, stay in @stays {
-    if stay.start < end <= stay.stop { flows[flow].total += histories[stay.path].total }
-  }
-
-  Averages { flows, histories }
 }
 
-// Adds a time in which no flow starts or stops. The subnet has to have every path that's on.
-fn share_out(
-  subnet: Subnet,
-  flows_on: [Size],
-  start: Time,
-  end: Time,
-  edit histories: [PathHistory],
-) {
-  if start == end { return }
+pub fn Demand.between(self, start: Time, end: Time) -> List<AverageShare> {
+  var flows = @stays.map(stay => AverageShare { time_on: stay.time_between(start, end) })
+  var totals = List.filled(@paths.size, i128(0))
+  @each_phase(start, end, phase => {
+    if phase.start < phase.end {
+      phase.subnet.share_out(phase.flows_on, (path, rate) => {
+        totals[path] += i128(rate) * (phase.end - phase.start)
+      })
+    }
 
-  subnet.share_out(flows_on, (path, share) => {
-    edit history = histories[path]
-    history.total += i128(share.rate) * (end - start)
-    if history.limits.last()?.link != share.bottleneck {
-      history.limits.push(Limit { since: start, link: share.bottleneck })
+    if phase.ended_by is some(flow) {
+      stay = @stays[flow]
+      flows[flow].total += if phase.end == stay.start {
+        -totals[stay.path]
+      } else {
+        totals[stay.path]
+      }
     }
   })
-}
 
-// The links that set a flow's shares, in order of time.
-pub fn Demand.bottlenecks(self, flow: Size, averages: Averages) -> List<Size> {
-  var links = List<Size>()
-  if averages.flows[flow].time_on == 0 { return links }
-
-  stay = @stays[flow]
-  limits = averages.histories[stay.path].limits
-  first = max(limits.partition_point(limit => limit.since <= stay.start) - 1, 0)
-  for limit in limits[first..] {
-    if limit.since >= stay.stop { break }
-    links.push_unique(limit.link)
+  for flow, stay in @stays {
+    if stay.start < end <= stay.stop { flows[flow].total += totals[stay.path] }
   }
 
-  links
+  flows
+}
+
+// A link that became a path's bottleneck at some time.
+data Limit { since: Time, link: Size }
+
+// The links that set each flow's shares in a stretch, in order of time.
+pub fn Demand.bottlenecks(self, start: Time, end: Time) -> List<List<Size>> {
+  var histories = List.filled(@paths.size, List<Limit>())
+  @each_phase(start, end, phase => {
+    if phase.start == phase.end { return }
+    phase.subnet.find_bottlenecks(phase.flows_on, (path, link) => {
+      edit limits = histories[path]
+      if limits.last()?.link != link { limits.push(Limit { since: phase.start, link }) }
+    })
+  })
+
+  @stays.map(stay => {
+    var links = List<Size>()
+    if stay.time_between(start, end) == 0 { return links }
+
+    limits = histories[stay.path]
+    first = max(limits.partition_point(limit => limit.since <= stay.start) - 1, 0)
+    for limit in limits[first..] {
+      if limit.since >= stay.stop { break }
+      links.push_unique(limit.link)
+    }
+
+    links
+  })
 }

@@ -20,11 +20,11 @@ fn Outcome.rate(self) -> Int? { AverageShare { time_on: @time_on, total: @total 
 
 fn outcomes(scenario: Scenario, start: Time, end: Time) -> List<Outcome> {
   demand = Demand(scenario, scenario.all_flows())
-  shares = demand.between(start, end)
+  (shares, bottlenecks) = (demand.between(start, end), demand.bottlenecks(start, end))
   List.filled_by(scenario.flows.size, flow => Outcome {
-    time_on: shares.flows[flow].time_on,
-    total: shares.flows[flow].total,
-    bottlenecks: demand.bottlenecks(flow, shares),
+    time_on: shares[flow].time_on,
+    total: shares[flow].total,
+    bottlenecks: bottlenecks[flow],
   })
 }
 

@@ -1,23 +1,25 @@
-// Max-min fair shares, in whole bits per second.
+// Max-min fair shares, in whole units of a rate, such as bits per second.
 part fair_proofs
 
 import ./scenario { is_valid_path }
-import ./units { Rate }
+
+pub type Capacity = Int where 0 <= it <= Int.max_value()
 
 // The flows that have one path, and so get the same share. A path is a list of positions in
 // `capacities`.
 pub data Group { path: [Size], flows: Int where it > 0 }
 
-// The fair rate of each flow in a group, and the link that holds it to that rate.
-pub data Share { rate: Size, bottleneck: Size }
+// The fair rate of each flow in a group, and a link that holds it to that rate. Of links that tie,
+// rounding decides which.
+pub data Share { rate: Capacity, bottleneck: Size }
 
 pub spec fn has_valid_paths(groups: [Group], link_count: Int) -> Bool {
   every group in groups { is_valid_path(group.path, link_count) }
 }
 
 // No link is overloaded, and each flow has a bottleneck: a full link on which no flow is faster.
-// Rounding can leave a full link with less than one bit per second to spare for each flow.
-pub spec fn is_max_min(capacities: [Rate], groups: [Group], shares: [Share]) -> Bool {
+// Rounding can leave a full link with less than one unit to spare for each flow.
+pub spec fn is_max_min(capacities: [Capacity], groups: [Group], shares: [Share]) -> Bool {
   shares.size == groups.size and fits(capacities, groups, shares) and every own, share in shares {
     share.bottleneck < capacities.size
       and groups[own].path.has(share.bottleneck)
@@ -28,7 +30,7 @@ pub spec fn is_max_min(capacities: [Rate], groups: [Group], shares: [Share]) -> 
   }
 }
 
-pub spec fn fits(capacities: [Rate], groups: [Group], shares: [Share]) -> Bool {
+pub spec fn fits(capacities: [Capacity], groups: [Group], shares: [Share]) -> Bool {
   every link, capacity in capacities { load(link, groups, shares) <= capacity }
 }
 
@@ -47,16 +49,16 @@ spec fn load_of_one(link: Int, group: Group, rate: Int) -> Int {
 }
 
 // What's left of a link, and how many of its flows have no share yet.
-type Room { spare: Size, waiting: Size = 0, last_user: Size? = none }
+type Room { spare: Capacity, waiting: Size = 0, last_user: Size? = none }
 
-fn Room.even_split(self) -> Size { @spare / @waiting }
+fn Room.even_split(self) -> Capacity { @spare / @waiting }
 
 // A group that crosses a link. Each link's users are chained, so that it needs no list of its own.
 type User { group: Size, previous: Size? }
 
 // Returns a share for each group, by progressive filling: the link whose even split is smallest
 // fixes its flows' shares, and what they don't use of their other links is left for the rest.
-pub fn max_min(capacities: [Rate], groups: [Group]) -> List<Share> {
+pub fn max_min(capacities: [Capacity], groups: [Group]) -> List<Share> {
   require groups.sum(group => group.flows) <= 1 << 56
   proved require has_valid_paths(groups, capacities.size)
   claim is_max_min(capacities, groups, result)
@@ -163,7 +165,7 @@ fn first_offers(rooms: [Room]) -> Heap<Share> {
 // Gives the offer to each group on its link that has no share yet, and returns how many those are.
 fn fill_link(
   offer: Share,
-  capacities: [Rate],
+  capacities: [Capacity],
   groups: [Group],
   users: [User],
   edit rooms: [Room],
@@ -212,7 +214,7 @@ fn fill_link(
   count
 }
 
-inline fn take_room(group: Group, rate: Size, edit rooms: [Room]) {
+inline fn take_room(group: Group, rate: Capacity, edit rooms: [Room]) {
   proved require is_valid_path(group.path, rooms.size)
   proved require every link in group.path {
     group.flows <= rooms[link].waiting and rate * rooms[link].waiting <= rooms[link].spare
@@ -231,7 +233,7 @@ fn is_lower(a: Share, b: Share) -> Bool { (a.rate, a.bottleneck) < (b.rate, b.bo
 
 // The spec's own words: no flow can gain, by more than rounding, except from one that's no faster.
 pub proof fn no_gain_except_from_a_slower_flow(
-  capacities: [Rate],
+  capacities: [Capacity],
   groups: [Group],
   fair: [Share],
   rival: [Share],

@@ -3,7 +3,7 @@ fn one_flow_each(paths: [List<Size>]) -> List<Group> {
 }
 
 // Tests what `is_max_min` says, in one pass over the paths.
-fn passes_check(capacities: [Rate], groups: [Group], shares: [Share]) -> Bool {
+fn passes_check(capacities: [Capacity], groups: [Group], shares: [Share]) -> Bool {
   if shares.size != groups.size { return false }
   var loads = List.filled(capacities.size, 0), fastest = List.filled(capacities.size, 0)
   for index, group in groups {
@@ -22,7 +22,7 @@ fn passes_check(capacities: [Rate], groups: [Group], shares: [Share]) -> Bool {
   }
 }
 
-fn shares_of(capacities: [Rate], paths: [List<Size>]) -> List<(Int, Int)> {
+fn shares_of(capacities: [Capacity], paths: [List<Size>]) -> List<(Int, Int)> {
   groups = one_flow_each(paths)
   shares = max_min(capacities, groups)
   expect passes_check(capacities, groups, shares)
@@ -78,7 +78,7 @@ fn paths_from(choices: [(LinkNumber, [Bool; 4])]) -> List<List<Size>> {
 
 // Raises all the rates together, one bit per second at a time, and stops a link's flows when they
 // can't all be raised again.
-fn raise_slowly(capacities: [Rate], paths: [List<Size>]) -> List<Int> {
+fn raise_slowly(capacities: [Capacity], paths: [List<Size>]) -> List<Int> {
   var rates = List.filled(paths.size, 0), is_rising = List.filled(paths.size, true)
   while is_rising.has(true) {
     for link, capacity in capacities {
@@ -102,13 +102,13 @@ test "the shares match a plain version" (
   rates: [SmallRate; 4],
   choices: List<(LinkNumber, [Bool; 4])>,
 ) {
-  capacities: List<Rate> = rates.map(rate => rate)
+  capacities: List<Capacity> = rates.map(rate => rate)
   paths = paths_from(choices)
   expect shares_of(capacities, paths).map(share => share.0) == raise_slowly(capacities, paths)
 }
 
 test "the check passes at any capacity" (
-  capacities: [Rate; 4],
+  capacities: [Capacity; 4],
   choices: List<(LinkNumber, [Bool; 4])>,
 ) {
   expect shares_of(capacities, paths_from(choices)).size == choices.size

@@ -37,7 +37,7 @@ spec fn used_of(link: Int, groups: [Group], shares: [Share?], count: Int) -> Int
 
 spec fn are_accounted(
   rooms: [Room],
-  capacities: [Rate],
+  capacities: [Capacity],
   groups: [Group],
   shares: [Share?],
 ) -> Bool {
@@ -195,7 +195,7 @@ proof fn waiting_is_within_the_flows(link: Int, groups: [Group], shares: [Share?
   if count > 0 { waiting_is_within_the_flows(link, groups, shares, count - 1) }
 }
 
-proof fn some_link_waits(rooms: [Room], capacities: [Rate], groups: [Group], shares: [Share?]) {
+proof fn some_link_waits(rooms: [Room], capacities: [Capacity], groups: [Group], shares: [Share?]) {
   require are_accounted(rooms, capacities, groups, shares), has_valid_paths(groups, rooms.size)
   require shares.count(share => share is none) > 0
   claim any room in rooms { room.waiting > 0 }
@@ -269,7 +269,7 @@ proof fn new_shares_are_bottlenecked(
 }
 
 proof fn ends_max_min(
-  capacities: [Rate],
+  capacities: [Capacity],
   groups: [Group],
   rooms: [Room],
   shares: [Share?],

@@ -1,6 +1,7 @@
 // Runs a scenario, and words what was measured after its warmup.
+import parallel
 import unicode
-import ./average_share { AverageShare, Averages, Demand }
+import ./average_share { AverageShare, Demand }
 import ./figures
 import ./meters { FlowMeter, Ledger, LinkMeter, Meters }
 import ./scenario { LinkSpec, Scenario }
@@ -13,12 +14,15 @@ pub fn summary(scenario: Scenario) -> Text {
   (meters, ledger) = measure(scenario)
   span = scenario.duration - scenario.warmup
   demand = Demand(scenario, scenario.all_flows())
-  shares = demand.between(scenario.warmup, scenario.duration)
+  (shares, bottlenecks) = parallel.both_complete(
+    () => demand.between(scenario.warmup, scenario.duration),
+    () => demand.bottlenecks(scenario.warmup, scenario.duration),
+  )
 
   sections: List<Text> = [
     "Measured from {figures.seconds(scenario.warmup)}s to {figures.seconds(scenario.duration)}s\n",
-    flow_table(scenario, meters.flows, demand, shares),
-    controller_table(scenario, meters.flows, shares.flows, span),
+    flow_table(scenario, meters.flows, shares, bottlenecks),
+    controller_table(scenario, meters.flows, shares, span),
     link_table(scenario.links, meters.links, span),
     ledger_table(ledger),
   ]
@@ -34,7 +38,12 @@ fn measure(scenario: Scenario) -> (Meters, Ledger) {
   (meters, simulation.ledger())
 }
 
-fn flow_table(scenario: Scenario, meters: [FlowMeter], demand: Demand, shares: Averages) -> Text {
+fn flow_table(
+  scenario: Scenario,
+  meters: [FlowMeter],
+  shares: [AverageShare],
+  bottlenecks: [List<Size>],
+) -> Text {
   var rows: List<List<Text>> = [
     ["flow", "controller", "bottleneck", "rate", "fair share", "of fair", "queue delay", "dropped"],
   ]
@@ -42,7 +51,7 @@ fn flow_table(scenario: Scenario, meters: [FlowMeter], demand: Demand, shares: A
   for index, flow in scenario.flows {
     controller = scenario.controllers[flow.controller].name
     meter = meters[index]
-    share = shares.flows[index]
+    share = shares[index]
     fair_rate = share.rate() else {
       rows.push([flow.name, controller, "(not on)"])
       continue
@@ -52,7 +61,7 @@ fn flow_table(scenario: Scenario, meters: [FlowMeter], demand: Demand, shares: A
     rows.push([
       flow.name,
       controller,
-      demand.bottlenecks(index, shares).map(link => scenario.links[link].name).join(","),
+      bottlenecks[index].map(link => scenario.links[link].name).join(","),
       figures.rate(rate),
       figures.rate(fair_rate),
       figures.percent(rate, fair_rate),

@@ -66,7 +66,7 @@ fn rows(scenario: Scenario, interval: Interval) -> Text {
 
   var text = ""
   seconds = figures.seconds(interval.end)
-  shares = Demand(scenario, interval.flows).between(interval.start, interval.end).flows
+  shares = Demand(scenario, interval.flows).between(interval.start, interval.end)
   for position, share in shares {
     fair_rate = share.rate() else panic("the roster lists only flows that are on")
     flow = scenario.flows[interval.flows[position]]
