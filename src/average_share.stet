@@ -2,11 +2,15 @@
 //
 // Flows that have the same path have the same share. So each path keeps one running total, and a
 // flow's is what that gained while the flow was on.
+import parallel
 import ./scenario { LinkSpec, Route, Scenario, is_valid_path }
 import ./subnet { Subnet }
 import ./units { Time }
 
 const fewest_in_a_batch = 8
+
+// Bottlenecks take longer to find than shares, so a stretch is cut in so many parts for the cores.
+const parts_at_once = 3
 
 // One flow's fair share, over the part of the stretch for which it was on.
 pub data AverageShare {
@@ -119,8 +123,8 @@ pub fn Demand.between(self, start: Time, end: Time) -> List<AverageShare> {
 // A link that became a path's bottleneck at some time.
 data Limit { since: Time, link: Size }
 
-// The links that set each flow's shares in a stretch, in order of time.
-pub fn Demand.bottlenecks(self, start: Time, end: Time) -> List<List<Size>> {
+// Each path's bottlenecks in a stretch, in order of time.
+fn Demand.limits(self, start: Time, end: Time) -> List<List<Limit>> {
   var histories = List.filled(@paths.size, List<Limit>())
   @each_phase(start, end, phase => {
     if phase.start == phase.end { return }
@@ -130,6 +134,14 @@ pub fn Demand.bottlenecks(self, start: Time, end: Time) -> List<List<Size>> {
     })
   })
 
+  histories
+}
+
+// The links that set each flow's shares in a stretch, in order of time.
+pub fn Demand.bottlenecks(self, start: Time, end: Time) -> List<List<Size>> {
+  cuts = List.filled_by(parts_at_once + 1, part => start + (end - start) * part / parts_at_once)
+  parts = parallel.filled_by(parts_at_once, part => @limits(cuts[part], cuts[part + 1]))
+  histories = List.filled_by(@paths.size, path => parts.flat_map(part => part[path]))
   @stays.map(stay => {
     var links = List<Size>()
     if stay.time_between(start, end) == 0 { return links }
