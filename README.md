@@ -137,7 +137,8 @@ The rules:
 - **One cut for each flight.** Once a controller of any base has taken its `cut`, a loss among the packets sent by then leaves its window as it would be with no loss. The loss of a later packet does take the cut, rounded down and to no less than the floor: from the window for `loss` and `delay`, and to set the limit for `bandwidth`. Nothing else shrinks a loss-driven window or lowers a limit.
 - **Bytes.** Bytes sent equal those delivered, dropped, queued or in transit: at the end of the warmup, at the end of the run or of each timeline interval that has rows, and in the report's figures before they're printed. In between, no packet goes missing or is counted twice. Which of the four figures a packet is counted in is only tested.
 - **Links.** A link accepts or drops each packet once. It sends those that it accepts one at a time, as soon as it's free, and in no stretch of time faster than its rate. If packets come in order of time, its queue never holds more than its size, and a link with no random loss only drops a packet that doesn't fit. The sort that puts each batch of packets in order is proved too. These are only tested: that a link is told each packet's true size, that its verdict goes back to the right packet, and how many it loses at random.
-- **Fair shares.** The shares fit in every link, and no flow could gain except from one that's no faster, apart from rounding. With 100 flows on, that gain is under 100 bits per second. The search for them never panics on a scenario that was accepted. These are only tested: that it ends, that it's given the flows that are on and their links, and the averaging over time. The proof doesn't say which of two links that tie is listed as the bottleneck.
+- **Fair shares.** The shares fit in every link, and no flow could gain except from one that's no faster, apart from rounding. With 100 flows on, that gain is under 100 bits per second. The search for them never panics on a scenario that was accepted. These are only tested: that it ends, that it's given the flows that are on and their links, and the averaging over time.
+- **Bottlenecks.** Given the finer shares, which are fair in the same way, the link that's chosen is on the flow's path, is full, and carries no larger share, and no earlier link on the path does all that. That's within the margin, and for up to 9 million flows at once. These are only tested: that the margin covers the finer shares' own rounding, so that the link is the one that exact shares give at any scale, and the listing over time.
 
 ## What's checked at run time
 Overflow, indexes and the ranges of numbers, where the compiler doesn't rule them out.

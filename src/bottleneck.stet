@@ -3,6 +3,7 @@
 // Shares in whole bits per second can't say which links tie. What one flow loses by rounding goes
 // to others, and can add up from link to link. So this finds them again, in a far smaller unit.
 import ./fair { Capacity, Group, Share, has_valid_paths }
+import ./scenario { is_valid_path }
 
 // The unit is chosen to give the fastest link about so many.
 const most_units = 9_000_000_000_000_000_000
@@ -20,26 +21,101 @@ pub fn find_bottlenecks(rates: [Capacity], groups: [Group]) -> List<Size> {
   first_that_tie(capacities, groups, fair.max_min(capacities, groups))
 }
 
-// What's left of a link, and the largest share on it.
-type Use { spare: Int, largest: Int = 0 }
+// Whether the shares fill a link, and none on it is larger than `rate`, within the margin.
+spec fn holds_to(
+  link: Int,
+  rate: Int,
+  capacities: [Capacity],
+  groups: [Group],
+  shares: [Share],
+) -> Bool {
+  0 <= link < capacities.size
+    and capacities[link] - fair.load(link, groups, shares) < margin
+    and every other in 0..min(groups.size, shares.size) {
+      if groups[other].path.has(link) { shares[other].rate - rate < margin }
+    }
+}
 
 // Each share comes with one bottleneck, which an earlier link may tie with.
 fn first_that_tie(capacities: [Capacity], groups: [Group], shares: [Share]) -> List<Size> {
-  var uses = capacities.map(capacity => Use { spare: capacity })
-  for index, group in groups {
-    for link in group.path {
-      uses[link].spare -= group.flows * shares[index].rate
-      uses[link].largest = max(uses[link].largest, shares[index].rate)
+  proved require has_valid_paths(groups, capacities.size)
+  proved require fair.is_max_min(capacities, groups, shares)
+
+  // Each link that it lists is on the group's path and is a bottleneck, and no earlier one is.
+  claim result.size == groups.size and every own, first in result {
+    groups[own].path.has(first)
+      and (holds_to(first, shares[own].rate, capacities, groups, shares)
+        or fair.flow_count(groups) > margin)
+      and every link in groups[own].path {
+        link >= first or not holds_to(link, shares[own].rate, capacities, groups, shares)
+      }
+  }
+
+  uses = add_up(capacities, groups, shares)
+  prove every link, use in uses {
+    every rate: Capacity {
+      use.holds_to(rate) == holds_to(link, rate, capacities, groups, shares)
     }
   }
 
-  List.filled_by(groups.size, index => {
-    var first = shares[index].bottleneck
-    for link in groups[index].path {
-      is_tied = uses[link].spare < margin and uses[link].largest - shares[index].rate < margin
-      if is_tied and link < first { first = link }
+  List.filled_by(groups.size, own => first_on(groups[own].path, shares[own], uses))
+}
+
+// What's left of a link, and the largest share on it.
+type Use { spare: Int, largest: Capacity = 0 }
+
+fn Use.holds_to(self, rate: Capacity) -> Bool { @spare < margin and @largest - rate < margin }
+
+fn first_on(path: [Size], share: Share, uses: [Use]) -> Size {
+  claim result == share.bottleneck or (path.has(result) and uses[result].holds_to(share.rate))
+  claim every link in path { link >= result or not uses[link].holds_to(share.rate) }
+
+  var first = share.bottleneck
+  for link in path {
+    if link < first and uses[link].holds_to(share.rate) { first = link }
+  }
+
+  first
+}
+
+fn add_up(capacities: [Capacity], groups: [Group], shares: [Share]) -> List<Use> {
+  proved require has_valid_paths(groups, capacities.size) and shares.size == groups.size
+  claim result.size == capacities.size
+    and every link, use in result { use.sums_up(link, capacities[link], groups, shares) }
+
+  var uses = capacities.map(capacity => Use { spare: capacity })
+  for index, group in groups {
+    invariant uses.size == capacities.size and every link, use in uses {
+      use.sums_up(link, capacities[link], groups[..index], shares[..index])
     }
 
-    first
-  })
+    add_group(group, shares[index].rate, edit uses)
+  }
+
+  uses
+}
+
+inline fn add_group(group: Group, rate: Capacity, edit uses: [Use]) {
+  proved require is_valid_path(group.path, uses.size)
+  claim every link, use in uses {
+    before = (old uses)[link]
+    use.spare == before.spare - group.path.count(step => step == link) * (group.flows * rate)
+      and use.largest
+        == if group.path.has(link) { max(before.largest, rate) } else { before.largest }
+  }
+
+  for link in group.path {
+    uses[link].spare -= group.flows * rate
+    uses[link].largest = max(uses[link].largest, rate)
+  }
+}
+
+spec fn Use.sums_up(self, link: Int, capacity: Int, groups: [Group], shares: [Share]) -> Bool {
+  shares.size == groups.size
+    and @spare == capacity - fair.load(link, groups, shares)
+    and (every other, group in groups {
+      if group.path.has(link) { shares[other].rate <= @largest }
+    })
+    and (@largest == 0
+      or any other, group in groups { group.path.has(link) and shares[other].rate == @largest })
 }

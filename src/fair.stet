@@ -36,7 +36,7 @@ pub spec fn fits(capacities: [Capacity], groups: [Group], shares: [Share]) -> Bo
 
 pub spec fn flow_count(groups: [Group]) -> Int { groups.sum(group => group.flows) }
 
-spec fn load(link: Int, groups: [Group], shares: [Share]) -> Int {
+pub spec fn load(link: Int, groups: [Group], shares: [Share]) -> Int {
   claim result >= 0
 
   last = min(groups.size, shares.size) - 1
