@@ -5,6 +5,7 @@ import random { Rng }
 import ./figures
 import ./layout { Division }
 import ./meters { FlowMeter, Ledger, LinkMeter, Meters }
+import ./networks { pick }
 import ./parser
 import ./plain_sender { PlainSender }
 import ./report
@@ -315,6 +316,17 @@ test "so it does with bursts" (seed: Int) {
   }
 }
 
+// Readings come at odd times here, so packets are often on their way to such a link at one.
+test "so it does with links that only one flow uses, anywhere on its path" (seed: Int) {
+  var rng = random.new(seed)
+  for _ in 0..5 {
+    scenario = parser.parse("run duration=200ms\n{networks.with_own_links(edit rng)}")
+    division = Division { flow_shards: 1 + rng.below(4), link_shards: 1 + rng.below(3) }
+    busy_from = [0, 1, 4, 1000][rng.below(4)]
+    expect_agreement(scenario, division, busy_from, [1, 7, 66][rng.below(3)] * millisecond)
+  }
+}
+
 test "the report says how many of the packets that a flow sent after the warmup were dropped" (
   seed: Int,
 ) {
@@ -354,9 +366,4 @@ fn fast_scenario(edit rng: Rng) -> Scenario {
   }
 
   parser.parse(text)
-}
-
-fn pick(edit rng: Rng, choices: Str) -> Text {
-  words = choices.words().list()
-  words[rng.below(words.size)]
 }

@@ -1,6 +1,11 @@
 // Short links that mustn't make the windows of time short, or change any figure.
+import random { Rng }
 import server/scenarios { CommandResult, run_command }
+import ./layout { Division }
 import ./main
+import ./networks { least_wait }
+import ./parser
+import ./simulation { Simulation }
 
 fn expect_result(arguments: Str, input: Str, expected: CommandResult) {
   scenarios.run(main.main, autostart: false, () => {
@@ -43,4 +48,23 @@ test "a flow's own links may be anywhere on its path" with scenarios {
     """
 
   expect_result("-", input, CommandResult { stdout: expected })
+}
+
+// Busy windows are half as long as others, and a few more finish their work at the end.
+const most_windows_in_a_second = 2 * 1000 / least_wait + 3
+
+fn windows_in_a_second(lines: Str, edit rng: Rng) -> Int {
+  scenario = parser.parse("run duration=1s\n{lines}")
+  division = Division { flow_shards: 1 + rng.below(4), link_shards: 1 + rng.below(3) }
+  var simulation = Simulation.divided(scenario, division, [0, 1_000_000][rng.below(2)])
+  _ = simulation.run_until(scenario.duration)
+  simulation.window_count
+}
+
+test "a window lasts as long as a packet takes from one shared link to the next" (seed: Int) {
+  var rng = random.new(seed)
+  for _ in 0..10 {
+    lines = networks.with_own_links(edit rng)
+    expect windows_in_a_second(lines, edit rng) <= most_windows_in_a_second
+  }
 }

@@ -81,8 +81,9 @@ pub type Simulation {
   window_start: Int = 0,  // The flows' last window ran from this up to `now`.
   now: Int = 0,
   longest_span: Int = max_span,
-  offered: Size = 0,   // How many offers the links have yet to answer.
-  answered: Size = 0,  // How many answers the flows have yet to take.
+  offered: Size = 0,                   // How many offers the links have yet to answer.
+  answered: Size = 0,                  // How many answers the flows have yet to take.
+  pub readonly window_count: Int = 0,  // Tests judge its speed by this, which needs no clock.
 }
   claim every worker in @workers {
     (@offered > 0 or not worker.has_new_offers()) and (@answered > 0 or not worker.has_old_offers())
@@ -275,6 +276,7 @@ fn Simulation.step_in_turn(edit self, start: Int, end: Int) {
 // Lets the number of offers in a window decide how the next is run.
 fn Simulation.end_window(edit self, start: Int, end: Int, count: Int) {
   (@window_start, @now) = (start, end)
+  @window_count += 1
   if end > start {
     @is_busy = count >= if @is_busy { @busy_from / 4 } else { @busy_from }
   }
