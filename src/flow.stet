@@ -1,10 +1,14 @@
 // A flow's sender and receiver, and all of its packets that are in the network.
+//
+// It also runs its own links, which no other flow uses. Nothing can get between its packets there,
+// so such a link answers each as soon as its time is known, however far ahead that is. Only the
+// next reading of the meters holds it back.
 import random { Rng }
 import ./agenda { idle }
 import ./hop { Hop, dropped_in }
 import ./link { Link }
 import ./meters { FlowMeter, Ledger, LinkMeter }
-import ./offers { Offer }
+import ./offers { Offer, max_span }
 import ./scenario { Scenario }
 import ./sender { Ack, Sender }
 import ./units { Instant, PacketSize, Time }
@@ -24,7 +28,9 @@ pub type Flow {
   sender: Sender,
   receiver: Receiver,
   hops: List<Hop>,
-  own_link: Box<Link>?,  // The first link, if it's no link shard's.
+  first_offered_hop: Size,  // The first that isn't on its own link. The sender runs as part of it.
+  // When a packet that's held back comes to one of its own links.
+  pub readonly paused_at: Int = idle,
   packet_size: PacketSize,
   start: Time,
   stop: Time,
@@ -35,7 +41,7 @@ pub type Flow {
   deliveries: Deliveries = Deliveries {},  // As of the last reading.
   metered: FlowMeter = FlowMeter {},       // The sum of all readings.
 }
-  claim @hops.size > 0 and (@own_link is none or @hops.size > 1)
+  claim @hops.size > 0
   claim @receiver.next_at == idle or @last_hop().packets.size() > 0
 
   // Each packet that the first link has answered was dropped, is at a link or was acknowledged.
@@ -75,8 +81,8 @@ pub spec fn Flow.awaits_nothing(self) -> Bool {
   every hop in 0..@hops.size { @unanswered(hop) == 0 }
 }
 
-pub fn Flow.new(scenario: Scenario, index: Size, take own_link: Link?) -> Flow {
-  require own_link is none or scenario.flows[index].path.size > 1
+// `is_own` says which of the scenario's links are run by their one flow.
+pub fn Flow.new(scenario: Scenario, index: Size, is_own: [Bool]) -> Flow {
   claim result.awaits_nothing()
 
   plan = scenario.flows[index]
@@ -87,16 +93,24 @@ pub fn Flow.new(scenario: Scenario, index: Size, take own_link: Link?) -> Flow {
       jitter: plan.jitter,
       rng: scenario.flow_rng(index),
     },
-    hops: plan.path.map(step => Hop(step, scenario.crossing_time(index, step))),
-    own_link: if take own_link is some(first) { Box.of(first) } else { none },
+    hops: plan.path.map(step => {
+      own_link = if is_own[step] {
+        Box.of(Link(scenario.links[step], scenario.link_rng(step), plan.packet))
+      } else {
+        none
+      }
+
+      Hop(step, own_link, scenario.crossing_time(index, step))
+    }),
+    first_offered_hop: plan.path.find_where(step => not is_own[step])
+      else panic("a link shard runs some link of each path"),
     packet_size: plan.packet,
     start: plan.start,
     stop: plan.stop,
   }
 }
 
-// The first hop for which it makes offers. The sender runs as part of that one.
-fn Flow.first_offered_hop(self) -> Size { Int(@own_link is not none) }
+pub fn Flow.runs_link(self, hop: Size) -> Bool { @hops[hop].own_link is not none }
 
 // Adds an offer for each packet that comes to one link of the path from `start` up to `end`. All
 // that affects those has to have been answered. `acks` is scratch space.
@@ -105,6 +119,7 @@ pub fn Flow.offer(
   hop: Size,
   start: Int,
   end: Int,
+  reading: Time,
   edit acks: [Ack],
   edit batch: List<Offer>,
 ) {
@@ -114,7 +129,7 @@ pub fn Flow.offer(
   claim batch.size >= old batch.size and @awaits_more(old self, hop, batch.size - old batch.size)
 
   size = @packet_size
-  if hop == @first_offered_hop() {
+  if hop == @first_offered_hop {
     (first, known) = (@sender.sent_count(), batch.size)
     @run_sender(min(end, @stop), edit acks)
     match @sender.sent_count() - first {
@@ -123,10 +138,9 @@ pub fn Flow.offer(
       else => add_sent(@sender, first, start, size, edit batch)
     }
 
-    if edit @own_link is some(own) and batch.size > known {
-      own.answer_in_order(start, edit batch[known..])
-      _ = @take_answers(0, batch[known..])
-      batch.truncate(known)
+    if hop > 0 and batch.size > known {
+      @answer_own_offers(0, start, known, edit batch)
+      _ = @cross_own_links(1, reading, edit batch)
     }
 
     if end > @stop and end > @retirement() { @retire(end) }
@@ -137,7 +151,7 @@ pub fn Flow.offer(
 
 // When `offer` will next have something to do for this link, as far as is known.
 pub fn Flow.next_event(self, hop: Size) -> Int {
-  sender_event = if hop == @first_offered_hop() { @next_sender_event() } else { idle }
+  sender_event = if hop == @first_offered_hop { @next_sender_event() } else { idle }
   if hop == 0 { return sender_event }
   packet = @hops[hop - 1].next() else return sender_event
   min(sender_event, packet.arrives_at)
@@ -239,8 +253,24 @@ simd fn add_sent(
 }
 
 // Takes a link's answers to the oldest offers that it hadn't answered. Returns the hop whose next
-// event they may have brought forward.
-pub fn Flow.take_answers(edit self, hop: Size, answers: [Int]) -> Size {
+// event they may have brought forward. `spare` is scratch space.
+pub inline fn Flow.take_answers(
+  edit self,
+  hop: Size,
+  answers: [Int],
+  reading: Time,
+  edit spare: List<Offer>,
+) -> Size {
+  require hop < @hops.size
+  proved require if hop < @hops.size { answers.size <= @unanswered(hop) }
+  claim @awaits_more(old self, hop, -answers.size)
+
+  @note_answers(hop, answers)
+  next = @cross_own_links(hop + 1, reading, edit spare)
+  if next == @hops.size or @is_all_answered() { @first_offered_hop } else { next }
+}
+
+fn Flow.note_answers(edit self, hop: Size, answers: [Int]) {
   require hop < @hops.size
   proved require if hop < @hops.size { answers.size <= @unanswered(hop) }
   claim @awaits_more(old self, hop, -answers.size)
@@ -254,9 +284,7 @@ pub fn Flow.take_answers(edit self, hop: Size, answers: [Int]) -> Size {
     @dropped += @hops[hop].take_from(answers, edit @hops[hop - 1])
   }
 
-  if hop + 1 < @hops.size {
-    return if @is_all_answered() { @first_offered_hop() } else { hop + 1 }
-  }
+  if hop + 1 < @hops.size { return }
 
   delivered = @hops[hop].packets
   if @receiver.next_at == idle and delivered.size() > 0 {
@@ -265,8 +293,72 @@ pub fn Flow.take_answers(edit self, hop: Size, answers: [Int]) -> Size {
       @receiver.arrival(delivered.at(delivered.start).arrives_at, @receiver.last_at, edit rng)
     @receiver.rng = rng
   }
+}
 
-  @first_offered_hop()
+// Moves packets across its own links from hop `first` on, and returns the hop that follows those.
+inline fn Flow.cross_own_links(
+  edit self,
+  first: Size,
+  reading: Time,
+  edit spare: List<Offer>,
+) -> Size {
+  claim @awaits_more(old self, 0, 0) and spare.size == old spare.size
+
+  var hop = first
+  while hop < @hops.size and @runs_link(hop) {
+    @cross_own_link(hop, reading, edit spare)
+    hop += 1
+  }
+
+  hop
+}
+
+// The link answers every packet that's known to come to it before `reading`.
+fn Flow.cross_own_link(edit self, hop: Size, reading: Time, edit spare: List<Offer>) {
+  require 0 < hop < @hops.size
+  claim @awaits_more(old self, 0, 0) and spare.size == old spare.size
+
+  known = spare.size
+  while @hops[hop - 1].next() is some(packet) {
+    invariant @awaits_more(old self, 0, 0) and spare.size == known
+
+    start = packet.arrives_at
+    if start >= reading {
+      @paused_at = min(@paused_at, start)
+      return
+    }
+
+    @hops[hop - 1].offer(start, min(start + max_span, reading), @packet_size, edit spare)
+    @answer_own_offers(hop, start, known, edit spare)
+  }
+}
+
+// Has one of its own links answer the offers from `first` on, and takes them out of the batch.
+inline fn Flow.answer_own_offers(
+  edit self,
+  hop: Size,
+  start: Time,
+  first: Size,
+  edit batch: List<Offer>,
+) {
+  proved require hop < @hops.size and 0 <= batch.size - first <= @unanswered(hop)
+  claim @awaits_more(old self, hop, first - old batch.size) and batch.size == first
+
+  edit own = @hops[hop].own_link else panic("the flow runs this link")
+  own.answer_in_order(start, edit batch[first..])
+  @note_answers(hop, batch[first..])
+  batch.truncate(first)
+}
+
+// Lets go the packets that an earlier reading held back. That may bring any hop's next event
+// forward.
+pub fn Flow.resume(edit self, reading: Time, edit spare: List<Offer>) {
+  claim @awaits_more(old self, 0, 0)
+
+  @paused_at = idle
+  for hop in 1..@hops.size {
+    if @runs_link(hop) { @cross_own_link(hop, reading, edit spare) }
+  }
 }
 
 // Counts the packets that were delivered before `now`, whether or not they've been acknowledged.
@@ -323,12 +415,12 @@ pub fn Flow.read_meter(edit self, now: Time) -> FlowMeter {
 }
 
 // Adds the bytes that its links carried since the last call to their meters, and reads its own
-// link's. Its meter has to have just been read.
+// links'. Its meter has to have just been read.
 pub fn Flow.read_link_meters(edit self, edit links: [LinkMeter]) {
   claim @awaits_more(old self, 0, 0)
 
-  if edit @own_link is some(own) { own.read_meter(edit links[@hops[0].link]) }
   for edit hop in @hops {
+    if edit hop.own_link is some(own) { own.read_meter(edit links[hop.link]) }
     links[hop.link].carried_bytes += (hop.passed - hop.metered) * @packet_size
     hop.metered = hop.passed
   }

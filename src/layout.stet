@@ -3,7 +3,7 @@ import ./flow { Flow }
 import ./link { Link }
 import ./scenario { Scenario }
 import ./shards { Channel, FlowShard, Leg, LinkShard, Station }
-import ./units { PacketSize, max_time }
+import ./units { PacketSize, Time, max_time }
 
 // The most shards of each kind. No choice changes a result.
 pub data Division { flow_shards: Int where it > 0, link_shards: Int where it > 0 }
@@ -12,15 +12,11 @@ pub data Division { flow_shards: Int where it > 0, link_shards: Int where it > 0
 // carry enough packets in the longest window that their delays and full queues allow.
 pub fn Division.suiting(scenario: Scenario, enough: Int) -> Division {
   var span = max_time, smallest_packets: List<PacketSize?> = List.filled(scenario.links.size, none)
-  has_own_link = find_own_links(scenario)
-  for index, flow in scenario.flows {
-    for hop, link in flow.path {
-      if hop == 0 and has_own_link[index] { continue }
-      plan = scenario.links[link]
-      full_queue = Int(i128(plan.queue) * 8 * units.second / plan.rate)
-      span = min(span, full_queue + lookahead(scenario, index, hop))
-      smallest_packets[link] = min(smallest_packets[link] else flow.packet, flow.packet)
-    }
+  for link, uses in find_uses(scenario, find_own_links(scenario)) {
+    plan = scenario.links[link]
+    full_queue = Int(i128(plan.queue) * 8 * units.second / plan.rate)
+    for use in uses { span = min(span, full_queue + use.lookahead) }
+    smallest_packets[link] = uses.map(use => scenario.flows[use.flow].packet).min()
   }
 
   var packets = i128(0)
@@ -37,13 +33,6 @@ pub fn Division.suiting(scenario: Scenario, enough: Int) -> Division {
   }
 }
 
-// The least time from when a link starts to send a flow's packet until that affects anything.
-fn lookahead(scenario: Scenario, flow: Size, hop: Size) -> Int {
-  plan = scenario.flows[flow]
-  way_back = if hop + 1 == plan.path.size { plan.return_delay } else { 0 }
-  scenario.crossing_time(flow, plan.path[hop]) + way_back
-}
-
 pub data Layout {
   channels: List<Channel>,
   flow_shards: List<FlowShard>,
@@ -55,21 +44,37 @@ fn part_size(items: Size, parts: Int) -> Size { max(items.ceil_div(parts), 1) }
 
 // A flow's use of a link. Of packets that come at the same time, those with the lower source go
 // first: those from other links, and then those from senders, each in the scenario's order.
-data Use { source: Size, flow: Size, hop: Size }
+data Use {
+  source: Size,
+  flow: Size,
+  hop: Size,
+  // The least time from when the link starts to send a packet until that affects anything.
+  lookahead: Time,
+}
+
+// Lists the uses of each link that a link shard runs.
+fn find_uses(scenario: Scenario, is_own: [Bool]) -> List<List<Use>> {
+  var uses = List.filled(scenario.links.size, List<Use>())
+  for flow, plan in scenario.flows {
+    var lookahead: Time = plan.return_delay
+    for hop, link in reverse plan.path {
+      lookahead = min(lookahead + scenario.crossing_time(flow, link), max_time)
+      if is_own[link] { continue }
+      source = if hop == 0 { scenario.links.size + flow } else { plan.path[hop - 1] }
+      uses[link].push(Use { source, flow, hop, lookahead })
+      lookahead = 0
+    }
+  }
+
+  uses
+}
 
 pub fn Layout.new(scenario: Scenario, division: Division) -> Layout {
   claim every shard in result.flow_shards { shard.is_at_rest() }
 
-  (link_count, flow_count) = (scenario.links.size, scenario.flows.size)
-  has_own_link = find_own_links(scenario)
-  var uses = List.filled(link_count, List<Use>())
-  for flow, plan in scenario.flows {
-    for hop in Int(has_own_link[flow])..plan.path.size {
-      source = if hop == 0 { link_count + flow } else { plan.path[hop - 1] }
-      uses[plan.path[hop]].push(Use { source, flow, hop })
-    }
-  }
-
+  flow_count = scenario.flows.size
+  is_own = find_own_links(scenario)
+  var uses = find_uses(scenario, is_own)
   flows_each = part_size(flow_count, division.flow_shards)
   links_each = part_size(uses.count(link_uses => not link_uses.is_empty()), division.link_shards)
   var channels = List<Channel>(), stations = List<List<Station>>()
@@ -97,17 +102,8 @@ pub fn Layout.new(scenario: Scenario, division: Division) -> Layout {
 
   flow_shards = List.filled_by(legs.size, shard => {
     first = shard * flows_each
-    flows = List.filled_by(min(flows_each, flow_count - first), at => {
-      plan = scenario.flows[first + at]
-      own_link = if has_own_link[first + at] {
-        new_link(scenario, plan.path[0], plan.packet)
-      } else {
-        none
-      }
-
-      Flow(scenario, first + at, own_link)
-    })
-
+    flows =
+      List.filled_by(min(flows_each, flow_count - first), at => Flow(scenario, first + at, is_own))
     FlowShard(first, flows, legs[shard].take())
   })
 
@@ -116,27 +112,33 @@ pub fn Layout.new(scenario: Scenario, division: Division) -> Layout {
   Layout { channels, flow_shards, link_shards }
 }
 
-// A flow runs its first link itself if nothing else uses that link, and another link follows. Its
-// packets then need no sorting there, and that link's delay doesn't limit the windows.
+// A flow runs a link itself if nothing else uses it. Its packets then need no sorting there, and
+// that link's delay doesn't limit the windows. A flow that shares none leaves its last link to a
+// link shard, which keeps the windows short enough for its acknowledgments.
 fn find_own_links(scenario: Scenario) -> List<Bool> {
   var users = List.filled(scenario.links.size, 0)
   for flow in scenario.flows {
     for link in flow.path { users[link] += 1 }
   }
 
-  scenario.flows.map(flow => flow.path.size > 1 and users[flow.path[0]] == 1)
-}
+  var is_own = users.map(count => count == 1)
+  for flow in scenario.flows {
+    if flow.path.all(link => is_own[link]) { is_own[flow.path[flow.path.size - 1]] = false }
+  }
 
-fn new_link(scenario: Scenario, link: Size, sole_size: PacketSize?) -> Link {
-  Link(scenario.links[link], scenario.link_rng(link), sole_size)
+  is_own
 }
 
 fn station(scenario: Scenario, link: Size, uses: [Use]) -> Station {
   var least = max_time, sole_size = uses.first().map(use => scenario.flows[use.flow].packet)
   for use in uses {
-    least = min(least, lookahead(scenario, use.flow, use.hop))
+    least = min(least, use.lookahead)
     if sole_size != scenario.flows[use.flow].packet { sole_size = none }
   }
 
-  Station { number: link, link: new_link(scenario, link, sole_size), lookahead: least }
+  Station {
+    number: link,
+    link: Link(scenario.links[link], scenario.link_rng(link), sole_size),
+    lookahead: least,
+  }
 }

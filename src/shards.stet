@@ -4,7 +4,7 @@ import ./agenda { Agenda, idle }
 import ./flow { Flow }
 import ./link { Link }
 import ./meters { FlowMeter, Ledger, Meters }
-import ./offers { Sorter }
+import ./offers { Offer, Sorter }
 import ./sender { Ack, acks_at_once }
 import ./units { Time }
 
@@ -42,9 +42,11 @@ pub type FlowShard {
   flows: List<Flow>,
   legs: List<Leg>,  // In the order that their offers take at the same time, for each link in turn.
   first_hops: List<Size>,  // Where each flow begins in `hop_legs`.
-  hop_legs: List<Size>,  // The position in `legs` of each hop of each flow.
+  hop_legs: List<Size>,  // The position in `legs` of each hop of each flow, if it has one.
   agenda: Agenda,  // Its sources are the legs.
+  paused: Agenda,  // When each flow has to resume.
   // Scratch space.
+  spare: List<Offer> = [],
   acks: List<Ack> = List.filled(acks_at_once, Ack { number: 0, at: 0, unhindered_at: 0 }),
   runs: List<Run> = [],  // Those of the last step, which the links are answering in this one.
   answered_runs: List<Run> = [],  // Those of the step before.
@@ -94,16 +96,19 @@ pub fn FlowShard.new(first_flow: Size, take flows: List<Flow>, take legs: List<L
     agenda.bring_forward(position, flows[leg.flow].next_event(leg.hop))
   }
 
-  FlowShard { first_flow, flows, legs, first_hops, hop_legs, agenda }
+  paused = Agenda(flows.size)
+  FlowShard { first_flow, flows, legs, first_hops, hop_legs, agenda, paused }
 }
 
-pub fn FlowShard.next_event(self) -> Int { @agenda.earliest() }
+pub fn FlowShard.next_event(self) -> Int { min(@agenda.earliest(), @paused.earliest()) }
 
 // Takes the answers to its offers of two steps ago, and makes those from `start` up to `end`.
+// The meters will next be read at `reading`.
 pub fn FlowShard.step(
   edit self,
   start: Int,
   end: Int,
+  reading: Time,
   channels: [Channel],
   answers: [Mail],
   edit mail: Mail,
@@ -111,25 +116,31 @@ pub fn FlowShard.step(
   claim @has_old_offers() == (old self).has_new_offers()
   claim if @has_new_offers() { mail.size() > 0 }
 
-  @take_answers(channels, answers)
+  @take_answers(reading, channels, answers)
   swap(edit @runs, edit @answered_runs)
-  @make_offers(start, end, edit mail)
+  @make_offers(start, end, reading, edit mail)
 }
 
 // Takes the answers to the offers that it has just made. No others can be waiting for theirs.
-pub fn FlowShard.take_prompt_answers(edit self, channels: [Channel], answers: [Mail]) {
+pub fn FlowShard.take_prompt_answers(
+  edit self,
+  reading: Time,
+  channels: [Channel],
+  answers: [Mail],
+) {
   proved require not @has_old_offers()
   claim @is_at_rest()
 
   swap(edit @runs, edit @answered_runs)
-  @take_answers(channels, answers)
+  @take_answers(reading, channels, answers)
 }
 
-pub fn FlowShard.make_offers(edit self, start: Int, end: Int, edit mail: Mail) {
+pub fn FlowShard.make_offers(edit self, start: Int, end: Int, reading: Time, edit mail: Mail) {
   claim @has_old_offers() == (old self).has_old_offers()
   claim @has_new_offers() == ((old self).has_new_offers() or mail.size() > 0)
 
   mail.clear()
+  if @paused.earliest() < end { @resume(end, reading) }
   @agenda.run_due(end, position => {
     // Each leg's offers are noted as a run before the next leg makes any.
     invariant are_owed(@flows, @runs, @answered_runs)
@@ -137,7 +148,8 @@ pub fn FlowShard.make_offers(edit self, start: Int, end: Int, edit mail: Mail) {
     leg = @legs[position]
     edit flow = @flows[leg.flow]
     first = mail.values.size
-    flow.offer(leg.hop, start, end, edit @acks, edit mail.values)
+    flow.offer(leg.hop, start, end, reading, edit @acks, edit mail.values)
+    @paused.bring_forward(leg.flow, flow.paused_at)
     if mail.values.size > first {
       @runs.push(Run { leg, count: mail.values.size - first })
       if edit mail.parcels.last() is some(last) and last.channel == leg.channel {
@@ -151,7 +163,24 @@ pub fn FlowShard.make_offers(edit self, start: Int, end: Int, edit mail: Mail) {
   })
 }
 
-fn FlowShard.take_answers(edit self, channels: [Channel], answers: [Mail]) {
+fn FlowShard.resume(edit self, end: Int, reading: Time) {
+  claim @runs == old @runs and @answered_runs == old @answered_runs
+
+  @paused.run_due(end, number => {
+    invariant are_owed(@flows, @runs, @answered_runs)
+
+    edit flow = @flows[number]
+    flow.resume(reading, edit @spare)
+    for hop in 0..flow.hop_count() {
+      if flow.runs_link(hop) { continue }
+      @agenda.bring_forward(@hop_legs[@first_hops[number] + hop], flow.next_event(hop))
+    }
+
+    flow.paused_at
+  })
+}
+
+fn FlowShard.take_answers(edit self, reading: Time, channels: [Channel], answers: [Mail]) {
   claim not @has_old_offers() and @runs == old @runs
 
   var channel = -1, rest: [Int] = []
@@ -167,7 +196,8 @@ fn FlowShard.take_answers(edit self, channels: [Channel], answers: [Mail]) {
     }
 
     edit flow = @flows[leg.flow]
-    next_hop = flow.take_answers(leg.hop, rest[..run.count])
+    next_hop = flow.take_answers(leg.hop, rest[..run.count], reading, edit @spare)
+    @paused.bring_forward(leg.flow, flow.paused_at)
     rest = rest[run.count..]
     @agenda.bring_forward(@hop_legs[@first_hops[leg.flow] + next_hop], flow.next_event(next_hop))
   }

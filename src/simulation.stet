@@ -1,9 +1,9 @@
 // Runs the flows and the links by turns, each for a whole window of time.
 //
-// A packet affects nothing until it has crossed its link, and on its last link, until its
-// acknowledgment is back. So flows can run that far ahead of the links, and offer their packets in
-// batches. The result is that of taking all events in order of time, with those at the same time in
-// this order: the links' and then the flows', each in the scenario's order.
+// A packet at a shared link affects nothing until it comes to the next one, or from the last, until
+// its acknowledgment is back. So flows can run that far ahead of the links, and offer their packets
+// in batches. The result is that of taking all events in order of time, with those at the same time
+// in this order: the links' and then the flows', each in the scenario's order.
 //
 // When there's enough to do, all the shards work at once, on several cores. The flows then run one
 // window while the links answer the one before, so a window can only be half as long.
@@ -37,6 +37,7 @@ data Turn {
   last_end: Int,
   start: Int,
   end: Int,
+  reading: Time,
   channels: [Channel],
   offers_made: [Mail],
   answers: [Mail],
@@ -47,7 +48,8 @@ fn Worker.step(edit self, turn: Turn) {
   claim if @has_new_offers() { @mail.size() > 0 }
 
   match edit @shard {
-    :flows(shard) => shard.step(turn.start, turn.end, turn.channels, turn.answers, edit @mail)
+    :flows(shard) =>
+      shard.step(turn.start, turn.end, turn.reading, turn.channels, turn.answers, edit @mail)
     :links(shard) => {
       shard.step(turn.last_start, turn.last_end, turn.channels, turn.offers_made, edit @mail)
     }
@@ -166,9 +168,9 @@ fn Simulation.advance(edit self, end: Time) {
   while @now < end or @offered + @answered > 0 {
     (start, stop) = @next_window(end)
     if @is_busy or @offered + @answered > 0 {
-      @step_together(start, stop)
+      @step_together(start, stop, reading: end)
     } else {
-      @step_in_turn(start, stop)
+      @step_in_turn(start, stop, reading: end)
     }
   }
 }
@@ -214,12 +216,13 @@ fn Simulation.next_window(self, end: Time) -> (Int, Int) {
 }
 
 // The flows run a window, while the links answer the one before it.
-fn Simulation.step_together(edit self, start: Int, end: Int) {
+fn Simulation.step_together(edit self, start: Int, end: Int, reading: Time) {
   turn = Turn {
     last_start: @window_start,
     last_end: @now,
     start,
     end,
+    reading,
     channels: @channels,
     offers_made: @offers_made,
     answers: @answers,
@@ -243,13 +246,13 @@ fn Simulation.step_together(edit self, start: Int, end: Int) {
 }
 
 // The flows run a window, the links answer it, and the flows take those answers, all on one core.
-fn Simulation.step_in_turn(edit self, start: Int, end: Int) {
+fn Simulation.step_in_turn(edit self, start: Int, end: Int, reading: Time) {
   proved require @is_at_rest()
 
   var count: Size = 0
   for edit worker in @workers {
     if edit worker.shard is :flows(shard) and shard.next_event() < end {
-      shard.make_offers(start, end, edit @offers_made[worker.number])
+      shard.make_offers(start, end, reading, edit @offers_made[worker.number])
       count += @offers_made[worker.number].size()
     }
   }
@@ -265,7 +268,7 @@ fn Simulation.step_in_turn(edit self, start: Int, end: Int) {
 
   for edit worker in @workers {
     if edit worker.shard is :flows(shard) and shard.has_new_offers() {
-      shard.take_prompt_answers(@channels, @answers)
+      shard.take_prompt_answers(reading, @channels, @answers)
       @offers_made[worker.number].clear()
     }
   }
