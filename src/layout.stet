@@ -5,6 +5,12 @@ import ./scenario { Scenario }
 import ./shards { Channel, FlowShard, Leg, LinkShard, Station }
 import ./units { PacketSize, Time, max_time }
 
+// With fewer flows than this, some cores have none to run.
+const fewest_flows_for_cores = 4
+
+// A link that holds so many of a flow's packets leaves the windows long enough for the cores.
+const packets_on_a_long_link = 800
+
 // The most shards of each kind. No choice changes a result.
 pub data Division { flow_shards: Int where it > 0, link_shards: Int where it > 0 }
 
@@ -124,6 +130,18 @@ fn find_own_links(scenario: Scenario) -> List<Bool> {
   var is_own = users.map(count => count == 1)
   for flow in scenario.flows {
     if flow.path.all(link => is_own[link]) { is_own[flow.path[flow.path.size - 1]] = false }
+  }
+
+  // Spare cores can help with a flow's links, where both a link and the one before it are long.
+  if scenario.flows.size < fewest_flows_for_cores {
+    for flow in scenario.flows {
+      links = flow.path.map(link => scenario.links[link])
+      slowest = links.map(link => link.rate).min() else panic("a path has a link")
+      long = packets_on_a_long_link * units.sending_time(flow.packet, slowest)
+      for hop in 1..links.size {
+        if min(links[hop - 1].delay, links[hop].delay) >= long { is_own[flow.path[hop]] = false }
+      }
+    }
   }
 
   is_own

@@ -327,6 +327,26 @@ test "so it does with links that only one flow uses, anywhere on its path" (seed
   }
 }
 
+test "so it does when a lone flow leaves its long links to the link shards" {
+  scenario = parser.parse("""
+    run duration=200ms
+    link a rate=100Mbps delay=3ms queue=2kB
+    link b rate=90Mbps delay=3ms queue=200B
+    link c rate=80Mbps delay=0s queue=200B
+    link d rate=100Mbps delay=4ms queue=0B
+    link e rate=100Mbps delay=4ms queue=0B loss=1%
+    link f rate=100Mbps delay=4ms queue=0B
+    flow x controller=loss path=d,a,e,f,c,b packet=40B
+    """)
+
+  expect_agreement(
+    scenario,
+    Division { flow_shards: 1, link_shards: 2 },
+    each(0, 1000),
+    millisecond,
+  )
+}
+
 test "the report says how many of the packets that a flow sent after the warmup were dropped" (
   seed: Int,
 ) {
