@@ -50,6 +50,31 @@ test "a flow's own links may be anywhere on its path" with scenarios {
   expect_result("-", input, CommandResult { stdout: expected })
 }
 
+test "flows on a short link may be on briefly, or never" with scenarios {
+  input = """
+    run duration=2s
+    link core rate=12Mbps delay=10ms queue=30kB
+    link lan rate=60Mbps delay=0s queue=6kB
+    flow a controller=bandwidth path=core jitter=0s
+    flow brief controller=loss path=lan,core start=700ms stop=1200ms jitter=0s
+    flow local controller=loss path=lan start=1100ms stop=1101ms jitter=0s
+    flow never controller=loss path=lan start=1000s jitter=0s
+    """
+  expected = """
+    seconds,flow,controller,rate_bps,fair_share_bps,queue_delay_ns,dropped,window
+    0.5,a,bandwidth,11448000,12000000,6686410,57,42
+    1,a,bandwidth,11376000,8400000,9690014,7,42
+    1,brief,loss,1040000,6000000,12635941,13,4
+    1.5,a,bandwidth,11616000,9600000,17071625,8,42
+    1.5,brief,loss,840000,6000000,18728571,1,2
+    1.5,local,loss,36000000,54000000,400000,8,13
+    2,a,bandwidth,12000000,12000000,14684133,0,42
+
+    """
+
+  expect_result("--every 500ms -", input, CommandResult { stdout: expected })
+}
+
 // Busy windows are half as long as others, and a few more finish their work at the end.
 const most_windows_in_a_second = 2 * 1000 / least_wait + 3
 

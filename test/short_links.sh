@@ -46,4 +46,18 @@ for delay in 1us 0s; do
   done
 done
 
+# A flow's short link only matters while the flow is on.
+write plain core 0s
+sed -i '/^link .an/d' plain
+add_visitor() {
+  cp plain "$1"
+  echo "link lan rate=10Gbps delay=$2 queue=1MB" >> "$1"
+  echo "flow extra controller=loss path=lan $3" >> "$1"
+  check plain "$1"
+}
+
+add_visitor never 0s start=1000s
+add_visitor brief 0s 'start=5s stop=5001ms'
+add_visitor early 1us stop=1ms
+
 exit $failures
