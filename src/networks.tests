@@ -44,6 +44,32 @@ pub fn with_own_links(edit rng: Rng) -> Text {
   text
 }
 
+// Adds flows that are on for a millisecond from one of these times, on short links of their own
+// and shared ones. Others never start, and cross any links at all.
+pub fn with_visitors(network: Str, starts: [Int], edit rng: Rng) -> Text {
+  var text = "{network}"
+  for link in ["v0", "v1", "v2"] {
+    text.add(link_line(link, pick(edit rng, "0s 1us"), edit rng))
+  }
+
+  var all_links = List<Text>()
+  for line in text.lines() {
+    if line.words().list() is ["link", name, ..] { all_links.push(name) }
+  }
+
+  for flow in 0..1 + rng.below(5) {
+    is_ever_on = rng.below(3) > 0
+    var path = all_links.filter(link => not (is_ever_on and link.starts_with("o")))
+    rng.shuffle(edit path)
+    path.truncate(1 + rng.below(3))
+    start = if is_ever_on { starts[rng.below(starts.size)] } else { 1_000_000 }
+    times = "start={start}ms stop={start + 1}ms"
+    text.add(flow_line("v{flow}", path.join(","), times, edit rng))
+  }
+
+  text
+}
+
 fn link_line(name: Str, delay: Str, edit rng: Rng) -> Text {
   rate = pick(edit rng, "100Mbps 100Mbps 10Mbps 19999999bps")
   queue = pick(edit rng, "0B 3kB 20kB 20kB")

@@ -327,6 +327,17 @@ test "so it does with links that only one flow uses, anywhere on its path" (seed
   }
 }
 
+test "so it does when flows come and go on short links" (seed: Int) {
+  var rng = random.new(seed)
+  for _ in 0..5 {
+    lines = networks.with_visitors(networks.with_own_links(edit rng), [0, 30, 31, 99], edit rng)
+    scenario = parser.parse("run duration=200ms\n{lines}")
+    division = Division { flow_shards: 1 + rng.below(4), link_shards: 1 + rng.below(3) }
+    busy_from = [0, 1, 4, 1000][rng.below(4)]
+    expect_agreement(scenario, division, busy_from, [10, 200][rng.below(2)] * millisecond)
+  }
+}
+
 test "so it does when a lone flow leaves its long links to the link shards" {
   scenario = parser.parse("""
     run duration=200ms

@@ -6,6 +6,7 @@ import ./main
 import ./networks { least_wait }
 import ./parser
 import ./simulation { Simulation }
+import ./units { millisecond }
 
 fn expect_result(arguments: Str, input: Str, expected: CommandResult) {
   scenarios.run(main.main, autostart: false, () => {
@@ -75,21 +76,38 @@ test "flows on a short link may be on briefly, or never" with scenarios {
   expect_result("--every 500ms -", input, CommandResult { stdout: expected })
 }
 
-// Busy windows are half as long as others, and a few more finish their work at the end.
-const most_windows_in_a_second = 2 * 1000 / least_wait + 3
-
-fn windows_in_a_second(lines: Str, edit rng: Rng) -> Int {
-  scenario = parser.parse("run duration=1s\n{lines}")
+fn simulation_of(lines: Str, edit rng: Rng) -> Simulation {
   division = Division { flow_shards: 1 + rng.below(4), link_shards: 1 + rng.below(3) }
-  var simulation = Simulation.divided(scenario, division, [0, 1_000_000][rng.below(2)])
-  _ = simulation.run_until(scenario.duration)
-  simulation.window_count
+  busy_from = [0, 1_000_000][rng.below(2)]
+  Simulation.divided(parser.parse("run duration=1s\n{lines}"), division, busy_from)
+}
+
+// The times are in milliseconds.
+fn expect_long_windows(edit simulation: Simulation, start: Int, end: Int) {
+  _ = simulation.run_until(start * millisecond)
+  before = simulation.window_count
+  _ = simulation.run_until(end * millisecond)
+
+  // Busy windows are half as long as others, and a few more finish their work at the end.
+  expect simulation.window_count - before <= 2 * (end - start) / least_wait + 3
 }
 
 test "a window lasts as long as a packet takes from one shared link to the next" (seed: Int) {
   var rng = random.new(seed)
   for _ in 0..10 {
-    lines = networks.with_own_links(edit rng)
-    expect windows_in_a_second(lines, edit rng) <= most_windows_in_a_second
+    var simulation = simulation_of(networks.with_own_links(edit rng), edit rng)
+    expect_long_windows(edit simulation, 0, 1000)
+  }
+}
+
+test "flows don't shorten the windows before they start, or once their packets are gone" (
+  seed: Int,
+) {
+  var rng = random.new(seed)
+  for _ in 0..10 {
+    lines = networks.with_visitors(networks.with_own_links(edit rng), [0, 500], edit rng)
+    var simulation = simulation_of(lines, edit rng)
+    expect_long_windows(edit simulation, 100, 500)
+    expect_long_windows(edit simulation, 600, 1000)
   }
 }
