@@ -81,8 +81,8 @@ pub spec fn Flow.awaits_nothing(self) -> Bool {
   every hop in 0..@hops.size { @unanswered(hop) == 0 }
 }
 
-// `is_own` says which of the scenario's links are run by their one flow.
-pub fn Flow.new(scenario: Scenario, index: Size, is_own: [Bool]) -> Flow {
+// `owners` has the flow that runs each of the scenario's links, if one does.
+pub fn Flow.new(scenario: Scenario, index: Size, owners: [Size?]) -> Flow {
   claim result.awaits_nothing()
 
   plan = scenario.flows[index]
@@ -94,7 +94,7 @@ pub fn Flow.new(scenario: Scenario, index: Size, is_own: [Bool]) -> Flow {
       rng: scenario.flow_rng(index),
     },
     hops: plan.path.map(step => {
-      own_link = if is_own[step] {
+      own_link = if owners[step] == index {
         Box.of(Link(scenario.links[step], scenario.link_rng(step), plan.packet))
       } else {
         none
@@ -102,7 +102,7 @@ pub fn Flow.new(scenario: Scenario, index: Size, is_own: [Bool]) -> Flow {
 
       Hop(step, own_link, scenario.crossing_time(index, step))
     }),
-    first_offered_hop: plan.path.find_where(step => not is_own[step])
+    first_offered_hop: plan.path.find_where(step => owners[step] != index)
       else panic("a link shard runs some link of each path"),
     packet_size: plan.packet,
     start: plan.start,
@@ -165,8 +165,17 @@ fn Flow.next_sender_event(self) -> Int {
 // When it will have stopped and its last packet will have arrived, if it sends no more.
 fn Flow.retirement(self) -> Int {
   if not @is_all_answered() { return idle }
-  delivered = @hops[@hops.size - 1].packets
-  if delivered.size() == 0 { @stop } else { max(@stop, delivered.at(delivered.end - 1).arrives_at) }
+  max(@stop, @hops[@hops.size - 1].last_arrival() else @stop)
+}
+
+// For a flow that has stopped. Its acknowledgments no longer matter, but a link shard's answer does
+// if it says when a packet comes to another's link. Returns none if it will need no more of those,
+// and otherwise a time before which there's no use in asking again.
+pub fn Flow.lingers_until(self) -> Int? {
+  last = try @hops.find_last_where(hop => hop.own_link is none)
+  last_but_one = try @hops[..last].find_last_where(hop => hop.own_link is none)
+  if @answered < @sender.sent_count() { return @stop }
+  @hops[..last_but_one].filter_map(hop => hop.last_arrival()).max()
 }
 
 // Whether each of its packets has been dropped, or accepted by its last link.

@@ -59,6 +59,11 @@ pub inline fn Hop.next(self) -> Packet? {
   if @passed < @packets.end { @packets.at(@passed) } else { none }
 }
 
+// When the last packet that's here reaches the far end.
+pub inline fn Hop.last_arrival(self) -> Int? {
+  if @packets.size() > 0 { @packets.at(@packets.end - 1).arrives_at } else { none }
+}
+
 // Notes that the next packet has arrived, and returns it, if that's before `end`.
 pub inline fn Hop.pass(edit self, end: Int) -> Packet? {
   claim @holds_same_as(old self) and @passed == old @passed + Int(result is not none)

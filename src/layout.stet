@@ -1,8 +1,9 @@
 // Divides a scenario's flows and links among shards, and numbers the channels between them.
 import ./flow { Flow }
 import ./link { Link }
-import ./scenario { Scenario }
-import ./shards { Channel, FlowShard, Leg, LinkShard, Station }
+import ./lookahead { Lookahead }
+import ./scenario { FlowSpec, Scenario }
+import ./shards { Channel, FlowShard, Leg, LinkShard, Station, Visit }
 import ./units { PacketSize, Time, max_time }
 
 // With fewer flows than this, some cores have none to run.
@@ -18,7 +19,7 @@ pub data Division { flow_shards: Int where it > 0, link_shards: Int where it > 0
 // carry enough packets in the longest window that their delays and full queues allow.
 pub fn Division.suiting(scenario: Scenario, enough: Int) -> Division {
   var span = max_time, smallest_packets: List<PacketSize?> = List.filled(scenario.links.size, none)
-  for link, uses in find_uses(scenario, find_own_links(scenario)) {
+  for link, uses in find_uses(scenario, find_owners(scenario)) {
     plan = scenario.links[link]
     full_queue = Int(i128(plan.queue) * 8 * units.second / plan.rate)
     for use in uses { span = min(span, full_queue + use.lookahead) }
@@ -50,22 +51,17 @@ fn part_size(items: Size, parts: Int) -> Size { max(items.ceil_div(parts), 1) }
 
 // A flow's use of a link. Of packets that come at the same time, those with the lower source go
 // first: those from other links, and then those from senders, each in the scenario's order.
-data Use {
-  source: Size,
-  flow: Size,
-  hop: Size,
-  // The least time from when the link starts to send a packet until that affects anything.
-  lookahead: Time,
-}
+data Use { source: Size, flow: Size, hop: Size, lookahead: Time }
 
 // Lists the uses of each link that a link shard runs.
-fn find_uses(scenario: Scenario, is_own: [Bool]) -> List<List<Use>> {
+fn find_uses(scenario: Scenario, owners: [Size?]) -> List<List<Use>> {
   var uses = List.filled(scenario.links.size, List<Use>())
-  for flow, plan in scenario.flows {
+  for flow in scenario.flows_that_start() {
+    plan = scenario.flows[flow]
     var lookahead: Time = plan.return_delay
     for hop, link in reverse plan.path {
       lookahead = min(lookahead + scenario.crossing_time(flow, link), max_time)
-      if is_own[link] { continue }
+      if owners[link] == flow { continue }
       source = if hop == 0 { scenario.links.size + flow } else { plan.path[hop - 1] }
       uses[link].push(Use { source, flow, hop, lookahead })
       lookahead = 0
@@ -79,15 +75,19 @@ pub fn Layout.new(scenario: Scenario, division: Division) -> Layout {
   claim every shard in result.flow_shards { shard.is_at_rest() }
 
   flow_count = scenario.flows.size
-  is_own = find_own_links(scenario)
-  var uses = find_uses(scenario, is_own)
+  owners = find_owners(scenario)
+  var uses = find_uses(scenario, owners)
   flows_each = part_size(flow_count, division.flow_shards)
   links_each = part_size(uses.count(link_uses => not link_uses.is_empty()), division.link_shards)
-  var channels = List<Channel>(), stations = List<List<Station>>()
+  var channels = List<Channel>(), stations = List<List<Station>>(), visits = List<List<Visit>>()
   var legs = List.filled(flow_count.ceil_div(flows_each), List<Leg>())
   for link, edit link_uses in uses {
     if link_uses.is_empty() { continue }
-    if (stations.last()?.size else links_each) == links_each { stations.push([]) }
+    if (stations.last()?.size else links_each) == links_each {
+      stations.push([])
+      visits.push([])
+    }
+
     link_shard = stations.size - 1
     channel = Channel { link_shard, station: stations[link_shard].size }
     stations[link_shard].push(station(scenario, link, link_uses))
@@ -103,60 +103,71 @@ pub fn Layout.new(scenario: Scenario, division: Division) -> Layout {
         hop: use.hop,
         channel: channels.size - 1,
       })
+
+      visits[link_shard].push(Visit {
+        station: channel.station,
+        start: scenario.flows[use.flow].start,
+        lookahead: Lookahead { flow: use.flow, time: use.lookahead },
+      })
     }
   }
 
   flow_shards = List.filled_by(legs.size, shard => {
     first = shard * flows_each
     flows =
-      List.filled_by(min(flows_each, flow_count - first), at => Flow(scenario, first + at, is_own))
+      List.filled_by(min(flows_each, flow_count - first), at => Flow(scenario, first + at, owners))
     FlowShard(first, flows, legs[shard].take())
   })
 
-  link_shards =
-    List.filled_by(stations.size, shard => LinkShard(shard, stations[shard].take(), channels))
+  link_shards = List.filled_by(
+    stations.size,
+    shard => LinkShard(shard, stations[shard].take(), visits[shard].take(), channels),
+  )
   Layout { channels, flow_shards, link_shards }
 }
 
+// Returns the flow that runs each link, if one does.
+//
 // A flow runs a link itself if nothing else uses it. Its packets then need no sorting there, and
 // that link's delay doesn't limit the windows. A flow that shares none leaves its last link to a
 // link shard, which keeps the windows short enough for its acknowledgments.
-fn find_own_links(scenario: Scenario) -> List<Bool> {
+fn find_owners(scenario: Scenario) -> List<Size?> {
+  flows = scenario.flows_that_start()
   var users = List.filled(scenario.links.size, 0)
-  for flow in scenario.flows {
-    for link in flow.path { users[link] += 1 }
+  for flow in flows {
+    for link in scenario.flows[flow].path { users[link] += 1 }
   }
 
-  var is_own = users.map(count => count == 1)
-  for flow in scenario.flows {
-    if flow.path.all(link => is_own[link]) { is_own[flow.path[flow.path.size - 1]] = false }
-  }
-
-  // Spare cores can help with a flow's links, where both a link and the one before it are long.
-  if scenario.flows.size < fewest_flows_for_cores {
-    for flow in scenario.flows {
-      links = flow.path.map(link => scenario.links[link])
-      slowest = links.map(link => link.rate).min() else panic("a path has a link")
-      long = packets_on_a_long_link * units.sending_time(flow.packet, slowest)
-      for hop in 1..links.size {
-        if min(links[hop - 1].delay, links[hop].delay) >= long { is_own[flow.path[hop]] = false }
-      }
+  var owners: List<Size?> = List.filled(scenario.links.size, none)
+  for flow in flows {
+    plan = scenario.flows[flow]
+    shares_none = plan.path.all(link => users[link] == 1)
+    for hop, link in plan.path {
+      if users[link] > 1 or (shares_none and hop + 1 == plan.path.size) { continue }
+      owners[link] = flow
     }
+
+    if flows.size < fewest_flows_for_cores { give_up_long_links(scenario, plan, edit owners) }
   }
 
-  is_own
+  owners
+}
+
+// Spare cores can help with a flow's links, where both a link and the one before it are long.
+fn give_up_long_links(scenario: Scenario, flow: FlowSpec, edit owners: [Size?]) {
+  links = flow.path.map(link => scenario.links[link])
+  slowest = links.map(link => link.rate).min() else panic("a path has a link")
+  long = packets_on_a_long_link * units.sending_time(flow.packet, slowest)
+  for hop in 1..links.size {
+    if min(links[hop - 1].delay, links[hop].delay) >= long { owners[flow.path[hop]] = none }
+  }
 }
 
 fn station(scenario: Scenario, link: Size, uses: [Use]) -> Station {
-  var least = max_time, sole_size = uses.first().map(use => scenario.flows[use.flow].packet)
+  var sole_size = uses.first().map(use => scenario.flows[use.flow].packet)
   for use in uses {
-    least = min(least, use.lookahead)
     if sole_size != scenario.flows[use.flow].packet { sole_size = none }
   }
 
-  Station {
-    number: link,
-    link: Link(scenario.links[link], scenario.link_rng(link), sole_size),
-    lookahead: least,
-  }
+  Station { number: link, link: Link(scenario.links[link], scenario.link_rng(link), sole_size) }
 }

@@ -14,6 +14,10 @@ pub data Scenario {
 
 pub fn Scenario.all_flows(self) -> List<Size> { List.filled_by(@flows.size, flow => flow) }
 
+pub fn Scenario.flows_that_start(self) -> List<Size> {
+  @all_flows().filter(flow => @flows[flow].start < @duration)
+}
+
 // Each link and each flow has random numbers of its own, which no other draws from.
 pub fn Scenario.link_rng(self, link: Size) -> Rng { random.stream(@seed, 2 * link) }
 pub fn Scenario.flow_rng(self, flow: Size) -> Rng { random.stream(@seed, 2 * flow + 1) }

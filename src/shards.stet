@@ -3,6 +3,7 @@
 import ./agenda { Agenda, idle }
 import ./flow { Flow }
 import ./link { Link }
+import ./lookahead { Lookahead, Lookaheads }
 import ./meters { FlowMeter, Ledger, Meters }
 import ./offers { Offer, Sorter }
 import ./sender { Ack, acks_at_once }
@@ -101,6 +102,11 @@ pub fn FlowShard.new(first_flow: Size, take flows: List<Flow>, take legs: List<L
 }
 
 pub fn FlowShard.next_event(self) -> Int { min(@agenda.earliest(), @paused.earliest()) }
+
+// Asks a flow that has stopped, if it's one of its own, when it may be over.
+pub fn FlowShard.lingers_until(self, flow: Size) -> Int? {
+  (try @flows.get(flow - @first_flow)).lingers_until()
+}
 
 // Takes the answers to its offers of two steps ago, and makes those from `start` up to `end`.
 // The meters will next be read at `reading`.
@@ -241,8 +247,12 @@ pub proof fn balances_at_rest(shard: FlowShard) {
   prove every one in shard.flows { one.is_balanced() } by { flow.adds_up(one) }
 }
 
-// A link, and the least time from when it starts to send a packet until that affects anything.
-pub data Station { number: Size, link: Link, lookahead: Int }
+pub data Station { number: Size, link: Link, lookaheads: Lookaheads = Lookaheads() }
+
+// A flow that will use a station from `start` on.
+pub data Visit { station: Size, start: Time, lookahead: Lookahead }
+
+fn Visit.first_effect(self) -> Int { @start + @lookahead.time }
 
 // A parcel in one flow shard's mail.
 data Delivery { shard: Size, parcel: Parcel }
@@ -251,25 +261,47 @@ pub type LinkShard {
   stations: List<Station>,
   first_channel: Size,
   end_channel: Size,
-  least_lookahead: Int,
+  visits: List<Visit>,  // Those that aren't yet among the lookaheads, with the first effect last.
+  lookaheads: Lookaheads = Lookaheads(),  // Of all its stations.
   clear_until: Int = 0,  // Nothing that it has yet to answer affects anything before this.
-  unreviewed: Int = 0,   // How many offers it has answered since that was worked out.
+  unreviewed: Int = 0,  // How many offers it has answered since that was worked out.
   inbox: List<Delivery> = [],
   sorter: Sorter = Sorter(),
 }
 
-pub fn LinkShard.new(number: Size, take stations: List<Station>, channels: [Channel]) -> LinkShard {
+pub fn LinkShard.new(
+  number: Size,
+  take stations: List<Station>,
+  take visits: List<Visit>,
+  channels: [Channel],
+) -> LinkShard {
+  visits.sort_by_int(visit => -visit.first_effect())
   LinkShard {
     first_channel: channels.partition_point(channel => channel.link_shard < number),
     end_channel: channels.partition_point(channel => channel.link_shard <= number),
-    least_lookahead: stations.map(station => station.lookahead).min() else panic("it has a link"),
     stations,
+    visits,
   }
 }
 
 // The earliest time that can be affected by its answers to offers from `unanswered` on.
-pub fn LinkShard.horizon(self, unanswered: Int) -> Int {
-  max(@clear_until, unanswered + @least_lookahead)
+pub fn LinkShard.horizon(edit self, unanswered: Int, is_over: [Bool]) -> Int {
+  var first_new_effect = idle
+  while @visits.last() is some(visit) {
+    edit station = @stations[visit.station]
+    next_send = max(station.link.free_at(), unanswered)
+    if visit.start > next_send {
+      first_new_effect = visit.first_effect()
+      break
+    }
+
+    station.lookaheads.add(visit.lookahead)
+    @lookaheads.add(visit.lookahead)
+    @clear_until = min(@clear_until, next_send + visit.lookahead.time)
+    @visits.pop()
+  }
+
+  min(first_new_effect, max(@clear_until, unanswered + @lookaheads.least(is_over)))
 }
 
 // Answers the offers that were made from `start` up to `end`.
@@ -278,6 +310,7 @@ pub fn LinkShard.step(
   start: Int,
   end: Int,
   channels: [Channel],
+  is_over: [Bool],
   offers_made: [Mail],
   edit mail: Mail,
 ) {
@@ -320,8 +353,9 @@ pub fn LinkShard.step(
   @unreviewed += mail.values.size
   if @unreviewed >= @stations.size {
     (@clear_until, @unreviewed) = (idle, 0)
-    for station in @stations {
-      @clear_until = min(@clear_until, max(station.link.free_at(), end) + station.lookahead)
+    for edit station in @stations {
+      next_send = max(station.link.free_at(), end)
+      @clear_until = min(@clear_until, next_send + station.lookaheads.least(is_over))
     }
   }
 }

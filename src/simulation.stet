@@ -8,7 +8,7 @@
 // When there's enough to do, all the shards work at once, on several cores. The flows then run one
 // window while the links answer the one before, so a window can only be half as long.
 import parallel
-import ./agenda { idle }
+import ./agenda { Agenda, idle }
 import ./layout { Division, Layout }
 import ./meters { FlowMeter, Ledger, Meters }
 import ./offers { max_span }
@@ -39,6 +39,7 @@ data Turn {
   end: Int,
   reading: Time,
   channels: [Channel],
+  is_over: [Bool],
   offers_made: [Mail],
   answers: [Mail],
 }
@@ -51,7 +52,14 @@ fn Worker.step(edit self, turn: Turn) {
     :flows(shard) =>
       shard.step(turn.start, turn.end, turn.reading, turn.channels, turn.answers, edit @mail)
     :links(shard) => {
-      shard.step(turn.last_start, turn.last_end, turn.channels, turn.offers_made, edit @mail)
+      shard.step(
+        turn.last_start,
+        turn.last_end,
+        turn.channels,
+        turn.is_over,
+        turn.offers_made,
+        edit @mail,
+      )
     }
   }
 }
@@ -77,6 +85,9 @@ pub type Simulation {
   offers_made: List<Mail>,  // What each flow shard wrote in the last step.
   answers: List<Mail>,      // And each link shard.
   link_count: Size,
+  duration: Time,
+  is_over: List<Bool>,  // Whether each flow's lookaheads have ceased to matter.
+  endings: Agenda,      // When each may next turn out to be over.
   busy_from: Int,
   // A window with `busy_from` offers sets this, and it lasts while they have a quarter as many.
   is_busy: Bool = false,
@@ -127,12 +138,25 @@ pub fn Simulation.divided(scenario: Scenario, division: Division, busy_from: Int
     }
   })
 
-  Simulation { channels, workers, offers_made, answers, link_count: scenario.links.size, busy_from }
+  var endings = Agenda(scenario.flows.size)
+  for number, flow in scenario.flows { endings.bring_forward(number, flow.stop) }
+
+  Simulation {
+    channels,
+    workers,
+    offers_made,
+    answers,
+    link_count: scenario.links.size,
+    duration: scenario.duration,
+    is_over: scenario.flows.map(_ => false),
+    endings,
+    busy_from,
+  }
 }
 
 // Runs the events that come before `end`, and returns what was counted since the last call.
 pub fn Simulation.run_until(edit self, end: Time) -> Meters {
-  require end >= @now
+  require @now <= end <= @duration
   claim @is_at_rest()
   claim @is_balanced() by { balances_at_rest(self) }
 
@@ -145,7 +169,7 @@ pub fn Simulation.run_until(edit self, end: Time) -> Meters {
 // The same, but it reads only these flows' meters, and spends no time on the others. They have to
 // be in the scenario's order.
 pub fn Simulation.run_and_read(edit self, end: Time, flows: [Size]) -> List<FlowMeter> {
-  require end >= @now
+  require @now <= end <= @duration
   claim @is_at_rest()
   claim @is_balanced() by { balances_at_rest(self) }
 
@@ -166,6 +190,7 @@ fn Simulation.advance(edit self, end: Time) {
   claim @is_at_rest()
 
   while @now < end or @offered + @answered > 0 {
+    if @endings.earliest() <= @now { @note_endings() }
     (start, stop) = @next_window(end)
     if @is_busy or @offered + @answered > 0 {
       @step_together(start, stop, reading: end)
@@ -186,9 +211,20 @@ proof fn balances_at_rest(simulation: Simulation) {
   }
 }
 
+fn Simulation.note_endings(edit self) {
+  @endings.run_due(@now + 1, flow => {
+    for worker in @workers {
+      if worker.shard is :flows(shard) and shard.lingers_until(flow) is some(time) { return time }
+    }
+
+    @is_over[flow] = true
+    idle
+  })
+}
+
 // The window ends before anything that hasn't been answered can have an effect. It's empty if the
 // flows have to wait for the links, or the busy steps' last offers are being seen to.
-fn Simulation.next_window(self, end: Time) -> (Int, Int) {
+fn Simulation.next_window(edit self, end: Time) -> (Int, Int) {
   var start = @now
   if @offered + @answered == 0 {
     start = end
@@ -202,8 +238,10 @@ fn Simulation.next_window(self, end: Time) -> (Int, Int) {
 
   unanswered = if @offered > 0 { @window_start } else { start }
   var horizon = idle
-  for worker in @workers {
-    if worker.shard is :links(shard) { horizon = min(horizon, shard.horizon(unanswered)) }
+  for edit worker in @workers {
+    if edit worker.shard is :links(shard) {
+      horizon = min(horizon, shard.horizon(unanswered, @is_over))
+    }
   }
 
   if @is_busy {
@@ -224,6 +262,7 @@ fn Simulation.step_together(edit self, start: Int, end: Int, reading: Time) {
     end,
     reading,
     channels: @channels,
+    is_over: @is_over,
     offers_made: @offers_made,
     answers: @answers,
   }
@@ -262,7 +301,7 @@ fn Simulation.step_in_turn(edit self, start: Int, end: Int, reading: Time) {
   if count == 0 { return }
   for edit worker in @workers {
     if edit worker.shard is :links(shard) {
-      shard.step(start, end, @channels, @offers_made, edit @answers[worker.number])
+      shard.step(start, end, @channels, @is_over, @offers_made, edit @answers[worker.number])
     }
   }
 
