@@ -4,7 +4,7 @@ import ./link { Link }
 import ./lookahead { Lookahead }
 import ./scenario { FlowSpec, Scenario }
 import ./shards { Channel, FlowShard, Leg, LinkShard, Station, Visit }
-import ./units { PacketSize, Time, max_time }
+import ./units { Time, max_time }
 
 // With fewer flows than this, some cores have none to run.
 const fewest_flows_for_cores = 4
@@ -16,28 +16,43 @@ const packets_on_a_long_link = 800
 pub data Division { flow_shards: Int where it > 0, link_shards: Int where it > 0 }
 
 // Each shard adds to the cost of a step. So there's just one of each kind, unless the links can
-// carry enough packets in the longest window that their delays and full queues allow.
+// carry enough packets in the longest window that their delays and full queues allow, for more than
+// half of the time that any flow is on.
 pub fn Division.suiting(scenario: Scenario, enough: Int) -> Division {
-  var span = max_time, smallest_packets: List<PacketSize?> = List.filled(scenario.links.size, none)
+  var spans = List.filled(scenario.flows.size, max_time), sending_times = List<Time>()
   for link, uses in find_uses(scenario, find_owners(scenario)) {
     plan = scenario.links[link]
+    smallest = uses.map(use => scenario.flows[use.flow].packet).min() else continue
+    sending_times.push(units.sending_time(smallest, plan.rate))
     full_queue = Int(i128(plan.queue) * 8 * units.second / plan.rate)
-    for use in uses { span = min(span, full_queue + use.lookahead) }
-    smallest_packets[link] = uses.map(use => scenario.flows[use.flow].packet).min()
-  }
-
-  var packets = i128(0)
-  for link, smallest in smallest_packets {
-    if smallest is some(size) {
-      packets += span / units.sending_time(size, scenario.links[link].rate)
+    for use in uses {
+      spans[use.flow] = min(spans[use.flow], full_queue + use.lookahead)
     }
   }
 
-  if packets >= 2 * enough {
+  var flows = scenario.flows_that_start()
+  flows.sort_by_int(flow => spans[flow])
+  hindering = flows.partition_point(flow => {
+    sending_times.sum(time => i128(spans[flow] / time)) < 2 * enough
+  })
+
+  if 2 * time_with_any_on(scenario, flows[..hindering]) < time_with_any_on(scenario, flows) {
     Division { flow_shards: 8, link_shards: 4 }
   } else {
     Division { flow_shards: 1, link_shards: 1 }
   }
+}
+
+fn time_with_any_on(scenario: Scenario, flows: [Size]) -> Int {
+  var by_start = copy flows, total = 0, counted_until = 0
+  by_start.sort_by_int(flow => scenario.flows[flow].start)
+  for flow in by_start {
+    stop = min(scenario.flows[flow].stop, scenario.duration)
+    total += max(stop - max(scenario.flows[flow].start, counted_until), 0)
+    counted_until = max(counted_until, stop)
+  }
+
+  total
 }
 
 pub data Layout {
