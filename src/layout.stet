@@ -61,8 +61,23 @@ pub data Layout {
   link_shards: List<LinkShard>,
 }
 
-// Cuts so many items into at most so many parts, and returns the size of all but the last.
-fn part_size(items: Size, parts: Int) -> Size { max(items.ceil_div(parts), 1) }
+// Cuts a list into at most so many parts of about equal weight, and returns where each begins.
+fn part_starts(weights: [Int], parts: Int) -> List<Size> {
+  total = weights.sum(weight => i128(weight))
+  var starts: List<Size> = [0], before = i128(0), last_part = 0
+  for index, weight in weights {
+    if weight == 0 { continue }
+    part = Int(before * parts / total)
+    if part > last_part { starts.push(index) }
+    (before, last_part) = (before + weight, part)
+  }
+
+  starts
+}
+
+fn part_of(index: Size, starts: [Size]) -> Size {
+  starts.partition_point(start => start <= index) - 1
+}
 
 // A flow's use of a link. Of packets that come at the same time, those with the lower source go
 // first: those from other links, and then those from senders, each in the scenario's order.
@@ -89,32 +104,33 @@ fn find_uses(scenario: Scenario, owners: [Size?]) -> List<List<Use>> {
 pub fn Layout.new(scenario: Scenario, division: Division) -> Layout {
   claim every shard in result.flow_shards { shard.is_at_rest() }
 
-  flow_count = scenario.flows.size
   owners = find_owners(scenario)
   var uses = find_uses(scenario, owners)
-  flows_each = part_size(flow_count, division.flow_shards)
-  links_each = part_size(uses.count(link_uses => not link_uses.is_empty()), division.link_shards)
-  var channels = List<Channel>(), stations = List<List<Station>>(), visits = List<List<Visit>>()
-  var legs = List.filled(flow_count.ceil_div(flows_each), List<Leg>())
+
+  // Flows and links only make work for their shards while they're in use.
+  times_on: List<Int> =
+    scenario.flows.map(flow => max(min(flow.stop, scenario.duration) - flow.start, 0))
+  times_in_use = uses.map(link_uses => time_with_any_on(scenario, link_uses.map(use => use.flow)))
+  first_flows = part_starts(times_on, division.flow_shards)
+  first_links = part_starts(times_in_use, division.link_shards)
+
+  var channels = List<Channel>(), legs = List.filled(first_flows.size, List<Leg>())
+  var stations = List.filled_by(first_links.size, _ => List<Station>())
+  var visits = List.filled(first_links.size, List<Visit>())
   for link, edit link_uses in uses {
     if link_uses.is_empty() { continue }
-    if (stations.last()?.size else links_each) == links_each {
-      stations.push([])
-      visits.push([])
-    }
-
-    link_shard = stations.size - 1
+    link_shard = part_of(link, first_links)
     channel = Channel { link_shard, station: stations[link_shard].size }
     stations[link_shard].push(station(scenario, link, link_uses))
 
     link_uses.sort_by_int(use => use.source)
     var last_shard = -1
     for use in link_uses {
-      shard = use.flow / flows_each
+      shard = part_of(use.flow, first_flows)
       if shard != last_shard { channels.push(channel) }
       last_shard = shard
       legs[shard].push(Leg {
-        flow: use.flow % flows_each,
+        flow: use.flow - first_flows[shard],
         hop: use.hop,
         channel: channels.size - 1,
       })
@@ -128,9 +144,8 @@ pub fn Layout.new(scenario: Scenario, division: Division) -> Layout {
   }
 
   flow_shards = List.filled_by(legs.size, shard => {
-    first = shard * flows_each
-    flows =
-      List.filled_by(min(flows_each, flow_count - first), at => Flow(scenario, first + at, owners))
+    (first, end) = (first_flows[shard], first_flows.get(shard + 1) else scenario.flows.size)
+    flows = List.filled_by(end - first, at => Flow(scenario, first + at, owners))
     FlowShard(first, flows, legs[shard].take())
   })
 

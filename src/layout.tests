@@ -24,3 +24,22 @@ test "flows on a short link only keep a run to one core if they're on for half o
 
   expect Division.suiting(scenario, 400).flow_shards == flow_shards
 }
+
+test "flows that are hardly on don't crowd the others into one shard" {
+  var text = "{busy_link}\n"
+  for flow in 0..3 { text.add("flow on{flow} controller=loss path=core\n") }
+  times = each("start=1000s", "stop=1ms")
+  for flow in 0..100 {
+    text.add("flow off{flow} controller=loss path=core {times}\n")
+  }
+
+  layout = Layout(parser.parse(text), Division { flow_shards: 8, link_shards: 4 })
+  expect layout.flow_shards.size >= 4
+}
+
+test "parts are of about equal weight, and none is weightless" {
+  expect part_starts([1, 1, 1, 1, 1, 1], 3) == [0, 2, 4]
+  expect part_starts([0, 4, 0, 1, 1, 2, 0], 2) == [0, 3]
+  expect part_starts([5, 5], 8) == [0, 1]
+  expect part_starts([0, 0], 8) == [0]
+}
