@@ -338,6 +338,23 @@ test "so it does when flows come and go on short links" (seed: Int) {
   }
 }
 
+test "so it does when a slow link spreads a flow's packets over more than the longest window" {
+  scenario = parser.parse("""
+    run duration=60s
+    link slow rate=20kbps delay=0s queue=30kB
+    link lan rate=16kbps delay=0s queue=3kB
+    link last rate=1Mbps delay=1ms queue=0B
+    flow x controller=loss path=slow,lan,last
+    """)
+
+  expect_agreement(
+    scenario,
+    Division { flow_shards: 1, link_shards: 1 },
+    each(0, 1000),
+    20 * second,
+  )
+}
+
 test "so it does when a lone flow leaves its long links to the link shards" {
   scenario = parser.parse("""
     run duration=200ms
