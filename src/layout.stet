@@ -6,8 +6,8 @@ import ./scenario { FlowSpec, Scenario }
 import ./shards { Channel, FlowShard, Leg, LinkShard, Station, Visit }
 import ./units { Time, max_time }
 
-// With fewer flows than this, some cores have none to run.
-const fewest_flows_for_cores = 4
+// With fewer flows than this, one of them may have most of the packets, and leave cores spare.
+const fewest_flows_for_cores = 16
 
 // A link that holds so many of a flow's packets leaves the windows long enough for the cores.
 const packets_on_a_long_link = 800
