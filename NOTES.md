@@ -1,7 +1,7 @@
 # Notes
 
 ## Open questions about the spec
-- **Should a probe cut short the wait after a burst?** A probe has always started the pace afresh, and `burst=1` has to keep that. So new data waits one gap from a probe, even if more of the last burst's wait was left. This only shows when a paced flow loses the end of a burst and its wait is several round trips long. With `queue=0B`, a lone `bandwidth` flow got 2.5% more than it would by keeping the longer wait.
+None.
 
 ## Rules that must always hold
 1. No sender adds new data beyond its current window.
@@ -28,6 +28,7 @@
 - A rate counts whole packets that reach the receiver before the flow stops, including a probe that turns out to be a duplicate. So over a short interval it can exceed the link's rate by a packet, and a flow that's on for less than its path's delay has a rate of 0.
 - A flow's dropped figure is the share of the packets that it sent after the warmup that had been dropped by the end. A link's is the share of those that came to it after the warmup. A timeline counts each drop in the interval in which it happens, so it leaves out one that comes after the flow's last row.
 - Fair shares depend only on link rates, paths and which flows are on. They ignore random loss.
+- The margin for a tie covers rounding that would move a share by up to about 9 Mbps. It takes millions of flows to go beyond that, or a chain of over 20 bottlenecks that each double the error.
 - Queue delay is the wait before a packet starts to be sent. A flow's is the mean, over its delivered packets, of the waits along its path. A link's covers the packets that it accepted.
 - The packet that a link is sending counts as in transit, and takes no room in the queue. So `queue=0B` still carries packets that find the link idle.
 - A packet that's lost at random is lost before the queue, uses none of the link's time, and counts as dropped.

@@ -78,7 +78,7 @@ Real senders hand packets to their network card in batches, which overflow short
 - **With room for fewer** in its window, the flow holds them back until acknowledgments make room for a whole burst. With nothing in flight, it sends as soon as its pace allows: a burst, or its whole window if that's smaller.
 - **An unpaced flow** may send several bursts at one instant. The one above starts with eight packets, of its window of ten.
 - **A paced flow** waits after a burst for the pacing gap that it had then, once for each packet.
-- **A probe** is one packet. A flow that's waiting for room sends one after a silence.
+- **A probe** is one packet. A flow that's waiting for room sends one after a silence. It starts the pace afresh, even if some of a burst's wait was left.
 
 A burst that's large beside the window can leave the link idle while the flow waits. One that doesn't fit in the queue loses its last packets, which can make a `bandwidth` flow's measured rate fade away.
 
@@ -88,6 +88,11 @@ A burst that's large beside the window can leave the link idle while the flow wa
 | `loss` | NewReno | Adds a packet to its window each round trip, and halves it on a loss. |
 | `delay` | Vegas | Moves its window to keep two to four of its own packets queued, and takes a quarter off on a loss. |
 | `bandwidth` | BBR, version 1 | Paces at its best delivery rate of the last ten round trips, tries a quarter more in every eighth, and nearly stops for 200 ms every 10 s to measure the bare round trip. It doesn't react to a loss, though its measured rate fades away if about a fifth of its packets or more are lost. |
+
+Two things can starve a flow in ways that you may not expect:
+
+- **A starved flow can stay silent for tens of seconds after its rivals leave.** A flow that hears nothing sends a probe, and the wait before the next doubles each time, with no cap.
+- **Jitter of more than a round trip can starve a `bandwidth` flow.** Alone on `rate=100Mbps delay=1ms queue=10MB`, one gets 97% of the link with `jitter=2ms`, and 21% with `jitter=5ms`.
 
 ## Your own controllers
     controller gentle base=loss cut=30% growth=0.53
@@ -115,13 +120,25 @@ Windows, `fewest` and `most` are whole numbers, and the others may have two deci
 The report and the timeline show a controller's own name. The totals have a row for each controller with a flow that's on: the built-in three, and then the defined ones in the order of their lines.
 
 ## How it runs
-A packet affects nothing until it has crossed its link. So the flows run a window of time ahead, each link then sorts and answers all of that window's packets at once, and busy windows are shared among cores. The result is exactly that of taking one event at a time, on any number of cores. `STET_CORES=1` keeps it to one.
+A packet at a shared link affects nothing until it comes to the next one, or its acknowledgment is back. So the flows run a window of time ahead, each with the links that only it uses. Each shared link then sorts and answers all of that window's packets at once, and busy windows are shared among cores. The result is exactly that of taking one event at a time, on any number of cores. `STET_CORES=1` keeps it to one.
 
-It's fastest when the shared links have long delays or standing queues. One with neither makes the windows short. With no delay at all, a window has about one packet, and the speed falls to one or two million a second. test/load.sh has the scenarios that it was tuned on.
+The windows are the same for the whole network, and it's fastest when they're long. test/load.sh has the scenarios that it was tuned on. A flow's own links may be as short as you like, anywhere on its path. These networks still have short windows:
+
+- **A flow goes from one shared link to the next with little delay,** and the first has no standing queue. The delays of its own links in between count toward that.
+- **A flow's whole round trip is short,** and its last shared link has no standing queue. If it shares none, that goes for its last link, and it still slows the other flows.
+
+With no delay at all, a window has about one packet, and the speed falls to a few million a second. That lasts while such a flow is on, and until its packets are through. But a link counts as shared for the whole run if two flows that start in the run cross it, even at different times. So one brief flow on another's short link can slow all of the run. Likewise, a link whose flows have different packet sizes takes two to three times as long, even if one of them is brief.
 
 A dropped packet takes time too. So a controller that hardly slows down, such as one with `cut=0%` and a huge window, can make even a slow link's run a long one.
 
-Flows that aren't on cost almost nothing. But the fair shares are found afresh at each moment when a flow starts or stops, which takes time for every different path that's on. So 10,000 flows that start one after another and stay on, each with a link of its own, take 2 s, and 100,000 take three minutes. Starting them in groups avoids that.
+Otherwise, flows that aren't on cost almost nothing. But the fair shares and the bottlenecks are found afresh at each moment when a flow starts or stops, which takes time for every different path that's on. So 10,000 flows that start one after another and stay on, each with a link of its own, take 2 s, and 100,000 take three minutes, or twice that on one core. Starting them in groups avoids that.
+
+### Memory
+Memory grows with the packets in flight, which are those queued, in transit, or lost but not yet missed. Each takes 45 to 90 bytes, whatever its size. A flow also takes under 2 kB, and room in a queue takes none until it's used.
+
+A huge queue, written to mean "never drop", never tells a `loss` flow to slow down, so its packets pile up for the whole run. One such flow on `rate=10Gbps delay=10ms queue=1000GB` has 50 million packets queued after 60 s, and takes 3 GB. After 120 s it takes 6 GB. Nothing limits that.
+
+To keep it small, give a link a queue of a few round trips, or give the controller a `max-window`. The run above takes 14 MB with `queue=25MB`, and the same with `max-window=100000`. Allow 90 bytes for each packet that the queues and links can hold, or for each in the flows' largest windows if that's fewer.
 
 ## What's proved
 These hold for every run that doesn't panic. They share two gaps, which are only tested:
@@ -144,8 +161,9 @@ The rules:
 Overflow, indexes and the ranges of numbers, where the compiler doesn't rule them out.
 
 ## What's only tested
-- The simulation agrees exactly with a plain simulator on generated networks, slow and fast, with built-in and defined controllers, with bursts and without, however it's divided into shards. So do the senders, the fair shares and their averages with plain versions. This is what checks the time of each event.
+- The simulation agrees exactly with a plain simulator on generated networks, slow and fast, with built-in and defined controllers, with bursts and without, with flows' own links anywhere on their paths, however it's divided into shards. So do the senders, the fair shares and their averages with plain versions, and the bottlenecks with those of exact shares. This is what checks the time of each event.
 - The controllers' other rules and settings, step by step, and their known behavior in whole runs, such as the square-root law for loss. A `bandwidth` controller's limit is also compared with a plain version.
 - That a controller with only a base gives that base's figures, and that `burst=1` gives those from before there were bursts.
 - Reading scenarios, the printed figures, a timeline's rows, and that a scenario always gives the same report.
-- The ends of the ranges, thousands of flows at once, that 100,000 short flows take only seconds, even with a controller each, and that three runs of tens of millions of packets, on several cores, print what the first version did.
+- That neither a flow's own short links nor flows that aren't on shorten the windows, or double a run's time.
+- The ends of the ranges, thousands of flows at once, that 100,000 short flows take only seconds, even with a controller each, and that three runs of tens of millions of packets, on several cores, print what the first version did, but for bottlenecks that tie.
