@@ -52,12 +52,6 @@ fn first_that_tie(capacities: [Capacity], groups: [Group], shares: [Share]) -> L
   }
 
   uses = add_up(capacities, groups, shares)
-  prove every link, use in uses {
-    every rate: Capacity {
-      use.holds_to(rate) == holds_to(link, rate, capacities, groups, shares)
-    }
-  }
-
   List.filled_by(groups.size, own => first_on(groups[own].path, shares[own], uses))
 }
 

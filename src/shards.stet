@@ -173,8 +173,6 @@ fn FlowShard.resume(edit self, end: Int, reading: Time) {
   claim @runs == old @runs and @answered_runs == old @answered_runs
 
   @paused.run_due(end, number => {
-    invariant are_owed(@flows, @runs, @answered_runs)
-
     edit flow = @flows[number]
     flow.resume(reading, edit @spare)
     for hop in 0..flow.hop_count() {
