@@ -127,7 +127,7 @@ The windows are the same for the whole network, and it's fastest when they're lo
 - **A flow goes from one shared link to the next with little delay,** and the first has no standing queue. The delays of its own links in between count toward that.
 - **A flow's whole round trip is short,** and its last shared link has no standing queue. If it shares none, that goes for its last link, and it still slows the other flows.
 
-With no delay at all, a window has about one packet, and the speed falls to a few million a second. That lasts while such a flow is on, and until its packets are through. But a link counts as shared for the whole run if two flows that start in the run cross it, even at different times. So one brief flow on another's short link can slow all of the run. Likewise, a link whose flows have different packet sizes takes two to three times as long, even if one of them is brief.
+With no delay at all, a window has about one packet, and the speed falls to a few million a second. That lasts while such a flow is on, and until its packets are through. But a link counts as shared for the whole run if two flows that start in the run cross it, even at different times. So one brief flow on another's short link can slow all of the run. Likewise, flows with different packet sizes on a busy link can make a run three times as long, even if one of them is brief.
 
 A dropped packet takes time too. So a controller that hardly slows down, such as one with `cut=0%` and a huge window, can make even a slow link's run a long one.
 

@@ -41,7 +41,7 @@ pub type Flow {
   deliveries: Deliveries = Deliveries {},  // As of the last reading.
   metered: FlowMeter = FlowMeter {},       // The sum of all readings.
 }
-  claim @hops.size > 0
+  claim @first_offered_hop < @hops.size
   claim @receiver.next_at == idle or @last_hop().packets.size() > 0
 
   // Each packet that the first link has answered was dropped, is at a link or was acknowledged.
@@ -113,7 +113,8 @@ pub fn Flow.new(scenario: Scenario, index: Size, owners: [Size?]) -> Flow {
 pub fn Flow.runs_link(self, hop: Size) -> Bool { @hops[hop].own_link is not none }
 
 // Adds an offer for each packet that comes to one link of the path from `start` up to `end`. All
-// that affects those has to have been answered. `acks` is scratch space.
+// that affects those has to have been answered. The meters will next be read at `reading`, and
+// `acks` is scratch space.
 pub fn Flow.offer(
   edit self,
   hop: Size,
@@ -274,6 +275,12 @@ pub inline fn Flow.take_answers(
   proved require if hop < @hops.size { answers.size <= @unanswered(hop) }
   claim @awaits_more(old self, hop, -answers.size)
 
+  // It counts these drops, and no others but those of its own links that follow.
+  claim @dropped >= old @dropped + dropped_in(answers)
+  claim if hop + 1 == @hops.size or not (old self).runs_link(hop + 1) {
+    @dropped == old @dropped + dropped_in(answers)
+  }
+
   @note_answers(hop, answers)
   next = @cross_own_links(hop + 1, reading, edit spare)
   if next == @hops.size or @is_all_answered() { @first_offered_hop } else { next }
@@ -312,6 +319,8 @@ inline fn Flow.cross_own_links(
   edit spare: List<Offer>,
 ) -> Size {
   claim @awaits_more(old self, 0, 0) and spare.size == old spare.size
+  claim @dropped >= old @dropped
+  claim if first >= @hops.size or not (old self).runs_link(first) { @dropped == old @dropped }
 
   var hop = first
   while hop < @hops.size and @runs_link(hop) {
@@ -326,6 +335,7 @@ inline fn Flow.cross_own_links(
 fn Flow.cross_own_link(edit self, hop: Size, reading: Time, edit spare: List<Offer>) {
   require 0 < hop < @hops.size
   claim @awaits_more(old self, 0, 0) and spare.size == old spare.size
+  claim @dropped >= old @dropped
 
   known = spare.size
   while @hops[hop - 1].next() is some(packet) {
@@ -352,6 +362,7 @@ inline fn Flow.answer_own_offers(
 ) {
   proved require hop < @hops.size and 0 <= batch.size - first <= @unanswered(hop)
   claim @awaits_more(old self, hop, first - old batch.size) and batch.size == first
+  claim @dropped >= old @dropped
 
   edit own = @hops[hop].own_link else panic("the flow runs this link")
   own.answer_in_order(start, edit batch[first..])
