@@ -1,12 +1,6 @@
 // The owner's examples of bursts, run through the real main.
-import server/scenarios { CommandResult, run_command }
-import ./main
-
-fn expect_result(arguments: Str, input: Str, expected: CommandResult) {
-  scenarios.run(main.main, autostart: false, () => {
-    expect run_command(arguments, input: input) == expected
-  })
-}
+import server/scenarios { CommandResult }
+import ./tool { output_of, run_tool }
 
 test "a flow starts with as many whole bursts as fit in its window" with scenarios {
   input = """
@@ -31,7 +25,7 @@ test "a flow starts with as many whole bursts as fit in its window" with scenari
 
     """
 
-  expect_result("-", input, CommandResult { stdout: expected })
+  expect output_of("-", input) == expected
 }
 
 test "a flow's bursts wait for room as its window grows" with scenarios {
@@ -51,7 +45,7 @@ test "a flow's bursts wait for room as its window grows" with scenarios {
 
     """
 
-  expect_result("--every 15ms -", input, CommandResult { stdout: expected })
+  expect output_of("--every 15ms -", input) == expected
 }
 
 test "a flow that's waiting for room sends probes of one packet" with scenarios {
@@ -77,7 +71,7 @@ test "a flow that's waiting for room sends probes of one packet" with scenarios 
 
     """
 
-  expect_result("-", input, CommandResult { stdout: expected })
+  expect output_of("-", input) == expected
 }
 
 test "bursts overflow a short queue" with scenarios {
@@ -105,7 +99,7 @@ test "bursts overflow a short queue" with scenarios {
 
     """
 
-  expect_result("-", input, CommandResult { stdout: expected })
+  expect output_of("-", input) == expected
 }
 
 test "a paced flow keeps its rate in bursts, but queues for longer" with scenarios {
@@ -135,7 +129,7 @@ test "a paced flow keeps its rate in bursts, but queues for longer" with scenari
 
     """
 
-  expect_result("-", input, CommandResult { stdout: expected })
+  expect output_of("-", input) == expected
 }
 
 test "a defined controller sends the largest bursts" with scenarios {
@@ -154,7 +148,7 @@ test "a defined controller sends the largest bursts" with scenarios {
 
     """
 
-  expect_result("--every 500ms -", input, CommandResult { stdout: expected })
+  expect output_of("--every 500ms -", input) == expected
 }
 
 test "a burst that's out of range is refused, with its line" with scenarios {
@@ -164,5 +158,5 @@ test "a burst that's out of range is refused, with its line" with scenarios {
     flow a controller=loss path=core burst={each(0, 65)}
     """
   message = "proving-ground: line 3: burst must be a whole number from 1 to 64\n"
-  expect_result("-", input, CommandResult { exit_code: 1, stderr: message })
+  expect run_tool("-", input) == CommandResult { exit_code: 1, stderr: message }
 }

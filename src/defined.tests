@@ -1,12 +1,6 @@
 // The owner's examples of defined controllers, run through the real main.
-import server/scenarios { CommandResult, run_command }
-import ./main
-
-fn expect_output(arguments: Str, input: Str, expected: Str) {
-  scenarios.run(main.main, autostart: false, () => {
-    expect run_command(arguments, input: input) == CommandResult { stdout: expected }
-  })
-}
+import server/scenarios { CommandResult }
+import ./tool { output_of, run_tool }
 
 test "loss-driven controllers with their own cuts, growth and windows" with scenarios {
   input = """
@@ -53,7 +47,7 @@ test "loss-driven controllers with their own cuts, growth and windows" with scen
 
     """
 
-  expect_output("--every 500ms -", input, expected)
+  expect output_of("--every 500ms -", input) == expected
 }
 
 test "delay-driven controllers with their own ranges, cuts and windows" with scenarios {
@@ -89,7 +83,7 @@ test "delay-driven controllers with their own ranges, cuts and windows" with sce
 
     """
 
-  expect_output("--every 2s -", input, expected)
+  expect output_of("--every 2s -", input) == expected
 }
 
 test "controllers that spell out their bases' settings" with scenarios {
@@ -124,7 +118,7 @@ test "controllers that spell out their bases' settings" with scenarios {
 
     """
 
-  expect_output("-", input, expected)
+  expect output_of("-", input) == expected
 }
 
 test "bandwidth-modeling controllers that react to loss, or surge less" with scenarios {
@@ -160,7 +154,7 @@ test "bandwidth-modeling controllers that react to loss, or surge less" with sce
 
     """
 
-  expect_output("--every 2s -", input, expected)
+  expect output_of("--every 2s -", input) == expected
 }
 
 test "a report with defined controllers, of which one is unused and one is never on"
@@ -203,7 +197,7 @@ test "a report with defined controllers, of which one is unused and one is never
 
     """
 
-  expect_output("-", input, expected)
+  expect output_of("-", input) == expected
 }
 
 test "a mistake exits with 1, and gives the line and what's at fault" with scenarios {
@@ -223,8 +217,6 @@ test "a mistake exits with 1, and gives the line and what's at fault" with scena
   )
 
   input = "run duration=1s\nlink core rate=12Mbps delay=10ms queue=60kB\n{lines}\n"
-  scenarios.run(main.main, autostart: false, () => {
-    expect run_command("-", input: input)
-      == CommandResult { exit_code: 1, stderr: "proving-ground: line 3: {message}\n" }
-  })
+  expect run_tool("-", input)
+    == CommandResult { exit_code: 1, stderr: "proving-ground: line 3: {message}\n" }
 }

@@ -1,5 +1,6 @@
 // These tests run the real main on a simulated machine.
-import server/scenarios { CommandResult, run_command }
+import server/scenarios { CommandResult }
+import ./tool { output_of, run_tool }
 
 // Of the first ten packets, one is sent at once, six wait from 1 to 6 ms, and three are dropped.
 // The run ends before any acknowledgment is back.
@@ -9,10 +10,6 @@ const first_flight = """
   link spare rate=1Gbps delay=0s queue=0B
   flow ann controller=loss path=core
   """
-
-fn with_tool(scene: fn()) {
-  scenarios.run(main, autostart: false, files: [("first", first_flight)], scene)
-}
 
 test "a whole report, worked by hand" with scenarios {
   expected = """
@@ -33,19 +30,15 @@ test "a whole report, worked by hand" with scenarios {
 
     """
 
-  with_tool(() => {
-    expect run_command("first") == CommandResult { stdout: expected }
-    expect run_command("-", input: first_flight) == CommandResult { stdout: expected }
-  })
+  expect output_of("first", files: [("first", first_flight)]) == expected
+  expect output_of("-", first_flight) == expected
 }
 
 test "the warmup is left out of the rates, but not of the bytes" with scenarios {
-  with_tool(() => {
-    // Three packets arrive in the last 15 ms, having waited 4, 5 and 6 ms.
-    output = run_command("-", input: first_flight.replace("=40ms", "=40ms warmup=25ms")).stdout
-    expect output.contains("2.400 Mbps  12.000 Mbps    20.0%     5.000 ms        -\n")
-    expect output.contains("15,000     10,500    4,500")
-  })
+  // Three packets arrive in the last 15 ms, having waited 4, 5 and 6 ms.
+  output = output_of("-", first_flight.replace("=40ms", "=40ms warmup=25ms"))
+  expect output.contains("2.400 Mbps  12.000 Mbps    20.0%     5.000 ms        -\n")
+  expect output.contains("15,000     10,500    4,500")
 }
 
 test "a flow can't lose more than all of the packets that it sent" with scenarios {
@@ -58,22 +51,18 @@ test "a flow can't lose more than all of the packets that it sent" with scenario
     flow ann controller=loss path=fast,slow jitter=0s
     """
 
-  with_tool(() => {
-    expect run_command("-", input: input).stdout.lines()[3].words().last() == "50.000%"
-  })
+  expect output_of("-", input).lines()[3].words().last() == "50.000%"
 }
 
 test "each mistake has its message and exit code" with scenarios {
-  with_tool(() => {
-    expect run_command("-", input: "\nrun")
-      == CommandResult { exit_code: 1, stderr: "proving-ground: line 2: duration is missing\n" }
-    expect run_command("-", input: "")
-      == CommandResult { exit_code: 1, stderr: "proving-ground: the scenario has no run line\n" }
-    expect run_command("x")
-      == CommandResult { exit_code: 2, stderr: "proving-ground: \"x\": no such file or folder\n" }
-    expect run_command("").exit_code == 2
-    expect run_command("--help").stdout.contains("usage")
-  })
+  expect run_tool("-", "\nrun")
+    == CommandResult { exit_code: 1, stderr: "proving-ground: line 2: duration is missing\n" }
+  expect run_tool("-", "")
+    == CommandResult { exit_code: 1, stderr: "proving-ground: the scenario has no run line\n" }
+  expect run_tool("x")
+    == CommandResult { exit_code: 2, stderr: "proving-ground: \"x\": no such file or folder\n" }
+  expect run_tool("").exit_code == 2
+  expect output_of("--help").contains("usage")
 }
 
 test "the seed alone decides a run's chances" with scenarios {
@@ -84,11 +73,9 @@ test "the seed alone decides a run's chances" with scenarios {
     run duration=5s
     """
 
-  with_tool(() => {
-    usual = run_command("-", input: contest)
-    expect run_command("-", input: "{contest} seed=1") == usual
-    expect run_command("-", input: "{contest} seed=2").stdout != usual.stdout
-  })
+  usual = output_of("-", contest)
+  expect output_of("-", "{contest} seed=1") == usual
+  expect output_of("-", "{contest} seed=2") != usual
 }
 
 test "a seed may be any number of 64 bits, signed or not" with scenarios {
@@ -114,32 +101,28 @@ test "a seed may be any number of 64 bits, signed or not" with scenarios {
 
     """
 
-  with_tool(() => {
-    expect run_command("-", input: input) == CommandResult { stdout: expected }
-    expect run_command("-", input: input.replace("18446744073709551615", "-1")).stdout == expected
+  expect output_of("-", input) == expected
+  expect output_of("-", input.replace("18446744073709551615", "-1")) == expected
 
-    range = "from -9223372036854775808 to 18446744073709551615"
-    expect run_command("-", input: input.replace("551615", "551616")) == CommandResult {
-      exit_code: 1,
-      stderr: "proving-ground: line 1: seed must be a whole number {range}\n",
-    }
-  })
+  range = "from -9223372036854775808 to 18446744073709551615"
+  expect run_tool("-", input.replace("551615", "551616")) == CommandResult {
+    exit_code: 1,
+    stderr: "proving-ground: line 1: seed must be a whole number {range}\n",
+  }
 }
 
 test "a flow is judged over the time that it's on" with scenarios {
-  with_tool(() => {
-    // Bo's packets arrive each millisecond from 31 ms, so four of them before it stops.
-    input = """
-      {first_flight}
-      flow bo controller=delay path=core start=10ms stop=35ms
-      flow cy controller=bandwidth path=core start=40ms
-      """
-    expect run_command("-", input: input).stdout.lines()[3..6] == [
-      "ann   loss        core        2.100 Mbps  8.250 Mbps    25.5%     3.000 ms  30.000%",
-      "bo    delay       core        1.920 Mbps  6.000 Mbps    32.0%     1.500 ms  30.000%",
-      "cy    bandwidth   (not on)",
-    ]
-  })
+  // Bo's packets arrive each millisecond from 31 ms, so four of them before it stops.
+  input = """
+    {first_flight}
+    flow bo controller=delay path=core start=10ms stop=35ms
+    flow cy controller=bandwidth path=core start=40ms
+    """
+  expect output_of("-", input).lines()[3..6] == [
+    "ann   loss        core        2.100 Mbps  8.250 Mbps    25.5%     3.000 ms  30.000%",
+    "bo    delay       core        1.920 Mbps  6.000 Mbps    32.0%     1.500 ms  30.000%",
+    "cy    bandwidth   (not on)",
+  ]
 }
 
 test "a timeline, worked by hand" with scenarios {
@@ -155,29 +138,25 @@ test "a timeline, worked by hand" with scenarios {
 
     """
 
-  with_tool(() => {
-    expect run_command("--every 16ms -", input: input) == CommandResult { stdout: expected }
-    for bad in ["0s", "5"] {
-      refusal = run_command("--every {bad} first")
-      expect refusal.exit_code == 2 and refusal.stderr.contains("--every must be a time above 0s")
-    }
-  })
+  expect output_of("--every 16ms -", input) == expected
+  for bad in ["0s", "5"] {
+    refusal = run_tool("--every {bad} -", first_flight)
+    expect refusal.exit_code == 2 and refusal.stderr.contains("--every must be a time above 0s")
+  }
 }
 
 test "a controller's flows are added up, over the whole span" with scenarios {
-  with_tool(() => {
-    // Seven of Bo's packets arrive, and none of Cy's, which has a third of the link for 6 ms.
-    input = """
-      {first_flight}
-      flow bo controller=loss path=core start=10ms
-      flow cy controller=delay path=core start=34ms
-      """
-    expect run_command("-", input: input).stdout.lines()[7..10] == [
-      "controller  flows  total rate    fair share  of fair",
-      "loss            2  4.200 Mbps   11.400 Mbps    36.8%",
-      "delay           1  0.000 kbps  600.000 kbps     0.0%",
-    ]
-  })
+  // Seven of Bo's packets arrive, and none of Cy's, which has a third of the link for 6 ms.
+  input = """
+    {first_flight}
+    flow bo controller=loss path=core start=10ms
+    flow cy controller=delay path=core start=34ms
+    """
+  expect output_of("-", input).lines()[7..10] == [
+    "controller  flows  total rate    fair share  of fair",
+    "loss            2  4.200 Mbps   11.400 Mbps    36.8%",
+    "delay           1  0.000 kbps  600.000 kbps     0.0%",
+  ]
 }
 
 test "defined controllers go by their own names, and their totals follow the built-in ones"
@@ -194,16 +173,13 @@ test "defined controllers go by their own names, and their totals follow the bui
     flow flo controller=bandwidth path=core
     """
 
-  with_tool(() => {
-    lines = run_command("-", input: "{first_flight}\n{input}").stdout.lines().map(line => "{line}")
-    expect lines[3..9].map(line => line.words().list()[..2].join(" "))
-      == ["ann loss", "bo a", "cy z", "di late", "ed z", "flo bandwidth"]
-    expect lines[11..15].map(line => line.words().list()[..2].join(" "))
-      == ["loss 1", "bandwidth 1", "z 2", "a 1"]
-    expect lines[15] == ""
-    expect run_command("--every 1s -", input: "{first_flight}\n{input}").stdout
-      .contains("\n0.04,bo,a,")
-  })
+  lines = output_of("-", "{first_flight}\n{input}").lines().map(line => "{line}")
+  expect lines[3..9].map(line => line.words().list()[..2].join(" "))
+    == ["ann loss", "bo a", "cy z", "di late", "ed z", "flo bandwidth"]
+  expect lines[11..15].map(line => line.words().list()[..2].join(" "))
+    == ["loss 1", "bandwidth 1", "z 2", "a 1"]
+  expect lines[15] == ""
+  expect output_of("--every 1s -", "{first_flight}\n{input}").contains("\n0.04,bo,a,")
 }
 
 test "a controller with only a base gives that base's figures" with scenarios {
@@ -216,8 +192,6 @@ test "a controller with only a base gives that base's figures" with scenarios {
     flow f path=l controller=
     """
 
-  with_tool(() => {
-    expect run_command("--every 100ms -", input: "{network}twin").stdout.replace("twin", base)
-      == run_command("--every 100ms -", input: "{network}{base}").stdout
-  })
+  expect output_of("--every 100ms -", "{network}twin").replace("twin", base)
+    == output_of("--every 100ms -", "{network}{base}")
 }

@@ -1,18 +1,12 @@
 // Short links that mustn't make the windows of time short, or change any figure.
 import random { Rng }
-import server/scenarios { CommandResult, run_command }
+import server/scenarios { CommandResult }
 import ./layout { Division }
-import ./main
+import ./tool { output_of, run_tool }
 import ./networks { least_wait }
 import ./parser
 import ./simulation { Simulation }
 import ./units { millisecond }
-
-fn expect_result(arguments: Str, input: Str, expected: CommandResult) {
-  scenarios.run(main.main, autostart: false, () => {
-    expect run_command(arguments, input: input) == expected
-  })
-}
 
 test "a flow's own links may be anywhere on its path" with scenarios {
   input = """
@@ -48,7 +42,7 @@ test "a flow's own links may be anywhere on its path" with scenarios {
 
     """
 
-  expect_result("-", input, CommandResult { stdout: expected })
+  expect output_of("-", input) == expected
 }
 
 test "flows on a short link may be on briefly, or never" with scenarios {
@@ -73,7 +67,7 @@ test "flows on a short link may be on briefly, or never" with scenarios {
 
     """
 
-  expect_result("--every 500ms -", input, CommandResult { stdout: expected })
+  expect output_of("--every 500ms -", input) == expected
 }
 
 fn simulation_of(lines: Str, edit rng: Rng) -> Simulation {

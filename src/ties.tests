@@ -1,12 +1,6 @@
 // The owner's examples of links that tie as a flow's bottleneck, run through the real main.
-import server/scenarios { CommandResult, run_command }
-import ./main
-
-fn expect_result(arguments: Str, input: Str, expected: CommandResult) {
-  scenarios.run(main.main, autostart: false, () => {
-    expect run_command(arguments, input: input) == expected
-  })
-}
+import server/scenarios { CommandResult }
+import ./tool { output_of, run_tool }
 
 test "of two links that tie at a third of their rate, the first is listed" with scenarios {
   input = """
@@ -45,7 +39,7 @@ test "of two links that tie at a third of their rate, the first is listed" with 
 
     """
 
-  expect_result("-", input, CommandResult { stdout: expected })
+  expect output_of("-", input) == expected
 }
 
 test "so it is when rounding on another link has left it more to share" with scenarios {
@@ -91,7 +85,7 @@ test "so it is when rounding on another link has left it more to share" with sce
 
     """
 
-  expect_result("-", input, CommandResult { stdout: expected })
+  expect output_of("-", input) == expected
 }
 
 test "a link that's only a little faster doesn't tie" with scenarios {
@@ -131,5 +125,5 @@ test "a link that's only a little faster doesn't tie" with scenarios {
 
     """
 
-  expect_result("-", input, CommandResult { stdout: expected })
+  expect output_of("-", input) == expected
 }
