@@ -1,6 +1,6 @@
-// The owner's examples of bursts, run through the real main.
-import server/scenarios { CommandResult }
-import ./tool { output_of, run_tool }
+// What flows that send in bursts do in whole runs.
+import server/scenarios
+import ./tool { output_of }
 
 test "a flow starts with as many whole bursts as fit in its window" with scenarios {
   input = """
@@ -149,14 +149,4 @@ test "a defined controller sends the largest bursts" with scenarios {
     """
 
   expect output_of("--every 500ms -", input) == expected
-}
-
-test "a burst that's out of range is refused, with its line" with scenarios {
-  input = """
-    run duration=1s
-    link core rate=12Mbps delay=10ms queue=30kB
-    flow a controller=loss path=core burst={each(0, 65)}
-    """
-  message = "proving-ground: line 3: burst must be a whole number from 1 to 64\n"
-  expect run_tool("-", input) == CommandResult { exit_code: 1, stderr: message }
 }

@@ -1,6 +1,24 @@
 import random
+import server/scenarios
 import ./parser
+import ./tool { first_flight, output_of }
 import ./units { millisecond }
+
+test "a timeline, worked by hand" with scenarios {
+  // Ann's packets arrive from 21 to 27 ms, and Bo's from 37 ms. The last interval is a short one.
+  input = "{first_flight}\nflow bo controller=delay path=core start=16ms"
+  expected = """
+    seconds,flow,controller,rate_bps,fair_share_bps,queue_delay_ns,dropped,window
+    0.016,ann,loss,0,12000000,,3,10
+    0.032,ann,loss,5250000,6000000,3000000,0,10
+    0.032,bo,delay,0,6000000,,3,10
+    0.04,ann,loss,0,6000000,,0,10
+    0.04,bo,delay,4500000,6000000,1000000,0,10
+
+    """
+
+  expect output_of("--every 16ms -", input) == expected
+}
 
 // Reads every flow's meter and works out its share in every interval.
 fn plain_timeline(scenario: Scenario, interval: Time) -> Text {

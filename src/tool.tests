@@ -17,3 +17,12 @@ pub fn output_of(arguments: Str, input: Str = "", files: [(Str, [u8])] = []) -> 
   expect (outcome.exit_code, outcome.stderr) == (0, "")
   outcome.stdout
 }
+
+// Of the first ten packets, one is sent at once, six wait from 1 to 6 ms, and three are dropped.
+// The run ends before any acknowledgment is back.
+pub const first_flight = """
+  run duration=40ms
+  link core rate=12Mbps delay=20ms queue=9kB
+  link spare rate=1Gbps delay=0s queue=0B
+  flow ann controller=loss path=core
+  """

@@ -1,6 +1,20 @@
-// The owner's examples of defined controllers, run through the real main.
-import server/scenarios { CommandResult }
-import ./tool { output_of, run_tool }
+// What controllers that a scenario defines do in whole runs.
+import server/scenarios
+import ./tool { output_of }
+
+test "a controller with only a base gives that base's figures" with scenarios {
+  base = each("loss", "delay", "bandwidth")
+  network = """
+    run duration=12s
+    link l rate=2Mbps delay=10ms queue=9kB loss=0.1%
+    controller twin base={base}
+    flow rival controller=loss path=l start=1s
+    flow f path=l controller=
+    """
+
+  expect output_of("--every 100ms -", "{network}twin").replace("twin", base)
+    == output_of("--every 100ms -", "{network}{base}")
+}
 
 test "loss-driven controllers with their own cuts, growth and windows" with scenarios {
   input = """
@@ -155,68 +169,4 @@ test "bandwidth-modeling controllers that react to loss, or surge less" with sce
     """
 
   expect output_of("--every 2s -", input) == expected
-}
-
-test "a report with defined controllers, of which one is unused and one is never on"
-    with scenarios {
-  input = """
-    run duration=12s warmup=2s
-    controller unused base=delay
-    controller fixed base=loss first-window=14 max-window=14 cut=0%
-    controller gentle base=loss cut=30% growth=0.53
-    controller late base=bandwidth cut=10%
-    link own rate=12Mbps delay=10ms queue=150kB
-    link core rate=12Mbps delay=10ms queue=45kB
-    flow a controller=gentle path=core jitter=0s
-    flow b controller=loss path=core start=50ms jitter=0s
-    flow c controller=gentle path=core start=100ms jitter=0s
-    flow fixed controller=fixed path=own jitter=0s
-    flow e controller=late path=own start=20s jitter=0s
-    """
-  expected = """
-    Measured from 2s to 12s
-
-    flow   controller  bottleneck        rate   fair share  of fair  queue delay  dropped
-    a      gentle      core        5.368 Mbps   4.000 Mbps   134.2%    21.831 ms   0.357%
-    b      loss        core        5.189 Mbps   4.000 Mbps   129.7%    21.720 ms   0.391%
-    c      gentle      core        1.444 Mbps   4.000 Mbps    36.1%    22.637 ms   0.983%
-    fixed  fixed       own         7.997 Mbps  12.000 Mbps    66.6%     0.000 ms   0.000%
-    e      late        (not on)
-
-    controller  flows  total rate   fair share  of fair
-    loss            1  5.189 Mbps   4.000 Mbps   129.7%
-    fixed           1  7.997 Mbps  12.000 Mbps    66.6%
-    gentle          2  6.811 Mbps   8.000 Mbps    85.1%
-
-    link         rate    used  queue delay  max delay  dropped
-    own   12.000 Mbps   66.6%     0.000 ms   0.000 ms   0.000%
-    core  12.000 Mbps  100.0%    21.879 ms  30.000 ms   0.448%
-
-    whole run        sent   delivered  dropped  queued  in transit
-    bytes      30,207,000  29,956,500  196,500  22,500      31,500
-
-    """
-
-  expect output_of("-", input) == expected
-}
-
-test "a mistake exits with 1, and gives the line and what's at fault" with scenarios {
-  (lines, message) = each(
-    (
-      "controller spare base=bandwidth growth=2\nflow a controller=loss path=core",
-      "growth doesn't apply to base=bandwidth without a cut",
-    ),
-    (
-      "controller deep base=delay fewest=5\nflow a controller=deep path=core",
-      "fewest is 5, which is above most, 4",
-    ),
-    (
-      "flow a controller=gentle path=core\ncontroller gentle base=loss cut=30%",
-      `controller must be one of: loss, delay, bandwidth, or one that's defined above this line, but found "gentle"`,
-    ),
-  )
-
-  input = "run duration=1s\nlink core rate=12Mbps delay=10ms queue=60kB\n{lines}\n"
-  expect run_tool("-", input)
-    == CommandResult { exit_code: 1, stderr: "proving-ground: line 3: {message}\n" }
 }

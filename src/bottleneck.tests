@@ -1,6 +1,5 @@
-// The owner's examples of links that tie as a flow's bottleneck, run through the real main.
-import server/scenarios { CommandResult }
-import ./tool { output_of, run_tool }
+import server/scenarios
+import ./tool { output_of }
 
 test "of two links that tie at a third of their rate, the first is listed" with scenarios {
   input = """
