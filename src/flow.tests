@@ -62,3 +62,29 @@ test "flows on a short link may be on briefly, or never" with scenarios {
 
   expect output_of("--every 500ms -", input) == expected
 }
+
+test "a lone flow's links may be long or short" with scenarios {
+  input = """
+    run duration=300ms
+    link a rate=100Mbps delay=7ms queue=2kB
+    link b rate=80Mbps delay=7ms queue=400B
+    link c rate=64Mbps delay=0s queue=400B
+    link d rate=100Mbps delay=9ms queue=1kB
+    flow lone controller=bandwidth path=a,b,c,d packet=40B burst=3 jitter=0s
+    """
+  expected = """
+    seconds,flow,controller,rate_bps,fair_share_bps,queue_delay_ns,dropped,window
+    0.037,lone,bandwidth,77837,64000000,20000,0,10
+    0.074,lone,bandwidth,51891,64000000,5000,0,19
+    0.111,lone,bandwidth,103783,64000000,5000,0,31
+    0.148,lone,bandwidth,207567,64000000,5000,0,42
+    0.185,lone,bandwidth,337297,64000000,5000,0,69
+    0.222,lone,bandwidth,544864,64000000,5000,0,114
+    0.259,lone,bandwidth,960000,64000000,5000,0,195
+    0.296,lone,bandwidth,1712432,64000000,5000,0,333
+    0.3,lone,bandwidth,2400000,64000000,5000,0,351
+
+    """
+
+  expect output_of("--every 37ms -", input) == expected
+}

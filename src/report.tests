@@ -39,8 +39,25 @@ test "a flow can't lose more than all of the packets that it sent" with scenario
     link slow rate=1Mbps delay=10ms queue=0B
     flow ann controller=loss path=fast,slow jitter=0s
     """
+  expected = """
+    Measured from 0.045s to 0.2s
 
-  expect output_of("-", input).lines()[3].words().last() == "50.000%"
+    flow  controller  bottleneck         rate  fair share  of fair  queue delay  dropped
+    ann   loss        slow        77.419 kbps  1.000 Mbps     7.7%     0.000 ms  50.000%
+
+    controller  flows   total rate  fair share  of fair
+    loss            1  77.419 kbps  1.000 Mbps     7.7%
+
+    link        rate  used  queue delay  max delay  dropped
+    fast  1.000 Gbps  0.1%     0.006 ms   0.012 ms   0.000%
+    slow  1.000 Mbps  7.7%     0.000 ms   0.000 ms  83.333%
+
+    whole run    sent  delivered  dropped  queued  in transit
+    bytes      18,000      1,500   15,000       0       1,500
+
+    """
+
+  expect output_of("-", input) == expected
 }
 
 test "a flow is judged over the time that it's on" with scenarios {
@@ -131,6 +148,44 @@ test "a report with defined controllers, of which one is unused and one is never
 
     whole run        sent   delivered  dropped  queued  in transit
     bytes      30,207,000  29,956,500  196,500  22,500      31,500
+
+    """
+
+  expect output_of("-", input) == expected
+}
+
+test "a report has each bottleneck that a flow had, as others come and go" with scenarios {
+  input = """
+    run duration=6s warmup=1s
+    link core rate=12Mbps delay=10ms queue=45kB
+    link access rate=8Mbps delay=2ms queue=15kB
+    link spare rate=1Gbps delay=0s queue=0B
+    flow steady controller=loss path=access,core jitter=0s
+    flow small controller=delay path=core packet=500B start=2s stop=4s jitter=0s
+    flow jumbo controller=bandwidth path=core packet=9000B start=3s stop=5s extra-rtt=15ms jitter=0s
+    flow gone controller=loss path=core stop=1s jitter=0s
+    """
+  expected = """
+    Measured from 1s to 6s
+
+    flow    controller  bottleneck         rate  fair share  of fair  queue delay  dropped
+    steady  loss        access,core  5.158 Mbps  6.400 Mbps    80.6%     8.993 ms   0.966%
+    small   delay       core         2.716 Mbps  5.000 Mbps    54.3%     7.838 ms   0.586%
+    jumbo   bandwidth   core         9.540 Mbps  5.000 Mbps   190.8%    20.735 ms  20.178%
+    gone    loss        (not on)
+
+    controller  flows  total rate  fair share  of fair
+    loss            1  5.158 Mbps  6.400 Mbps    80.6%
+    delay           1  1.086 Mbps  2.000 Mbps    54.3%
+    bandwidth       1  3.816 Mbps  2.000 Mbps   190.8%
+
+    link           rate   used  queue delay  max delay  dropped
+    core    12.000 Mbps  84.5%     6.975 ms  34.667 ms   2.403%
+    access   8.000 Mbps  65.0%     4.250 ms  14.667 ms   0.184%
+    spare    1.000 Gbps   0.0%            -          -        -
+
+    whole run       sent  delivered  dropped  queued  in transit
+    bytes      8,577,500  7,822,000  734,500   6,000      15,000
 
     """
 

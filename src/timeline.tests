@@ -20,6 +20,47 @@ test "a timeline, worked by hand" with scenarios {
   expect output_of("--every 16ms -", input) == expected
 }
 
+test "an interval in which no flow is on has no rows" with scenarios {
+  input = """
+    run duration=2050ms warmup=100ms
+    link core rate=12Mbps delay=20ms queue=15kB
+    flow early controller=loss path=core stop=500ms jitter=0s
+    flow late controller=delay path=core start=1490ms jitter=0s
+    """
+  expected = """
+    seconds,flow,controller,rate_bps,fair_share_bps,queue_delay_ns,dropped,window
+    0.3,early,loss,8460000,12000000,3964539,13,31
+    0.5,early,loss,9600000,12000000,875000,0,36
+    1.5,late,delay,0,12000000,,0,10
+    1.7,late,delay,6060000,12000000,3415841,10,30
+    1.9,late,delay,9480000,12000000,474683,0,35
+    2.05,late,delay,10480000,12000000,450381,0,39
+
+    """
+
+  expect output_of("--every 200ms -", input) == expected
+}
+
+test "a flow that hears nothing has no queue delay, and its probes come ever further apart"
+    with scenarios {
+  input = """
+    run duration=100s
+    link void rate=1Mbps delay=10ms queue=30kB loss=100%
+    flow a controller=loss path=void
+    """
+  expected = """
+    seconds,flow,controller,rate_bps,fair_share_bps,queue_delay_ns,dropped,window
+    20,a,loss,0,1000000,,14,10
+    40,a,loss,0,1000000,,1,10
+    60,a,loss,0,1000000,,0,10
+    80,a,loss,0,1000000,,1,10
+    100,a,loss,0,1000000,,0,10
+
+    """
+
+  expect output_of("--every 20s -", input) == expected
+}
+
 // Reads every flow's meter and works out its share in every interval.
 fn plain_timeline(scenario: Scenario, interval: Time) -> Text {
   var simulation = Simulation(scenario), text: Text = header
