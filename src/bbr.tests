@@ -1,6 +1,6 @@
 import random
+import ./draws { pick, random_tuning }
 import ./feedback { Delivery }
-import ./tunings { random_tuning }
 
 const usual = Tuning(:bandwidth)
 
@@ -183,7 +183,7 @@ test "the window is the smaller of the limit and the one that it would have with
   tuning = random_tuning(:bandwidth, edit rng)
   var bbr = Bbr(tuning), free = Bbr(Tuning { ..tuning, cut: none, max_window: no_max_window })
   var limit: Int? = none, count = 0, flight_end = 0, next = 0, sent_count = 0, now = 0
-  one_lost_in = [5, 50, 500][rng.below(3)]
+  one_lost_in = pick(edit rng, [5, 50, 500])
   for _ in 0..2000 {
     lost = if rng.below(one_lost_in) == 0 { 1 + rng.below(3) } else { 0 }
     number = next + lost

@@ -2,18 +2,16 @@
 // controllers. It keeps every event in one list, has an event for the end of each transmission, and
 // finds the ledger by looking at each packet.
 import random { Rng }
+import ./draws { Sharing, busy_choices, fast_scenario, pick, random_sharing, random_tuning }
 import ./figures
-import ./layout { Division }
 import ./meters { FlowMeter, Ledger, LinkMeter, Meters }
-import ./networks { pick }
 import ./parser
 import ./plain_sender { PlainSender }
 import ./report
 import ./scenario { FlowSpec, LinkSpec, Scenario }
-import ./simulation { Simulation }
 import ./tuning { ControllerKind }
-import ./tunings { random_tuning }
 import ./units { millisecond, second }
+import ./simulation { Simulation }
 
 type Parcel { flow: Size, number: Size, size: Int, sent_at: Int, step: Size = 0, waited: Int = 0 }
 
@@ -183,9 +181,9 @@ fn Plain.full_ledger(self) -> Ledger {
   }
 }
 
-fn expect_agreement(scenario: Scenario, division: Division, busy_from: Int, interval: Int) {
-  var real = Simulation.divided(scenario, division, busy_from), plain = Plain(scenario)
-  var partly_read = Simulation.divided(scenario, division, busy_from)
+fn expect_agreement(scenario: Scenario, sharing: Sharing, interval: Int) {
+  var real = sharing.simulate(scenario), plain = Plain(scenario)
+  var partly_read = sharing.simulate(scenario)
   some_flows = scenario.all_flows().filter(flow => flow != 1)
   for end in 0..=scenario.duration by interval {
     meters = plain.run_until(end)
@@ -254,8 +252,13 @@ test "the simulation agrees with a plain one" (
     flows,
   }
 
-  division = Division { flow_shards: shards[0] + 1, link_shards: shards[1] + 1 }
-  expect_agreement(scenario, division, [0, 1, 4, 1000][busy_from], 250 * millisecond)
+  sharing = Sharing {
+    flow_shards: shards[0] + 1,
+    link_shards: shards[1] + 1,
+    busy_from: busy_choices[busy_from],
+  }
+
+  expect_agreement(scenario, sharing, 250 * millisecond)
 }
 
 test "so it does when a probe falls due among routine acknowledgments" {
@@ -271,7 +274,7 @@ test "so it does when a probe falls due among routine acknowledgments" {
   var simulation = Simulation(scenario)
   _ = simulation.run_until(scenario.duration)
   expect simulation.ledger().sent == 188_180
-  expect_agreement(scenario, Division { flow_shards: 1, link_shards: 1 }, 1000, scenario.duration)
+  expect_agreement(scenario, Sharing { busy_from: 1000 }, scenario.duration)
 }
 
 // Round trips here start far shorter than the queues make them, which brings probes, and the
@@ -279,9 +282,7 @@ test "so it does when a probe falls due among routine acknowledgments" {
 test "so it does on fast links with hardly any delay" (seed: Int) {
   var rng = random.new(seed)
   for _ in 0..20 {
-    division = Division { flow_shards: 1 + rng.below(4), link_shards: 1 + rng.below(3) }
-    busy_from = [0, 1, 4, 1000][rng.below(4)]
-    expect_agreement(fast_scenario(edit rng), division, busy_from, 2 * millisecond)
+    expect_agreement(fast_scenario(edit rng), random_sharing(edit rng), 2 * millisecond)
   }
 }
 
@@ -293,9 +294,7 @@ test "so it does with defined controllers" (seed: Int) {
       controller.tuning = random_tuning(controller.tuning.base, edit rng)
     }
 
-    division = Division { flow_shards: 1 + rng.below(4), link_shards: 1 + rng.below(3) }
-    busy_from = [0, 1, 4, 1000][rng.below(4)]
-    expect_agreement(scenario, division, busy_from, 2 * millisecond)
+    expect_agreement(scenario, random_sharing(edit rng), 2 * millisecond)
   }
 }
 
@@ -303,16 +302,14 @@ test "so it does with bursts" (seed: Int) {
   var rng = random.new(seed)
   for _ in 0..5 {
     var scenario = fast_scenario(edit rng)
-    for edit flow in scenario.flows { flow.burst = 1 + rng.below([4, 16, 64][rng.below(3)]) }
+    for edit flow in scenario.flows { flow.burst = 1 + rng.below(pick(edit rng, [4, 16, 64])) }
     for edit controller in scenario.controllers {
       if rng.below(2) == 0 {
         controller.tuning = random_tuning(controller.tuning.base, edit rng)
       }
     }
 
-    division = Division { flow_shards: 1 + rng.below(4), link_shards: 1 + rng.below(3) }
-    busy_from = [0, 1, 4, 1000][rng.below(4)]
-    expect_agreement(scenario, division, busy_from, 2 * millisecond)
+    expect_agreement(scenario, random_sharing(edit rng), 2 * millisecond)
   }
 }
 
@@ -320,21 +317,17 @@ test "so it does with bursts" (seed: Int) {
 test "so it does with links that only one flow uses, anywhere on its path" (seed: Int) {
   var rng = random.new(seed)
   for _ in 0..5 {
-    scenario = parser.parse("run duration=200ms\n{networks.with_own_links(edit rng)}")
-    division = Division { flow_shards: 1 + rng.below(4), link_shards: 1 + rng.below(3) }
-    busy_from = [0, 1, 4, 1000][rng.below(4)]
-    expect_agreement(scenario, division, busy_from, [1, 7, 66][rng.below(3)] * millisecond)
+    scenario = parser.parse("run duration=200ms\n{draws.with_own_links(edit rng)}")
+    expect_agreement(scenario, random_sharing(edit rng), pick(edit rng, [1, 7, 66]) * millisecond)
   }
 }
 
 test "so it does when flows come and go on short links" (seed: Int) {
   var rng = random.new(seed)
   for _ in 0..5 {
-    lines = networks.with_visitors(networks.with_own_links(edit rng), [0, 30, 31, 99], edit rng)
+    lines = draws.with_visitors(draws.with_own_links(edit rng), [0, 30, 31, 99], edit rng)
     scenario = parser.parse("run duration=200ms\n{lines}")
-    division = Division { flow_shards: 1 + rng.below(4), link_shards: 1 + rng.below(3) }
-    busy_from = [0, 1, 4, 1000][rng.below(4)]
-    expect_agreement(scenario, division, busy_from, [10, 200][rng.below(2)] * millisecond)
+    expect_agreement(scenario, random_sharing(edit rng), pick(edit rng, [10, 200]) * millisecond)
   }
 }
 
@@ -347,12 +340,7 @@ test "so it does when a slow link spreads a flow's packets over more than the lo
     flow x controller=loss path=slow,lan,last
     """)
 
-  expect_agreement(
-    scenario,
-    Division { flow_shards: 1, link_shards: 1 },
-    each(0, 1000),
-    20 * second,
-  )
+  expect_agreement(scenario, Sharing { busy_from: each(0, 1000) }, 20 * second)
 }
 
 test "so it does when a lone flow leaves its long links to the link shards" {
@@ -367,12 +355,7 @@ test "so it does when a lone flow leaves its long links to the link shards" {
     flow x controller=loss path=d,a,e,f,c,b packet=40B
     """)
 
-  expect_agreement(
-    scenario,
-    Division { flow_shards: 1, link_shards: 2 },
-    each(0, 1000),
-    millisecond,
-  )
+  expect_agreement(scenario, Sharing { link_shards: 2, busy_from: each(0, 1000) }, millisecond)
 }
 
 test "the report says how many of the packets that a flow sent after the warmup were dropped" (
@@ -391,27 +374,4 @@ test "the report says how many of the packets that a flow sent after the warmup 
         == figures.percent(meter.dropped_of_sent, meter.sent, places: 3)
     }
   }
-}
-
-fn fast_scenario(edit rng: Rng) -> Scenario {
-  var text = "run duration=10ms seed={rng.below(1000)}\n"
-  for link in ["a", "b", "c"] {
-    rate = pick(edit rng, "100Mbps 10Mbps 99999989bps")
-    delay = pick(edit rng, "0ns 1ns 1ns 30us")
-    queue = pick(edit rng, "0B 1500B 20kB 10MB")
-    loss = pick(edit rng, "0% 0% 0% 5% 60%")
-    text.add("link {link} rate={rate} delay={delay} queue={queue} loss={loss}\n")
-  }
-
-  for flow in 0..1 + rng.below(4) {
-    controller = pick(edit rng, "loss delay bandwidth")
-    path = pick(edit rng, "a b a,b b,a c,b c,a,b")
-    packet = pick(edit rng, "1500B 1500B 200B 40B")
-    (start, stop) = (pick(edit rng, "0ns 1ns 10us 1ms"), pick(edit rng, "1s 1s 2ms"))
-    (extra, jitter) = (pick(edit rng, "0ns 1ns 100us"), pick(edit rng, "0ns 3us 300us"))
-    text.add("flow f{flow} controller={controller} path={path} packet={packet} ")
-    text.add("start={start} stop={stop} extra-rtt={extra} jitter={jitter}\n")
-  }
-
-  parser.parse(text)
 }

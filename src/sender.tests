@@ -1,7 +1,7 @@
 import random
+import ./draws { pick, random_tuning }
 import ./plain_sender { PlainSender }
 import ./tuning { ControllerKind }
-import ./tunings { random_tuning }
 import ./units { millisecond, second }
 
 // Sends all that may be sent, and returns the packets' numbers.
@@ -182,8 +182,8 @@ test "nor with bursts" (kind: ControllerKind, burst: Burst, seed: Int) {
 fn expect_agreement(tuning: Tuning, edit rng: random.Rng, burst: Burst = 1) {
   var sender = Sender(tuning, burst: burst), plain = PlainSender(tuning, burst)
   var acks = Deque<Ack>(), free_at = 0, last_at = 0
-  one_lost_in = [3, 50, 5000][rng.below(3)]
-  jitter = [1, 5, 100][rng.below(3)] * millisecond
+  one_lost_in = pick(edit rng, [3, 50, 5000])
+  jitter = pick(edit rng, [1, 5, 100]) * millisecond
   for end in 0..30 * second by 190 * millisecond {
     var taken = List<Ack>(), sent_at = List<Int>()
     loop {

@@ -1,5 +1,5 @@
 import random { Rng }
-import ./networks { least_wait }
+import ./draws { least_wait, random_sharing }
 import ./parser
 import ./units { millisecond }
 
@@ -43,9 +43,8 @@ test "a burst is queued, passed on, dropped and delivered, and the ledger follow
 }
 
 fn simulation_of(lines: Str, edit rng: Rng) -> Simulation {
-  division = Division { flow_shards: 1 + rng.below(4), link_shards: 1 + rng.below(3) }
-  busy_from = [0, 1_000_000][rng.below(2)]
-  Simulation.divided(parser.parse("run duration=1s\n{lines}"), division, busy_from)
+  sharing = random_sharing(edit rng, busy_from: [0, 1_000_000])  // It's always busy, or never.
+  sharing.simulate(parser.parse("run duration=1s\n{lines}"))
 }
 
 // The times are in milliseconds.
@@ -61,7 +60,7 @@ fn expect_long_windows(edit simulation: Simulation, start: Int, end: Int) {
 test "a window lasts as long as a packet takes from one shared link to the next" (seed: Int) {
   var rng = random.new(seed)
   for _ in 0..10 {
-    var simulation = simulation_of(networks.with_own_links(edit rng), edit rng)
+    var simulation = simulation_of(draws.with_own_links(edit rng), edit rng)
     expect_long_windows(edit simulation, 0, 1000)
   }
 }
@@ -71,7 +70,7 @@ test "flows don't shorten the windows before they start, or once their packets a
 ) {
   var rng = random.new(seed)
   for _ in 0..10 {
-    lines = networks.with_visitors(networks.with_own_links(edit rng), [0, 500], edit rng)
+    lines = draws.with_visitors(draws.with_own_links(edit rng), [0, 500], edit rng)
     var simulation = simulation_of(lines, edit rng)
     expect_long_windows(edit simulation, 100, 500)
     expect_long_windows(edit simulation, 600, 1000)
