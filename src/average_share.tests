@@ -1,8 +1,9 @@
 import random
+import ./draws { random_path }
 import ./exact_shares { exact_bottlenecks }
 import ./fair { Group }
 import ./parser
-import ./scenario { FlowSpec }
+import ./sketch { FlowSketch, scenario_of }
 import ./units { second }
 
 const comings_and_goings = """
@@ -77,24 +78,12 @@ test "the averages match a plain version" (
   start: Choice,
   length: Choice,
 ) {
-  scenario = Scenario {
-    duration: 20,
-    warmup: 0,
-    seed: 0,
-    links: rates[..].map(rate => {
-      LinkSpec { name: "l", rate: 1000 * (rate + 1), delay: 0, queue: 0, loss: 0 }
+  scenario = scenario_of(
+    rates[..].map(rate => 1000 * (rate + 1)),
+    flows.map(flow => {
+      FlowSketch { path: routes[flow.path], start: flow.start, stop: flow.start + flow.length + 1 }
     }),
-    flows: flows.map(flow => FlowSpec {
-      name: "f",
-      controller: 0,
-      path: routes[flow.path],
-      packet: 1500,
-      return_delay: 0,
-      jitter: 0,
-      start: flow.start,
-      stop: flow.start + flow.length + 1,
-    }),
-  }
+  )
 
   end = start + 2 * length + 1
   expect outcomes(scenario, start, end) == plain_outcomes(scenario, start, end)
@@ -103,98 +92,14 @@ test "the averages match a plain version" (
 // Links of equal rate make ties, which have to go the same way whichever other links are in use.
 test "so they do when many paths come and go" (seed: Int) {
   var rng = random.new(seed)
-  links = List.filled_by(12, _ => {
-    LinkSpec { name: "l", rate: 1000 * (1 + rng.below(3)), delay: 0, queue: 0, loss: 0 }
-  })
-
+  rates = List.filled_by(12, _ => 1000 * (1 + rng.below(3)))
   flows = List.filled_by(60, _ => {
-    var path: List<Size> = List.filled_by(links.size, link => link)
-    rng.shuffle(edit path)
-    path.truncate(1 + rng.below(3))
+    path = random_path(edit rng, rates.size, longest: 3)
     start = rng.below(50)
-    FlowSpec {
-      name: "f",
-      controller: 0,
-      path,
-      packet: 1500,
-      return_delay: 0,
-      jitter: 0,
-      start,
-      stop: start + 1 + rng.below(12),
-    }
+    FlowSketch { path, start, stop: start + 1 + rng.below(12) }
   })
 
-  scenario = Scenario { duration: 60, warmup: 0, seed, links, flows }
+  scenario = scenario_of(rates, flows)
   (start, end) = (rng.below(20), 30 + rng.below(30))
   expect outcomes(scenario, start, end) == plain_outcomes(scenario, start, end)
-}
-
-fn network(rates: [Int], paths: [List<Size>]) -> Scenario {
-  Scenario {
-    duration: 1,
-    warmup: 0,
-    seed: 0,
-    links: rates.map(rate => LinkSpec { name: "l", rate, delay: 0, queue: 0, loss: 0 }),
-    flows: paths.map(path => FlowSpec {
-      name: "f",
-      controller: 0,
-      path,
-      packet: 1500,
-      return_delay: 0,
-      jitter: 0,
-      start: 0,
-      stop: 1,
-    }),
-  }
-}
-
-fn expect_exact_bottlenecks(rates: [Int], paths: [List<Size>], scales: [Int]) {
-  expected = exact_bottlenecks(network(rates, paths).links, paths)
-  for scale in scales {
-    found = outcomes(network(rates.map(rate => rate * scale), paths), 0, 1)
-    expect found.map(outcome => outcome.bottlenecks) == expected.map(link => List.filled(1, link))
-  }
-}
-
-test "the bottlenecks are those of exact shares, at any scale" (seed: Int) {
-  var rng = random.new(seed)
-  for _ in 0..50 {
-    rates = List.filled_by(2 + rng.below(5), _ => [1000, 1000, 1000, 2000, 1001][rng.below(5)])
-    copies = [1, 1, 7, 101][rng.below(4)]
-    var paths = List<List<Size>>()
-    for _ in 0..1 + rng.below(12) {
-      var path: List<Size> = List.filled_by(rates.size, link => link)
-      rng.shuffle(edit path)
-      path.truncate(1 + rng.below(2))
-      paths.grow_by(copies, path)
-    }
-
-    expect_exact_bottlenecks(rates, paths, scales: [1, 3, 10_000, 499_999_993])
-  }
-}
-
-// A flow's rounding goes to a flow on each of two links, and both of those pass it on to the next
-// stage's. So it doubles at each stage, until it's far more than a bit per second for each flow.
-test "so they are when rounding adds up from link to link" {
-  var rates: List<Int> = [1_000_000], paths: List<List<Size>> = [[0], [0], [0]]
-  var thirds = 1_000_000  // The last flow's exact share, in thirds of a bit per second.
-  for _ in 0..12 {
-    (left, right, next) = (rates.size, rates.size + 1, rates.size + 2)
-    rates.extend([thirds * 2 / 3 + 100_000, thirds * 2 / 3 + 100_000, thirds + 500_000])
-    thirds = 3 * rates[next] - 2 * (3 * rates[left] - thirds)
-    paths[paths.size - 1].extend([left, right])
-    paths.extend([[left, next], [right, next], [next]])
-  }
-
-  // The last flow and two more fill another link, which is the last or the first in the scenario.
-  tied = rates.size
-  rates.push(thirds)
-  paths[paths.size - 1].push(tied)
-  paths.extend([[tied], [tied]])
-  if each(false, true) {
-    rates.reverse()
-    paths = paths.map(path => path.map(link => tied - link))
-  }
-
-  expect_exact_bottlenecks(rates, paths, scales: [1, 3, 10_000])
 }

@@ -1,4 +1,9 @@
+import random
 import server/scenarios
+import ./average_share { Demand }
+import ./draws { pick, random_path }
+import ./exact_shares { exact_bottlenecks }
+import ./sketch { FlowSketch, scenario_of }
 import ./tool { output_of }
 
 test "of two links that tie at a third of their rate, the first is listed" with scenarios {
@@ -125,4 +130,55 @@ test "a link that's only a little faster doesn't tie" with scenarios {
     """
 
   expect output_of("-", input) == expected
+}
+
+// Multiplies all the rates by each scale in turn, and finds the bottlenecks as the report does.
+fn expect_exact_bottlenecks(rates: [Int], paths: [List<Size>], scales: [Int]) {
+  flows = paths.map(path => FlowSketch { path })
+  expected = exact_bottlenecks(scenario_of(rates, flows).links, paths)
+  for scale in scales {
+    scaled = scenario_of(rates.map(rate => rate * scale), flows)
+    found = Demand(scaled, scaled.all_flows()).bottlenecks(0, 1)
+    expect found == expected.map(link => List.filled(1, link))
+  }
+}
+
+test "the bottlenecks are those of exact shares, at any scale" (seed: Int) {
+  var rng = random.new(seed)
+  for _ in 0..50 {
+    rates = List.filled_by(2 + rng.below(5), _ => pick(edit rng, [1000, 1000, 1000, 2000, 1001]))
+    copies = pick(edit rng, [1, 1, 7, 101])
+    var paths = List<List<Size>>()
+    for _ in 0..1 + rng.below(12) {
+      paths.grow_by(copies, random_path(edit rng, rates.size, longest: 2))
+    }
+
+    expect_exact_bottlenecks(rates, paths, scales: [1, 3, 10_000, 499_999_993])
+  }
+}
+
+// A flow's rounding goes to a flow on each of two links, and both of those pass it on to the next
+// stage's. So it doubles at each stage, until it's far more than a bit per second for each flow.
+test "so they are when rounding adds up from link to link" {
+  var rates: List<Int> = [1_000_000], paths: List<List<Size>> = [[0], [0], [0]]
+  var thirds = 1_000_000  // The last flow's exact share, in thirds of a bit per second.
+  for _ in 0..12 {
+    (left, right, next) = (rates.size, rates.size + 1, rates.size + 2)
+    rates.extend([thirds * 2 / 3 + 100_000, thirds * 2 / 3 + 100_000, thirds + 500_000])
+    thirds = 3 * rates[next] - 2 * (3 * rates[left] - thirds)
+    paths[paths.size - 1].extend([left, right])
+    paths.extend([[left, next], [right, next], [next]])
+  }
+
+  // The last flow and two more fill another link, which is the last or the first in the scenario.
+  tied = rates.size
+  rates.push(thirds)
+  paths[paths.size - 1].push(tied)
+  paths.extend([[tied], [tied]])
+  if each(false, true) {
+    rates.reverse()
+    paths = paths.map(path => path.map(link => tied - link))
+  }
+
+  expect_exact_bottlenecks(rates, paths, scales: [1, 3, 10_000])
 }

@@ -175,3 +175,11 @@ pub fn random_tuning(base: ControllerKind, edit rng: Rng) -> Tuning {
     flow f controller=c path=l
     """).controllers[ControllerKind.all.size].tuning
 }
+
+// A path of at most `longest` different links, out of so many.
+pub fn random_path(edit rng: Rng, link_count: Size, longest: Size) -> List<Size> {
+  var path: List<Size> = List.filled_by(link_count, link => link)
+  rng.shuffle(edit path)
+  path.truncate(1 + rng.below(longest))
+  path
+}

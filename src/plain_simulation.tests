@@ -9,9 +9,9 @@ import ./parser
 import ./plain_sender { PlainSender }
 import ./report
 import ./scenario { FlowSpec, LinkSpec, Scenario }
+import ./simulation { Simulation }
 import ./tuning { ControllerKind }
 import ./units { millisecond, second }
-import ./simulation { Simulation }
 
 type Parcel { flow: Size, number: Size, size: Int, sent_at: Int, step: Size = 0, waited: Int = 0 }
 
