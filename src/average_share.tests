@@ -72,7 +72,7 @@ type FlowChoice { path: Choice, start: Choice, length: Choice }
 
 const routes: List<List<Size>> = [[0], [1], [0, 1], [1, 0], [1, 2], [0, 1, 2]]
 
-test "the averages match a plain version" (
+test "the average shares and the bottlenecks match a plain version" (
   rates: [Choice; 3],
   flows: List<FlowChoice>,
   start: Choice,
@@ -90,7 +90,9 @@ test "the averages match a plain version" (
 }
 
 // Links of equal rate make ties, which have to go the same way whichever other links are in use.
-test "so they do when many paths come and go" (seed: Int) {
+test "the average shares and the bottlenecks match a plain version when many paths come and go" (
+  seed: Int,
+) {
   var rng = random.new(seed)
   rates = List.filled_by(12, _ => 1000 * (1 + rng.below(3)))
   flows = List.filled_by(60, _ => {

@@ -68,7 +68,7 @@ test "a rate is forgotten after ten rounds" {
   expect trial.bbr.best_gap == 2 * millisecond
 }
 
-test "after ten seconds with no lower round trip, it holds four packets for 200 ms" {
+test "after ten seconds with no lower round trip, a flow holds four packets for 200 ms" {
   var trial = cruising()
   while trial.bbr.window() > 4 { _ = trial.round(48) }
   expect 10 * second < trial.now < 10_100 * millisecond
@@ -105,7 +105,7 @@ test "the window stops at max-window, from the first round on" {
   }
 }
 
-test "surge sets how much faster and slower those two rounds are" {
+test "surge sets how much faster one round in eight is, and how much slower the next" {
   (surge, fast, slow) = each((100, 990, 1010), (3333, 750, 1499), (9000, 526, 10_000))
   var trial = cruising(Tuning { ..usual, surge })
   while trial.round(48) != fast {}
@@ -169,7 +169,7 @@ test "the cut is from the window before the acknowledgment, even at 0% in the st
   expect trial.acknowledge(lost: 1) == 11 and trial.bbr.allowance == 12
 }
 
-test "while it holds four packets, the cut is from the window that it would otherwise have" {
+test "while a flow holds four packets, the cut is from the window that it would otherwise have" {
   var trial = steady(cut: 2500)
   while trial.bbr.window() > 4 { _ = trial.round(48) }
   expect trial.acknowledge(lost: 1) == 4

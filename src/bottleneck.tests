@@ -46,7 +46,8 @@ test "of two links that tie at a third of their rate, the first is listed" with 
   expect output_of("-", input) == expected
 }
 
-test "so it is when rounding on another link has left it more to share" with scenarios {
+test "the first link that ties is listed, though rounding has left it more to share"
+    with scenarios {
   input = """
     run duration=1s
     link a rate=20Mbps delay=1ms queue=30kB
@@ -159,7 +160,7 @@ test "the bottlenecks are those of exact shares, at any scale" (seed: Int) {
 
 // A flow's rounding goes to a flow on each of two links, and both of those pass it on to the next
 // stage's. So it doubles at each stage, until it's far more than a bit per second for each flow.
-test "so they are when rounding adds up from link to link" {
+test "the bottlenecks are those of exact shares when rounding adds up from link to link" {
   var rates: List<Int> = [1_000_000], paths: List<List<Size>> = [[0], [0], [0]]
   var thirds = 1_000_000  // The last flow's exact share, in thirds of a bit per second.
   for _ in 0..12 {

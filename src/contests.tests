@@ -98,7 +98,7 @@ test "no size of burst stalls a flow" {
   expect on_one_link("300kB", ["{kind.name} burst={burst}"]).rates[0] >= 600
 }
 
-test "nor does losing all but the first packet of each, though a measured rate may fade" {
+test "losing all but the first packet of each burst stalls no flow, though its rate may fade" {
   (kind, burst) = (each(ControllerKind.all), each(2, 5, 11, 64))
   rate = on_one_link("0B", ["{kind.name} burst={burst}"]).rates[0]
 

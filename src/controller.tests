@@ -16,7 +16,7 @@ test "a controller with only a base gives that base's figures" with scenarios {
     == output_of("--every 100ms -", "{network}{base}")
 }
 
-test "loss-driven controllers with their own cuts, growth and windows" with scenarios {
+test "loss-driven controllers follow their own cuts, growth and windows" with scenarios {
   input = """
     run duration=3s
     link p rate=12Mbps delay=20ms queue=30kB
@@ -64,7 +64,7 @@ test "loss-driven controllers with their own cuts, growth and windows" with scen
   expect output_of("--every 500ms -", input) == expected
 }
 
-test "delay-driven controllers with their own ranges, cuts and windows" with scenarios {
+test "delay-driven controllers follow their own ranges, cuts and windows" with scenarios {
   input = """
     run duration=8s
     link p rate=12Mbps delay=10ms queue=150kB
@@ -100,7 +100,7 @@ test "delay-driven controllers with their own ranges, cuts and windows" with sce
   expect output_of("--every 2s -", input) == expected
 }
 
-test "controllers that spell out their bases' settings" with scenarios {
+test "controllers may spell out their bases' settings" with scenarios {
   input = """
     run duration=12s warmup=1s
     link core rate=12Mbps delay=10ms queue=60kB
@@ -135,7 +135,7 @@ test "controllers that spell out their bases' settings" with scenarios {
   expect output_of("-", input) == expected
 }
 
-test "bandwidth-modeling controllers that react to loss, or surge less" with scenarios {
+test "bandwidth-modeling controllers may react to loss, or surge less" with scenarios {
   input = """
     run duration=12s
     link p rate=12Mbps delay=20ms queue=18kB

@@ -54,7 +54,7 @@ test "each flow of a group counts" {
   expect not passes_check([10_000, 3000], groups, max_min([10_000, 3000], one_flow_each(paths)))
 }
 
-test "the check refuses each kind of wrong answer" {
+test "the check for max-min fairness refuses each kind of wrong answer" {
   paths: List<List<Size>> = [[0], [0]]
   (first, second, bottleneck) = each((501, 501, 0), (499, 499, 0), (600, 400, 0), (500, 500, 1))
   shares = [Share { rate: first, bottleneck }, Share { rate: second, bottleneck }]
@@ -107,7 +107,7 @@ test "the shares match a plain version" (
   expect shares_of(capacities, paths).map(share => share.0) == raise_slowly(capacities, paths)
 }
 
-test "the check passes at any capacity" (
+test "the shares are max-min fair at any capacity" (
   capacities: [Capacity; 4],
   choices: List<(LinkNumber, [Bool; 4])>,
 ) {

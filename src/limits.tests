@@ -46,7 +46,7 @@ const extreme_settings: List<Text> = [
   "base=bandwidth first-window=4 cut=0% growth=100 surge=1% headroom=10",
 ]
 
-test "so does every extreme of a controller's settings" {
+test "every extreme of a controller's settings runs to its end" {
   (scale, settings) = (each(Scale.all), each(extreme_settings))
   (rtt, loss) = (each("0s", "100ns", "5000s"), each(0, 50))
   scenario = parser.parse("""
@@ -59,7 +59,7 @@ test "so does every extreme of a controller's settings" {
   expect report.summary(scenario).contains("in transit")
 }
 
-test "so do the largest bursts, whose pacing gaps add up" {
+test "the largest bursts run to their end, though their pacing gaps add up" {
   (scale, settings) = (each(Scale.all), each(extreme_settings))
   (rtt, loss) = (each("0s", "5000s", "40000s"), each(0, 50))
   scenario = parser.parse("""

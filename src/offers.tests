@@ -22,7 +22,7 @@ test "offers are sorted by time, and ties keep their order" (batches: [List<u64>
   }
 }
 
-test "so are offers that are evenly spread, or crowd into the window's last moments" {
+test "offers are sorted whether they're evenly spread, or crowd into the window's last moments" {
   used = each(max_span, max_span / 10, 50)
   var rng = random.new(1), sorter = Sorter()
   times = List.filled_by(3000, _ => max_span - 1 - rng.below(used))
@@ -30,7 +30,7 @@ test "so are offers that are evenly spread, or crowd into the window's last mome
 }
 
 // From this many on, a position no longer fits in a key beside its time.
-test "so are 2^24 offers and more" {
+test "2^24 offers and more are sorted" {
   set_time_limit(120s)
   count = low_part + 2
   var sorter = Sorter(), offers = List.filled(count, pack(1, 40))

@@ -261,7 +261,7 @@ test "the simulation agrees with a plain one" (
   expect_agreement(scenario, sharing, 250 * millisecond)
 }
 
-test "so it does when a probe falls due among routine acknowledgments" {
+test "the simulation agrees with a plain one when a probe falls due among routine acknowledgments" {
   scenario = parser.parse("""
     run duration=10ms seed=37
     link a rate=100Mbps delay=1ns queue=10MB
@@ -279,14 +279,14 @@ test "so it does when a probe falls due among routine acknowledgments" {
 
 // Round trips here start far shorter than the queues make them, which brings probes, and the
 // windows of time are short.
-test "so it does on fast links with hardly any delay" (seed: Int) {
+test "the simulation agrees with a plain one on fast links with hardly any delay" (seed: Int) {
   var rng = random.new(seed)
   for _ in 0..20 {
     expect_agreement(fast_scenario(edit rng), random_sharing(edit rng), 2 * millisecond)
   }
 }
 
-test "so it does with defined controllers" (seed: Int) {
+test "the simulation agrees with a plain one with defined controllers" (seed: Int) {
   var rng = random.new(seed)
   for _ in 0..5 {
     var scenario = fast_scenario(edit rng)
@@ -298,7 +298,7 @@ test "so it does with defined controllers" (seed: Int) {
   }
 }
 
-test "so it does with bursts" (seed: Int) {
+test "the simulation agrees with a plain one with bursts" (seed: Int) {
   var rng = random.new(seed)
   for _ in 0..5 {
     var scenario = fast_scenario(edit rng)
@@ -314,7 +314,9 @@ test "so it does with bursts" (seed: Int) {
 }
 
 // Readings come at odd times here, so packets are often on their way to such a link at one.
-test "so it does with links that only one flow uses, anywhere on its path" (seed: Int) {
+test "the simulation agrees with a plain one with a flow's own links anywhere on its path" (
+  seed: Int,
+) {
   var rng = random.new(seed)
   for _ in 0..5 {
     scenario = parser.parse("run duration=200ms\n{draws.with_own_links(edit rng)}")
@@ -322,7 +324,7 @@ test "so it does with links that only one flow uses, anywhere on its path" (seed
   }
 }
 
-test "so it does when flows come and go on short links" (seed: Int) {
+test "the simulation agrees with a plain one when flows come and go on short links" (seed: Int) {
   var rng = random.new(seed)
   for _ in 0..5 {
     lines = draws.with_visitors(draws.with_own_links(edit rng), [0, 30, 31, 99], edit rng)
@@ -331,7 +333,7 @@ test "so it does when flows come and go on short links" (seed: Int) {
   }
 }
 
-test "so it does when a slow link spreads a flow's packets over more than the longest window" {
+test "the simulation agrees with a plain one when a slow link spreads packets beyond a window" {
   scenario = parser.parse("""
     run duration=60s
     link slow rate=20kbps delay=0s queue=30kB
@@ -343,7 +345,7 @@ test "so it does when a slow link spreads a flow's packets over more than the lo
   expect_agreement(scenario, Sharing { busy_from: each(0, 1000) }, 20 * second)
 }
 
-test "so it does when a lone flow leaves its long links to the link shards" {
+test "the simulation agrees with a plain one when link shards run a lone flow's long links" {
   scenario = parser.parse("""
     run duration=200ms
     link a rate=100Mbps delay=3ms queue=2kB

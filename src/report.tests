@@ -111,8 +111,7 @@ test "defined controllers go by their own names, and their totals follow the bui
   expect output_of("--every 1s -", "{first_flight}\n{input}").contains("\n0.04,bo,a,")
 }
 
-test "a report with defined controllers, of which one is unused and one is never on"
-    with scenarios {
+test "a controller that's unused, or whose flow is never on, has no total" with scenarios {
   input = """
     run duration=12s warmup=2s
     controller unused base=delay

@@ -165,13 +165,20 @@ test "skipping routine acknowledgments changes nothing" (kind: ControllerKind, s
   expect_agreement(Tuning(kind), edit rng)
 }
 
-test "nor does it with any settings" (kind: ControllerKind, seed: Int) {
+test "skipping routine acknowledgments changes nothing with any settings" (
+  kind: ControllerKind,
+  seed: Int,
+) {
   var rng = random.new(seed)
   tuning = random_tuning(kind, edit rng)
   expect_agreement(tuning, edit rng)
 }
 
-test "nor with bursts" (kind: ControllerKind, burst: Burst, seed: Int) {
+test "skipping routine acknowledgments changes nothing with bursts" (
+  kind: ControllerKind,
+  burst: Burst,
+  seed: Int,
+) {
   var rng = random.new(seed)
   tuning = random_tuning(kind, edit rng)
   expect_agreement(tuning, edit rng, burst)

@@ -21,7 +21,7 @@ test "the window moves to keep two to four packets queued" {
   expect vegas.acknowledge(0, 100) == window
 }
 
-test "it moves once each round, by the round's lowest delay" {
+test "the window moves once each round, by the round's lowest delay" {
   var vegas = settled(100)
   expect vegas.acknowledge(0, 100) == 21
   expect vegas.acknowledge(1, 100) == 21
@@ -60,7 +60,7 @@ test "a cut of any size ends the doubling, and is taken once" {
   expect vegas.acknowledge(21, 100, lost: 5) == window
 }
 
-test "fewest and most set the range that it steers to" {
+test "fewest and most set how many packets are kept queued" {
   (base_ms, window) = each((55, 21), (50, 20), (40, 20), (35, 19))
   var vegas = settled(base_ms, Tuning { ..usual, fewest_queued: 10, most_queued: 12 })
   expect vegas.acknowledge(0, 100) == window
