@@ -120,14 +120,14 @@ Windows, `fewest` and `most` are whole numbers, and the others may have two deci
 The report and the timeline show a controller's own name. The totals have a row for each controller with a flow that's on: the built-in three, and then the defined ones in the order of their lines.
 
 ## How it runs
-A packet at a shared link affects nothing until it comes to the next one, or its acknowledgment is back. So the flows run a window of time ahead, each with the links that only it uses. Each shared link then sorts and answers all of that window's packets at once, and busy windows are shared among cores. The result is exactly that of taking one event at a time, on any number of cores. `STET_CORES=1` keeps it to one.
+A packet at a shared link affects nothing until it comes to the next one, or its acknowledgment is back. So the flows run a stretch of time ahead, called an epoch, each with the links that only it uses. Each shared link then sorts and answers all of that epoch's packets at once, and busy epochs are shared among cores. The result is exactly that of taking one event at a time, on any number of cores. `STET_CORES=1` keeps it to one.
 
-The windows are the same for the whole network, and it's fastest when they're long. test/load.sh has the scenarios that it was tuned on. A flow's own links may be as short as you like, anywhere on its path. These networks still have short windows:
+The epochs are the same for the whole network, and it's fastest when they're long. test/load.sh has the scenarios that it was tuned on. A flow's own links may be as short as you like, anywhere on its path. These networks still have short epochs:
 
 - **A flow goes from one shared link to the next with little delay,** and the first has no standing queue. The delays of its own links in between count toward that.
 - **A flow's whole round trip is short,** and its last shared link has no standing queue. If it shares none, that goes for its last link, and it still slows the other flows.
 
-With no delay at all, a window has about one packet, and the speed falls to a few million a second. That lasts while such a flow is on, and until its packets are through. But a link counts as shared for the whole run if two flows that start in the run cross it, even at different times. So one brief flow on another's short link can slow all of the run. Likewise, flows with different packet sizes on a busy link can make a run three times as long, even if one of them is brief.
+With no delay at all, an epoch has about one packet, and the speed falls to a few million a second. That lasts while such a flow is on, and until its packets are through. But a link counts as shared for the whole run if two flows that start in the run cross it, even at different times. So one brief flow on another's short link can slow all of the run. Likewise, flows with different packet sizes on a busy link can make a run three times as long, even if one of them is brief.
 
 A dropped packet takes time too. So a controller that hardly slows down, such as one with `cut=0%` and a huge window, can make even a slow link's run a long one.
 
@@ -165,5 +165,5 @@ Overflow, indexes and the ranges of numbers, where the compiler doesn't rule the
 - The controllers' other rules and settings, step by step, and their known behavior in whole runs, such as the square-root law for loss. A `bandwidth` controller's limit is also compared with a plain version.
 - That a controller with only a base gives that base's figures, and that `burst=1` gives those from before there were bursts.
 - Reading scenarios, the printed figures, a timeline's rows, and that a scenario always gives the same report.
-- That neither a flow's own short links nor flows that aren't on shorten the windows, or double a run's time.
+- That neither a flow's own short links nor flows that aren't on shorten the epochs, or double a run's time.
 - The ends of the ranges, thousands of flows at once, that 100,000 short flows take only seconds, even with a controller each, and that three runs of tens of millions of packets, on several cores, print what the first version did, but for bottlenecks that tie.

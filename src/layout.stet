@@ -9,14 +9,14 @@ import ./units { Time, max_time }
 // With fewer flows than this, one of them may have most of the packets, and leave cores spare.
 const fewest_flows_for_cores = 16
 
-// A link that holds so many of a flow's packets leaves the windows long enough for the cores.
+// A link that holds so many of a flow's packets leaves the epochs long enough for the cores.
 const packets_on_a_long_link = 800
 
 // The most shards of each kind. No choice changes a result.
 pub data Division { flow_shards: Int where it > 0, link_shards: Int where it > 0 }
 
 // Each shard adds to the cost of a step. So there's just one of each kind, unless the links can
-// carry enough packets in the longest window that their delays and full queues allow, for more than
+// carry enough packets in the longest epoch that their delays and full queues allow, for more than
 // half of the time that any flow is on.
 pub fn Division.suiting(scenario: Scenario, enough: Int) -> Division {
   var spans = List.filled(scenario.flows.size, max_time), sending_times = List<Time>()
@@ -159,8 +159,8 @@ pub fn Layout.new(scenario: Scenario, division: Division) -> Layout {
 // Returns the flow that runs each link, if one does.
 //
 // A flow runs a link itself if nothing else uses it. Its packets then need no sorting there, and
-// that link's delay doesn't limit the windows. A flow that shares none leaves its last link to a
-// link shard, which keeps the windows short enough for its acknowledgments.
+// that link's delay doesn't limit the epochs. A flow that shares none leaves its last link to a
+// link shard, which keeps the epochs short enough for its acknowledgments.
 fn find_owners(scenario: Scenario) -> List<Size?> {
   flows = scenario.flows_that_start()
   var users = List.filled(scenario.links.size, 0)

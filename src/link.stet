@@ -164,7 +164,7 @@ pub spec fn terms_of(plan: LinkSpec) -> Terms {
 // No packet that it's offered from now on will start to be sent before this.
 pub fn Link.free_at(self) -> Int { @turns.free_at }
 
-// Replaces each offer with its answer. `keys` gives their order, and `start` is their window's.
+// Replaces each offer with its answer. `keys` gives their order, and `start` is their epoch's.
 pub simd fn Link.answer(edit self, start: Time, keys: [Int], edit batch: [Offer]) {
   require keys.size == batch.size
   spec order = offers.order_of(keys)

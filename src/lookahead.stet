@@ -1,5 +1,5 @@
 // A lookahead is the least time from when a link starts to send a flow's packet until that affects
-// anything. It only limits the windows from when the flow starts until it's over, which is when it
+// anything. It only limits the epochs from when the flow starts until it's over, which is when it
 // has stopped, and none of its packets has more than one link shard's link to come to.
 import ./units { Time, max_time }
 

@@ -1,12 +1,12 @@
-// Packets that come to a link in one window of time, and how they're put in order.
+// Packets that come to a link in one epoch, and how they're put in order.
 part offers_proofs
 
-// A packet's size is in the low bits, under the time from the window's start at which it comes.
+// A packet's size is in the low bits, under the time from the epoch's start at which it comes.
 pub type Offer = Int
 
 const low_part = 1 << 24
 
-// The longest that a window can be, which is about half a second.
+// The longest that an epoch can be, which is about half a second.
 pub const max_span = 1 << 39
 
 pub fn pack(after_start: Int, size: Int) -> Offer { after_start * low_part + size }
@@ -82,7 +82,7 @@ fn Sorter.make_keys(edit self, offers: [Offer], span: Int) {
 
 fn key_of(offer: Offer, position: Int) -> Int { (offer & -low_part) | position }
 
-// Cuts the window into equal parts, and puts the keys in order of their parts. Packets tend to
+// Cuts the epoch into equal parts, and puts the keys in order of their parts. Packets tend to
 // come evenly, so that leaves few of them out of place.
 simd fn spread(offers: [Offer], span: Int, edit counts: [u32], edit keys: [Int]) {
   proved require keys.size == offers.size < low_part

@@ -22,7 +22,7 @@ test "offers are sorted by time, and ties keep their order" (batches: [List<u64>
   }
 }
 
-test "offers are sorted whether they're evenly spread, or crowd into the window's last moments" {
+test "offers are sorted whether they're evenly spread, or crowd into the epoch's last moments" {
   used = each(max_span, max_span / 10, 50)
   var rng = random.new(1), sorter = Sorter()
   times = List.filled_by(3000, _ => max_span - 1 - rng.below(used))

@@ -278,7 +278,7 @@ test "the simulation agrees with a plain one when a probe falls due among routin
 }
 
 // Round trips here start far shorter than the queues make them, which brings probes, and the
-// windows of time are short.
+// epochs are short.
 test "the simulation agrees with a plain one on fast links with hardly any delay" (seed: Int) {
   var rng = random.new(seed)
   for _ in 0..20 {
@@ -333,7 +333,7 @@ test "the simulation agrees with a plain one when flows come and go on short lin
   }
 }
 
-test "the simulation agrees with a plain one when a slow link spreads packets beyond a window" {
+test "the simulation agrees with a plain one when a slow link spreads packets beyond an epoch" {
   scenario = parser.parse("""
     run duration=60s
     link slow rate=20kbps delay=0s queue=30kB

@@ -1,5 +1,5 @@
 // Shards are groups of flows or of links, which work apart and only exchange mail between steps. A
-// flow shard's mail has its offers for a window of time, and a link shard's has the answers.
+// flow shard's mail has its offers for an epoch, and a link shard's has the answers.
 import ./agenda { Agenda, idle }
 import ./flow { Flow }
 import ./link { Link }
@@ -35,7 +35,7 @@ fn Mail.find(self, channel: Size) -> Size {
 // Where a flow's packets come to one link of its path. The flow is counted from its shard's first.
 pub data Leg { flow: Size, hop: Size, channel: Size }
 
-// Offers that one leg made in one window.
+// Offers that one leg made in one epoch.
 data Run { leg: Leg, count: Size }
 
 pub type FlowShard {

@@ -1,4 +1,4 @@
-// Runs the flows and the links by turns, each for a whole window of time.
+// Runs the flows and the links by turns, each for a stretch of time that's called an epoch.
 //
 // A packet at a shared link affects nothing until it comes to the next one, or from the last, until
 // its acknowledgment is back. So flows can run that far ahead of the links, and offer their packets
@@ -6,7 +6,7 @@
 // in this order: the links' and then the flows', each in the scenario's order.
 //
 // When there's enough to do, all the shards work at once, on several cores. The flows then run one
-// window while the links answer the one before, so a window can only be half as long.
+// epoch while the links answer the one before, so an epoch can only be half as long.
 import parallel
 import ./agenda { Agenda, idle }
 import ./layout { Division, Layout }
@@ -16,10 +16,10 @@ import ./scenario { Scenario }
 import ./shards { Channel, FlowShard, LinkShard, Mail }
 import ./units { Time }
 
-// Windows are shortened to keep to about this many offers, so that they stay in the cache.
+// Epochs are shortened to keep to about this many offers, so that they stay in the cache.
 const most_offers = 16_000
 
-// A window with fewer offers than this isn't worth sharing among cores.
+// An epoch with fewer offers than this isn't worth sharing among cores.
 const fewest_for_cores = 400
 
 type Shard = flows(FlowShard) | links(LinkShard)
@@ -89,14 +89,14 @@ pub type Simulation {
   is_over: List<Bool>,  // Whether each flow's lookaheads have ceased to matter.
   endings: Agenda,      // When each may next turn out to be over.
   busy_from: Int,
-  // A window with `busy_from` offers sets this, and it lasts while they have a quarter as many.
+  // An epoch with `busy_from` offers sets this, and it lasts while they have a quarter as many.
   is_busy: Bool = false,
-  window_start: Int = 0,  // The flows' last window ran from this up to `now`.
+  epoch_start: Int = 0,  // The flows' last epoch ran from this up to `now`.
   now: Int = 0,
   longest_span: Int = max_span,
-  offered: Size = 0,                   // How many offers the links have yet to answer.
-  answered: Size = 0,                  // How many answers the flows have yet to take.
-  pub readonly window_count: Int = 0,  // Tests judge its speed by this, which needs no clock.
+  offered: Size = 0,                  // How many offers the links have yet to answer.
+  answered: Size = 0,                 // How many answers the flows have yet to take.
+  pub readonly epoch_count: Int = 0,  // Tests judge its speed by this, which needs no clock.
 }
   claim every worker in @workers {
     (@offered > 0 or not worker.has_new_offers()) and (@answered > 0 or not worker.has_old_offers())
@@ -191,7 +191,7 @@ fn Simulation.advance(edit self, end: Time) {
 
   while @now < end or @offered + @answered > 0 {
     if @endings.earliest() <= @now { @note_endings() }
-    (start, stop) = @next_window(end)
+    (start, stop) = @next_epoch(end)
     if @is_busy or @offered + @answered > 0 {
       @step_together(start, stop, reading: end)
     } else {
@@ -222,9 +222,9 @@ fn Simulation.note_endings(edit self) {
   })
 }
 
-// The window ends before anything that hasn't been answered can have an effect. It's empty if the
+// The epoch ends before anything that hasn't been answered can have an effect. It's empty if the
 // flows have to wait for the links, or the busy steps' last offers are being seen to.
-fn Simulation.next_window(edit self, end: Time) -> (Int, Int) {
+fn Simulation.next_epoch(edit self, end: Time) -> (Int, Int) {
   var start = @now
   if @offered + @answered == 0 {
     start = end
@@ -236,7 +236,7 @@ fn Simulation.next_window(edit self, end: Time) -> (Int, Int) {
     start = max(start, @now)
   }
 
-  unanswered = if @offered > 0 { @window_start } else { start }
+  unanswered = if @offered > 0 { @epoch_start } else { start }
   var horizon = idle
   for edit worker in @workers {
     if edit worker.shard is :links(shard) {
@@ -253,10 +253,10 @@ fn Simulation.next_window(edit self, end: Time) -> (Int, Int) {
   (start, max(start, min(min(horizon, end), start + @longest_span)))
 }
 
-// The flows run a window, while the links answer the one before it.
+// The flows run an epoch, while the links answer the one before it.
 fn Simulation.step_together(edit self, start: Int, end: Int, reading: Time) {
   turn = Turn {
-    last_start: @window_start,
+    last_start: @epoch_start,
     last_end: @now,
     start,
     end,
@@ -281,10 +281,10 @@ fn Simulation.step_together(edit self, start: Int, end: Int, reading: Time) {
   }
 
   (@answered, @offered) = (@offered, count)
-  @end_window(start, end, count)
+  @end_epoch(start, end, count)
 }
 
-// The flows run a window, the links answer it, and the flows take those answers, all on one core.
+// The flows run an epoch, the links answer it, and the flows take those answers, all on one core.
 fn Simulation.step_in_turn(edit self, start: Int, end: Int, reading: Time) {
   proved require @is_at_rest()
 
@@ -297,7 +297,7 @@ fn Simulation.step_in_turn(edit self, start: Int, end: Int, reading: Time) {
   }
 
   @offered = count
-  @end_window(start, end, count)
+  @end_epoch(start, end, count)
   if count == 0 { return }
   for edit worker in @workers {
     if edit worker.shard is :links(shard) {
@@ -315,10 +315,10 @@ fn Simulation.step_in_turn(edit self, start: Int, end: Int, reading: Time) {
   @offered = 0
 }
 
-// Lets the number of offers in a window decide how the next is run.
-fn Simulation.end_window(edit self, start: Int, end: Int, count: Int) {
-  (@window_start, @now) = (start, end)
-  @window_count += 1
+// Lets the number of offers in an epoch decide how the next is run.
+fn Simulation.end_epoch(edit self, start: Int, end: Int, count: Int) {
+  (@epoch_start, @now) = (start, end)
+  @epoch_count += 1
   if end > start {
     @is_busy = count >= if @is_busy { @busy_from / 4 } else { @busy_from }
   }

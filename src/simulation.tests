@@ -48,31 +48,31 @@ fn simulation_of(lines: Str, edit rng: Rng) -> Simulation {
 }
 
 // The times are in milliseconds.
-fn expect_long_windows(edit simulation: Simulation, start: Int, end: Int) {
+fn expect_long_epochs(edit simulation: Simulation, start: Int, end: Int) {
   _ = simulation.run_until(start * millisecond)
-  before = simulation.window_count
+  before = simulation.epoch_count
   _ = simulation.run_until(end * millisecond)
 
-  // Busy windows are half as long as others, and a few more finish their work at the end.
-  expect simulation.window_count - before <= 2 * (end - start) / least_wait + 3
+  // Busy epochs are half as long as others, and a few more finish their work at the end.
+  expect simulation.epoch_count - before <= 2 * (end - start) / least_wait + 3
 }
 
-test "a window lasts as long as a packet takes from one shared link to the next" (seed: Int) {
+test "an epoch lasts as long as a packet takes from one shared link to the next" (seed: Int) {
   var rng = random.new(seed)
   for _ in 0..10 {
     var simulation = simulation_of(draws.with_own_links(edit rng), edit rng)
-    expect_long_windows(edit simulation, 0, 1000)
+    expect_long_epochs(edit simulation, 0, 1000)
   }
 }
 
-test "flows don't shorten the windows before they start, or once their packets are gone" (
+test "flows don't shorten the epochs before they start, or once their packets are gone" (
   seed: Int,
 ) {
   var rng = random.new(seed)
   for _ in 0..10 {
     lines = draws.with_visitors(draws.with_own_links(edit rng), [0, 500], edit rng)
     var simulation = simulation_of(lines, edit rng)
-    expect_long_windows(edit simulation, 100, 500)
-    expect_long_windows(edit simulation, 600, 1000)
+    expect_long_epochs(edit simulation, 100, 500)
+    expect_long_epochs(edit simulation, 600, 1000)
   }
 }

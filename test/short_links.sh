@@ -1,6 +1,6 @@
 #!/bin/sh
 # Runs the built program, $PROGRAM, on pairs of scenarios that should take about as long as each
-# other. One of each pair has a short link, which mustn't make the windows of time short.
+# other. One of each pair has a short link, which mustn't make the epochs short.
 set -eu
 
 failures=0
