@@ -1,6 +1,6 @@
 import random
 import ./draws { pick, random_tuning }
-import ./feedback { Delivery }
+import ./feedback { DeliveryRate }
 
 const usual = Tuning(:bandwidth)
 
@@ -12,7 +12,7 @@ fn Trial.round(edit self, packets: Size, rtt_ms: Int = 48, in_flight: Size = 100
   rtt = rtt_ms * millisecond
   @now += rtt + 1
   sent_count = @number + 1 + in_flight
-  delivery = Delivery { packets, span: rtt }
+  delivery = DeliveryRate { packets, span: rtt }
   @bbr.on_ack(Feedback { now: @now, number: @number, rtt, lost: 0, sent_count, delivery })
   @number = sent_count
   @bbr.pacing_gap / units.microsecond
@@ -21,7 +21,7 @@ fn Trial.round(edit self, packets: Size, rtt_ms: Int = 48, in_flight: Size = 100
 // Acknowledges the next packet but `lost`, with 48 more in flight, and returns the window.
 fn Trial.acknowledge(edit self, lost: Size = 0) -> Int {
   (number, rtt) = (@number + lost, 48 * millisecond)
-  delivery = Delivery { packets: 48, span: rtt }
+  delivery = DeliveryRate { packets: 48, span: rtt }
   @bbr.on_ack(Feedback { now: @now, number, rtt, lost, sent_count: number + 49, delivery })
   @number = number + 1
   @bbr.window()
@@ -191,7 +191,7 @@ test "the window is the smaller of the limit and the one that it would have with
     sent_count = max(sent_count, next + rng.below(free.window()))
     now += rng.below(30 * millisecond)
     rtt = (40 + rng.below(5)) * millisecond
-    delivery = Delivery { packets: 1 + rng.below(30), span: rtt }
+    delivery = DeliveryRate { packets: 1 + rng.below(30), span: rtt }
     ack = Feedback { now, number, rtt, lost, sent_count, delivery }
 
     if tuning.cut is some(cut) and lost > 0 and number > flight_end {

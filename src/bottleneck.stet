@@ -51,60 +51,68 @@ fn first_that_tie(capacities: [Capacity], groups: [Group], shares: [Share]) -> L
       }
   }
 
-  uses = add_up(capacities, groups, shares)
-  List.filled_by(groups.size, own => first_on(groups[own].path, shares[own], uses))
+  occupancies = add_up(capacities, groups, shares)
+  List.filled_by(groups.size, own => first_on(groups[own].path, shares[own], occupancies))
 }
 
 // What's left of a link, and the largest share on it.
-type Use { spare: Int, largest: Capacity = 0 }
+type Occupancy { spare: Int, largest: Capacity = 0 }
 
-fn Use.holds_to(self, rate: Capacity) -> Bool { @spare < margin and @largest - rate < margin }
+fn Occupancy.holds_to(self, rate: Capacity) -> Bool { @spare < margin and @largest - rate < margin }
 
-fn first_on(path: [Size], share: Share, uses: [Use]) -> Size {
-  claim result == share.bottleneck or (path.has(result) and uses[result].holds_to(share.rate))
-  claim every link in path { link >= result or not uses[link].holds_to(share.rate) }
+fn first_on(path: [Size], share: Share, occupancies: [Occupancy]) -> Size {
+  claim result == share.bottleneck
+    or (path.has(result) and occupancies[result].holds_to(share.rate))
+  claim every link in path { link >= result or not occupancies[link].holds_to(share.rate) }
 
   var first = share.bottleneck
   for link in path {
-    if link < first and uses[link].holds_to(share.rate) { first = link }
+    if link < first and occupancies[link].holds_to(share.rate) { first = link }
   }
 
   first
 }
 
-fn add_up(capacities: [Capacity], groups: [Group], shares: [Share]) -> List<Use> {
+fn add_up(capacities: [Capacity], groups: [Group], shares: [Share]) -> List<Occupancy> {
   proved require has_valid_paths(groups, capacities.size) and shares.size == groups.size
-  claim result.size == capacities.size
-    and every link, use in result { use.sums_up(link, capacities[link], groups, shares) }
-
-  var uses = capacities.map(capacity => Use { spare: capacity })
-  for index, group in groups {
-    invariant uses.size == capacities.size and every link, use in uses {
-      use.sums_up(link, capacities[link], groups[..index], shares[..index])
-    }
-
-    add_group(group, shares[index].rate, edit uses)
+  claim result.size == capacities.size and every link, occupancy in result {
+    occupancy.sums_up(link, capacities[link], groups, shares)
   }
 
-  uses
+  var occupancies = capacities.map(capacity => Occupancy { spare: capacity })
+  for index, group in groups {
+    invariant occupancies.size == capacities.size and every link, occupancy in occupancies {
+      occupancy.sums_up(link, capacities[link], groups[..index], shares[..index])
+    }
+
+    add_group(group, shares[index].rate, edit occupancies)
+  }
+
+  occupancies
 }
 
-inline fn add_group(group: Group, rate: Capacity, edit uses: [Use]) {
-  proved require is_valid_path(group.path, uses.size)
-  claim every link, use in uses {
-    before = (old uses)[link]
-    use.spare == before.spare - group.path.count(step => step == link) * (group.flows * rate)
-      and use.largest
+inline fn add_group(group: Group, rate: Capacity, edit occupancies: [Occupancy]) {
+  proved require is_valid_path(group.path, occupancies.size)
+  claim every link, occupancy in occupancies {
+    before = (old occupancies)[link]
+    occupancy.spare == before.spare - group.path.count(step => step == link) * (group.flows * rate)
+      and occupancy.largest
         == if group.path.has(link) { max(before.largest, rate) } else { before.largest }
   }
 
   for link in group.path {
-    uses[link].spare -= group.flows * rate
-    uses[link].largest = max(uses[link].largest, rate)
+    occupancies[link].spare -= group.flows * rate
+    occupancies[link].largest = max(occupancies[link].largest, rate)
   }
 }
 
-spec fn Use.sums_up(self, link: Int, capacity: Int, groups: [Group], shares: [Share]) -> Bool {
+spec fn Occupancy.sums_up(
+  self,
+  link: Int,
+  capacity: Int,
+  groups: [Group],
+  shares: [Share],
+) -> Bool {
   shares.size == groups.size
     and @spare == capacity - fair.load(link, groups, shares)
     and (every other, group in groups {

@@ -1,6 +1,6 @@
 import random
 import server/scenarios
-import ./average_share { Demand }
+import ./demand { Demand }
 import ./draws { pick, random_path }
 import ./exact_shares { exact_bottlenecks }
 import ./sketch { FlowSketch, scenario_of }

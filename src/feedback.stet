@@ -7,7 +7,7 @@ pub const min_window = 2
 pub type Window = Int where it >= min_window
 
 // A measured delivery rate: so many packets were acknowledged in about the last round trip.
-pub data Delivery { packets: Size, span: Time } where packets > 0 and span > 0
+pub data DeliveryRate { packets: Size, span: Time } where packets > 0 and span > 0
 
 // What a sender learns from one acknowledgment. Packets are numbered from 0 as they're sent.
 pub data Feedback {
@@ -16,7 +16,7 @@ pub data Feedback {
   rtt: Time,         // How long ago it was sent.
   lost: Size,        // How many packets just before it are now known to be lost.
   sent_count: Size,  // How many packets have been sent so far.
-  delivery: Delivery,
+  delivery: DeliveryRate,
 } where lost <= number < sent_count and rtt > 0
 
 // Whether this reports the loss of a packet whose number is `first` or higher.
@@ -60,4 +60,4 @@ pub spec fn Skipped.adds(self, before: Skipped, routine: Routine, ack: Feedback)
 }
 
 // The time between packets at this rate, rounded up.
-pub fn Delivery.gap(self) -> Time { (@span + @packets - 1) / @packets }
+pub fn DeliveryRate.gap(self) -> Time { (@span + @packets - 1) / @packets }

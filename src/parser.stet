@@ -43,11 +43,11 @@ pub fn parse(text: Str) -> Scenario fails Invalid {
   }
 }
 
-type Run { duration: Time, warmup: Time, seed: Int }
+type RunLine { duration: Time, warmup: Time, seed: Int }
 
 // The lines that have been read so far.
 type Draft {
-  run: Run? = none,
+  run: RunLine? = none,
   controllers: List<ControllerSpec> = scenario.built_in_controllers(),
   links: List<LinkSpec> = [],
   flows: List<FlowSpec> = [],
@@ -79,7 +79,7 @@ fn Draft.add_run(edit self, words: [Str]) {
     fail Mistake { message: "duration must be longer than warmup" }
   }
 
-  @run = Run { duration, warmup, seed: fields.seed("seed", fallback: default_seed) }
+  @run = RunLine { duration, warmup, seed: fields.seed("seed", fallback: default_seed) }
 }
 
 fn Draft.add_controller(edit self, name: Str, words: [Str]) {

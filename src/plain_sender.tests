@@ -1,7 +1,7 @@
 // A plain sender, which tells its controller of every acknowledgment, and gives one packet at a
 // time.
 import ./controller { Controller }
-import ./feedback { Delivery, Feedback, Window }
+import ./feedback { DeliveryRate, Feedback, Window }
 import ./tuning { Tuning }
 import ./units { Burst, Time }
 
@@ -79,7 +79,7 @@ pub fn PlainSender.on_ack(edit self, now: Time, number: Size, held_for: Time = 0
   @quiet_since = now
 
   @progress = Progress { acknowledged: @progress.acknowledged + 1, at: now - held_for }
-  delivery = Delivery {
+  delivery = DeliveryRate {
     packets: @progress.acknowledged - sent.progress.acknowledged,
     span: @progress.at - sent.progress.at,
   }

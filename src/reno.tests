@@ -1,4 +1,4 @@
-import ./feedback { Delivery }
+import ./feedback { DeliveryRate }
 import ./tuning { Growth }
 
 const usual = Tuning(:loss)
@@ -10,7 +10,7 @@ fn Reno.acknowledge(edit self, number: Size, sent_count: Size, lost: Size = 0) -
     rtt: 1,
     lost,
     sent_count,
-    delivery: Delivery { packets: 1, span: 1 },
+    delivery: DeliveryRate { packets: 1, span: 1 },
   })
 
   @window

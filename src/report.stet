@@ -1,7 +1,7 @@
 // Runs a scenario, and words what was measured after its warmup.
 import parallel
 import unicode
-import ./average_share { AverageShare, Demand }
+import ./demand as average_share { AverageShare, Demand }
 import ./figures
 import ./meters { FlowMeter, Ledger, LinkMeter, Meters }
 import ./scenario { LinkSpec, Scenario }
@@ -15,7 +15,7 @@ pub fn summary(scenario: Scenario) -> Text {
   span = scenario.duration - scenario.warmup
   demand = Demand(scenario, scenario.all_flows())
   (shares, bottlenecks) = parallel.both_complete(
-    () => demand.between(scenario.warmup, scenario.duration),
+    () => demand.average_shares(scenario.warmup, scenario.duration),
     () => demand.bottlenecks(scenario.warmup, scenario.duration),
   )
 

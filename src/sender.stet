@@ -4,7 +4,7 @@
 // packets, so an acknowledgment shows that every earlier packet that has had none is lost. If a
 // whole window is lost, none comes, so the sender prompts one with a probe that repeats old data.
 import ./controller { Controller, skipping_is_as_good_as_telling }
-import ./feedback { Delivery, Feedback, Routine, Skipped, Window }
+import ./feedback { DeliveryRate, Feedback, Routine, Skipped, Window }
 import ./ring { Ring }
 import ./tuning { Tuning }
 import ./units { Burst, Time, max_time }
@@ -224,7 +224,7 @@ spec fn feedback_for(
   span = progress.at - sent.progress.at
   if not (0 <= oldest <= number < sent_count <= 1 << 56 and 0 < packets <= 1 << 56) { return none }
   if rtt <= 0 or span <= 0 { return none }
-  delivery = Delivery { packets, span }
+  delivery = DeliveryRate { packets, span }
   Feedback { now, number, rtt, lost: number - oldest, sent_count, delivery }
 }
 
@@ -264,7 +264,7 @@ pub fn Sender.on_ack(edit self, now: Time, number: Size, held_for: Time = 0) {
   @total_rtt += waited - held_for
 
   @progress = Progress { acknowledged: @progress.acknowledged + 1, at: now - held_for }
-  delivery = Delivery {
+  delivery = DeliveryRate {
     packets: @progress.acknowledged - sent.progress.acknowledged,
     span: @progress.at - sent.progress.at,
   }
@@ -418,7 +418,7 @@ inline fn Sender.run_routine(edit self, acks: [Ack], burst: Burst) -> Size {
     packets = progress.acknowledged - sent.progress.acknowledged
     span = progress.at - sent.progress.at
     if is_faster(packets, span, lowest_gap) {
-      gap = Delivery { packets, span }.gap()
+      gap = DeliveryRate { packets, span }.gap()
       if gap < routine.least_gap { break }
       lowest_gap = gap
     }

@@ -35,8 +35,8 @@ fn Mail.find(self, channel: Size) -> Size {
 // Where a flow's packets come to one link of its path. The flow is counted from its shard's first.
 pub data Leg { flow: Size, hop: Size, channel: Size }
 
-// Offers that one leg made in one epoch.
-data Run { leg: Leg, count: Size }
+// A record of the offers that one leg made in one epoch, which is kept until they're answered.
+data Receipt { leg: Leg, count: Size }
 
 pub type FlowShard {
   first_flow: Size,  // Its position in the scenario.
@@ -49,29 +49,34 @@ pub type FlowShard {
   // Scratch space.
   spare: List<Offer> = [],
   acks: List<Ack> = List.filled(acks_at_once, Ack { number: 0, at: 0, unhindered_at: 0 }),
-  runs: List<Run> = [],  // Those of the last step, which the links are answering in this one.
-  answered_runs: List<Run> = [],  // Those of the step before.
+  // Those of the last step, which the links are answering in this one.
+  receipts: List<Receipt> = [],
+  old_receipts: List<Receipt> = [],  // Those of the step before.
 }
-  // Every offer that a flow has had no answer for is in one of the runs.
-  claim are_owed(@flows, @runs, @answered_runs)
+  // Every offer that a flow has had no answer for is on one of the receipts.
+  claim are_owed(@flows, @receipts, @old_receipts)
 
-spec fn are_owed(flows: [Flow], runs: [Run], other_runs: [Run]) -> Bool {
+spec fn are_owed(flows: [Flow], receipts: [Receipt], other_receipts: [Receipt]) -> Bool {
   every number, flow in flows {
     every hop in 0..flow.hop_count() {
-      flow.unanswered(hop) == offered(runs, number, hop) + offered(other_runs, number, hop)
+      flow.unanswered(hop) == offered(receipts, number, hop) + offered(other_receipts, number, hop)
     }
   }
 }
 
-spec fn offered(runs: [Run], flow: Int, hop: Int) -> Int {
+spec fn offered(receipts: [Receipt], flow: Int, hop: Int) -> Int {
   claim result >= 0
 
-  runs.sum(run => if run.leg.flow == flow and run.leg.hop == hop { run.count } else { 0 })
+  receipts.sum(receipt => if receipt.leg.flow == flow and receipt.leg.hop == hop {
+    receipt.count
+  } else {
+    0
+  })
 }
 
 // Whether it made offers in the last step, and in the one before, whose answers it has yet to take.
-pub fn FlowShard.has_new_offers(self) -> Bool { not @runs.is_empty() }
-pub spec fn FlowShard.has_old_offers(self) -> Bool { @answered_runs.size > 0 }
+pub fn FlowShard.has_new_offers(self) -> Bool { not @receipts.is_empty() }
+pub spec fn FlowShard.has_old_offers(self) -> Bool { @old_receipts.size > 0 }
 
 pub spec fn FlowShard.is_at_rest(self) -> Bool { not @has_new_offers() and not @has_old_offers() }
 
@@ -123,7 +128,7 @@ pub fn FlowShard.step(
   claim if @has_new_offers() { mail.size() > 0 }
 
   @take_answers(reading, channels, answers)
-  swap(edit @runs, edit @answered_runs)
+  swap(edit @receipts, edit @old_receipts)
   @make_offers(start, end, reading, edit mail)
 }
 
@@ -137,7 +142,7 @@ pub fn FlowShard.take_prompt_answers(
   proved require not @has_old_offers()
   claim @is_at_rest()
 
-  swap(edit @runs, edit @answered_runs)
+  swap(edit @receipts, edit @old_receipts)
   @take_answers(reading, channels, answers)
 }
 
@@ -148,8 +153,8 @@ pub fn FlowShard.make_offers(edit self, start: Int, end: Int, reading: Time, edi
   mail.clear()
   if @paused.earliest() < end { @resume(end, reading) }
   @agenda.run_due(end, position => {
-    // Each leg's offers are noted as a run before the next leg makes any.
-    invariant are_owed(@flows, @runs, @answered_runs)
+    // Each leg's offers are noted on a receipt before the next leg makes any.
+    invariant are_owed(@flows, @receipts, @old_receipts)
 
     leg = @legs[position]
     edit flow = @flows[leg.flow]
@@ -157,7 +162,7 @@ pub fn FlowShard.make_offers(edit self, start: Int, end: Int, reading: Time, edi
     flow.offer(leg.hop, start, end, reading, edit @acks, edit mail.values)
     @paused.bring_forward(leg.flow, flow.paused_at)
     if mail.values.size > first {
-      @runs.push(Run { leg, count: mail.values.size - first })
+      @receipts.push(Receipt { leg, count: mail.values.size - first })
       if edit mail.parcels.last() is some(last) and last.channel == leg.channel {
         last.end = mail.values.size
       } else {
@@ -170,7 +175,7 @@ pub fn FlowShard.make_offers(edit self, start: Int, end: Int, reading: Time, edi
 }
 
 fn FlowShard.resume(edit self, end: Int, reading: Time) {
-  claim @runs == old @runs and @answered_runs == old @answered_runs
+  claim @receipts == old @receipts and @old_receipts == old @old_receipts
 
   @paused.run_due(end, number => {
     edit flow = @flows[number]
@@ -185,13 +190,13 @@ fn FlowShard.resume(edit self, end: Int, reading: Time) {
 }
 
 fn FlowShard.take_answers(edit self, reading: Time, channels: [Channel], answers: [Mail]) {
-  claim not @has_old_offers() and @runs == old @runs
+  claim not @has_old_offers() and @receipts == old @receipts
 
   var channel = -1, rest: [Int] = []
-  for index, run in @answered_runs {
-    invariant are_owed(@flows, @runs, @answered_runs[index..])
+  for index, receipt in @old_receipts {
+    invariant are_owed(@flows, @receipts, @old_receipts[index..])
 
-    leg = run.leg
+    leg = receipt.leg
     if leg.channel != channel {
       channel = leg.channel
       mail = answers[channels[channel].link_shard]
@@ -200,13 +205,13 @@ fn FlowShard.take_answers(edit self, reading: Time, channels: [Channel], answers
     }
 
     edit flow = @flows[leg.flow]
-    next_hop = flow.take_answers(leg.hop, rest[..run.count], reading, edit @spare)
+    next_hop = flow.take_answers(leg.hop, rest[..receipt.count], reading, edit @spare)
     @paused.bring_forward(leg.flow, flow.paused_at)
-    rest = rest[run.count..]
+    rest = rest[receipt.count..]
     @agenda.bring_forward(@hop_legs[@first_hops[leg.flow] + next_hop], flow.next_event(next_hop))
   }
 
-  @answered_runs.clear()
+  @old_receipts.clear()
 }
 
 // Adds its flows' meters to the end of the list, and what they know of the links to those meters.
@@ -253,7 +258,7 @@ pub data Visit { station: Size, start: Time, lookahead: Lookahead }
 fn Visit.first_effect(self) -> Int { @start + @lookahead.time }
 
 // A parcel in one flow shard's mail.
-data Delivery { shard: Size, parcel: Parcel }
+data Incoming { shard: Size, parcel: Parcel }
 
 pub type LinkShard {
   stations: List<Station>,
@@ -263,7 +268,7 @@ pub type LinkShard {
   lookaheads: Lookaheads = Lookaheads(),  // Of all its stations.
   clear_until: Int = 0,  // Nothing that it has yet to answer affects anything before this.
   unreviewed: Int = 0,  // How many offers it has answered since that was worked out.
-  inbox: List<Delivery> = [],
+  inbox: List<Incoming> = [],
   sorter: Sorter = Sorter(),
 }
 
@@ -318,18 +323,18 @@ pub fn LinkShard.step(
     if from.parcels.is_empty() { continue }
     for parcel in from.parcels[from.find(@first_channel)..] {
       if parcel.channel >= @end_channel { break }
-      @inbox.push(Delivery { shard, parcel })
+      @inbox.push(Incoming { shard, parcel })
     }
   }
 
   if @inbox.is_empty() { return }
-  if @inbox.size > 1 { @inbox.sort_by(delivery => delivery.parcel.channel) }
+  if @inbox.size > 1 { @inbox.sort_by(incoming => incoming.parcel.channel) }
 
   var batch_start = 0
-  for index, delivery in @inbox {
-    parcel = delivery.parcel
+  for index, incoming in @inbox {
+    parcel = incoming.parcel
     first = mail.values.size
-    mail.values.extend(offers_made[delivery.shard].values[parcel.start..parcel.end])
+    mail.values.extend(offers_made[incoming.shard].values[parcel.start..parcel.end])
     mail.parcels.push(Parcel { channel: parcel.channel, start: first, end: mail.values.size })
 
     station = channels[parcel.channel].station
@@ -347,7 +352,7 @@ pub fn LinkShard.step(
     batch_start = mail.values.size
   }
 
-  // Queues let flows run further ahead. Looking at all of them is only worth it now and then.
+  // Queues let flows receipt further ahead. Looking at all of them is only worth it now and then.
   @unreviewed += mail.values.size
   if @unreviewed >= @stations.size {
     (@clear_until, @unreviewed) = (idle, 0)

@@ -1,6 +1,6 @@
 // Runs a scenario, and writes how each flow fares over time, as CSV for plotting.
 import parallel
-import ./average_share { Demand }
+import ./demand as average_share { Demand }
 import ./figures
 import ./meters { FlowMeter }
 import ./roster { Roster }
@@ -66,7 +66,7 @@ fn rows(scenario: Scenario, interval: Interval) -> Text {
 
   var text = ""
   seconds = figures.seconds(interval.end)
-  shares = Demand(scenario, interval.flows).between(interval.start, interval.end)
+  shares = Demand(scenario, interval.flows).average_shares(interval.start, interval.end)
   for position, share in shares {
     fair_rate = share.rate() else panic("the roster lists only flows that are on")
     flow = scenario.flows[interval.flows[position]]

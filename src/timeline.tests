@@ -69,7 +69,7 @@ fn plain_timeline(scenario: Scenario, interval: Time) -> Text {
   for start in scenario.warmup..scenario.duration by interval {
     end = min(start + interval, scenario.duration)
     meters = simulation.run_until(end).flows
-    for index, share in demand.between(start, end) {
+    for index, share in demand.average_shares(start, end) {
       fair_rate = share.rate() else continue
       (flow, meter) = (scenario.flows[index], meters[index])
       rate = units.rate_of(meter.delivered * flow.packet, share.time_on)

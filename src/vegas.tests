@@ -1,11 +1,11 @@
-import ./feedback { Delivery }
+import ./feedback { DeliveryRate }
 import ./units { millisecond }
 
 const usual = Tuning(:delay)
 
 fn Vegas.acknowledge(edit self, number: Size, rtt_ms: Int, lost: Size = 0) -> Int {
   rtt = rtt_ms * millisecond
-  delivery = Delivery { packets: 1, span: rtt }
+  delivery = DeliveryRate { packets: 1, span: rtt }
   @on_ack(Feedback { now: rtt, number, rtt, lost, sent_count: number + 20, delivery })
   @window
 }

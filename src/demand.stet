@@ -1,7 +1,7 @@
-// Fair shares change as flows start and stop. This averages them over a stretch of a run.
+// Fair shares and bottlenecks change as flows start and stop. This follows them over a stretch of a
+// run, to give each flow's average share and the bottlenecks that it had.
 //
-// Flows that have the same path have the same share. So each path keeps one running total, and a
-// flow's is what that gained while the flow was on.
+// Flows that have the same path have the same share and bottleneck, so both are found by path.
 import parallel
 import ./scenario { LinkSpec, Route, Scenario, is_valid_path }
 import ./subnet { Subnet }
@@ -52,10 +52,10 @@ fn Stay.time_between(self, start: Time, end: Time) -> Time {
 data Change { at: Time, flow: Size }
 
 // A time in which no flow starts or stops, which may be empty, and the flow that then does.
-data Phase { start: Time, end: Time, subnet: read Subnet, flows_on: [Size], ended_by: Size? }
+data Period { start: Time, end: Time, subnet: read Subnet, flows_on: [Size], ended_by: Size? }
 
-// Cuts a stretch into phases. Each one's subnet has every path that's on.
-inline fn Demand.each_phase(self, start: Time, end: Time, visit: fn(Phase)) {
+// Cuts a stretch into periods. Each one's subnet has every path that's on.
+inline fn Demand.each_period(self, start: Time, end: Time, visit: fn(Period)) {
   var flows_on: List<Size> = List.filled(@paths.size, 0), paths_on = List<Size>()
   var changes = List<Change>()
   for flow, stay in @stays {
@@ -78,14 +78,14 @@ inline fn Demand.each_phase(self, start: Time, end: Time, visit: fn(Phase)) {
     rest = rest[batch.size..]
     subnet = Subnet(@links, @paths, paths_on + batch.map(change => @stays[change.flow].path))
     for change in batch {
-      visit(Phase { start: now, end: change.at, subnet, flows_on, ended_by: change.flow })
+      visit(Period { start: now, end: change.at, subnet, flows_on, ended_by: change.flow })
       now = change.at
       stay = @stays[change.flow]
       flows_on[stay.path] += if now == stay.start { 1 } else { -1 }
     }
 
     if rest.is_empty() {
-      visit(Phase { start: now, end, subnet, flows_on, ended_by: none })
+      visit(Period { start: now, end, subnet, flows_on, ended_by: none })
       now = end
     }
 
@@ -93,19 +93,21 @@ inline fn Demand.each_phase(self, start: Time, end: Time, visit: fn(Phase)) {
   }
 }
 
-pub fn Demand.between(self, start: Time, end: Time) -> List<AverageShare> {
+// Returns each flow's share in a stretch. Each path keeps one running total, and a flow's is what
+// that gained while the flow was on.
+pub fn Demand.average_shares(self, start: Time, end: Time) -> List<AverageShare> {
   var flows = @stays.map(stay => AverageShare { time_on: stay.time_between(start, end) })
   var totals = List.filled(@paths.size, i128(0))
-  @each_phase(start, end, phase => {
-    if phase.start < phase.end {
-      phase.subnet.share_out(phase.flows_on, (path, rate) => {
-        totals[path] += i128(rate) * (phase.end - phase.start)
+  @each_period(start, end, period => {
+    if period.start < period.end {
+      period.subnet.share_out(period.flows_on, (path, rate) => {
+        totals[path] += i128(rate) * (period.end - period.start)
       })
     }
 
-    if phase.ended_by is some(flow) {
+    if period.ended_by is some(flow) {
       stay = @stays[flow]
-      flows[flow].total += if phase.end == stay.start {
+      flows[flow].total += if period.end == stay.start {
         -totals[stay.path]
       } else {
         totals[stay.path]
@@ -121,16 +123,18 @@ pub fn Demand.between(self, start: Time, end: Time) -> List<AverageShare> {
 }
 
 // A link that became a path's bottleneck at some time.
-data Limit { since: Time, link: Size }
+data BottleneckChange { since: Time, link: Size }
 
 // Each path's bottlenecks in a stretch, in order of time.
-fn Demand.limits(self, start: Time, end: Time) -> List<List<Limit>> {
-  var histories = List.filled(@paths.size, List<Limit>())
-  @each_phase(start, end, phase => {
-    if phase.start == phase.end { return }
-    phase.subnet.find_bottlenecks(phase.flows_on, (path, link) => {
-      edit limits = histories[path]
-      if limits.last()?.link != link { limits.push(Limit { since: phase.start, link }) }
+fn Demand.bottleneck_histories(self, start: Time, end: Time) -> List<List<BottleneckChange>> {
+  var histories = List.filled(@paths.size, List<BottleneckChange>())
+  @each_period(start, end, period => {
+    if period.start == period.end { return }
+    period.subnet.find_bottlenecks(period.flows_on, (path, link) => {
+      edit history = histories[path]
+      if history.last()?.link != link {
+        history.push(BottleneckChange { since: period.start, link })
+      }
     })
   })
 
@@ -140,17 +144,18 @@ fn Demand.limits(self, start: Time, end: Time) -> List<List<Limit>> {
 // The links that set each flow's shares in a stretch, in order of time.
 pub fn Demand.bottlenecks(self, start: Time, end: Time) -> List<List<Size>> {
   cuts = List.filled_by(parts_at_once + 1, part => start + (end - start) * part / parts_at_once)
-  parts = parallel.filled_by(parts_at_once, part => @limits(cuts[part], cuts[part + 1]))
+  parts =
+    parallel.filled_by(parts_at_once, part => @bottleneck_histories(cuts[part], cuts[part + 1]))
   histories = List.filled_by(@paths.size, path => parts.flat_map(part => part[path]))
   @stays.map(stay => {
     var links = List<Size>()
     if stay.time_between(start, end) == 0 { return links }
 
-    limits = histories[stay.path]
-    first = max(limits.partition_point(limit => limit.since <= stay.start) - 1, 0)
-    for limit in limits[first..] {
-      if limit.since >= stay.stop { break }
-      links.push_unique(limit.link)
+    history = histories[stay.path]
+    first = max(history.partition_point(change => change.since <= stay.start) - 1, 0)
+    for change in history[first..] {
+      if change.since >= stay.stop { break }
+      links.push_unique(change.link)
     }
 
     links

@@ -21,7 +21,7 @@ fn Outcome.rate(self) -> Int? { AverageShare { time_on: @time_on, total: @total 
 
 fn outcomes(scenario: Scenario, start: Time, end: Time) -> List<Outcome> {
   demand = Demand(scenario, scenario.all_flows())
-  (shares, bottlenecks) = (demand.between(start, end), demand.bottlenecks(start, end))
+  (shares, bottlenecks) = (demand.average_shares(start, end), demand.bottlenecks(start, end))
   List.filled_by(scenario.flows.size, flow => Outcome {
     time_on: shares[flow].time_on,
     total: shares[flow].total,
