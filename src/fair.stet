@@ -66,7 +66,7 @@ pub fn max_min(capacities: [Capacity], groups: [Group]) -> List<Share> {
 
   var rooms = capacities.map(capacity => Room { spare: capacity })
   users = list_users(groups, edit rooms)
-  var offers = first_offers(rooms)
+  var bids = first_bids(rooms)
   var shares: List<Share?> = List.filled(groups.size, none), unshared = groups.size
   proof nothing_is_used_at_first(groups, shares)
   spec var level = 0
@@ -74,31 +74,31 @@ pub fn max_min(capacities: [Capacity], groups: [Group]) -> List<Share> {
     invariant are_accounted(rooms, capacities, groups, shares)
     invariant are_chained(rooms, users, groups)
     invariant unshared == shares.count(share => share is none)
-    invariant is_heap(offers.items(), is_lower) and are_affordable(offers.items(), rooms, level)
-    invariant has_every_link(offers.items(), rooms, none)
+    invariant is_heap(bids.items(), is_lower) and are_affordable(bids.items(), rooms, level)
+    invariant has_every_link(bids.items(), rooms, none)
     invariant are_bottlenecked(shares, groups, rooms, level)
 
     proof some_link_waits(rooms, capacities, groups, shares)
-    offer = offers.pop(is_lower) else panic("a link with waiting flows has an offer")
-    room = rooms[offer.bottleneck]
-    prove has_every_link(offers.items(), rooms, offer.bottleneck)
-    prove are_affordable(offers.items(), rooms, offer.rate)
-    prove level <= offer.rate and offer.rate * room.waiting <= room.spare
-    spec level = offer.rate
+    bid = bids.pop(is_lower) else panic("a link with waiting flows has a bid")
+    room = rooms[bid.bottleneck]
+    prove has_every_link(bids.items(), rooms, bid.bottleneck)
+    prove are_affordable(bids.items(), rooms, bid.rate)
+    prove level <= bid.rate and bid.rate * room.waiting <= room.spare
+    spec level = bid.rate
     if room.waiting == 0 { continue }
 
-    // A link's split only ever rises, so an outdated offer can wait until now to be renewed.
-    if room.even_split() > offer.rate {
-      offers.push(Share { ..offer, rate: room.even_split() }, is_lower)
+    // A link's split only ever rises, so an outdated bid can wait until now to be renewed.
+    if room.even_split() > bid.rate {
+      bids.push(Share { ..bid, rate: room.even_split() }, is_lower)
       continue
     }
 
     spec (rooms_before, shares_before) = (rooms, shares)
-    proof lowest_is_affordable_everywhere(offers.items(), rooms, offer)
-    proof waiting_is_within_the_flows(offer.bottleneck, groups, shares, groups.size)
-    unshared -= fill_link(offer, capacities, groups, users, edit rooms, edit shares)
-    proof offers_stay_affordable(offers.items(), rooms_before, rooms, offer.rate)
-    proof new_shares_are_bottlenecked(offer, groups, shares_before, shares, rooms_before, rooms)
+    proof lowest_is_affordable_everywhere(bids.items(), rooms, bid)
+    proof waiting_is_within_the_flows(bid.bottleneck, groups, shares, groups.size)
+    unshared -= fill_link(bid, capacities, groups, users, edit rooms, edit shares)
+    proof bids_stay_affordable(bids.items(), rooms_before, rooms, bid.rate)
+    proof new_shares_are_bottlenecked(bid, groups, shares_before, shares, rooms_before, rooms)
   }
 
   fair = shares.map(share => share else panic("every group has a share"))
@@ -147,54 +147,55 @@ inline fn add_users(index: Size, group: Group, edit users: List<User>, edit room
   }
 }
 
-fn first_offers(rooms: [Room]) -> Heap<Share> {
+// A bid is the share that a link could give each of its waiting flows. The lowest is taken first.
+fn first_bids(rooms: [Room]) -> Heap<Share> {
   claim is_heap(result.items(), is_lower) and are_affordable(result.items(), rooms, 0)
   claim has_every_link(result.items(), rooms, none)
   claim never panics
 
-  var offers = Heap<Share>()
+  var bids = Heap<Share>()
   for link, room in rooms {
     if room.waiting > 0 {
-      offers.push(Share { rate: room.even_split(), bottleneck: link }, is_lower)
+      bids.push(Share { rate: room.even_split(), bottleneck: link }, is_lower)
     }
   }
 
-  offers
+  bids
 }
 
-// Gives the offer to each group on its link that has no share yet, and returns how many those are.
+// Gives the bid to each group on its link that has no share yet, and returns how many those are.
 fn fill_link(
-  offer: Share,
+  bid: Share,
   capacities: [Capacity],
   groups: [Group],
   users: [User],
   edit rooms: [Room],
   edit shares: [Share?],
 ) -> Int {
-  proved require has_valid_paths(groups, rooms.size) and offer.bottleneck < rooms.size
+  proved require has_valid_paths(groups, rooms.size) and bid.bottleneck < rooms.size
   proved require are_accounted(rooms, capacities, groups, shares)
     and are_chained(rooms, users, groups)
-  proved require every room in rooms { offer.rate * room.waiting <= room.spare }
-  claim are_accounted(rooms, capacities, groups, shares) and have_paid(rooms, old rooms, offer.rate)
-  claim have_taken(shares, old shares, groups, offer) and rooms[offer.bottleneck].waiting == 0
+  proved require every room in rooms { bid.rate * room.waiting <= room.spare }
+  claim are_accounted(rooms, capacities, groups, shares) and have_paid(rooms, old rooms, bid.rate)
+  claim have_taken(shares, old shares, groups, bid) and rooms[bid.bottleneck].waiting == 0
   claim result == (old shares).count(share => share is none) - shares.count(share => share is none)
   claim never panics
 
-  var next_user = rooms[offer.bottleneck].last_user, count = 0
+  var next_user = rooms[bid.bottleneck].last_user, count = 0
   while next_user is some(position) {
     invariant are_accounted(rooms, capacities, groups, shares)
-      and have_paid(rooms, old rooms, offer.rate)
+      and have_paid(rooms, old rooms, bid.rate)
     invariant count
       == (old shares).count(share => share is none) - shares.count(share => share is none)
     invariant every index: Int {
       if leads_to(users, next_user, index) {
-        0 <= index < groups.size and groups[index].path.has(offer.bottleneck)
+        0 <= index < groups.size and groups[index].path.has(bid.bottleneck)
       }
     }
 
     invariant every index, share in shares {
-      if (old shares)[index] is none and groups[index].path.has(offer.bottleneck) {
-        share == offer or (share is none and leads_to(users, next_user, index))
+      if (old shares)[index] is none and groups[index].path.has(bid.bottleneck) {
+        share == bid or (share is none and leads_to(users, next_user, index))
       } else {
         share == (old shares)[index]
       }
@@ -204,13 +205,13 @@ fn fill_link(
     prove leads_to(users, next_user, user.group)
     next_user = user.previous
     if shares[user.group] is not none { continue }
-    proof one_more_share(groups, shares, user.group, offer)
-    take_room(groups[user.group], offer.rate, edit rooms)
-    shares[user.group] = offer
+    proof one_more_share(groups, shares, user.group, bid)
+    take_room(groups[user.group], bid.rate, edit rooms)
+    shares[user.group] = bid
     count += 1
   }
 
-  proof waiting_is_within_the_flows(offer.bottleneck, groups, shares, groups.size)
+  proof waiting_is_within_the_flows(bid.bottleneck, groups, shares, groups.size)
   count
 }
 

@@ -100,18 +100,18 @@ spec fn has_added(
   }
 }
 
-// Whether each offer is at least `level`, and its link could give it to all that are waiting there.
-spec fn are_affordable(offers: [Share], rooms: [Room], level: Int) -> Bool {
-  every offer in offers {
-    offer.bottleneck < rooms.size
-      and level <= offer.rate
-      and offer.rate * rooms[offer.bottleneck].waiting <= rooms[offer.bottleneck].spare
+// Whether each bid is at least `level`, and its link could give it to all that are waiting there.
+spec fn are_affordable(bids: [Share], rooms: [Room], level: Int) -> Bool {
+  every bid in bids {
+    bid.bottleneck < rooms.size
+      and level <= bid.rate
+      and bid.rate * rooms[bid.bottleneck].waiting <= rooms[bid.bottleneck].spare
   }
 }
 
-spec fn has_every_link(offers: [Share], rooms: [Room], except_for: Size?) -> Bool {
+spec fn has_every_link(bids: [Share], rooms: [Room], except_for: Size?) -> Bool {
   every link, room in rooms {
-    room.waiting == 0 or except_for == link or any offer in offers { offer.bottleneck == link }
+    room.waiting == 0 or except_for == link or any bid in bids { bid.bottleneck == link }
   }
 }
 
@@ -151,11 +151,11 @@ spec fn have_given(rooms: [Room], before: [Room], path: [Size], flows: Int, rate
   }
 }
 
-// Whether the groups that were waiting on the offer's link have taken it, and no others.
-spec fn have_taken(shares: [Share?], before: [Share?], groups: [Group], offer: Share) -> Bool {
+// Whether the groups that were waiting on the bid's link have taken it, and no others.
+spec fn have_taken(shares: [Share?], before: [Share?], groups: [Group], bid: Share) -> Bool {
   shares.size == before.size == groups.size and every index, share in shares {
-    if before[index] is none and crosses(groups[index], offer.bottleneck) {
-      share == offer
+    if before[index] is none and crosses(groups[index], bid.bottleneck) {
+      share == bid
     } else {
       share == before[index]
     }
@@ -242,30 +242,29 @@ proof fn one_more_share_on(
   }
 }
 
-proof fn lowest_is_affordable_everywhere(offers: [Share], rooms: [Room], lowest: Share) {
-  require are_affordable(offers, rooms, lowest.rate),
-    has_every_link(offers, rooms, lowest.bottleneck)
+proof fn lowest_is_affordable_everywhere(bids: [Share], rooms: [Room], lowest: Share) {
+  require are_affordable(bids, rooms, lowest.rate), has_every_link(bids, rooms, lowest.bottleneck)
   require are_affordable([lowest], rooms, 0)
   claim every room in rooms { lowest.rate * room.waiting <= room.spare }
 }
 
-proof fn offers_stay_affordable(offers: [Share], before: [Room], rooms: [Room], rate: Int) {
-  require are_affordable(offers, before, rate), have_paid(rooms, before, rate)
-  claim are_affordable(offers, rooms, rate)
+proof fn bids_stay_affordable(bids: [Share], before: [Room], rooms: [Room], rate: Int) {
+  require are_affordable(bids, before, rate), have_paid(rooms, before, rate)
+  claim are_affordable(bids, rooms, rate)
 }
 
 proof fn new_shares_are_bottlenecked(
-  offer: Share,
+  bid: Share,
   groups: [Group],
   before: [Share?],
   shares: [Share?],
   rooms_before: [Room],
   rooms: [Room],
 ) {
-  require are_bottlenecked(before, groups, rooms_before, offer.rate)
-  require have_taken(shares, before, groups, offer), have_paid(rooms, rooms_before, offer.rate)
-  require offer.bottleneck < rooms.size, rooms[offer.bottleneck].spare < flow_count(groups)
-  claim are_bottlenecked(shares, groups, rooms, offer.rate)
+  require are_bottlenecked(before, groups, rooms_before, bid.rate)
+  require have_taken(shares, before, groups, bid), have_paid(rooms, rooms_before, bid.rate)
+  require bid.bottleneck < rooms.size, rooms[bid.bottleneck].spare < flow_count(groups)
+  claim are_bottlenecked(shares, groups, rooms, bid.rate)
 }
 
 proof fn ends_max_min(
