@@ -73,13 +73,13 @@ fn Draft.add_line(edit self, words: [Str]) {
 fn Draft.add_run(edit self, words: [Str]) {
   if @run is not none { fail Mistake { message: "there is already a run line" } }
   fields = Fields(words, ["duration", "warmup", "seed"])
-  duration = fields.time("duration")
-  warmup = fields.time("warmup", fallback: 0)
+  duration = fields.time("duration") else fail missing("duration")
+  warmup = fields.time("warmup") else 0
   if warmup >= duration {
     fail Mistake { message: "duration must be longer than warmup" }
   }
 
-  @run = RunLine { duration, warmup, seed: fields.seed("seed", fallback: default_seed) }
+  @run = RunLine { duration, warmup, seed: fields.seed("seed") else default_seed }
 }
 
 fn Draft.add_controller(edit self, name: Str, words: [Str]) {
@@ -93,7 +93,7 @@ fn read_tuning(words: [Str]) -> Tuning {
   fields = Fields(words, [
     "base", "first-window", "max-window", "cut", "growth", "fewest", "most", "surge", "headroom",
   ])
-  base_name = fields.text("base")
+  base_name = fields.text("base") else fail missing("base")
   base = ControllerKind.from_name(base_name)
     else fail Mistake { message: "base must be one of: {base_names()}, but found \"{base_name}\"" }
 
@@ -149,10 +149,10 @@ fn base_names() -> Text { ControllerKind.all.map(kind => kind.name).join(", ") }
 fn Draft.add_link(edit self, name: Str, words: [Str]) {
   check_name(name, is_taken: @link_positions.has(name))
   fields = Fields(words, ["rate", "delay", "queue", "loss"])
-  rate = fields.rate("rate")
-  delay = fields.time("delay")
-  queue = fields.queue_size("queue")
-  loss = fields.chance("loss", fallback: 0)
+  rate = fields.rate("rate") else fail missing("rate")
+  delay = fields.time("delay") else fail missing("delay")
+  queue = fields.queue_size("queue") else fail missing("queue")
+  loss = fields.chance("loss") else 0
 
   // This keeps the time at which a queued packet will be sent within the clock's range.
   if queue * 8 > rate * (units.max_time / units.second) {
@@ -167,18 +167,18 @@ fn Draft.add_flow(edit self, name: Str, words: [Str]) {
   check_name(name, is_taken: @flow_names.has(name))
   fields =
     Fields(words, ["controller", "path", "packet", "extra-rtt", "jitter", "start", "stop", "burst"])
-  controller = @find_controller(fields.text("controller"))
-  path = @read_path(fields.text("path"))
-  packet = fields.packet_size("packet", fallback: default_packet)
+  controller = @find_controller(fields.text("controller") else fail missing("controller"))
+  path = @read_path(fields.text("path") else fail missing("path"))
+  packet = fields.packet_size("packet") else default_packet
   burst = fields.packets("burst", least: 1, most: units.max_burst) else default_burst
 
-  start = fields.time("start", fallback: 0)
-  stop = fields.time("stop", fallback: units.max_time)
+  start = fields.time("start") else 0
+  stop = fields.time("stop") else units.max_time
   if stop <= start {
     fail Mistake { message: "start must be before stop, which is at most 86400s" }
   }
 
-  var return_delay = fields.time("extra-rtt", fallback: 0)
+  var return_delay: Time = fields.time("extra-rtt") else 0
   for link in path {
     return_delay = Time.of(return_delay + @links[link].delay)
       else fail Mistake { message: "extra-rtt and the path's delays must add up to at most 86400s" }
@@ -188,7 +188,7 @@ fn Draft.add_flow(edit self, name: Str, words: [Str]) {
   // departure, for a whole run. One packet's time of noise is enough to stop that (Floyd and
   // Jacobson, "On Traffic Phase Effects in Packet-Switched Gateways").
   slowest_rate = path.map(link => @links[link].rate).min() else panic("a path has a link")
-  jitter = fields.time("jitter", fallback: units.sending_time(packet, slowest_rate))
+  jitter = fields.time("jitter") else units.sending_time(packet, slowest_rate)
 
   @flow_names.add(name)
   @flows.push(FlowSpec { name, controller, path, packet, burst, return_delay, jitter, start, stop })
@@ -226,7 +226,8 @@ fn check_name(name: Str, is_taken: Bool) {
   }
 }
 
-// The KEY=VALUE words of one line.
+// The KEY=VALUE words of one line. Each reader returns none if its field is left out, and fails if
+// the value is bad.
 type Fields { values: Map<Text, Text> }
 
 fn Fields.new(words: [Str], known: [Str]) -> Fields {
@@ -246,36 +247,31 @@ fn Fields.new(words: [Str], known: [Str]) -> Fields {
   Fields { values }
 }
 
-fn Fields.text(self, key: Str) -> Str {
-  @values.get(key) else fail Mistake { message: "{key} is missing" }
+fn Fields.text(self, key: Str) -> Str? { @values.get(key) }
+
+fn Fields.time(self, key: Str) -> Time? {
+  units.parse_time(try @text(key)) else fail bad_value(key, :time)
 }
 
-fn Fields.time(self, key: Str, fallback: Time? = none) -> Time {
-  if not @values.has(key) and fallback is some(time) { return time }
-  units.parse_time(@text(key)) else fail bad_value(key, :time)
+fn Fields.rate(self, key: Str) -> Rate? {
+  units.parse_rate(try @text(key)) else fail bad_value(key, :rate)
 }
 
-fn Fields.rate(self, key: Str) -> Rate {
-  units.parse_rate(@text(key)) else fail bad_value(key, :rate)
+fn Fields.queue_size(self, key: Str) -> QueueSize? {
+  units.parse_queue_size(try @text(key)) else fail bad_value(key, :queue)
 }
 
-fn Fields.queue_size(self, key: Str) -> QueueSize {
-  units.parse_queue_size(@text(key)) else fail bad_value(key, :queue)
+fn Fields.packet_size(self, key: Str) -> PacketSize? {
+  units.parse_packet_size(try @text(key)) else fail bad_value(key, :packet)
 }
 
-fn Fields.packet_size(self, key: Str, fallback: PacketSize) -> PacketSize {
-  if not @values.has(key) { return fallback }
-  units.parse_packet_size(@text(key)) else fail bad_value(key, :packet)
-}
-
-fn Fields.chance(self, key: Str, fallback: Chance) -> Chance {
-  if not @values.has(key) { return fallback }
-  units.parse_chance(@text(key)) else fail bad_value(key, :chance)
+fn Fields.chance(self, key: Str) -> Chance? {
+  units.parse_chance(try @text(key)) else fail bad_value(key, :chance)
 }
 
 // A seed is any 64 bits, which may be written with a sign or without.
-fn Fields.seed(self, key: Str, fallback: Int) -> Int {
-  text = @values.get(key) else return fallback
+fn Fields.seed(self, key: Str) -> Int? {
+  text = try @text(key)
   if text.to_int() is some(signed) { return signed }
   if text.trim_prefix("+").to_u64() is some(unsigned) { return Int.wrap(unsigned) }
 
@@ -285,7 +281,7 @@ fn Fields.seed(self, key: Str, fallback: Int) -> Int {
 }
 
 fn Fields.packets(self, key: Str, least: Int, most: Int = most_packets) -> Int? {
-  text = try @values.get(key)
+  text = try @text(key)
   if units.parse_decimal(text, places: 0) is some(count) and least <= count <= most { return count }
 
   fail Mistake { message: "{key} must be a whole number from {least} to {most}" }
@@ -294,7 +290,7 @@ fn Fields.packets(self, key: Str, least: Int, most: Int = most_packets) -> Int? 
 const two_places = "with at most two decimal places"
 
 fn Fields.percentage(self, key: Str, least: Int, most: Int) -> Percentage? {
-  text = try @values.get(key)
+  text = try @text(key)
   if text.strip_suffix("%") is some(number)
       and hundredths_within(number, least, most) is some(amount) {
     return amount
@@ -304,7 +300,7 @@ fn Fields.percentage(self, key: Str, least: Int, most: Int) -> Percentage? {
 }
 
 fn Fields.multiple(self, key: Str, least: Int, most: Int) -> Int? {
-  text = try @values.get(key)
+  text = try @text(key)
   if hundredths_within(text, least, most) is some(amount) { return amount }
   fail Mistake { message: "{key} must be a number from {least} to {most}, {two_places}" }
 }
@@ -315,7 +311,7 @@ fn hundredths_within(number: Str, least: Int, most: Int) -> Int? {
 }
 
 fn Fields.growth(self, key: Str) -> Growth? {
-  text = try @values.get(key)
+  text = try @text(key)
   if units.parse_decimal(text.trim_suffix("%"), places: 2) is some(number)
       and GrowthAmount.of(number) is some(amount) {
     return if text.ends_with("%") { :percent(amount) } else { :packets(amount) }
@@ -323,6 +319,8 @@ fn Fields.growth(self, key: Str) -> Growth? {
 
   fail Mistake { message: "{key} must be from 0.01 to 100, or from 0.01% to 100%, {two_places}" }
 }
+
+fn missing(key: Str) -> Mistake { Mistake { message: "{key} is missing" } }
 
 fn bad_value(key: Str, kind: Kind) -> Mistake {
   Mistake { message: "{key} must be {kind.expected}" }

@@ -28,7 +28,7 @@ pub type PlainSender {
   probe_timeout: Int = first_probe_timeout,
 }
 
-pub fn PlainSender.new(tuning: Tuning, burst: Burst = 1) -> PlainSender {
+pub fn PlainSender.new(tuning: Tuning, burst: Burst) -> PlainSender {
   PlainSender { controller: Controller(tuning), burst }
 }
 

@@ -40,7 +40,7 @@ pub data FlowSpec {
   controller: Size,  // As a position in the scenario's list.
   path: Route,
   packet: PacketSize,
-  burst: Burst = 1,
+  burst: Burst,
   return_delay: Time,  // How long an acknowledgment takes to get back to the sender.
   jitter: Time,        // The longest that the receiver holds one back, at random.
   start: Time,

@@ -92,7 +92,7 @@ pub spec fn Sender.shows_loss_from(self, acks: [Ack], first: Int) -> Bool {
   any index, ack in acks { ack.number > max(first, @oldest_after(acks[..index])) }
 }
 
-pub fn Sender.new(tuning: Tuning, start: Time = 0, burst: Burst = 1) -> Sender {
+pub fn Sender.new(tuning: Tuning, start: Time, burst: Burst) -> Sender {
   claim result.is_loss_driven() == (tuning.base == :loss) and result.flight_end() == 0
   claim result.tuning() == tuning and result.window() == tuning.first_window
   claim result.sent_count() == 0 and result.burst == burst and result.informed == result.controller

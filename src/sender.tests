@@ -4,6 +4,8 @@ import ./plain_sender { PlainSender }
 import ./tuning { ControllerKind }
 import ./units { millisecond, second }
 
+fn sender_for(tuning: Tuning, burst: Burst = 1) -> Sender { Sender(tuning, start: 0, burst: burst) }
+
 // Sends all that may be sent, and returns the packets' numbers.
 fn Sender.send_all(edit self, now: Time) -> List<Size> {
   var numbers = List<Size>()
@@ -16,7 +18,7 @@ fn Sender.send_all(edit self, now: Time) -> List<Size> {
 }
 
 test "a sender fills its window, and then waits for acknowledgments" {
-  var sender = Sender(Tuning(:loss))
+  var sender = sender_for(Tuning(:loss))
   expect sender.send_all(0).size == 10
   expect sender.send_all(50 * millisecond) == []
   sender.on_ack(100 * millisecond, 0)
@@ -24,7 +26,7 @@ test "a sender fills its window, and then waits for acknowledgments" {
 }
 
 test "a gap in the acknowledgments is a loss, and nothing is sent until the flight fits again" {
-  var sender = Sender(Tuning(:loss))
+  var sender = sender_for(Tuning(:loss))
   _ = sender.send_all(0)
   sender.on_ack(100 * millisecond, 2)
   expect (sender.in_flight(), sender.window()) == (7, 5)
@@ -38,7 +40,7 @@ test "a gap in the acknowledgments is a loss, and nothing is sent until the flig
 }
 
 test "silence brings probes, ever further apart, and the answer to one makes one cut" {
-  var sender = Sender(Tuning(:loss))
+  var sender = sender_for(Tuning(:loss))
   _ = sender.send_all(0)
   for index, seconds in [1, 3, 7] {
     expect sender.send(seconds * second - 1) is none
@@ -52,7 +54,7 @@ test "silence brings probes, ever further apart, and the answer to one makes one
 }
 
 test "a probe that wasn't needed cuts nothing" {
-  var sender = Sender(Tuning(:loss))
+  var sender = sender_for(Tuning(:loss))
   _ = sender.send_all(0)
   expect sender.send(second) is not none
   for number in 0..=10 { sender.on_ack(2 * second, number) }
@@ -64,7 +66,7 @@ type Pause = Int where 0 <= it <= 3 * second
 type Gap = Int where 0 <= it <= 3
 
 test "in any history, new data fits in the window" (kind: ControllerKind, steps: List<Step>) {
-  var sender = Sender(Tuning(kind)), unanswered = List<Size>(), now = 0
+  var sender = sender_for(Tuning(kind)), unanswered = List<Size>(), now = 0
   for step in steps {
     match step {
       :wait(pause) => now += pause
@@ -84,7 +86,7 @@ test "in any history, new data fits in the window" (kind: ControllerKind, steps:
 }
 
 test "time that the receiver held an acknowledgment isn't taken for a queue" {
-  var sender = Sender(Tuning(:delay)), now = 0
+  var sender = sender_for(Tuning(:delay)), now = 0
   for held_for in [0, 0, 200 * millisecond] {
     numbers = sender.send_all(now)
     now += 100 * millisecond + held_for
@@ -95,7 +97,7 @@ test "time that the receiver held an acknowledgment isn't taken for a queue" {
 }
 
 test "a silence between two routine acknowledgments brings a probe" {
-  var sender = Sender(Tuning(:loss))
+  var sender = sender_for(Tuning(:loss))
   sender.run([], 1)
   acks = [10, 11, 40].map(ms => ms * millisecond)
   sender.run(
@@ -108,7 +110,7 @@ test "a silence between two routine acknowledgments brings a probe" {
 }
 
 test "a paced sender spreads its packets, though its window has room" {
-  var sender = Sender(Tuning(:bandwidth))
+  var sender = sender_for(Tuning(:bandwidth))
   _ = sender.send_all(0)
   for number in 0..10 { sender.on_ack(230 * millisecond, number) }
 
@@ -119,7 +121,7 @@ test "a paced sender spreads its packets, though its window has room" {
 }
 
 test "a sender holds a burst back until there's room for all of it" {
-  var sender = Sender(Tuning { ..Tuning(:loss), max_window: 10 }, burst: 4)
+  var sender = sender_for(Tuning { ..Tuning(:loss), max_window: 10 }, burst: 4)
   expect sender.send_all(0).size == 8
   sender.on_ack(100 * millisecond, 0)
   expect sender.send_all(100 * millisecond) == []
@@ -128,7 +130,7 @@ test "a sender holds a burst back until there's room for all of it" {
 }
 
 test "a window that's smaller than a burst is sent whole, once nothing is in flight" {
-  var sender = Sender(Tuning(:loss), burst: 64)
+  var sender = sender_for(Tuning(:loss), burst: 64)
   expect sender.send_all(0).size == 10
   for number in 0..9 {
     sender.on_ack(100 * millisecond, number)
@@ -140,7 +142,7 @@ test "a window that's smaller than a burst is sent whole, once nothing is in fli
 }
 
 test "a sender that's waiting for room probes with one packet" {
-  var sender = Sender(Tuning(:loss), burst: 6)
+  var sender = sender_for(Tuning(:loss), burst: 6)
   expect sender.send_all(0).size == 6
   expect sender.send(second - 1) is none
   expect sender.send(second) == Transmission { number: 6, count: 1, is_probe: true }
@@ -149,7 +151,7 @@ test "a sender that's waiting for room probes with one packet" {
 
 test "a paced sender waits a gap for each packet of a burst, even a short one" {
   (burst, count) = each((10, 10), (64, 20))
-  var sender = Sender(Tuning(:bandwidth), burst: burst)
+  var sender = sender_for(Tuning(:bandwidth), burst: burst)
   _ = sender.send_all(0)
   for number in 0..10 { sender.on_ack(230 * millisecond, number) }
   expect sender.send_all(230 * millisecond).size == count
@@ -187,7 +189,7 @@ test "skipping routine acknowledgments changes nothing with bursts" (
 
 // Half a minute on a path whose delay wanders, which takes each controller through all its phases.
 fn expect_agreement(tuning: Tuning, edit rng: random.Rng, burst: Burst = 1) {
-  var sender = Sender(tuning, burst: burst), plain = PlainSender(tuning, burst)
+  var sender = sender_for(tuning, burst: burst), plain = PlainSender(tuning, burst)
   var acks = Deque<Ack>(), free_at = 0, last_at = 0
   one_lost_in = pick(edit rng, [3, 50, 5000])
   jitter = pick(edit rng, [1, 5, 100]) * millisecond

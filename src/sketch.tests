@@ -15,6 +15,7 @@ pub fn scenario_of(rates: [Int], flows: [FlowSketch]) -> Scenario {
       controller: 0,
       path: flow.path,
       packet: 1500,
+      burst: 1,
       return_delay: 0,
       jitter: 0,
       start: flow.start,
