@@ -5,6 +5,7 @@
 // next reading of the meters holds it back.
 import random { Rng }
 import ./agenda { idle }
+import ./epoch { Epoch }
 import ./hop { Hop, dropped_in }
 import ./link { Link }
 import ./meters { FlowMeter, Ledger, LinkMeter }
@@ -112,24 +113,15 @@ pub fn Flow.new(scenario: Scenario, index: Size, owners: [Size?]) -> Flow {
 
 pub fn Flow.runs_link(self, hop: Size) -> Bool { @hops[hop].own_link is not none }
 
-// Adds an offer for each packet that comes to one link of the path from `start` up to `end`. All
-// that affects those has to have been answered. The meters will next be read at `reading`, and
-// `acks` is scratch space.
-pub fn Flow.offer(
-  edit self,
-  hop: Size,
-  start: Int,
-  end: Int,
-  reading: Time,
-  edit acks: [Ack],
-  edit batch: List<Offer>,
-) {
+// Adds an offer for each packet that comes to one link of the path in the epoch. `acks` is scratch
+// space.
+pub fn Flow.offer(edit self, hop: Size, epoch: Epoch, edit acks: [Ack], edit batch: List<Offer>) {
   require hop < @hops.size
 
   // It makes one offer for each packet that its sender sends or that arrives from the link before.
   claim batch.size >= old batch.size and @awaits_more(old self, hop, batch.size - old batch.size)
 
-  size = @packet_size
+  (start, end, size) = (epoch.start, epoch.end, @packet_size)
   if hop == @first_offered_hop {
     (first, known) = (@sender.sent_count(), batch.size)
     @run_sender(min(end, @stop), edit acks)
@@ -141,7 +133,7 @@ pub fn Flow.offer(
 
     if hop > 0 and batch.size > known {
       @answer_own_offers(0, start, known, edit batch)
-      _ = @cross_own_links(1, reading, edit batch)
+      _ = @cross_own_links(1, epoch.reading, edit batch)
     }
 
     if end > @stop and end > @retirement() { @retire(end) }

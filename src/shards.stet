@@ -1,6 +1,7 @@
 // Shards are groups of flows or of links, which work apart and only exchange mail between steps. A
 // flow shard's mail has its offers for an epoch, and a link shard's has the answers.
 import ./agenda { Agenda, idle }
+import ./epoch { Epoch }
 import ./flow { Flow }
 import ./link { Link }
 import ./lookahead { Lookahead, Lookaheads }
@@ -113,13 +114,10 @@ pub fn FlowShard.lingers_until(self, flow: Size) -> Int? {
   (try @flows.get(flow - @first_flow)).lingers_until()
 }
 
-// Takes the answers to its offers of two steps ago, and makes those from `start` up to `end`.
-// The meters will next be read at `reading`.
+// Takes the answers to its offers of two steps ago, and makes those of this epoch.
 pub fn FlowShard.step(
   edit self,
-  start: Int,
-  end: Int,
-  reading: Time,
+  epoch: Epoch,
   channels: [Channel],
   answers: [Mail],
   edit mail: Mail,
@@ -127,15 +125,15 @@ pub fn FlowShard.step(
   claim @has_old_offers() == (old self).has_new_offers()
   claim if @has_new_offers() { mail.size() > 0 }
 
-  @take_answers(reading, channels, answers)
+  @take_answers(epoch, channels, answers)
   swap(edit @receipts, edit @old_receipts)
-  @make_offers(start, end, reading, edit mail)
+  @make_offers(epoch, edit mail)
 }
 
 // Takes the answers to the offers that it has just made. No others can be waiting for theirs.
 pub fn FlowShard.take_prompt_answers(
   edit self,
-  reading: Time,
+  epoch: Epoch,
   channels: [Channel],
   answers: [Mail],
 ) {
@@ -143,23 +141,23 @@ pub fn FlowShard.take_prompt_answers(
   claim @is_at_rest()
 
   swap(edit @receipts, edit @old_receipts)
-  @take_answers(reading, channels, answers)
+  @take_answers(epoch, channels, answers)
 }
 
-pub fn FlowShard.make_offers(edit self, start: Int, end: Int, reading: Time, edit mail: Mail) {
+pub fn FlowShard.make_offers(edit self, epoch: Epoch, edit mail: Mail) {
   claim @has_old_offers() == (old self).has_old_offers()
   claim @has_new_offers() == ((old self).has_new_offers() or mail.size() > 0)
 
   mail.clear()
-  if @paused.earliest() < end { @resume(end, reading) }
-  @agenda.run_due(end, position => {
+  if @paused.earliest() < epoch.end { @resume(epoch) }
+  @agenda.run_due(epoch.end, position => {
     // Each leg's offers are noted on a receipt before the next leg makes any.
     invariant are_owed(@flows, @receipts, @old_receipts)
 
     leg = @legs[position]
     edit flow = @flows[leg.flow]
     first = mail.values.size
-    flow.offer(leg.hop, start, end, reading, edit @acks, edit mail.values)
+    flow.offer(leg.hop, epoch, edit @acks, edit mail.values)
     @paused.bring_forward(leg.flow, flow.paused_at)
     if mail.values.size > first {
       @receipts.push(Receipt { leg, count: mail.values.size - first })
@@ -174,12 +172,12 @@ pub fn FlowShard.make_offers(edit self, start: Int, end: Int, reading: Time, edi
   })
 }
 
-fn FlowShard.resume(edit self, end: Int, reading: Time) {
+fn FlowShard.resume(edit self, epoch: Epoch) {
   claim @receipts == old @receipts and @old_receipts == old @old_receipts
 
-  @paused.run_due(end, number => {
+  @paused.run_due(epoch.end, number => {
     edit flow = @flows[number]
-    flow.resume(reading, edit @spare)
+    flow.resume(epoch.reading, edit @spare)
     for hop in 0..flow.hop_count() {
       if flow.runs_link(hop) { continue }
       @agenda.bring_forward(@hop_legs[@first_hops[number] + hop], flow.next_event(hop))
@@ -189,7 +187,7 @@ fn FlowShard.resume(edit self, end: Int, reading: Time) {
   })
 }
 
-fn FlowShard.take_answers(edit self, reading: Time, channels: [Channel], answers: [Mail]) {
+fn FlowShard.take_answers(edit self, epoch: Epoch, channels: [Channel], answers: [Mail]) {
   claim not @has_old_offers() and @receipts == old @receipts
 
   var channel = -1, rest: [Int] = []
@@ -205,7 +203,7 @@ fn FlowShard.take_answers(edit self, reading: Time, channels: [Channel], answers
     }
 
     edit flow = @flows[leg.flow]
-    next_hop = flow.take_answers(leg.hop, rest[..receipt.count], reading, edit @spare)
+    next_hop = flow.take_answers(leg.hop, rest[..receipt.count], epoch.reading, edit @spare)
     @paused.bring_forward(leg.flow, flow.paused_at)
     rest = rest[receipt.count..]
     @agenda.bring_forward(@hop_legs[@first_hops[leg.flow] + next_hop], flow.next_event(next_hop))
@@ -307,11 +305,10 @@ pub fn LinkShard.horizon(edit self, unanswered: Int, is_over: [Bool]) -> Int {
   min(first_new_effect, max(@clear_until, unanswered + @lookaheads.least(is_over)))
 }
 
-// Answers the offers that were made from `start` up to `end`.
+// Answers the offers that were made in an epoch.
 pub fn LinkShard.step(
   edit self,
-  start: Int,
-  end: Int,
+  epoch: Epoch,
   channels: [Channel],
   is_over: [Bool],
   offers_made: [Mail],
@@ -344,9 +341,9 @@ pub fn LinkShard.step(
 
     edit batch = mail.values[batch_start..]
     if batch.size == 1 {
-      @stations[station].link.answer_in_order(start, edit batch)
+      @stations[station].link.answer_in_order(epoch.start, edit batch)
     } else {
-      @stations[station].link.answer(start, @sorter.sort(batch, end - start), edit batch)
+      @stations[station].link.answer(epoch.start, @sorter.sort(batch, epoch.length()), edit batch)
     }
 
     batch_start = mail.values.size
@@ -357,7 +354,7 @@ pub fn LinkShard.step(
   if @unreviewed >= @stations.size {
     (@clear_until, @unreviewed) = (idle, 0)
     for edit station in @stations {
-      next_send = max(station.link.free_at(), end)
+      next_send = max(station.link.free_at(), epoch.end)
       @clear_until = min(@clear_until, next_send + station.lookaheads.least(is_over))
     }
   }

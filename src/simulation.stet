@@ -9,6 +9,7 @@
 // epoch while the links answer the one before, so an epoch can only be half as long.
 import parallel
 import ./agenda { Agenda, idle }
+import ./epoch { Epoch }
 import ./layout { Division, Layout }
 import ./meters { FlowMeter, Ledger, Meters }
 import ./offers { max_span }
@@ -33,11 +34,8 @@ spec fn Worker.is_at_rest(self) -> Bool { not @has_new_offers() and not @has_old
 
 // What every shard may read in one step.
 data Turn {
-  last_start: Int,
-  last_end: Int,
-  start: Int,
-  end: Int,
-  reading: Time,
+  last_epoch: Epoch,
+  epoch: Epoch,
   channels: [Channel],
   is_over: [Bool],
   offers_made: [Mail],
@@ -49,18 +47,9 @@ fn Worker.step(edit self, turn: Turn) {
   claim if @has_new_offers() { @mail.size() > 0 }
 
   match edit @shard {
-    :flows(shard) =>
-      shard.step(turn.start, turn.end, turn.reading, turn.channels, turn.answers, edit @mail)
-    :links(shard) => {
-      shard.step(
-        turn.last_start,
-        turn.last_end,
-        turn.channels,
-        turn.is_over,
-        turn.offers_made,
-        edit @mail,
-      )
-    }
+    :flows(shard) => shard.step(turn.epoch, turn.channels, turn.answers, edit @mail)
+    :links(shard) =>
+      shard.step(turn.last_epoch, turn.channels, turn.is_over, turn.offers_made, edit @mail)
   }
 }
 
@@ -91,8 +80,7 @@ pub type Simulation {
   busy_from: Int,
   // An epoch with `busy_from` offers sets this, and it lasts while they have a quarter as many.
   is_busy: Bool = false,
-  epoch_start: Int = 0,  // The flows' last epoch ran from this up to `now`.
-  now: Int = 0,
+  last_epoch: Epoch = Epoch { start: 0, end: 0, reading: 0 },
   longest_span: Int = max_span,
   offered: Size = 0,                  // How many offers the links have yet to answer.
   answered: Size = 0,                 // How many answers the flows have yet to take.
@@ -101,6 +89,9 @@ pub type Simulation {
   claim every worker in @workers {
     (@offered > 0 or not worker.has_new_offers()) and (@answered > 0 or not worker.has_old_offers())
   }
+
+// How far the flows have run.
+fn Simulation.now(self) -> Int { @last_epoch.end }
 
 // Whether every offer has been answered.
 pub spec fn Simulation.is_at_rest(self) -> Bool { @offered + @answered == 0 }
@@ -156,7 +147,7 @@ pub fn Simulation.divided(scenario: Scenario, division: Division, busy_from: Int
 
 // Runs the events that come before `end`, and returns what was counted since the last call.
 pub fn Simulation.run_until(edit self, end: Time) -> Meters {
-  require @now <= end <= @duration
+  require @now() <= end <= @duration
   claim @is_at_rest()
   claim @is_balanced() by { balances_at_rest(self) }
 
@@ -169,7 +160,7 @@ pub fn Simulation.run_until(edit self, end: Time) -> Meters {
 // The same, but it reads only these flows' meters, and spends no time on the others. They have to
 // be in the scenario's order.
 pub fn Simulation.run_and_read(edit self, end: Time, flows: [Size]) -> List<FlowMeter> {
-  require @now <= end <= @duration
+  require @now() <= end <= @duration
   claim @is_at_rest()
   claim @is_balanced() by { balances_at_rest(self) }
 
@@ -189,14 +180,10 @@ pub fn Simulation.run_and_read(edit self, end: Time, flows: [Size]) -> List<Flow
 fn Simulation.advance(edit self, end: Time) {
   claim @is_at_rest()
 
-  while @now < end or @offered + @answered > 0 {
-    if @endings.earliest() <= @now { @note_endings() }
-    (start, stop) = @next_epoch(end)
-    if @is_busy or @offered + @answered > 0 {
-      @step_together(start, stop, reading: end)
-    } else {
-      @step_in_turn(start, stop, reading: end)
-    }
+  while @now() < end or @offered + @answered > 0 {
+    if @endings.earliest() <= @now() { @note_endings() }
+    epoch = @next_epoch(end)
+    if @is_busy or @offered + @answered > 0 { @step_together(epoch) } else { @step_in_turn(epoch) }
   }
 }
 
@@ -212,7 +199,7 @@ proof fn balances_at_rest(simulation: Simulation) {
 }
 
 fn Simulation.note_endings(edit self) {
-  @endings.run_due(@now + 1, flow => {
+  @endings.run_due(@now() + 1, flow => {
     for worker in @workers {
       if worker.shard is :flows(shard) and shard.lingers_until(flow) is some(time) { return time }
     }
@@ -224,8 +211,8 @@ fn Simulation.note_endings(edit self) {
 
 // The epoch ends before anything that hasn't been answered can have an effect. It's empty if the
 // flows have to wait for the links, or the busy steps' last offers are being seen to.
-fn Simulation.next_epoch(edit self, end: Time) -> (Int, Int) {
-  var start = @now
+fn Simulation.next_epoch(edit self, end: Time) -> Epoch {
+  var start = @now()
   if @offered + @answered == 0 {
     start = end
     for worker in @workers {
@@ -233,10 +220,10 @@ fn Simulation.next_epoch(edit self, end: Time) -> (Int, Int) {
     }
 
     // A flow may only learn that it was due to retire after that time has passed.
-    start = max(start, @now)
+    start = max(start, @now())
   }
 
-  unanswered = if @offered > 0 { @epoch_start } else { start }
+  unanswered = if @offered > 0 { @last_epoch.start } else { start }
   var horizon = idle
   for edit worker in @workers {
     if edit worker.shard is :links(shard) {
@@ -247,20 +234,17 @@ fn Simulation.next_epoch(edit self, end: Time) -> (Int, Int) {
   if @is_busy {
     horizon = min(horizon, start + (horizon - unanswered).ceil_div(2))
   } else if @offered + @answered > 0 {
-    return (start, start)
+    return Epoch { start, end: start, reading: end }
   }
 
-  (start, max(start, min(min(horizon, end), start + @longest_span)))
+  Epoch { start, end: max(start, min(min(horizon, end), start + @longest_span)), reading: end }
 }
 
 // The flows run an epoch, while the links answer the one before it.
-fn Simulation.step_together(edit self, start: Int, end: Int, reading: Time) {
+fn Simulation.step_together(edit self, epoch: Epoch) {
   turn = Turn {
-    last_start: @epoch_start,
-    last_end: @now,
-    start,
-    end,
-    reading,
+    last_epoch: @last_epoch,
+    epoch,
     channels: @channels,
     is_over: @is_over,
     offers_made: @offers_made,
@@ -281,33 +265,33 @@ fn Simulation.step_together(edit self, start: Int, end: Int, reading: Time) {
   }
 
   (@answered, @offered) = (@offered, count)
-  @end_epoch(start, end, count)
+  @end_epoch(epoch, count)
 }
 
 // The flows run an epoch, the links answer it, and the flows take those answers, all on one core.
-fn Simulation.step_in_turn(edit self, start: Int, end: Int, reading: Time) {
+fn Simulation.step_in_turn(edit self, epoch: Epoch) {
   proved require @is_at_rest()
 
   var count: Size = 0
   for edit worker in @workers {
-    if edit worker.shard is :flows(shard) and shard.next_event() < end {
-      shard.make_offers(start, end, reading, edit @offers_made[worker.number])
+    if edit worker.shard is :flows(shard) and shard.next_event() < epoch.end {
+      shard.make_offers(epoch, edit @offers_made[worker.number])
       count += @offers_made[worker.number].size()
     }
   }
 
   @offered = count
-  @end_epoch(start, end, count)
+  @end_epoch(epoch, count)
   if count == 0 { return }
   for edit worker in @workers {
     if edit worker.shard is :links(shard) {
-      shard.step(start, end, @channels, @is_over, @offers_made, edit @answers[worker.number])
+      shard.step(epoch, @channels, @is_over, @offers_made, edit @answers[worker.number])
     }
   }
 
   for edit worker in @workers {
     if edit worker.shard is :flows(shard) and shard.has_new_offers() {
-      shard.take_prompt_answers(reading, @channels, @answers)
+      shard.take_prompt_answers(epoch, @channels, @answers)
       @offers_made[worker.number].clear()
     }
   }
@@ -316,16 +300,16 @@ fn Simulation.step_in_turn(edit self, start: Int, end: Int, reading: Time) {
 }
 
 // Lets the number of offers in an epoch decide how the next is run.
-fn Simulation.end_epoch(edit self, start: Int, end: Int, count: Int) {
-  (@epoch_start, @now) = (start, end)
+fn Simulation.end_epoch(edit self, epoch: Epoch, count: Int) {
+  @last_epoch = epoch
   @epoch_count += 1
-  if end > start {
+  if epoch.length() > 0 {
     @is_busy = count >= if @is_busy { @busy_from / 4 } else { @busy_from }
   }
 
   if count > most_offers {
-    @longest_span = max((end - start) / count * most_offers, 1)
-  } else if end - start == @longest_span {
+    @longest_span = max(epoch.length() / count * most_offers, 1)
+  } else if epoch.length() == @longest_span {
     @longest_span = min(@longest_span + @longest_span / 8 + 1, max_span)
   }
 }
@@ -337,7 +321,7 @@ pub fn Simulation.ledger(self) -> Ledger {
 
   var ledger = Ledger { sent: 0, delivered: 0, dropped: 0, queued: 0, in_transit: 0 }
   for worker in @workers {
-    if worker.shard is :flows(shard) { shard.add_to_ledger(@now, edit ledger) }
+    if worker.shard is :flows(shard) { shard.add_to_ledger(@now(), edit ledger) }
   }
 
   ledger
