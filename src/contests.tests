@@ -10,8 +10,10 @@ type Standing { rates: List<Int>, mean_delay: Int, dropped: Int }
 fn contest(text: Str) -> Standing {
   scenario = parser.parse(text)
   var simulation = Simulation(scenario)
-  _ = simulation.run_until(scenario.warmup)
-  meters = simulation.run_until(scenario.duration)
+  simulation.run_until(scenario.warmup)
+  _ = simulation.read_all_meters()
+  simulation.run_until(scenario.duration)
+  meters = simulation.read_all_meters()
   link = meters.links[0]
   Standing {
     rates: List.filled_by(scenario.flows.size, flow => {
@@ -128,5 +130,6 @@ test "a flow whose packets are all lost backs off, and sends 16 probes in a day"
     link l rate=1Mbps delay=0s queue=0B loss=100%
     flow f path=l controller={each(ControllerKind.all).name}
     """))
-  expect simulation.run_until(units.max_time).flows[0].sent == 10 + 16
+  simulation.run_until(units.max_time)
+  expect simulation.read_all_meters().flows[0].sent == 10 + 16
 }

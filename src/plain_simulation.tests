@@ -187,9 +187,11 @@ fn expect_agreement(scenario: Scenario, sharing: Sharing, interval: Int) {
   some_flows = scenario.all_flows().filter(flow => flow != 1)
   for end in 0..=scenario.duration by interval {
     meters = plain.run_until(end)
-    expect real.run_until(end) == meters
+    real.run_until(end)
+    expect real.read_all_meters() == meters
     expect real.ledger() == plain.full_ledger()
-    expect partly_read.run_and_read(end, some_flows) == some_flows.map(flow => meters.flows[flow])
+    partly_read.run_until(end)
+    expect partly_read.read_flow_meters(some_flows) == some_flows.map(flow => meters.flows[flow])
   }
 }
 
@@ -272,7 +274,7 @@ test "the simulation agrees with a plain one when a probe falls due among routin
     """)
 
   var simulation = Simulation(scenario)
-  _ = simulation.run_until(scenario.duration)
+  simulation.run_until(scenario.duration)
   expect simulation.ledger().sent == 188_180
   expect_agreement(scenario, Sharing { busy_from: 1000 }, scenario.duration)
 }

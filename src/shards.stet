@@ -213,7 +213,7 @@ fn FlowShard.take_answers(edit self, epoch: Epoch, channels: [Channel], answers:
 }
 
 // Adds its flows' meters to the end of the list, and what they know of the links to those meters.
-pub fn FlowShard.read_meters(edit self, now: Time, edit meters: Meters) {
+pub fn FlowShard.read_all_meters(edit self, now: Time, edit meters: Meters) {
   claim @is_at_rest() == (old self).is_at_rest()
 
   meters.flows.reserve(@flows.size)
@@ -224,7 +224,12 @@ pub fn FlowShard.read_meters(edit self, now: Time, edit meters: Meters) {
 }
 
 // Adds the meters of those of `flows` that are its own. They're in the scenario's order.
-pub fn FlowShard.read_some(edit self, now: Time, flows: [Size], edit meters: List<FlowMeter>) {
+pub fn FlowShard.read_flow_meters(
+  edit self,
+  now: Time,
+  flows: [Size],
+  edit meters: List<FlowMeter>,
+) {
   claim @is_at_rest() == (old self).is_at_rest()
 
   for flow in flows[flows.partition_point(flow => flow < @first_flow)..] {
@@ -360,6 +365,6 @@ pub fn LinkShard.step(
   }
 }
 
-pub fn LinkShard.read_meters(edit self, edit meters: Meters) {
+pub fn LinkShard.read_all_meters(edit self, edit meters: Meters) {
   for edit station in @stations { station.link.read_meter(edit meters.links[station.number]) }
 }

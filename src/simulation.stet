@@ -53,19 +53,19 @@ fn Worker.step(edit self, turn: Turn) {
   }
 }
 
-fn Worker.read_meters(edit self, now: Time, edit meters: Meters) {
+fn Worker.read_all_meters(edit self, now: Time, edit meters: Meters) {
   claim @is_at_rest() == (old self).is_at_rest()
 
   match edit @shard {
-    :flows(shard) => shard.read_meters(now, edit meters)
-    :links(shard) => shard.read_meters(edit meters)
+    :flows(shard) => shard.read_all_meters(now, edit meters)
+    :links(shard) => shard.read_all_meters(edit meters)
   }
 }
 
-fn Worker.read_some(edit self, now: Time, flows: [Size], edit meters: List<FlowMeter>) {
+fn Worker.read_flow_meters(edit self, now: Time, flows: [Size], edit meters: List<FlowMeter>) {
   claim @is_at_rest() == (old self).is_at_rest()
 
-  if edit @shard is :flows(shard) { shard.read_some(now, flows, edit meters) }
+  if edit @shard is :flows(shard) { shard.read_flow_meters(now, flows, edit meters) }
 }
 
 pub type Simulation {
@@ -145,39 +145,9 @@ pub fn Simulation.divided(scenario: Scenario, division: Division, busy_from: Int
   }
 }
 
-// Runs the events that come before `end`, and returns what was counted since the last call.
-pub fn Simulation.run_until(edit self, end: Time) -> Meters {
+// Runs the events that come before `end`.
+pub fn Simulation.run_until(edit self, end: Time) {
   require @now() <= end <= @duration
-  claim @is_at_rest()
-  claim @is_balanced() by { balances_at_rest(self) }
-
-  @advance(end)
-  var meters = Meters(@link_count)
-  for edit worker in @workers { worker.read_meters(end, edit meters) }
-  meters
-}
-
-// The same, but it reads only these flows' meters, and spends no time on the others. They have to
-// be in the scenario's order.
-pub fn Simulation.run_and_read(edit self, end: Time, flows: [Size]) -> List<FlowMeter> {
-  require @now() <= end <= @duration
-  claim @is_at_rest()
-  claim @is_balanced() by { balances_at_rest(self) }
-
-  @advance(end)
-  if @is_busy and flows.size >= @busy_from {
-    var parts = List.filled(@workers.size, List<FlowMeter>())
-    edit workers = @workers[..]
-    parallel.each_index(workers.size, at => workers[at].read_some(end, flows, edit parts[at]))
-    return parts.flatten()
-  }
-
-  var meters = List<FlowMeter>()
-  for edit worker in @workers { worker.read_some(end, flows, edit meters) }
-  meters
-}
-
-fn Simulation.advance(edit self, end: Time) {
   claim @is_at_rest()
 
   while @now() < end or @offered + @answered > 0 {
@@ -185,6 +155,41 @@ fn Simulation.advance(edit self, end: Time) {
     epoch = @next_epoch(end)
     if @is_busy or @offered + @answered > 0 { @step_together(epoch) } else { @step_in_turn(epoch) }
   }
+}
+
+// Returns what each link and each flow has counted since it was last read.
+pub fn Simulation.read_all_meters(edit self) -> Meters {
+  proved require @is_at_rest()
+  claim @is_at_rest()
+  claim @is_balanced() by { balances_at_rest(self) }
+
+  now = @now()
+  var meters = Meters(@link_count)
+  for edit worker in @workers { worker.read_all_meters(now, edit meters) }
+  meters
+}
+
+// The same for just these flows, and it spends no time on the others. They have to be in the
+// scenario's order.
+pub fn Simulation.read_flow_meters(edit self, flows: [Size]) -> List<FlowMeter> {
+  proved require @is_at_rest()
+  claim @is_at_rest()
+  claim @is_balanced() by { balances_at_rest(self) }
+
+  now = @now()
+  if @is_busy and flows.size >= @busy_from {
+    var parts = List.filled(@workers.size, List<FlowMeter>())
+    edit workers = @workers[..]
+    parallel.each_index(
+      workers.size,
+      at => workers[at].read_flow_meters(now, flows, edit parts[at]),
+    )
+    return parts.flatten()
+  }
+
+  var meters = List<FlowMeter>()
+  for edit worker in @workers { worker.read_flow_meters(now, flows, edit meters) }
+  meters
 }
 
 proof fn balances_at_rest(simulation: Simulation) {

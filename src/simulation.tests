@@ -3,6 +3,11 @@ import ./draws { least_wait, random_sharing }
 import ./parser
 import ./units { millisecond }
 
+fn Simulation.meters_at(edit self, time: Time) -> Meters {
+  @run_until(time)
+  @read_all_meters()
+}
+
 test "the first round trips of a flow, worked by hand" {
   var simulation = Simulation(parser.parse("""
     run duration=1s
@@ -11,13 +16,13 @@ test "the first round trips of a flow, worked by hand" {
     """))
 
   // Ten packets are sent at once, take a millisecond each, and arrive from 21 ms to 30 ms.
-  first = simulation.run_until(41 * millisecond)
+  first = simulation.meters_at(41 * millisecond)
   expect (first.flows[0].sent, first.flows[0].delivered) == (10, 10)
   expect first.flows[0].total_wait == 45 * millisecond
   expect first.links[0].max_wait == 9 * millisecond
 
   // Their acknowledgments come from 41 ms to 50 ms, and each lets two more go.
-  expect simulation.run_until(50 * millisecond + 1).flows[0].sent == 20
+  expect simulation.meters_at(50 * millisecond + 1).flows[0].sent == 20
   expect simulation.ledger()
     == Ledger { sent: 45_000, delivered: 15_000, dropped: 0, queued: 15_000, in_transit: 15_000 }
 }
@@ -30,14 +35,14 @@ test "a burst is queued, passed on, dropped and delivered, and the ledger follow
     flow f controller=loss path=fast,slow packet=1000B
     """))
 
-  expect simulation.run_until(millisecond).links[0].total_wait == 3 * millisecond
+  expect simulation.meters_at(millisecond).links[0].total_wait == 3 * millisecond
   expect simulation.ledger()
     == Ledger { sent: 10_000, delivered: 0, dropped: 7000, queued: 1000, in_transit: 2000 }
 
   // They come to the slow link at 11, 12 and 13 ms, and the first gets across it at 29 ms.
-  slow = simulation.run_until(29 * millisecond).links[1]
+  slow = simulation.meters_at(29 * millisecond).links[1]
   expect (slow.accepted, slow.dropped, slow.carried_bytes) == (1, 2, 0)
-  expect simulation.run_until(29 * millisecond + 1).flows[0].delivered == 1
+  expect simulation.meters_at(29 * millisecond + 1).flows[0].delivered == 1
   expect simulation.ledger()
     == Ledger { sent: 10_000, delivered: 1000, dropped: 9000, queued: 0, in_transit: 0 }
 }
@@ -49,9 +54,9 @@ fn simulation_of(lines: Str, edit rng: Rng) -> Simulation {
 
 // The times are in milliseconds.
 fn expect_long_epochs(edit simulation: Simulation, start: Int, end: Int) {
-  _ = simulation.run_until(start * millisecond)
+  simulation.run_until(start * millisecond)
   before = simulation.epoch_count
-  _ = simulation.run_until(end * millisecond)
+  simulation.run_until(end * millisecond)
 
   // Busy epochs are half as long as others, and a few more finish their work at the end.
   expect simulation.epoch_count - before <= 2 * (end - start) / least_wait + 3

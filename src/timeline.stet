@@ -26,7 +26,8 @@ pub fn write<E>(scenario: Scenario, interval: Time, print: fn([u8]) fails E) {
 
   var simulation = Simulation(scenario), roster = Roster(scenario.flows)
   var finished = List<Interval>(), start = scenario.warmup
-  _ = simulation.run_until(start)
+  simulation.run_until(start)
+  _ = simulation.read_all_meters()  // This leaves the warmup out of the next reading.
   print(header)
   while start < scenario.duration {
     end = min(start + interval, scenario.duration)
@@ -40,7 +41,8 @@ pub fn write<E>(scenario: Scenario, interval: Time, print: fn([u8]) fails E) {
     }
 
     is_small = flows.size < fewest_flows_for_cores
-    meters = simulation.run_and_read(end, flows)
+    simulation.run_until(end)
+    meters = simulation.read_flow_meters(flows)
     finished.push(Interval { start, end, flows, meters })
     if is_small or finished.size == intervals_at_once { flush(scenario, edit finished, print) }
     start = end

@@ -65,10 +65,12 @@ test "a flow that hears nothing has no queue delay, and its probes come ever fur
 fn plain_timeline(scenario: Scenario, interval: Time) -> Text {
   var simulation = Simulation(scenario), text: Text = header
   demand = Demand(scenario, scenario.all_flows())
-  _ = simulation.run_until(scenario.warmup)
+  simulation.run_until(scenario.warmup)
+  _ = simulation.read_all_meters()
   for start in scenario.warmup..scenario.duration by interval {
     end = min(start + interval, scenario.duration)
-    meters = simulation.run_until(end).flows
+    simulation.run_until(end)
+    meters = simulation.read_all_meters().flows
     for index, share in demand.average_shares(start, end) {
       fair_rate = share.rate() else continue
       (flow, meter) = (scenario.flows[index], meters[index])
