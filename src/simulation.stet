@@ -68,6 +68,12 @@ fn Worker.read_flow_meters(edit self, now: Time, flows: [Size], edit meters: Lis
   if edit @shard is :flows(shard) { shard.read_flow_meters(now, flows, edit meters) }
 }
 
+// How the next step is run.
+type Mode =
+  | in_turn   // On one core. It starts and ends at rest.
+  | together  // On several cores, with the links an epoch behind the flows.
+  | draining  // The same, but the flows stand still until the last offers have been answered.
+
 pub type Simulation {
   channels: List<Channel>,
   workers: List<Worker>,
@@ -94,7 +100,11 @@ pub type Simulation {
 fn Simulation.now(self) -> Int { @last_epoch.end }
 
 // Whether every offer has been answered.
-pub spec fn Simulation.is_at_rest(self) -> Bool { @offered + @answered == 0 }
+pub fn Simulation.is_at_rest(self) -> Bool { @offered + @answered == 0 }
+
+fn Simulation.mode(self) -> Mode {
+  if @is_busy { :together } else if @is_at_rest() { :in_turn } else { :draining }
+}
 
 // Whether each flow's packets that were sent equal those delivered, dropped, queued or in transit.
 pub spec fn Simulation.is_balanced(self) -> Bool {
@@ -150,10 +160,13 @@ pub fn Simulation.run_until(edit self, end: Time) {
   require @now() <= end <= @duration
   claim @is_at_rest()
 
-  while @now() < end or @offered + @answered > 0 {
+  while @now() < end or not @is_at_rest() {
     if @endings.earliest() <= @now() { @note_endings() }
-    epoch = @next_epoch(end)
-    if @is_busy or @offered + @answered > 0 { @step_together(epoch) } else { @step_in_turn(epoch) }
+    epoch = @plan_epoch(reading: end)
+    match @mode() {
+      :in_turn => @step_in_turn(epoch)
+      :together | :draining => @step_together(epoch)
+    }
   }
 }
 
@@ -214,21 +227,36 @@ fn Simulation.note_endings(edit self) {
   })
 }
 
-// The epoch ends before anything that hasn't been answered can have an effect. It's empty if the
-// flows have to wait for the links, or the busy steps' last offers are being seen to.
-fn Simulation.next_epoch(edit self, end: Time) -> Epoch {
-  var start = @now()
-  if @offered + @answered == 0 {
-    start = end
-    for worker in @workers {
-      if worker.shard is :flows(shard) { start = min(start, shard.next_event()) }
-    }
-
-    // A flow may only learn that it was due to retire after that time has passed.
-    start = max(start, @now())
+// The epoch ends before anything that hasn't been answered can have an effect, so it's empty if the
+// flows have to wait for the links.
+fn Simulation.plan_epoch(edit self, reading: Time) -> Epoch {
+  start = if @is_at_rest() { @next_event(reading) } else { @now() }
+  unanswered = if @offered > 0 { @last_epoch.start } else { start }
+  horizon = @update_horizon(unanswered)
+  safe_end = match @mode() {
+    :in_turn => horizon
+    // Two epochs have to fit before the horizon, for the flows and the links to work at once.
+    :together => min(horizon, start + (horizon - unanswered).ceil_div(2))
+    :draining => start
   }
 
-  unanswered = if @offered > 0 { @last_epoch.start } else { start }
+  Epoch { start, end: max(start, min(min(safe_end, reading), start + @longest_span)), reading }
+}
+
+// When a flow next has something to do, or `latest` if that's sooner.
+fn Simulation.next_event(self, latest: Time) -> Int {
+  var next: Int = latest
+  for worker in @workers {
+    if worker.shard is :flows(shard) { next = min(next, shard.next_event()) }
+  }
+
+  // A flow may only learn that it was due to retire after that time has passed.
+  max(next, @now())
+}
+
+// Brings the link shards' lookaheads up to date, and returns the earliest time that can be affected
+// by the answers to offers from `unanswered` on.
+fn Simulation.update_horizon(edit self, unanswered: Int) -> Int {
   var horizon = idle
   for edit worker in @workers {
     if edit worker.shard is :links(shard) {
@@ -236,13 +264,7 @@ fn Simulation.next_epoch(edit self, end: Time) -> Epoch {
     }
   }
 
-  if @is_busy {
-    horizon = min(horizon, start + (horizon - unanswered).ceil_div(2))
-  } else if @offered + @answered > 0 {
-    return Epoch { start, end: start, reading: end }
-  }
-
-  Epoch { start, end: max(start, min(min(horizon, end), start + @longest_span)), reading: end }
+  horizon
 }
 
 // The flows run an epoch, while the links answer the one before it.
