@@ -1,9 +1,11 @@
 // Divides a scenario's flows and links among shards, and numbers the channels between them.
 import ./flow { Flow }
+import ./flow_shard { FlowShard, Leg }
 import ./link { Link }
+import ./link_shard { LinkShard, Station, Visit }
 import ./lookahead { Lookahead }
+import ./mail { Channel }
 import ./scenario { FlowSpec, Scenario }
-import ./shards { Channel, FlowShard, Leg, LinkShard, Station, Visit }
 import ./units { Time, max_time }
 
 // With fewer flows than this, one of them may have most of the packets, and leave cores spare.

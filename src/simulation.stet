@@ -10,11 +10,13 @@
 import parallel
 import ./agenda { Agenda, idle }
 import ./epoch { Epoch }
+import ./flow_shard { FlowShard }
 import ./layout { Division, Layout }
+import ./link_shard { LinkShard }
+import ./mail { Channel, Mail }
 import ./meters { FlowMeter, Ledger, Meters }
 import ./offers { max_span }
 import ./scenario { Scenario }
-import ./shards { Channel, FlowShard, LinkShard, Mail }
 import ./units { Time }
 
 // Epochs are shortened to keep to about this many offers, so that they stay in the cache.
@@ -211,7 +213,7 @@ proof fn balances_at_rest(simulation: Simulation) {
     prove every worker in simulation.workers {
       if worker.shard is :flows(shard) { shard.is_balanced() }
     } by {
-      if worker.shard is :flows(shard) { shards.balances_at_rest(shard) }
+      if worker.shard is :flows(shard) { flow_shard.balances_at_rest(shard) }
     }
   }
 }
