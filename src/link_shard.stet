@@ -8,7 +8,11 @@ import ./meters { Meters }
 import ./offers { Sorter }
 import ./units { Time }
 
+// A link that a link shard runs, and its position in the scenario.
 pub data Station { number: Size, link: Link, lookaheads: Lookaheads = Lookaheads() }
+
+// No packet that's offered from `unanswered` on will start to be sent before this.
+fn Station.next_send(self, unanswered: Int) -> Int { max(@link.free_at(), unanswered) }
 
 // A flow that will use a station from `start` on.
 pub data Visit { station: Size, start: Time, lookahead: Lookahead }
@@ -18,6 +22,9 @@ fn Visit.first_effect(self) -> Int { @start + @lookahead.time }
 // A parcel in one flow shard's mail.
 data Incoming { shard: Size, parcel: Parcel }
 
+// Each lookahead is kept twice, for two bounds on the horizon, of which the later one counts. The
+// shard's own heap gives a bound that ignores queues, and is quick enough for every epoch. The
+// stations' heaps give `clear_until`, which counts each one's queue, but takes a look at them all.
 pub type LinkShard {
   stations: List<Station>,
   first_channel: Size,
@@ -45,16 +52,20 @@ pub fn LinkShard.new(
   }
 }
 
-// The earliest time that can be affected by its answers to offers from `unanswered` on.
-pub fn LinkShard.horizon(edit self, unanswered: Int, is_over: [Bool]) -> Int {
-  var first_new_effect = idle
+// The earliest time that can be affected by its answers to offers from `unanswered` on. It's
+// needlessly early if the lookaheads are out of date.
+pub fn LinkShard.horizon(self, unanswered: Int) -> Int {
+  first_new_effect = if @visits.last() is some(visit) { visit.first_effect() } else { idle }
+  min(first_new_effect, max(@clear_until, unanswered + @lookaheads.least()))
+}
+
+// Takes in the lookaheads of flows that have started by the time that their stations can next send,
+// and forgets those of flows that are over.
+pub fn LinkShard.update_lookaheads(edit self, unanswered: Int, is_over: [Bool]) {
   while @visits.last() is some(visit) {
     edit station = @stations[visit.station]
-    next_send = max(station.link.free_at(), unanswered)
-    if visit.start > next_send {
-      first_new_effect = visit.first_effect()
-      break
-    }
+    next_send = station.next_send(unanswered)
+    if visit.start > next_send { break }
 
     station.lookaheads.add(visit.lookahead)
     @lookaheads.add(visit.lookahead)
@@ -62,7 +73,7 @@ pub fn LinkShard.horizon(edit self, unanswered: Int, is_over: [Bool]) -> Int {
     @visits.pop()
   }
 
-  min(first_new_effect, max(@clear_until, unanswered + @lookaheads.least(is_over)))
+  @lookaheads.forget(is_over)
 }
 
 // Answers the offers that were made in an epoch.
@@ -75,6 +86,17 @@ pub fn LinkShard.step(
   edit mail: Mail,
 ) {
   mail.clear()
+  @gather(offers_made)
+  if @inbox.is_empty() { return }
+  @answer_inbox(epoch, channels, offers_made, edit mail)
+
+  // Looking at every queue is only worth it now and then.
+  @unreviewed += mail.size()
+  if @unreviewed >= @stations.size { @review_queues(epoch.end, is_over) }
+}
+
+// Lists the parcels that are for its stations, in order of channel.
+inline fn LinkShard.gather(edit self, offers_made: [Mail]) {
   @inbox.clear()
   for shard, from in offers_made {
     if from.parcels.is_empty() { continue }
@@ -84,9 +106,17 @@ pub fn LinkShard.step(
     }
   }
 
-  if @inbox.is_empty() { return }
   if @inbox.size > 1 { @inbox.sort_by(incoming => incoming.parcel.channel) }
+}
 
+// Copies the parcels to its own mail, where each station turns its batch of offers into answers.
+inline fn LinkShard.answer_inbox(
+  edit self,
+  epoch: Epoch,
+  channels: [Channel],
+  offers_made: [Mail],
+  edit mail: Mail,
+) {
   var batch_start = 0
   for index, incoming in @inbox {
     parcel = incoming.parcel
@@ -108,15 +138,15 @@ pub fn LinkShard.step(
 
     batch_start = mail.values.size
   }
+}
 
-  // Queues let flows run further ahead. Looking at all of them is only worth it now and then.
-  @unreviewed += mail.values.size
-  if @unreviewed >= @stations.size {
-    (@clear_until, @unreviewed) = (idle, 0)
-    for edit station in @stations {
-      next_send = max(station.link.free_at(), epoch.end)
-      @clear_until = min(@clear_until, next_send + station.lookaheads.least(is_over))
-    }
+// A packet can't start to be sent until those ahead of it have been, so queues let the flows run
+// further ahead.
+inline fn LinkShard.review_queues(edit self, unanswered: Int, is_over: [Bool]) {
+  (@clear_until, @unreviewed) = (idle, 0)
+  for edit station in @stations {
+    station.lookaheads.forget(is_over)
+    @clear_until = min(@clear_until, station.next_send(unanswered) + station.lookaheads.least())
   }
 }
 

@@ -12,14 +12,11 @@ pub fn Lookaheads.new() -> Lookaheads { Lookaheads {} }
 
 pub fn Lookaheads.add(edit self, lookahead: Lookahead) { @heap.push(lookahead, is_shorter) }
 
-// The least of those whose flows aren't over.
-pub inline fn Lookaheads.least(edit self, is_over: [Bool]) -> Time {
-  while @heap.peek() is some(shortest) {
-    if not is_over[shortest.flow] { return shortest.time }
-    @heap.pop(is_shorter)
-  }
+pub inline fn Lookaheads.least(self) -> Time { @heap.peek()?.time else max_time }
 
-  max_time
+// Removes the least for as long as its flow is over. Others can wait until they're the least.
+pub inline fn Lookaheads.forget(edit self, is_over: [Bool]) {
+  while @heap.peek() is some(shortest) and is_over[shortest.flow] { @heap.pop(is_shorter) }
 }
 
 fn is_shorter(a: Lookahead, b: Lookahead) -> Bool { a.time < b.time }

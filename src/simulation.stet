@@ -234,7 +234,8 @@ fn Simulation.note_endings(edit self) {
 fn Simulation.plan_epoch(edit self, reading: Time) -> Epoch {
   start = if @is_at_rest() { @next_event(reading) } else { @now() }
   unanswered = if @offered > 0 { @last_epoch.start } else { start }
-  horizon = @update_horizon(unanswered)
+  @update_lookaheads(unanswered)
+  horizon = @horizon(unanswered)
   safe_end = match @mode() {
     :in_turn => horizon
     // Two epochs have to fit before the horizon, for the flows and the links to work at once.
@@ -256,14 +257,17 @@ fn Simulation.next_event(self, latest: Time) -> Int {
   max(next, @now())
 }
 
-// Brings the link shards' lookaheads up to date, and returns the earliest time that can be affected
-// by the answers to offers from `unanswered` on.
-fn Simulation.update_horizon(edit self, unanswered: Int) -> Int {
-  var horizon = idle
+fn Simulation.update_lookaheads(edit self, unanswered: Int) {
   for edit worker in @workers {
-    if edit worker.shard is :links(shard) {
-      horizon = min(horizon, shard.horizon(unanswered, @is_over))
-    }
+    if edit worker.shard is :links(shard) { shard.update_lookaheads(unanswered, @is_over) }
+  }
+}
+
+// The earliest time that can be affected by the answers to offers from `unanswered` on.
+fn Simulation.horizon(self, unanswered: Int) -> Int {
+  var horizon = idle
+  for worker in @workers {
+    if worker.shard is :links(shard) { horizon = min(horizon, shard.horizon(unanswered)) }
   }
 
   horizon
