@@ -1,5 +1,6 @@
 // Draws networks, controllers and ways to run them, at random.
 import random { Rng }
+import ./assignment { Assignment }
 import ./layout { Division }
 import ./parser
 import ./scenario { Scenario }
@@ -26,7 +27,7 @@ pub fn random_sharing(edit rng: Rng, busy_from: [Int] = busy_choices) -> Sharing
 
 pub fn Sharing.simulate(self, scenario: Scenario) -> Simulation {
   division = Division { flow_shards: @flow_shards, link_shards: @link_shards }
-  Simulation.divided(scenario, division, @busy_from)
+  Simulation.divided(scenario, Assignment(scenario), division, @busy_from)
 }
 
 // In the networks of `with_own_links`, a packet that leaves a shared link takes at least so many

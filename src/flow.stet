@@ -82,8 +82,8 @@ pub spec fn Flow.awaits_nothing(self) -> Bool {
   every hop in 0..@hops.size { @unanswered(hop) == 0 }
 }
 
-// `owners` has the flow that runs each of the scenario's links, if one does.
-pub fn Flow.new(scenario: Scenario, index: Size, owners: [Size?]) -> Flow {
+// `local_to` has the flow that runs each of the scenario's links, if one does.
+pub fn Flow.new(scenario: Scenario, index: Size, local_to: [Size?]) -> Flow {
   claim result.awaits_nothing()
 
   plan = scenario.flows[index]
@@ -95,7 +95,7 @@ pub fn Flow.new(scenario: Scenario, index: Size, owners: [Size?]) -> Flow {
       rng: scenario.flow_rng(index),
     },
     hops: plan.path.map(step => {
-      own_link = if owners[step] == index {
+      own_link = if local_to[step] == index {
         Box.of(Link(scenario.links[step], scenario.link_rng(step), plan.packet))
       } else {
         none
@@ -103,7 +103,7 @@ pub fn Flow.new(scenario: Scenario, index: Size, owners: [Size?]) -> Flow {
 
       Hop(step, own_link, scenario.crossing_time(index, step))
     }),
-    first_offered_hop: plan.path.find_where(step => owners[step] != index)
+    first_offered_hop: plan.path.find_where(step => local_to[step] != index)
       else panic("a link shard runs some link of each path"),
     packet_size: plan.packet,
     start: plan.start,

@@ -22,7 +22,7 @@ test "flows on a short link only keep a run to one core if they're on for half o
     flow c controller=loss path=lan {second}
     """)
 
-  expect Division.suiting(scenario, 400).flow_shards == flow_shards
+  expect Division.suiting(scenario, Assignment(scenario), 400).flow_shards == flow_shards
 }
 
 test "flows that are hardly on don't crowd the others into one shard" {
@@ -33,7 +33,8 @@ test "flows that are hardly on don't crowd the others into one shard" {
     text.add("flow off{flow} controller=loss path=core {times}\n")
   }
 
-  layout = Layout(parser.parse(text), Division { flow_shards: 8, link_shards: 4 })
+  scenario = parser.parse(text)
+  layout = Layout(scenario, Assignment(scenario), Division { flow_shards: 8, link_shards: 4 })
   expect layout.flow_shards.size >= 4
 }
 

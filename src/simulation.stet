@@ -9,6 +9,7 @@
 // epoch while the links answer the one before, so an epoch can only be half as long.
 import parallel
 import ./agenda { Agenda, idle }
+import ./assignment { Assignment }
 import ./epoch { Epoch }
 import ./flow_shard { FlowShard }
 import ./layout { Division, Layout }
@@ -120,12 +121,19 @@ spec fn sent_bytes(workers: [Worker]) -> Int {
 }
 
 pub fn Simulation.new(scenario: Scenario) -> Simulation {
-  Simulation.divided(scenario, Division.suiting(scenario, fewest_for_cores), fewest_for_cores)
+  assignment = Assignment(scenario)
+  division = Division.suiting(scenario, assignment, fewest_for_cores)
+  Simulation.divided(scenario, assignment, division, fewest_for_cores)
 }
 
 // The division and `busy_from` only change how fast it runs.
-pub fn Simulation.divided(scenario: Scenario, division: Division, busy_from: Int) -> Simulation {
-  Layout { channels, flow_shards, link_shards } = Layout(scenario, division)
+pub fn Simulation.divided(
+  scenario: Scenario,
+  assignment: Assignment,
+  division: Division,
+  busy_from: Int,
+) -> Simulation {
+  Layout { channels, flow_shards, link_shards } = Layout(scenario, assignment, division)
   offers_made = List.filled(flow_shards.size, Mail())
   answers = List.filled(link_shards.size, Mail())
   var workers = List<Worker>()
