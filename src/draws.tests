@@ -1,7 +1,7 @@
 // Draws networks, controllers and ways to run them, at random.
 import random { Rng }
 import ./assignment { Assignment }
-import ./layout { Division }
+import ./division { Division }
 import ./parser
 import ./scenario { Scenario }
 import ./simulation { Simulation }

@@ -10,9 +10,10 @@
 import parallel
 import ./agenda { Agenda, idle }
 import ./assignment { Assignment }
+import ./division { Division }
 import ./epoch { Epoch }
 import ./flow_shard { FlowShard }
-import ./layout { Division, Layout }
+import ./layout { Layout }
 import ./link_shard { LinkShard }
 import ./mail { Channel, Mail }
 import ./meters { FlowMeter, Ledger, Meters }

@@ -1,3 +1,4 @@
+import ./layout { Layout }
 import ./parser
 
 const busy_link = """
