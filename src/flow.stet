@@ -1,8 +1,9 @@
 // A flow's sender and receiver, and all of its packets that are in the network.
 //
-// It also runs its own links, which no other flow uses. Nothing can get between its packets there,
-// so such a link answers each as soon as its time is known, however far ahead that is. Only the
-// next reading of the meters holds it back.
+// Each link of its path is a station, which a link shard runs, or is local, and the flow runs it
+// itself. assignment.stet decides which. No other flow uses a local link, so nothing can get
+// between its packets there. Such a link answers each as soon as its time is known, however far
+// ahead that is, and only the next reading of the meters holds it back.
 import random { Rng }
 import ./agenda { idle }
 import ./epoch { Epoch }
@@ -29,8 +30,8 @@ pub type Flow {
   sender: Sender,
   receiver: Receiver,
   hops: List<Hop>,
-  first_offered_hop: Size,  // The first that isn't on its own link. The sender runs as part of it.
-  // When a packet that's held back comes to one of its own links.
+  first_station: Size,  // The sender runs when this hop's offers are made.
+  // When a packet that's held back comes to one of its local links.
   pub readonly paused_at: Int = idle,
   packet_size: PacketSize,
   start: Time,
@@ -42,7 +43,7 @@ pub type Flow {
   deliveries: Deliveries = Deliveries {},  // As of the last reading.
   metered: FlowMeter = FlowMeter {},       // The sum of all readings.
 }
-  claim @first_offered_hop < @hops.size
+  claim @first_station < @hops.size
   claim @receiver.next_at == idle or @last_hop().packets.size() > 0
 
   // Each packet that the first link has answered was dropped, is at a link or was acknowledged.
@@ -78,6 +79,8 @@ pub spec fn Flow.awaits_more(self, before: Flow, hop: Int, count: Int) -> Bool {
   }
 }
 
+pub spec fn Flow.awaits_same(self, before: Flow) -> Bool { @awaits_more(before, hop: 0, count: 0) }
+
 pub spec fn Flow.awaits_nothing(self) -> Bool {
   every hop in 0..@hops.size { @unanswered(hop) == 0 }
 }
@@ -95,23 +98,23 @@ pub fn Flow.new(scenario: Scenario, index: Size, local_to: [Size?]) -> Flow {
       rng: scenario.flow_rng(index),
     },
     hops: plan.path.map(step => {
-      own_link = if local_to[step] == index {
+      local_link = if local_to[step] == index {
         Box.of(Link(scenario.links[step], scenario.link_rng(step), plan.packet))
       } else {
         none
       }
 
-      Hop(step, own_link, scenario.crossing_time(index, step))
+      Hop(step, local_link, scenario.crossing_time(index, step))
     }),
-    first_offered_hop: plan.path.find_where(step => local_to[step] != index)
-      else panic("a link shard runs some link of each path"),
+    first_station: plan.path.find_where(step => local_to[step] != index)
+      else panic("each path has a station"),
     packet_size: plan.packet,
     start: plan.start,
     stop: plan.stop,
   }
 }
 
-pub fn Flow.runs_link(self, hop: Size) -> Bool { @hops[hop].own_link is not none }
+pub fn Flow.is_local(self, hop: Size) -> Bool { @hops[hop].local_link is not none }
 
 // Adds an offer for each packet that comes to one link of the path in the epoch. `acks` is scratch
 // space.
@@ -122,7 +125,7 @@ pub fn Flow.offer(edit self, hop: Size, epoch: Epoch, edit acks: [Ack], edit bat
   claim batch.size >= old batch.size and @awaits_more(old self, hop, batch.size - old batch.size)
 
   (start, end, size) = (epoch.start, epoch.end, @packet_size)
-  if hop == @first_offered_hop {
+  if hop == @first_station {
     (first, known) = (@sender.sent_count(), batch.size)
     @run_sender(min(end, @stop), edit acks)
     match @sender.sent_count() - first {
@@ -132,8 +135,8 @@ pub fn Flow.offer(edit self, hop: Size, epoch: Epoch, edit acks: [Ack], edit bat
     }
 
     if hop > 0 and batch.size > known {
-      @answer_own_offers(0, start, known, edit batch)
-      _ = @cross_own_links(1, epoch.reading, edit batch)
+      @answer_local_offers(0, start, known, edit batch)
+      _ = @cross_local_links(1, epoch.reading, edit batch)
     }
 
     if end > @stop and end > @retirement() { @retire(end) }
@@ -144,7 +147,7 @@ pub fn Flow.offer(edit self, hop: Size, epoch: Epoch, edit acks: [Ack], edit bat
 
 // When `offer` will next have something to do for this link, as far as is known.
 pub fn Flow.next_event(self, hop: Size) -> Int {
-  sender_event = if hop == @first_offered_hop { @next_sender_event() } else { idle }
+  sender_event = if hop == @first_station { @next_sender_event() } else { idle }
   if hop == 0 { return sender_event }
   packet = @hops[hop - 1].next() else return sender_event
   min(sender_event, packet.arrives_at)
@@ -165,8 +168,8 @@ fn Flow.retirement(self) -> Int {
 // if it says when a packet comes to another's link. Returns none if it will need no more of those,
 // and otherwise a time before which there's no use in asking again.
 pub fn Flow.lingers_until(self) -> Int? {
-  last = try @hops.find_last_where(hop => hop.own_link is none)
-  last_but_one = try @hops[..last].find_last_where(hop => hop.own_link is none)
+  last = try @hops.find_last_where(hop => hop.local_link is none)
+  last_but_one = try @hops[..last].find_last_where(hop => hop.local_link is none)
   if @answered < @sender.sent_count() { return @stop }
   @hops[..last_but_one].filter_map(hop => hop.last_arrival()).max()
 }
@@ -267,15 +270,15 @@ pub inline fn Flow.take_answers(
   proved require if hop < @hops.size { answers.size <= @unanswered(hop) }
   claim @awaits_more(old self, hop, -answers.size)
 
-  // It counts these drops, and no others but those of its own links that follow.
+  // It counts these drops, and no others but those of its local links that follow.
   claim @dropped >= old @dropped + dropped_in(answers)
-  claim if hop + 1 == @hops.size or not (old self).runs_link(hop + 1) {
+  claim if hop + 1 == @hops.size or not (old self).is_local(hop + 1) {
     @dropped == old @dropped + dropped_in(answers)
   }
 
   @note_answers(hop, answers)
-  next = @cross_own_links(hop + 1, reading, edit spare)
-  if next == @hops.size or @is_all_answered() { @first_offered_hop } else { next }
+  next = @cross_local_links(hop + 1, reading, edit spare)
+  if next == @hops.size or @is_all_answered() { @first_station } else { next }
 }
 
 fn Flow.note_answers(edit self, hop: Size, answers: [Int]) {
@@ -303,20 +306,20 @@ fn Flow.note_answers(edit self, hop: Size, answers: [Int]) {
   }
 }
 
-// Moves packets across its own links from hop `first` on, and returns the hop that follows those.
-inline fn Flow.cross_own_links(
+// Moves packets across its local links from hop `first` on, and returns the hop that follows those.
+inline fn Flow.cross_local_links(
   edit self,
   first: Size,
   reading: Time,
   edit spare: List<Offer>,
 ) -> Size {
-  claim @awaits_more(old self, 0, 0) and spare.size == old spare.size
+  claim @awaits_same(old self) and spare.size == old spare.size
   claim @dropped >= old @dropped
-  claim if first >= @hops.size or not (old self).runs_link(first) { @dropped == old @dropped }
+  claim if first >= @hops.size or not (old self).is_local(first) { @dropped == old @dropped }
 
   var hop = first
-  while hop < @hops.size and @runs_link(hop) {
-    @cross_own_link(hop, reading, edit spare)
+  while hop < @hops.size and @is_local(hop) {
+    @cross_local_link(hop, reading, edit spare)
     hop += 1
   }
 
@@ -324,14 +327,14 @@ inline fn Flow.cross_own_links(
 }
 
 // The link answers every packet that's known to come to it before `reading`.
-fn Flow.cross_own_link(edit self, hop: Size, reading: Time, edit spare: List<Offer>) {
+fn Flow.cross_local_link(edit self, hop: Size, reading: Time, edit spare: List<Offer>) {
   require 0 < hop < @hops.size
-  claim @awaits_more(old self, 0, 0) and spare.size == old spare.size
+  claim @awaits_same(old self) and spare.size == old spare.size
   claim @dropped >= old @dropped
 
   known = spare.size
   while @hops[hop - 1].next() is some(packet) {
-    invariant @awaits_more(old self, 0, 0) and spare.size == known
+    invariant @awaits_same(old self) and spare.size == known
 
     start = packet.arrives_at
     if start >= reading {
@@ -340,12 +343,12 @@ fn Flow.cross_own_link(edit self, hop: Size, reading: Time, edit spare: List<Off
     }
 
     @hops[hop - 1].offer(start, min(start + max_span, reading), @packet_size, edit spare)
-    @answer_own_offers(hop, start, known, edit spare)
+    @answer_local_offers(hop, start, known, edit spare)
   }
 }
 
-// Has one of its own links answer the offers from `first` on, and takes them out of the batch.
-inline fn Flow.answer_own_offers(
+// Has one of its local links answer the offers from `first` on, and takes them out of the batch.
+inline fn Flow.answer_local_offers(
   edit self,
   hop: Size,
   start: Time,
@@ -356,8 +359,8 @@ inline fn Flow.answer_own_offers(
   claim @awaits_more(old self, hop, first - old batch.size) and batch.size == first
   claim @dropped >= old @dropped
 
-  edit own = @hops[hop].own_link else panic("the flow runs this link")
-  own.answer_in_order(start, edit batch[first..])
+  edit local = @hops[hop].local_link else panic("the flow runs this link")
+  local.answer_in_order(start, edit batch[first..])
   @note_answers(hop, batch[first..])
   batch.truncate(first)
 }
@@ -365,11 +368,11 @@ inline fn Flow.answer_own_offers(
 // Lets go the packets that an earlier reading held back. That may bring any hop's next event
 // forward.
 pub fn Flow.resume(edit self, reading: Time, edit spare: List<Offer>) {
-  claim @awaits_more(old self, 0, 0)
+  claim @awaits_same(old self)
 
   @paused_at = idle
   for hop in 1..@hops.size {
-    if @runs_link(hop) { @cross_own_link(hop, reading, edit spare) }
+    if @is_local(hop) { @cross_local_link(hop, reading, edit spare) }
   }
 }
 
@@ -397,7 +400,7 @@ fn Flow.count_deliveries(edit self, now: Time) {
 // Gives back the memory of a flow that has stopped, and has nothing left in the network.
 fn Flow.retire(edit self, now: Time) {
   proved require @is_all_answered()
-  claim @awaits_more(old self, 0, 0)
+  claim @awaits_same(old self)
 
   @count_deliveries(now)
   @sender.release()
@@ -408,7 +411,7 @@ fn Flow.retire(edit self, now: Time) {
 
 // Returns what was counted since the last call. Every offer before `now` has to have been answered.
 pub fn Flow.read_meter(edit self, now: Time) -> FlowMeter {
-  claim @awaits_more(old self, 0, 0)
+  claim @awaits_same(old self)
 
   if now <= @start { return FlowMeter {} }
 
@@ -426,13 +429,13 @@ pub fn Flow.read_meter(edit self, now: Time) -> FlowMeter {
   total.since(replace(edit @metered, total))
 }
 
-// Adds the bytes that its links carried since the last call to their meters, and reads its own
+// Adds the bytes that its links carried since the last call to their meters, and reads its local
 // links'. Its meter has to have just been read.
 pub fn Flow.read_link_meters(edit self, edit links: [LinkMeter]) {
-  claim @awaits_more(old self, 0, 0)
+  claim @awaits_same(old self)
 
   for edit hop in @hops {
-    if edit hop.own_link is some(own) { own.read_meter(edit links[hop.link]) }
+    if edit hop.local_link is some(local) { local.read_meter(edit links[hop.link]) }
     links[hop.link].carried_bytes += (hop.passed - hop.metered) * @packet_size
     hop.metered = hop.passed
   }

@@ -8,7 +8,7 @@ import ./offers { Offer }
 import ./sender { Ack, acks_at_once }
 import ./units { Time }
 
-// Where a flow's packets come to one link of its path. The flow is counted from its shard's first.
+// Where a flow's packets come to one station. The flow is counted from its shard's first.
 pub data Leg { flow: Size, hop: Size, channel: Size }
 
 // A record of the offers that one leg made in one epoch, which is kept until they're answered.
@@ -154,7 +154,7 @@ fn FlowShard.resume(edit self, epoch: Epoch) {
     edit flow = @flows[number]
     flow.resume(epoch.reading, edit @spare)
     for hop in 0..flow.hop_count() {
-      if flow.runs_link(hop) { continue }
+      if flow.is_local(hop) { continue }
       @agenda.bring_forward(@hop_legs[@first_hops[number] + hop], flow.next_event(hop))
     }
 

@@ -12,8 +12,8 @@ pub data Packet { number: Size, arrives_at: Instant }
 // acknowledgment is back.
 pub type Hop {
   pub link: Size,
-  pub own_link: Box<Link>?,  // The link itself, if it's no link shard's.
-  pub crossing_time: Int,    // From when a packet starts to be sent until it arrives.
+  pub local_link: Box<Link>?,  // The link itself, if the flow runs it.
+  pub crossing_time: Int,      // From when a packet starts to be sent until it arrives.
   pub readonly packets: Ring<Packet> = Ring(),
   pub readonly passed: Int = 0,  // How many are known to have arrived.
   pub metered: Int = 0,          // How many of those the link's meter has had.
@@ -48,10 +48,10 @@ pub spec fn Hop.holds_same_as(self, other: Hop) -> Bool {
   identical(@packets, other.packets) and @next_number == other.next_number
 }
 
-pub fn Hop.new(link: Size, take own_link: Box<Link>?, crossing_time: Int) -> Hop {
+pub fn Hop.new(link: Size, take local_link: Box<Link>?, crossing_time: Int) -> Hop {
   claim result.packets.end == 0 and result.next_number == 0
 
-  Hop { link, own_link, crossing_time }
+  Hop { link, local_link, crossing_time }
 }
 
 // Returns the next packet that isn't yet known to have arrived.
