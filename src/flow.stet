@@ -12,7 +12,7 @@ import ./link { Link }
 import ./meters { FlowMeter, Ledger, LinkMeter }
 import ./offers { Offer, max_span }
 import ./scenario { Scenario }
-import ./sender { Ack, Sender }
+import ./sender { Ack, Sender, acks_at_once }
 import ./units { Instant, PacketSize, Time }
 
 // Acknowledgments are never queued or lost, and never overtake each other. So each one's time is
@@ -25,6 +25,14 @@ inline fn Receiver.arrival(self, delivered_at: Instant, last_at: Instant, edit r
 
 // The first packets to be delivered, and the sum of their times from sender to receiver.
 data Deliveries { count: Int = 0, total_time: i128 = 0 }
+
+// Space that flows take turns to work in.
+pub type Scratch {
+  acks: List<Ack> = List.filled(acks_at_once, Ack { number: 0, at: 0, unhindered_at: 0 }),
+  offers: List<Offer> = [],
+}
+
+pub fn Scratch.new() -> Scratch { Scratch {} }
 
 pub type Flow {
   sender: Sender,
@@ -116,36 +124,54 @@ pub fn Flow.new(scenario: Scenario, index: Size, local_to: [Size?]) -> Flow {
 
 pub fn Flow.is_local(self, hop: Size) -> Bool { @hops[hop].local_link is not none }
 
-// Adds an offer for each packet that comes to one link of the path in the epoch. `acks` is scratch
-// space.
-pub fn Flow.offer(edit self, hop: Size, epoch: Epoch, edit acks: [Ack], edit batch: List<Offer>) {
+// Adds an offer for each packet that comes to one of its stations in the epoch.
+pub fn Flow.offer(
+  edit self,
+  hop: Size,
+  epoch: Epoch,
+  edit scratch: Scratch,
+  edit batch: List<Offer>,
+) {
   require hop < @hops.size
+  claim batch.size >= old batch.size and @awaits_more(old self, hop, batch.size - old batch.size)
+
+  if 0 < hop == @first_station { @send_over_local_links(epoch, edit scratch) }
+  @add_offers(hop, epoch.start, epoch.end, edit scratch.acks, edit batch)
+  if hop == @first_station and epoch.end > @stop and epoch.end > @retirement() {
+    @retire(epoch.end)
+  }
+}
+
+// Adds an offer for each packet that comes to any link of the path from `start` up to `end`. All
+// that affects those has to have been answered.
+inline fn Flow.add_offers(
+  edit self,
+  hop: Size,
+  start: Int,
+  end: Int,
+  edit acks: [Ack],
+  edit batch: List<Offer>,
+) {
+  proved require hop < @hops.size
 
   // It makes one offer for each packet that its sender sends or that arrives from the link before.
   claim batch.size >= old batch.size and @awaits_more(old self, hop, batch.size - old batch.size)
+  claim @dropped == old @dropped
 
-  (start, end, size) = (epoch.start, epoch.end, @packet_size)
-  if hop == @first_station {
-    (first, known) = (@sender.sent_count(), batch.size)
-    @run_sender(min(end, @stop), edit acks)
-    match @sender.sent_count() - first {
-      0 => {}
-      1 => batch.push(offers.pack(@sender.sent_at(first) - start, size))
-      else => add_sent(@sender, first, start, size, edit batch)
-    }
-
-    if hop > 0 and batch.size > known {
-      @answer_local_offers(0, start, known, edit batch)
-      _ = @cross_local_links(1, epoch.reading, edit batch)
-    }
-
-    if end > @stop and end > @retirement() { @retire(end) }
+  if hop > 0 {
+    return @hops[hop - 1].offer(start, end, @packet_size, edit batch)
   }
 
-  if hop > 0 { @hops[hop - 1].offer(start, end, size, edit batch) }
+  first = @sender.sent_count()
+  @run_sender(min(end, @stop), edit acks)
+  match @sender.sent_count() - first {
+    0 => {}
+    1 => batch.push(offers.pack(@sender.sent_at(first) - start, @packet_size))
+    else => add_sent(@sender, first, start, @packet_size, edit batch)
+  }
 }
 
-// When `offer` will next have something to do for this link, as far as is known.
+// When `offer` will next have something to do for this station, as far as is known.
 pub fn Flow.next_event(self, hop: Size) -> Int {
   sender_event = if hop == @first_station { @next_sender_event() } else { idle }
   if hop == 0 { return sender_event }
@@ -258,13 +284,13 @@ simd fn add_sent(
 }
 
 // Takes a link's answers to the oldest offers that it hadn't answered. Returns the hop whose next
-// event they may have brought forward. `spare` is scratch space.
+// event they may have brought forward.
 pub inline fn Flow.take_answers(
   edit self,
   hop: Size,
   answers: [Int],
   reading: Time,
-  edit spare: List<Offer>,
+  edit scratch: Scratch,
 ) -> Size {
   require hop < @hops.size
   proved require if hop < @hops.size { answers.size <= @unanswered(hop) }
@@ -277,7 +303,7 @@ pub inline fn Flow.take_answers(
   }
 
   @note_answers(hop, answers)
-  next = @cross_local_links(hop + 1, reading, edit spare)
+  next = @cross_local_links(hop + 1, reading, edit scratch)
   if next == @hops.size or @is_all_answered() { @first_station } else { next }
 }
 
@@ -306,35 +332,41 @@ fn Flow.note_answers(edit self, hop: Size, answers: [Int]) {
   }
 }
 
+// Runs the sender for an epoch, and moves what it sends as far as the first station.
+inline fn Flow.send_over_local_links(edit self, epoch: Epoch, edit scratch: Scratch) {
+  claim @awaits_same(old self)
+
+  sent_before = @sender.sent_count()
+  @answer_locally(0, epoch.start, epoch.end, edit scratch)
+  if @sender.sent_count() > sent_before { _ = @cross_local_links(1, epoch.reading, edit scratch) }
+}
+
 // Moves packets across its local links from hop `first` on, and returns the hop that follows those.
 inline fn Flow.cross_local_links(
   edit self,
   first: Size,
   reading: Time,
-  edit spare: List<Offer>,
+  edit scratch: Scratch,
 ) -> Size {
-  claim @awaits_same(old self) and spare.size == old spare.size
-  claim @dropped >= old @dropped
+  claim @awaits_same(old self) and @dropped >= old @dropped
   claim if first >= @hops.size or not (old self).is_local(first) { @dropped == old @dropped }
 
   var hop = first
   while hop < @hops.size and @is_local(hop) {
-    @cross_local_link(hop, reading, edit spare)
+    @feed_local_link(hop, reading, edit scratch)
     hop += 1
   }
 
   hop
 }
 
-// The link answers every packet that's known to come to it before `reading`.
-fn Flow.cross_local_link(edit self, hop: Size, reading: Time, edit spare: List<Offer>) {
+// The link answers every packet that's known to come to it from the one before, up to `reading`.
+fn Flow.feed_local_link(edit self, hop: Size, reading: Time, edit scratch: Scratch) {
   require 0 < hop < @hops.size
-  claim @awaits_same(old self) and spare.size == old spare.size
-  claim @dropped >= old @dropped
+  claim @awaits_same(old self) and @dropped >= old @dropped
 
-  known = spare.size
   while @hops[hop - 1].next() is some(packet) {
-    invariant @awaits_same(old self) and spare.size == known
+    invariant @awaits_same(old self)
 
     start = packet.arrives_at
     if start >= reading {
@@ -342,37 +374,33 @@ fn Flow.cross_local_link(edit self, hop: Size, reading: Time, edit spare: List<O
       return
     }
 
-    @hops[hop - 1].offer(start, min(start + max_span, reading), @packet_size, edit spare)
-    @answer_local_offers(hop, start, known, edit spare)
+    @answer_locally(hop, start, min(start + max_span, reading), edit scratch)
   }
 }
 
-// Has one of its local links answer the offers from `first` on, and takes them out of the batch.
-inline fn Flow.answer_local_offers(
-  edit self,
-  hop: Size,
-  start: Time,
-  first: Size,
-  edit batch: List<Offer>,
-) {
-  proved require hop < @hops.size and 0 <= batch.size - first <= @unanswered(hop)
-  claim @awaits_more(old self, hop, first - old batch.size) and batch.size == first
-  claim @dropped >= old @dropped
+// Has any local link answer the packets that come to it from `start` up to `end`. They're offered
+// and their answers are noted just as for a station.
+inline fn Flow.answer_locally(edit self, hop: Size, start: Time, end: Int, edit scratch: Scratch) {
+  proved require hop < @hops.size
+  claim @awaits_same(old self) and @dropped >= old @dropped
 
+  edit batch = scratch.offers
+  batch.clear()
+  @add_offers(hop, start, end, edit scratch.acks, edit batch)
+  if batch.is_empty() { return }
   edit local = @hops[hop].local_link else panic("the flow runs this link")
-  local.answer_in_order(start, edit batch[first..])
-  @note_answers(hop, batch[first..])
-  batch.truncate(first)
+  local.answer_in_order(start, edit batch)
+  @note_answers(hop, batch)
 }
 
 // Lets go the packets that an earlier reading held back. That may bring any hop's next event
 // forward.
-pub fn Flow.resume(edit self, reading: Time, edit spare: List<Offer>) {
+pub fn Flow.resume(edit self, reading: Time, edit scratch: Scratch) {
   claim @awaits_same(old self)
 
   @paused_at = idle
   for hop in 1..@hops.size {
-    if @is_local(hop) { @cross_local_link(hop, reading, edit spare) }
+    if @is_local(hop) { @feed_local_link(hop, reading, edit scratch) }
   }
 }
 

@@ -1,11 +1,9 @@
 // A group of flows, which offer their packets to the link shards and take the answers.
 import ./agenda { Agenda, idle }
 import ./epoch { Epoch }
-import ./flow { Flow }
+import ./flow { Flow, Scratch }
 import ./mail { Channel, Mail, Parcel }
 import ./meters { FlowMeter, Ledger, Meters }
-import ./offers { Offer }
-import ./sender { Ack, acks_at_once }
 import ./units { Time }
 
 // Where a flow's packets come to one station. The flow is counted from its shard's first.
@@ -22,9 +20,7 @@ pub type FlowShard {
   hop_legs: List<Size>,  // The position in `legs` of each hop of each flow, if it has one.
   agenda: Agenda,  // Its sources are the legs.
   paused: Agenda,  // When each flow has to resume.
-  // Scratch space.
-  spare: List<Offer> = [],
-  acks: List<Ack> = List.filled(acks_at_once, Ack { number: 0, at: 0, unhindered_at: 0 }),
+  scratch: Scratch = Scratch(),
   // Those of the last step, which the links are answering in this one.
   receipts: List<Receipt> = [],
   old_receipts: List<Receipt> = [],  // Those of the step before.
@@ -132,7 +128,7 @@ pub fn FlowShard.make_offers(edit self, epoch: Epoch, edit mail: Mail) {
     leg = @legs[position]
     edit flow = @flows[leg.flow]
     first = mail.values.size
-    flow.offer(leg.hop, epoch, edit @acks, edit mail.values)
+    flow.offer(leg.hop, epoch, edit @scratch, edit mail.values)
     @paused.bring_forward(leg.flow, flow.paused_at)
     if mail.values.size > first {
       @receipts.push(Receipt { leg, count: mail.values.size - first })
@@ -152,7 +148,7 @@ fn FlowShard.resume(edit self, epoch: Epoch) {
 
   @paused.run_due(epoch.end, number => {
     edit flow = @flows[number]
-    flow.resume(epoch.reading, edit @spare)
+    flow.resume(epoch.reading, edit @scratch)
     for hop in 0..flow.hop_count() {
       if flow.is_local(hop) { continue }
       @agenda.bring_forward(@hop_legs[@first_hops[number] + hop], flow.next_event(hop))
@@ -178,7 +174,7 @@ fn FlowShard.take_answers(edit self, epoch: Epoch, channels: [Channel], answers:
     }
 
     edit flow = @flows[leg.flow]
-    next_hop = flow.take_answers(leg.hop, rest[..receipt.count], epoch.reading, edit @spare)
+    next_hop = flow.take_answers(leg.hop, rest[..receipt.count], epoch.reading, edit @scratch)
     @paused.bring_forward(leg.flow, flow.paused_at)
     rest = rest[receipt.count..]
     @agenda.bring_forward(@hop_legs[@first_hops[leg.flow] + next_hop], flow.next_event(next_hop))
