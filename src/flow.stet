@@ -4,6 +4,8 @@
 // itself. assignment.stet decides which. No other flow uses a local link, so nothing can get
 // between its packets there. Such a link answers each as soon as its time is known, however far
 // ahead that is, and only the next reading of the meters holds it back.
+part flow_ending
+
 import random { Rng }
 import ./agenda { idle }
 import ./epoch { Epoch }
@@ -137,9 +139,6 @@ pub fn Flow.offer(
 
   if 0 < hop == @first_station { @send_over_local_links(epoch, edit scratch) }
   @add_offers(hop, epoch.start, epoch.end, edit scratch.acks, edit batch)
-  if hop == @first_station and epoch.end > @stop and epoch.end > @retirement() {
-    @retire(epoch.end)
-  }
 }
 
 // Adds an offer for each packet that comes to any link of the path from `start` up to `end`. All
@@ -171,7 +170,8 @@ inline fn Flow.add_offers(
   }
 }
 
-// When `offer` will next have something to do for this station, as far as is known.
+// When `offer` will next have something to do for this station, as far as is known. For the first
+// station, that includes running the sender and retiring.
 pub fn Flow.next_event(self, hop: Size) -> Int {
   sender_event = if hop == @first_station { @next_sender_event() } else { idle }
   if hop == 0 { return sender_event }
@@ -180,30 +180,11 @@ pub fn Flow.next_event(self, hop: Size) -> Int {
 }
 
 fn Flow.next_sender_event(self) -> Int {
-  next = min(@receiver.next_at, @sender.ready_at())
-  if @is_retired { idle } else if next < @stop { next } else { @retirement() }
+  if @is_retired { idle } else if not @has_stopped() { @sender_due_at() } else { @retirement() }
 }
 
-// When it will have stopped and its last packet will have arrived, if it sends no more.
-fn Flow.retirement(self) -> Int {
-  if not @is_all_answered() { return idle }
-  max(@stop, @hops[@hops.size - 1].last_arrival() else @stop)
-}
-
-// For a flow that has stopped. Its acknowledgments no longer matter, but a link shard's answer does
-// if it says when a packet comes to another's link. Returns none if it will need no more of those,
-// and otherwise a time before which there's no use in asking again.
-pub fn Flow.lingers_until(self) -> Int? {
-  last = try @hops.find_last_where(hop => hop.local_link is none)
-  last_but_one = try @hops[..last].find_last_where(hop => hop.local_link is none)
-  if @answered < @sender.sent_count() { return @stop }
-  @hops[..last_but_one].filter_map(hop => hop.last_arrival()).max()
-}
-
-// Whether each of its packets has been dropped, or accepted by its last link.
-fn Flow.is_all_answered(self) -> Bool {
-  @sender.sent_count() == @dropped + @hops[@hops.size - 1].packets.end
-}
+// When the sender next takes an acknowledgment or sends, if it hasn't stopped by then.
+inline fn Flow.sender_due_at(self) -> Int { min(@receiver.next_at, @sender.ready_at()) }
 
 fn Flow.run_sender(edit self, end: Time, edit acks: [Ack]) {
   claim @has_only_sent(old self)
@@ -423,18 +404,6 @@ fn Flow.count_deliveries(edit self, now: Time) {
       @deliveries.total_time += packet.arrives_at - @sender.sent_at(packet.number)
     }
   }
-}
-
-// Gives back the memory of a flow that has stopped, and has nothing left in the network.
-fn Flow.retire(edit self, now: Time) {
-  proved require @is_all_answered()
-  claim @awaits_same(old self)
-
-  @count_deliveries(now)
-  @sender.release()
-  for edit hop in @hops { hop.release(@answered) }
-  @receiver.next_at = idle
-  @is_retired = true
 }
 
 // Returns what was counted since the last call. Every offer before `now` has to have been answered.

@@ -80,9 +80,9 @@ pub fn FlowShard.new(first_flow: Size, take flows: List<Flow>, take legs: List<L
 
 pub fn FlowShard.next_event(self) -> Int { min(@agenda.earliest(), @paused.earliest()) }
 
-// Asks a flow that has stopped, if it's one of its own, when it may be over.
-pub fn FlowShard.lingers_until(self, flow: Size) -> Int? {
-  (try @flows.get(flow - @first_flow)).lingers_until()
+// Asks a flow that has stopped, if it's one of its own, when it may have cleared.
+pub fn FlowShard.earliest_clearing(self, flow: Size) -> Int? {
+  (try @flows.get(flow - @first_flow)).earliest_clearing()
 }
 
 // Takes the answers to its offers of two steps ago, and makes those of this epoch.
@@ -129,6 +129,7 @@ pub fn FlowShard.make_offers(edit self, epoch: Epoch, edit mail: Mail) {
     edit flow = @flows[leg.flow]
     first = mail.values.size
     flow.offer(leg.hop, epoch, edit @scratch, edit mail.values)
+    flow.retire_if_due(epoch.end)
     @paused.bring_forward(leg.flow, flow.paused_at)
     if mail.values.size > first {
       @receipts.push(Receipt { leg, count: mail.values.size - first })

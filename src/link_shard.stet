@@ -60,8 +60,8 @@ pub fn LinkShard.horizon(self, unanswered: Int) -> Int {
 }
 
 // Takes in the lookaheads of flows that have started by the time that their stations can next send,
-// and forgets those of flows that are over.
-pub fn LinkShard.update_lookaheads(edit self, unanswered: Int, is_over: [Bool]) {
+// and forgets those of flows that have cleared.
+pub fn LinkShard.update_lookaheads(edit self, unanswered: Int, has_cleared: [Bool]) {
   while @visits.last() is some(visit) {
     edit station = @stations[visit.station]
     next_send = station.next_send(unanswered)
@@ -73,7 +73,7 @@ pub fn LinkShard.update_lookaheads(edit self, unanswered: Int, is_over: [Bool]) 
     @visits.pop()
   }
 
-  @lookaheads.forget(is_over)
+  @lookaheads.forget(has_cleared)
 }
 
 // Answers the offers that were made in an epoch.
@@ -81,7 +81,7 @@ pub fn LinkShard.step(
   edit self,
   epoch: Epoch,
   channels: [Channel],
-  is_over: [Bool],
+  has_cleared: [Bool],
   offers_made: [Mail],
   edit mail: Mail,
 ) {
@@ -92,7 +92,7 @@ pub fn LinkShard.step(
 
   // Looking at every queue is only worth it now and then.
   @unreviewed += mail.size()
-  if @unreviewed >= @stations.size { @review_queues(epoch.end, is_over) }
+  if @unreviewed >= @stations.size { @review_queues(epoch.end, has_cleared) }
 }
 
 // Lists the parcels that are for its stations, in order of channel.
@@ -142,10 +142,10 @@ inline fn LinkShard.answer_inbox(
 
 // A packet can't start to be sent until those ahead of it have been, so queues let the flows run
 // further ahead.
-inline fn LinkShard.review_queues(edit self, unanswered: Int, is_over: [Bool]) {
+inline fn LinkShard.review_queues(edit self, unanswered: Int, has_cleared: [Bool]) {
   (@clear_until, @unreviewed) = (idle, 0)
   for edit station in @stations {
-    station.lookaheads.forget(is_over)
+    station.lookaheads.forget(has_cleared)
     @clear_until = min(@clear_until, station.next_send(unanswered) + station.lookaheads.least())
   }
 }

@@ -1,6 +1,6 @@
 // A lookahead is the least time from when a link starts to send a flow's packet until that affects
-// anything. It only limits the epochs from when the flow starts until it's over, which is when it
-// has stopped, and none of its packets has more than one link shard's link to come to.
+// anything. It only limits the epochs from when the flow starts until it has cleared, which
+// flow_ending.stet explains.
 import ./units { Time, max_time }
 
 pub data Lookahead { flow: Size, time: Time }
@@ -14,9 +14,9 @@ pub fn Lookaheads.add(edit self, lookahead: Lookahead) { @heap.push(lookahead, i
 
 pub inline fn Lookaheads.least(self) -> Time { @heap.peek()?.time else max_time }
 
-// Removes the least for as long as its flow is over. Others can wait until they're the least.
-pub inline fn Lookaheads.forget(edit self, is_over: [Bool]) {
-  while @heap.peek() is some(shortest) and is_over[shortest.flow] { @heap.pop(is_shorter) }
+// Removes the least for as long as its flow has cleared. Others can wait until they're the least.
+pub inline fn Lookaheads.forget(edit self, has_cleared: [Bool]) {
+  while @heap.peek() is some(shortest) and has_cleared[shortest.flow] { @heap.pop(is_shorter) }
 }
 
 fn is_shorter(a: Lookahead, b: Lookahead) -> Bool { a.time < b.time }

@@ -41,7 +41,7 @@ data Turn {
   last_epoch: Epoch,
   epoch: Epoch,
   channels: [Channel],
-  is_over: [Bool],
+  has_cleared: [Bool],
   offers_made: [Mail],
   answers: [Mail],
 }
@@ -53,7 +53,7 @@ fn Worker.step(edit self, turn: Turn) {
   match edit @shard {
     :flows(shard) => shard.step(turn.epoch, turn.channels, turn.answers, edit @mail)
     :links(shard) =>
-      shard.step(turn.last_epoch, turn.channels, turn.is_over, turn.offers_made, edit @mail)
+      shard.step(turn.last_epoch, turn.channels, turn.has_cleared, turn.offers_made, edit @mail)
   }
 }
 
@@ -85,8 +85,8 @@ pub type Simulation {
   answers: List<Mail>,      // And each link shard.
   link_count: Size,
   duration: Time,
-  is_over: List<Bool>,  // Whether each flow's lookaheads have ceased to matter.
-  endings: Agenda,      // When each may next turn out to be over.
+  has_cleared: List<Bool>,  // Whether each flow's lookaheads have ceased to matter.
+  clearings: Agenda,        // When each may next turn out to have cleared.
   busy_from: Int,
   // An epoch with `busy_from` offers sets this, and it lasts while they have a quarter as many.
   is_busy: Bool = false,
@@ -150,8 +150,8 @@ pub fn Simulation.divided(
     }
   })
 
-  var endings = Agenda(scenario.flows.size)
-  for number, flow in scenario.flows { endings.bring_forward(number, flow.stop) }
+  var clearings = Agenda(scenario.flows.size)
+  for number, flow in scenario.flows { clearings.bring_forward(number, flow.stop) }
 
   Simulation {
     channels,
@@ -160,8 +160,8 @@ pub fn Simulation.divided(
     answers,
     link_count: scenario.links.size,
     duration: scenario.duration,
-    is_over: scenario.flows.map(_ => false),
-    endings,
+    has_cleared: scenario.flows.map(_ => false),
+    clearings,
     busy_from,
   }
 }
@@ -172,7 +172,7 @@ pub fn Simulation.run_until(edit self, end: Time) {
   claim @is_at_rest()
 
   while @now() < end or not @is_at_rest() {
-    if @endings.earliest() <= @now() { @note_endings() }
+    if @clearings.earliest() <= @now() { @note_clearings() }
     epoch = @plan_epoch(reading: end)
     match @mode() {
       :in_turn => @step_in_turn(epoch)
@@ -227,13 +227,15 @@ proof fn balances_at_rest(simulation: Simulation) {
   }
 }
 
-fn Simulation.note_endings(edit self) {
-  @endings.run_due(@now() + 1, flow => {
+fn Simulation.note_clearings(edit self) {
+  @clearings.run_due(@now() + 1, flow => {
     for worker in @workers {
-      if worker.shard is :flows(shard) and shard.lingers_until(flow) is some(time) { return time }
+      if worker.shard is :flows(shard) and shard.earliest_clearing(flow) is some(time) {
+        return time
+      }
     }
 
-    @is_over[flow] = true
+    @has_cleared[flow] = true
     idle
   })
 }
@@ -268,7 +270,7 @@ fn Simulation.next_event(self, latest: Time) -> Int {
 
 fn Simulation.update_lookaheads(edit self, unanswered: Int) {
   for edit worker in @workers {
-    if edit worker.shard is :links(shard) { shard.update_lookaheads(unanswered, @is_over) }
+    if edit worker.shard is :links(shard) { shard.update_lookaheads(unanswered, @has_cleared) }
   }
 }
 
@@ -288,7 +290,7 @@ fn Simulation.step_together(edit self, epoch: Epoch) {
     last_epoch: @last_epoch,
     epoch,
     channels: @channels,
-    is_over: @is_over,
+    has_cleared: @has_cleared,
     offers_made: @offers_made,
     answers: @answers,
   }
@@ -327,7 +329,7 @@ fn Simulation.step_in_turn(edit self, epoch: Epoch) {
   if count == 0 { return }
   for edit worker in @workers {
     if edit worker.shard is :links(shard) {
-      shard.step(epoch, @channels, @is_over, @offers_made, edit @answers[worker.number])
+      shard.step(epoch, @channels, @has_cleared, @offers_made, edit @answers[worker.number])
     }
   }
 
