@@ -168,8 +168,8 @@ inline fn Flow.add_offers(
   }
 }
 
-// When `offer` will next have something to do for this station, as far as is known. For the first
-// station, that includes running the sender and retiring.
+// When it will next have something to do for this station, as far as is known. For the first, that
+// includes running the sender and retiring.
 pub fn Flow.next_event(self, hop: Size) -> Int {
   sender_event = if hop == @first_station { @next_sender_event() } else { idle }
   if hop == 0 { return sender_event }
@@ -178,11 +178,9 @@ pub fn Flow.next_event(self, hop: Size) -> Int {
 }
 
 fn Flow.next_sender_event(self) -> Int {
-  if @is_retired { idle } else if not @has_stopped() { @sender_due_at() } else { @retirement() }
+  next = min(@receiver.next_at, @sender.ready_at())
+  if @is_retired { idle } else if next < @stop { next } else { @retirement() }
 }
-
-// When the sender next takes an acknowledgment or sends, if it hasn't stopped by then.
-inline fn Flow.sender_due_at(self) -> Int { min(@receiver.next_at, @sender.ready_at()) }
 
 fn Flow.run_sender(edit self, end: Time, edit acks: [Ack]) {
   claim @has_only_sent(old self)

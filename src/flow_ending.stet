@@ -10,8 +10,6 @@
 // Only the first changes a figure. The second saves time, and the third saves memory.
 part of flow
 
-inline fn Flow.has_stopped(self) -> Bool { @sender_due_at() >= @stop }
-
 // For a flow that has stopped. Returns none if it has cleared, and otherwise a time before which
 // there's no use in asking again.
 pub fn Flow.earliest_clearing(self) -> Int? {
@@ -32,10 +30,12 @@ fn Flow.is_all_answered(self) -> Bool {
   @sender.sent_count() == @dropped + @hops[@hops.size - 1].packets.end
 }
 
-pub inline fn Flow.retire_if_due(edit self, now: Time) {
+// This follows a hop's offers up to `now`. Only after the first station's has the sender run so
+// far.
+pub inline fn Flow.retire_if_due(edit self, hop: Size, now: Time) {
   claim @awaits_same(old self)
 
-  if now > @stop and not @is_retired and @has_stopped() and now > @retirement() { @retire(now) }
+  if hop == @first_station and now > @stop and now > @retirement() { @retire(now) }
 }
 
 fn Flow.retire(edit self, now: Time) {

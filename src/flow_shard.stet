@@ -129,7 +129,7 @@ pub fn FlowShard.make_offers(edit self, epoch: Epoch, edit mail: Mail) {
     edit flow = @flows[leg.flow]
     first = mail.values.size
     flow.offer(leg.hop, epoch, edit @scratch, edit mail.values)
-    flow.retire_if_due(epoch.end)
+    flow.retire_if_due(leg.hop, epoch.end)
     @paused.bring_forward(leg.flow, flow.paused_at)
     if mail.values.size > first {
       @receipts.push(Receipt { leg, count: mail.values.size - first })
