@@ -125,7 +125,7 @@ pub fn Flow.new(scenario: Scenario, index: Size, local_to: [Size?]) -> Flow {
 pub fn Flow.is_local(self, hop: Size) -> Bool { @hops[hop].local_link is not none }
 
 // Adds an offer for each packet that comes to one of its stations in the epoch.
-pub fn Flow.offer(
+pub inline fn Flow.offer(
   edit self,
   hop: Size,
   epoch: Epoch,
@@ -182,7 +182,7 @@ fn Flow.next_sender_event(self) -> Int {
   if @is_retired { idle } else if next < @stop { next } else { @retirement() }
 }
 
-fn Flow.run_sender(edit self, end: Time, edit acks: [Ack]) {
+inline fn Flow.run_sender(edit self, end: Time, edit acks: [Ack]) {
   claim @has_only_sent(old self)
 
   while @receiver.next_at < end { @take_acks(end, edit acks) }

@@ -35,7 +35,7 @@ fn Flow.is_all_answered(self) -> Bool {
 pub inline fn Flow.retire_if_due(edit self, hop: Size, now: Time) {
   claim @awaits_same(old self)
 
-  if hop == @first_station and now > @stop and now > @retirement() { @retire(now) }
+  if now > @stop and hop == @first_station and now > @retirement() { @retire(now) }
 }
 
 fn Flow.retire(edit self, now: Time) {

@@ -101,7 +101,7 @@ pub type Simulation {
   }
 
 // How far the flows have run.
-fn Simulation.now(self) -> Int { @last_epoch.end }
+fn Simulation.now(self) -> Time { @last_epoch.end }
 
 // Whether every offer has been answered.
 pub fn Simulation.is_at_rest(self) -> Bool { @offered + @answered == 0 }
@@ -245,8 +245,7 @@ fn Simulation.note_clearings(edit self) {
 fn Simulation.plan_epoch(edit self, reading: Time) -> Epoch {
   start = if @is_at_rest() { @next_event(reading) } else { @now() }
   unanswered = if @offered > 0 { @last_epoch.start } else { start }
-  @update_lookaheads(unanswered)
-  horizon = @horizon(unanswered)
+  horizon = @update_horizon(unanswered)
   safe_end = match @mode() {
     :in_turn => horizon
     // Two epochs have to fit before the horizon, for the flows and the links to work at once.
@@ -268,17 +267,15 @@ fn Simulation.next_event(self, latest: Time) -> Int {
   max(next, @now())
 }
 
-fn Simulation.update_lookaheads(edit self, unanswered: Int) {
-  for edit worker in @workers {
-    if edit worker.shard is :links(shard) { shard.update_lookaheads(unanswered, @has_cleared) }
-  }
-}
-
-// The earliest time that can be affected by the answers to offers from `unanswered` on.
-fn Simulation.horizon(self, unanswered: Int) -> Int {
+// Brings the lookaheads up to date, and returns the earliest time that can be affected by the
+// answers to offers from `unanswered` on. A second pass over the shards would slow short epochs.
+fn Simulation.update_horizon(edit self, unanswered: Int) -> Int {
   var horizon = idle
-  for worker in @workers {
-    if worker.shard is :links(shard) { horizon = min(horizon, shard.horizon(unanswered)) }
+  for edit worker in @workers {
+    if edit worker.shard is :links(shard) {
+      shard.update_lookaheads(unanswered, @has_cleared)
+      horizon = min(horizon, shard.horizon(unanswered))
+    }
   }
 
   horizon
