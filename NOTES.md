@@ -19,12 +19,10 @@ None.
 - The count toward a packet of growth is compared with the exact quotient. So `growth=3` adds to a window of 10 after four acknowledgments, and no `growth` adds more than one packet for each.
 - A `bandwidth` controller's first pace is worked out from its `first-window`. Its `headroom` applies once it cruises, and not while it starts or drains. With `cut=0%` a loss still sets a limit, which it doesn't with no `cut`.
 - A setting or a `burst` can't be written with more decimal places than it may have, even if they're zeros. `none` isn't a value: leave the setting out.
-- A flow's rate and fair share are averaged over the part of the measured time for which it's on. A flow that's never on in that time is shown as "(not on)", and has no timeline rows. Controllers' totals are averaged over all of the measured time.
 - A rate counts whole packets that reach the receiver before the flow stops, including a probe that turns out to be a duplicate. So over a short interval it can exceed the link's rate by a packet, and a flow that's on for less than its path's delay has a rate of 0.
-- A flow's dropped figure is the share of the packets that it sent after the warmup that had been dropped by the end. A link's is the share of those that came to it after the warmup. A timeline counts each drop in the interval in which it happens, so it leaves out one that comes after the flow's last row.
+- A timeline counts each drop in the interval in which it happens, so it leaves out one that comes after the flow's last row.
 - Fair shares depend only on link rates, paths and which flows are on. They ignore random loss.
 - The margin for a tie covers rounding that would move a share by up to about 9 Mbps. It takes millions of flows to go beyond that, or a chain of over 20 bottlenecks that each double the error.
-- Queue delay is the wait before a packet starts to be sent. A flow's is the mean, over its delivered packets, of the waits along its path. A link's covers the packets that it accepted.
 - The packet that a link is sending counts as in transit, and takes no room in the queue. So `queue=0B` still carries packets that find the link idle.
 - A packet that's lost at random is lost before the queue, uses none of the link's time, and counts as dropped.
 - Every packet is acknowledged. Acknowledgments are never queued, lost or reordered, and aren't counted as bytes. Each reports its jitter, which controllers leave out of their measurements.

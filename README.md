@@ -1,11 +1,16 @@
 # Congestion Control Proving Ground
 
-A packet-level simulator that pits loss-driven, delay-driven and bandwidth-modeling senders against one another across shared bottlenecks, and compares each flow's rate with its max-min fair share. It uses only integers, and runs about 30 million packets a second on four cores, over links with a few milliseconds of delay.
+A sender on a network has to slow down when a link is crowded, and its rules for doing so are called a congestion controller. This command shows how different controllers behave when they share links. It's for people who design such rules.
+
+You describe some links, and some flows of data that cross them. Each flow has a controller that reacts to lost packets, to rising delay, or to the rate that it measures. The command simulates every packet, and reports the rate that each flow got beside the rate that would have been fair.
+
+## Running a scenario
+Build the command, and give it a scenario's file:
 
     stet build -o tmp/proving-ground
     tmp/proving-ground examples/three-way.txt
 
-That scenario is:
+That file has three flows on one link, and runs them for a simulated minute:
 
 ```text
 # One flow of each kind on one link, whose queue holds four round trips of data.
@@ -38,13 +43,38 @@ whole run         sent    delivered    dropped   queued  in transit
 bytes      749,250,000  747,205,500  1,320,000  598,500     126,000
 ```
 
-To see how the flows fare over time, ask for CSV. Each row has a flow's rate, fair share, mean queue delay and dropped packets in one interval, and its window in packets at the interval's end.
+In this run, the flow that reacts to loss keeps the queue long and takes 164% of its fair share. The one that reacts to delay backs away from that queue, and gets 4%.
+
+The folder examples/ has more to try. parking-lot.txt has several bottlenecks, own-rules.txt defines its own controllers, and bursts.txt has a flow that sends in bursts. A file named `-` is standard input.
+
+The exit code is 1 for a mistake in the scenario, 2 for a wrong command line or a file that can't be read, and 3 if output was lost. A closed pipe, as with `| head`, ends the command quietly with 141.
+
+## Reading the report
+The first three tables leave out the warmup. The first has a row for each flow, and says "(not on)" for one that's never on after the warmup.
+
+| Column | Meaning |
+|-|-|
+| `bottleneck` | This is the link that limits the flow's fair share. If that changes as other flows start and stop, each is listed in turn. |
+| `rate` | This is how fast the flow's packets reached its receiver, averaged over the time that it was on. |
+| `fair share` | This is its max-min fair rate, averaged over the same time. The links are divided so that no flow could gain except from one that's no faster. |
+| `of fair` | This is the rate as a percentage of the fair share. |
+| `queue delay` | This is how long a delivered packet waited in all the queues on its path, on average. A packet waits until it starts to be sent. |
+| `dropped` | This is the part of the packets that it sent after the warmup that had been dropped by the end. |
+
+The second table adds up the flows of each controller, averaged over all of the measured time.
+
+The third has a row for each link. `used` is what the link carried, as a percentage of its rate. `queue delay` and `max delay` are the mean and the longest wait of the packets that it accepted, and `dropped` is the part that it dropped of those that came to it. A `-` in any table means that there was nothing to measure.
+
+The last table says where every byte that was sent is at the end of the run, including those of the warmup.
+
+More than one link may limit a flow equally. Its bottleneck is then the first in the scenario, of the links on its path that the fair shares fill and on which no flow's share is larger. Shares are compared far more finely for this than they're printed, so rounding breaks no tie. Two shares, or a link's rate and its load, count as equal only within a margin of about a trillionth of the fastest link's rate, which is 0.01 bits per second at 10 Gbps.
+
+### A timeline
+To see how the flows fare over time, ask for CSV in place of the report:
 
     tmp/proving-ground --every 5s examples/latecomer.txt
 
-A flow's bottleneck at each moment is the first link in the scenario, of those on its path, that the fair shares fill and on which no flow's share is larger. The column lists each that it had. Shares are printed from whole bits per second, but are compared far more finely for this, so rounding breaks no tie. Two shares, or a link's rate and its load, count as equal only within about a trillionth of the fastest link's rate, which is 0.01 bits per second at 10 Gbps.
-
-examples/parking-lot.txt has several bottlenecks, examples/own-rules.txt defines its own controllers, and examples/bursts.txt has a flow that sends in bursts. A file named `-` is standard input. The exit code is 1 for a mistake in the scenario, 2 for a wrong command line or a file that can't be read, and 3 if output was lost. A closed pipe, as with `| head`, ends it quietly with 141.
+Each interval after the warmup has a row for each flow that's on in it. The row gives the time at the interval's end, and the flow's rate, fair share, mean queue delay and count of dropped packets in the interval. It ends with the flow's window at that time, which is the most packets that its controller lets it have in flight.
 
 ## Scenarios
 A scenario has one `run` line, and a line for each link and each flow. It may also [define controllers](#your-own-controllers). A link or a controller has to come before the flows that use it. `#` starts a comment.
@@ -119,10 +149,13 @@ Windows, `fewest` and `most` are whole numbers, and the others may have two deci
 
 The report and the timeline show a controller's own name. The totals have a row for each controller with a flow that's on: the built-in three, and then the defined ones in the order of their lines.
 
-## How it runs
-A packet at a shared link affects nothing until it comes to the next one, or its acknowledgment is back. So the flows run a stretch of time ahead, called an epoch, each with the links that only it uses. Each shared link then sorts and answers all of that epoch's packets at once, and busy epochs are shared among cores. The result is exactly that of taking one event at a time, on any number of cores. `STET_CORES=1` keeps it to one.
+## Speed and memory
+The simulation uses only integers. Over links with a few milliseconds of delay, it runs about 30 million packets a second on four cores. `STET_CORES=1` keeps it to one core. test/load.sh has the scenarios that it was tuned on.
 
-The epochs are the same for the whole network, and it's fastest when they're long. test/load.sh has the scenarios that it was tuned on. A flow's own links may be as short as you like, anywhere on its path. These networks still have short epochs:
+A packet at a shared link affects nothing until it comes to the next one, or its acknowledgment is back. So the flows run ahead for a stretch of time, which is called an epoch. Each shared link then sorts and answers all of that epoch's packets at once, and busy epochs are divided among the cores. The result is exactly that of taking one event at a time, on any number of cores.
+
+### Slow networks
+The epochs are the same for the whole network, and it's fastest when they're long. A flow's own links, which no other flow uses, may be as short as you like, anywhere on its path. These networks have short epochs:
 
 - **A flow goes from one shared link to the next with little delay,** and the first has no standing queue. The delays of its own links in between count toward that.
 - **A flow's whole round trip is short,** and its last shared link has no standing queue. If it shares none, that goes for its last link, and it still slows the other flows.
@@ -141,29 +174,37 @@ A huge queue, written to mean "never drop", never tells a `loss` flow to slow do
 To keep it small, give a link a queue of a few round trips, or give the controller a `max-window`. The run above takes 14 MB with `queue=25MB`, and the same with `max-window=100000`. Allow 90 bytes for each packet that the queues and links can hold, or for each in the flows' largest windows if that's fewer.
 
 ## What's proved
-These hold for every run that doesn't panic. They share two gaps, which are only tested:
-
-- that each flow, controller and link is given its own settings from the scenario
-- when things happen, except where a rule below says so. That includes how long a pacing gap or a silence is, and that each packet is sent when it's due and comes to its links in order of time
-
-The rules:
+The compiler proves these rules for every run that doesn't panic. Overflow, indexes and the ranges of numbers are checked at run time where it doesn't rule them out, and a failed check panics. [The next section](#whats-only-tested) says what the proofs leave out.
 
 - **The window.** A sender never sends new data that would put more packets in flight than its window. Only a probe, which repeats old data, may go beyond it, and each needs a silence first. A packet is in flight until it or a later one is acknowledged, so every packet at a link counts. The window is the one that the controller would have if it were told of every acknowledgment, though routine ones are skipped for speed. A flow gives its first link just as many packets as its sender sent.
-- **Bursts.** With nothing in flight, a sender never waits for room for a burst. That nothing else but its pace delays it then is only tested. New data leaves in whole bursts, or as a whole window if that's smaller and nothing is in flight. A probe is one packet. That a burst leaves at one instant, and is followed by a wait of one gap for each packet, is only tested for those that routine acknowledgments let go, which can be most of them. It's proved for the rest.
+- **Bursts.** With nothing in flight, a sender never waits for room for a burst. New data leaves in whole bursts, or as a whole window if that's smaller and nothing is in flight. A probe is one packet. Unless a routine acknowledgment lets it go, a burst leaves at one instant, and is followed by a wait of one gap for each packet.
 - **A window's bounds.** A sender's window is never above its `max-window` or below its floor.
 - **One cut for each flight.** Once a controller of any base has taken its `cut`, a loss among the packets sent by then leaves its window as it would be with no loss. The loss of a later packet does take the cut, rounded down and to no less than the floor: from the window for `loss` and `delay`, and to set the limit for `bandwidth`. Nothing else shrinks a loss-driven window or lowers a limit.
-- **Bytes.** Bytes sent equal those delivered, dropped, queued or in transit: at the end of the warmup, at the end of the run or of each timeline interval that has rows, and in the report's figures before they're printed. In between, no packet goes missing or is counted twice. Which of the four figures a packet is counted in is only tested.
-- **Links.** A link accepts or drops each packet once. It sends those that it accepts one at a time, as soon as it's free, and in no stretch of time faster than its rate. If packets come in order of time, its queue never holds more than its size, and a link with no random loss only drops a packet that doesn't fit. The sort that puts each batch of packets in order is proved too. These are only tested: that a link is told each packet's true size, that its verdict goes back to the right packet, and how many it loses at random.
-- **Fair shares.** The shares fit in every link, and no flow could gain except from one that's no faster, apart from rounding. With 100 flows on, that gain is under 100 bits per second. The search for them never panics on a scenario that was accepted. These are only tested: that it ends, that it's given the flows that are on and their links, and the averaging over time.
-- **Bottlenecks.** Given the finer shares, which are fair in the same way, the link that's chosen is on the flow's path, is full, and carries no larger share, and no earlier link on the path does all that. That's within the margin, and for up to 9 million flows at once. These are only tested: that the margin covers the finer shares' own rounding, so that the link is the one that exact shares give at any scale, and the listing over time.
-
-## What's checked at run time
-Overflow, indexes and the ranges of numbers, where the compiler doesn't rule them out.
+- **Bytes.** Bytes sent equal those delivered, dropped, queued or in transit: at the end of the warmup, at the end of the run or of each timeline interval that has rows, and in the report's figures before they're printed. In between, no packet goes missing or is counted twice.
+- **Links.** A link accepts or drops each packet once. It sends those that it accepts one at a time, as soon as it's free, and in no stretch of time faster than its rate. If packets come in order of time, its queue never holds more than its size, and a link with no random loss only drops a packet that doesn't fit. The sort that puts each batch of packets in order is proved too.
+- **Fair shares.** The shares that are found for a set of flows fit in every link, and no flow could gain except from one that's no faster, apart from rounding. With 100 flows on, that gain is under 100 bits per second. The search for them never panics on a scenario that was accepted.
+- **Bottlenecks.** Given the finer shares, which are fair in the same way, the link that's chosen is on the flow's path, is full, and carries no larger share, and no earlier link on the path does all that. That holds within the margin, and for up to 9 million flows at once.
 
 ## What's only tested
-- The simulation agrees exactly with a plain simulator on generated networks, slow and fast, with built-in and defined controllers, with bursts and without, with flows' own links anywhere on their paths, however it's divided into shards. So do the senders, the fair shares and their averages with plain versions, and the bottlenecks with those of exact shares. This is what checks the time of each event.
-- The controllers' other rules and settings, step by step, and their known behavior in whole runs, such as the square-root law for loss. A `bandwidth` controller's limit is also compared with a plain version.
-- That a controller with only a base gives that base's figures, and that `burst=1` gives those from before there were bursts.
-- Reading scenarios, the printed figures, a timeline's rows, and that a scenario always gives the same report.
-- That neither a flow's own short links nor flows that aren't on shorten the epochs, or double a run's time.
-- The ends of the ranges, thousands of flows at once, that 100,000 short flows take only seconds, even with a controller each, and that three runs of tens of millions of packets, on several cores, print what the first version did, but for bottlenecks that tie.
+The proofs leave these jobs to the tests:
+
+- **Settings.** It's only tested that a scenario is read rightly, and that each flow, controller and link is given its own settings from it.
+- **Timing.** When things happen is only tested, except where a rule above says so. That includes how long a pacing gap or a silence is, and that each packet is sent when it's due and comes to its links in order of time.
+- **Bursts.** It's only tested that nothing but its pace delays a sender with nothing in flight. So is the timing of the bursts that routine acknowledgments let go, which can be most of them.
+- **Controllers.** Their rules and settings are only tested, apart from the cut and the window's bounds.
+- **Bytes.** It's only tested which of the four figures a packet is counted in.
+- **Links.** It's only tested that a link is told each packet's true size, that its verdict goes back to the right packet, and how many it loses at random.
+- **Fair shares.** It's only tested that the search ends, that it's given the flows that are on and their links, and that the shares are averaged rightly over time.
+- **Bottlenecks.** It's only tested that the margin covers the finer shares' own rounding, so that the link is the one that exact shares give at any scale. So is the listing of bottlenecks over time.
+- **Output.** The printed figures and a timeline's rows are only tested, and so is that a scenario always gives the same report.
+
+The tests check them in these ways:
+
+- The simulation has to agree exactly with a plain simulator on generated networks, however its work is divided. They have slow and fast links, built-in and defined controllers, bursts, and flows' own links anywhere on their paths. This is what checks the time of each event.
+- The senders, a `bandwidth` controller's limit, the fair shares and their averages have to agree with plain versions, and the bottlenecks with those of exact shares.
+- The controllers are followed step by step, and whole runs are held to known behavior, such as the square-root law for loss. A controller with only a base has to give that base's figures.
+- Whole reports and timelines have to match recorded ones, with bursts and without. Three of them are runs of tens of millions of packets on several cores.
+- Neither a flow's own short links nor flows that aren't on may shorten the epochs, or double a run's time.
+- Runs at the ends of the ranges, and with thousands of flows at once, have to finish. So do 100,000 short flows, within seconds, even with a controller each.
+
+`stet prove` checks the proofs, and `stet test --scripts` runs the tests.
