@@ -87,6 +87,7 @@ pub spec fn Flow.awaits_more(self, before: Flow, hop: Int, count: Int) -> Bool {
   }
 }
 
+// Whether it waits for as many answers from each link as it did `before`.
 pub spec fn Flow.awaits_same(self, before: Flow) -> Bool { @awaits_more(before, hop: 0, count: 0) }
 
 pub spec fn Flow.awaits_nothing(self) -> Bool {

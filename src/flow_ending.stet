@@ -30,8 +30,8 @@ fn Flow.is_all_answered(self) -> Bool {
   @sender.sent_count() == @dropped + @hops[@hops.size - 1].packets.end
 }
 
-// This follows a hop's offers up to `now`. Only after the first station's has the sender run so
-// far.
+// Call this once a hop's offers have been made up to `now`. The sender runs with the first
+// station's, so only then is it known to have stopped.
 pub inline fn Flow.retire_if_due(edit self, hop: Size, now: Time) {
   claim @awaits_same(old self)
 

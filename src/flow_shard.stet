@@ -39,11 +39,7 @@ spec fn are_owed(flows: [Flow], receipts: [Receipt], other_receipts: [Receipt]) 
 spec fn offered(receipts: [Receipt], flow: Int, hop: Int) -> Int {
   claim result >= 0
 
-  receipts.sum(receipt => if receipt.leg.flow == flow and receipt.leg.hop == hop {
-    receipt.count
-  } else {
-    0
-  })
+  receipts.sum(one => if one.leg.flow == flow and one.leg.hop == hop { one.count } else { 0 })
 }
 
 // Whether it made offers in the last step, and in the one before, whose answers it has yet to take.
