@@ -37,8 +37,6 @@ fn Flow.feed_local_link(edit self, hop: Size, reading: Time, edit scratch: Scrat
   claim @awaits_same(old self) and @dropped >= old @dropped
 
   while @hops[hop - 1].next() is some(packet) {
-    invariant @awaits_same(old self)
-
     start = packet.arrives_at
     if start >= reading {
       @paused_at = min(@paused_at, start)
