@@ -9,9 +9,7 @@ type Standing { rates: List<Int>, mean_delay: Int, dropped: Int }
 
 fn contest(text: Str) -> Standing {
   scenario = parser.parse(text)
-  var simulation = Simulation(scenario)
-  simulation.run_until(scenario.warmup)
-  _ = simulation.read_all_meters()
+  var simulation = Simulation.warmed_up(scenario)
   simulation.run_until(scenario.duration)
   meters = simulation.read_all_meters()
   link = meters.links[0]

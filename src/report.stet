@@ -32,9 +32,7 @@ pub fn summary(scenario: Scenario) -> Text {
 
 // The simulation ends here, so that the tables can use its memory.
 fn measure(scenario: Scenario) -> (Meters, Ledger) {
-  var simulation = Simulation(scenario)
-  simulation.run_until(scenario.warmup)
-  _ = simulation.read_all_meters()  // This leaves the warmup out of the next reading.
+  var simulation = Simulation.warmed_up(scenario)
   simulation.run_until(scenario.duration)
   meters = simulation.read_all_meters()
   (meters, simulation.ledger())

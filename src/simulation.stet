@@ -127,6 +127,14 @@ pub fn Simulation.new(scenario: Scenario) -> Simulation {
   Simulation.divided(scenario, assignment, division, fewest_for_cores)
 }
 
+// One that has run the warmup, and leaves it out of the next reading.
+pub fn Simulation.warmed_up(scenario: Scenario) -> Simulation {
+  var simulation = Simulation(scenario)
+  simulation.run_until(scenario.warmup)
+  _ = simulation.read_all_meters()
+  simulation
+}
+
 // The division and `busy_from` only change how fast it runs.
 pub fn Simulation.divided(
   scenario: Scenario,

@@ -24,10 +24,8 @@ pub fn write<E>(scenario: Scenario, interval: Time, print: fn([u8]) fails E) {
   require interval > 0
   proved require scenario.has_valid_paths()
 
-  var simulation = Simulation(scenario), roster = Roster(scenario.flows)
+  var simulation = Simulation.warmed_up(scenario), roster = Roster(scenario.flows)
   var finished = List<Interval>(), start = scenario.warmup
-  simulation.run_until(start)
-  _ = simulation.read_all_meters()  // This leaves the warmup out of the next reading.
   print(header)
   while start < scenario.duration {
     end = min(start + interval, scenario.duration)
