@@ -32,7 +32,7 @@ inline fn Flow.cross_local_links(
 }
 
 // The link answers every packet that's known to come to it from the one before, up to `reading`.
-fn Flow.feed_local_link(edit self, hop: Size, reading: Time, edit scratch: Scratch) {
+simd fn Flow.feed_local_link(edit self, hop: Size, reading: Time, edit scratch: Scratch) {
   require 0 < hop < @hops.size
   claim @awaits_same(old self) and @dropped >= old @dropped
 
